@@ -1,0 +1,99 @@
+// Simulates marking a heap.
+//
+// The workers share one queue of discovered objects, which starts with the roots. In each tick they
+// take one object each from its front, and what they discover can be taken from the next tick on.
+// So objects are scanned in the same breadth-first order however many workers there are. The heap
+// is traced once to find that order, and each number of workers is then timed over the trace.
+import bitset { BitSet }
+import ./heap { Heap, Object }
+
+// A child count that means "look in `large_counts`".
+const large: u8 = 255
+
+// What a mark did, in 5 bytes for each object. A *position* is an index into `order`. An object's
+// *children* are the objects that scanning it discovered, so a trace is also a forest. The roots
+// come first in `order`, then the children of position 0, then those of position 1, and so on.
+pub type Trace {
+  pub readonly order: List<Object>,
+  pub readonly root_count: Size,
+  child_counts: List<u8>,
+  large_counts: Map<Int, Int>,
+}
+
+pub fn trace(heap: Heap) -> Trace {
+  var marked = BitSet.new(), order = List<Object>()
+  var child_counts = List<u8>(), large_counts = Map<Int, Int>()
+  discover(heap.roots, edit marked, edit order)
+  root_count = order.size
+
+  while child_counts.size < order.size {
+    position = child_counts.size
+    first_child = order.size
+    discover(heap.references(order[position]), edit marked, edit order)
+
+    count = order.size - first_child
+    if count >= large { large_counts[position] = count }
+    child_counts.push(u8(min(count, large)))
+  }
+
+  Trace { order, root_count, child_counts, large_counts }
+}
+
+// Marks and queues each of the objects that isn't marked yet.
+fn discover(objects: [Object], edit marked: BitSet, edit queue: List<Object>) {
+  for object in objects {
+    if marked.add(object) { queue.push(object) }
+  }
+}
+
+pub fn Trace.child_count(self, position: Int) -> Int {
+  count = @child_counts[position]
+  if count < large { return count }
+  @large_counts.get(position) else panic("a large count is stored beside its marker")
+}
+
+pub type Workers = Int where 1 <= it <= 1_000_000_000, "must be from 1 to 1,000,000,000"
+
+// Calls `on_tick` for each tick of the mark, with the range of positions that it scans.
+pub inline fn Trace.each_tick(self, workers: Int, on_tick: fn(Int, Int)) {
+  var scanned = 0, discovered: Int = @root_count
+  while scanned < discovered {
+    end = scanned + min(workers, discovered - scanned)
+    on_tick(scanned, end)
+    for position in scanned..end { discovered += @child_count(position) }
+    scanned = end
+  }
+}
+
+// How long a mark took. `busy` and `idle` count one for each worker in each tick.
+pub type Timing {
+  pub readonly workers: Workers,
+  pub readonly ticks: Int,
+  pub readonly busy: Int,
+  pub readonly idle: Int,
+}
+  // Every tick of every worker is either busy or idle.
+  claim @busy + @idle == @ticks * @workers
+  claim @busy >= @ticks >= 0 and @idle >= 0
+
+pub fn Trace.time(self, workers: Workers) -> Timing {
+  var ticks = 0, busy = 0, idle = 0
+  @each_tick(workers, (start, end) => {
+    invariant busy + idle == ticks * workers and busy >= ticks >= 0 and idle >= 0
+
+    ticks += 1
+    busy += end - start
+    idle += workers - (end - start)
+  })
+
+  if busy != @order.size { panic("a mark scans every object that it discovers") }
+  Timing { workers, ticks, busy, idle }
+}
+
+// Returns the number of objects on the longest path that the mark follows, which is how many ticks
+// it takes with any number of workers to spare.
+pub fn Trace.depth(self) -> Int {
+  var ticks = 0
+  @each_tick(@order.size, (_, _) => { ticks += 1 })
+  ticks
+}

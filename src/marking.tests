@@ -1,0 +1,46 @@
+import ./model
+import ./samples { Sample, index_of, random_sample }
+
+test "every reachable object is scanned exactly once" (seed: u32, size: u8) {
+  sample = random_sample(seed, size)
+  heap = sample.heap()
+  expect trace(heap).order.map(object => index_of(heap, object)).sorted() == model.reachable(sample)
+}
+
+test "one trace gives what stepping each worker does" (seed: u32, size: u8) {
+  sample = random_sample(seed, size)
+  heap = sample.heap()
+  traced = trace(heap)
+  for workers in [1, 2, 3, 8] {
+    timing = traced.time(workers)
+    expect model.simulate_mark(sample, workers) == model.Run {
+      scanned: traced.order.map(object => index_of(heap, object)),
+      ticks: timing.ticks,
+      busy: timing.busy,
+      idle: timing.idle,
+    }
+  }
+
+  expect traced.depth() == model.simulate_mark(sample, size).ticks
+}
+
+test "more workers don't help with a list" {
+  var sample = Sample {}
+  sample.add_list(none, "Node", 100)
+  expect trace(sample.heap()).time(4) == Timing { workers: 4, ticks: 100, busy: 100, idle: 300 }
+}
+
+test "an array is shared out, even if its count needs more than a byte" {
+  length = each(254, 255, 256, 1000)
+  var sample = Sample {}
+  array = sample.add(none, "Array")
+  for _ in 0..length { sample.add(array, "Item") }
+
+  traced = trace(sample.heap())
+  expect traced.time(4).ticks == 1 + length.ceil_div(4) and traced.depth() == 2
+}
+
+test "a heap with no roots takes no time" {
+  traced = trace(Sample {}.heap())
+  expect traced.time(4) == Timing { workers: 4, ticks: 0, busy: 0, idle: 0 } and traced.depth() == 0
+}

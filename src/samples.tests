@@ -1,0 +1,60 @@
+// Small heaps for the tests to work on.
+import random
+import ./heap { Builder, Heap, Object }
+
+// A heap whose addresses are indexes into `objects`.
+pub data Sample { roots: List<Int> = [], objects: List<SampleObject> = [] }
+pub data SampleObject { class: Text, references: List<Int> = [] }
+
+// Adds an object, which its holder refers to. With no holder, it's a root.
+pub fn Sample.add(edit self, holder: Int?, class: Str) -> ignorable Int {
+  object = @objects.size
+  @objects.push(SampleObject { class })
+  if holder is some(from) { @link(from, object) } else { @roots.push(object) }
+  object
+}
+
+pub fn Sample.link(edit self, from: Int, to: Int) { @objects[from].references.push(to) }
+
+// Adds a linked list, and returns its last object.
+pub fn Sample.add_list(edit self, holder: Int?, class: Str, length: Int) -> ignorable Int {
+  var last = @add(holder, class)
+  for _ in 1..length { last = @add(last, class) }
+  last
+}
+
+pub fn Sample.heap(self) -> Heap {
+  var builder = Builder.new(), classes = Map<Text, u32>()
+  for root in @roots { builder.add_root(u64(root)) }
+  for address, object in @objects {
+    class = classes.get_or_insert_by(object.class, () => builder.add_class(object.class))
+    _ = builder.add_object(u64(address), class)
+    for target in object.references { builder.add_reference(u64(target)) }
+  }
+
+  builder.finish(:decimal)
+}
+
+// Returns an object's index in the sample that the heap was built from.
+pub fn index_of(heap: Heap, object: Object) -> Int {
+  heap.address_text(object).to_int() else panic("a sample's addresses are decimal")
+}
+
+// Returns a heap with long lists, branches, back references, cycles, repeated roots and garbage.
+pub fn random_sample(seed: u32, size: u8) -> Sample {
+  var rng = random.new(seed), sample = Sample {}
+  for object in 0..Int(size) {
+    class = if rng.below(8) == 0 { "B" } else { "A" }
+    holder = if rng.below(8) == 0 { rng.below(object + 1) - 1 } else { object - 1 }
+    sample.add(if holder >= 0 { holder } else { none }, class)
+    if holder >= 0 and rng.below(3) < Int(seed) % 4 { sample.link(object, holder) }
+  }
+
+  for _ in 0..Int(size) / 16 * rng.below(3) {
+    sample.link(rng.below(size), rng.below(size))
+    if rng.below(8) == 0 { sample.roots.push(rng.below(size)) }
+    if rng.below(8) == 0 { sample.objects[rng.below(size)].references.clear() }
+  }
+
+  sample
+}
