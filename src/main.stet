@@ -4,18 +4,49 @@ import io
 import system
 import ./heap { Heap, TooLarge }
 import ./listing
+import ./marking { Workers }
+import ./report
 
 // Measures how much of a heap can be marked in parallel.
 data Options {
   snapshot: cli.FileOrDash,  // a text listing of a heap, or - for standard input
+  workers: WorkerCounts = WorkerCounts { counts: [1, 2, 4, 8, 16, 32] },  // how many to simulate
 }
 
-Options is cli.Cli { snapshot as "SNAPSHOT" }
+Options is cli.Cli { snapshot as "SNAPSHOT", workers as "-w --workers N,N..." }
+
+// In ascending order, with no repeats.
+data WorkerCounts { counts: List<Workers> } where counts.size > 0
+
+WorkerCounts is Shown {
+  fn text(self) -> Text { @counts.map(count => "{count}").join(",") }
+}
+
+WorkerCounts is FromText {
+  misfit = "must be numbers from 1 to 1000000000, with commas between them"
+
+  fn read(text: Str) -> WorkerCounts? {
+    var counts = List<Workers>()
+    for word in text.split(',') { counts.push(try Workers.of(try word.parse_digits(10))) }
+    counts.sort()
+    counts.dedup()
+    if counts.is_empty() { none } else { WorkerCounts { counts } }
+  }
+}
 
 fn read_heap(snapshot: cli.FileOrDash) -> Heap {
   var parser = listing.Parser.new()
   for chunk in io.reader_or_stdin(snapshot.path()) { parser.feed(chunk) }
   parser.finish()
+}
+
+fn analyze(heap: Heap, options: Options) -> Text {
+  trace = marking.trace(heap)
+  summary = report.summary(heap, trace)
+  if trace.order.is_empty() { return summary }
+
+  timings = options.workers.counts.map(workers => trace.time(workers))
+  [summary, report.timings(timings)].join("\n")
 }
 
 fn report_error(exit_code: u8, message: Str) -> u8 {
@@ -32,7 +63,7 @@ fn main() -> u8 {
     }
   }
 
-  output = "{heap.object_count} objects, {heap.reference_count} references\n"
+  output = analyze(heap, options)
   io.write_stdout(output) catch e { return report_error(3, "the output is incomplete: {e}") }
   0
 }

@@ -52,7 +52,8 @@ pub fn Trace.child_count(self, position: Int) -> Int {
   @large_counts.get(position) else panic("a large count is stored beside its marker")
 }
 
-pub type Workers = Int where 1 <= it <= 1_000_000_000, "must be from 1 to 1,000,000,000"
+// With at most 2^32 objects, this limit keeps the count of idle ticks within an Int.
+pub type Workers = Int where 1 <= it <= 1_000_000_000
 
 // Calls `on_tick` for each tick of the mark, with the range of positions that it scans.
 pub inline fn Trace.each_tick(self, workers: Int, on_tick: fn(Int, Int)) {
