@@ -44,7 +44,7 @@ pub fn Heap.references(self, object: Object) -> [Object] {
 }
 
 pub fn Heap.class(self, object: Object) -> Class { @classes[object] }
-pub fn Heap.class_name(self, object: Object) -> Str { @class_names[@classes[object]] }
+pub fn Heap.class_name(self, class: Class) -> Str { @class_names[class] }
 pub fn Heap.address_text(self, object: Object) -> Text { @notation.write(@addresses[object]) }
 
 pub type Defined = first_time | again

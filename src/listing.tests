@@ -11,7 +11,7 @@ fn written(heap: Heap) -> Text {
   var lines = heap.roots.map(root => "root {heap.address_text(root)}")
   for object in u32(0)..u32(heap.object_count) {
     targets = heap.references(object).map(target => " {heap.address_text(target)}").join("")
-    lines.push("{heap.address_text(object)} {heap.class_name(object)}{targets}")
+    lines.push("{heap.address_text(object)} {heap.class_name(heap.class(object))}{targets}")
   }
 
   lines.join("; ")

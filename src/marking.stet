@@ -52,6 +52,50 @@ pub fn Trace.child_count(self, position: Int) -> Int {
   @large_counts.get(position) else panic("a large count is stored beside its marker")
 }
 
+// Calls `visit` with each position in order, and the range of positions that its children have.
+pub inline fn Trace.each_position(self, visit: fn(Int, Int, Int)) {
+  var first_child: Int = @root_count
+  for position in 0..@order.size {
+    end = first_child + @child_count(position)
+    visit(position, first_child, end)
+    first_child = end
+  }
+}
+
+// Works out a value for each object from its children's, starting from the leaves, whose value is
+// `leaf`. For any other object, `add_child` gathers the children's positions and values, beginning
+// with `nothing_yet`, and `finish` is given the object's position and what was gathered.
+//
+// A value is only kept until its parent has used it, so this needs no memory for each object.
+pub inline fn Trace.fold_upward<Value: Plain, Gathered: Plain, E>(
+  self,
+  leaf: Value,
+  nothing_yet: Gathered,
+  add_child: fn(Gathered, Int, Value) -> Gathered,
+  finish: fn(Int, Gathered) -> Value fails E,
+) {
+  var unused = Deque<Value>(), child: Int = @order.size
+  for position in reverse 0..@order.size {
+    count = @child_count(position)
+    if count == 0 { continue }
+
+    var gathered = nothing_yet
+    for _ in 0..count {
+      child -= 1
+      value = if @child_counts[child] == 0 {
+        leaf
+      } else {
+        unused.pop_front() else panic("a child comes after its parent")
+      }
+
+      gathered = add_child(gathered, child, value)
+    }
+
+    value = finish(position, gathered)
+    if position >= @root_count { unused.push_back(value) }
+  }
+}
+
 // With at most 2^32 objects, this limit keeps the count of idle ticks within an Int.
 pub type Workers = Int where 1 <= it <= 1_000_000_000
 
