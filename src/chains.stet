@@ -12,7 +12,10 @@ import ./marking { Trace, Workers }
 // The fewest objects that count as a chain.
 pub type MinLength = Int where it >= 2, "must be at least 2"
 
-pub type Shape = linked_list | narrow_passage
+pub table Shape  | title: Str {
+  linked_list    | "linked list"
+  narrow_passage | "narrow passage"
+}
 
 pub data Chain {
   shape: Shape,

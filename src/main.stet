@@ -2,15 +2,19 @@
 import cli
 import io
 import system
+import ./chains
 import ./heap { Heap, TooLarge }
 import ./listing
 import ./marking { Workers }
 import ./report
 
+const chains_listed = 10
+
 // Measures how much of a heap can be marked in parallel.
 data Options {
   snapshot: cli.FileOrDash,  // a text listing of a heap, or - for standard input
   workers: WorkerCounts = WorkerCounts { counts: [1, 2, 4, 8, 16, 32] },  // how many to simulate
+  min_chain: chains.MinLength = 16,  // the fewest objects that count as a chain
 }
 
 Options is cli.Cli { snapshot as "SNAPSHOT", workers as "-w --workers N,N..." }
@@ -46,7 +50,9 @@ fn analyze(heap: Heap, options: Options) -> Text {
   if trace.order.is_empty() { return summary }
 
   timings = options.workers.counts.map(workers => trace.time(workers))
-  [summary, report.timings(timings)].join("\n")
+  most = timings[timings.size - 1]
+  findings = chains.find(heap, trace, most.workers, options.min_chain, chains_listed)
+  [summary, report.timings(timings), report.findings(heap, findings, most)].join("\n")
 }
 
 fn report_error(exit_code: u8, message: Str) -> u8 {

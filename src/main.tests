@@ -1,6 +1,13 @@
 // These tests run the real main on a simulated machine.
 import server/scenarios { CommandResult, run_command }
 
+// Returns the lines for a list of objects at these addresses.
+fn list_lines(class: Str, first: Int, last: Int) -> Text {
+  var text = ""
+  for address in first..last { text.add("{address} {class} {address + 1}\n") }
+  "{text}{last} {class}\n"
+}
+
 const pair = "root 1\n1 Log 2\n2 Call\n3 Garbage 1\n"
 
 const pair_report = """
@@ -11,6 +18,8 @@ const pair_report = """
     workers  ticks  busy  idle  speedup  in use
           1      2     2     0    1.00x  100.0%
           4      2     2     6    1.00x   25.0%
+
+  No long chain causes idle ticks with 4 workers.
 
   """
 
@@ -55,5 +64,33 @@ test "a number of workers is from 1 to a billion" with scenarios {
     }
 
     expect run_command("pair -w 1000000000").stdout.contains("1,999,999,998")
+  })
+}
+
+const chains_section = """
+  Chains responsible for the 78 idle ticks of 4 workers:
+    share  shape           length  made of           starts at  held by
+    76.9%  linked list         20  Call              10         6 Log
+    23.1%  narrow passage       6  Stage, Link, ...  1          a root
+  """
+
+test "the report names each chain and its holder" with scenarios {
+  input = "root 1\n1 Stage 2\n2 Link 3\n3 Stage 4\n4 Link 5\n5 Stage 6\n6 Log 10\n"
+    + list_lines("Call", 10, 29)
+  with_tool(() => {
+    expect run_command("- -w 4 --min-chain 5", input: input).stdout.contains(chains_section)
+    expect run_command("- --min-chain 1", input: input).exit_code == 2
+  })
+}
+
+test "chains past the tenth are summed up, and a class can't control the terminal" with scenarios {
+  var input = ""
+  for list in 0..12 {
+    input.add("root {list * 100}\n" + list_lines("A\u{1b}[2J", list * 100, list * 100 + 19))
+  }
+
+  with_tool(() => {
+    output = run_command("-", input: input).stdout
+    expect output.contains("  and 2 more chains, with 16.7% in all\n") and not output.has(0x1b)
   })
 }

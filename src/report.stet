@@ -1,6 +1,7 @@
 // Writes the sections of the report. Each is a few whole lines.
 import unicode { Align }
-import ./heap { Heap }
+import ./chains { Chain, Findings }
+import ./heap { Heap, Object }
 import ./marking { Timing, Trace }
 
 pub fn summary(heap: Heap, trace: Trace) -> Text {
@@ -22,11 +23,49 @@ pub fn timings(rows: [Timing]) -> Text {
     timing.busy.with_commas(),
     timing.idle.with_commas(),
     ratio(timing.busy, timing.ticks),  // One worker takes a tick for each busy one.
-    percent(timing.busy, timing.busy + timing.idle),
+    percent(F64(timing.busy), F64(timing.busy + timing.idle)),
   ])
 
   "Marking it as it is:\n"
     + table_of(["workers", "ticks", "busy", "idle", "speedup", "in use"], cells)
+}
+
+// `timing` is the mark that the findings are about.
+pub fn findings(heap: Heap, found: Findings, timing: Timing) -> Text {
+  workers = counted(timing.workers, "worker")
+  if found.worst.is_empty() { return "No long chain causes idle ticks with {workers}.\n" }
+
+  all_idle = F64(timing.idle)
+  cells: List<List<Text>> = found.worst.map(chain => [
+    percent(chain.idle_ticks, all_idle),
+    chain.shape.title,
+    chain.length.with_commas(),
+    made_of(heap, chain),
+    heap.address_text(chain.first),
+    if chain.holder is some(holder) { object_text(heap, holder) } else { "a root" },
+  ])
+
+  var text = "Chains responsible for the {counted(timing.idle, "idle tick")} of {workers}:\n"
+    + table_of(
+      ["share", "shape", "length", "made of", "starts at", "held by"],
+      cells,
+      text_columns: ["shape", "made of", "starts at", "held by"],
+    )
+  if found.other_count > 0 {
+    others = counted(found.other_count, "more chain")
+    text.add("  and {others}, with {percent(found.other_idle_ticks, all_idle)} in all\n")
+  }
+
+  text
+}
+
+fn made_of(heap: Heap, chain: Chain) -> Text {
+  names = chain.classes.first_items(2).map(class => heap.class_name(class)).join(", ")
+  if chain.classes.size > 2 { "{names}, ..." } else { names }
+}
+
+fn object_text(heap: Heap, object: Object) -> Text {
+  "{heap.address_text(object)} {heap.class_name(heap.class(object))}"
 }
 
 // Lines up an indented table. Its columns hold numbers, apart from those that `text_columns` names.
@@ -42,4 +81,4 @@ fn counted(count: Int, noun: Str) -> Text {
 }
 
 fn ratio(a: Int, b: Int) -> Text { "{(F64(a) / F64(b)).to_fixed(2)}x" }
-fn percent(part: Int, whole: Int) -> Text { "{(100.0 * F64(part) / F64(whole)).to_fixed(1)}%" }
+fn percent(part: F64, whole: F64) -> Text { "{(100.0 * part / whole).to_fixed(1)}%" }
