@@ -20,7 +20,16 @@ pub type Trace {
   large_counts: Map<Int, Int>,
 }
 
-pub fn trace(heap: Heap) -> Trace {
+// An extra reference, which is followed after its source's own.
+pub data Shortcut { from: Object, to: Object }
+
+pub fn trace(heap: Heap, shortcuts: [Shortcut] = []) -> Trace {
+  var sources = BitSet.new(), targets = Map<Object, List<Object>>()
+  for shortcut in shortcuts {
+    sources.add(shortcut.from)
+    targets.get_or_insert(shortcut.from, []).push(shortcut.to)
+  }
+
   var marked = BitSet.new(), order = List<Object>()
   var child_counts = List<u8>(), large_counts = Map<Int, Int>()
   discover(heap.roots, edit marked, edit order)
@@ -29,7 +38,11 @@ pub fn trace(heap: Heap) -> Trace {
   while child_counts.size < order.size {
     position = child_counts.size
     first_child = order.size
-    discover(heap.references(order[position]), edit marked, edit order)
+    object = order[position]
+    discover(heap.references(object), edit marked, edit order)
+    if sources.has(object) and targets.get(object) is some(extra) {
+      discover(extra, edit marked, edit order)
+    }
 
     count = order.size - first_child
     if count >= large { large_counts[position] = count }

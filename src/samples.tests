@@ -1,6 +1,7 @@
 // Small heaps for the tests to work on.
 import random
 import ./heap { Builder, Heap, Object }
+import ./marking { Shortcut }
 
 // A heap whose addresses are indexes into `objects`.
 pub data Sample { roots: List<Int> = [], objects: List<SampleObject> = [] }
@@ -21,6 +22,22 @@ pub fn Sample.add_list(edit self, holder: Int?, class: Str, length: Int) -> igno
   var last = @add(holder, class)
   for _ in 1..length { last = @add(last, class) }
   last
+}
+
+// Adds a doubly linked list, whose holder refers to both of its ends.
+pub fn Sample.add_two_way_list(edit self, holder: Int, class: Str, length: Int) {
+  last = @add_list(holder, class, length)
+  for node in last - length + 1..last { @link(node + 1, node) }
+  @link(holder, last)
+}
+
+// Returns the sample with these shortcuts in its heap as ordinary references.
+pub fn Sample.with_links(take self, heap: Heap, shortcuts: [Shortcut]) -> Sample {
+  for shortcut in shortcuts {
+    @link(index_of(heap, shortcut.from), index_of(heap, shortcut.to))
+  }
+
+  self
 }
 
 pub fn Sample.heap(self) -> Heap {
