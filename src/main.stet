@@ -7,17 +7,23 @@ import ./heap { Heap, TooLarge }
 import ./listing
 import ./marking { Workers }
 import ./report
+import ./shortcuts
+import ./trials
 
 const chains_listed = 10
 
-// Measures how much of a heap can be marked in parallel.
+// Measures how much of a heap can be marked in parallel, and tests shortcuts across its long
+// chains.
 data Options {
   snapshot: cli.FileOrDash,  // a text listing of a heap, or - for standard input
   workers: WorkerCounts = WorkerCounts { counts: [1, 2, 4, 8, 16, 32] },  // how many to simulate
+  links: shortcuts.Budget = 64,  // the most shortcuts to propose
   min_chain: chains.MinLength = 16,  // the fewest objects that count as a chain
 }
 
-Options is cli.Cli { snapshot as "SNAPSHOT", workers as "-w --workers N,N..." }
+Options is cli.Cli {
+  snapshot as "SNAPSHOT", workers as "-w --workers N,N...", links as "-l --links"
+}
 
 // In ascending order, with no repeats.
 data WorkerCounts { counts: List<Workers> } where counts.size > 0
@@ -49,10 +55,23 @@ fn analyze(heap: Heap, options: Options) -> Text {
   summary = report.summary(heap, trace)
   if trace.order.is_empty() { return summary }
 
-  timings = options.workers.counts.map(workers => trace.time(workers))
+  counts = options.workers.counts
+  timings = counts.map(workers => trace.time(workers))
   most = timings[timings.size - 1]
   findings = chains.find(heap, trace, most.workers, options.min_chain, chains_listed)
-  [summary, report.timings(timings), report.findings(heap, findings, most)].join("\n")
+  sets = shortcuts.propose(heap, trace, options.links, options.min_chain)
+
+  // Only one trace is in memory at a time.
+  reachable = trace.into_marked()
+  tried = sets.map(set => trials.rerun(heap, reachable, set, counts))
+  recommended = trials.recommend(tried, most.ticks)
+
+  [
+    summary,
+    report.timings(timings),
+    report.findings(heap, findings, most),
+    report.advice(heap, timings, tried, recommended),
+  ].join("\n")
 }
 
 fn report_error(exit_code: u8, message: Str) -> u8 {

@@ -21,6 +21,8 @@ const pair_report = """
 
   No long chain causes idle ticks with 4 workers.
 
+  No shortcuts are recommended: no set within the limit makes the heap shallower.
+
   """
 
 fn with_tool(scene: fn()) {
@@ -92,5 +94,41 @@ test "chains past the tenth are summed up, and a class can't control the termina
   with_tool(() => {
     output = run_command("-", input: input).stdout
     expect output.contains("  and 2 more chains, with 16.7% in all\n") and not output.has(0x1b)
+  })
+}
+
+const log = "root 1\n1 Log 100\n" + list_lines("Call", 100, 219)
+
+const advice_sections = """
+  Shortcut sets tried with 4 workers:
+    links  ticks   gain
+        1     61  1.98x
+        3     31  3.90x
+        7     31  3.90x
+
+  Recommended: 3 shortcuts.
+    from   to
+    1 Log  130 Call
+    1 Log  160 Call
+    1 Log  190 Call
+
+  Predicted gains with the recommended shortcuts:
+    workers  ticks before  ticks after  busy  idle   gain
+          1           121          121   121     0  1.00x
+          4           121           31   121     3  3.90x
+
+  """
+
+test "the fewest links that get the gain are recommended" with scenarios {
+  with_tool(() => {
+    expect run_command("- -w 1,4 -l 7 --min-chain 2", input: log).stdout.ends_with(advice_sections)
+  })
+}
+
+test "nothing is recommended if nothing is gained, or no link is allowed" with scenarios {
+  with_tool(() => {
+    expect run_command("- -w 1", input: log).stdout.ends_with("tried gains over 1%.\n")
+    expect run_command("- -l 0", input: log).stdout.ends_with("makes the heap shallower.\n")
+    expect run_command("- -l -1", input: log).exit_code == 2
   })
 }

@@ -16,6 +16,7 @@ const large: u8 = 255
 pub type Trace {
   pub readonly order: List<Object>,
   pub readonly root_count: Size,
+  marked: BitSet,
   child_counts: List<u8>,
   large_counts: Map<Int, Int>,
 }
@@ -49,7 +50,7 @@ pub fn trace(heap: Heap, shortcuts: [Shortcut] = []) -> Trace {
     child_counts.push(u8(min(count, large)))
   }
 
-  Trace { order, root_count, child_counts, large_counts }
+  Trace { order, root_count, marked, child_counts, large_counts }
 }
 
 // Marks and queues each of the objects that isn't marked yet.
@@ -58,6 +59,9 @@ fn discover(objects: [Object], edit marked: BitSet, edit queue: List<Object>) {
     if marked.add(object) { queue.push(object) }
   }
 }
+
+// Returns the objects that the mark reached, and frees the rest of the trace.
+pub fn Trace.into_marked(take self) -> BitSet { take @marked }
 
 pub fn Trace.child_count(self, position: Int) -> Int {
   count = @child_counts[position]

@@ -3,6 +3,7 @@ import unicode { Align }
 import ./chains { Chain, Findings }
 import ./heap { Heap, Object }
 import ./marking { Timing, Trace }
+import ./trials { Trial }
 
 pub fn summary(heap: Heap, trace: Trace) -> Text {
   reachable = trace.order.size
@@ -57,6 +58,55 @@ pub fn findings(heap: Heap, found: Findings, timing: Timing) -> Text {
   }
 
   text
+}
+
+// `before` has the marks without shortcuts, with the most workers last.
+pub fn advice(heap: Heap, before: [Timing], tried: [Trial], recommended: Trial?) -> Text {
+  if tried.is_empty() {
+    return "No shortcuts are recommended: no set within the limit makes the heap shallower.\n"
+  }
+
+  trials = trial_table(before[before.size - 1], tried)
+  chosen = recommended
+    else return "{trials}\nNo shortcuts are recommended: no set that was tried gains over 1%.\n"
+  [trials, links(heap, chosen), gains(before, chosen.timings)].join("\n")
+}
+
+fn trial_table(before: Timing, tried: [Trial]) -> Text {
+  cells: List<List<Text>> = tried.map(trial => [
+    trial.shortcuts.size.with_commas(),
+    trial.ticks().with_commas(),
+    ratio(before.ticks, trial.ticks()),
+  ])
+
+  "Shortcut sets tried with {counted(before.workers, "worker")}:\n"
+    + table_of(["links", "ticks", "gain"], cells)
+}
+
+fn links(heap: Heap, trial: Trial) -> Text {
+  cells: List<List<Text>> = trial.shortcuts.map(shortcut => [
+    object_text(heap, shortcut.from),
+    object_text(heap, shortcut.to),
+  ])
+
+  "Recommended: {counted(cells.size, "shortcut")}.\n"
+    + table_of(["from", "to"], cells, text_columns: ["from", "to"])
+}
+
+fn gains(before: [Timing], after: [Timing]) -> Text {
+  require before.size == after.size
+
+  cells: List<List<Text>> = List.filled_by(after.size, row => [
+    after[row].workers.with_commas(),
+    before[row].ticks.with_commas(),
+    after[row].ticks.with_commas(),
+    after[row].busy.with_commas(),
+    after[row].idle.with_commas(),
+    ratio(before[row].ticks, after[row].ticks),
+  ])
+
+  "Predicted gains with the recommended shortcuts:\n"
+    + table_of(["workers", "ticks before", "ticks after", "busy", "idle", "gain"], cells)
 }
 
 fn made_of(heap: Heap, chain: Chain) -> Text {

@@ -1,0 +1,61 @@
+import sim
+import tasks
+import ./model
+import ./samples { Sample, random_sample }
+import ./shortcuts
+
+// Returns a trial that has this many links and took this many ticks.
+fn trial_of(links: Int, ticks: Int) -> Trial {
+  var sample = Sample {}
+  sample.add_list(none, "Node", ticks)
+  heap = sample.heap()
+  rerun(heap, marking.trace(heap).into_marked(), List.filled(links, Shortcut { from: 0, to: 0 }), [
+    2,
+  ])
+}
+
+// Each result is a number of links and the ticks that they took.
+fn recommended_links(ticks_before: Int, results: [(Int, Int)]) -> Int? {
+  trials = results.map(((links, ticks)) => trial_of(links, ticks))
+  recommend(trials, ticks_before)?.shortcuts.size
+}
+
+expect recommended_links(200, []) is none
+expect recommended_links(200, [(1, 200), (2, 201)]) is none
+expect recommended_links(200, [(1, 200), (2, 199)]) is none
+expect recommended_links(200, [(1, 200), (2, 198)]) == 2
+expect recommended_links(50, [(1, 50), (2, 49)]) == 2
+expect recommended_links(200, [(4, 100), (2, 101), (1, 102)]) == 2
+expect recommended_links(200, [(1, 100), (2, 100), (4, 150)]) == 1
+
+test "the plain simulation agrees that a recommended set shortens the mark" (
+  seed: u32,
+  size: u8,
+  budget: u8,
+) {
+  sample = random_sample(seed, size)
+  heap = sample.heap()
+  trace = marking.trace(heap)
+  ticks_before = trace.time(4).ticks
+  sets = shortcuts.propose(heap, trace, budget, 2)
+  reachable = trace.into_marked()
+
+  if recommend(sets.map(set => rerun(heap, reachable, set, [1, 4])), ticks_before) is some(trial) {
+    after = model.simulate_mark(sample.with_links(heap, trial.shortcuts), 4)
+    expect after.ticks == trial.ticks() and after.ticks < model.simulate_mark(sample, 4).ticks
+    expect after.scanned.sorted() == model.reachable(sample)
+  }
+}
+
+test "a shortcut to garbage is caught" {
+  var sample = Sample {}
+  sample.add_list(none, "Node", 2)
+  sample.objects[0].references.clear()
+  heap = sample.heap()
+  reachable = marking.trace(heap).into_marked()
+
+  sim.allow_panics(1)
+  expect tasks.isolated(
+    () => rerun(heap, reachable, [Shortcut { from: 0, to: 1 }], [1]).ticks()
+  ) fails tasks.StopReport { .. }
+}
