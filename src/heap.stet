@@ -43,16 +43,33 @@ pub fn Heap.references(self, object: Object) -> [Object] {
   @targets[span.start..span.end]
 }
 
+// Starts loading what `references` will need for the objects that come later in a queue.
+pub inline fn Heap.prefetch_ahead(self, queue: [Object], position: Int) {
+  if queue.get(position + 16) is some(far) { @spans.prefetch(far) }
+  if queue.get(position + 8) is some(near) { @targets.prefetch(@spans[near].start) }
+}
+
 pub fn Heap.class(self, object: Object) -> Class { @classes[object] }
 pub fn Heap.class_name(self, class: Class) -> Str { @class_names[class] }
 pub fn Heap.address_text(self, object: Object) -> Text { @notation.write(@addresses[object]) }
 
-pub type Defined = first_time | again
+pub type Invalid = too_large | defined_twice(address: Text) | never_defined(address: Text)
 
-// The snapshot has more objects, references or classes than 32 bits can number.
-pub data TooLarge {}
+pub Invalid is Shown {
+  fn text(self) -> Text {
+    match self {
+      :too_large => "the snapshot has too many objects or references to number in 32 bits"
+      :defined_twice(address) => "the snapshot has two objects at {address}"
+      :never_defined(address) => "the snapshot refers to {address}, but has no object there"
+    }
+  }
+}
 
 const empty_slot: Object = u32.max_value()
+const batch_size = 128
+
+data Mention { address: u64, role: Role }
+type Role = root | definition(Class) | reference
 
 // Collects objects in any order, so a reference may come before the object that it names.
 pub type Builder {
@@ -62,8 +79,12 @@ pub type Builder {
   // slot takes just 4 bytes.
   slots: List<Object> = List.filled(16, empty_slot),
 
-  // The object that was defined last, which `add_reference` adds to.
+  // Nearly every lookup misses the cache, so they're done in batches, whose misses overlap.
+  batch: List<Mention> = [],
+
+  // The object that was defined last, which references are added to.
   current: Object? = none,
+  first_duplicate: u64? = none,
 }
 
 pub fn Builder.new() -> Builder { Builder {} }
@@ -74,40 +95,69 @@ pub fn Builder.add_class(edit self, name: Str) -> Class {
   class
 }
 
-pub fn Builder.add_root(edit self, address: u64) {
-  root = @object_at(address)
-  @heap.roots.push(root)
+pub fn Builder.add_root(edit self, address: u64) { @mention(address, :root) }
+
+pub fn Builder.add_object(edit self, address: u64, class: Class) {
+  @mention(address, :definition(class))
 }
 
-// Defines an object with no references yet, unless its address is already defined.
-pub fn Builder.add_object(edit self, address: u64, class: Class) -> Defined {
-  object = @object_at(address)
-  if @heap.classes[object] != undefined { return :again }
-
-  start = u32(@heap.targets.size)
-  @heap.classes[object] = class
-  @heap.spans[object] = Span { start, end: start }
-  @heap.object_count += 1
-  @current = object
-  :first_time
-}
-
-// Adds a reference from the object that was defined last.
-pub fn Builder.add_reference(edit self, address: u64) {
-  holder = @current else panic("an object comes before its references")
-  target = @object_at(address)
-  @heap.spans[holder].end = next_index(@heap.targets.size) + 1
-  @heap.targets.push(target)
-  @heap.reference_count += 1
-}
-
-// Returns an address that a root or a reference names, but that no object has.
-pub fn Builder.first_undefined(self) -> u64? { @heap.addresses[try @heap.classes.find(undefined)] }
+// Adds a reference from the object that was added last.
+pub fn Builder.add_reference(edit self, address: u64) { @mention(address, :reference) }
 
 pub fn Builder.finish(take self, notation: Notation) -> Heap {
+  @apply_batch()
+  if @first_duplicate is some(address) { fail Invalid.defined_twice(notation.write(address)) }
+
   var heap = take @heap
   heap.notation = notation
+  if heap.classes.find(undefined) is some(object) {
+    fail Invalid.never_defined(heap.address_text(u32(object)))
+  }
+
   heap
+}
+
+fn Builder.mention(edit self, address: u64, role: Role) {
+  @slots.prefetch(home_slot(address, @slots.size))
+  @batch.push(Mention { address, role })
+  if @batch.size == batch_size { @apply_batch() }
+}
+
+fn Builder.apply_batch(edit self) {
+  for mention in @batch {
+    slot = home_slot(mention.address, @slots.size)
+    for occupant in @slots[slot..].first_items(4) {
+      if occupant == empty_slot { break }
+      @heap.addresses.prefetch(occupant)
+    }
+  }
+
+  for index in 0..@batch.size { @apply(@batch[index]) }
+  @batch.clear()
+}
+
+fn Builder.apply(edit self, mention: Mention) {
+  object = @object_at(mention.address)
+  match mention.role {
+    :root => @heap.roots.push(object)
+    :definition(class) => {
+      if @heap.classes[object] != undefined {
+        @first_duplicate = @first_duplicate else mention.address
+      }
+
+      start = u32(@heap.targets.size)
+      @heap.classes[object] = class
+      @heap.spans[object] = Span { start, end: start }
+      @heap.object_count += 1
+      @current = object
+    }
+    :reference => {
+      holder = @current else panic("an object comes before its references")
+      @heap.spans[holder].end = next_index(@heap.targets.size) + 1
+      @heap.targets.push(object)
+      @heap.reference_count += 1
+    }
+  }
 }
 
 // Returns the number of the object at an address, and numbers it if it's new.
@@ -139,6 +189,7 @@ fn Builder.grow(edit self) {
   @slots = []  // Free the old table first, so that the two are never in memory together.
   @slots = List.filled(size, empty_slot)
   for object, address in @heap.addresses {
+    if @heap.addresses.get(object + 16) is some(later) { @slots.prefetch(home_slot(later, size)) }
     var slot = home_slot(address, size)
     while @slots[slot] != empty_slot { slot = (slot + 1) & (size - 1) }
     @slots[slot] = u32(object)
@@ -151,6 +202,6 @@ fn home_slot(address: u64, slot_count: Int) -> Int {
 
 // Returns the index of a list's next item. The largest u32 is kept back to mean "none".
 fn next_index(size: Int) -> u32 {
-  if size >= u32.max_value() { fail TooLarge {} }
+  if size >= u32.max_value() { fail Invalid.too_large }
   u32(size)
 }

@@ -10,18 +10,12 @@ import ./heap { Builder, Class, Heap, Notation }
 pub table Problem | message: Str {
   bad_address     | "expected an address of up to 64 bits, such as 40 or 0x28"
   missing_class   | "expected a class name after the address"
-  defined_twice   | "an earlier line has an object at this address"
 }
 
-pub type Invalid = line(number: Int, Problem) | never_defined(address: Text)
+pub data BadLine { number: Int, problem: Problem }
 
-pub Invalid is Shown {
-  fn text(self) -> Text {
-    match self {
-      :line(number, problem) => "line {number}: {problem.message}"
-      :never_defined(address) => "no line defines the object at {address}"
-    }
-  }
+pub BadLine is Shown {
+  fn text(self) -> Text { "line {@number}: {@problem.message}" }
 }
 
 const separators = ascii_set(" \t\r\n")
@@ -61,10 +55,6 @@ pub fn Parser.feed(edit self, chunk: [u8]) {
 
 pub fn Parser.finish(take self) -> Heap {
   @feed("\n")
-  if @builder.first_undefined() is some(address) {
-    fail Invalid.never_defined(@notation.write(address))
-  }
-
   @builder.finish(@notation)
 }
 
@@ -74,7 +64,7 @@ fn Parser.read_word(edit self, word: [u8]) {
     :first_word => @expecting = if word == "root" { :root } else { :class(@address(word)) }
     :class(address) => {
       class = @class_named(word)
-      if @builder.add_object(address, class) is :again { fail @invalid(:defined_twice) }
+      @builder.add_object(address, class)
       @expecting = :reference
     }
     :reference => @builder.add_reference(@address(word))
@@ -84,7 +74,7 @@ fn Parser.read_word(edit self, word: [u8]) {
 }
 
 fn Parser.skip_rest_of_line(edit self) {
-  if @expecting is :class(_) { fail @invalid(:missing_class) }
+  if @expecting is :class(_) { fail @bad_line(:missing_class) }
   @expecting = :comment
 }
 
@@ -102,12 +92,12 @@ fn Parser.class_named(edit self, name: [u8]) -> Class {
 }
 
 fn Parser.address(edit self, word: [u8]) -> u64 {
-  digits = word.strip_prefix("0x") else return word.to_u64() else fail @invalid(:bad_address)
+  digits = word.strip_prefix("0x") else return word.to_u64() else fail @bad_line(:bad_address)
   @notation = :hex
-  parse_hex(digits) else fail @invalid(:bad_address)
+  parse_hex(digits) else fail @bad_line(:bad_address)
 }
 
-fn Parser.invalid(self, problem: Problem) -> Invalid { :line(@line_number, problem) }
+fn Parser.bad_line(self, problem: Problem) -> BadLine { BadLine { number: @line_number, problem } }
 
 // `parse_digits` stops at 63 bits, and a tagged or kernel address uses all 64.
 fn parse_hex(digits: [u8]) -> u64? {

@@ -1,3 +1,5 @@
+import ./heap { Invalid }
+
 fn parse_in_chunks(text: Str, chunk_size: Int) -> Heap {
   var parser = Parser.new()
   for chunk in text.bytes.chunks(chunk_size) { parser.feed(chunk) }
@@ -31,15 +33,15 @@ expect written(parse("0x0ffffffffffffffff A")) == "0xffffffffffffffff A"
 
 test "an address is a number of up to 64 bits" {
   word = each("x", "-1", "0x", "0xg", "1.5", "0x10000000000000000", "18446744073709551616")
-  expect parse(each("\n{word} A", "\n1 A {word}", "\nroot {word}")) fails Invalid.line(
-    2,
-    :bad_address,
-  )
+  expect parse(each("\n{word} A", "\n1 A {word}", "\nroot {word}")) fails BadLine {
+    number: 2,
+    problem: :bad_address,
+  }
 }
 
-expect parse("1") fails Invalid.line(1, :missing_class)
-expect parse("1 # A") fails Invalid.line(1, :missing_class)
-expect parse("1 A\n0x1 B") fails Invalid.line(2, :defined_twice)
+expect parse("1") fails BadLine { number: 1, problem: :missing_class }
+expect parse("1 # A") fails BadLine { number: 1, problem: :missing_class }
+expect parse("1 A\n0x1 B") fails Invalid.defined_twice("0x1")
 expect parse("1 A 2") fails Invalid.never_defined("2")
 expect parse("root 0x20") fails Invalid.never_defined("0x20")
 

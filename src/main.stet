@@ -3,7 +3,7 @@ import cli
 import io
 import system
 import ./chains
-import ./heap { Heap, TooLarge }
+import ./heap { Heap, Invalid }
 import ./listing
 import ./marking { Workers }
 import ./report
@@ -82,8 +82,8 @@ fn main() -> u8 {
   options = cli.read<Options>("markers") catch e { return cli.report(e) }
   heap = read_heap(options.snapshot) catch e {
     return match e {
-      listing.Invalid(invalid) => report_error(1, "{invalid}")
-      TooLarge(_) => report_error(1, "the snapshot has over 4 billion objects or references")
+      listing.BadLine(bad_line) => report_error(1, "{bad_line}")
+      Invalid(invalid) => report_error(1, "{invalid}")
       io.Error(error) => report_error(2, "{error}")
     }
   }

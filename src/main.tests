@@ -43,8 +43,11 @@ test "a snapshot that's invalid or missing is refused" with scenarios {
       stderr: "markers: line 2: expected a class name after the address\n",
     }
 
-    expect run_command("-", input: "1 A 2")
-      == CommandResult { exit_code: 1, stderr: "markers: no line defines the object at 2\n" }
+    expect run_command("-", input: "1 A 2") == CommandResult {
+      exit_code: 1,
+      stderr: "markers: the snapshot refers to 2, but has no object there\n",
+    }
+
     expect run_command("x")
       == CommandResult { exit_code: 2, stderr: "markers: \"x\": no such file or folder\n" }
   })

@@ -39,6 +39,7 @@ pub fn trace(heap: Heap, shortcuts: [Shortcut] = []) -> Trace {
   while child_counts.size < order.size {
     position = child_counts.size
     first_child = order.size
+    heap.prefetch_ahead(order, position)
     object = order[position]
     discover(heap.references(object), edit marked, edit order)
     if sources.has(object) and targets.get(object) is some(extra) {

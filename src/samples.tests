@@ -45,7 +45,7 @@ pub fn Sample.heap(self) -> Heap {
   for root in @roots { builder.add_root(u64(root)) }
   for address, object in @objects {
     class = classes.get_or_insert_by(object.class, () => builder.add_class(object.class))
-    _ = builder.add_object(u64(address), class)
+    builder.add_object(u64(address), class)
     for target in object.references { builder.add_reference(u64(target)) }
   }
 

@@ -62,6 +62,7 @@ fn Planner.new(heap: Heap, trace: Trace) -> Planner {
   trace.each_position((position, first_child, end) => {
     if position < trace.root_count { first_deep = end }
     for child in first_child..end {
+      heap.prefetch_ahead(trace.order, child)
       if heap.references(trace.order[child]).has(trace.order[position]) { leads_back.add(child) }
     }
   })
