@@ -28,6 +28,7 @@ pub type Heap {
   pub readonly roots: List<Object> = [],
   pub readonly object_count: Int = 0,
   pub readonly reference_count: Int = 0,
+  pub readonly dangling_count: Int = 0,  // Roots and references that were left out.
   targets: List<Object> = [],
   class_names: List<Text> = [],
   notation: Notation = :hex,
@@ -104,17 +105,43 @@ pub fn Builder.add_object(edit self, address: u64, class: Class) {
 // Adds a reference from the object that was added last.
 pub fn Builder.add_reference(edit self, address: u64) { @mention(address, :reference) }
 
-pub fn Builder.finish(take self, notation: Notation) -> Heap {
+// What to do about a root or a reference that names an address with no object.
+pub type Dangling = refuse | leave_out
+
+pub fn Builder.finish(take self, notation: Notation, dangling: Dangling = :refuse) -> Heap {
   @apply_batch()
   if @first_duplicate is some(address) { fail Invalid.defined_twice(notation.write(address)) }
 
   var heap = take @heap
   heap.notation = notation
   if heap.classes.find(undefined) is some(object) {
-    fail Invalid.never_defined(heap.address_text(u32(object)))
+    match dangling {
+      :refuse => fail Invalid.never_defined(heap.address_text(u32(object)))
+      :leave_out => heap.remove_dangling()
+    }
   }
 
   heap
+}
+
+// The undefined objects keep their numbers, but nothing leads to them any more.
+fn Heap.remove_dangling(edit self) {
+  root_count = @roots.size
+  @roots.retain(root => @classes[root] != undefined)
+  @dangling_count = root_count - @roots.size
+
+  for edit span in @spans {
+    var end = span.start
+    for index in span.start..span.end {
+      if @classes[@targets[index]] == undefined { continue }
+      @targets[end] = @targets[index]
+      end += 1
+    }
+
+    @dangling_count += span.end - end
+    @reference_count -= span.end - end
+    span.end = end
+  }
 }
 
 fn Builder.mention(edit self, address: u64, role: Role) {

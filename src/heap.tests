@@ -17,5 +17,17 @@ test "objects keep their addresses and references as the table grows" {
   expect builder.finish(:hex) fails Invalid.defined_twice("0x700000000")
 }
 
+test "dangling roots and references can be left out" {
+  var builder = Builder.new()
+  for root in [9, 1] { builder.add_root(u64(root)) }
+  builder.add_object(1, builder.add_class("Node"))
+  for target in [8, 1, 9, 1] { builder.add_reference(u64(target)) }
+
+  heap = builder.finish(:decimal, :leave_out)
+  expect heap.roots.map(root => heap.address_text(root)) == ["1"]
+  expect heap.references(heap.roots[0]).map(target => heap.address_text(target)) == ["1", "1"]
+  expect (heap.object_count, heap.reference_count, heap.dangling_count) == (1, 2, 3)
+}
+
 expect next_index(4_294_967_294) == 4_294_967_294
 expect next_index(4_294_967_295) fails Invalid.too_large
