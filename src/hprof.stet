@@ -1,0 +1,267 @@
+// Reads a heap from an HPROF file, as `jcmd PID GC.heap_dump FILE` writes, in a single pass.
+//
+// After its header, the file is a series of records. Some hold names, and others hold a series of
+// heap records, one for each root, class, instance or array. Numbers are big-endian. Every instance
+// and array of objects also refers to its class, since that keeps the class's static fields alive.
+import io
+import ./heap { Builder, Class, Heap }
+import ./java_classes { Declaration, Field, Layout, Primitive }
+
+const signature = "JAVA PROFILE 1.0."
+const reference_code = 2
+const max_name_size = 65_535  // The JVM has no longer names, so a longer string isn't needed.
+
+pub table Problem | message: Str {
+  truncated       | "the dump ends too soon"
+  bad_header      | "this isn't a version of HPROF that the JVM writes"
+  no_heap         | "the file has no heap in it"
+  unknown_record  | "a heap record is of an unknown kind"
+  unknown_type    | "a field or an array is of an unknown type"
+  unknown_name    | "a name is used before it's given"
+  unknown_class   | "an instance comes before its class or a superclass"
+  wrong_size      | "a record's size doesn't match its contents"
+}
+
+pub data Damaged { offset: Int, problem: Problem }
+
+pub Damaged is Shown {
+  fn text(self) -> Text { "byte {@offset}: {@problem.message}" }
+}
+
+// Looks at the start of the input, without consuming it.
+pub fn is_next(edit input: io.Reader) -> Bool {
+  _ = input.fill(signature.size)
+  input.buffered().starts_with(signature)
+}
+
+pub fn read(take input: io.Reader) -> Heap {
+  var dump = Dump { input }
+  dump.read_header()
+
+  var has_heap = false, awaits_end = false
+  while dump.input.fill(1) > 0 {
+    tag = dump.number(1)
+    dump.skip(4)  // The time.
+    size = dump.count(4)
+    end = dump.input.position() + size
+    match tag {
+      0x01 => dump.read_string(size)
+      0x02 => dump.read_class_name()
+      0x0c | 0x1c => {
+        (has_heap, awaits_end) = (true, tag == 0x1c)  // A heap in segments has an end record.
+        while dump.input.position() < end { dump.read_heap_record() }
+      }
+      0x2c => awaits_end = false
+      else => dump.skip(size)
+    }
+
+    if dump.input.position() != end { fail dump.damaged(:wrong_size) }
+  }
+
+  if awaits_end { fail dump.damaged(:truncated) }
+  if not has_heap { fail dump.damaged(:no_heap) }
+  dump.builder.finish(:hex, dangling: :leave_out)
+}
+
+type Dump {
+  input: io.Reader,
+  id_size: Int = 8,
+  builder: Builder = Builder.new(),
+  strings: Map<u64, Text> = Map(),
+  classes: Map<Text, Class> = Map(),
+
+  // These are by the class's address.
+  named: Map<u64, (Text, Class)> = Map(),
+  declarations: Map<u64, Declaration> = Map(),
+  layouts: Map<u64, Layout> = Map(),
+}
+
+fn Dump.read_header(edit self) {
+  @skip(signature.size)
+  version = @number(2)  // A digit and a zero byte.
+  @id_size = @count(4)
+  if version is not 0x3100 | 0x3200 or @id_size is not 4 | 8 { fail @damaged(:bad_header) }
+  @skip(8)  // The time.
+}
+
+fn Dump.read_string(edit self, record_size: Int) {
+  id = @id()
+  size = record_size - @id_size
+  if size < 0 { fail @damaged(:wrong_size) }
+  if size <= max_name_size {
+    @need(size)
+    @strings[id] = @input.buffered()[..size].utf8_lossy()
+  }
+
+  @skip(size)
+}
+
+fn Dump.read_class_name(edit self) {
+  @skip(4)  // A serial number.
+  address = @id()
+  @skip(4)  // A stack trace.
+  name = java_classes.readable_name(@name())
+  @named[address] = (name, @class_called(name))
+}
+
+fn Dump.read_heap_record(edit self) {
+  match @number(1) {
+    0xff | 0x05 | 0x07 => @read_root(0)  // Unknown, a system class, or a monitor.
+    0x04 | 0x06 => @read_root(4)         // A native stack, or a thread's block.
+    0x02 | 0x03 | 0x08 => @read_root(8)  // A JNI local, a Java frame, or a thread.
+    0x01 => @read_root(@id_size)         // A JNI global.
+    0x20 => @read_class()
+    0x21 => @read_instance()
+    0x22 => @read_object_array()
+    0x23 => @read_primitive_array()
+    else => fail @damaged(:unknown_record)
+  }
+}
+
+fn Dump.read_root(edit self, details_size: Int) {
+  address = @id()
+  @skip(details_size)
+  if address != 0 { @builder.add_root(address) }
+}
+
+fn Dump.read_class(edit self) {
+  address = @object_address()
+  name = copy (@named.get(address) else fail @damaged(:unknown_name)).0
+  @builder.add_object(address, @class_called("class {name}"))
+
+  superclass = @read_reference()
+  for _ in 0..3 { @read_reference() }  // Its loader, signers and protection domain.
+  @skip(2 * @id_size + 4)              // Two reserved ids, and an instance's size.
+
+  for _ in 0..@count(2) {  // The constant pool.
+    @skip(2)
+    @read_value()
+  }
+
+  for _ in 0..@count(2) {  // The static fields.
+    @skip(@id_size)
+    @read_value()
+  }
+
+  var fields = List<Field>()
+  for _ in 0..@count(2) {
+    field_name = @name()
+    code = @number(1)
+    fields.push(Field {
+      name: field_name,
+      size: @size_of(code),
+      is_reference: code == reference_code,
+    })
+  }
+
+  @declarations[address] = Declaration { name, superclass, fields }
+}
+
+fn Dump.read_value(edit self) {
+  code = @number(1)
+  if code == reference_code { @read_reference() } else { @skip(@size_of(code)) }
+}
+
+fn Dump.read_instance(edit self) {
+  address = @object_address()
+  class = @id()
+  size = @count(4)
+  if not @layouts.has(class) {
+    @layouts[class] =
+      java_classes.layout_of(class, @declarations) else fail @damaged(:unknown_class)
+  }
+
+  @add_object_of(address, class)
+  layout = @layouts.get(class) else panic("it was just stored")
+  if size != layout.size { fail @damaged(:wrong_size) }
+  if @input.fill(size) < size { fail @damaged(:truncated) }
+
+  for offset in layout.offsets {
+    target = big_endian(@input.buffered()[offset..offset + @id_size])
+    if target != 0 { @builder.add_reference(target) }
+  }
+
+  @input.skip(size)
+}
+
+fn Dump.read_object_array(edit self) {
+  address = @object_address()
+  length = @count(4)
+  @add_object_of(address, @id())
+  for _ in 0..length { @read_reference() }
+}
+
+fn Dump.read_primitive_array(edit self) {
+  address = @object_address()
+  length = @count(4)
+  item = @primitive(@number(1))
+  @builder.add_object(address, @class_called("{item.name}[]"))
+  @skip(length * item.size)
+}
+
+fn Dump.add_object_of(edit self, address: u64, class_address: u64) {
+  (_, class) = @named.get(class_address) else fail @damaged(:unknown_name)
+  @builder.add_object(address, class)
+  @builder.add_reference(class_address)
+}
+
+// Reads an address, and unless it's null, adds it to the latest object's references.
+fn Dump.read_reference(edit self) -> ignorable u64 {
+  address = @id()
+  if address != 0 { @builder.add_reference(address) }
+  address
+}
+
+fn Dump.class_called(edit self, name: Str) -> Class {
+  @classes.get_or_insert_by(name, () => @builder.add_class(name))
+}
+
+fn Dump.size_of(self, code: u64) -> Int {
+  if code == reference_code { @id_size } else { @primitive(code).size }
+}
+
+fn Dump.primitive(self, code: u64) -> Primitive {
+  Primitive.all.first_where(each => each.code == code) else fail @damaged(:unknown_type)
+}
+
+fn Dump.object_address(edit self) -> u64 {
+  address = @id()
+  @skip(4)  // Where it was allocated.
+  address
+}
+
+fn Dump.name(edit self) -> Text {
+  id = @id()
+  @strings.get(id) else fail @damaged(:unknown_name)
+}
+
+fn Dump.id(edit self) -> u64 { @number(@id_size) }
+fn Dump.count(edit self, size: Int) -> Int { Int(@number(size)) }
+
+inline fn Dump.number(edit self, size: Int) -> u64 {
+  @need(size)
+  number = big_endian(@input.buffered()[..size])
+  @input.skip(size)
+  number
+}
+
+inline fn Dump.need(edit self, size: Int) {
+  if @input.fill(size) < size { fail @damaged(:truncated) }
+}
+
+// Skips any number of bytes, without holding them all in memory.
+fn Dump.skip(edit self, size: Int) {
+  if size <= @input.buffered().size { return @input.skip(size) }
+  if not @input.seek(@input.position() + size) { fail @damaged(:truncated) }
+}
+
+fn Dump.damaged(self, problem: Problem) -> Damaged {
+  Damaged { offset: @input.position(), problem }
+}
+
+inline fn big_endian(bytes: [u8]) -> u64 {
+  if bytes.size == 8 { return bytes.load_be64(0) }
+  var number = u64(0)
+  for byte in bytes { number = (number << 8) | byte }
+  number
+}
