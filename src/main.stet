@@ -4,6 +4,7 @@ import io
 import system
 import ./chains
 import ./heap { Heap, Invalid }
+import ./hprof
 import ./listing
 import ./marking { Workers }
 import ./report
@@ -15,7 +16,7 @@ const chains_listed = 10
 // Measures how much of a heap can be marked in parallel, and tests shortcuts across its long
 // chains.
 data Options {
-  snapshot: cli.FileOrDash,  // a text listing of a heap, or - for standard input
+  snapshot: cli.FileOrDash,  // an HPROF dump or a text listing, or - for standard input
   workers: WorkerCounts = WorkerCounts { counts: [1, 2, 4, 8, 16, 32] },  // how many to simulate
   links: shortcuts.Budget = 64,  // the most shortcuts to propose
   min_chain: chains.MinLength = 16,  // the fewest objects that count as a chain
@@ -45,8 +46,11 @@ WorkerCounts is FromText {
 }
 
 fn read_heap(snapshot: cli.FileOrDash) -> Heap {
+  var input = io.reader_or_stdin(snapshot.path())
+  if hprof.is_next(edit input) { return hprof.read(input) }
+
   var parser = listing.Parser.new()
-  for chunk in io.reader_or_stdin(snapshot.path()) { parser.feed(chunk) }
+  for chunk in take input { parser.feed(chunk) }
   parser.finish()
 }
 
@@ -83,6 +87,7 @@ fn main() -> u8 {
   heap = read_heap(options.snapshot) catch e {
     return match e {
       listing.BadLine(bad_line) => report_error(1, "{bad_line}")
+      hprof.Damaged(damaged) => report_error(1, "{damaged}")
       Invalid(invalid) => report_error(1, "{invalid}")
       io.Error(error) => report_error(2, "{error}")
     }

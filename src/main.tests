@@ -135,3 +135,10 @@ test "nothing is recommended if nothing is gained, or no link is allowed" with s
     expect run_command("- -l -1", input: log).exit_code == 2
   })
 }
+
+test "a dump is told from a listing by its first bytes" with scenarios {
+  with_tool(() => {
+    expect run_command("-", input: "JAVA PROFILE 1.0.2")
+      == CommandResult { exit_code: 1, stderr: "markers: byte 17: the dump ends too soon\n" }
+  })
+}

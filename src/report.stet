@@ -7,9 +7,15 @@ import ./trials { Trial }
 
 pub fn summary(heap: Heap, trace: Trace) -> Text {
   reachable = trace.order.size
-  text = "The heap has {counted(heap.object_count, "object")} and "
+  var text = "The heap has {counted(heap.object_count, "object")} and "
     + "{counted(heap.reference_count, "reference")}, with {reachable.with_commas()} reachable "
     + "from {counted(trace.root_count, "root")}.\n"
+  if heap.dangling_count > 0 {
+    text.add(
+      "That leaves out {counted(heap.dangling_count, "reference")} to objects that the snapshot lacks.\n"
+    )
+  }
+
   if reachable == 0 { return text + "There's nothing to mark.\n" }
 
   depth = trace.depth()
