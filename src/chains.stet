@@ -32,6 +32,9 @@ pub data Findings {
   other_idle_ticks: F64,
 }
 
+// A chain isn't worth describing if the worst one causes this many times its idle ticks.
+const negligible = 1000.0
+
 // Finds the chains that leave any of these workers idle, and describes up to `limit` of them.
 pub fn find(
   heap: Heap,
@@ -44,10 +47,11 @@ pub fn find(
   var blamed = blame(heap, trace, paths, workers, min_length)
   blamed.sort_by(((_, stretch)) => (-stretch.idle_ticks, stretch.start))
 
-  others = blamed[min(limit, blamed.size)..]
+  worst = blamed.first_items(limit)
+    .filter(((_, stretch)) => stretch.idle_ticks * negligible >= blamed[0].1.idle_ticks)
+  others = blamed[worst.size..]
   Findings {
-    worst: blamed.first_items(limit)
-      .map(((shape, stretch)) => describe(heap, trace, paths, shape, stretch)),
+    worst: worst.map(((shape, stretch)) => describe(heap, trace, paths, shape, stretch)),
     other_count: others.size,
     other_idle_ticks: others.sum(((_, stretch)) => stretch.idle_ticks),
   }

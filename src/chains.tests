@@ -69,6 +69,15 @@ test "a list isn't hidden by the short lists that hang from it" {
   expect findings.other_count == 500
 }
 
+test "a chain that's negligible beside the worst is only counted" {
+  var sample = Sample {}
+  sample.add_list(none, "Short", 5)
+  sample.add_list(none, "Long", 200)
+  heap = sample.heap()
+  findings = find(heap, marking.trace(heap), 4, 5, 10)
+  expect findings.worst.map(chain => chain.length) == [200] and findings.other_count == 1
+}
+
 test "no idle tick is blamed twice" (seed: u32, size: u8, min_length: u8) {
   heap = random_sample(seed, size).heap()
   trace = marking.trace(heap)

@@ -110,10 +110,10 @@ const advice_sections = """
         7     31  3.90x
 
   Recommended: 3 shortcuts.
-    from   to
-    1 Log  130 Call
-    1 Log  160 Call
-    1 Log  190 Call
+    steps bridged  from   to
+               31  1 Log  130 Call
+               61  1 Log  160 Call
+               91  1 Log  190 Call
 
   Predicted gains with the recommended shortcuts:
     workers  ticks before  ticks after  busy  idle   gain

@@ -22,7 +22,8 @@ pub type Trace {
 }
 
 // An extra reference, which is followed after its source's own.
-pub data Shortcut { from: Object, to: Object }
+// `steps` is how many references the mark would otherwise follow to get from one end to the other.
+pub data Shortcut { from: Object, to: Object, steps: Int }
 
 pub fn trace(heap: Heap, shortcuts: [Shortcut] = []) -> Trace {
   var sources = BitSet.new(), targets = Map<Object, List<Object>>()

@@ -91,12 +91,13 @@ fn trial_table(before: Timing, tried: [Trial]) -> Text {
 
 fn links(heap: Heap, trial: Trial) -> Text {
   cells: List<List<Text>> = trial.shortcuts.map(shortcut => [
+    shortcut.steps.with_commas(),
     object_text(heap, shortcut.from),
     object_text(heap, shortcut.to),
   ])
 
   "Recommended: {counted(cells.size, "shortcut")}.\n"
-    + table_of(["from", "to"], cells, text_columns: ["from", "to"])
+    + table_of(["steps bridged", "from", "to"], cells, text_columns: ["from", "to"])
 }
 
 fn gains(before: [Timing], after: [Timing]) -> Text {

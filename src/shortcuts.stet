@@ -131,7 +131,9 @@ fn Planner.targets(self, span: Int, links: Int) -> List<Int>? {
 fn from_roots(trace: Trace, targets: [Int]) -> List<Shortcut> {
   var shortcuts = List<Shortcut>()
   var roots = Deque<Object>()  // The root of each discovered object that has children.
+  var level = 0, level_end: Int = trace.root_count
   trace.each_position((position, first_child, end) => {
+    if position == level_end { (level, level_end) = (level + 1, first_child) }
     if first_child == end { return }
 
     object = trace.order[position]
@@ -142,7 +144,7 @@ fn from_roots(trace: Trace, targets: [Int]) -> List<Shortcut> {
     }
 
     if targets.get(shortcuts.size) == position {
-      shortcuts.push(Shortcut { from: root, to: object })
+      shortcuts.push(Shortcut { from: root, to: object, steps: level })
     }
 
     for child in first_child..end {

@@ -9,9 +9,12 @@ fn trial_of(links: Int, ticks: Int) -> Trial {
   var sample = Sample {}
   sample.add_list(none, "Node", ticks)
   heap = sample.heap()
-  rerun(heap, marking.trace(heap).into_marked(), List.filled(links, Shortcut { from: 0, to: 0 }), [
-    2,
-  ])
+  rerun(
+    heap,
+    marking.trace(heap).into_marked(),
+    List.filled(links, Shortcut { from: 0, to: 0, steps: 0 }),
+    [2],
+  )
 }
 
 // Each result is a number of links and the ticks that they took.
@@ -56,6 +59,6 @@ test "a shortcut to garbage is caught" {
 
   sim.allow_panics(1)
   expect tasks.isolated(
-    () => rerun(heap, reachable, [Shortcut { from: 0, to: 1 }], [1]).ticks()
+    () => rerun(heap, reachable, [Shortcut { from: 0, to: 1, steps: 1 }], [1]).ticks()
   ) fails tasks.StopReport { .. }
 }
