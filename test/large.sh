@@ -1,0 +1,22 @@
+#!/bin/sh
+# Runs the built program on millions of objects, in the shapes that are deepest and widest.
+set -eu
+
+expect_line() { grep -q -- "$1" out || { echo "expected '$1' in:"; cat out; exit 1; }; }
+
+awk -v calls=1000000 -f "$(dirname "$0")/../examples/call_center.awk" | "$PROGRAM" - > out
+expect_line '3,100,002 reachable from 1 root'
+expect_line 'linked list  *1,000,000  Call  *10  *2 CallLog$'
+expect_line 'narrow passage  *100,000  Stage, Handler'
+
+# With the shortcuts, 32 workers are almost never idle: 3,100,002 / 32 is 96,875.06.
+expect_line '^ *32  *1,0[0-9,]*  *96,8[0-9][0-9]  3,100,002 '
+
+# One array, on one line, with a small object behind each item.
+awk 'BEGIN {
+  printf "root 0\n0 Array"
+  for (i = 1; i <= 2000000; i++) printf " %d", i
+  for (i = 1; i <= 2000000; i++) printf "\n%d Item %d\n%d Name", i, i + 2000000, i + 2000000
+}' | "$PROGRAM" - > out
+expect_line '^ *32  *125,001  *4,000,001  *31 '
+expect_line '^No shortcuts are recommended'
