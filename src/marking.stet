@@ -26,6 +26,19 @@ pub type Trace {
 pub data Shortcut { from: Object, to: Object, steps: Int }
 
 pub fn trace(heap: Heap, shortcuts: [Shortcut] = []) -> Trace {
+  // No object is scanned twice.
+  claim is_distinct(result.order)
+
+  // No reachable object is missed.
+  claim every root in heap.roots { result.order.has(root) }
+  claim every object in result.order {
+    every target in heap.references(object) { result.order.has(target) }
+  }
+
+  // No garbage is scanned, unless a shortcut leads to it. `trials.rerun` checks that none does.
+  claim if shortcuts.is_empty() { is_connected(heap, result.order) }
+  claim agree(result.marked, result.order)
+
   var sources = BitSet.new(), targets = Map<Object, List<Object>>()
   for shortcut in shortcuts {
     sources.add(shortcut.from)
@@ -38,6 +51,14 @@ pub fn trace(heap: Heap, shortcuts: [Shortcut] = []) -> Trace {
   root_count = order.size
 
   while child_counts.size < order.size {
+    invariant is_distinct(order) and agree(marked, order) and child_counts.size <= order.size
+    invariant every root in heap.roots { marked.has(root) }
+    invariant every at in 0..child_counts.size {
+      every target in heap.references(order[at]) { marked.has(target) }
+    }
+
+    invariant if shortcuts.is_empty() { is_connected(heap, order) }
+
     position = child_counts.size
     first_child = order.size
     heap.prefetch_ahead(order, position)
@@ -57,9 +78,40 @@ pub fn trace(heap: Heap, shortcuts: [Shortcut] = []) -> Trace {
 
 // Marks and queues each of the objects that isn't marked yet.
 fn discover(objects: [Object], edit marked: BitSet, edit queue: List<Object>) {
-  for object in objects {
+  proved require is_distinct(queue) and agree(marked, queue)
+  claim is_distinct(queue) and agree(marked, queue)
+  claim queue.starts_with(old queue)
+  claim every i in (old queue).size..queue.size { objects.has(queue[i]) }
+  claim every object: Object {
+    marked.has(object) == ((old marked).has(object) or objects.has(object))
+  }
+
+  for at, object in objects {
+    invariant is_distinct(queue) and agree(marked, queue) and queue.starts_with(old queue)
+    invariant every i in (old queue).size..queue.size { objects.has(queue[i]) }
+    invariant every other: Object {
+      marked.has(other) == ((old marked).has(other) or objects[..at].has(other))
+    }
+
     if marked.add(object) { queue.push(object) }
   }
+}
+
+spec fn is_distinct(objects: [Object]) -> Bool {
+  every i in 0..objects.size {
+    every j in 0..i { objects[i] != objects[j] }
+  }
+}
+
+// Each object is a root, or an earlier one refers to it.
+spec fn is_connected(heap: Heap, objects: [Object]) -> Bool {
+  every i in 0..objects.size {
+    heap.roots.has(objects[i]) or any j in 0..i { heap.references(objects[j]).has(objects[i]) }
+  }
+}
+
+spec fn agree(marked: BitSet, queue: [Object]) -> Bool {
+  every object: Object { marked.has(object) == queue.has(object) }
 }
 
 // Returns the objects that the mark reached, and frees the rest of the trace.
@@ -141,6 +193,8 @@ pub type Timing {
   claim @busy >= @ticks >= 0 and @idle >= 0
 
 pub fn Trace.time(self, workers: Workers) -> Timing {
+  claim result.workers == workers and result.busy == @order.size
+
   var ticks = 0, busy = 0, idle = 0
   @each_tick(workers, (start, end) => {
     invariant busy + idle == ticks * workers and busy >= ticks >= 0 and idle >= 0

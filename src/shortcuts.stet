@@ -26,6 +26,8 @@ pub fn propose(
   budget: Budget,
   min_length: MinLength,
 ) -> List<List<Shortcut>> {
+  claim every set in result { set.size <= budget }
+
   // Objects that a root refers to are found in the first tick anyway, so this span needs no links.
   widest_span = trace.depth() - 1
   var sets = List<List<Shortcut>>()
@@ -97,6 +99,8 @@ data OverBudget {}
 // Returns the positions of the fewest targets that put every object within `span` levels of a
 // target or of a root's child, or none if that takes more than `links`.
 fn Planner.targets(self, span: Int, links: Int) -> List<Int>? {
+  claim if result is some(positions) and links >= 0 { positions.size <= links }
+
   var targets = List<Int>()
   @trace.fold_upward(
     Shortfall(1),
@@ -129,6 +133,8 @@ fn Planner.targets(self, span: Int, links: Int) -> List<Int>? {
 
 // Links each target, in order of position, from the root of its tree.
 fn from_roots(trace: Trace, targets: [Int]) -> List<Shortcut> {
+  claim result.size <= targets.size
+
   var shortcuts = List<Shortcut>()
   var roots = Deque<Object>()  // The root of each discovered object that has children.
   var level = 0, level_end: Int = trace.root_count
