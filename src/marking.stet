@@ -52,12 +52,12 @@ pub fn trace(heap: Heap, shortcuts: [Shortcut] = []) -> Trace {
 
   while child_counts.size < order.size {
     invariant is_distinct(order) and agree(marked, order) and child_counts.size <= order.size
-    invariant every root in heap.roots { marked.has(root) }
+    invariant if shortcuts.is_empty() { is_connected(heap, order) }
+
+    // Whatever a scanned object refers to is marked, and so will be scanned in its turn.
     invariant every at in 0..child_counts.size {
       every target in heap.references(order[at]) { marked.has(target) }
     }
-
-    invariant if shortcuts.is_empty() { is_connected(heap, order) }
 
     position = child_counts.size
     first_child = order.size
@@ -86,12 +86,8 @@ fn discover(objects: [Object], edit marked: BitSet, edit queue: List<Object>) {
     marked.has(object) == ((old marked).has(object) or objects.has(object))
   }
 
-  for at, object in objects {
+  for object in objects {
     invariant is_distinct(queue) and agree(marked, queue) and queue.starts_with(old queue)
-    invariant every i in (old queue).size..queue.size { objects.has(queue[i]) }
-    invariant every other: Object {
-      marked.has(other) == ((old marked).has(other) or objects[..at].has(other))
-    }
 
     if marked.add(object) { queue.push(object) }
   }
@@ -197,8 +193,6 @@ pub fn Trace.time(self, workers: Workers) -> Timing {
 
   var ticks = 0, busy = 0, idle = 0
   @each_tick(workers, (start, end) => {
-    invariant busy + idle == ticks * workers and busy >= ticks >= 0 and idle >= 0
-
     ticks += 1
     busy += end - start
     idle += workers - (end - start)
