@@ -1,5 +1,7 @@
 // These tests run the real main on a simulated machine.
 import server/scenarios { CommandResult, run_command }
+import ./model
+import ./samples { Sample, random_sample }
 
 // Returns the lines for a list of objects at these addresses.
 fn list_lines(class: Str, first: Int, last: Int) -> Text {
@@ -21,7 +23,7 @@ const pair_report = """
 
   No long chain causes idle ticks with 4 workers.
 
-  No shortcuts are recommended: no set within the limit makes the heap shallower.
+  No shortcuts are recommended: no set was found that makes the heap shallower.
 
   """
 
@@ -141,4 +143,62 @@ test "a dump is told from a listing by its first bytes" with scenarios {
     expect run_command("-", input: "JAVA PROFILE 1.0.2")
       == CommandResult { exit_code: 1, stderr: "markers: byte 17: the dump ends too soon\n" }
   })
+}
+
+fn listing_of(sample: Sample) -> Text {
+  var text = sample.roots.map(root => "root {root}\n").join("")
+  for address, object in sample.objects {
+    text.add("{address} {object.class}{object.references.map(target => " {target}").join("")}\n")
+  }
+
+  text
+}
+
+// Returns the cells of the table under a title, or no rows if the report has no such section.
+fn table_under(report: Str, title: Str) -> List<List<Text>> {
+  section =
+    report.split_text("\n\n").first_where(section => section.starts_with(title)) else return []
+  section.lines()[2..].map(line => line.words().map(word => word.replace(",", "")))
+}
+
+fn number(cell: Str) -> Int { cell.to_int() else panic("the cell isn't a number") }
+
+// Checks the printed numbers against the model, which is given the printed links. Returns the ticks
+// with them.
+fn checked_ticks(sample: Sample, links: u8) -> Int {
+  result = run_command("- -w 8 --min-chain 3 -l {links}", input: listing_of(sample))
+  expect result.exit_code == 0
+  before = model.simulate_mark(sample, 8)
+  if before.ticks == 0 { return before.ticks }
+  expect table_under(result.stdout, "Marking")[0][..4].map(number)
+    == [8, before.ticks, before.busy, before.idle]
+
+  shortcuts = table_under(result.stdout, "Recommended")
+  if shortcuts.is_empty() { return before.ticks }
+
+  var linked = copy sample
+  for row in shortcuts { linked.link(number(row[1]), number(row[3])) }
+  after = model.simulate_mark(linked, 8)
+  expect shortcuts.size <= links and after.ticks < before.ticks
+  expect model.reachable(linked) == model.reachable(sample)
+  expect table_under(result.stdout, "Predicted")[0][..5].map(number)
+    == [8, before.ticks, after.ticks, after.busy, after.idle]
+  after.ticks
+}
+
+test "the printed links give the printed gains" (seed: u32, size: u8, links: u8) with scenarios {
+  with_tool(() => { _ = checked_ticks(random_sample(seed, size), links) })
+}
+
+test "a passage that's two objects wide is bridged" with scenarios {
+  var sample = Sample {}
+  root = sample.add(none, "App")
+  var left = sample.add(root, "Left"), right = sample.add(root, "Right")
+  for _ in 0..200 {
+    (left, right) = (sample.add(left, "Left"), sample.add(right, "Right"))
+    sample.link(left, right)
+  }
+
+  // After the root's tick, all 8 workers are busy until the end.
+  with_tool(() => { expect checked_ticks(sample, 8) == 1 + 402.ceil_div(8) })
 }

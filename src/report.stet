@@ -69,7 +69,7 @@ pub fn findings(heap: Heap, found: Findings, timing: Timing) -> Text {
 // `before` has the marks without shortcuts, with the most workers last.
 pub fn advice(heap: Heap, before: [Timing], tried: [Trial], recommended: Trial?) -> Text {
   if tried.is_empty() {
-    return "No shortcuts are recommended: no set within the limit makes the heap shallower.\n"
+    return "No shortcuts are recommended: no set was found that makes the heap shallower.\n"
   }
 
   trials = trial_table(before[before.size - 1], tried)
