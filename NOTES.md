@@ -14,5 +14,23 @@
 3. Busy and idle ticks add up to the workers times the length of the mark.
 4. A shortcut set is recommended only if rerunning the simulation shows a shorter mark.
 5. I'm never given more links than I allowed.
-6. Millions of objects take only a few bytes each beyond the heap's own graph, whatever its shape.
+6. Millions of objects take little memory beyond the heap's own graph, whatever its shape.
 7. A snapshot that's damaged is refused with a reason, and never crashes or hangs the command.
+
+## Other rules that a user would notice
+- Roots are discovered before the first tick, and a root that's given twice counts once.
+- A scan follows an object's references in the snapshot's order, and then its shortcuts.
+- A tick's idle workers are blamed on the long paths being marked in it, in proportion to their
+  lengths. A tick with no long path is blamed on nothing, so the shares can add up to under 100%.
+- The ten worst chains are listed, apart from any with under a thousandth of the worst one's share.
+  The rest are summed up in a line.
+- A chain is never cut into pieces shorter than `--min-chain`, except for the piece at its start.
+- A reference to a missing object is an error in a listing. In an HPROF dump, where it's normal, it's
+  left out and counted. Two objects at one address are an error in both.
+- In a dump, an instance or an array of objects also refers to its class. The referent of a weak or
+  phantom reference isn't followed, but that of a soft or finalizable one is.
+- A dump has to give a class before its instances, as HotSpot does. Android's dumps aren't read, and a
+  compressed one has to be piped through `zcat`.
+- Addresses are printed in hex if the snapshot has any in hex, and otherwise in decimal.
+- A snapshot can have just under 2^32 objects, and as many references.
+- Each proposed link takes a few hundred bytes, which only matters if `--links` is in the millions.
