@@ -1,5 +1,6 @@
 import ./marking
-import ./samples { Sample, index_of, random_sample }
+import ./plain
+import ./samples { Sample, any_sample, index_of, random_sample }
 
 // Describes each chain of 5 objects or more, such as "linked_list 20 Node at 1 from 0, idle 60".
 fn chains_in(sample: Sample, workers: Workers) -> List<Text> {
@@ -95,4 +96,28 @@ test "no idle tick is blamed twice" (seed: u32, size: u8, min_length: u8) {
       }
     }
   }
+}
+
+test "the chains are the plain version's" (seed: u32, size: u8, workers: u8, min_length: u8) {
+  sample = any_sample(seed, size)
+  heap = sample.heap()
+  (most, least) = (1 + Int(workers) % 40, 2 + Int(min_length) % 24)
+  findings = find(heap, marking.trace(heap), most, least, 10)
+  expected = plain.chains(sample, most, least)
+
+  listed = findings.worst.size
+  expect listed == expected.first_items(10)
+    .count(chain => { chain.idle_ticks * 1000.0 >= expected[0].idle_ticks })
+
+  expect expected[..listed] == findings.worst.map(chain => plain.Chain {
+    is_list: chain.shape is :linked_list,
+    length: chain.length,
+    idle_ticks: chain.idle_ticks,
+    first: index_of(heap, chain.first),
+    holder: chain.holder.map(holder => index_of(heap, holder)),
+    classes: chain.classes.map(class => copy heap.class_name(class)),
+  })
+
+  expect findings.other_count == expected.size - listed
+  expect findings.other_idle_ticks == expected[listed..].sum(chain => chain.idle_ticks)
 }

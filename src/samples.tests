@@ -75,3 +75,44 @@ pub fn random_sample(seed: u32, size: u8) -> Sample {
 
   sample
 }
+
+// Returns a heap of up to a few thousand objects, in lists that carry records, passages, arrays and
+// trees that hang from one another. Some records refer to other objects, near or far.
+pub fn service_sample(seed: u32, size: u8) -> Sample {
+  var rng = random.new(seed), sample = Sample {}
+  sample.add(none, "Service")
+  for _ in 0..1 + Int(size) % 8 {
+    first = sample.objects.size
+    holder = [0, first - 1, rng.below(first)][rng.below(3)]
+    var last = sample.add(if rng.below(8) == 0 { none } else { holder }, "Head")
+
+    // Each of these is a chance in 64.
+    (back_links, records) = ([0, 0, 60, 64][rng.below(4)], [0, 30, 64][rng.below(3)])
+    (class_changes, far_links) = ([0, 0, 2, 40][rng.below(4)], [0, 0, 1, 30][rng.below(4)])
+    is_array = rng.below(6) == 0
+    for _ in 0..rng.below(2 + Int(size)) {
+      node = sample.add(last, if rng.below(64) < class_changes { "Other" } else { "Node" })
+      if rng.below(64) < back_links { sample.link(node, last) }
+      if rng.below(64) < records {
+        record = sample.add_list(node, "Record", 1 + rng.below(if seed % 8 == 0 { 20 } else { 3 }))
+        if rng.below(64) < far_links { sample.link(record, rng.below(first)) }
+      }
+
+      if rng.below(1024) < far_links { sample.link(node, rng.below(node)) }
+      if not is_array { last = node }
+    }
+
+    if rng.below(4) == 0 { sample.link(first, last) }
+  }
+
+  if rng.below(2) == 0 {
+    for edit object in sample.objects { rng.shuffle(edit object.references) }
+  }
+
+  sample
+}
+
+// Returns a heap of either kind.
+pub fn any_sample(seed: u32, size: u8) -> Sample {
+  if seed % 3 == 0 { random_sample(seed / 3, size) } else { service_sample(seed / 3, size) }
+}

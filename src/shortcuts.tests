@@ -1,6 +1,7 @@
 import ./marking
 import ./model
-import ./samples { Sample, index_of, random_sample }
+import ./plain
+import ./samples { Sample, any_sample, index_of, random_sample }
 
 // Returns each proposed set's targets.
 fn proposed(sample: Sample, budget: Budget, min_length: MinLength = 2) -> List<List<Int>> {
@@ -92,4 +93,16 @@ test "in a tree, no two links give less depth" (steps: [(u8, Bool); 14]) {
   heap = sample.heap()
   sets = propose(heap, marking.trace(heap), 2, 2)
   expect marking.trace(heap, sets.last() else []).depth() == least_depth
+}
+
+test "the sets are the plain version's" (seed: u32, size: u8, budget: u8, min_length: u8) {
+  sample = any_sample(seed, size)
+  heap = sample.heap()
+  least = 2 + Int(min_length) % 24
+  sets = propose(heap, marking.trace(heap), budget, least)
+  expect plain.proposals(sample, budget, least) == sets.map(set => set.map(shortcut => plain.Link {
+    from: index_of(heap, shortcut.from),
+    to: index_of(heap, shortcut.to),
+    steps: shortcut.steps,
+  }))
 }
