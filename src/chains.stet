@@ -7,7 +7,8 @@
 // that hang from it.
 import bitset { BitSet }
 import ./heap { Class, Heap, Object }
-import ./marking { Trace, Workers }
+import ./marking { Trace }
+import ./timing { Workers }
 
 // The fewest objects that count as a chain.
 pub type MinLength = Int where it >= 2, "must be at least 2"

@@ -6,9 +6,10 @@ import ./chains
 import ./heap { Heap, Invalid }
 import ./hprof
 import ./listing
-import ./marking { Workers }
+import ./marking
 import ./report
 import ./shortcuts
+import ./timing { Workers }
 import ./trials
 
 const chains_listed = 10

@@ -1,24 +1,23 @@
 // Simulates marking a heap.
 //
-// The workers share one queue of discovered objects, which starts with the roots. In each tick they
-// take one object each from its front, and what they discover can be taken from the next tick on.
-// So objects are scanned in the same breadth-first order however many workers there are. The heap
-// is traced once to find that order, and each number of workers is then timed over the trace.
+// The workers share one queue of discovered objects, which starts with the roots. So objects are
+// scanned in the same breadth-first order however many workers there are. The heap is traced once
+// to find that order, and each number of workers is then timed over the trace.
 import bitset { BitSet }
 import ./heap { Heap, Object }
+import ./timing { Timing, Workers }
 
-// A child count that means "look in `large_counts`".
-const large: u8 = 255
-
-// What a mark did, in 5 bytes for each object. A *position* is an index into `order`. An object's
+// What a mark did, in 8 bytes for each object. A *position* is an index into `order`. An object's
 // *children* are the objects that scanning it discovered, so a trace is also a forest. The roots
 // come first in `order`, then the children of position 0, then those of position 1, and so on.
 pub type Trace {
   pub readonly order: List<Object>,
   pub readonly root_count: Size,
   marked: BitSet,
-  child_counts: List<u8>,
-  large_counts: Map<Int, Int>,
+
+  // Position p's children are from `first_children[p]` up to `first_children[p + 1]`. So that's
+  // also how many objects were discovered before p was scanned.
+  pub readonly first_children: List<u32>,
 }
 
 // An extra reference, which is followed after its source's own.
@@ -46,34 +45,31 @@ pub fn trace(heap: Heap, shortcuts: [Shortcut] = []) -> Trace {
   }
 
   var marked = BitSet.new(), order = List<Object>()
-  var child_counts = List<u8>(), large_counts = Map<Int, Int>()
+  var first_children = List<u32>()
   discover(heap.roots, edit marked, edit order)
   root_count = order.size
 
-  while child_counts.size < order.size {
-    invariant is_distinct(order) and agree(marked, order) and child_counts.size <= order.size
+  while first_children.size < order.size {
+    invariant is_distinct(order) and agree(marked, order) and first_children.size <= order.size
     invariant if shortcuts.is_empty() { is_connected(heap, order) }
 
     // Whatever a scanned object refers to is marked, and so will be scanned in its turn.
-    invariant every at in 0..child_counts.size {
+    invariant every at in 0..first_children.size {
       every target in heap.references(order[at]) { marked.has(target) }
     }
 
-    position = child_counts.size
-    first_child = order.size
+    position = first_children.size
+    first_children.push(u32(order.size))
     heap.prefetch_ahead(order, position)
     object = order[position]
     discover(heap.references(object), edit marked, edit order)
     if sources.has(object) and targets.get(object) is some(extra) {
       discover(extra, edit marked, edit order)
     }
-
-    count = order.size - first_child
-    if count >= large { large_counts[position] = count }
-    child_counts.push(u8(min(count, large)))
   }
 
-  Trace { order, root_count, marked, child_counts, large_counts }
+  first_children.push(u32(order.size))
+  Trace { order, root_count, marked, first_children }
 }
 
 // Marks and queues each of the objects that isn't marked yet.
@@ -114,9 +110,7 @@ spec fn agree(marked: BitSet, queue: [Object]) -> Bool {
 pub fn Trace.into_marked(take self) -> BitSet { take @marked }
 
 pub fn Trace.child_count(self, position: Int) -> Int {
-  count = @child_counts[position]
-  if count < large { return count }
-  @large_counts.get(position) else panic("a large count is stored beside its marker")
+  @first_children[position + 1] - @first_children[position]
 }
 
 // Calls `visit` with each position in order, and the range of positions that its children have.
@@ -149,7 +143,7 @@ pub inline fn Trace.fold_upward<Value: Plain, Gathered: Plain, E>(
     var gathered = nothing_yet
     for _ in 0..count {
       child -= 1
-      value = if @child_counts[child] == 0 {
+      value = if @child_count(child) == 0 {
         leaf
       } else {
         unused.pop_front() else panic("a child comes after its parent")
@@ -163,43 +157,23 @@ pub inline fn Trace.fold_upward<Value: Plain, Gathered: Plain, E>(
   }
 }
 
-// With at most 2^32 objects, this limit keeps the count of idle ticks within an Int.
-pub type Workers = Int where 1 <= it <= 1_000_000_000
-
 // Calls `on_tick` for each tick of the mark, with the range of positions that it scans.
 pub inline fn Trace.each_tick(self, workers: Int, on_tick: fn(Int, Int)) {
-  var scanned = 0, discovered: Int = @root_count
-  while scanned < discovered {
-    end = scanned + min(workers, discovered - scanned)
+  var scanned = 0
+  while scanned < @order.size {
+    end = min(scanned + workers, Int(@first_children[scanned]))
     on_tick(scanned, end)
-    for position in scanned..end { discovered += @child_count(position) }
     scanned = end
   }
 }
 
-// How long a mark took. `busy` and `idle` count one for each worker in each tick.
-pub type Timing {
-  pub readonly workers: Workers,
-  pub readonly ticks: Int,
-  pub readonly busy: Int,
-  pub readonly idle: Int,
-}
-  // Every tick of every worker is either busy or idle.
-  claim @busy + @idle == @ticks * @workers
-  claim @busy >= @ticks >= 0 and @idle >= 0
-
 pub fn Trace.time(self, workers: Workers) -> Timing {
   claim result.workers == workers and result.busy == @order.size
 
-  var ticks = 0, busy = 0, idle = 0
-  @each_tick(workers, (start, end) => {
-    ticks += 1
-    busy += end - start
-    idle += workers - (end - start)
-  })
-
-  if busy != @order.size { panic("a mark scans every object that it discovers") }
-  Timing { workers, ticks, busy, idle }
+  var timed = Timing.new(workers)
+  timed.advance(0, @first_children[..@order.size])
+  if timed.busy != @order.size { panic("a mark scans every object that it discovers") }
+  timed
 }
 
 // Returns the number of objects on the longest path that the mark follows, which is how many ticks

@@ -12,12 +12,12 @@ test "one trace gives what stepping each worker does" (seed: u32, size: u8) {
   heap = sample.heap()
   traced = trace(heap)
   for workers in [1, 2, 3, 8] {
-    timing = traced.time(workers)
+    timed = traced.time(workers)
     expect model.simulate_mark(sample, workers) == model.Run {
       scanned: traced.order.map(object => index_of(heap, object)),
-      ticks: timing.ticks,
-      busy: timing.busy,
-      idle: timing.idle,
+      ticks: timed.ticks,
+      busy: timed.busy,
+      idle: timed.idle,
     }
   }
 
@@ -27,7 +27,8 @@ test "one trace gives what stepping each worker does" (seed: u32, size: u8) {
 test "more workers don't help with a list" {
   var sample = Sample {}
   sample.add_list(none, "Node", 100)
-  expect trace(sample.heap()).time(4) == Timing { workers: 4, ticks: 100, busy: 100, idle: 300 }
+  timed = trace(sample.heap()).time(4)
+  expect (timed.workers, timed.ticks, timed.busy, timed.idle) == (4, 100, 100, 300)
 }
 
 test "an array is shared out, even if its count needs more than a byte" {
@@ -42,5 +43,6 @@ test "an array is shared out, even if its count needs more than a byte" {
 
 test "a heap with no roots takes no time" {
   traced = trace(Sample {}.heap())
-  expect traced.time(4) == Timing { workers: 4, ticks: 0, busy: 0, idle: 0 } and traced.depth() == 0
+  timed = traced.time(4)
+  expect (timed.workers, timed.ticks, timed.busy, timed.idle, traced.depth()) == (4, 0, 0, 0, 0)
 }

@@ -2,7 +2,8 @@
 import unicode { Align }
 import ./chains { Chain, Findings }
 import ./heap { Heap, Object }
-import ./marking { Timing, Trace }
+import ./marking { Trace }
+import ./timing { Timing }
 import ./trials { Trial }
 
 pub fn summary(heap: Heap, trace: Trace) -> Text {

@@ -1,7 +1,8 @@
 // Tests sets of shortcuts by marking the heap again, and decides which to recommend.
 import bitset { BitSet }
 import ./heap { Heap }
-import ./marking { Shortcut, Timing, Workers }
+import ./marking { Shortcut }
+import ./timing { Timing, Workers }
 
 // Only `rerun` makes one, so its timings always come from a mark with its shortcuts.
 pub type Trial {
