@@ -1,11 +1,22 @@
 import ./marking
+import ./paths
 import ./plain
 import ./samples { Sample, any_sample, index_of, random_sample }
+
+fn find_in(
+  heap: Heap,
+  trace: Trace,
+  workers: Workers,
+  min_length: MinLength,
+  limit: Size,
+) -> Findings {
+  find(heap, trace, paths.find(trace, min_length), workers, min_length, limit)
+}
 
 // Describes each chain of 5 objects or more, such as "linked_list 20 Node at 1 from 0, idle 60".
 fn chains_in(sample: Sample, workers: Workers) -> List<Text> {
   heap = sample.heap()
-  find(heap, marking.trace(heap), workers, 5, 10).worst.map(chain => {
+  find_in(heap, marking.trace(heap), workers, 5, 10).worst.map(chain => {
     classes = chain.classes.map(class => heap.class_name(class)).join("/")
     holder = chain.holder.map(object => "{index_of(heap, object)}") else "root"
     "{chain.shape.name} {chain.length} {classes} at {index_of(heap, chain.first)} from {holder}, "
@@ -65,7 +76,7 @@ test "a list isn't hidden by the short lists that hang from it" {
 
   heap = sample.heap()
   trace = marking.trace(heap)
-  findings = find(heap, trace, 16, 5, 1)
+  findings = find_in(heap, trace, 16, 5, 1)
   expect findings.worst[0].idle_ticks > 0.9 * F64(trace.time(16).idle)
   expect findings.other_count == 500
 }
@@ -75,7 +86,7 @@ test "a chain that's negligible beside the worst is only counted" {
   sample.add_list(none, "Short", 5)
   sample.add_list(none, "Long", 200)
   heap = sample.heap()
-  findings = find(heap, marking.trace(heap), 4, 5, 10)
+  findings = find_in(heap, marking.trace(heap), 4, 5, 10)
   expect findings.worst.map(chain => chain.length) == [200] and findings.other_count == 1
 }
 
@@ -83,7 +94,7 @@ test "no idle tick is blamed twice" (seed: u32, size: u8, min_length: u8) {
   heap = random_sample(seed, size).heap()
   trace = marking.trace(heap)
   for workers in [2, 5] {
-    findings = find(heap, trace, workers, 2 + Int(min_length) % 8, 3)
+    findings = find_in(heap, trace, workers, 2 + Int(min_length) % 8, 3)
     blamed = findings.worst.sum(chain => chain.idle_ticks) + findings.other_idle_ticks
     expect blamed <= F64(trace.time(workers).idle) + 1e-6
     for chain in findings.worst {
@@ -102,7 +113,7 @@ test "the chains are the plain version's" (seed: u32, size: u8, workers: u8, min
   sample = any_sample(seed, size)
   heap = sample.heap()
   (most, least) = (1 + Int(workers) % 40, 2 + Int(min_length) % 24)
-  findings = find(heap, marking.trace(heap), most, least, 10)
+  findings = find_in(heap, marking.trace(heap), most, least, 10)
   expected = plain.chains(sample, most, least)
 
   listed = findings.worst.size

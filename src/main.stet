@@ -7,6 +7,7 @@ import ./heap { Heap, Invalid }
 import ./hprof
 import ./listing
 import ./marking
+import ./paths
 import ./report
 import ./shortcuts
 import ./timing { Workers }
@@ -63,7 +64,8 @@ fn analyze(heap: Heap, options: Options) -> Text {
   counts = options.workers.counts
   timings = counts.map(workers => trace.time(workers))
   most = timings[timings.size - 1]
-  findings = chains.find(heap, trace, most.workers, options.min_chain, chains_listed)
+  long_paths = paths.find(trace, options.min_chain)
+  findings = chains.find(heap, trace, long_paths, most.workers, options.min_chain, chains_listed)
   sets = shortcuts.propose(heap, trace, options.links, options.min_chain)
 
   // Only one trace is in memory at a time.

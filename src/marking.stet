@@ -113,6 +113,22 @@ pub fn Trace.child_count(self, position: Int) -> Int {
   @first_children[position + 1] - @first_children[position]
 }
 
+// Returns the position that this one was discovered through, unless it's a root.
+pub fn Trace.parent(self, position: Int) -> Int? {
+  if position < @root_count { return none }
+  @first_children.partition_point(first_child => first_child <= position) - 1
+}
+
+// Returns the most objects that the queue ever holds, if they're taken one at a time.
+pub simd fn Trace.longest_queue(self) -> Int {
+  var longest = u32(0)
+  for position, first_child in @first_children {
+    longest = max(longest, first_child - u32(position))
+  }
+
+  longest
+}
+
 // Calls `visit` with each position in order, and the range of positions that its children have.
 pub inline fn Trace.each_position(self, visit: fn(Int, Int, Int)) {
   var first_child: Int = @root_count
