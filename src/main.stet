@@ -66,7 +66,7 @@ fn analyze(heap: Heap, options: Options) -> Text {
   most = timings[timings.size - 1]
   long_paths = paths.find(trace, options.min_chain)
   findings = chains.find(heap, trace, long_paths, most.workers, options.min_chain, chains_listed)
-  sets = shortcuts.propose(heap, trace, options.links, options.min_chain)
+  sets = shortcuts.propose(heap, trace, long_paths, options.links, options.min_chain)
 
   // Only one trace is in memory at a time.
   reachable = trace.into_marked()

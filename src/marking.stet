@@ -109,10 +109,6 @@ spec fn agree(marked: BitSet, queue: [Object]) -> Bool {
 // Returns the objects that the mark reached, and frees the rest of the trace.
 pub fn Trace.into_marked(take self) -> BitSet { take @marked }
 
-pub fn Trace.child_count(self, position: Int) -> Int {
-  @first_children[position + 1] - @first_children[position]
-}
-
 // Returns the position that this one was discovered through, unless it's a root.
 pub fn Trace.parent(self, position: Int) -> Int? {
   if position < @root_count { return none }
@@ -127,50 +123,6 @@ pub simd fn Trace.longest_queue(self) -> Int {
   }
 
   longest
-}
-
-// Calls `visit` with each position in order, and the range of positions that its children have.
-pub inline fn Trace.each_position(self, visit: fn(Int, Int, Int)) {
-  var first_child: Int = @root_count
-  for position in 0..@order.size {
-    end = first_child + @child_count(position)
-    visit(position, first_child, end)
-    first_child = end
-  }
-}
-
-// Works out a value for each object from its children's, starting from the leaves, whose value is
-// `leaf`. For any other object, `add_child` gathers the children's positions and values, beginning
-// with `nothing_yet`, and `finish` is given the object's position and what was gathered.
-//
-// A value is only kept until its parent has used it, so this needs no memory for each object.
-pub inline fn Trace.fold_upward<Value: Plain, Gathered: Plain, E>(
-  self,
-  leaf: Value,
-  nothing_yet: Gathered,
-  add_child: fn(Gathered, Int, Value) -> Gathered,
-  finish: fn(Int, Gathered) -> Value fails E,
-) {
-  var unused = Deque<Value>(), child: Int = @order.size
-  for position in reverse 0..@order.size {
-    count = @child_count(position)
-    if count == 0 { continue }
-
-    var gathered = nothing_yet
-    for _ in 0..count {
-      child -= 1
-      value = if @child_count(child) == 0 {
-        leaf
-      } else {
-        unused.pop_front() else panic("a child comes after its parent")
-      }
-
-      gathered = add_child(gathered, child, value)
-    }
-
-    value = finish(position, gathered)
-    if position >= @root_count { unused.push_back(value) }
-  }
 }
 
 // Calls `on_tick` for each tick of the mark, with the range of positions that it scans.

@@ -35,6 +35,22 @@ pub inline fn Paths.next(self, position: Int) -> u32 {
   @far_children.get(position) else panic("a far child is stored beside its fork")
 }
 
+// Returns the height of the tallest side path that branches off here and isn't listed.
+pub inline fn Paths.unlisted_height(self, position: Int) -> u8 { @forks[position] & 0x0f }
+
+pub inline fn Paths.has_listed_side(self, position: Int) -> Bool {
+  (@forks[position] & has_listed_side) != 0
+}
+
+// Returns the range of `listed` that has the side paths which branch off here.
+pub fn Paths.listed_sides(self, position: Int) -> (Int, Int) {
+  (first, end) = (@first_children[position], @first_children[position + 1])
+  (
+    @listed.partition_point(path => path.start < first),
+    @listed.partition_point(path => path.start < end),
+  )
+}
+
 // Lists at least the paths of `min_length` objects or more.
 pub fn find(trace: Trace, min_length: Int) -> Paths {
   require min_length >= 2

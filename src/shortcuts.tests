@@ -1,13 +1,18 @@
 import ./marking
 import ./model
+import ./paths
 import ./plain
 import ./samples { Sample, any_sample, index_of, random_sample }
+
+fn sets_for(heap: Heap, budget: Budget, min_length: MinLength) -> List<List<Shortcut>> {
+  trace = marking.trace(heap)
+  propose(heap, trace, paths.find(trace, min_length), budget, min_length)
+}
 
 // Returns each proposed set's targets.
 fn proposed(sample: Sample, budget: Budget, min_length: MinLength = 2) -> List<List<Int>> {
   heap = sample.heap()
-  propose(heap, marking.trace(heap), budget, min_length)
-    .map(set => set.map(shortcut => index_of(heap, shortcut.to)))
+  sets_for(heap, budget, min_length).map(set => set.map(shortcut => index_of(heap, shortcut.to)))
 }
 
 test "a list is cut evenly, for each halving of the budget" {
@@ -28,7 +33,7 @@ test "a link into a doubly linked list works in both directions" {
   var sample = Sample {}
   sample.add_two_way_list(sample.add(none, "Log"), "Node", 118)
   heap = sample.heap()
-  sets = propose(heap, marking.trace(heap), 2, 2)
+  sets = sets_for(heap, 2, 2)
 
   // The two ends and the two links make six fronts, of 20 objects each.
   expect marking.trace(heap, sets[sets.size - 1]).depth() == 21
@@ -48,7 +53,7 @@ test "shortcuts never change what's reachable, from any one root" (
 ) {
   sample = random_sample(seed, size)
   heap = sample.heap()
-  for set in propose(heap, marking.trace(heap), budget, 2) {
+  for set in sets_for(heap, budget, 2) {
     linked = sample.with_links(heap, set)
     expect 1 <= set.size <= budget
     expect model.reachable(linked) == model.reachable(sample)
@@ -62,7 +67,7 @@ test "shortcuts never change what's reachable, from any one root" (
 test "a shortcut is followed just as a reference is" (seed: u32, size: u8, budget: u8) {
   sample = random_sample(seed, size)
   heap = sample.heap()
-  for set in propose(heap, marking.trace(heap), budget, 2) {
+  for set in sets_for(heap, budget, 2) {
     trace = marking.trace(heap, set)
     run = model.simulate_mark(sample.with_links(heap, set), 3)
     expect trace.order.map(object => index_of(heap, object)) == run.scanned
@@ -91,7 +96,7 @@ test "in a tree, no two links give less depth" (steps: [(u8, Bool); 14]) {
   }
 
   heap = sample.heap()
-  sets = propose(heap, marking.trace(heap), 2, 2)
+  sets = sets_for(heap, 2, 2)
   expect marking.trace(heap, sets.last() else []).depth() == least_depth
 }
 
@@ -99,7 +104,7 @@ test "the sets are the plain version's" (seed: u32, size: u8, budget: u8, min_le
   sample = any_sample(seed, size)
   heap = sample.heap()
   least = 2 + Int(min_length) % 24
-  sets = propose(heap, marking.trace(heap), budget, least)
+  sets = sets_for(heap, budget, least)
   expect plain.proposals(sample, budget, least) == sets.map(set => set.map(shortcut => plain.Link {
     from: index_of(heap, shortcut.from),
     to: index_of(heap, shortcut.to),

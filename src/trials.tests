@@ -1,6 +1,7 @@
 import sim
 import tasks
 import ./model
+import ./paths
 import ./samples { Sample, random_sample }
 import ./shortcuts
 
@@ -40,7 +41,7 @@ test "the plain simulation agrees that a recommended set shortens the mark" (
   heap = sample.heap()
   trace = marking.trace(heap)
   ticks_before = trace.time(4).ticks
-  sets = shortcuts.propose(heap, trace, budget, 2)
+  sets = shortcuts.propose(heap, trace, paths.find(trace, 2), budget, 2)
   reachable = trace.into_marked()
 
   if recommend(sets.map(set => rerun(heap, reachable, set, [1, 4])), ticks_before) is some(trial) {
