@@ -44,10 +44,20 @@ pub fn Heap.references(self, object: Object) -> [Object] {
   @targets[span.start..span.end]
 }
 
-// Starts loading what `references` will need for the objects that come later in a queue.
+// Every object's number is below this.
+pub fn Heap.object_limit(self) -> Size { @spans.size }
+
+// These start loading what `references` will need, and are to be called in this order.
+pub inline fn Heap.prefetch_object(self, object: Object) { @spans.prefetch(object) }
+
+pub inline fn Heap.prefetch_references(self, object: Object) {
+  @targets.prefetch(@spans[object].start)
+}
+
+// Does both for the objects that come later in a queue.
 pub inline fn Heap.prefetch_ahead(self, queue: [Object], position: Int) {
-  if queue.get(position + 16) is some(far) { @spans.prefetch(far) }
-  if queue.get(position + 8) is some(near) { @targets.prefetch(@spans[near].start) }
+  if queue.get(position + 16) is some(far) { @prefetch_object(far) }
+  if queue.get(position + 8) is some(near) { @prefetch_references(near) }
 }
 
 pub fn Heap.class(self, object: Object) -> Class { @classes[object] }

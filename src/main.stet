@@ -3,6 +3,7 @@ import cli
 import io
 import system
 import ./chains
+import ./crossings { Crossings }
 import ./heap { Heap, Invalid }
 import ./hprof
 import ./listing
@@ -11,7 +12,7 @@ import ./paths
 import ./report
 import ./shortcuts
 import ./timing { Workers }
-import ./trials
+import ./trials { Trial }
 
 const chains_listed = 10
 
@@ -66,18 +67,16 @@ fn analyze(heap: Heap, options: Options) -> Text {
   most = timings[timings.size - 1]
   long_paths = paths.find(trace, options.min_chain)
   findings = chains.find(heap, trace, long_paths, most.workers, options.min_chain, chains_listed)
-  sets = shortcuts.propose(heap, trace, long_paths, options.links, options.min_chain)
-
-  // Only one trace is in memory at a time.
-  reachable = trace.into_marked()
-  tried = sets.map(set => trials.rerun(heap, reachable, set, counts))
+  crossings = Crossings.new(heap, trace)
+  sets = shortcuts.propose(trace, crossings, long_paths, options.links, options.min_chain)
+  tried = sets.map(set => Trial.run(trace, crossings, set, counts))
   recommended = trials.recommend(tried, most.ticks)
 
   [
     summary,
     report.timings(timings),
     report.findings(heap, findings, most),
-    report.advice(heap, timings, tried, recommended),
+    report.advice(heap, trace, timings, tried, recommended),
   ].join("\n")
 }
 

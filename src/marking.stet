@@ -13,80 +13,61 @@ import ./timing { Timing, Workers }
 pub type Trace {
   pub readonly order: List<Object>,
   pub readonly root_count: Size,
-  marked: BitSet,
 
   // Position p's children are from `first_children[p]` up to `first_children[p + 1]`. So that's
   // also how many objects were discovered before p was scanned.
   pub readonly first_children: List<u32>,
+
+  // How many objects are *shallow*, which means in the first few levels. The rest are *deep*.
+  pub readonly shallow_count: Size,
+
+  // The objects that a reference led to when they were already marked.
+  pub readonly shared: BitSet,
+
+  // The positions whose objects had such a reference, to a deep object.
+  pub readonly crossing: BitSet,
 }
 
-// An extra reference, which is followed after its source's own.
-// `steps` is how many references the mark would otherwise follow to get from one end to the other.
-pub data Shortcut { from: Object, to: Object, steps: Int }
-
-pub fn trace(heap: Heap, shortcuts: [Shortcut] = []) -> Trace {
+// `shallow_levels` only affects the speed of a rerun.
+pub fn trace(heap: Heap, shallow_levels: Int = 32) -> Trace {
   // No object is scanned twice.
-  claim is_distinct(result.order)
+  tested claim is_distinct(result.order)
 
   // No reachable object is missed.
-  claim every root in heap.roots { result.order.has(root) }
-  claim every object in result.order {
+  tested claim every root in heap.roots { result.order.has(root) }
+  tested claim every object in result.order {
     every target in heap.references(object) { result.order.has(target) }
   }
 
-  // No garbage is scanned, unless a shortcut leads to it. `trials.rerun` checks that none does.
-  claim if shortcuts.is_empty() { is_connected(heap, result.order) }
-  claim agree(result.marked, result.order)
+  // No garbage is scanned.
+  tested claim is_connected(heap, result.order)
 
-  var sources = BitSet.new(), targets = Map<Object, List<Object>>()
-  for shortcut in shortcuts {
-    sources.add(shortcut.from)
-    targets.get_or_insert(shortcut.from, []).push(shortcut.to)
+  var marked = BitSet.new(), order = List<Object>(), first_children = List<u32>()
+  for root in heap.roots {
+    if marked.add(root) { order.push(root) }
   }
 
-  var marked = BitSet.new(), order = List<Object>()
-  var first_children = List<u32>()
-  discover(heap.roots, edit marked, edit order)
   root_count = order.size
-
+  var shared = BitSet.new(), crossing = BitSet.new(), deep = BitSet.new()
+  var level = 1, level_end = root_count, shallow_count = root_count
   while first_children.size < order.size {
-    invariant is_distinct(order) and agree(marked, order) and first_children.size <= order.size
-    invariant if shortcuts.is_empty() { is_connected(heap, order) }
-
-    // Whatever a scanned object refers to is marked, and so will be scanned in its turn.
-    invariant every at in 0..first_children.size {
-      every target in heap.references(order[at]) { marked.has(target) }
-    }
-
     position = first_children.size
+    if position == level_end { (level, level_end) = (level + 1, order.size) }
     first_children.push(u32(order.size))
     heap.prefetch_ahead(order, position)
-    object = order[position]
-    discover(heap.references(object), edit marked, edit order)
-    if sources.has(object) and targets.get(object) is some(extra) {
-      discover(extra, edit marked, edit order)
+    for target in heap.references(order[position]) {
+      if marked.add(target) {
+        order.push(target)
+        if level < shallow_levels { shallow_count += 1 } else { deep.add(target) }
+      } else {
+        shared.add(target)
+        if deep.has(target) { crossing.add(position) }
+      }
     }
   }
 
   first_children.push(u32(order.size))
-  Trace { order, root_count, marked, first_children }
-}
-
-// Marks and queues each of the objects that isn't marked yet.
-fn discover(objects: [Object], edit marked: BitSet, edit queue: List<Object>) {
-  proved require is_distinct(queue) and agree(marked, queue)
-  claim is_distinct(queue) and agree(marked, queue)
-  claim queue.starts_with(old queue)
-  claim every i in (old queue).size..queue.size { objects.has(queue[i]) }
-  claim every object: Object {
-    marked.has(object) == ((old marked).has(object) or objects.has(object))
-  }
-
-  for object in objects {
-    invariant is_distinct(queue) and agree(marked, queue) and queue.starts_with(old queue)
-
-    if marked.add(object) { queue.push(object) }
-  }
+  Trace { order, root_count, first_children, shallow_count, shared, crossing }
 }
 
 spec fn is_distinct(objects: [Object]) -> Bool {
@@ -101,13 +82,6 @@ spec fn is_connected(heap: Heap, objects: [Object]) -> Bool {
     heap.roots.has(objects[i]) or any j in 0..i { heap.references(objects[j]).has(objects[i]) }
   }
 }
-
-spec fn agree(marked: BitSet, queue: [Object]) -> Bool {
-  every object: Object { marked.has(object) == queue.has(object) }
-}
-
-// Returns the objects that the mark reached, and frees the rest of the trace.
-pub fn Trace.into_marked(take self) -> BitSet { take @marked }
 
 // Returns the position that this one was discovered through, unless it's a root.
 pub fn Trace.parent(self, position: Int) -> Int? {

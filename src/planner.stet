@@ -4,9 +4,10 @@
 // than the span needs none. Between two targets or junctions, the tally only goes up by one at each
 // object, so nearly all of a long path can be jumped over.
 import parallel
-import ./heap { Heap }
-import ./marking { Shortcut, Trace }
+import ./crossings { Crossings }
+import ./marking { Trace }
 import ./paths { Path, Paths }
+import ./rerun { Shortcut }
 
 const block_size = 16
 
@@ -30,7 +31,6 @@ data Junction { index: u32, first: u32, end: u32 }
 data Route { junctions: List<Junction>, root: u32, level: u32 = 0 }
 
 pub type Planner {
-  trace: read Trace,
   paths: read Paths,
   blocks: List<Block>,
   longest_first: List<u32>,  // Indexes into `paths.listed`.
@@ -40,7 +40,7 @@ pub type Planner {
   routes: List<Route>,
 }
 
-pub fn Planner.new(heap: Heap, trace: Trace, paths: Paths) -> Planner {
+pub fn Planner.new(trace: Trace, crossings: Crossings, paths: Paths) -> Planner {
   listed = paths.listed[..]
   var first_blocks: List<Int> = [0]
   for id, path in listed {
@@ -49,7 +49,7 @@ pub fn Planner.new(heap: Heap, trace: Trace, paths: Paths) -> Planner {
 
   var blocks = List.filled(first_blocks[listed.size], Block {})
   var routes = parallel.map_parts(edit blocks, first_blocks, (id, edit own_blocks) => {
-    survey(heap, trace, paths, listed[id], edit own_blocks)
+    survey(trace, crossings, paths, listed[id], edit own_blocks)
   })
 
   // A side path comes after the path that it branches off.
@@ -65,21 +65,26 @@ pub fn Planner.new(heap: Heap, trace: Trace, paths: Paths) -> Planner {
 
   var longest_first = List.filled_by(listed.size, id => u32(id))
   longest_first.sort_by_int(id => -Int(listed[id].length))
-  Planner { trace, paths, blocks, longest_first, first_blocks, routes }
+  Planner { paths, blocks, longest_first, first_blocks, routes }
 }
 
 // Walks down a path and fills in its blocks. The route is returned as if it began at a root.
-fn survey(heap: Heap, trace: Trace, paths: Paths, path: Path, edit blocks: [Block]) -> Route {
+simd fn survey(
+  trace: Trace,
+  crossings: Crossings,
+  paths: Paths,
+  path: Path,
+  edit blocks: [Block],
+) -> Route {
   var junctions = List<Junction>(), back_run = u32(0)
-  var position: Int = path.start, parent = trace.parent(position)
+  var position = path.start, parent = trace.parent(position).map(above => u32(above))
   for index in 0..Int(path.length) {
     if index > 0 { (parent, position) = (position, paths.next(position)) }
-    goes_back =
-      parent is some(above) and heap.references(trace.order[position]).has(trace.order[above])
+    goes_back = parent is some(above) and crossings.leads_back(position, above)
     back_run = if goes_back { back_run + 1 } else { 0 }
 
     edit block = blocks[index / block_size]
-    if index % block_size == 0 { (block.position, block.back_run) = (u32(position), back_run) }
+    if index % block_size == 0 { (block.position, block.back_run) = (position, back_run) }
     block.steps[index % block_size] =
       paths.unlisted_height(position) | (leads_back * Step(goes_back))
     if paths.has_listed_side(position) {
@@ -99,8 +104,8 @@ pub fn Planner.shortcuts(self, span: Int, links: Size) -> List<Shortcut>? {
   var placed = (try @targets(span, links)).map(target => (@position_of(target), target))
   placed.sort_by_int(((position, _)) => position)
   placed.map(((position, target)) => Shortcut {
-    from: @trace.order[@routes[target.path].root],
-    to: @trace.order[position],
+    from: @routes[target.path].root,
+    to: position,
     steps: @routes[target.path].level + target.index,
   })
 }

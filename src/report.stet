@@ -68,7 +68,13 @@ pub fn findings(heap: Heap, found: Findings, timing: Timing) -> Text {
 }
 
 // `before` has the marks without shortcuts, with the most workers last.
-pub fn advice(heap: Heap, before: [Timing], tried: [Trial], recommended: Trial?) -> Text {
+pub fn advice(
+  heap: Heap,
+  trace: Trace,
+  before: [Timing],
+  tried: [Trial],
+  recommended: Trial?,
+) -> Text {
   if tried.is_empty() {
     return "No shortcuts are recommended: no set was found that makes the heap shallower.\n"
   }
@@ -76,7 +82,7 @@ pub fn advice(heap: Heap, before: [Timing], tried: [Trial], recommended: Trial?)
   trials = trial_table(before[before.size - 1], tried)
   chosen = recommended
     else return "{trials}\nNo shortcuts are recommended: no set that was tried gains over 1%.\n"
-  [trials, links(heap, chosen), gains(before, chosen.timings)].join("\n")
+  [trials, links(heap, trace, chosen), gains(before, chosen.timings)].join("\n")
 }
 
 fn trial_table(before: Timing, tried: [Trial]) -> Text {
@@ -90,11 +96,11 @@ fn trial_table(before: Timing, tried: [Trial]) -> Text {
     + table_of(["links", "ticks", "gain"], cells)
 }
 
-fn links(heap: Heap, trial: Trial) -> Text {
+fn links(heap: Heap, trace: Trace, trial: Trial) -> Text {
   cells: List<List<Text>> = trial.shortcuts.map(shortcut => [
     shortcut.steps.with_commas(),
-    object_text(heap, shortcut.from),
-    object_text(heap, shortcut.to),
+    object_text(heap, trace.order[shortcut.from]),
+    object_text(heap, trace.order[shortcut.to]),
   ])
 
   "Recommended: {counted(cells.size, "shortcut")}.\n"

@@ -1,7 +1,8 @@
 // Small heaps for the tests to work on.
 import random
 import ./heap { Builder, Heap, Object }
-import ./marking { Shortcut }
+import ./marking
+import ./rerun { Shortcut }
 
 // A heap whose addresses are indexes into `objects`.
 pub data Sample { roots: List<Int> = [], objects: List<SampleObject> = [] }
@@ -33,8 +34,9 @@ pub fn Sample.add_two_way_list(edit self, holder: Int, class: Str, length: Int) 
 
 // Returns the sample with these shortcuts in its heap as ordinary references.
 pub fn Sample.with_links(take self, heap: Heap, shortcuts: [Shortcut]) -> Sample {
+  order = marking.trace(heap).order
   for shortcut in shortcuts {
-    @link(index_of(heap, shortcut.from), index_of(heap, shortcut.to))
+    @link(index_of(heap, order[shortcut.from]), index_of(heap, order[shortcut.to]))
   }
 
   self

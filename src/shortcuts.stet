@@ -8,10 +8,11 @@
 // Each shortcut starts at the root that its target was discovered from. That root already reaches
 // the target, so the shortcut can't keep anything else alive.
 import ./chains { MinLength }
-import ./heap { Heap }
-import ./marking { Shortcut, Trace }
+import ./crossings { Crossings }
+import ./marking { Trace }
 import ./paths { Paths }
 import ./planner { Planner }
+import ./rerun { Shortcut }
 
 pub type Budget = u32
 
@@ -22,8 +23,8 @@ const precision = 1024
 // with the smallest first. No set is empty, and each target has a path of `min_length` objects
 // below it.
 pub fn propose(
-  heap: Heap,
   trace: Trace,
+  crossings: Crossings,
   paths: Paths,
   budget: Budget,
   min_length: MinLength,
@@ -38,7 +39,7 @@ pub fn propose(
   widest_span = paths.listed.max_by(path => path.length).map(path => Int(path.length) - 1) else 0
   if widest_span <= min_length { return sets }
 
-  planner = Planner.new(heap, trace, paths)
+  planner = Planner.new(trace, crossings, paths)
   var span: Int = min_length, links: Int = budget
   while links > 0 {
     // Each target has a path of `span` objects to itself, which limits how many there can be.

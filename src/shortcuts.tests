@@ -1,3 +1,4 @@
+import ./heap { Heap }
 import ./marking
 import ./model
 import ./paths
@@ -6,13 +7,23 @@ import ./samples { Sample, any_sample, index_of, random_sample }
 
 fn sets_for(heap: Heap, budget: Budget, min_length: MinLength) -> List<List<Shortcut>> {
   trace = marking.trace(heap)
-  propose(heap, trace, paths.find(trace, min_length), budget, min_length)
+  propose(trace, Crossings.new(heap, trace), paths.find(trace, min_length), budget, min_length)
+}
+
+// Returns the index in the sample of the object at a position.
+fn index_at(heap: Heap, position: u32) -> Int {
+  index_of(heap, marking.trace(heap).order[position])
+}
+
+fn depth_with(heap: Heap, shortcuts: [Shortcut]) -> Int {
+  trace = marking.trace(heap)
+  rerun.run(trace, Crossings.new(heap, trace), shortcuts, [1_000_000])[0].ticks
 }
 
 // Returns each proposed set's targets.
 fn proposed(sample: Sample, budget: Budget, min_length: MinLength = 2) -> List<List<Int>> {
   heap = sample.heap()
-  sets_for(heap, budget, min_length).map(set => set.map(shortcut => index_of(heap, shortcut.to)))
+  sets_for(heap, budget, min_length).map(set => set.map(shortcut => index_at(heap, shortcut.to)))
 }
 
 test "a list is cut evenly, for each halving of the budget" {
@@ -36,7 +47,7 @@ test "a link into a doubly linked list works in both directions" {
   sets = sets_for(heap, 2, 2)
 
   // The two ends and the two links make six fronts, of 20 objects each.
-  expect marking.trace(heap, sets[sets.size - 1]).depth() == 21
+  expect depth_with(heap, sets[sets.size - 1]) == 21
 }
 
 test "one link leads past a passage to the wide part behind it" {
@@ -57,21 +68,10 @@ test "shortcuts never change what's reachable, from any one root" (
     linked = sample.with_links(heap, set)
     expect 1 <= set.size <= budget
     expect model.reachable(linked) == model.reachable(sample)
-    for root in Set.of(set.map(shortcut => index_of(heap, shortcut.from))) {
+    for root in Set.of(set.map(shortcut => index_at(heap, shortcut.from))) {
       expect model.reachable(Sample { ..linked, roots: [root] })
         == model.reachable(Sample { ..sample, roots: [root] })
     }
-  }
-}
-
-test "a shortcut is followed just as a reference is" (seed: u32, size: u8, budget: u8) {
-  sample = random_sample(seed, size)
-  heap = sample.heap()
-  for set in sets_for(heap, budget, 2) {
-    trace = marking.trace(heap, set)
-    run = model.simulate_mark(sample.with_links(heap, set), 3)
-    expect trace.order.map(object => index_of(heap, object)) == run.scanned
-    expect trace.time(3).ticks == run.ticks
   }
 }
 
@@ -97,7 +97,7 @@ test "in a tree, no two links give less depth" (steps: [(u8, Bool); 14]) {
 
   heap = sample.heap()
   sets = sets_for(heap, 2, 2)
-  expect marking.trace(heap, sets.last() else []).depth() == least_depth
+  expect depth_with(heap, sets.last() else []) == least_depth
 }
 
 test "the sets are the plain version's" (seed: u32, size: u8, budget: u8, min_length: u8) {
@@ -106,8 +106,8 @@ test "the sets are the plain version's" (seed: u32, size: u8, budget: u8, min_le
   least = 2 + Int(min_length) % 24
   sets = sets_for(heap, budget, least)
   expect plain.proposals(sample, budget, least) == sets.map(set => set.map(shortcut => plain.Link {
-    from: index_of(heap, shortcut.from),
-    to: index_of(heap, shortcut.to),
+    from: index_at(heap, shortcut.from),
+    to: index_at(heap, shortcut.to),
     steps: shortcut.steps,
   }))
 }

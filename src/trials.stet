@@ -1,10 +1,10 @@
 // Tests sets of shortcuts by marking the heap again, and decides which to recommend.
-import bitset { BitSet }
-import ./heap { Heap }
-import ./marking { Shortcut }
+import ./crossings { Crossings }
+import ./marking { Trace }
+import ./rerun { Shortcut }
 import ./timing { Timing, Workers }
 
-// Only `rerun` makes one, so its timings always come from a mark with its shortcuts.
+// Only `Trial.run` makes one, so its timings always come from a mark with its shortcuts.
 pub type Trial {
   pub readonly shortcuts: List<Shortcut>,
   pub readonly timings: List<Timing>,  // One for each number of workers, with the most last.
@@ -13,18 +13,15 @@ pub type Trial {
 // The mark with the most workers, which is the one that a trial is judged by.
 pub fn Trial.ticks(self) -> Int { @timings[@timings.size - 1].ticks }
 
-// `reachable` is what a mark without shortcuts reached.
-pub fn rerun(
-  heap: Heap,
-  reachable: BitSet,
+pub fn Trial.run(
+  trace: Trace,
+  crossings: Crossings,
   take shortcuts: List<Shortcut>,
   counts: [Workers],
 ) -> Trial {
   require counts.size > 0
 
-  trace = marking.trace(heap, shortcuts)
-  timings = counts.map(workers => trace.time(workers))
-  if trace.into_marked().key() != reachable.key() { panic("a shortcut changed what's reachable") }
+  timings = rerun.run(trace, crossings, shortcuts, counts)
   Trial { shortcuts, timings }
 }
 

@@ -10,9 +10,10 @@ fn trial_of(links: Int, ticks: Int) -> Trial {
   var sample = Sample {}
   sample.add_list(none, "Node", ticks)
   heap = sample.heap()
-  rerun(
-    heap,
-    marking.trace(heap).into_marked(),
+  trace = marking.trace(heap)
+  Trial.run(
+    trace,
+    Crossings.new(heap, trace),
     List.filled(links, Shortcut { from: 0, to: 0, steps: 0 }),
     [2],
   )
@@ -41,10 +42,11 @@ test "the plain simulation agrees that a recommended set shortens the mark" (
   heap = sample.heap()
   trace = marking.trace(heap)
   ticks_before = trace.time(4).ticks
-  sets = shortcuts.propose(heap, trace, paths.find(trace, 2), budget, 2)
-  reachable = trace.into_marked()
+  crossings = Crossings.new(heap, trace)
+  sets = shortcuts.propose(trace, crossings, paths.find(trace, 2), budget, 2)
 
-  if recommend(sets.map(set => rerun(heap, reachable, set, [1, 4])), ticks_before) is some(trial) {
+  if recommend(sets.map(set => Trial.run(trace, crossings, set, [1, 4])), ticks_before)
+      is some(trial) {
     after = model.simulate_mark(sample.with_links(heap, trial.shortcuts), 4)
     expect after.ticks == trial.ticks() and after.ticks < model.simulate_mark(sample, 4).ticks
     expect after.scanned.sorted() == model.reachable(sample)
@@ -56,10 +58,11 @@ test "a shortcut to garbage is caught" {
   sample.add_list(none, "Node", 2)
   sample.objects[0].references.clear()
   heap = sample.heap()
-  reachable = marking.trace(heap).into_marked()
+  trace = marking.trace(heap)
+  crossings = Crossings.new(heap, trace)
 
   sim.allow_panics(1)
   expect tasks.isolated(
-    () => rerun(heap, reachable, [Shortcut { from: 0, to: 1, steps: 1 }], [1]).ticks()
+    () => Trial.run(trace, crossings, [Shortcut { from: 0, to: 1, steps: 1 }], [1]).ticks()
   ) fails tasks.StopReport { .. }
 }
