@@ -1,0 +1,273 @@
+// Finds the object at an address. Objects are numbered in the order that their addresses are given.
+//
+// A real heap fills a few stretches of memory quite densely, so a bitmap of those is small enough
+// to stay in the cache. Any other set of addresses goes in a hash table.
+import parallel
+import splitmix
+import ./packing { Addresses, Frame }
+
+// The number that no object has.
+pub const missing: u32 = u32.max_value()
+
+// The addresses of the objects from number `first` on. It isn't empty.
+pub data Group { first: u32, addresses: Addresses }
+
+pub type Index = bitmap(Bitmap) | hashed(HashTable)
+
+// The first address to be given for a second time.
+pub data Duplicate { address: u64 }
+
+pub fn Index.new(groups: [Group]) -> Index {
+  if Bitmap.of(groups) is some(bitmap) { :bitmap(bitmap) } else { :hashed(HashTable.of(groups)) }
+}
+
+pub fn Index.find(self, address: u64) -> u32 {
+  match self {
+    :bitmap(bitmap) => bitmap.find(address)
+    :hashed(hashed) => hashed.find(address)
+  }
+}
+
+// Replaces each of `objects` with the one at `address_of(index, object)`, or with `missing`.
+pub inline fn Index.find_each(self, edit objects: [u32], address_of: fn(Int, u32) -> u64) {
+  match self {
+    :bitmap(bitmap) => for index, edit object in objects {
+      object = bitmap.find(address_of(index, object))
+    }
+    :hashed(hashed) => for index in 0..objects.size {
+      if objects.get(index + 32) is some(far) { hashed.prefetch_slot(address_of(index + 32, far)) }
+      if objects.get(index + 16) is some(near) { hashed.prefetch_key(address_of(index + 16, near)) }
+      objects[index] = hashed.find(address_of(index, objects[index]))
+    }
+  }
+}
+
+// A bit for each of 64 offsets. If their objects are numbered in order of address, as they mostly
+// are, the numbers start at `first`. Otherwise they're in `Bitmap.listed`, from that index on.
+data Block { bits: u64 = 0, first: u32 = 0, is_listed: Bool = false }
+
+const page_blocks = 64
+const page_size = 64 * page_blocks
+
+// How many threads can share the work of filling a bitmap. Each looks through every group whose
+// frame meets its own stretch of memory, which is all of them if the addresses come in no order.
+const thread_count = 4
+
+pub type Bitmap {
+  frame: Frame,
+  pages: List<u32>,  // Where each page is among `blocks`. Those with no object share the first.
+  blocks: List<Block> = [],
+  listed: List<u32> = [],
+}
+
+inline fn Bitmap.find(self, address: u64) -> u32 {
+  offset = @frame.offset(address)
+  if offset / page_size >= @pages.size { return missing }
+
+  block = @blocks[block_index(@pages, offset)]
+  bit = u64(1) << (offset % 64)
+  if (block.bits & bit) == 0 { return missing }
+
+  number = block.first + u32((block.bits & (bit - 1)).count_ones())
+  if block.is_listed { @listed[number] } else { number }
+}
+
+inline fn block_index(pages: [u32], offset: u64) -> Int {
+  Int(pages[Int(offset / page_size)]) * page_blocks + Int(offset / 64 % page_blocks)
+}
+
+// Returns none if the bitmap would be too sparse, or if an address is given twice.
+fn Bitmap.of(groups: [Group]) -> Bitmap? {
+  var frame = (try groups.first()).addresses.frame
+  for group in groups { frame = frame.joined(group.addresses.frame) }
+
+  // These limits keep it to about 4 bytes of pages and 16 of blocks for each object.
+  allowance = groups.sum(group => group.addresses.size) + 1024
+  if frame.last_offset() / page_size > allowance { return none }
+  used = pages_in_use(groups, frame)
+  if used.size * page_blocks > allowance { return none }
+
+  var pages = List.filled(Int(frame.last_offset() / page_size) + 1, u32(0))
+  for index, page in used { pages[page] = u32(index + 1) }
+
+  // Each thread has an equal share of the pages in use.
+  share = used.size.ceil_div(thread_count)
+  stretches = used.chunks(share).map(own => Stretch {
+    first: u64(own[0]) * page_size,
+    last: u64(own[own.size - 1] + 1) * page_size - 1,
+  })
+
+  var blocks = List.filled((used.size + 1) * page_blocks, Block {})
+  bounds =
+    List.filled_by(stretches.size + 1, part => (min(part * share, used.size) + 1) * page_blocks)
+  listed_counts = parallel.map_parts(edit blocks, bounds, (part, edit own) => {
+    fill_blocks(groups, frame, pages, stretches[part], edit own)
+  })
+
+  var listed_bounds: List<Int> = [0]
+  for part, count in listed_counts {
+    first = listed_bounds[part]
+    listed_bounds.push(first + try count)
+    for edit block in blocks[bounds[part]..bounds[part + 1]] {
+      if block.is_listed { block.first += u32(first) }
+    }
+  }
+
+  bitmap = Bitmap { frame, pages, blocks }
+  var listed = List.filled(listed_bounds[stretches.size], u32(0))
+  parallel.parts(edit listed, listed_bounds, (part, edit own) => {
+    bitmap.fill_listed(groups, stretches[part], listed_bounds[part], edit own)
+  })
+
+  Bitmap { ..bitmap, listed }
+}
+
+// Returns the pages that may have objects, in order.
+fn pages_in_use(groups: [Group], frame: Frame) -> List<Int> {
+  var is_used = List.filled(Int(frame.last_offset() / page_size) + 1, false)
+  for group in groups {
+    addresses = group.addresses
+    first = Int(frame.offset(addresses.frame.base) / page_size)
+    last = Int(frame.offset(addresses.frame.last) / page_size)
+    if (last - first) * page_blocks / 4 <= addresses.size or not is_used[first..=last].has(false) {
+      is_used[first..=last].fill(true)
+    } else {
+      for index in 0..addresses.size {
+        is_used[Int(frame.offset(addresses.at(index)) / page_size)] = true
+      }
+    }
+  }
+
+  var used = List<Int>()
+  for page in 0..is_used.size {
+    if is_used[page] { used.push(page) }
+  }
+
+  used
+}
+
+// The offsets that one thread looks after.
+data Stretch { first: u64, last: u64 }
+
+// Returns the part of the stretch that a group may have objects in.
+fn Stretch.shared_with(self, group: Group, frame: Frame) -> Stretch? {
+  first = max(@first, frame.offset(group.addresses.frame.base))
+  last = min(@last, frame.offset(group.addresses.frame.last))
+  if first <= last { Stretch { first, last } } else { none }
+}
+
+// Calls `visit` with the offset and the number of each of a group's objects that's in the stretch.
+inline fn Stretch.each_object(self, group: Group, frame: Frame, visit: fn(u64, u32)) {
+  addresses = group.addresses
+  var offsets = [u64(0); 256], objects = [u32(0); 256]
+  for first in 0..addresses.size by offsets.size {
+    // Picking them out first takes no branch.
+    var count = 0
+    for index in first..min(first + offsets.size, addresses.size) {
+      offset = frame.offset(addresses.at(index))
+      (offsets[count], objects[count]) = (offset, group.first + u32(index))
+      count += Int(offset -% @first <= @last - @first)
+    }
+
+    for index in 0..count { visit(offsets[index], objects[index]) }
+  }
+}
+
+// Fills a stretch's blocks. Returns how many objects they list, or none if an address is repeated.
+simd fn fill_blocks(
+  groups: [Group],
+  frame: Frame,
+  pages: [u32],
+  stretch: Stretch,
+  edit blocks: [Block],
+) -> Int? {
+  first_block = block_index(pages, stretch.first)
+  var repeated = u64(0)
+  for group in groups {
+    if stretch.shared_with(group, frame) is none { continue }
+    stretch.each_object(group, frame, (offset, object) => {
+      edit block = blocks[block_index(pages, offset) - first_block]
+      (bits, bit) = (block.bits, u64(1) << (offset % 64))
+      first = if bits == 0 { object } else { block.first }
+      is_out_of_order = (bits > bit) | (object - first != bits.count_ones())
+      block = Block { bits: bits | bit, first, is_listed: block.is_listed | is_out_of_order }
+      repeated |= bits & bit
+    })
+  }
+
+  var listed_count = 0
+  for edit block in blocks {
+    if not block.is_listed { continue }
+    block.first = u32(listed_count)
+    listed_count += block.bits.count_ones()
+  }
+
+  if repeated == 0 { listed_count } else { none }
+}
+
+// Fills a stretch's part of `listed`, which begins at the index `first`.
+simd fn Bitmap.fill_listed(
+  self,
+  groups: [Group],
+  stretch: Stretch,
+  first: Int,
+  edit listed: [u32],
+) {
+  for group in groups {
+    both = stretch.shared_with(group, @frame) else continue
+    blocks = @blocks[block_index(@pages, both.first)..=block_index(@pages, both.last)]
+    if blocks.size < group.addresses.size and not blocks.any(block => block.is_listed) { continue }
+
+    stretch.each_object(group, @frame, (offset, object) => {
+      block = @blocks[block_index(@pages, offset)]
+      below = block.bits & ((u64(1) << (offset % 64)) - 1)
+      if block.is_listed { listed[block.first - first + below.count_ones()] = object }
+    })
+  }
+}
+
+// It uses linear probing. Its keys are in `addresses`, so a slot takes just 4 bytes.
+pub type HashTable { slots: List<u32>, addresses: List<u64> }
+
+fn HashTable.of(groups: [Group]) -> HashTable {
+  var addresses = List<u64>()
+  addresses.reserve_exact(groups.sum(group => group.addresses.size))
+  for group in groups {
+    for index in 0..group.addresses.size { addresses.push(group.addresses.at(index)) }
+  }
+
+  var hashed = HashTable { slots: List.filled(addresses.size * 2 + 1, missing), addresses }
+  for object in 0..hashed.addresses.size {
+    if hashed.addresses.get(object + 32) is some(far) { hashed.prefetch_slot(far) }
+    if hashed.addresses.get(object + 16) is some(near) { hashed.prefetch_key(near) }
+
+    address = hashed.addresses[object]
+    slot = hashed.slot_for(address)
+    if hashed.slots[slot] != missing { fail Duplicate { address } }
+    hashed.slots[slot] = u32(object)
+  }
+
+  hashed
+}
+
+inline fn HashTable.find(self, address: u64) -> u32 { @slots[@slot_for(address)] }
+
+// Returns the slot that has this address, or else the empty one where it belongs.
+inline fn HashTable.slot_for(self, address: u64) -> Int {
+  var slot = @home_slot(address)
+  while @slots[slot] != missing and @addresses[@slots[slot]] != address {
+    slot = if slot + 1 < @slots.size { slot + 1 } else { 0 }
+  }
+
+  slot
+}
+
+inline fn HashTable.home_slot(self, address: u64) -> Int {
+  Int(splitmix.mix(address).mul_high(u64(@slots.size)))
+}
+
+inline fn HashTable.prefetch_slot(self, address: u64) { @slots.prefetch(@home_slot(address)) }
+
+inline fn HashTable.prefetch_key(self, address: u64) {
+  for object in @slots[@home_slot(address)..].first_items(2) { @addresses.prefetch(object) }
+}
