@@ -28,16 +28,27 @@ pub fn Index.find(self, address: u64) -> u32 {
   }
 }
 
-// Replaces each of `objects` with the one at `address_of(index, object)`, or with `missing`.
-pub inline fn Index.find_each(self, edit objects: [u32], address_of: fn(Int, u32) -> u64) {
+// Replaces each of `objects` with the one at `address_of(index, object)`, or if there's none there,
+// with `stand_in(index, address)`.
+pub inline fn Index.find_each(
+  self,
+  edit objects: [u32],
+  address_of: fn(Int, u32) -> u64,
+  stand_in: fn(Int, u64) -> u32,
+) {
   match self {
     :bitmap(bitmap) => for index, edit object in objects {
-      object = bitmap.find(address_of(index, object))
+      address = address_of(index, object)
+      object = bitmap.find(address)
+      if object == missing { object = stand_in(index, address) }
     }
     :hashed(hashed) => for index in 0..objects.size {
       if objects.get(index + 32) is some(far) { hashed.prefetch_slot(address_of(index + 32, far)) }
       if objects.get(index + 16) is some(near) { hashed.prefetch_key(address_of(index + 16, near)) }
-      objects[index] = hashed.find(address_of(index, objects[index]))
+
+      address = address_of(index, objects[index])
+      objects[index] = hashed.find(address)
+      if objects[index] == missing { objects[index] = stand_in(index, address) }
     }
   }
 }

@@ -50,7 +50,7 @@ test "an index finds what a Map does, and the first address that's repeated" (se
   index = Index.new(groups)
   asked = addresses.flat_map(address => [address, address +% 1, address -% 8, ~address]) + [0]
   var found = List.filled(asked.size, u32(0))
-  index.find_each(edit found, (at, _) => asked[at])
+  index.find_each(edit found, (at, _) => asked[at], (_, _) => missing)
   expect found == asked.map(address => objects.get(address) else missing)
   expect found == asked.map(address => index.find(address))
 }

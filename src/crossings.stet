@@ -28,7 +28,7 @@ pub type Crossings {
 }
 
 pub fn Crossings.new(heap: Heap, trace: Trace) -> Crossings {
-  shared = RankedSet.new(trace.shared.key(), heap.object_limit())
+  shared = RankedSet.new(trace.shared.key(), heap.object_count)
   var crossings = Crossings {
     heap,
     trace,

@@ -1,8 +1,11 @@
-// A heap's objects and the references between them, held in 20 bytes for each object and 4 for each
-// reference.
-import splitmix
+// A heap's objects and the references between them, held in about 9 bytes for each object and 4 for
+// each reference.
+import parallel
+import ./address_index { Duplicate, Group, Index, missing }
+import ./batch { Batch, PackedBatch, Root }
+import ./packing { Frame }
 
-// Objects are numbered from 0, in the order that a snapshot first mentions them.
+// Objects are numbered from 0, in the order that a snapshot defines them.
 pub type Object = u32
 
 // An index into a heap's class names.
@@ -18,41 +21,32 @@ pub fn Notation.write(self, address: u64) -> Text {
   }
 }
 
-// The class of an address that has been mentioned, but not defined.
-const undefined: Class = u32.max_value()
-
-// Where one object's references are, in the list of them all.
-data Span { start: u32, end: u32 }
-
 pub type Heap {
   pub readonly roots: List<Object> = [],
-  pub readonly object_count: Int = 0,
+  pub readonly object_count: Size = 0,
   pub readonly reference_count: Int = 0,
   pub readonly dangling_count: Int = 0,  // Roots and references that were left out.
-  targets: List<Object> = [],
   class_names: List<Text> = [],
   notation: Notation = :hex,
+  addresses: List<Group> = [],
 
-  // These three are indexed by object.
-  addresses: List<u64> = [],
-  classes: List<Class> = [],
-  spans: List<Span> = [],
+  // An object's references are from `starts[object]` up to `starts[object + 1]` in `targets`. One
+  // that was left out leads back to its holder, and so discovers nothing.
+  starts: List<u32> = [],
+  targets: List<Object> = [],
+
+  // The two halves of each object's class. The high ones stop after the last that isn't 0.
+  class_lows: List<u16> = [],
+  class_highs: List<u16> = [],
 }
 
-pub fn Heap.references(self, object: Object) -> [Object] {
-  span = @spans[object]
-  @targets[span.start..span.end]
+pub inline fn Heap.references(self, object: Object) -> [Object] {
+  @targets[@starts[object]..@starts[Int(object) + 1]]
 }
-
-// Every object's number is below this.
-pub fn Heap.object_limit(self) -> Size { @spans.size }
 
 // These start loading what `references` will need, and are to be called in this order.
-pub inline fn Heap.prefetch_object(self, object: Object) { @spans.prefetch(object) }
-
-pub inline fn Heap.prefetch_references(self, object: Object) {
-  @targets.prefetch(@spans[object].start)
-}
+pub inline fn Heap.prefetch_object(self, object: Object) { @starts.prefetch(object) }
+pub inline fn Heap.prefetch_references(self, object: Object) { @targets.prefetch(@starts[object]) }
 
 // Does both for the objects that come later in a queue.
 pub inline fn Heap.prefetch_ahead(self, queue: [Object], position: Int) {
@@ -60,9 +54,16 @@ pub inline fn Heap.prefetch_ahead(self, queue: [Object], position: Int) {
   if queue.get(position + 8) is some(near) { @prefetch_references(near) }
 }
 
-pub fn Heap.class(self, object: Object) -> Class { @classes[object] }
+pub inline fn Heap.class(self, object: Object) -> Class {
+  (Class(@class_highs.get(object) else 0) << 16) | @class_lows[object]
+}
+
 pub fn Heap.class_name(self, class: Class) -> Str { @class_names[class] }
-pub fn Heap.address_text(self, object: Object) -> Text { @notation.write(@addresses[object]) }
+
+pub fn Heap.address_text(self, object: Object) -> Text {
+  group = @addresses[@addresses.partition_point(each => each.first <= object) - 1]
+  @notation.write(group.addresses.at(object - group.first))
+}
 
 pub type Invalid = too_large | defined_twice(address: Text) | never_defined(address: Text)
 
@@ -76,169 +77,161 @@ pub Invalid is Shown {
   }
 }
 
-const empty_slot: Object = u32.max_value()
-const batch_size = 128
-
-data Mention { address: u64, role: Role }
-type Role = root | definition(Class) | reference
+// What it takes to turn one batch's part of `targets` back into addresses.
+data Unresolved { frame: Frame, high_halves: List<u32> }
 
 // Collects objects in any order, so a reference may come before the object that it names.
 pub type Builder {
+  // Until it's finished, `targets` has the low halves of the batches' references.
   heap: Heap = Heap {},
+  roots: List<Root> = [],
 
-  // A hash table of objects by address, with linear probing. Its keys are in `heap.addresses`, so a
-  // slot takes just 4 bytes.
-  slots: List<Object> = List.filled(16, empty_slot),
+  // There's one of these for each batch, whose references are between two of the bounds.
+  unresolved: List<Unresolved> = [],
+  bounds: List<Int> = [0],
 
-  // Nearly every lookup misses the cache, so they're done in batches, whose misses overlap.
-  batch: List<Mention> = [],
-
-  // The object that was defined last, which references are added to.
-  current: Object? = none,
-  first_duplicate: u64? = none,
+  // What has been added one at a time, since the last batch.
+  pending: Batch = Batch.new(),
 }
+
+const most_pending = 1 << 14
 
 pub fn Builder.new() -> Builder { Builder {} }
 
 pub fn Builder.add_class(edit self, name: Str) -> Class {
-  class = next_index(@heap.class_names.size)
+  class = counted(@heap.class_names.size + 1) - 1
   @heap.class_names.push(name)
   class
 }
 
-pub fn Builder.add_root(edit self, address: u64) { @mention(address, :root) }
+pub fn Builder.add_root(edit self, address: u64) {
+  @pending.add_root(address)
+  @limit_pending()
+}
 
 pub fn Builder.add_object(edit self, address: u64, class: Class) {
-  @mention(address, :definition(class))
+  @pending.add_object(address, class)
+  @limit_pending()
 }
 
 // Adds a reference from the object that was added last.
-pub fn Builder.add_reference(edit self, address: u64) { @mention(address, :reference) }
+pub inline fn Builder.add_reference(edit self, address: u64) {
+  @pending.add_reference(address)
+  @limit_pending()
+}
+
+inline fn Builder.limit_pending(edit self) {
+  if @pending.item_count() >= most_pending { @add_pending() }
+}
+
+fn Builder.add_pending(edit self) {
+  if @pending.item_count() > 0 { @append(replace(edit @pending, Batch.new()).pack()) }
+}
+
+pub fn Builder.add_batch(edit self, take batch: PackedBatch) {
+  @add_pending()
+  @append(batch)
+}
+
+simd fn Builder.append(edit self, take batch: PackedBatch) {
+  (first_object, first_reference) = (@heap.object_count, @heap.targets.size)
+  @heap.object_count = counted(first_object + batch.classes.size)
+  _ = counted(first_reference + batch.low_halves.size)
+
+  // With the counts checked, these sums can't overflow.
+  offset = u32(first_reference)
+  for edit start in batch.starts { start +%= offset }
+  @heap.starts.extend(batch.starts)
+  @heap.targets.extend(batch.low_halves)
+
+  @heap.class_lows.append(batch.classes.map(class => u16.wrap(class)))
+  if @heap.class_names.size > 1 << 16 {
+    @heap.class_highs.grow_to(first_object, 0)
+    @heap.class_highs.append(batch.classes.map(class => u16(class >> 16)))
+  }
+
+  for root in batch.roots {
+    @roots.push(Root { ..root, references_before: first_reference + root.references_before })
+  }
+
+  if batch.addresses.size > 0 {
+    @heap.addresses.push(Group { first: u32(first_object), addresses: take batch.addresses })
+  }
+
+  @unresolved.push(Unresolved { frame: batch.reference_frame, high_halves: take batch.high_halves })
+  @bounds.push(@heap.targets.size)
+}
 
 // What to do about a root or a reference that names an address with no object.
 pub type Dangling = refuse | leave_out
 
 pub fn Builder.finish(take self, notation: Notation, dangling: Dangling = :refuse) -> Heap {
-  @apply_batch()
-  if @first_duplicate is some(address) { fail Invalid.defined_twice(notation.write(address)) }
-
-  var heap = take @heap
+  @add_pending()
+  var heap = take @heap, targets = heap.targets.take()
   heap.notation = notation
-  if heap.classes.find(undefined) is some(object) {
-    match dangling {
-      :refuse => fail Invalid.never_defined(heap.address_text(u32(object)))
-      :leave_out => heap.remove_dangling()
+  heap.starts.push(u32(targets.size))
+  index = Index.new(heap.addresses) catch Duplicate(duplicate) {
+    fail Invalid.defined_twice(notation.write(duplicate.address))
+  }
+
+  var gaps = parallel
+    .map_parts(edit targets, @bounds, (part, edit own) => {
+      resolve(index, @unresolved[part], heap.starts, @bounds[part], edit own)
+    })
+    .filter_map(gap => gap)
+
+  heap.reference_count = targets.size - gaps.sum(gap => gap.count)
+  heap.targets = targets
+
+  var root_gaps = List<Gaps>()
+  for root in @roots {
+    object = index.find(root.address)
+    if object != missing {
+      heap.roots.push(object)
+    } else {
+      root_gaps.push(Gaps {
+        count: 1,
+        address: root.address,
+        references_before: root.references_before,
+      })
     }
+  }
+
+  // In a tie the root comes first, as it did in the snapshot.
+  gaps = root_gaps + gaps
+  heap.dangling_count = gaps.sum(gap => gap.count)
+  if dangling is :refuse and gaps.min_by(gap => gap.references_before) is some(first) {
+    fail Invalid.never_defined(notation.write(first.address))
   }
 
   heap
 }
 
-// The undefined objects keep their numbers, but nothing leads to them any more.
-fn Heap.remove_dangling(edit self) {
-  root_count = @roots.size
-  @roots.retain(root => @classes[root] != undefined)
-  @dangling_count = root_count - @roots.size
+// How many roots or references lead nowhere, and the address and the place of the first.
+data Gaps { count: Int, address: u64, references_before: Int }
 
-  for edit span in @spans {
-    var end = span.start
-    for index in span.start..span.end {
-      if @classes[@targets[index]] == undefined { continue }
-      @targets[end] = @targets[index]
-      end += 1
-    }
+// Turns one batch's references into objects. `first` is where they begin among them all.
+simd fn resolve(
+  index: Index,
+  batch: Unresolved,
+  starts: [u32],
+  first: Int,
+  edit targets: [Object],
+) -> Gaps? {
+  (frame, high_halves) = (batch.frame, batch.high_halves[..])
+  var gaps: Gaps? = none
+  index.find_each(
+    edit targets,
+    (at, low_half) => frame.address((u64(high_halves.get(at) else 0) << 32) | low_half),
+    (at, address) => {
+      earlier = gaps else Gaps { count: 0, address, references_before: first + at }
+      gaps = Gaps { ..earlier, count: earlier.count + 1 }
+      Object(starts.partition_point(start => start <= first + at) - 1)
+    },
+  )
 
-    @dangling_count += span.end - end
-    @reference_count -= span.end - end
-    span.end = end
-  }
+  gaps
 }
 
-fn Builder.mention(edit self, address: u64, role: Role) {
-  @slots.prefetch(home_slot(address, @slots.size))
-  @batch.push(Mention { address, role })
-  if @batch.size == batch_size { @apply_batch() }
-}
-
-fn Builder.apply_batch(edit self) {
-  for mention in @batch {
-    slot = home_slot(mention.address, @slots.size)
-    for occupant in @slots[slot..].first_items(4) {
-      if occupant == empty_slot { break }
-      @heap.addresses.prefetch(occupant)
-    }
-  }
-
-  for index in 0..@batch.size { @apply(@batch[index]) }
-  @batch.clear()
-}
-
-fn Builder.apply(edit self, mention: Mention) {
-  object = @object_at(mention.address)
-  match mention.role {
-    :root => @heap.roots.push(object)
-    :definition(class) => {
-      if @heap.classes[object] != undefined {
-        @first_duplicate = @first_duplicate else mention.address
-      }
-
-      start = u32(@heap.targets.size)
-      @heap.classes[object] = class
-      @heap.spans[object] = Span { start, end: start }
-      @heap.object_count += 1
-      @current = object
-    }
-    :reference => {
-      holder = @current else panic("an object comes before its references")
-      @heap.spans[holder].end = next_index(@heap.targets.size) + 1
-      @heap.targets.push(object)
-      @heap.reference_count += 1
-    }
-  }
-}
-
-// Returns the number of the object at an address, and numbers it if it's new.
-fn Builder.object_at(edit self, address: u64) -> Object {
-  slot = @slot_for(address)
-  if @slots[slot] != empty_slot { return @slots[slot] }
-
-  object = next_index(@heap.addresses.size)
-  @slots[slot] = object
-  @heap.addresses.push(address)
-  @heap.classes.push(undefined)
-  @heap.spans.push(Span { start: 0, end: 0 })
-  if @heap.addresses.size * 4 > @slots.size * 3 { @grow() }
-  object
-}
-
-// Returns the slot that has this address, or else the empty one where it belongs.
-fn Builder.slot_for(self, address: u64) -> Int {
-  var slot = home_slot(address, @slots.size)
-  while @slots[slot] != empty_slot and @heap.addresses[@slots[slot]] != address {
-    slot = (slot + 1) & (@slots.size - 1)
-  }
-
-  slot
-}
-
-fn Builder.grow(edit self) {
-  size = @slots.size * 2
-  @slots = []  // Free the old table first, so that the two are never in memory together.
-  @slots = List.filled(size, empty_slot)
-  for object, address in @heap.addresses {
-    if @heap.addresses.get(object + 16) is some(later) { @slots.prefetch(home_slot(later, size)) }
-    var slot = home_slot(address, size)
-    while @slots[slot] != empty_slot { slot = (slot + 1) & (size - 1) }
-    @slots[slot] = u32(object)
-  }
-}
-
-fn home_slot(address: u64, slot_count: Int) -> Int {
-  Int(splitmix.mix(address) & u64(slot_count - 1))
-}
-
-// Returns the index of a list's next item. The largest u32 is kept back to mean "none".
-fn next_index(size: Int) -> u32 {
-  if size >= u32.max_value() { fail Invalid.too_large }
-  u32(size)
-}
+// The largest u32 is kept back to mean "none", so that's how many things can be numbered.
+fn counted(count: Int) -> u32 { u32.of(count) else fail Invalid.too_large }

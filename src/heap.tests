@@ -1,4 +1,4 @@
-test "objects keep their addresses and references as the table grows" {
+test "objects keep their addresses and references in either order" {
   var builder = Builder.new()
   class = builder.add_class("Node")
   for i in 0..1000 {
@@ -8,9 +8,9 @@ test "objects keep their addresses and references as the table grows" {
 
   heap = builder.finish(:decimal)
   expect heap.object_count == 1000 and heap.reference_count == 1000
-  for object, address in heap.addresses {
-    [target] = heap.references(u32(object)) else panic("each object has one reference")
-    expect (address >> 32) + (heap.addresses[target] >> 32) == 999
+  for object in u32(0)..1000 {
+    expect heap.address_text(object) == "{u64(object) << 32}"
+      and heap.references(object) == [999 - object]
   }
 
   builder.add_object(u64(7) << 32, class)
@@ -20,14 +20,39 @@ test "objects keep their addresses and references as the table grows" {
 test "dangling roots and references can be left out" {
   var builder = Builder.new()
   for root in [9, 1] { builder.add_root(u64(root)) }
-  builder.add_object(1, builder.add_class("Node"))
-  for target in [8, 1, 9, 1] { builder.add_reference(u64(target)) }
+  class = builder.add_class("Node")
+  builder.add_object(3, class)
+  builder.add_object(1, class)
+  for target in [8, 2, 9, 2] { builder.add_reference(u64(target)) }
+  builder.add_object(2, class)
 
   heap = builder.finish(:decimal, :leave_out)
   expect heap.roots.map(root => heap.address_text(root)) == ["1"]
-  expect heap.references(heap.roots[0]).map(target => heap.address_text(target)) == ["1", "1"]
-  expect (heap.object_count, heap.reference_count, heap.dangling_count) == (1, 2, 3)
+  expect heap.references(heap.roots[0]).map(target => heap.address_text(target))
+    == ["1", "2", "1", "2"]
+  expect (heap.object_count, heap.reference_count, heap.dangling_count) == (3, 2, 3)
 }
 
-expect next_index(4_294_967_294) == 4_294_967_294
-expect next_index(4_294_967_295) fails Invalid.too_large
+test "an object's references can go on over several batches, and be far apart" {
+  far = u64(each(2, (1 << 40) + 1))
+  var builder = Builder.new()
+  class = builder.add_class("Node")
+  builder.add_object(0, class)
+  builder.add_object(1, class)
+  for index in 0..2 * most_pending { builder.add_reference([0, 1, far][index % 3]) }
+  builder.add_object(far, class)
+
+  heap = builder.finish(:decimal)
+  expect heap.references(0) == [] and heap.references(2) == []
+  expect heap.references(1) == List.filled_by(2 * most_pending, index => Object(index % 3))
+}
+
+test "there can be more classes than 16 bits number" {
+  var builder = Builder.new()
+  for address in u64(0)..70_000 { builder.add_object(address, builder.add_class("")) }
+  heap = builder.finish(:decimal)
+  for object in [0, 300, 65_535, 65_536, 69_999] { expect heap.class(Object(object)) == object }
+}
+
+expect counted(4_294_967_295) == 4_294_967_295
+expect counted(4_294_967_296) fails Invalid.too_large

@@ -55,3 +55,8 @@ test "a damaged listing is read or refused, and never panics" (position: u16, ne
   heap = parser.finish() catch _ { return }
   _ = written(heap)
 }
+
+test "the first address that has no object is the one that's named" {
+  expect parse("1 A 1\nroot 7\n2 A 8") fails Invalid.never_defined("7")
+  expect parse("1 A 8\nroot 7\n2 A 6") fails Invalid.never_defined("8")
+}

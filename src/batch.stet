@@ -1,0 +1,71 @@
+// Consecutive objects, references and roots of a snapshot, with their addresses not yet looked up.
+// Readers make batches on any core, and a heap's builder joins them in order.
+import ./packing { Addresses, Frame }
+
+// `references_before` tells where it came among the references.
+pub data Root { address: u64, references_before: Int }
+
+// References that come before the first object belong to the last one of the batch before.
+pub type Batch {
+  addresses: List<u64> = [],
+  classes: List<u32> = [],
+  starts: List<u32> = [],  // Where each object's references begin.
+  references: List<u64> = [],
+  roots: List<Root> = [],
+}
+
+// It has room for this many objects and references to begin with.
+pub fn Batch.new(room: Size = 0) -> Batch {
+  var batch = Batch {}
+  batch.addresses.reserve(room)
+  batch.classes.reserve(room)
+  batch.starts.reserve(room)
+  batch.references.reserve(room)
+  batch
+}
+
+pub inline fn Batch.add_object(edit self, address: u64, class: u32) {
+  @addresses.push(address)
+  @classes.push(class)
+  @starts.push(u32(@references.size))
+}
+
+// Adds a reference from the object that was added last.
+pub inline fn Batch.add_reference(edit self, address: u64) { @references.push(address) }
+
+pub fn Batch.add_root(edit self, address: u64) {
+  @roots.push(Root { address, references_before: @references.size })
+}
+
+pub fn Batch.item_count(self) -> Int { @addresses.size + @references.size + @roots.size }
+
+// A finished batch. Each reference's offset in `reference_frame` is split in two halves, so that
+// the object's number can later take the low one's place. There are no high halves if they'd all
+// be 0.
+pub data PackedBatch {
+  addresses: Addresses,
+  classes: List<u32>,
+  starts: List<u32>,
+  reference_frame: Frame,
+  low_halves: List<u32>,
+  high_halves: List<u32>,
+  roots: List<Root>,
+}
+
+pub simd fn Batch.pack(take self) -> PackedBatch {
+  frame = Frame.around(@references)
+  is_narrow = frame.last_offset() <= u32.max_value()
+  PackedBatch {
+    addresses: Addresses.of(@addresses),
+    classes: take @classes,
+    starts: take @starts,
+    reference_frame: frame,
+    low_halves: @references.map(address => u32.wrap(frame.offset(address))),
+    high_halves: if is_narrow {
+      []
+    } else {
+      @references.map(address => u32(frame.offset(address) >> 32))
+    },
+    roots: take @roots,
+  }
+}
