@@ -5,6 +5,7 @@
 // and array of objects also refers to its class, since that keeps the class's static fields alive.
 import io
 import ./heap { Builder, Class, Heap }
+import ./input { Input }
 import ./java_classes { Declaration, Field, Layout, Primitive }
 
 const signature = "JAVA PROFILE 1.0."
@@ -34,8 +35,9 @@ pub fn is_next(edit input: io.Reader) -> Bool {
   input.buffered().starts_with(signature)
 }
 
-pub fn read(take input: io.Reader) -> Heap {
-  var dump = Dump { input }
+pub fn read(take source: Input) -> Heap {
+  Input { reader, file } = take source
+  var dump = Dump { input: reader, file }
   dump.read_header()
 
   var has_heap = false, awaits_end = false
@@ -65,6 +67,7 @@ pub fn read(take input: io.Reader) -> Heap {
 
 type Dump {
   input: io.Reader,
+  file: io.File?,
   id_size: Int = 8,
   builder: Builder = Builder.new(),
   strings: Map<u64, Text> = Map(),

@@ -6,7 +6,7 @@ with Fs, Disk, FileInfo, FileControl = FakeDisk.new()
 
 fn read_bytes(bytes: [u8]) -> Heap {
   Fs.files["dump"] = copy bytes
-  read(io.reader("dump"))
+  read(Input.open("dump"))
 }
 
 fn be(size: Int, number: Int) -> List<u8> { copy u64(number).be_bytes()[8 - size..] }

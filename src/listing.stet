@@ -4,13 +4,13 @@
 //     0x10 CallLog 0x28    # ADDRESS CLASS REFERENCE...
 //     0x28 Call
 //
-// It works a word at a time, since the line for one large array could be most of the file.
+// The listing is cut into pieces at any byte, and they're parsed on all cores. What a piece's first
+// line means depends on the pieces before it, so that's settled as they're joined.
+import cores
+import io
 import ./heap { Builder, Class, Heap, Notation }
-
-pub table Problem | message: Str {
-  bad_address     | "expected an address of up to 64 bits, such as 40 or 0x28"
-  missing_class   | "expected a class name after the address"
-}
+import ./input { Input, read_part }
+import ./listing_words { Parsed, Place, Problem, parse, separators }
 
 pub data BadLine { number: Int, problem: Problem }
 
@@ -18,95 +18,103 @@ pub BadLine is Shown {
   fn text(self) -> Text { "line {@number}: {@problem.message}" }
 }
 
-const separators = ascii_set(" \t\r\n")
+// A piece of the default size stays in a core's cache, along with what's parsed from it.
+pub fn read(take source: Input, piece_size: Size = 1 << 18) -> Heap {
+  require piece_size > 0
 
-// What the next word on the line means.
-type Expecting = first_word | class(address: u64) | reference | root | comment
+  Input { reader, file } = take source
+  if file is some(whole) and reader.size() is some(size) {
+    offsets = List.filled_by(size.ceil_div(piece_size), index => index * piece_size)
+    return cores
+      .fold(
+        offsets,
+        :in_order,
+        Listing {},
+        offset => Piece.of(read_part(whole, offset, min(piece_size, size - offset))),
+        (edit listing, take piece) => listing.add_piece(piece),
+      )
+      .finish()
+  }
 
-pub type Parser {
+  (listing, _) = cores.fold_stream(
+    reader,
+    (edit stream) => next_text(edit stream, piece_size),
+    :in_order,
+    Listing {},
+    text => Piece.of(text),
+    (edit so_far, take piece) => so_far.add_piece(piece),
+  )
+
+  listing.finish()
+}
+
+fn next_text(edit stream: io.Reader, size: Size) -> List<u8>? {
+  if stream.fill(size) == 0 { return none }
+  text = copy stream.buffered().first_items(size)
+  stream.skip(text.size)
+  text
+}
+
+data Piece {
+  first_word: List<u8>,  // With the separator after it.
+  rest_of_line: List<u8>,
+  as_references: Parsed?,  // What the rest of the line holds, if it's the middle of a long array's.
+  later_lines: Parsed?,
+}
+
+fn Piece.of(text: [u8]) -> Piece {
+  word_end = text.find_in(separators).map(at => at + 1) else text.size
+  line_end = text.find('\n').map(at => at + 1) else text.size
+  rest_of_line = text[word_end..line_end]
+  Piece {
+    first_word: text[..word_end],
+    rest_of_line,
+    as_references: if rest_of_line.size > text.size / 64 {
+      parse(Place { expecting: :reference }, rest_of_line)
+    } else {
+      none
+    },
+    later_lines: if line_end < text.size { parse(Place {}, text[line_end..]) } else { none },
+  }
+}
+
+// The pieces that have been joined so far.
+type Listing {
   builder: Builder = Builder.new(),
   classes: Map<List<u8>, Class> = Map(),
   notation: Notation = :decimal,
-  expecting: Expecting = :first_word,
+  place: Place = Place {},
   line_number: Int = 1,
-
-  // The start of a word that the last chunk cut off.
-  partial_word: List<u8> = [],
 }
 
-pub fn Parser.new() -> Parser { Parser {} }
-
-// Reads the next chunk of the listing, which may end anywhere.
-pub fn Parser.feed(edit self, chunk: [u8]) {
-  var rest = chunk
-  while rest.find_in(separators) is some(end) {
-    if not @partial_word.is_empty() {
-      @read_word(replace(edit @partial_word, []) + rest[..end])
-    } else if end > 0 {
-      @read_word(rest[..end])
-    }
-
-    if rest[end] == '\n' { @end_line() }
-    rest = rest[end + 1..]
+fn Listing.add_piece(edit self, take piece: Piece) {
+  @add_text(piece.first_word)
+  if @place.expecting is :reference and take piece.as_references is some(parsed) {
+    @add(parsed)
+  } else {
+    @add_text(piece.rest_of_line)
   }
 
-  @partial_word.extend(rest)
+  if take piece.later_lines is some(parsed) { @add(parsed) }
 }
 
-pub fn Parser.finish(take self) -> Heap {
-  @feed("\n")
+fn Listing.add_text(edit self, text: [u8]) { @add(parse(replace(edit @place, Place {}), text)) }
+
+fn Listing.add(edit self, take parsed: Parsed) {
+  @line_number += parsed.line_count
+  if parsed.problem is some(problem) { fail BadLine { number: @line_number, problem } }
+  if parsed.has_hex { @notation = :hex }
+  @place = take parsed.end
+
+  classes = parsed.class_names.map(name => {
+    @classes.get_or_insert_by(name, () => @builder.add_class(name.utf8_lossy()))
+  })
+
+  for edit class in parsed.batch.classes { class = classes[class] }
+  @builder.add_batch(take parsed.batch)
+}
+
+fn Listing.finish(take self) -> Heap {
+  @add_text("\n")
   @builder.finish(@notation)
-}
-
-fn Parser.read_word(edit self, word: [u8]) {
-  if word[0] == '#' { return @skip_rest_of_line() }
-  match @expecting {
-    :first_word => @expecting = if word == "root" { :root } else { :class(@address(word)) }
-    :class(address) => {
-      class = @class_named(word)
-      @builder.add_object(address, class)
-      @expecting = :reference
-    }
-    :reference => @builder.add_reference(@address(word))
-    :root => @builder.add_root(@address(word))
-    :comment => {}
-  }
-}
-
-fn Parser.skip_rest_of_line(edit self) {
-  if @expecting is :class(_) { fail @bad_line(:missing_class) }
-  @expecting = :comment
-}
-
-fn Parser.end_line(edit self) {
-  @skip_rest_of_line()
-  @expecting = :first_word
-  @line_number += 1
-}
-
-fn Parser.class_named(edit self, name: [u8]) -> Class {
-  if @classes.get(name) is some(class) { return class }
-  class = @builder.add_class(name.utf8_lossy())
-  @classes[copy name] = class
-  class
-}
-
-fn Parser.address(edit self, word: [u8]) -> u64 {
-  digits = word.strip_prefix("0x") else return word.to_u64() else fail @bad_line(:bad_address)
-  @notation = :hex
-  parse_hex(digits) else fail @bad_line(:bad_address)
-}
-
-fn Parser.bad_line(self, problem: Problem) -> BadLine { BadLine { number: @line_number, problem } }
-
-// `parse_digits` stops at 63 bits, and a tagged or kernel address uses all 64.
-fn parse_hex(digits: [u8]) -> u64? {
-  if digits.is_empty() { return none }
-  var value = u64(0)
-  for digit in digits {
-    if value >> 60 != 0 { return none }
-    value = (value << 4) | u64(try digit.to_digit(16))
-  }
-
-  value
 }

@@ -6,6 +6,7 @@ import ./chains
 import ./crossings { Crossings }
 import ./heap { Heap, Invalid }
 import ./hprof
+import ./input { Input }
 import ./listing
 import ./marking
 import ./paths
@@ -49,12 +50,8 @@ WorkerCounts is FromText {
 }
 
 fn read_heap(snapshot: cli.FileOrDash) -> Heap {
-  var input = io.reader_or_stdin(snapshot.path())
-  if hprof.is_next(edit input) { return hprof.read(input) }
-
-  var parser = listing.Parser.new()
-  for chunk in take input { parser.feed(chunk) }
-  parser.finish()
+  var source = Input.open(snapshot.path())
+  if hprof.is_next(edit source.reader) { hprof.read(source) } else { listing.read(source) }
 }
 
 fn analyze(heap: Heap, options: Options) -> Text {
