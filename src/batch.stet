@@ -8,7 +8,7 @@ pub data Root { address: u64, references_before: Int }
 // References that come before the first object belong to the last one of the batch before.
 pub type Batch {
   addresses: List<u64> = [],
-  classes: List<u32> = [],
+  kinds: List<u32> = [],
   starts: List<u32> = [],  // Where each object's references begin.
   references: List<u64> = [],
   roots: List<Root> = [],
@@ -18,15 +18,15 @@ pub type Batch {
 pub fn Batch.new(room: Size = 0) -> Batch {
   var batch = Batch {}
   batch.addresses.reserve(room)
-  batch.classes.reserve(room)
+  batch.kinds.reserve(room)
   batch.starts.reserve(room)
   batch.references.reserve(room)
   batch
 }
 
-pub inline fn Batch.add_object(edit self, address: u64, class: u32) {
+pub inline fn Batch.add_object(edit self, address: u64, kind: u32) {
   @addresses.push(address)
-  @classes.push(class)
+  @kinds.push(kind)
   @starts.push(u32(@references.size))
 }
 
@@ -44,7 +44,7 @@ pub fn Batch.item_count(self) -> Int { @addresses.size + @references.size + @roo
 // be 0.
 pub data PackedBatch {
   addresses: Addresses,
-  classes: List<u32>,
+  kinds: List<u32>,
   starts: List<u32>,
   reference_frame: Frame,
   low_halves: List<u32>,
@@ -57,7 +57,7 @@ pub simd fn Batch.pack(take self) -> PackedBatch {
   is_narrow = frame.last_offset() <= u32.max_value()
   PackedBatch {
     addresses: Addresses.of(@addresses),
-    classes: take @classes,
+    kinds: take @kinds,
     starts: take @starts,
     reference_frame: frame,
     low_halves: @references.map(address => u32.wrap(frame.offset(address))),

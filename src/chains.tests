@@ -101,7 +101,7 @@ test "no idle tick is blamed twice" (seed: u32, size: u8, min_length: u8) {
       expect chain.length <= trace.depth()
       expect (chain.shape is :linked_list) == (chain.classes.size == 1)
       expect if chain.holder is some(holder) {
-        heap.references(holder).has(chain.first)
+        heap.refers_to(holder, chain.first)
       } else {
         heap.roots.has(chain.first)
       }

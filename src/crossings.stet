@@ -88,14 +88,14 @@ simd fn Crossings.fill_in(self, edit rows: [Crossing]) {
 pub inline fn Crossings.each_target(self, position: u32, visit: fn(u32, Bool)) {
   var child = @trace.first_children[position]
   end = @trace.first_children[position + 1]
-  for object in @heap.references(@trace.order[position]) {
+  @heap.each_target(@trace.order[position], object => {
     if child < end and @trace.order[child] == object {
       visit(child, true)
       child += 1
     } else {
       visit(@shared_positions[@shared.rank(object)], false)
     }
-  }
+  })
 }
 
 // Returns the rows of those positions from `first` up to `end` that have one.
@@ -114,5 +114,5 @@ pub inline fn Crossings.leads_back(self, position: u32, parent: u32) -> Bool {
     if row.target != several { return row.target == parent }
   }
 
-  @heap.references(@trace.order[position]).has(@trace.order[parent])
+  @heap.refers_to(@trace.order[position], @trace.order[parent])
 }

@@ -11,6 +11,13 @@ pub type Object = u32
 // An index into a heap's class names.
 pub type Class = u32
 
+// An index into a heap's kinds. Objects of one kind have the same class name, and may all refer to
+// one object that stands for their class, which saves storing that reference for each.
+pub type Kind = u32
+
+// `class_object` is `missing` if there's none.
+data KindInfo { class: Class, class_object: Object = missing }
+
 // How a snapshot writes its addresses, so that a report can write them the same way.
 pub type Notation = decimal | hex
 
@@ -27,6 +34,7 @@ pub type Heap {
   pub readonly reference_count: Int = 0,
   pub readonly dangling_count: Int = 0,  // Roots and references that were left out.
   class_names: List<Text> = [],
+  kinds: List<KindInfo> = [],
   notation: Notation = :hex,
   addresses: List<Group> = [],
 
@@ -35,17 +43,38 @@ pub type Heap {
   starts: List<u32> = [],
   targets: List<Object> = [],
 
-  // The two halves of each object's class. The high ones stop after the last that isn't 0.
-  class_lows: List<u16> = [],
-  class_highs: List<u16> = [],
+  // The two halves of each object's kind. The high ones stop after the last that isn't 0.
+  kind_lows: List<u16> = [],
+  kind_highs: List<u16> = [],
 }
 
+// An object refers to this first, unless it's `missing`.
+pub inline fn Heap.class_object(self, object: Object) -> Object {
+  @kinds[@kind(object)].class_object
+}
+
+// Returns an object's other references.
 pub inline fn Heap.references(self, object: Object) -> [Object] {
   @targets[@starts[object]..@starts[Int(object) + 1]]
 }
 
+// Calls `visit` with each object that this one refers to, in the order that a scan follows them.
+pub inline fn Heap.each_target(self, object: Object, visit: fn(Object)) {
+  class_object = @class_object(object)
+  if class_object != missing { visit(class_object) }
+  for target in @references(object) { visit(target) }
+}
+
+pub inline fn Heap.refers_to(self, object: Object, target: Object) -> Bool {
+  @references(object).has(target) or (target != missing and @class_object(object) == target)
+}
+
 // These start loading what `references` will need, and are to be called in this order.
-pub inline fn Heap.prefetch_object(self, object: Object) { @starts.prefetch(object) }
+pub inline fn Heap.prefetch_object(self, object: Object) {
+  @starts.prefetch(object)
+  @kind_lows.prefetch(object)
+}
+
 pub inline fn Heap.prefetch_references(self, object: Object) { @targets.prefetch(@starts[object]) }
 
 // Does both for the objects that come later in a queue.
@@ -54,10 +83,11 @@ pub inline fn Heap.prefetch_ahead(self, queue: [Object], position: Int) {
   if queue.get(position + 8) is some(near) { @prefetch_references(near) }
 }
 
-pub inline fn Heap.class(self, object: Object) -> Class {
-  (Class(@class_highs.get(object) else 0) << 16) | @class_lows[object]
+inline fn Heap.kind(self, object: Object) -> Kind {
+  (Kind(@kind_highs.get(object) else 0) << 16) | @kind_lows[object]
 }
 
+pub inline fn Heap.class(self, object: Object) -> Class { @kinds[@kind(object)].class }
 pub fn Heap.class_name(self, class: Class) -> Str { @class_names[class] }
 
 pub fn Heap.address_text(self, object: Object) -> Text {
@@ -85,6 +115,7 @@ pub type Builder {
   // Until it's finished, `targets` has the low halves of the batches' references.
   heap: Heap = Heap {},
   roots: List<Root> = [],
+  class_addresses: List<(Kind, u64)> = [],
 
   // There's one of these for each batch, whose references are between two of the bounds.
   unresolved: List<Unresolved> = [],
@@ -104,13 +135,21 @@ pub fn Builder.add_class(edit self, name: Str) -> Class {
   class
 }
 
+// Each object of this kind refers to `class_address`, if there is one.
+pub fn Builder.add_kind(edit self, class: Class, class_address: u64? = none) -> Kind {
+  kind = counted(@heap.kinds.size + 1) - 1
+  @heap.kinds.push(KindInfo { class })
+  if class_address is some(address) { @class_addresses.push((kind, address)) }
+  kind
+}
+
 pub fn Builder.add_root(edit self, address: u64) {
   @pending.add_root(address)
   @limit_pending()
 }
 
-pub fn Builder.add_object(edit self, address: u64, class: Class) {
-  @pending.add_object(address, class)
+pub fn Builder.add_object(edit self, address: u64, kind: Kind) {
+  @pending.add_object(address, kind)
   @limit_pending()
 }
 
@@ -135,7 +174,7 @@ pub fn Builder.add_batch(edit self, take batch: PackedBatch) {
 
 simd fn Builder.append(edit self, take batch: PackedBatch) {
   (first_object, first_reference) = (@heap.object_count, @heap.targets.size)
-  @heap.object_count = counted(first_object + batch.classes.size)
+  @heap.object_count = counted(first_object + batch.kinds.size)
   _ = counted(first_reference + batch.low_halves.size)
 
   // With the counts checked, these sums can't overflow.
@@ -144,10 +183,10 @@ simd fn Builder.append(edit self, take batch: PackedBatch) {
   @heap.starts.extend(batch.starts)
   @heap.targets.extend(batch.low_halves)
 
-  @heap.class_lows.append(batch.classes.map(class => u16.wrap(class)))
-  if @heap.class_names.size > 1 << 16 {
-    @heap.class_highs.grow_to(first_object, 0)
-    @heap.class_highs.append(batch.classes.map(class => u16(class >> 16)))
+  @heap.kind_lows.append(batch.kinds.map(kind => u16.wrap(kind)))
+  if @heap.kinds.size > 1 << 16 {
+    @heap.kind_highs.grow_to(first_object, 0)
+    @heap.kind_highs.append(batch.kinds.map(kind => u16(kind >> 16)))
   }
 
   for root in batch.roots {
@@ -204,7 +243,33 @@ pub fn Builder.finish(take self, notation: Notation, dangling: Dangling = :refus
     fail Invalid.never_defined(notation.write(first.address))
   }
 
+  if not @class_addresses.is_empty() { heap.link_classes(index, @class_addresses) }
   heap
+}
+
+// Finds each kind's class object, and counts the references to those. Only a dump has any, so one
+// that dangles is always left out.
+fn Heap.link_classes(edit self, index: Index, class_addresses: [(Kind, u64)]) {
+  // Each half of a tally counts one outcome, so that a single sum has both.
+  var tallies = List.filled(@kinds.size, u64(0))
+  for (kind, address) in class_addresses {
+    @kinds[kind].class_object = index.find(address)
+    tallies[kind] = if @kinds[kind].class_object == missing { 1 << 32 } else { 1 }
+  }
+
+  total = parallel
+    .map(@addresses, group => {
+      var sum = u64(0)
+      for object in group.first..group.first + u32(group.addresses.size) {
+        sum += tallies[@kind(object)]
+      }
+
+      sum
+    })
+    .sum()
+
+  @reference_count += u32.wrap(total)
+  @dangling_count += Int(total >> 32)
 }
 
 // How many roots or references lead nowhere, and the address and the place of the first.

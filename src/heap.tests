@@ -1,8 +1,13 @@
+fn Builder.new_kind(edit self, name: Str) -> Kind {
+  class = @add_class(name)
+  @add_kind(class)
+}
+
 test "objects keep their addresses and references in either order" {
   var builder = Builder.new()
-  class = builder.add_class("Node")
+  kind = builder.new_kind("Node")
   for i in 0..1000 {
-    builder.add_object(u64(i) << 32, class)
+    builder.add_object(u64(i) << 32, kind)
     builder.add_reference(u64(999 - i) << 32)
   }
 
@@ -13,18 +18,18 @@ test "objects keep their addresses and references in either order" {
       and heap.references(object) == [999 - object]
   }
 
-  builder.add_object(u64(7) << 32, class)
+  builder.add_object(u64(7) << 32, kind)
   expect builder.finish(:hex) fails Invalid.defined_twice("0x700000000")
 }
 
 test "dangling roots and references can be left out" {
   var builder = Builder.new()
   for root in [9, 1] { builder.add_root(u64(root)) }
-  class = builder.add_class("Node")
-  builder.add_object(3, class)
-  builder.add_object(1, class)
+  kind = builder.new_kind("Node")
+  builder.add_object(3, kind)
+  builder.add_object(1, kind)
   for target in [8, 2, 9, 2] { builder.add_reference(u64(target)) }
-  builder.add_object(2, class)
+  builder.add_object(2, kind)
 
   heap = builder.finish(:decimal, :leave_out)
   expect heap.roots.map(root => heap.address_text(root)) == ["1"]
@@ -33,14 +38,27 @@ test "dangling roots and references can be left out" {
   expect (heap.object_count, heap.reference_count, heap.dangling_count) == (3, 2, 3)
 }
 
+test "a reference to a class is counted for each object, and left out if it dangles" {
+  var builder = Builder.new()
+  class = builder.add_class("Node")
+  kinds = [builder.add_kind(class), builder.add_kind(class, 0), builder.add_kind(class, 99)]
+  for address, kind in [0, 1, 1, 2, 2, 2] { builder.add_object(u64(address), kinds[kind]) }
+
+  heap = builder.finish(:decimal, :leave_out)
+  expect (heap.reference_count, heap.dangling_count) == (2, 3)
+  expect List.filled_by(6, object => heap.refers_to(Object(object), 0))
+    == [false, true, true, false, false, false]
+  expect heap.class(1) == heap.class(3)
+}
+
 test "an object's references can go on over several batches, and be far apart" {
   far = u64(each(2, (1 << 40) + 1))
   var builder = Builder.new()
-  class = builder.add_class("Node")
-  builder.add_object(0, class)
-  builder.add_object(1, class)
+  kind = builder.new_kind("Node")
+  builder.add_object(0, kind)
+  builder.add_object(1, kind)
   for index in 0..2 * most_pending { builder.add_reference([0, 1, far][index % 3]) }
-  builder.add_object(far, class)
+  builder.add_object(far, kind)
 
   heap = builder.finish(:decimal)
   expect heap.references(0) == [] and heap.references(2) == []
@@ -49,7 +67,7 @@ test "an object's references can go on over several batches, and be far apart" {
 
 test "there can be more classes than 16 bits number" {
   var builder = Builder.new()
-  for address in u64(0)..70_000 { builder.add_object(address, builder.add_class("")) }
+  for address in u64(0)..70_000 { builder.add_object(address, builder.new_kind("")) }
   heap = builder.finish(:decimal)
   for object in [0, 300, 65_535, 65_536, 69_999] { expect heap.class(Object(object)) == object }
 }

@@ -4,7 +4,7 @@
 // heap records, one for each root, class, instance or array. Numbers are big-endian. Every instance
 // and array of objects also refers to its class, since that keeps the class's static fields alive.
 import io
-import ./heap { Builder, Class, Heap }
+import ./heap { Builder, Class, Heap, Kind }
 import ./input { Input }
 import ./java_classes { Declaration, Field, Layout, Primitive }
 
@@ -72,9 +72,10 @@ type Dump {
   builder: Builder = Builder.new(),
   strings: Map<u64, Text> = Map(),
   classes: Map<Text, Class> = Map(),
+  plain_kinds: Map<Class, Kind> = Map(),
 
   // These are by the class's address.
-  named: Map<u64, (Text, Class)> = Map(),
+  named: Map<u64, (Text, Kind)> = Map(),
   declarations: Map<u64, Declaration> = Map(),
   layouts: Map<u64, Layout> = Map(),
 }
@@ -104,7 +105,8 @@ fn Dump.read_class_name(edit self) {
   address = @id()
   @skip(4)  // A stack trace.
   name = java_classes.readable_name(@name())
-  @named[address] = (name, @class_called(name))
+  class = @class_called(name)
+  @named[address] = (name, @builder.add_kind(class, address))
 }
 
 fn Dump.read_heap_record(edit self) {
@@ -130,7 +132,7 @@ fn Dump.read_root(edit self, details_size: Int) {
 fn Dump.read_class(edit self) {
   address = @object_address()
   name = copy (@named.get(address) else fail @damaged(:unknown_name)).0
-  @builder.add_object(address, @class_called("class {name}"))
+  @builder.add_object(address, @plain_kind("class {name}"))
 
   superclass = @read_reference()
   for _ in 0..3 { @read_reference() }  // Its loader, signers and protection domain.
@@ -198,14 +200,13 @@ fn Dump.read_primitive_array(edit self) {
   address = @object_address()
   length = @count(4)
   item = @primitive(@number(1))
-  @builder.add_object(address, @class_called("{item.name}[]"))
+  @builder.add_object(address, @plain_kind("{item.name}[]"))
   @skip(length * item.size)
 }
 
 fn Dump.add_object_of(edit self, address: u64, class_address: u64) {
-  (_, class) = @named.get(class_address) else fail @damaged(:unknown_name)
-  @builder.add_object(address, class)
-  @builder.add_reference(class_address)
+  (_, kind) = @named.get(class_address) else fail @damaged(:unknown_name)
+  @builder.add_object(address, kind)
 }
 
 // Reads an address, and unless it's null, adds it to the latest object's references.
@@ -217,6 +218,12 @@ fn Dump.read_reference(edit self) -> ignorable u64 {
 
 fn Dump.class_called(edit self, name: Str) -> Class {
   @classes.get_or_insert_by(name, () => @builder.add_class(name))
+}
+
+// Returns the kind for objects that have this class name, but don't refer to a class.
+fn Dump.plain_kind(edit self, name: Str) -> Kind {
+  class = @class_called(name)
+  @plain_kinds.get_or_insert_by(class, () => @builder.add_kind(class))
 }
 
 fn Dump.size_of(self, code: u64) -> Int {

@@ -8,7 +8,7 @@
 // line means depends on the pieces before it, so that's settled as they're joined.
 import cores
 import io
-import ./heap { Builder, Class, Heap, Notation }
+import ./heap { Builder, Heap, Kind, Notation }
 import ./input { Input, read_part }
 import ./listing_words { Parsed, Place, Problem, parse, separators }
 
@@ -81,7 +81,7 @@ fn Piece.of(text: [u8]) -> Piece {
 // The pieces that have been joined so far.
 type Listing {
   builder: Builder = Builder.new(),
-  classes: Map<List<u8>, Class> = Map(),
+  kinds: Map<List<u8>, Kind> = Map(),
   notation: Notation = :decimal,
   place: Place = Place {},
   line_number: Int = 1,
@@ -106,11 +106,14 @@ fn Listing.add(edit self, take parsed: Parsed) {
   if parsed.has_hex { @notation = :hex }
   @place = take parsed.end
 
-  classes = parsed.class_names.map(name => {
-    @classes.get_or_insert_by(name, () => @builder.add_class(name.utf8_lossy()))
+  kinds = parsed.class_names.map(name => {
+    @kinds.get_or_insert_by(name, () => {
+      class = @builder.add_class(name.utf8_lossy())
+      @builder.add_kind(class)
+    })
   })
 
-  for edit class in parsed.batch.classes { class = classes[class] }
+  for edit kind in parsed.batch.kinds { kind = kinds[kind] }
   @builder.add_batch(take parsed.batch)
 }
 

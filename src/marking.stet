@@ -4,6 +4,7 @@
 // scanned in the same breadth-first order however many workers there are. The heap is traced once
 // to find that order, and each number of workers is then timed over the trace.
 import bitset { BitSet }
+import ./address_index { missing }
 import ./heap { Heap, Object }
 import ./timing { Timing, Workers }
 
@@ -37,6 +38,7 @@ pub fn trace(heap: Heap, shallow_levels: Int = 32) -> Trace {
   tested claim every root in heap.roots { result.order.has(root) }
   tested claim every object in result.order {
     every target in heap.references(object) { result.order.has(target) }
+      and (heap.class_object(object) == missing or result.order.has(heap.class_object(object)))
   }
 
   // No garbage is scanned.
@@ -55,7 +57,7 @@ pub fn trace(heap: Heap, shallow_levels: Int = 32) -> Trace {
     if position == level_end { (level, level_end) = (level + 1, order.size) }
     first_children.push(u32(order.size))
     heap.prefetch_ahead(order, position)
-    for target in heap.references(order[position]) {
+    heap.each_target(order[position], target => {
       if marked.add(target) {
         order.push(target)
         if level < shallow_levels { shallow_count += 1 } else { deep.add(target) }
@@ -63,7 +65,7 @@ pub fn trace(heap: Heap, shallow_levels: Int = 32) -> Trace {
         shared.add(target)
         if deep.has(target) { crossing.add(position) }
       }
-    }
+    })
   }
 
   first_children.push(u32(order.size))
@@ -79,7 +81,7 @@ spec fn is_distinct(objects: [Object]) -> Bool {
 // Each object is a root, or an earlier one refers to it.
 spec fn is_connected(heap: Heap, objects: [Object]) -> Bool {
   every i in 0..objects.size {
-    heap.roots.has(objects[i]) or any j in 0..i { heap.references(objects[j]).has(objects[i]) }
+    heap.roots.has(objects[i]) or any j in 0..i { heap.refers_to(objects[j], objects[i]) }
   }
 }
 

@@ -42,13 +42,24 @@ pub fn Sample.with_links(take self, heap: Heap, shortcuts: [Shortcut]) -> Sample
   self
 }
 
+// If an object's first reference is to a multiple of 5, it's stored as a dump stores one to
+// a class.
 pub fn Sample.heap(self) -> Heap {
   var builder = Builder.new(), classes = Map<Text, u32>()
   for root in @roots { builder.add_root(u64(root)) }
   for address, object in @objects {
     class = classes.get_or_insert_by(object.class, () => builder.add_class(object.class))
-    builder.add_object(u64(address), class)
-    for target in object.references { builder.add_reference(u64(target)) }
+    class_address = if object.references.first() is some(first) and first % 5 == 0 {
+      u64(first)
+    } else {
+      none
+    }
+
+    kind = builder.add_kind(class, class_address)
+    builder.add_object(u64(address), kind)
+    for target in object.references[Int(class_address is not none)..] {
+      builder.add_reference(u64(target))
+    }
   }
 
   builder.finish(:decimal)
