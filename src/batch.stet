@@ -33,6 +33,12 @@ pub inline fn Batch.add_object(edit self, address: u64, kind: u32) {
 // Adds a reference from the object that was added last.
 pub inline fn Batch.add_reference(edit self, address: u64) { @references.push(address) }
 
+// It takes no branch, since the processor can't guess which of an object's fields are null.
+pub inline fn Batch.add_unless_null(edit self, address: u64) {
+  @references.push(address)
+  @references.truncate(@references.size - Int(address == 0))
+}
+
 pub fn Batch.add_root(edit self, address: u64) {
   @roots.push(Root { address, references_before: @references.size })
 }

@@ -159,6 +159,13 @@ pub inline fn Builder.add_reference(edit self, address: u64) {
   @limit_pending()
 }
 
+// Lets `add` add any number of things, and returns its result.
+pub inline fn Builder.add_with<R: Plain>(edit self, add: fn(edit Batch) -> R) -> R {
+  result = add(edit @pending)
+  @limit_pending()
+  result
+}
+
 inline fn Builder.limit_pending(edit self) {
   if @pending.item_count() >= most_pending { @add_pending() }
 }

@@ -1,11 +1,17 @@
-// Reads a heap from an HPROF file, as `jcmd PID GC.heap_dump FILE` writes, in a single pass.
+// Reads a heap from an HPROF file, as `jcmd PID GC.heap_dump FILE` writes.
 //
 // After its header, the file is a series of records. Some hold names, and others hold a series of
 // heap records, one for each root, class, instance or array. Numbers are big-endian. Every instance
 // and array of objects also refers to its class, since that keeps the class's static fields alive.
+//
+// This module reads any record carefully, in order. It hands runs of ordinary objects to
+// hprof_objects, and once the classes are known, it has other cores do that for later segments.
+import cores
 import io
+import ./batch { Batch, PackedBatch }
 import ./heap { Builder, Class, Heap, Kind }
-import ./input { Input }
+import ./hprof_objects { Shapes, read_items, read_objects }
+import ./input { Input, read_part }
 import ./java_classes { Declaration, Field, Layout, Primitive }
 
 const signature = "JAVA PROFILE 1.0."
@@ -35,12 +41,25 @@ pub fn is_next(edit input: io.Reader) -> Bool {
   input.buffered().starts_with(signature)
 }
 
-pub fn read(take source: Input) -> Heap {
+// It only uses other cores for at least `least_shared` bytes of segments in a row.
+pub fn read(take source: Input, least_shared: Int = 1 << 20) -> Heap {
   Input { reader, file } = take source
-  var dump = Dump { input: reader, file }
+  read_from(reader, file, least_shared) catch Redeclared(_) {
+    whole = file else panic("only a file's segments are shared out")
+    read_from(whole.reader(), none, least_shared) catch Redeclared(_) {
+      panic("nothing was guessed")
+    }
+  }
+}
+
+// A class was declared again after other cores were told its layout, which may have been too soon.
+data Redeclared {}
+
+fn read_from(take input: io.Reader, file: read io.File?, least_shared: Int) -> Heap {
+  var dump = Dump { input }
   dump.read_header()
 
-  var has_heap = false, awaits_end = false
+  var has_heap = false, awaits_end = false, looked_to = 0
   while dump.input.fill(1) > 0 {
     tag = dump.number(1)
     dump.skip(4)  // The time.
@@ -51,13 +70,20 @@ pub fn read(take source: Input) -> Heap {
       0x02 => dump.read_class_name()
       0x0c | 0x1c => {
         (has_heap, awaits_end) = (true, tag == 0x1c)  // A heap in segments has an end record.
-        while dump.input.position() < end { dump.read_heap_record() }
+        dump.read_heap_records(end)
       }
       0x2c => awaits_end = false
       else => dump.skip(size)
     }
 
-    if dump.input.position() != end { fail dump.damaged(:wrong_size) }
+    dump.expect_position(end)
+
+    // HotSpot gives all of the classes before the first instance.
+    if tag == 0x1c and end > looked_to and not dump.layouts.is_empty() and file is some(whole) {
+      segments = segments_at(whole, end, dump.input.size() else 0)
+      looked_to = segments.last()?.end else end
+      if looked_to - end >= least_shared { dump = share_out(dump, whole, segments) }
+    }
   }
 
   if awaits_end { fail dump.damaged(:truncated) }
@@ -65,19 +91,102 @@ pub fn read(take source: Input) -> Heap {
   dump.builder.finish(:hex, dangling: :leave_out)
 }
 
+// Where a segment's heap records are in the file.
+data Segment { start: Int, end: Int }
+
+const record_header_size = 9
+const most_segments = 1 << 14  // At a time.
+
+// A larger one isn't held in memory, but is left to the careful reader.
+const most_segment_size = 1 << 22
+
+// Returns the whole segments that come one after another from this offset on.
+fn segments_at(file: io.File, offset: Int, file_size: Int) -> List<Segment> {
+  var segments = List<Segment>(), start = offset + record_header_size
+  while start <= file_size and segments.size < most_segments {
+    header = read_part(file, start - record_header_size, record_header_size)
+    end = start + header.load_be32(5)
+    if header[0] != 0x1c or end > file_size { break }
+
+    segments.push(Segment { start, end })
+    start = end + record_header_size
+  }
+
+  segments
+}
+
+// The objects that a segment begins with, and the rest of it.
+data Begun { batch: PackedBatch, rest: Segment }
+
+// Reads these segments on all cores, and returns the dump with its input at their end.
+fn share_out(take dump: Dump, file: io.File, segments: [Segment]) -> Dump {
+  dump.guess_layouts()
+  (shapes, id_size) = (copy dump.shapes, dump.id_size)
+  var done = cores.fold(
+    segments,
+    :in_order,
+    dump,
+    segment => {
+      size = segment.end - segment.start
+      bytes = read_part(file, segment.start, if size <= most_segment_size { size } else { 0 })
+      var batch = Batch.new(bytes.size / 32)
+      used = read_objects(bytes, id_size, shapes, edit batch)
+      Begun { batch: batch.pack(), rest: Segment { ..segment, start: segment.start + used } }
+    },
+    (edit so_far, take begun) => so_far.finish_segment(begun),
+  )
+
+  if segments.last() is some(last) { done.seek(last.end) }
+  done
+}
+
 type Dump {
   input: io.Reader,
-  file: io.File?,
   id_size: Int = 8,
   builder: Builder = Builder.new(),
   strings: Map<u64, Text> = Map(),
   classes: Map<Text, Class> = Map(),
   plain_kinds: Map<Class, Kind> = Map(),
+  shapes: Shapes = Shapes.new(),
+  has_guessed_layouts: Bool = false,
 
   // These are by the class's address.
   named: Map<u64, (Text, Kind)> = Map(),
   declarations: Map<u64, Declaration> = Map(),
   layouts: Map<u64, Layout> = Map(),
+}
+
+// A layout is normally worked out at a class's first instance, but other cores need it before then.
+fn Dump.guess_layouts(edit self) {
+  @has_guessed_layouts = true
+  for class, _ in @declarations {
+    if @layouts.has(class) { continue }
+    layout = java_classes.layout_of(class, @declarations) else continue
+    @shapes.set_layout(class, layout)
+    @layouts[class] = layout
+  }
+}
+
+fn Dump.finish_segment(edit self, take begun: Begun) {
+  @builder.add_batch(take begun.batch)
+  if begun.rest.start == begun.rest.end { return }
+
+  @seek(begun.rest.start)
+  @read_heap_records(begun.rest.end)
+  @expect_position(begun.rest.end)
+}
+
+fn Dump.read_heap_records(edit self, end: Int) {
+  while @input.position() < end {
+    bytes = @input.buffered().first_items(end - @input.position())
+    used = @builder.add_with((edit batch) => read_objects(bytes, @id_size, @shapes, edit batch))
+    @input.skip(used)
+    if @input.position() < end { @read_heap_record() }
+  }
+}
+
+fn Dump.expect_position(self, end: Int) {
+  if @input.position() != end { fail @damaged(:wrong_size) }
 }
 
 fn Dump.read_header(edit self) {
@@ -86,6 +195,11 @@ fn Dump.read_header(edit self) {
   @id_size = @count(4)
   if version is not 0x3100 | 0x3200 or @id_size is not 4 | 8 { fail @damaged(:bad_header) }
   @skip(8)  // The time.
+
+  for item in Primitive.all {
+    kind = @plain_kind("{item.name}[]")
+    @shapes.set_primitive_array(item, kind)
+  }
 }
 
 fn Dump.read_string(edit self, record_size: Int) {
@@ -106,7 +220,9 @@ fn Dump.read_class_name(edit self) {
   @skip(4)  // A stack trace.
   name = java_classes.readable_name(@name())
   class = @class_called(name)
-  @named[address] = (name, @builder.add_kind(class, address))
+  kind = @builder.add_kind(class, address)
+  @named[address] = (name, kind)
+  @shapes.set_kind(address, kind)
 }
 
 fn Dump.read_heap_record(edit self) {
@@ -159,6 +275,7 @@ fn Dump.read_class(edit self) {
     })
   }
 
+  if @has_guessed_layouts and @declarations.has(address) { fail Redeclared {} }
   @declarations[address] = Declaration { name, superclass, fields }
 }
 
@@ -172,8 +289,9 @@ fn Dump.read_instance(edit self) {
   class = @id()
   size = @count(4)
   if not @layouts.has(class) {
-    @layouts[class] =
-      java_classes.layout_of(class, @declarations) else fail @damaged(:unknown_class)
+    found = java_classes.layout_of(class, @declarations) else fail @damaged(:unknown_class)
+    @shapes.set_layout(class, found)
+    @layouts[class] = found
   }
 
   @add_object_of(address, class)
@@ -193,7 +311,15 @@ fn Dump.read_object_array(edit self) {
   address = @object_address()
   length = @count(4)
   @add_object_of(address, @id())
-  for _ in 0..length { @read_reference() }
+
+  var left = length * @id_size
+  while left > 0 {
+    @need(@id_size)
+    size = min(left, @input.buffered().size.round_down(@id_size))
+    @builder.add_with((edit batch) => read_items(@input.buffered()[..size], @id_size, edit batch))
+    @input.skip(size)
+    left -= size
+  }
 }
 
 fn Dump.read_primitive_array(edit self) {
@@ -262,7 +388,11 @@ inline fn Dump.need(edit self, size: Int) {
 // Skips any number of bytes, without holding them all in memory.
 fn Dump.skip(edit self, size: Int) {
   if size <= @input.buffered().size { return @input.skip(size) }
-  if not @input.seek(@input.position() + size) { fail @damaged(:truncated) }
+  @seek(@input.position() + size)
+}
+
+fn Dump.seek(edit self, offset: Int) {
+  if not @input.seek(offset) { fail @damaged(:truncated) }
 }
 
 fn Dump.damaged(self, problem: Problem) -> Damaged {

@@ -1,12 +1,13 @@
+import random
 import system { FakeDisk }
 import ./heap { Invalid }
 import ./marking
 
 with Fs, Disk, FileInfo, FileControl = FakeDisk.new()
 
-fn read_bytes(bytes: [u8]) -> Heap {
+fn read_bytes(bytes: [u8], least_shared: Int = 1) -> Heap {
   Fs.files["dump"] = copy bytes
-  read(Input.open("dump"))
+  read(Input.open("dump"), least_shared)
 }
 
 fn be(size: Int, number: Int) -> List<u8> { copy u64(number).be_bytes()[8 - size..] }
@@ -117,4 +118,133 @@ test "each fault is named" {
 
 test "an id has 4 or 8 bytes" {
   expect read_bytes(sample(2)) fails Damaged { offset: 23, problem: :bad_header }
+}
+
+// Reads every record with the careful reader, as the command did before it was tuned.
+fn plain_read(bytes: [u8]) -> Heap {
+  Fs.files["dump"] = copy bytes
+  var dump = Dump { input: io.reader("dump") }, has_heap = false, awaits_end = false
+  dump.read_header()
+  while dump.input.fill(1) > 0 {
+    tag = dump.number(1)
+    dump.skip(4)
+    size = dump.count(4)
+    end = dump.input.position() + size
+    match tag {
+      0x01 => dump.read_string(size)
+      0x02 => dump.read_class_name()
+      0x0c | 0x1c => {
+        (has_heap, awaits_end) = (true, tag == 0x1c)
+        while dump.input.position() < end { dump.read_heap_record() }
+      }
+      0x2c => awaits_end = false
+      else => dump.skip(size)
+    }
+
+    if dump.input.position() != end { fail dump.damaged(:wrong_size) }
+  }
+
+  if awaits_end { fail dump.damaged(:truncated) }
+  if not has_heap { fail dump.damaged(:no_heap) }
+  dump.builder.finish(:hex, dangling: :leave_out)
+}
+
+fn written(heap: Heap) -> Text {
+  var text = "{heap.roots} {heap.reference_count} {heap.dangling_count}"
+  for object in u32(0)..u32(heap.object_count) {
+    text.add("\n{heap.address_text(object)} {heap.class_name(heap.class(object))}")
+    heap.each_target(object, target => text.add(" {target}"))
+  }
+
+  text
+}
+
+fn expect_plain_outcome(bytes: [u8]) {
+  expected = written(plain_read(bytes)) catch e { "{e}" }
+  for least_shared in [1, 1 << 20] {
+    expect (written(read_bytes(bytes, least_shared)) catch e { "{e}" }) == expected
+  }
+}
+
+fn class_name(n: Int, class: Int, name: Int) -> List<u8> {
+  record(0x02, be(4, 0) + be(n, class) + be(4, 0) + be(n, name))
+}
+
+// Its instances have this many references of their own, and then its superclass's fields.
+fn class_record(n: Int, class: Int, superclass: Int, references: Int) -> List<u8> {
+  concat([
+    object(n, 0x20, class) + be(n, superclass) + be(n, 0).repeat(5) + be(8, 0),
+    be(2, references) + (be(n, 3) + be(1, 2)).repeat(references),
+  ])
+}
+
+// Returns a dump of several segments, in which classes and their names may come late.
+fn some_dump(n: Int, edit rng: random.Rng) -> List<u8> {
+  var bytes = sample(n), classes: List<(Int, Int)> = [(0x10, 4 + n)], address = 0x1000
+  for index in 0..20 {
+    bytes.extend(class_name(n, 0x600 + 8 * index, 1 + index % 3))
+  }
+
+  for _ in 0..rng.below(8) {
+    var body = List<u8>()
+    for _ in 0..rng.below(12) {
+      address += 8
+      (class, size) = classes[rng.below(classes.size)]
+      ids = List
+        .filled_by(30, _ => be(n, (0x1000 + 8 * rng.below(40)) * min(rng.below(4), 1)))
+        .flatten()
+      count = rng.below(4)
+      body.extend(match rng.below(16) {
+        0 => be(1, 0x05) + be(n, address - 8)
+        1 => {
+          classes.push((0x600 + 8 * classes.size, count * n + size))
+          class_record(n, classes[classes.size - 1].0, class, count)
+        }
+        2..=4 =>
+          object(n, 0x22, address) + be(4, count) + be(n, 0x600 + 8 * count) + ids[..count * n]
+        5..=7 => object(n, 0x23, address)
+          + be(4, count)
+          + be(1, 4 + count)
+          + ids[..count * [1, 2, 4, 8][count]]
+        else => object(n, 0x21, address) + be(n, class) + be(4, size) + ids.first_items(size)
+      })
+    }
+
+    bytes.extend(record(0x1c, body))
+    if rng.below(8) == 0 { bytes.extend(class_name(n, 0x10, 1 + rng.below(3))) }
+  }
+
+  bytes + record(0x2c, [])
+}
+
+test "a dump reads as it does a record at a time, whole or damaged" (seed: u32) {
+  var rng = random.new(seed), bytes = some_dump(4 + 4 * rng.below(2), edit rng)
+  expect_plain_outcome(bytes)
+
+  for _ in 0..1 + rng.below(3) {
+    bytes[rng.below(bytes.size)] = u8([0, 1, 0x10, 0x21, 0x22, 0xff][rng.below(6)])
+  }
+
+  if rng.below(4) == 0 { bytes.truncate(rng.below(bytes.size)) }
+  expect_plain_outcome(bytes)
+}
+
+test "a class that's declared twice is named, even if other cores had its first layout" {
+  bytes = concat([
+    sample(4),
+    class_name(4, 0x600, 1),
+    record(0x1c, class_record(4, 0x600, 0, 1)),
+    record(0x1c, class_record(4, 0x600, 0, 0)),
+    record(0x1c, object(4, 0x21, 0x700) + be(4, 0x600) + be(4, 0)),
+    record(0x2c, []),
+  ])
+
+  expect read_bytes(bytes) fails Invalid.defined_twice("0x600")
+}
+
+test "an array can be longer than the input's buffer" {
+  items = List.filled_by(20_000, index => be(8, [0x100, 0, 0x200][index % 3])).flatten()
+  array = object(8, 0x22, 0x700) + be(4, 20_000) + be(8, 0x20) + items
+  heap = read_bytes(sample(8) + record(0x1c, array) + record(0x2c, []))
+  expect heap.references(7) == List.filled_by(13_333, index => u32(2 + index % 2))
 }
