@@ -1,6 +1,7 @@
 // The `markers` command, which reads a heap snapshot and prints a report on it.
 import cli
 import io
+import parallel
 import system
 import ./chains
 import ./crossings { Crossings }
@@ -9,7 +10,7 @@ import ./hprof
 import ./input { Input }
 import ./listing
 import ./marking
-import ./paths
+import ./paths { Paths }
 import ./report
 import ./shortcuts
 import ./timing { Workers }
@@ -56,17 +57,32 @@ fn read_heap(snapshot: cli.FileOrDash) -> Heap {
 
 fn analyze(heap: Heap, options: Options) -> Text {
   trace = marking.trace(heap)
-  summary = report.summary(heap, trace)
-  if trace.order.is_empty() { return summary }
+  if trace.order.is_empty() { return report.summary(heap, trace) }
 
   counts = options.workers.counts
-  timings = counts.map(workers => trace.time(workers))
+  var found_paths: Paths? = none, found_crossings: Crossings? = none
+  (_, (_, (summary, timings))) = parallel.both_complete(
+    () => { found_paths = paths.find(trace, options.min_chain) },
+    () => parallel.both_complete(
+      () => { found_crossings = Crossings.new(heap, trace) },
+      () => parallel.both_complete(
+        () => report.summary(heap, trace),
+        () => parallel.map(counts, workers => trace.time(workers)),
+      ),
+    ),
+  )
+
+  (some(long_paths), some(crossings)) =
+    (found_paths, found_crossings) else panic("both were just found")
   most = timings[timings.size - 1]
-  long_paths = paths.find(trace, options.min_chain)
-  findings = chains.find(heap, trace, long_paths, most.workers, options.min_chain, chains_listed)
-  crossings = Crossings.new(heap, trace)
-  sets = shortcuts.propose(trace, crossings, long_paths, options.links, options.min_chain)
-  tried = sets.map(set => Trial.run(trace, crossings, set, counts))
+  (findings, tried) = parallel.both_complete(
+    () => chains.find(heap, trace, long_paths, most.workers, options.min_chain, chains_listed),
+    () => {
+      sets = shortcuts.propose(trace, crossings, long_paths, options.links, options.min_chain)
+      parallel.map(sets, set => Trial.run(trace, crossings, set, counts))
+    },
+  )
+
   recommended = trials.recommend(tried, most.ticks)
 
   [
