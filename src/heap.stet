@@ -95,6 +95,26 @@ pub fn Heap.address_text(self, object: Object) -> Text {
   @notation.write(group.addresses.at(object - group.first))
 }
 
+// The kinds whose references to their class objects a mark still has to follow. It goes by the low
+// half of a kind alone, so it can't remove one that shares that with another.
+pub type LiveClasses { flags: Box<[Bool; 1 << 16]> }
+
+pub fn LiveClasses.all(heap: Heap) -> LiveClasses {
+  var flags = Box.of([false; 1 << 16])
+  for kind, info in heap.kinds { flags[u16.wrap(kind)] |= info.class_object != missing }
+  LiveClasses { flags }
+}
+
+pub inline fn LiveClasses.may_have(self, heap: Heap, object: Object) -> Bool {
+  @flags[heap.kind_lows[object]]
+}
+
+// Removes this object's kind.
+pub fn LiveClasses.remove(edit self, heap: Heap, object: Object) {
+  low = heap.kind_lows[object]
+  if Int(low) + (1 << 16) >= heap.kinds.size { @flags[low] = false }
+}
+
 pub type Invalid = too_large | defined_twice(address: Text) | never_defined(address: Text)
 
 pub Invalid is Shown {

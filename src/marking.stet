@@ -4,8 +4,9 @@
 // scanned in the same breadth-first order however many workers there are. The heap is traced once
 // to find that order, and each number of workers is then timed over the trace.
 import bitset { BitSet }
+import hint
 import ./address_index { missing }
-import ./heap { Heap, Object }
+import ./heap { Heap, LiveClasses, Object }
 import ./timing { Timing, Workers }
 
 // What a mark did, in 8 bytes for each object. A *position* is an index into `order`. An object's
@@ -44,32 +45,158 @@ pub fn trace(heap: Heap, shallow_levels: Int = 32) -> Trace {
   // No garbage is scanned.
   tested claim is_connected(heap, result.order)
 
-  var marked = BitSet.new(), order = List<Object>(), first_children = List<u32>()
-  for root in heap.roots {
-    if marked.add(root) { order.push(root) }
-  }
+  var tracer = Tracer.new(heap)
+  for root in heap.roots { tracer.add_root(root) }
+  root_count = tracer.discovered
 
-  root_count = order.size
-  var shared = BitSet.new(), crossing = BitSet.new(), deep = BitSet.new()
-  var level = 1, level_end = root_count, shallow_count = root_count
-  while first_children.size < order.size {
-    position = first_children.size
-    if position == level_end { (level, level_end) = (level + 1, order.size) }
-    first_children.push(u32(order.size))
-    heap.prefetch_ahead(order, position)
-    heap.each_target(order[position], target => {
-      if marked.add(target) {
-        order.push(target)
-        if level < shallow_levels { shallow_count += 1 } else { deep.add(target) }
-      } else {
-        shared.add(target)
-        if deep.has(target) { crossing.add(position) }
+  for _ in 1..shallow_levels { tracer.scan_to(heap, tracer.discovered) }
+  shallow_count = tracer.discovered
+  for edit each in tracer.marks { each.deep = ~each.marked }
+  tracer.scan_to(heap, heap.object_count)
+
+  tracer.order.truncate(tracer.discovered)
+  tracer.first_children.truncate(tracer.discovered)
+  tracer.first_children.push(u32(tracer.discovered))
+  Trace {
+    order: take tracer.order,
+    root_count,
+    first_children: take tracer.first_children,
+    shallow_count,
+    shared: BitSet.of_words(tracer.marks.map(each => each.shared)),
+    crossing: BitSet.of_words(take tracer.crossing),
+  }
+}
+
+// What's known about 64 objects, with a bit for each. `deep` is set once the shallow ones are
+// known.
+data Marks { marked: u64 = 0, deep: u64 = 0, shared: u64 = 0 }
+
+// A trace in the making. Its lists have room for every object.
+type Tracer {
+  order: List<Object>,
+  first_children: List<u32>,
+  crossing: List<u64>,
+  marks: List<Marks>,
+  scanned: Size = 0,
+  discovered: Size = 0,
+  live_classes: LiveClasses,
+}
+
+fn Tracer.new(heap: Heap) -> Tracer {
+  Tracer {
+    order: List.filled(heap.object_count, 0),
+    first_children: List.filled(heap.object_count + 1, 0),
+    crossing: List.filled(heap.object_count / 64 + 1, 0),
+    marks: List.filled(heap.object_count / 64 + 1, Marks {}),
+    live_classes: LiveClasses.all(heap),
+  }
+}
+
+fn Tracer.add_root(edit self, root: Object) {
+  bit = u64(1) << (root % 64)
+  if (@marks[root / 64].marked & bit) != 0 { return }
+  @marks[root / 64].marked |= bit
+  @order[@discovered] = root
+  @discovered += 1
+}
+
+// Scans the positions before `end`, or all that there are.
+simd fn Tracer.scan_to(edit self, heap: Heap, end: Size) {
+  while @scanned < min(end, @discovered) {
+    (@scanned, @discovered) = scan_quickly(
+      heap,
+      @live_classes,
+      @scanned,
+      @discovered,
+      edit @order,
+      edit @first_children[..end],
+      edit @marks,
+      edit @crossing,
+    )
+    if @scanned < min(end, @discovered) { @scan_with_class(heap) }
+  }
+}
+
+// Scans until it fills `first_children`, runs out of objects, or meets one whose class is live.
+// Returns how many objects have then been scanned and discovered.
+simd fn scan_quickly(
+  heap: Heap,
+  live_classes: LiveClasses,
+  first: Size,
+  first_undiscovered: Size,
+  edit order: [Object],
+  edit first_children: [u32],
+  edit marks: [Marks],
+  edit crossing: [u64],
+) -> (Size, Size) {
+  require first_children.size <= order.size <= u32.max_value(), first_undiscovered <= order.size
+
+  hint.no_inline()
+
+  var position = first, discovered = first_undiscovered
+  while position < discovered and position < first_children.size {
+    if position + 24 < discovered {
+      heap.prefetch_object(order[position + 24])
+      heap.prefetch_references(order[position + 12])
+    }
+
+    object = order[position]
+    if live_classes.may_have(heap, object) { break }
+
+    first_children[position] = u32(discovered)
+    for target in heap.references(object) {
+      if follow(target, position, edit marks, edit crossing) {
+        order[discovered] = target
+        discovered += 1
       }
-    })
+    }
+
+    position += 1
   }
 
-  first_children.push(u32(order.size))
-  Trace { order, root_count, first_children, shallow_count, shared, crossing }
+  (position, discovered)
+}
+
+// Scans the next object, starting with its reference to its class.
+inline fn Tracer.scan_with_class(edit self, heap: Heap) {
+  object = @order[@scanned]
+  @first_children[@scanned] = u32(@discovered)
+  class_object = heap.class_object(object)
+  if class_object != missing
+      and ((@marks[class_object / 64].marked & ~@marks[class_object / 64].deep)
+            >> (class_object % 64))
+          & 1
+        == 1 {
+    @live_classes.remove(heap, object)
+  }
+
+  heap.each_target(object, target => {
+    if follow(target, @scanned, edit @marks, edit @crossing) {
+      @order[@discovered] = target
+      @discovered += 1
+    }
+  })
+
+  @scanned += 1
+}
+
+// Follows a reference from this position, and returns whether it discovered its target.
+inline fn follow(
+  target: Object,
+  position: Size,
+  edit marks: [Marks],
+  edit crossing: [u64],
+) -> Bool {
+  edit known = marks[target / 64]
+  bit = u64(1) << (target % 64)
+  if (known.marked & bit) == 0 {
+    known.marked |= bit
+    return true
+  }
+
+  known.shared |= bit
+  if (known.deep & bit) != 0 { crossing[position / 64] |= u64(1) << (position % 64) }
+  false
 }
 
 spec fn is_distinct(objects: [Object]) -> Bool {
