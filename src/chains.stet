@@ -135,6 +135,8 @@ fn Walker.end_run(edit self, edit blamed: Blamed) {
   @run = Stretch { start: @position }
 }
 
+const lookahead = 128
+
 // Replays the mark, and shares out each tick's idle workers.
 fn blame(
   heap: Heap,
@@ -146,6 +148,11 @@ fn blame(
   var blamed = Blamed { min_length }, walkers = List<Walker>(), total_length = 0, started = 0
   trace.each_tick(workers, (start, end) => {
     if end - start == workers { return }
+
+    // Any of the objects that are scanned a little later may be on a path, and far from the last.
+    if end + lookahead < trace.order.size {
+      for object in trace.order[start + lookahead..end + lookahead] { heap.prefetch_kind(object) }
+    }
 
     // A tick with idle workers empties the queue, so each unfinished path has one object in it.
     for index in reverse 0..walkers.size {

@@ -35,6 +35,7 @@ pub type Heap {
   pub readonly dangling_count: Int = 0,  // Roots and references that were left out.
   class_names: List<Text> = [],
   kinds: List<KindInfo> = [],
+  has_class_objects: Bool = false,
   notation: Notation = :hex,
   addresses: List<Group> = [],
 
@@ -69,18 +70,25 @@ pub inline fn Heap.refers_to(self, object: Object, target: Object) -> Bool {
   @references(object).has(target) or (target != missing and @class_object(object) == target)
 }
 
-// These start loading what `references` will need, and are to be called in this order.
-pub inline fn Heap.prefetch_object(self, object: Object) {
+// These start loading what `references` will need, and are to be called in this order. Each range
+// may straddle two cache lines, so both of its ends are loaded.
+pub inline fn Heap.prefetch_bounds(self, object: Object) {
   @starts.prefetch(object)
-  @kind_lows.prefetch(object)
+  @starts.prefetch(Int(object) + 1)
 }
 
-pub inline fn Heap.prefetch_references(self, object: Object) { @targets.prefetch(@starts[object]) }
+pub inline fn Heap.prefetch_references(self, object: Object) {
+  @targets.prefetch(@starts[object])
+  @targets.prefetch(Int(@starts[Int(object) + 1]) - 1)
+}
 
-// Does both for the objects that come later in a queue.
-pub inline fn Heap.prefetch_ahead(self, queue: [Object], position: Int) {
-  if queue.get(position + 16) is some(far) { @prefetch_object(far) }
-  if queue.get(position + 8) is some(near) { @prefetch_references(near) }
+// This starts loading what `class` and `class_object` will need.
+pub inline fn Heap.prefetch_kind(self, object: Object) { @kind_lows.prefetch(object) }
+
+// Like `prefetch_bounds`, but for all that a scan needs to know about an object.
+pub inline fn Heap.prefetch_object(self, object: Object) {
+  @prefetch_bounds(object)
+  if @has_class_objects { @prefetch_kind(object) }
 }
 
 inline fn Heap.kind(self, object: Object) -> Kind {
@@ -106,7 +114,7 @@ pub fn LiveClasses.all(heap: Heap) -> LiveClasses {
 }
 
 pub inline fn LiveClasses.may_have(self, heap: Heap, object: Object) -> Bool {
-  @flags[heap.kind_lows[object]]
+  heap.has_class_objects and @flags[heap.kind_lows[object]]
 }
 
 // Removes this object's kind.
@@ -295,6 +303,7 @@ fn Heap.link_classes(edit self, index: Index, class_addresses: [(Kind, u64)]) {
     })
     .sum()
 
+  @has_class_objects = true
   @reference_count += u32.wrap(total)
   @dangling_count += Int(total >> 32)
 }

@@ -6,7 +6,9 @@
 import bitset { BitSet }
 import hint
 import ./address_index { missing }
+import ./bits
 import ./heap { Heap, LiveClasses, Object }
+import ./scout { Trails, is_trailhead }
 import ./timing { Timing, Workers }
 
 // What a mark did, in 8 bytes for each object. A *position* is an index into `order`. An object's
@@ -46,13 +48,13 @@ pub fn trace(heap: Heap, shallow_levels: Int = 32) -> Trace {
   tested claim is_connected(heap, result.order)
 
   var tracer = Tracer.new(heap)
-  for root in heap.roots { tracer.add_root(root) }
+  for root in heap.roots { tracer.discover(root) }
   root_count = tracer.discovered
 
   for _ in 1..shallow_levels { tracer.scan_to(heap, tracer.discovered) }
   shallow_count = tracer.discovered
-  for edit each in tracer.marks { each.deep = ~each.marked }
-  tracer.scan_to(heap, heap.object_count)
+  tracer.sharing.deep = tracer.marked.map(word => ~word)
+  tracer.scan_deep(heap)
 
   tracer.order.truncate(tracer.discovered)
   tracer.first_children.truncate(tracer.discovered)
@@ -62,141 +64,175 @@ pub fn trace(heap: Heap, shallow_levels: Int = 32) -> Trace {
     root_count,
     first_children: take tracer.first_children,
     shallow_count,
-    shared: BitSet.of_words(tracer.marks.map(each => each.shared)),
-    crossing: BitSet.of_words(take tracer.crossing),
+    shared: BitSet.of_words(take tracer.sharing.shared),
+    crossing: BitSet.of_words(take tracer.sharing.crossing),
   }
 }
 
-// What's known about 64 objects, with a bit for each. `deep` is set once the shallow ones are
-// known.
-data Marks { marked: u64 = 0, deep: u64 = 0, shared: u64 = 0 }
+// A reference from a position, to an object that was already marked.
+data Revisit { source: u32 = 0, target: Object = 0 }
+
+// What the revisits have shown. `deep` is empty until the shallow objects are all known.
+type Sharing { shared: List<u64>, crossing: List<u64>, deep: List<u64> }
+
+inline fn Sharing.note(edit self, revisit: Revisit) {
+  bits.add(edit @shared, revisit.target)
+  @crossing[revisit.source / 64] |= u64(bits.has(@deep, revisit.target)) << (revisit.source % 64)
+}
 
 // A trace in the making. Its lists have room for every object.
 type Tracer {
   order: List<Object>,
   first_children: List<u32>,
-  crossing: List<u64>,
-  marks: List<Marks>,
+  marked: List<u64>,
   scanned: Size = 0,
   discovered: Size = 0,
+  sharing: Sharing,
   live_classes: LiveClasses,
+  trails: Trails = Trails.none_yet(),
+
+  // Room to put off some revisits, which would each hold up the scan with a wait for memory.
+  revisits: List<Revisit> = List.filled(1024, Revisit {}),
 }
 
 fn Tracer.new(heap: Heap) -> Tracer {
+  size = heap.object_count
   Tracer {
-    order: List.filled(heap.object_count, 0),
-    first_children: List.filled(heap.object_count + 1, 0),
-    crossing: List.filled(heap.object_count / 64 + 1, 0),
-    marks: List.filled(heap.object_count / 64 + 1, Marks {}),
+    order: List.filled(size, 0),
+    first_children: List.filled(size + 1, 0),
+    marked: bits.empty(size),
+    sharing: Sharing {
+      shared: bits.empty(size),
+      crossing: bits.empty(size),
+      deep: bits.empty(size),
+    },
     live_classes: LiveClasses.all(heap),
   }
 }
 
-fn Tracer.add_root(edit self, root: Object) {
-  bit = u64(1) << (root % 64)
-  if (@marks[root / 64].marked & bit) != 0 { return }
-  @marks[root / 64].marked |= bit
-  @order[@discovered] = root
+// Marks and queues an object, unless it's marked already. Returns whether it did.
+inline fn Tracer.discover(edit self, object: Object) -> ignorable Bool {
+  if bits.has(@marked, object) { return false }
+  bits.add(edit @marked, object)
+  @order[@discovered] = object
   @discovered += 1
+  true
+}
+
+// How many objects are scanned between looks at whether the mark is waiting for memory.
+const round_size = 1 << 14
+
+// A queue that's at least this long can be loaded ahead without any trails.
+const wide_queue = 24
+
+// One wait for memory takes about as long as scouting this many objects.
+const scouted_per_wait = 128
+
+// Scans all that's left, and sends out scouts once the waits have shown that they're needed.
+fn Tracer.scan_deep(edit self, heap: Heap) {
+  var waits = 0
+  while @scanned < @discovered {
+    first = @scanned
+    @scan_to(heap, min(first + round_size, heap.object_count))
+    if not @trails.is_empty() or not 0 < @discovered - @scanned < wide_queue { continue }
+
+    waits += scout.count_far(@order[first..@scanned])
+    if waits * scouted_per_wait > heap.object_count - @discovered {
+      @trails = Trails.find(heap, @marked)
+    }
+  }
+
+  @trails = Trails.none_yet()
 }
 
 // Scans the positions before `end`, or all that there are.
 simd fn Tracer.scan_to(edit self, heap: Heap, end: Size) {
   while @scanned < min(end, @discovered) {
-    (@scanned, @discovered) = scan_quickly(
+    progress = scan_quickly(
       heap,
       @live_classes,
-      @scanned,
-      @discovered,
+      not @trails.is_empty(),
+      Progress { scanned: @scanned, discovered: @discovered, revisited: 0 },
       edit @order,
       edit @first_children[..end],
-      edit @marks,
-      edit @crossing,
+      edit @marked,
+      edit @revisits,
     )
-    if @scanned < min(end, @discovered) { @scan_with_class(heap) }
+
+    (@scanned, @discovered) = (progress.scanned, progress.discovered)
+    for revisit in @revisits[..progress.revisited] { @sharing.note(revisit) }
+    if @scanned < min(end, @discovered) { @scan_next(heap) }
   }
 }
 
-// Scans until it fills `first_children`, runs out of objects, or meets one whose class is live.
-// Returns how many objects have then been scanned and discovered.
+data Progress { scanned: Size, discovered: Size, revisited: Size }
+
+// Scans until it runs out of objects, or of room in `first_children` or `revisits`, or until it
+// meets a trailhead or an object whose class is live.
 simd fn scan_quickly(
   heap: Heap,
   live_classes: LiveClasses,
-  first: Size,
-  first_undiscovered: Size,
+  has_trails: Bool,
+  start: Progress,
   edit order: [Object],
   edit first_children: [u32],
-  edit marks: [Marks],
-  edit crossing: [u64],
-) -> (Size, Size) {
-  require first_children.size <= order.size <= u32.max_value(), first_undiscovered <= order.size
+  edit marked: [u64],
+  edit revisits: [Revisit],
+) -> Progress {
+  require first_children.size <= order.size <= u32.max_value(), start.discovered <= order.size
 
   hint.no_inline()
 
-  var position = first, discovered = first_undiscovered
-  while position < discovered and position < first_children.size {
-    if position + 24 < discovered {
-      heap.prefetch_object(order[position + 24])
-      heap.prefetch_references(order[position + 12])
+  var scanned = start.scanned, discovered = start.discovered, revisited = start.revisited
+  while scanned < discovered and scanned < first_children.size {
+    object = order[scanned]
+    if scanned + wide_queue < discovered {
+      heap.prefetch_object(order[scanned + wide_queue])
+      heap.prefetch_references(order[scanned + wide_queue / 2])
+    } else if has_trails and is_trailhead(object) {
+      break
     }
 
-    object = order[position]
-    if live_classes.may_have(heap, object) { break }
+    targets = heap.references(object)
+    if live_classes.may_have(heap, object) or revisited + targets.size > revisits.size { break }
 
-    first_children[position] = u32(discovered)
-    for target in heap.references(object) {
-      if follow(target, position, edit marks, edit crossing) {
+    first_children[scanned] = u32(discovered)
+    for target in targets {
+      if bits.has(marked, target) {
+        revisits[revisited] = Revisit { source: u32(scanned), target }
+        revisited += 1
+      } else {
+        bits.add(edit marked, target)
         order[discovered] = target
         discovered += 1
       }
     }
 
-    position += 1
+    scanned += 1
   }
 
-  (position, discovered)
+  Progress { scanned, discovered, revisited }
 }
 
-// Scans the next object, starting with its reference to its class.
-inline fn Tracer.scan_with_class(edit self, heap: Heap) {
+// Scans the next object, whatever it is.
+inline fn Tracer.scan_next(edit self, heap: Heap) {
   object = @order[@scanned]
-  @first_children[@scanned] = u32(@discovered)
+  if is_trailhead(object) { @trails.load(heap, object, @marked) }
+
+  // After this, a reference to the class can't discover it, and has nothing new to say about it.
   class_object = heap.class_object(object)
   if class_object != missing
-      and ((@marks[class_object / 64].marked & ~@marks[class_object / 64].deep)
-            >> (class_object % 64))
-          & 1
-        == 1 {
+      and bits.has(@marked, class_object)
+      and not bits.has(@sharing.deep, class_object) {
     @live_classes.remove(heap, object)
   }
 
+  @first_children[@scanned] = u32(@discovered)
   heap.each_target(object, target => {
-    if follow(target, @scanned, edit @marks, edit @crossing) {
-      @order[@discovered] = target
-      @discovered += 1
-    }
+    if not @discover(target) { @sharing.note(Revisit { source: u32(@scanned), target }) }
   })
 
   @scanned += 1
-}
-
-// Follows a reference from this position, and returns whether it discovered its target.
-inline fn follow(
-  target: Object,
-  position: Size,
-  edit marks: [Marks],
-  edit crossing: [u64],
-) -> Bool {
-  edit known = marks[target / 64]
-  bit = u64(1) << (target % 64)
-  if (known.marked & bit) == 0 {
-    known.marked |= bit
-    return true
-  }
-
-  known.shared |= bit
-  if (known.deep & bit) != 0 { crossing[position / 64] |= u64(1) << (position % 64) }
-  false
 }
 
 spec fn is_distinct(objects: [Object]) -> Bool {

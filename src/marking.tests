@@ -1,3 +1,4 @@
+import ./heap { Builder }
 import ./model
 import ./samples { Sample, index_of, random_sample }
 
@@ -45,4 +46,24 @@ test "a heap with no roots takes no time" {
   traced = trace(Sample {}.heap())
   timed = traced.time(4)
   expect (timed.workers, timed.ticks, timed.busy, timed.idle, traced.depth()) == (4, 0, 0, 0, 0)
+}
+
+test "scouts don't change the order in which a scattered list is scanned" {
+  set_time_limit(120s)
+
+  // It has to be spread over more groups of objects than the mark takes to be in the cache.
+  var builder = Builder.new()
+  class = builder.add_class("Node")
+  kind = builder.add_kind(class)
+  (size, stride) = (100_003, 7919)
+  builder.add_root(0)
+  for address in 0..size {
+    builder.add_object(u64(address), kind)
+    builder.add_reference(u64((address + stride) % size))
+  }
+
+  built = builder.finish(:decimal)
+  order = trace(built).order
+  expect scout.count_far(order[..round_size]) * scouted_per_wait > size
+  expect order == List.filled_by(size, step => u32(step * stride % size))
 }
