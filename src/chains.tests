@@ -77,7 +77,7 @@ test "a list isn't hidden by the short lists that hang from it" {
   heap = sample.heap()
   trace = marking.trace(heap)
   findings = find_in(heap, trace, 16, 5, 1)
-  expect findings.worst[0].idle_ticks > 0.9 * F64(trace.time(16).idle)
+  expect findings.worst[0].idle_ticks > 0.9 * F64(trace.timings([16])[0].idle)
   expect findings.other_count == 500
 }
 
@@ -96,7 +96,7 @@ test "no idle tick is blamed twice" (seed: u32, size: u8, min_length: u8) {
   for workers in [2, 5] {
     findings = find_in(heap, trace, workers, 2 + Int(min_length) % 8, 3)
     blamed = findings.worst.sum(chain => chain.idle_ticks) + findings.other_idle_ticks
-    expect blamed <= F64(trace.time(workers).idle) + 1e-6
+    expect blamed <= F64(trace.timings([workers])[0].idle) + 1e-6
     for chain in findings.worst {
       expect chain.length <= trace.depth()
       expect (chain.shape is :linked_list) == (chain.classes.size == 1)

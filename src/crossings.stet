@@ -25,6 +25,9 @@ pub type Crossings {
   // The positions that have cross references to deep objects, and a row for each.
   sources: RankedSet,
   rows: List<Crossing> = [],
+
+  // A bit for each of those positions, apart from any whose row only leads back to its parent.
+  aside: List<u8> = [],
 }
 
 pub fn Crossings.new(heap: Heap, trace: Trace) -> Crossings {
@@ -46,6 +49,7 @@ pub fn Crossings.new(heap: Heap, trace: Trace) -> Crossings {
 
   rows.parallel_chunks(1 << 14, (_, edit chunk) => crossings.fill_in(edit chunk))
   crossings.rows = rows
+  crossings.aside = crossings.find_aside()
   crossings
 }
 
@@ -81,6 +85,27 @@ simd fn Crossings.fill_in(self, edit rows: [Crossing]) {
       }
     })
   }
+}
+
+simd fn Crossings.find_aside(self) -> List<u8> {
+  var aside = List.filled(@trace.order.size / 8 + 8, u8(0)), index = 0
+  first_children = @trace.first_children[..]
+  @trace.crossing.each_in(0, @trace.order.size, source => {
+    target = Int(@rows[index].target)
+    leads_back = target < source and first_children[target] <= source < first_children[target + 1]
+    aside[source / 8] |= u8(not leads_back) << (source % 8)
+    index += 1
+  })
+
+  aside
+}
+
+// Returns whether any of these positions has a cross reference to a deep object that isn't its
+// parent.
+pub inline fn Crossings.may_lead_aside(self, first: u32, size: u32) -> Bool {
+  require size <= 56
+
+  ((@aside.load_le64(first / 8) >> (first % 8)) & ((u64(1) << size) - 1)) != 0
 }
 
 // Calls `visit` with the position that each of an object's references leads to, and with whether

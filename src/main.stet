@@ -65,10 +65,7 @@ fn analyze(heap: Heap, options: Options) -> Text {
     () => { found_paths = paths.find(trace, options.min_chain) },
     () => parallel.both_complete(
       () => { found_crossings = Crossings.new(heap, trace) },
-      () => parallel.both_complete(
-        () => report.summary(heap, trace),
-        () => parallel.map(counts, workers => trace.time(workers)),
-      ),
+      () => parallel.both_complete(() => report.summary(heap, trace), () => trace.timings(counts)),
     ),
   )
 

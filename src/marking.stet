@@ -9,7 +9,7 @@ import ./address_index { missing }
 import ./bits
 import ./heap { Heap, LiveClasses, Object }
 import ./scout { Trails, is_trailhead }
-import ./timing { Timing, Workers }
+import ./timing { Stopwatch, Timing, Workers }
 
 // What a mark did, in 8 bytes for each object. A *position* is an index into `order`. An object's
 // *children* are the objects that scanning it discovered, so a trace is also a forest. The roots
@@ -274,13 +274,11 @@ pub inline fn Trace.each_tick(self, workers: Int, on_tick: fn(Int, Int)) {
   }
 }
 
-pub fn Trace.time(self, workers: Workers) -> Timing {
-  claim result.workers == workers and result.busy == @order.size
-
-  var timed = Timing.new(workers)
-  timed.advance(0, @first_children[..@order.size])
-  if timed.busy != @order.size { panic("a mark scans every object that it discovers") }
-  timed
+// Returns the mark's timing for each number of workers.
+pub fn Trace.timings(self, counts: [Workers]) -> List<Timing> {
+  var stopwatch = Stopwatch.new(counts)
+  for part in @first_children[..@order.size].chunks(4096) { stopwatch.advance(part) }
+  stopwatch.timings()
 }
 
 // Returns the number of objects on the longest path that the mark follows, which is how many ticks

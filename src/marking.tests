@@ -13,7 +13,7 @@ test "one trace gives what stepping each worker does" (seed: u32, size: u8) {
   heap = sample.heap()
   traced = trace(heap)
   for workers in [1, 2, 3, 8] {
-    timed = traced.time(workers)
+    timed = traced.timings([workers])[0]
     expect model.simulate_mark(sample, workers) == model.Run {
       scanned: traced.order.map(object => index_of(heap, object)),
       ticks: timed.ticks,
@@ -28,7 +28,7 @@ test "one trace gives what stepping each worker does" (seed: u32, size: u8) {
 test "more workers don't help with a list" {
   var sample = Sample {}
   sample.add_list(none, "Node", 100)
-  timed = trace(sample.heap()).time(4)
+  timed = trace(sample.heap()).timings([4])[0]
   expect (timed.workers, timed.ticks, timed.busy, timed.idle) == (4, 100, 100, 300)
 }
 
@@ -39,12 +39,12 @@ test "an array is shared out, even if its count needs more than a byte" {
   for _ in 0..length { sample.add(array, "Item") }
 
   traced = trace(sample.heap())
-  expect traced.time(4).ticks == 1 + length.ceil_div(4) and traced.depth() == 2
+  expect traced.timings([4])[0].ticks == 1 + length.ceil_div(4) and traced.depth() == 2
 }
 
 test "a heap with no roots takes no time" {
   traced = trace(Sample {}.heap())
-  timed = traced.time(4)
+  timed = traced.timings([4])[0]
   expect (timed.workers, timed.ticks, timed.busy, timed.idle, traced.depth()) == (4, 0, 0, 0, 0)
 }
 

@@ -4,50 +4,113 @@
 // discover can be taken from the next tick on. So all that decides the ticks is how many objects
 // have been discovered before each is scanned.
 
+import arrays
+
 // With at most 2^32 objects, this limit keeps the count of idle ticks within an Int.
 pub type Workers = Int where 1 <= it <= 1_000_000_000
 
 // How long a mark took. `busy` and `idle` count one for each worker in each tick.
 pub type Timing {
   pub readonly workers: Workers,
-  pub readonly ticks: Int = 0,
-  pub readonly busy: Int = 0,
-  pub readonly idle: Int = 0,
+  pub readonly ticks: Int,
+  pub readonly busy: Int,
+  pub readonly idle: Int,
 }
   // Every tick of every worker is either busy or idle.
   claim @busy + @idle == @ticks * @workers
   claim @busy >= @ticks >= 0 and @idle >= 0
 
-// The timing of a mark that's about to begin.
-pub fn Timing.new(workers: Workers) -> Timing {
-  claim result.workers == workers
+// The ticks so far for one number of workers. `1 << shift` is that, rounded up.
+data Lane { workers: Workers, shift: Int where 0 <= it <= 30, ticks: Int = 0, busy: Int = 0 }
 
-  Timing { workers }
+// Times one mark for several numbers of workers.
+pub type Stopwatch { lanes: List<Lane>, scanned: Size = 0 }
+
+pub fn Stopwatch.new(counts: [Workers]) -> Stopwatch {
+  Stopwatch { lanes: counts.map(workers => Lane { workers, shift: (workers - 1).bit_width() }) }
 }
 
-// Adds the ticks that begin in the next part of a mark. `discovered[i]` is how many objects have
-// been discovered once `first + i` have been scanned.
-pub fn Timing.advance(edit self, first: Size, discovered: [u32]) {
-  claim @workers == old @workers
+// Adds the ticks that begin in the next part of the mark. `discovered` says how many objects had
+// been discovered before each one in that part was scanned.
+pub simd fn Stopwatch.advance(edit self, discovered: [u32]) {
+  first = u32(@scanned)
+  @scanned += discovered.size
 
-  workers = @workers
-  var ticks = @ticks, busy = @busy
-  while discovered.get(busy - first) is some(known) {
-    invariant 0 <= ticks <= busy <= ticks * workers
+  shortest_queue = least_waiting(first, discovered)
+  if shortest_queue == 0 { panic("an object is discovered before it's scanned") }
 
-    if known <= busy { panic("an object is discovered before it's scanned") }
-    if workers == 1 {
-      // A single worker is never idle.
-      (ticks, busy) = (ticks + first + discovered.size - busy, first + discovered.size)
-    } else if known - busy >= long_queue * workers {
-      (ticks, busy) = (ticks + long_queue, busy + long_queue * workers)
+  var group = [0; group_size], count = 0
+  for index in 0..@lanes.size {
+    edit lane = @lanes[index]
+    if lane.workers <= shortest_queue {
+      ticks = max(@scanned - lane.busy, 0).ceil_div(lane.workers)
+      (lane.ticks, lane.busy) = (lane.ticks + ticks, lane.busy + ticks * lane.workers)
     } else {
-      (ticks, busy) = (ticks + 1, min(busy + workers, Int(known)))
+      group[count..].fill(index)
+      count += 1
+    }
+
+    if count == group_size or (count > 0 and index == @lanes.size - 1) {
+      stepped = step_through(arrays.map(group, member => @lanes[member]), first, discovered)
+      for member in 0..count { @lanes[group[member]] = stepped[member] }
+      count = 0
+    }
+  }
+}
+
+// Returns the fewest objects that are ever in the queue, as those from `first` on are scanned.
+simd fn least_waiting(first: u32, discovered: [u32]) -> u32 {
+  require first + discovered.size <= u32.max_value()
+
+  var least = u32.max_value()
+  for index, known in discovered {
+    position = u32(first + index)
+    least = min(least, max(known, position) - position)
+  }
+
+  least
+}
+
+// Each of a lane's steps has to wait for the one before, so this many lanes take turns.
+const group_size = 4
+
+// A step is one tick, or several if the objects that are waiting will keep every worker busy.
+simd fn step_through(
+  take lanes: [Lane; group_size],
+  first: u32,
+  discovered: [u32],
+) -> [Lane; group_size] {
+  var ticks = arrays.map(lanes, lane => lane.ticks)
+  var busy = arrays.map(lanes, lane => lane.busy - first)
+  var is_done = false
+  while not is_done {
+    is_done = true
+    for k in 0..group_size {
+      known = discovered.get(busy[k]) else continue
+      waiting = Int(known) - first - busy[k]
+      steps = max(waiting >> lanes[k].shift, 1)
+      ticks[k] += steps
+      busy[k] += min(steps * lanes[k].workers, waiting)
+      is_done = false
     }
   }
 
-  self = Timing { workers, ticks, busy, idle: ticks * workers - busy }
+  for k in 0..group_size {
+    (lanes[k].ticks, lanes[k].busy) = (ticks[k], busy[k] + first)
+  }
+
+  lanes
 }
 
-// If the queue already has work for this many ticks, they're counted together.
-const long_queue = 16
+// Returns a timing for each number of workers, once the mark has ended.
+pub fn Stopwatch.timings(self) -> List<Timing> {
+  @lanes.map(lane => {
+    if lane.busy != @scanned { panic("a mark scans every object that it discovers") }
+    Timing {
+      workers: lane.workers,
+      ticks: lane.ticks,
+      busy: lane.busy,
+      idle: lane.ticks * lane.workers - lane.busy,
+    }
+  })
+}

@@ -4,12 +4,8 @@ test "a mark is timed the same, whatever parts it comes in" {
     u32(if position == 0 { 1 } else { max(101, position + 1) })
   })
 
-  (workers, ticks) = each((1, 111), (2, 61), (3, 45), (100, 12), (1_000_000_000, 12))
-  part_size = each(1, 7, 111)
-  var timed = Timing.new(workers)
-  for first in 0..111 by part_size {
-    timed.advance(first, discovered[first..].first_items(part_size))
-  }
-
-  expect timed == Timing { workers, ticks, busy: 111, idle: ticks * workers - 111 }
+  var stopwatch = Stopwatch.new([1, 2, 3, 100, 1_000_000_000])
+  for part in discovered.chunks(each(1, 7, 111)) { stopwatch.advance(part) }
+  expect stopwatch.timings().map(timed => (timed.ticks, timed.busy, timed.idle))
+    == [(111, 111, 0), (61, 111, 11), (45, 111, 24), (12, 111, 1089), (12, 111, 11_999_999_889)]
 }

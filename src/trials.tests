@@ -41,7 +41,7 @@ test "the plain simulation agrees that a recommended set shortens the mark" (
   sample = random_sample(seed, size)
   heap = sample.heap()
   trace = marking.trace(heap)
-  ticks_before = trace.time(4).ticks
+  ticks_before = trace.timings([4])[0].ticks
   crossings = Crossings.new(heap, trace)
   sets = shortcuts.propose(trace, crossings, paths.find(trace, 2), budget, 2)
 
