@@ -4,7 +4,7 @@
 // to stay in the cache. Any other set of addresses goes in a hash table.
 import parallel
 import splitmix
-import ./packing { Addresses, Frame }
+import ./packing { Addresses, Frame, Shift }
 
 // The number that no object has.
 pub const missing: u32 = u32.max_value()
@@ -21,11 +21,10 @@ pub fn Index.new(groups: [Group]) -> Index {
   if Bitmap.of(groups) is some(bitmap) { :bitmap(bitmap) } else { :hashed(HashTable.of(groups)) }
 }
 
-pub fn Index.find(self, address: u64) -> u32 {
-  match self {
-    :bitmap(bitmap) => bitmap.find(address)
-    :hashed(hashed) => hashed.find(address)
-  }
+pub fn Index.find_all(self, addresses: [u64]) -> List<u32> {
+  var objects = List.filled(addresses.size, missing)
+  @find_each(edit objects, (index, _) => addresses[index], (_, _) => missing)
+  objects
 }
 
 // Replaces each of `objects` with the one at `address_of(index, object)`, or if there's none there,
@@ -37,10 +36,15 @@ pub inline fn Index.find_each(
   stand_in: fn(Int, u64) -> u32,
 ) {
   match self {
-    :bitmap(bitmap) => for index, edit object in objects {
-      address = address_of(index, object)
-      object = bitmap.find(address)
-      if object == missing { object = stand_in(index, address) }
+    :bitmap(bitmap) => for first in 0..objects.size by run_size {
+      edit run = objects[first..].first_items(run_size)
+      var addresses = [u64(0); run_size]
+      for index, object in run { addresses[index] = address_of(first + index, object) }
+      if bitmap.find_run(addresses[..run.size], edit run) { continue }
+
+      for index, edit object in run {
+        if object == missing { object = stand_in(first + index, addresses[index]) }
+      }
     }
     :hashed(hashed) => for index in 0..objects.size {
       if objects.get(index + 32) is some(far) { hashed.prefetch_slot(address_of(index + 32, far)) }
@@ -52,6 +56,9 @@ pub inline fn Index.find_each(
     }
   }
 }
+
+// Work on this many addresses is done a stage at a time, so that their waits for memory overlap.
+const run_size = 256
 
 // A bit for each of 64 offsets. If their objects are numbered in order of address, as they mostly
 // are, the numbers start at `first`. Otherwise they're in `Bitmap.listed`, from that index on.
@@ -71,16 +78,35 @@ pub type Bitmap {
   listed: List<u32> = [],
 }
 
-inline fn Bitmap.find(self, address: u64) -> u32 {
-  offset = @frame.offset(address)
-  if offset / page_size >= @pages.size { return missing }
+// Puts the object at each address in `objects`, or `missing`. Returns whether they were all found.
+simd fn Bitmap.find_run(self, addresses: [u64], edit objects: [u32]) -> Bool {
+  require addresses.size == objects.size, objects.size <= run_size
 
-  block = @blocks[block_index(@pages, offset)]
-  bit = u64(1) << (offset % 64)
-  if (block.bits & bit) == 0 { return missing }
+  // The first page's blocks are empty.
+  var places = [0; run_size], bits = [u64(0); run_size]
+  for index, address in addresses {
+    offset = @frame.offset(address)
+    places[index] = if offset / page_size < @pages.size { block_index(@pages, offset) } else { 0 }
+    bits[index] = u64(1) << (offset % 64)
+    @blocks.prefetch(places[index])
+  }
 
-  number = block.first + u32((block.bits & (bit - 1)).count_ones())
-  if block.is_listed { @listed[number] } else { number }
+  var unfinished = [u8(0); run_size], count = 0, is_complete = true
+  for index in 0..objects.size {
+    (block, bit) = (@blocks[places[index]], bits[index])
+    if (block.bits & bit) == 0 {
+      (objects[index], is_complete) = (missing, false)
+      continue
+    }
+
+    objects[index] = block.first + u32((block.bits & (bit - 1)).count_ones())
+    unfinished[count] = u8(index)
+    count += Int(block.is_listed)
+  }
+
+  for index in unfinished[..count] { @listed.prefetch(objects[index]) }
+  for index in unfinished[..count] { objects[index] = @listed[objects[index]] }
+  is_complete
 }
 
 inline fn block_index(pages: [u32], offset: u64) -> Int {
@@ -167,20 +193,28 @@ fn Stretch.shared_with(self, group: Group, frame: Frame) -> Stretch? {
   if first <= last { Stretch { first, last } } else { none }
 }
 
-// Calls `visit` with the offset and the number of each of a group's objects that's in the stretch.
-inline fn Stretch.each_object(self, group: Group, frame: Frame, visit: fn(u64, u32)) {
+// Calls `visit` with the offsets and the numbers of a group's objects that are in the stretch, for
+// up to a run of them at a time.
+inline fn Stretch.each_run(self, group: Group, frame: Frame, visit: fn([u64], [u32])) {
+  both = @shared_with(group, frame) else return
   addresses = group.addresses
-  var offsets = [u64(0); 256], objects = [u32(0); 256]
-  for first in 0..addresses.size by offsets.size {
-    // Picking them out first takes no branch.
-    var count = 0
-    for index in first..min(first + offsets.size, addresses.size) {
-      offset = frame.offset(addresses.at(index))
-      (offsets[count], objects[count]) = (offset, group.first + u32(index))
-      count += Int(offset -% @first <= @last - @first)
-    }
 
-    for index in 0..count { visit(offsets[index], objects[index]) }
+  // A step in the group's own frame is `1 << shift` steps in the whole one.
+  (base, shift) = (frame.offset(addresses.frame.base), Shift(addresses.frame.shift - frame.shift))
+  (low, high) = ((both.first - base).ceil_div(u64(1) << shift), (both.last - base) >> shift)
+
+  var offsets = [u64(0); run_size], objects = [u32(0); run_size]
+  for first in 0..addresses.size by run_size {
+    // Picking them out takes no branch.
+    var count = 0, object = group.first + u32(first)
+    addresses.each_offset(first, min(first + run_size, addresses.size), offset => {
+      (offsets[count], objects[count]) = (offset, object)
+      count += Int((low <= offset) & (offset <= high))
+      object += 1
+    })
+
+    for edit offset in offsets[..count] { offset = base + (offset << shift) }
+    visit(offsets[..count], objects[..count])
   }
 }
 
@@ -195,14 +229,29 @@ simd fn fill_blocks(
   first_block = block_index(pages, stretch.first)
   var repeated = u64(0)
   for group in groups {
-    if stretch.shared_with(group, frame) is none { continue }
-    stretch.each_object(group, frame, (offset, object) => {
-      edit block = blocks[block_index(pages, offset) - first_block]
-      (bits, bit) = (block.bits, u64(1) << (offset % 64))
-      first = if bits == 0 { object } else { block.first }
-      is_out_of_order = (bits > bit) | (object - first != bits.count_ones())
-      block = Block { bits: bits | bit, first, is_listed: block.is_listed | is_out_of_order }
-      repeated |= bits & bit
+    stretch.each_run(group, frame, (offsets, objects) => {
+      if group.addresses.frame.last_offset() > 64 * group.addresses.size {
+        for offset in offsets { blocks.prefetch(block_index(pages, offset) - first_block) }
+      }
+
+      var index = 0
+      while index < offsets.size {
+        (first, offset) = (index, offsets[index])
+        var bits = u64(1) << (offset % 64)
+        index += 1
+
+        // The objects that follow in order and in the same block are added together.
+        while index < offsets.size
+            and offsets[index - 1] < offsets[index]
+            and offsets[index] <= offset | 63 {
+          bits |= u64(1) << (offsets[index] % 64)
+          index += 1
+        }
+
+        edit block = blocks[block_index(pages, offset) - first_block]
+        repeated |= block.bits & bits
+        block.add(bits, objects[first], objects[index - 1])
+      }
     })
   }
 
@@ -214,6 +263,15 @@ simd fn fill_blocks(
   }
 
   if repeated == 0 { listed_count } else { none }
+}
+
+// Adds some objects, whose numbers rise with their addresses from `first` to `last`. They're higher
+// than any that it has.
+inline fn Block.add(edit self, bits: u64, first: u32, last: u32) {
+  lowest_bit = bits & ~(bits - 1)
+  @first = if @bits == 0 { first } else { @first }
+  @is_listed |= (@bits > lowest_bit) | (Int(last) - @first + 1 != (@bits | bits).count_ones())
+  @bits |= bits
 }
 
 // Fills a stretch's part of `listed`, which begins at the index `first`.
@@ -229,10 +287,15 @@ simd fn Bitmap.fill_listed(
     blocks = @blocks[block_index(@pages, both.first)..=block_index(@pages, both.last)]
     if blocks.size < group.addresses.size and not blocks.any(block => block.is_listed) { continue }
 
-    stretch.each_object(group, @frame, (offset, object) => {
-      block = @blocks[block_index(@pages, offset)]
-      below = block.bits & ((u64(1) << (offset % 64)) - 1)
-      if block.is_listed { listed[block.first - first + below.count_ones()] = object }
+    stretch.each_run(group, @frame, (offsets, objects) => {
+      for offset in offsets { @blocks.prefetch(block_index(@pages, offset)) }
+      for index, offset in offsets {
+        block = @blocks[block_index(@pages, offset)]
+        below = block.bits & ((u64(1) << (offset % 64)) - 1)
+        if block.is_listed {
+          listed[block.first - first + below.count_ones()] = objects[index]
+        }
+      }
     })
   }
 }

@@ -52,7 +52,7 @@ test "an index finds what a Map does, and the first address that's repeated" (se
   var found = List.filled(asked.size, u32(0))
   index.find_each(edit found, (at, _) => asked[at], (_, _) => missing)
   expect found == asked.map(address => objects.get(address) else missing)
-  expect found == asked.map(address => index.find(address))
+  expect found == index.find_all(asked)
 }
 
 test "only addresses that are far apart need the hash table" {

@@ -212,9 +212,8 @@ simd fn Builder.append(edit self, take batch: PackedBatch) {
   @heap.object_count = counted(first_object + batch.kinds.size)
   _ = counted(first_reference + batch.low_halves.size)
 
-  // With the counts checked, these sums can't overflow.
   offset = u32(first_reference)
-  for edit start in batch.starts { start +%= offset }
+  for edit start in batch.starts { start += offset }
   @heap.starts.extend(batch.starts)
   @heap.targets.extend(batch.low_halves)
 
@@ -258,8 +257,8 @@ pub fn Builder.finish(take self, notation: Notation, dangling: Dangling = :refus
   heap.targets = targets
 
   var root_gaps = List<Gaps>()
-  for root in @roots {
-    object = index.find(root.address)
+  for at, object in index.find_all(@roots.map(root => root.address)) {
+    root = @roots[at]
     if object != missing {
       heap.roots.push(object)
     } else {
@@ -287,9 +286,10 @@ pub fn Builder.finish(take self, notation: Notation, dangling: Dangling = :refus
 fn Heap.link_classes(edit self, index: Index, class_addresses: [(Kind, u64)]) {
   // Each half of a tally counts one outcome, so that a single sum has both.
   var tallies = List.filled(@kinds.size, u64(0))
-  for (kind, address) in class_addresses {
-    @kinds[kind].class_object = index.find(address)
-    tallies[kind] = if @kinds[kind].class_object == missing { 1 << 32 } else { 1 }
+  for at, object in index.find_all(class_addresses.map(((_, address)) => address)) {
+    kind = class_addresses[at].0
+    @kinds[kind].class_object = object
+    tallies[kind] = if object == missing { 1 << 32 } else { 1 }
   }
 
   total = parallel

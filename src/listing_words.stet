@@ -182,28 +182,26 @@ inline fn Parser.short_address(edit self, text: [u8], start: Int, end: Int) -> u
     digits[k] = kept[k] & if digit < 10 { digit } else { min(letter, 6) + 10 }
   }
 
-  (high, low) = (digits.load_be64(0), digits.load_be64(8))
   if is_hex {
-    if ((high | low) & 0x1010_1010_1010_1010) != 0 { return none }
+    if masks.bitmask_x16(k => digits[k] > 15) != 0 { return none }
     @has_hex = true
-    (joined(high, 16) << 32) | joined(low, 16)
+
+    var bytes = [u8(0); window]
+    for k in 0..window / 2 { bytes[k] = (digits[2 * k] <<% 4) | digits[2 * k + 1] }
+    bytes.load_be64(0)
   } else {
     if masks.bitmask_x16(k => digits[k] > 9) != 0 { return none }
-    joined(high, 10) * 100_000_000 + joined(low, 10)
+
+    var twos = [u16(0); window / 2], fours = [u32(0); window / 4]
+    for k in 0..window / 2 { twos[k] = u16(digits[2 * k]) * 10 + u16(digits[2 * k + 1]) }
+    for k in 0..window / 4 { fours[k] = u32(twos[2 * k]) * 100 + u32(twos[2 * k + 1]) }
+    (u64(fours[0]) * 10_000 + fours[1]) * 100_000_000 + u64(fours[2]) * 10_000 + fours[3]
   }
 }
 
 // From index n on, this masks all but the last n bytes of a window.
 const last_bytes: List<u8> =
   List.filled_by(2 * window, index => if index < window { 0 } else { 0xff })
-
-// Returns the number that has a digit in each byte. It joins them in twos, fours and eights, and no
-// product reaches the next group's bits.
-inline fn joined(digits: u64, radix: u64) -> u64 {
-  twos = (((digits >> 8) *% radix) +% digits) & 0x00ff_00ff_00ff_00ff
-  fours = (((twos >> 16) *% (radix * radix)) +% twos) & 0x0000_ffff_0000_ffff
-  (fours >> 32) * (radix * radix * radix * radix) + (fours & 0xffff_ffff)
-}
 
 // Numbers a stretch's classes from 0.
 type Classes {

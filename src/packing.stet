@@ -52,3 +52,10 @@ pub simd fn Addresses.of(addresses: [u64]) -> Addresses {
 pub inline fn Addresses.at(self, index: Int) -> u64 {
   @frame.address(@bytes.load_le64(index * @width) & (u64.max_value() >> (64 - 8 * @width)))
 }
+
+// Calls `visit` with the offset of each address from index `first` up to `end`.
+pub inline fn Addresses.each_offset(self, first: Int, end: Int, visit: fn(u64)) {
+  (bytes, width) = (@bytes[..], @width)
+  mask = u64.max_value() >> (64 - 8 * width)
+  for at in first * width..end * width by width { visit(bytes.load_le64(at) & mask) }
+}
