@@ -97,9 +97,6 @@ data Segment { start: Int, end: Int }
 const record_header_size = 9
 const most_segments = 1 << 14  // At a time.
 
-// A larger one isn't held in memory, but is left to the careful reader.
-const most_segment_size = 1 << 22
-
 // Returns the whole segments that come one after another from this offset on.
 fn segments_at(file: io.File, offset: Int, file_size: Int) -> List<Segment> {
   var segments = List<Segment>(), start = offset + record_header_size
@@ -116,7 +113,29 @@ fn segments_at(file: io.File, offset: Int, file_size: Int) -> List<Segment> {
 }
 
 // The objects that a segment begins with, and the rest of it.
-data Begun { batch: PackedBatch, rest: Segment }
+data Begun { batches: List<PackedBatch> = [], rest: Segment }
+
+// This much stays in a core's cache, along with what's read from it. A longer record is left to the
+// careful reader.
+const buffer_size = 1 << 17
+
+fn begin_segment(file: io.File, segment: Segment, id_size: Int, shapes: Shapes) -> Begun {
+  var begun = Begun { rest: segment }
+  var buffer = List.filled(min(buffer_size, segment.end - segment.start), u8(0))
+  while begun.rest.start < segment.end {
+    edit bytes = buffer.first_items(segment.end - begun.rest.start)
+    if file.read_at(begun.rest.start, edit bytes) < bytes.size { fail file.error(:busy) }
+
+    var batch = Batch.new(bytes.size / 32)
+    used = read_objects(bytes, id_size, shapes, edit batch)
+    if used == 0 { break }
+
+    begun.batches.push(batch.pack())
+    begun.rest.start += used
+  }
+
+  begun
+}
 
 // Reads these segments on all cores, and returns the dump with its input at their end.
 fn share_out(take dump: Dump, file: io.File, segments: [Segment]) -> Dump {
@@ -126,13 +145,7 @@ fn share_out(take dump: Dump, file: io.File, segments: [Segment]) -> Dump {
     segments,
     :in_order,
     dump,
-    segment => {
-      size = segment.end - segment.start
-      bytes = read_part(file, segment.start, if size <= most_segment_size { size } else { 0 })
-      var batch = Batch.new(bytes.size / 32)
-      used = read_objects(bytes, id_size, shapes, edit batch)
-      Begun { batch: batch.pack(), rest: Segment { ..segment, start: segment.start + used } }
-    },
+    segment => begin_segment(file, segment, id_size, shapes),
     (edit so_far, take begun) => so_far.finish_segment(begun),
   )
 
@@ -168,7 +181,7 @@ fn Dump.guess_layouts(edit self) {
 }
 
 fn Dump.finish_segment(edit self, take begun: Begun) {
-  @builder.add_batch(take begun.batch)
+  for batch in take begun.batches { @builder.add_batch(batch) }
   if begun.rest.start == begun.rest.end { return }
 
   @seek(begun.rest.start)

@@ -76,7 +76,9 @@ fn analyze(heap: Heap, options: Options) -> Text {
     () => chains.find(heap, trace, long_paths, most.workers, options.min_chain, chains_listed),
     () => {
       sets = shortcuts.propose(trace, crossings, long_paths, options.links, options.min_chain)
-      parallel.map(sets, set => Trial.run(trace, crossings, set, counts))
+
+      // The largest sets take longest, so they go first.
+      parallel.map(sets.reversed(), set => Trial.run(trace, crossings, set, counts)).reversed()
     },
   )
 
