@@ -4,6 +4,7 @@
 // comes first, so a rerun may discover something through one. Most lead to shallow objects, such as
 // classes, and stop mattering after a few levels. Those are looked up in the heap. The others are
 // kept here in order, so that a rerun can stay away from the heap, where objects may be scattered.
+import parallel
 import ./heap { Heap }
 import ./marking { Trace }
 import ./ranked_set { RankedSet }
@@ -53,17 +54,34 @@ pub fn Crossings.new(heap: Heap, trace: Trace) -> Crossings {
   crossings
 }
 
+const part_size = 1 << 18
+
 simd fn positions_of(objects: RankedSet, order: [u32]) -> List<u32> {
-  var positions = List.filled(objects.size, u32(0)), found = [u32(0); 1024]
-  for first in 0..order.size by found.size {
-    // Picking them out first takes no branch.
+  parts = parallel.filled_by(order.size.ceil_div(part_size), part => {
+    find_members(objects, order.chunk_up_to(part, part_size), u32(part * part_size))
+  })
+
+  var positions = List.filled(objects.size, u32(0))
+  for part in parts {
+    for position in part { positions[objects.rank(order[position])] = position }
+  }
+
+  positions
+}
+
+// Returns the positions of those objects in a part of the order that are in the set.
+simd fn find_members(objects: RankedSet, order: [u32], first: u32) -> List<u32> {
+  var positions = List<u32>(), found = [u32(0); 1024], position = first
+  for run in order.chunks(found.size) {
+    // Picking them out takes no branch.
     var count = 0
-    for position in first..min(first + found.size, order.size) {
-      found[count] = u32(position)
-      count += Int(objects.has(order[position]))
+    for object in run {
+      found[count] = position
+      count += Int(objects.has(object))
+      position += 1
     }
 
-    for position in found[..count] { positions[objects.rank(order[position])] = position }
+    positions.extend(found[..count])
   }
 
   positions

@@ -9,7 +9,7 @@ import ./heap { Heap, Invalid }
 import ./hprof
 import ./input { Input }
 import ./listing
-import ./marking
+import ./marking { Trace }
 import ./paths { Paths }
 import ./report
 import ./shortcuts
@@ -59,37 +59,53 @@ fn analyze(heap: Heap, options: Options) -> Text {
   trace = marking.trace(heap)
   if trace.order.is_empty() { return report.summary(heap, trace) }
 
-  counts = options.workers.counts
+  // Each of these borrows the trace, so a thread can't return it.
   var found_paths: Paths? = none, found_crossings: Crossings? = none
-  (_, (_, (summary, timings))) = parallel.both_complete(
+  _ = parallel.both_complete(
+    () => { found_crossings = Crossings.new(heap, trace) },
     () => { found_paths = paths.find(trace, options.min_chain) },
-    () => parallel.both_complete(
-      () => { found_crossings = Crossings.new(heap, trace) },
-      () => parallel.both_complete(() => report.summary(heap, trace), () => trace.timings(counts)),
-    ),
   )
 
   (some(long_paths), some(crossings)) =
     (found_paths, found_crossings) else panic("both were just found")
-  most = timings[timings.size - 1]
-  (findings, tried) = parallel.both_complete(
-    () => chains.find(heap, trace, long_paths, most.workers, options.min_chain, chains_listed),
-    () => {
-      sets = shortcuts.propose(trace, crossings, long_paths, options.links, options.min_chain)
-
-      // The largest sets take longest, so they go first.
-      parallel.map(sets.reversed(), set => Trial.run(trace, crossings, set, counts)).reversed()
-    },
+  counts = options.workers.counts
+  (tried, (findings, (summary, timings))) = parallel.both_complete(
+    () => try_shortcuts(trace, crossings, long_paths, options),
+    () => parallel.both_complete(
+      () => chains.find(
+        heap,
+        trace,
+        long_paths,
+        counts[counts.size - 1],
+        options.min_chain,
+        chains_listed,
+      ),
+      () => (report.summary(heap, trace), trace.timings(counts)),
+    ),
   )
 
+  most = timings[timings.size - 1]
   recommended = trials.recommend(tried, most.ticks)
-
   [
     summary,
     report.timings(timings),
     report.findings(heap, findings, most),
     report.advice(heap, trace, timings, tried, recommended),
   ].join("\n")
+}
+
+fn try_shortcuts(
+  trace: Trace,
+  crossings: Crossings,
+  long_paths: Paths,
+  options: Options,
+) -> List<Trial> {
+  sets = shortcuts.propose(trace, crossings, long_paths, options.links, options.min_chain)
+
+  // The largest sets take longest, so they go first.
+  parallel
+    .map(sets.reversed(), set => Trial.run(trace, crossings, set, options.workers.counts))
+    .reversed()
 }
 
 fn report_error(exit_code: u8, message: Str) -> u8 {

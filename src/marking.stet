@@ -254,16 +254,6 @@ pub fn Trace.parent(self, position: Int) -> Int? {
   @first_children.partition_point(first_child => first_child <= position) - 1
 }
 
-// Returns the most objects that the queue ever holds, if they're taken one at a time.
-pub simd fn Trace.longest_queue(self) -> Int {
-  var longest = u32(0)
-  for position, first_child in @first_children {
-    longest = max(longest, first_child - u32(position))
-  }
-
-  longest
-}
-
 // Calls `on_tick` for each tick of the mark, with the range of positions that it scans.
 pub inline fn Trace.each_tick(self, workers: Int, on_tick: fn(Int, Int)) {
   var scanned = 0
