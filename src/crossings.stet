@@ -9,11 +9,30 @@ import ./heap { Heap }
 import ./marking { Trace }
 import ./ranked_set { RankedSet }
 
-// An object's one cross reference to a deep object, which is followed just before `next_child`.
-pub data Crossing { target: u32, next_child: u32 }
+// An object's one cross reference to a deep object. It's followed after this many children.
+pub data Crossing { target: u32, children_before: u32 }
 
-// The target of an object that has more than one.
-pub const several: u32 = u32.max_value()
+// A Crossing in 4 bytes, with `children_before` in the low bits and the distance to its target in
+// the rest. It's `in_heap` if those don't fit, or if the object has more than one such reference.
+type Row = u32
+
+const child_bits = 4
+const in_heap: Row = (1 << child_bits) - 1
+const reach = 1 << (31 - child_bits)
+
+fn Crossing.row(self, source: u32) -> Row {
+  distance = Int(@target) - source
+  if distance.abs() >= reach or @children_before >= in_heap { return in_heap }
+  (u32(distance + reach) << child_bits) | @children_before
+}
+
+inline fn Crossing.of(row: Row, source: u32) -> Crossing? {
+  if row == in_heap { return none }
+  Crossing {
+    target: u32(Int(source) + (row >> child_bits) - reach),
+    children_before: row & in_heap,
+  }
+}
 
 pub type Crossings {
   heap: read Heap,
@@ -25,7 +44,7 @@ pub type Crossings {
 
   // The positions that have cross references to deep objects, and a row for each.
   sources: RankedSet,
-  rows: List<Crossing> = [],
+  rows: List<Row> = [],
 
   // A bit for each of those positions, apart from any whose row only leads back to its parent.
   aside: List<u8> = [],
@@ -42,12 +61,9 @@ pub fn Crossings.new(heap: Heap, trace: Trace) -> Crossings {
   }
 
   // Each row begins by holding its source's position.
-  var rows = List<Crossing>()
+  var rows = List<Row>()
   rows.reserve_exact(crossings.sources.size)
-  trace.crossing.each_in(0, trace.order.size, source => {
-    rows.push(Crossing { target: u32(source), next_child: 0 })
-  })
-
+  trace.crossing.each_in(0, trace.order.size, source => rows.push(u32(source)))
   rows.parallel_chunks(1 << 14, (_, edit chunk) => crossings.fill_in(edit chunk))
   crossings.rows = rows
   crossings.aside = crossings.find_aside()
@@ -87,30 +103,34 @@ simd fn find_members(objects: RankedSet, order: [u32], first: u32) -> List<u32> 
   positions
 }
 
-simd fn Crossings.fill_in(self, edit rows: [Crossing]) {
-  for index in 0..rows.size {
-    if rows.get(index + 16) is some(far) { @heap.prefetch_object(@trace.order[far.target]) }
-    if rows.get(index + 8) is some(near) { @heap.prefetch_references(@trace.order[near.target]) }
-
-    source = rows[index].target
-    var next_child = @trace.first_children[source], count = 0
-    @each_target(source, (target, is_child) => {
-      if is_child {
-        next_child += 1
-      } else if target >= @trace.shallow_count {
-        rows[index] = Crossing { target: if count == 0 { target } else { several }, next_child }
-        count += 1
-      }
-    })
+simd fn Crossings.fill_in(self, edit rows: [Row]) {
+  for first in 0..rows.size by run_size {
+    edit run = rows[first..].first_items(run_size)
+    @prefetch(run)
+    for edit row in run { row = @row_for(row) }
   }
+}
+
+inline fn Crossings.row_for(self, source: u32) -> Row {
+  var row = in_heap, children_before = u32(0), count = 0
+  @each_target(source, (target, is_child) => {
+    if is_child {
+      children_before += 1
+    } else if target >= @trace.shallow_count {
+      row = Crossing { target, children_before }.row(source)
+      count += 1
+    }
+  })
+
+  if count == 1 { row } else { in_heap }
 }
 
 simd fn Crossings.find_aside(self) -> List<u8> {
   var aside = List.filled(@trace.order.size / 8 + 8, u8(0)), index = 0
   first_children = @trace.first_children[..]
   @trace.crossing.each_in(0, @trace.order.size, source => {
-    target = Int(@rows[index].target)
-    leads_back = target < source and first_children[target] <= source < first_children[target + 1]
+    leads_back = Crossing.of(@rows[index], u32(source)) is some(crossing)
+      and first_children[crossing.target] <= source < first_children[crossing.target + 1]
     aside[source / 8] |= u8(not leads_back) << (source % 8)
     index += 1
   })
@@ -118,12 +138,36 @@ simd fn Crossings.find_aside(self) -> List<u8> {
   aside
 }
 
-// Returns whether any of these positions has a cross reference to a deep object that isn't its
-// parent.
-pub inline fn Crossings.may_lead_aside(self, first: u32, size: u32) -> Bool {
+// Returns a bit for each of these positions that may have a cross reference to a deep object, other
+// than its parent.
+pub inline fn Crossings.leading_aside(self, first: u32, size: u32) -> u64 {
   require size <= 56
 
-  ((@aside.load_le64(first / 8) >> (first % 8)) & ((u64(1) << size) - 1)) != 0
+  (@aside.load_le64(first / 8) >> (first % 8)) & ((u64(1) << size) - 1)
+}
+
+// About as many positions as it's worth calling `prefetch` for.
+pub const run_size = 128
+
+// Starts loading what `each_target` will need for these positions.
+pub simd fn Crossings.prefetch(self, positions: [u32]) {
+  order = @trace.order[..]
+  for position in positions {
+    order.prefetch(position)
+    @trace.first_children.prefetch(position)
+  }
+
+  for position in positions {
+    @heap.prefetch_object(order[position])
+    order.prefetch(@trace.first_children[position])
+  }
+
+  for position in positions { @heap.prefetch_references(order[position]) }
+  for position in positions {
+    for object in @heap.references(order[position]).first_items(4) {
+      @shared_positions.prefetch(@shared.rank(object))
+    }
+  }
 }
 
 // Calls `visit` with the position that each of an object's references leads to, and with whether
@@ -141,20 +185,19 @@ pub inline fn Crossings.each_target(self, position: u32, visit: fn(u32, Bool)) {
   })
 }
 
-// Returns the rows of those positions from `first` up to `end` that have one.
-pub inline fn Crossings.between(self, first: u32, end: u32) -> [Crossing] {
-  @rows[@sources.rank(first)..@sources.rank(end)]
-}
+// Returns whether the object at a position has any cross reference to a deep object.
+pub inline fn Crossings.has(self, position: u32) -> Bool { @sources.has(position) }
 
-pub inline fn Crossings.at(self, position: u32) -> Crossing? {
-  if @sources.has(position) { @rows[@sources.rank(position)] } else { none }
+// Returns that reference, or none if it takes `each_target` to find them all.
+pub inline fn Crossings.only(self, position: u32) -> Crossing? {
+  Crossing.of(@rows[@sources.rank(position)], position)
 }
 
 // Returns whether an object refers to its parent.
 pub inline fn Crossings.leads_back(self, position: u32, parent: u32) -> Bool {
   if parent >= @trace.shallow_count {
-    row = @at(position) else return false
-    if row.target != several { return row.target == parent }
+    if not @has(position) { return false }
+    if @only(position) is some(crossing) { return crossing.target == parent }
   }
 
   @heap.refers_to(@trace.order[position], @trace.order[parent])

@@ -4,7 +4,8 @@
 // positions. A span's children are a span too. So unless some of them are marked already, or a
 // cross reference would discover something, several objects are scanned in one step.
 import hint
-import ./crossings { Crossings, several }
+import masks
+import ./crossings { Crossings, run_size }
 import ./marking { Trace }
 import ./timing { Stopwatch, Timing, Workers }
 
@@ -40,6 +41,9 @@ type Mark {
 
   // Every position before this one is marked. It may lag behind.
   settled: u32 = 0,
+
+  // How many more objects can be looked up in the heap before it's time to load ahead again.
+  loaded_ahead: Int = 0,
 
   // How many objects had been discovered before each of the latest scans, which haven't been timed.
   log: List<u32> = List.filled(log_size + step_size, 0),
@@ -97,8 +101,7 @@ simd fn Mark.scan_queue(edit self) {
     if @progress.logged >= log_size { @time_log() }
     if @progress.tail + step_size > @spans.size { @make_room() }
 
-    // Until the shallow objects are all marked, there are cross references that only the heap has.
-    if @settled >= @trace.shallow_count {
+    if @has_marked_shallow() {
       @progress = scan_quickly(
         @trace.first_children,
         @crossings,
@@ -142,7 +145,7 @@ simd fn scan_quickly(
     window = marked.load_le64(first_child / 32 * 4)
     children = ((u64(1) << count) - 1) << (first_child % 32)
     if size > 0 {
-      if (window & children) != 0 or crossings.may_lead_aside(first, size) { break }
+      if (window & children) != 0 or not lead_nowhere_new(crossings, marked, first, size) { break }
 
       marked.store_le64(first_child / 32 * 4, window | children)
       log_step(ahead, discovered, edit log[logged..logged + step_size])
@@ -152,10 +155,11 @@ simd fn scan_quickly(
       logged += size
     } else {
       // This is how the mark goes up a doubly linked list.
-      crossing = crossings.at(first) else break
+      if not crossings.has(first) { break }
+      crossing = crossings.only(first) else break
       unmarked = children & ~window
-      if crossing.target == several or crossing.target >= first { break }
-      earlier = unmarked & ((u64(1) << (crossing.next_child - first_child + first_child % 32)) - 1)
+      if crossing.target >= first { break }
+      earlier = unmarked & ((u64(1) << (crossing.children_before + first_child % 32)) - 1)
       later = unmarked ^ earlier
       if not (is_one_run(earlier) & is_one_run(later)) or is_marked(marked, crossing.target) {
         break
@@ -180,6 +184,19 @@ simd fn scan_quickly(
   Progress { head, tail, logged, discovered }
 }
 
+// Returns true if these objects' cross references to deep objects are known to lead only to marked
+// ones. Their parents have to be marked.
+inline fn lead_nowhere_new(crossings: Crossings, marked: [u8], first: u32, size: u32) -> Bool {
+  var aside = crossings.leading_aside(first, size)
+  while aside != 0 {
+    crossing = crossings.only(first + u32(masks.first_set_bit(aside))) else return false
+    if not is_marked(marked, crossing.target) { return false }
+    aside = masks.clear_first_set_bit(aside)
+  }
+
+  true
+}
+
 // Returns whether the bits that are set are all next to each other.
 inline fn is_one_run(mask: u64) -> Bool { (((mask | (mask -% 1)) +% 1) & mask) == 0 }
 
@@ -201,6 +218,7 @@ inline fn log_step(first_children: [u32], discovered: u32, edit log: [u32]) {
 inline fn Mark.scan_span(edit self) {
   edit span = @spans[@progress.head]
   (first, first_children) = (span.first, @trace.first_children[span.first..])
+  were_children = span.size > 0
   var size = min(max(span.size, 1), step_size)
   while size > 1 and first_children[size] - first_children[0] > most_children { size /= 2 }
   if span.size > size {
@@ -209,7 +227,7 @@ inline fn Mark.scan_span(edit self) {
     @progress.head += 1
   }
 
-  if @scan_together(first, size) { return }
+  if were_children and @scan_together(first, size) { return }
   for position in first..first + size { @scan_one(position) }
 }
 
@@ -222,7 +240,9 @@ inline fn Mark.scan_together(edit self, first: u32, size: u32) -> Bool {
 
   window = @marked.load_le64(first_child / 32 * 4)
   children = ((u64(1) << count) - 1) << (first_child % 32)
-  if (window & children) != 0 or not (@is_caught_up(first) or @leads_nowhere_new(first, size)) {
+  if (window & children) != 0 { return false }
+  if not @is_caught_up(first)
+      and not (@has_marked_shallow() and lead_nowhere_new(@crossings, @marked, first, size)) {
     return false
   }
 
@@ -234,12 +254,8 @@ inline fn Mark.scan_together(edit self, first: u32, size: u32) -> Bool {
   true
 }
 
-// Returns true if these objects' cross references are known to lead only to marked objects.
-inline fn Mark.leads_nowhere_new(self, first: u32, size: u32) -> Bool {
-  @settled >= @trace.shallow_count
-    and @crossings.between(first, first + size)
-      .all(row => row.target != several and is_marked(@marked, row.target))
-}
+// Until it has, there are cross references that only the heap has.
+inline fn Mark.has_marked_shallow(self) -> Bool { @settled >= @trace.shallow_count }
 
 simd fn Mark.scan_one(edit self, position: u32) {
   if @progress.logged >= log_size { @time_log() }
@@ -247,17 +263,33 @@ simd fn Mark.scan_one(edit self, position: u32) {
   @progress.logged += 1
 
   (first_child, end) = (@trace.first_children[position], @trace.first_children[position + 1])
-  row = if @is_caught_up(position) { none } else { @crossings.at(position) }
-  if not @is_caught_up(position) and (@settled < @trace.shallow_count or row?.target == several) {
+  if @is_caught_up(position) or (@has_marked_shallow() and not @crossings.has(position)) {
+    for child in first_child..end { @discover(child, is_child: true) }
+  } else if @has_marked_shallow() and @crossings.only(position) is some(crossing) {
+    next_child = first_child + crossing.children_before
+    for child in first_child..next_child { @discover(child, is_child: true) }
+    @discover(crossing.target, is_child: false)
+    for child in next_child..end { @discover(child, is_child: true) }
+  } else {
+    if @loaded_ahead == 0 { @load_ahead() }
+    @loaded_ahead -= 1
     crossings = @crossings
     crossings.each_target(position, (target, is_child) => @discover(target, is_child))
-  } else if row is some(crossing) {
-    for child in first_child..crossing.next_child { @discover(child, is_child: true) }
-    @discover(crossing.target, is_child: false)
-    for child in crossing.next_child..end { @discover(child, is_child: true) }
-  } else {
-    for child in first_child..end { @discover(child, is_child: true) }
   }
+}
+
+// Where one object has to be looked up in the heap, the next ones in the queue usually do too.
+fn Mark.load_ahead(edit self) {
+  var positions = [u32(0); run_size], count = 0
+  for span in @spans[@progress.head..@progress.tail].first_items(run_size) {
+    for position in span.first..span.first + min(max(span.size, 1), u32(run_size - count)) {
+      positions[count] = position
+      count += 1
+    }
+  }
+
+  @crossings.prefetch(positions[..count])
+  @loaded_ahead = max(count, step_size)
 }
 
 // Returns whether everything is marked that the first mark had discovered when it got to this
