@@ -3,6 +3,7 @@
 import parallel
 import ./address_index { Duplicate, Group, Index, missing }
 import ./batch { Batch, PackedBatch, Root }
+import ./bits
 import ./packing { Frame }
 
 // Objects are numbered from 0, in the order that a snapshot defines them.
@@ -27,6 +28,8 @@ pub fn Notation.write(self, address: u64) -> Text {
     :hex => "0x{address.hex(1)}"
   }
 }
+
+const kind_low_count = 1 << 16
 
 pub type Heap {
   pub readonly roots: List<Object> = [],
@@ -92,7 +95,7 @@ pub inline fn Heap.prefetch_object(self, object: Object) {
 }
 
 inline fn Heap.kind(self, object: Object) -> Kind {
-  (Kind(@kind_highs.get(object) else 0) << 16) | @kind_lows[object]
+  Kind(@kind_highs.get(object) else 0) * kind_low_count + @kind_lows[object]
 }
 
 pub inline fn Heap.class(self, object: Object) -> Class { @kinds[@kind(object)].class }
@@ -105,22 +108,50 @@ pub fn Heap.address_text(self, object: Object) -> Text {
 
 // The kinds whose references to their class objects a mark still has to follow. It goes by the low
 // half of a kind alone, so it can't remove one that shares that with another.
-pub type LiveClasses { flags: Box<[Bool; 1 << 16]> }
+pub type LiveClasses { flags: Box<[Bool; kind_low_count]>, were_any: Bool }
+
+// Every kind that isn't live has no class object, or one that's marked.
+pub spec fn LiveClasses.is_sound(self, heap: Heap, marked: [u64]) -> Bool {
+  every kind in 0..heap.kinds.size {
+    (@were_any and @flags[kind % kind_low_count])
+      or heap.kinds[kind].class_object == missing
+      or bits.holds(marked, heap.kinds[kind].class_object)
+  }
+}
 
 pub fn LiveClasses.all(heap: Heap) -> LiveClasses {
-  var flags = Box.of([false; 1 << 16])
-  for kind, info in heap.kinds { flags[u16.wrap(kind)] |= info.class_object != missing }
-  LiveClasses { flags }
+  claim every marked: [u64] { result.is_sound(heap, marked) }
+
+  var live = LiveClasses { flags: Box.of([false; kind_low_count]), were_any: false }
+  for kind, info in heap.kinds {
+    invariant every done in 0..kind {
+      (live.were_any and live.flags[done % kind_low_count])
+        or heap.kinds[done].class_object == missing
+    }
+
+    if info.class_object != missing {
+      (live.flags[kind % kind_low_count], live.were_any) = (true, true)
+    }
+  }
+
+  live
 }
 
 pub inline fn LiveClasses.may_have(self, heap: Heap, object: Object) -> Bool {
-  heap.has_class_objects and @flags[heap.kind_lows[object]]
+  @were_any and @flags[heap.kind_lows[object]]
 }
 
-// Removes this object's kind.
-pub fn LiveClasses.remove(edit self, heap: Heap, object: Object) {
-  low = heap.kind_lows[object]
-  if Int(low) + (1 << 16) >= heap.kinds.size { @flags[low] = false }
+// Removes this object's kind, if its class object is marked.
+pub fn LiveClasses.remove(edit self, heap: Heap, object: Object, marked: [u64]) {
+  proved require @is_sound(heap, marked)
+  claim @is_sound(heap, marked)
+
+  kind = heap.kind(object)
+  class_object = heap.kinds[kind].class_object
+  is_alone = kind < kind_low_count and kind + kind_low_count >= heap.kinds.size
+  if is_alone and class_object != missing and bits.has(marked, class_object) {
+    @flags[kind] = false
+  }
 }
 
 pub type Invalid = too_large | defined_twice(address: Text) | never_defined(address: Text)
@@ -218,7 +249,7 @@ simd fn Builder.append(edit self, take batch: PackedBatch) {
   @heap.targets.extend(batch.low_halves)
 
   @heap.kind_lows.append(batch.kinds.map(kind => u16.wrap(kind)))
-  if @heap.kinds.size > 1 << 16 {
+  if @heap.kinds.size > kind_low_count {
     @heap.kind_highs.grow_to(first_object, 0)
     @heap.kind_highs.append(batch.kinds.map(kind => u16(kind >> 16)))
   }

@@ -35,23 +35,35 @@ pub type Trace {
 // `shallow_levels` only affects the speed of a rerun.
 pub fn trace(heap: Heap, shallow_levels: Int = 32) -> Trace {
   // No object is scanned twice.
-  tested claim is_distinct(result.order)
+  claim is_distinct(result.order)
 
   // No reachable object is missed.
-  tested claim every root in heap.roots { result.order.has(root) }
-  tested claim every object in result.order {
-    every target in heap.references(object) { result.order.has(target) }
-      and (heap.class_object(object) == missing or result.order.has(heap.class_object(object)))
+  claim every root in heap.roots { result.order.has(root) }
+  claim every object in result.order {
+    every target: Object {
+      if heap.refers_to(object, target) { result.order.has(target) }
+    }
   }
 
   // No garbage is scanned.
-  tested claim is_connected(heap, result.order)
+  claim is_connected(heap, result.order)
 
   var tracer = Tracer.new(heap)
-  for root in heap.roots { tracer.discover(root) }
+  for index, root in heap.roots {
+    invariant tracer.is_sound(heap) and tracer.scanned == 0
+    invariant every earlier in heap.roots[..index] { bits.holds(tracer.marked, earlier) }
+
+    if not bits.has(tracer.marked, root) { tracer.enqueue(heap, root) }
+  }
+
   root_count = tracer.discovered
 
-  for _ in 1..shallow_levels { tracer.scan_to(heap, tracer.discovered) }
+  for _ in 1..shallow_levels {
+    invariant tracer.is_sound(heap) and has_roots(heap, tracer.marked)
+
+    tracer.scan_to(heap, tracer.discovered)
+  }
+
   shallow_count = tracer.discovered
   tracer.sharing.deep = tracer.marked.map(word => ~word)
   tracer.scan_deep(heap)
@@ -95,7 +107,16 @@ type Tracer {
   revisits: List<Revisit> = List.filled(1024, Revisit {}),
 }
 
+spec fn Tracer.is_sound(self, heap: Heap) -> Bool {
+  is_queue(heap, @order, @discovered, @marked)
+    and @scanned <= @discovered
+    and are_scanned(heap, @order, @scanned, @marked)
+    and @live_classes.is_sound(heap, @marked)
+}
+
 fn Tracer.new(heap: Heap) -> Tracer {
+  claim result.is_sound(heap) and result.scanned == 0
+
   size = heap.object_count
   Tracer {
     order: List.filled(size, 0),
@@ -110,13 +131,33 @@ fn Tracer.new(heap: Heap) -> Tracer {
   }
 }
 
-// Marks and queues an object, unless it's marked already. Returns whether it did.
-inline fn Tracer.discover(edit self, object: Object) -> ignorable Bool {
-  if bits.has(@marked, object) { return false }
-  bits.add(edit @marked, object)
-  @order[@discovered] = object
+inline fn Tracer.enqueue(edit self, heap: Heap, object: Object) {
+  proved require @is_sound(heap) and not bits.holds(@marked, object)
+  proved require is_reached(heap, @order, @discovered, object)
+  claim @is_sound(heap) and has_grown(old @marked, @marked) and bits.holds(@marked, object)
+  claim @scanned == old @scanned and @discovered > old @discovered
+  claim every at in 0..old @discovered { @order[at] == (old @order)[at] }
+
+  enqueue(heap, object, edit @order, @discovered, edit @marked)
   @discovered += 1
-  true
+}
+
+// Marks an object, and puts it after the first `count` in the order. The heap is for the claims.
+inline fn enqueue(
+  heap: Heap,
+  object: Object,
+  edit order: [Object],
+  count: Size,
+  edit marked: [u64],
+) {
+  proved require is_queue(heap, order, count, marked) and not bits.holds(marked, object)
+  proved require is_reached(heap, order, count, object)
+  claim is_queue(heap, order, count + 1, marked)
+  claim has_grown(old marked, marked) and bits.holds(marked, object)
+  claim every at in 0..count { order[at] == (old order)[at] }
+
+  bits.add(edit marked, object)
+  order[count] = object
 }
 
 // How many objects are scanned between looks at whether the mark is waiting for memory.
@@ -130,8 +171,13 @@ const scouted_per_wait = 128
 
 // Scans all that's left, and sends out scouts once the waits have shown that they're needed.
 fn Tracer.scan_deep(edit self, heap: Heap) {
+  proved require @is_sound(heap) and has_roots(heap, @marked)
+  claim @is_sound(heap) and has_roots(heap, @marked) and @scanned == @discovered
+
   var waits = 0
   while @scanned < @discovered {
+    invariant @is_sound(heap) and has_roots(heap, @marked)
+
     first = @scanned
     @scan_to(heap, min(first + round_size, heap.object_count))
     if not @trails.is_empty() or not 0 < @discovered - @scanned < wide_queue { continue }
@@ -147,7 +193,12 @@ fn Tracer.scan_deep(edit self, heap: Heap) {
 
 // Scans the positions before `end`, or all that there are.
 simd fn Tracer.scan_to(edit self, heap: Heap, end: Size) {
+  proved require @is_sound(heap) and has_roots(heap, @marked)
+  claim @is_sound(heap) and has_roots(heap, @marked)
+
   while @scanned < min(end, @discovered) {
+    invariant @is_sound(heap) and has_roots(heap, @marked)
+
     progress = scan_quickly(
       heap,
       @live_classes,
@@ -180,11 +231,20 @@ simd fn scan_quickly(
   edit revisits: [Revisit],
 ) -> Progress {
   require first_children.size <= order.size <= u32.max_value(), start.discovered <= order.size
+  proved require is_queue(heap, order, start.discovered, marked)
+    and start.scanned <= start.discovered
+  proved require are_scanned(heap, order, start.scanned, marked)
+    and live_classes.is_sound(heap, marked)
+  claim is_queue(heap, order, result.discovered, marked) and result.scanned <= result.discovered
+  claim are_scanned(heap, order, result.scanned, marked) and has_grown(old marked, marked)
 
   hint.no_inline()
 
   var scanned = start.scanned, discovered = start.discovered, revisited = start.revisited
   while scanned < discovered and scanned < first_children.size {
+    invariant is_queue(heap, order, discovered, marked) and scanned <= discovered
+    invariant are_scanned(heap, order, scanned, marked) and has_grown(old marked, marked)
+
     object = order[scanned]
     if scanned + wide_queue < discovered {
       heap.prefetch_object(order[scanned + wide_queue])
@@ -197,13 +257,18 @@ simd fn scan_quickly(
     if live_classes.may_have(heap, object) or revisited + targets.size > revisits.size { break }
 
     first_children[scanned] = u32(discovered)
-    for target in targets {
+    for index, target in targets {
+      invariant is_queue(heap, order, discovered, marked)
+        and scanned < discovered
+        and order[scanned] == object
+      invariant are_scanned(heap, order, scanned, marked) and has_grown(old marked, marked)
+      invariant every earlier in targets[..index] { bits.holds(marked, earlier) }
+
       if bits.has(marked, target) {
         revisits[revisited] = Revisit { source: u32(scanned), target }
         revisited += 1
       } else {
-        bits.add(edit marked, target)
-        order[discovered] = target
+        enqueue(heap, target, edit order, discovered, edit marked)
         discovered += 1
       }
     }
@@ -216,23 +281,87 @@ simd fn scan_quickly(
 
 // Scans the next object, whatever it is.
 inline fn Tracer.scan_next(edit self, heap: Heap) {
+  proved require @is_sound(heap) and @scanned < @discovered
+  claim @is_sound(heap) and has_grown(old @marked, @marked)
+
   object = @order[@scanned]
   if is_trailhead(object) { @trails.load(heap, object, @marked) }
+  @first_children[@scanned] = u32(@discovered)
 
-  // After this, a reference to the class can't discover it, and has nothing new to say about it.
-  class_object = heap.class_object(object)
-  if class_object != missing
-      and bits.has(@marked, class_object)
-      and not bits.has(@sharing.deep, class_object) {
-    @live_classes.remove(heap, object)
+  (class_object, targets) = (heap.class_object(object), heap.references(object))
+  if class_object != missing {
+    // If this is a revisit to a shallow object, another would have nothing new to say about it.
+    if not bits.has(@sharing.deep, class_object) { @live_classes.remove(heap, object, @marked) }
+    @follow(heap, class_object)
   }
 
-  @first_children[@scanned] = u32(@discovered)
-  heap.each_target(object, target => {
-    if not @discover(target) { @sharing.note(Revisit { source: u32(@scanned), target }) }
-  })
+  for index, target in targets {
+    invariant @is_sound(heap) and has_grown(old @marked, @marked)
+    invariant @scanned < @discovered and @order[@scanned] == object
+    invariant class_object == missing or bits.holds(@marked, class_object)
+    invariant every earlier in targets[..index] { bits.holds(@marked, earlier) }
+
+    @follow(heap, target)
+  }
 
   @scanned += 1
+}
+
+// Follows one of the references of the object that's being scanned.
+inline fn Tracer.follow(edit self, heap: Heap, target: Object) {
+  proved require @is_sound(heap)
+    and @scanned < @discovered
+    and heap.refers_to(@order[@scanned], target)
+  claim @is_sound(heap) and has_grown(old @marked, @marked) and bits.holds(@marked, target)
+  claim @scanned == old @scanned
+    and @scanned < @discovered
+    and @order[@scanned] == (old @order)[@scanned]
+
+  if bits.has(@marked, target) {
+    @sharing.note(Revisit { source: u32(@scanned), target })
+  } else {
+    @enqueue(heap, target)
+  }
+}
+
+// The first `count` in the order are the marked objects, once each, and are all reachable.
+spec fn is_queue(heap: Heap, order: [Object], count: Int, marked: [u64]) -> Bool {
+  0 <= count <= order.size
+    and (every i in 0..count {
+      bits.holds(marked, order[i]) and is_reached(heap, order, i, order[i])
+    })
+    and (every i in 0..count {
+      every j in 0..i { order[i] != order[j] }
+    })
+    and (every object: Object {
+      if bits.holds(marked, object) {
+        any i in 0..count { order[i] == object }
+      }
+    })
+}
+
+// The object is a root, or one of the first `count` in the order refers to it.
+spec fn is_reached(heap: Heap, order: [Object], count: Int, object: Object) -> Bool {
+  heap.roots.has(object) or any j in 0..min(count, order.size) { heap.refers_to(order[j], object) }
+}
+
+// Whatever the first `count` in the order refer to is marked, and so will be scanned in its turn.
+spec fn are_scanned(heap: Heap, order: [Object], count: Int, marked: [u64]) -> Bool {
+  every at in 0..min(count, order.size) {
+    every target: Object {
+      if heap.refers_to(order[at], target) { bits.holds(marked, target) }
+    }
+  }
+}
+
+spec fn has_roots(heap: Heap, marked: [u64]) -> Bool {
+  every root in heap.roots { bits.holds(marked, root) }
+}
+
+spec fn has_grown(before: [u64], after: [u64]) -> Bool {
+  every object: Object {
+    if bits.holds(before, object) { bits.holds(after, object) }
+  }
 }
 
 spec fn is_distinct(objects: [Object]) -> Bool {

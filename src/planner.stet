@@ -101,6 +101,8 @@ pub fn Planner.fits(self, span: Int, links: Size) -> Bool { @targets(span, links
 
 // Returns the shortcuts for a span in order of position, or none if there are more than `links`.
 pub fn Planner.shortcuts(self, span: Int, links: Size) -> List<Shortcut>? {
+  claim if result is some(set) { set.size <= links }
+
   var placed = (try @targets(span, links)).map(target => (@position_of(target), target))
   placed.sort_by_int(((position, _)) => position)
   placed.map(((position, target)) => Shortcut {
@@ -140,11 +142,14 @@ data OverBudget {}
 
 fn Planner.targets(self, span: Int, links: Size) -> List<Target>? {
   require span >= @paths.min_length
+  claim if result is some(placed) { placed.size <= links }
 
   // A side path is shorter than the path that it branches off, so it's done first.
   long_count = @longest_first.partition_point(id => @paths.listed[id].length >= span)
   var plan = Plan { span, links, shortfalls: List.filled(@routes.size, 0) }
   for id in reverse @longest_first[..long_count] {
+    invariant plan.targets.size <= plan.links and plan.links == links
+
     plan.shortfalls[id] = @climb(id, edit plan) catch OverBudget(_) { return none }
   }
 
@@ -153,6 +158,9 @@ fn Planner.targets(self, span: Int, links: Size) -> List<Target>? {
 
 // Places the targets on one path, and returns the shortfall at its top.
 fn Planner.climb(self, id: u32, edit plan: Plan) -> Shortfall {
+  proved require plan.targets.size <= plan.links
+  claim plan.targets.size <= plan.links and plan.links == old plan.links
+
   blocks = @blocks[@first_blocks[id]..@first_blocks[id + 1]]
   var junctions = @routes[id].junctions[..]
 

@@ -30,7 +30,7 @@ pub fn propose(
   min_length: MinLength,
 ) -> List<List<Shortcut>> {
   require paths.min_length <= min_length
-  tested claim every set in result { set.size <= budget }
+  claim every set in result { set.size <= budget }
 
   var sets = List<List<Shortcut>>()
   if budget == 0 { return sets }

@@ -21,7 +21,9 @@ pub type Timing {
   claim @busy >= @ticks >= 0 and @idle >= 0
 
 // The ticks so far for one number of workers. `1 << shift` is that, rounded up.
-data Lane { workers: Workers, shift: Int where 0 <= it <= 30, ticks: Int = 0, busy: Int = 0 }
+type Lane { workers: Workers, shift: Int where 0 <= it <= 30, ticks: Int = 0, busy: Int = 0 }
+  // In each tick, at least one worker is busy, and at most all of them.
+  claim 0 <= @ticks <= @busy <= @ticks * @workers
 
 // Times one mark for several numbers of workers.
 pub type Stopwatch { lanes: List<Lane>, scanned: Size = 0 }
@@ -74,32 +76,31 @@ simd fn least_waiting(first: u32, discovered: [u32]) -> u32 {
 // Each of a lane's steps has to wait for the one before, so this many lanes take turns.
 const group_size = 4
 
-// A step is one tick, or several if the objects that are waiting will keep every worker busy.
 simd fn step_through(
   take lanes: [Lane; group_size],
   first: u32,
   discovered: [u32],
 ) -> [Lane; group_size] {
-  var ticks = arrays.map(lanes, lane => lane.ticks)
-  var busy = arrays.map(lanes, lane => lane.busy - first)
   var is_done = false
   while not is_done {
     is_done = true
     for k in 0..group_size {
-      known = discovered.get(busy[k]) else continue
-      waiting = Int(known) - first - busy[k]
-      steps = max(waiting >> lanes[k].shift, 1)
-      ticks[k] += steps
-      busy[k] += min(steps * lanes[k].workers, waiting)
+      known = discovered.get(lanes[k].busy - first) else continue
+      lanes[k].step(known - lanes[k].busy)
       is_done = false
     }
   }
 
-  for k in 0..group_size {
-    (lanes[k].ticks, lanes[k].busy) = (ticks[k], busy[k] + first)
-  }
-
   lanes
+}
+
+// A step is one tick, or several if the objects that are waiting will keep every worker busy.
+inline fn Lane.step(edit self, waiting: Int) {
+  require waiting > 0
+
+  ticks = max(waiting >> @shift, 1)
+  @ticks += ticks
+  @busy += min(ticks * @workers, waiting)
 }
 
 // Returns a timing for each number of workers, once the mark has ended.
