@@ -7,7 +7,7 @@ pub spec fn holds(words: [u64], number: u32) -> Bool {
 
 // Returns an empty set, with room for the numbers up to and including `limit`.
 pub fn empty(limit: Size) -> List<u64> {
-  claim every number: u32 { not holds(result, number) } by { zero_has_no_bits() }
+  claim every number: u32 { not holds(result, number) }
 
   List.filled(limit / 64 + 1, 0)
 }

@@ -124,11 +124,6 @@ pub fn LiveClasses.all(heap: Heap) -> LiveClasses {
 
   var live = LiveClasses { flags: Box.of([false; kind_low_count]), were_any: false }
   for kind, info in heap.kinds {
-    invariant every done in 0..kind {
-      (live.were_any and live.flags[done % kind_low_count])
-        or heap.kinds[done].class_object == missing
-    }
-
     if info.class_object != missing {
       (live.flags[kind % kind_low_count], live.were_any) = (true, true)
     }

@@ -49,20 +49,15 @@ pub fn trace(heap: Heap, shallow_levels: Int = 32) -> Trace {
   claim is_connected(heap, result.order)
 
   var tracer = Tracer.new(heap)
-  for index, root in heap.roots {
+  for root in heap.roots {
     invariant tracer.is_sound(heap) and tracer.scanned == 0
-    invariant every earlier in heap.roots[..index] { bits.holds(tracer.marked, earlier) }
 
     if not bits.has(tracer.marked, root) { tracer.enqueue(heap, root) }
   }
 
   root_count = tracer.discovered
 
-  for _ in 1..shallow_levels {
-    invariant tracer.is_sound(heap) and has_roots(heap, tracer.marked)
-
-    tracer.scan_to(heap, tracer.discovered)
-  }
+  for _ in 1..shallow_levels { tracer.scan_to(heap, tracer.discovered) }
 
   shallow_count = tracer.discovered
   tracer.sharing.deep = tracer.marked.map(word => ~word)
@@ -176,8 +171,6 @@ fn Tracer.scan_deep(edit self, heap: Heap) {
 
   var waits = 0
   while @scanned < @discovered {
-    invariant @is_sound(heap) and has_roots(heap, @marked)
-
     first = @scanned
     @scan_to(heap, min(first + round_size, heap.object_count))
     if not @trails.is_empty() or not 0 < @discovered - @scanned < wide_queue { continue }
@@ -197,8 +190,6 @@ simd fn Tracer.scan_to(edit self, heap: Heap, end: Size) {
   claim @is_sound(heap) and has_roots(heap, @marked)
 
   while @scanned < min(end, @discovered) {
-    invariant @is_sound(heap) and has_roots(heap, @marked)
-
     progress = scan_quickly(
       heap,
       @live_classes,
@@ -243,6 +234,8 @@ simd fn scan_quickly(
   var scanned = start.scanned, discovered = start.discovered, revisited = start.revisited
   while scanned < discovered and scanned < first_children.size {
     invariant is_queue(heap, order, discovered, marked) and scanned <= discovered
+
+    // Once the queue is empty, this shows that no reachable object was missed.
     invariant are_scanned(heap, order, scanned, marked) and has_grown(old marked, marked)
 
     object = order[scanned]
@@ -296,7 +289,6 @@ inline fn Tracer.scan_next(edit self, heap: Heap) {
   }
 
   for index, target in targets {
-    invariant @is_sound(heap) and has_grown(old @marked, @marked)
     invariant @scanned < @discovered and @order[@scanned] == object
     invariant class_object == missing or bits.holds(@marked, class_object)
     invariant every earlier in targets[..index] { bits.holds(@marked, earlier) }

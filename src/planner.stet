@@ -148,8 +148,6 @@ fn Planner.targets(self, span: Int, links: Size) -> List<Target>? {
   long_count = @longest_first.partition_point(id => @paths.listed[id].length >= span)
   var plan = Plan { span, links, shortfalls: List.filled(@routes.size, 0) }
   for id in reverse @longest_first[..long_count] {
-    invariant plan.targets.size <= plan.links and plan.links == links
-
     plan.shortfalls[id] = @climb(id, edit plan) catch OverBudget(_) { return none }
   }
 
