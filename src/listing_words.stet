@@ -84,7 +84,9 @@ simd fn Parser.feed(edit self, text: [u8]) {
 
 // Puts the offset of each separator in `offsets`, and returns how many there are.
 inline fn find_separators(text: [u8], edit offsets: [u16]) -> Int {
-  var count = 0, at = 0
+  require text.size <= block_size
+
+  var count = 0, at: Size = 0
   while at + 64 <= text.size {
     row = text[at..at + 64]
     var mask = masks.bitmask_x64(k => is_separator(row[k]))
@@ -94,7 +96,7 @@ inline fn find_separators(text: [u8], edit offsets: [u16]) -> Int {
     while count < end {
       edit group = offsets[count..count + 8]
       for k in 0..8 {
-        group[k] = u16.wrap(at + masks.first_set_bit(mask))
+        group[k] = u16(at + masks.first_set_bit(mask))
         mask = masks.clear_first_set_bit(mask)
       }
 

@@ -4,7 +4,6 @@
 // scanned in the same breadth-first order however many workers there are. The heap is traced once
 // to find that order, and each number of workers is then timed over the trace.
 import bitset { BitSet }
-import hint
 import ./address_index { missing }
 import ./bits
 import ./heap { Heap, LiveClasses, Object }
@@ -185,7 +184,7 @@ fn Tracer.scan_deep(edit self, heap: Heap) {
 }
 
 // Scans the positions before `end`, or all that there are.
-simd fn Tracer.scan_to(edit self, heap: Heap, end: Size) {
+fn Tracer.scan_to(edit self, heap: Heap, end: Size) {
   proved require @is_sound(heap) and has_roots(heap, @marked)
   claim @is_sound(heap) and has_roots(heap, @marked)
 
@@ -228,8 +227,6 @@ simd fn scan_quickly(
     and live_classes.is_sound(heap, marked)
   claim is_queue(heap, order, result.discovered, marked) and result.scanned <= result.discovered
   claim are_scanned(heap, order, result.scanned, marked) and has_grown(old marked, marked)
-
-  hint.no_inline()
 
   var scanned = start.scanned, discovered = start.discovered, revisited = start.revisited
   while scanned < discovered and scanned < first_children.size {

@@ -1,7 +1,6 @@
 // Splits a trace's forest into *paths*, by having each object continue through its tallest child,
 // or the first of them in a tie. An object's *height* is the number of objects on its path, from
 // itself down. Its other children begin *side paths*.
-import hint
 import parallel
 import ./marking { Trace }
 
@@ -190,8 +189,6 @@ fn add_simple(
   require first_children.size == forks.size + 1,
     forks.size <= heights.size,
     min_length <= most_unlisted
-
-  hint.no_inline()
 
   for index in reverse 0..forks.size {
     first = Int(first_children[index])

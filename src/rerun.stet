@@ -3,7 +3,6 @@
 // This works on the positions of the first mark's trace, and its queue holds *spans* of consecutive
 // positions. A span's children are a span too. So unless some of them are marked already, or a
 // cross reference would discover something, several objects are scanned in one step.
-import hint
 import masks
 import ./crossings { Crossings, run_size }
 import ./marking { Trace }
@@ -96,7 +95,7 @@ fn Mark.scan_roots(edit self, shortcuts: [Shortcut]) {
   }
 }
 
-simd fn Mark.scan_queue(edit self) {
+fn Mark.scan_queue(edit self) {
   while @progress.head < @progress.tail {
     if @progress.logged >= log_size { @time_log() }
     if @progress.tail + step_size > @spans.size { @make_room() }
@@ -127,8 +126,6 @@ simd fn scan_quickly(
   edit log: [u32],
 ) -> Progress {
   require log.size == log_size + step_size, start.tail <= spans.size
-
-  hint.no_inline()
 
   var head = start.head, tail = start.tail, logged = start.logged, discovered = start.discovered
   while head < tail and tail + 3 < spans.size and logged < log_size {
@@ -215,7 +212,7 @@ inline fn log_step(first_children: [u32], discovered: u32, edit log: [u32]) {
 }
 
 // Scans up to a step's worth of the first span, whatever it holds.
-inline fn Mark.scan_span(edit self) {
+simd fn Mark.scan_span(edit self) {
   edit span = @spans[@progress.head]
   (first, first_children) = (span.first, @trace.first_children[span.first..])
   were_children = span.size > 0

@@ -4,8 +4,6 @@
 // discover can be taken from the next tick on. So all that decides the ticks is how many objects
 // have been discovered before each is scanned.
 
-import arrays
-
 // With at most 2^32 objects, this limit keeps the count of idle ticks within an Int.
 pub type Workers = Int where 1 <= it <= 1_000_000_000
 
@@ -41,22 +39,22 @@ pub simd fn Stopwatch.advance(edit self, discovered: [u32]) {
   shortest_queue = least_waiting(first, discovered)
   if shortest_queue == 0 { panic("an object is discovered before it's scanned") }
 
-  var group = [0; group_size], count = 0
-  for index in 0..@lanes.size {
-    edit lane = @lanes[index]
-    if lane.workers <= shortest_queue {
+  var sometimes_idle = List<Int>()
+  for index, edit lane in @lanes {
+    if lane.workers > shortest_queue {
+      sometimes_idle.push(index)
+    } else {
       ticks = max(@scanned - lane.busy, 0).ceil_div(lane.workers)
       (lane.ticks, lane.busy) = (lane.ticks + ticks, lane.busy + ticks * lane.workers)
-    } else {
-      group[count..].fill(index)
-      count += 1
     }
+  }
 
-    if count == group_size or (count > 0 and index == @lanes.size - 1) {
-      stepped = step_through(arrays.map(group, member => @lanes[member]), first, discovered)
-      for member in 0..count { @lanes[group[member]] = stepped[member] }
-      count = 0
-    }
+  for members in sometimes_idle.chunks(group_size) {
+    // A group that's short is made up with lanes that have nothing to do.
+    var group = [Lane { workers: 1, shift: 0, ticks: @scanned, busy: @scanned }; group_size]
+    for at, index in members { group[at] = @lanes[index] }
+    group = step_through(group, first, discovered)
+    for at, index in members { @lanes[index] = group[at] }
   }
 }
 
