@@ -1,4 +1,4 @@
-// A heap's objects and the references between them, held in about 9 bytes for each object and 4 for
+// A heap's objects and the references between them, held in about 8 bytes for each object and 4 for
 // each reference.
 import parallel
 import ./address_index { Duplicate, Group, Index, missing }

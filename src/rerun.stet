@@ -76,7 +76,9 @@ pub fn run(
     panic("a shortcut changed what's reachable")
   }
 
-  mark.stopwatch.timings()
+  timings = mark.stopwatch.timings()
+  if timings.any(timed => timed.busy != size) { panic("a mark scans each reachable object once") }
+  timings
 }
 
 fn Mark.scan_roots(edit self, shortcuts: [Shortcut]) {
