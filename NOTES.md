@@ -34,3 +34,5 @@
 - Addresses are printed in hex if the snapshot has any in hex, and otherwise in decimal.
 - A snapshot can have just under 2^32 objects, and as many references.
 - Each proposed link takes a few hundred bytes, which only matters if `--links` is in the millions.
+- Each path of 16 objects or more takes about 100 bytes, and so does each shorter one that `--min-chain`
+  lets count as a chain.

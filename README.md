@@ -82,33 +82,54 @@ line for each object, in any order. Addresses are decimal or hex, of up to 64 bi
   the heap already does. The search is a heuristic, so a better set may exist.
 
 ## Time and memory
-The heap's graph takes 20 bytes for each object and 4 for each reference. Loading and analyzing it
-take about 8 to 15 more for each object, and the file is never held in memory. Measured on one core:
+The heap's graph takes about 8 bytes for each object and 4 for each reference, and a dump's references
+to classes take none. Analyzing it usually takes 11 to 15 more for each object, and up to 21 if most
+objects have several references to them. The file is never held in memory. It uses all cores, unless
+`STET_CORES` allows fewer, and the report is the same on any number.
 
-| Ten million objects | Time | Peak memory | Of which the graph |
+These were measured on four cores, with the file in the page cache, on a machine whose times vary by a
+fifth. `slow/time_load.sh ./markers` makes the first five and times them.
+
+| A busy service, twelve million objects | Time | On one core | Peak memory |
 |-|-|-|-|
-| A JVM's dump, of 380 MB | 3.9 s | 353 MB | 271 MB |
-| One list | 4.6 s | 334 MB | 240 MB |
-| One doubly linked list, shuffled in memory | 13.5 s | 365 MB | 280 MB |
-| Three random references each | 6.2 s | 398 MB | 320 MB |
-| An array of 600,000 short lists | 1.6 s | 394 MB | 245 MB |
+| A JVM's dump of 576 MB, lists in address order | 0.33 s | 0.68 s | 298 MB |
+| The same, lists scattered | 0.48 s | 0.95 s | 332 MB |
+| A listing of 399 MB, lists in address order | 0.29 s | 0.66 s | 293 MB |
+| The same, lists scattered | 0.59 s | 1.2 s | 318 MB |
+| The same, lists scattered and lines not sorted by address | 0.37 s | 0.88 s | 307 MB |
+
+| Other listings, of ten million objects | Time | Peak memory |
+|-|-|-|
+| One array | 0.15 s | 257 MB |
+| An array of 500,000 short lists | 0.23 s | 277 MB |
+| One list | 0.35 s | 237 MB |
+| One list, at random 64-bit addresses | 0.73 s | 382 MB |
+| One doubly linked list, shuffled in memory | 1.1 s | 356 MB |
+| Three random references each | 1.3 s | 386 MB |
+| The same, behind a long passage | 3.0 s | 372 MB |
+| A square grid | 1.8 s | 433 MB |
+
+A pipe takes about a second for the busy service, and `--min-chain 2` takes 1.8 s and 490 MB.
 
 ## What's proved, and what isn't
 Proved, of every call that returns:
-- The order in which a mark scans objects has every reachable object, and has none twice. Without
-  shortcuts, it has no others.
-- Busy and idle ticks add up to the workers times the ticks.
+- The mark without shortcuts scans every reachable object, none twice, and no others.
+- Busy and idle ticks add up to the workers times the ticks, and neither is negative.
 - No proposed set has more links than you allowed.
 - A set is recommended only if its rerun took fewer ticks than the mark without it, and no set that
   was tried beats the advice by more than 1%. Both are about the largest number of workers.
 
 Checked on every run, which would stop with a panic otherwise:
-- With each set of shortcuts, the mark reaches exactly the objects that it reached without them.
+- Each shortcut leads from a root to an object that the mark reached without it.
+- With each set of shortcuts, the mark reaches exactly the objects that it reached without them, and
+  makes as many scans as there are of those.
 - The busy ticks of each simulation equal the objects scanned.
 
 Only tested:
-- The counts of ticks, and that the printed links give the printed gains, against a plain simulation
-  that steps every worker, on generated heaps.
+- The counts of ticks, with and without shortcuts, and that the printed links give the printed gains,
+  against a plain simulation that steps every worker, on generated heaps.
 - Reading snapshots into the graph that the proofs are about, including damaged ones and a real JVM's.
-- Finding chains and sharing out the blame, and where the shortcuts go.
+  The quick readers are compared with plain ones.
+- Finding chains and sharing out the blame, and where the shortcuts go, against plain versions.
+- That the report is the same on one core as on several.
 - That it copes with millions of objects. Memory was measured by hand.
