@@ -87,8 +87,9 @@ to classes take none. Analyzing it usually takes 11 to 15 more for each object, 
 objects have several references to them. The file is never held in memory. It uses all cores, unless
 `STET_CORES` allows fewer, and the report is the same on any number.
 
-These were measured on four cores, with the file in the page cache, on a machine whose times vary by a
-fifth. `slow/time_load.sh ./markers` makes the first five and times them.
+These were measured on four cores, with the file in the page cache, on a shared machine that took up to
+twice as long when it was busy. `slow/time_load.sh ./markers` makes the first five and
+times them.
 
 | A busy service, twelve million objects | Time | On one core | Peak memory |
 |-|-|-|-|
