@@ -64,6 +64,23 @@ test "a damaged listing is read or refused, and never panics" (position: u16, ne
   _ = written(heap)
 }
 
+test "a long word means the same wherever it's cut" {
+  zeros = "0".repeat(70)
+  word = each("", "0x", "#", "1", "01", "001", "0x1", "x") + zeros + each("1", "x1", "#")
+  text = each("{word} A", "1 {word}", "1 A {word}", "1 A\nroot {word}", "# {word}\n1 A")
+  for piece_size in [1, 33, 50] {
+    expect outcome(text, piece_size, false) == plain_outcome(text)
+  }
+}
+
+test "only a class's name is kept whole when it's cut off" {
+  word = "0".repeat(1000)
+  expect parse(Place {}, each("", "0x", "#", "# ", "1 A ", "root ") + word).end.partial_word.size
+    <= 32
+  expect parse(Place {}, "1 {word}").end.partial_word == word
+  expect parse(Place {}, "x".repeat(33)).problem == :bad_address
+}
+
 test "the first address that has no object is the one that's named" {
   expect parse_text("1 A 1\nroot 7\n2 A 8") fails Invalid.never_defined("7")
   expect parse_text("1 A 8\nroot 7\n2 A 6") fails Invalid.never_defined("8")

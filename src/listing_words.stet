@@ -80,6 +80,23 @@ simd fn Parser.feed(edit self, text: [u8]) {
   }
 
   @place.partial_word.extend(text[start..])
+  @place.shorten_word()
+}
+
+// No address needs this many bytes, unless it begins with zeros.
+const longest_address = 32
+
+// Drops what doesn't matter from a word that was cut off, since it could be most of the file.
+fn Place.shorten_word(edit self) {
+  edit word = @partial_word
+  if word.size <= longest_address { return }
+  if @expecting is :comment or word[0] == '#' { return word.truncate(1) }
+  if @expecting is :class { return }
+
+  // The first two bytes stay, as they say whether it's in hex.
+  spare = word.size - longest_address
+  if word[2..2 + spare].any(digit => digit != '0') { fail Problem.bad_address }
+  word.remove_range(2, 2 + spare)
 }
 
 // Puts the offset of each separator in `offsets`, and returns how many there are.
