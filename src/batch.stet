@@ -2,16 +2,14 @@
 // Readers make batches on any core, and a heap's builder joins them in order.
 import ./packing { Addresses, Frame }
 
-// `references_before` tells where it came among the references.
-pub data Root { address: u64, references_before: Int }
-
 // References that come before the first object belong to the last one of the batch before.
 pub type Batch {
   addresses: List<u64> = [],
   kinds: List<u32> = [],
   starts: List<u32> = [],  // Where each object's references begin.
   references: List<u64> = [],
-  roots: List<Root> = [],
+  roots: List<u64> = [],
+  root_places: List<u64> = [],  // How many references came before each root.
 }
 
 // It has room for this many objects and references to begin with.
@@ -40,7 +38,8 @@ pub inline fn Batch.add_unless_null(edit self, address: u64) {
 }
 
 pub fn Batch.add_root(edit self, address: u64) {
-  @roots.push(Root { address, references_before: @references.size })
+  @roots.push(address)
+  @root_places.push(u64(@references.size))
 }
 
 pub fn Batch.item_count(self) -> Int { @addresses.size + @references.size + @roots.size }
@@ -55,8 +54,11 @@ pub data PackedBatch {
   reference_frame: Frame,
   low_halves: List<u32>,
   high_halves: List<u32>,
-  roots: List<Root>,
+  roots: Roots,
 }
+
+// Every object could be a root, so even their places among the references are packed.
+pub data Roots { addresses: Addresses, places: Addresses }
 
 pub simd fn Batch.pack(take self) -> PackedBatch {
   frame = Frame.around(@references)
@@ -72,6 +74,6 @@ pub simd fn Batch.pack(take self) -> PackedBatch {
     } else {
       @references.map(address => u32(frame.offset(address) >> 32))
     },
-    roots: take @roots,
+    roots: Roots { addresses: Addresses.of(@roots), places: Addresses.of(@root_places) },
   }
 }

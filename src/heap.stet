@@ -2,7 +2,7 @@
 // each reference.
 import parallel
 import ./address_index { Duplicate, Group, Index, missing }
-import ./batch { Batch, PackedBatch, Root }
+import ./batch { Batch, PackedBatch, Roots }
 import ./bits
 import ./packing { Frame }
 
@@ -168,7 +168,7 @@ data Unresolved { frame: Frame, high_halves: List<u32> }
 pub type Builder {
   // Until it's finished, `targets` has the low halves of the batches' references.
   heap: Heap = Heap {},
-  roots: List<Root> = [],
+  roots: List<(Int, Roots)> = [],  // Each batch's, and how many references came before it.
   class_addresses: List<(Kind, u64)> = [],
 
   // There's one of these for each batch, whose references are between two of the bounds.
@@ -249,10 +249,7 @@ simd fn Builder.append(edit self, take batch: PackedBatch) {
     @heap.kind_highs.append(batch.kinds.map(kind => u16(kind >> 16)))
   }
 
-  for root in batch.roots {
-    @roots.push(Root { ..root, references_before: first_reference + root.references_before })
-  }
-
+  if batch.roots.addresses.size > 0 { @roots.push((first_reference, take batch.roots)) }
   if batch.addresses.size > 0 {
     @heap.addresses.push(Group { first: u32(first_object), addresses: take batch.addresses })
   }
@@ -282,22 +279,8 @@ pub fn Builder.finish(take self, notation: Notation, dangling: Dangling = :refus
   heap.reference_count = targets.size - gaps.sum(gap => gap.count)
   heap.targets = targets
 
-  var root_gaps = List<Gaps>()
-  for at, object in index.find_all(@roots.map(root => root.address)) {
-    root = @roots[at]
-    if object != missing {
-      heap.roots.push(object)
-    } else {
-      root_gaps.push(Gaps {
-        count: 1,
-        address: root.address,
-        references_before: root.references_before,
-      })
-    }
-  }
-
   // In a tie the root comes first, as it did in the snapshot.
-  gaps = root_gaps + gaps
+  gaps = heap.add_roots(index, @roots) + gaps
   heap.dangling_count = gaps.sum(gap => gap.count)
   if dangling is :refuse and gaps.min_by(gap => gap.references_before) is some(first) {
     fail Invalid.never_defined(notation.write(first.address))
@@ -305,6 +288,25 @@ pub fn Builder.finish(take self, notation: Notation, dangling: Dangling = :refus
 
   if not @class_addresses.is_empty() { heap.link_classes(index, @class_addresses) }
   heap
+}
+
+// Adds the roots that lead to objects, and returns the gaps in each batch that has others.
+fn Heap.add_roots(edit self, index: Index, batches: [(Int, Roots)]) -> List<Gaps> {
+  var gaps = List<Gaps>()
+  @roots.reserve_exact(batches.sum(((_, roots)) => roots.addresses.size))
+  for (first_reference, roots) in batches {
+    objects = index.find_all(List.filled_by(roots.addresses.size, at => roots.addresses.at(at)))
+    @roots.append(objects.filter(object => object != missing))
+
+    first = objects.find(missing) else continue
+    gaps.push(Gaps {
+      count: objects.count(object => object == missing),
+      address: roots.addresses.at(first),
+      references_before: first_reference + Int(roots.places.at(first)),
+    })
+  }
+
+  gaps
 }
 
 // Finds each kind's class object, and counts the references to those. Only a dump has any, so one

@@ -38,6 +38,20 @@ test "dangling roots and references can be left out" {
   expect (heap.object_count, heap.reference_count, heap.dangling_count) == (3, 2, 3)
 }
 
+test "roots can go on over several batches" {
+  var builder = Builder.new()
+  kind = builder.new_kind("Node")
+  for address in u64(0)..2 { builder.add_object(address, kind) }
+  for index in 0..3 * most_pending { builder.add_root(u64(index % 3)) }
+
+  heap = builder.finish(:decimal, :leave_out)
+  expect heap.roots == List.filled_by(2 * most_pending, index => Object(index % 2))
+  expect heap.dangling_count == most_pending
+
+  builder.add_reference(3)
+  expect builder.finish(:decimal) fails Invalid.never_defined("2")
+}
+
 test "a reference to a class is counted for each object, and left out if it dangles" {
   var builder = Builder.new()
   class = builder.add_class("Node")
