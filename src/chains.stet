@@ -200,11 +200,15 @@ fn describe(heap: Heap, trace: Trace, paths: Paths, shape: Shape, stretch: Stret
 
 // Goes along a stretch again, since it would be too much to count the classes of them all.
 fn classes_along(heap: Heap, trace: Trace, paths: Paths, stretch: Stretch) -> List<Class> {
-  var counts = Map<Class, Int>(), position = stretch.start
+  var counts = List.filled(heap.class_count(), u32(0)), classes = List<Class>()
+  var position = stretch.start
   for step in 0..stretch.length {
     if step > 0 { position = paths.next(position) }
-    counts.increment(heap.class(trace.order[position]))
+    class = heap.class(trace.order[position])
+    if counts[class] == 0 { classes.push(class) }
+    counts[class] += 1
   }
 
-  counts.entry_list().sorted_by(entry => -entry.value).map(entry => entry.key)
+  classes.sort_by(class => -Int(counts[class]))
+  classes
 }

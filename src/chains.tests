@@ -126,7 +126,7 @@ test "the chains are the plain version's" (seed: u32, size: u8, workers: u8, min
     idle_ticks: chain.idle_ticks,
     first: index_of(heap, chain.first),
     holder: chain.holder.map(holder => index_of(heap, holder)),
-    classes: chain.classes.map(class => copy heap.class_name(class)),
+    classes: chain.classes.map(class => heap.class_name(class)),
   })
 
   expect findings.other_count == expected.size - listed

@@ -4,6 +4,7 @@ import parallel
 import ./address_index { Duplicate, Group, Index, missing }
 import ./batch { Batch, PackedBatch, Roots }
 import ./bits
+import ./names { NameTable, Names }
 import ./packing { Frame }
 
 // Objects are numbered from 0, in the order that a snapshot defines them.
@@ -36,7 +37,7 @@ pub type Heap {
   pub readonly object_count: Size = 0,
   pub readonly reference_count: Int = 0,
   pub readonly dangling_count: Int = 0,  // Roots and references that were left out.
-  class_names: List<Text> = [],
+  class_names: Names = Names.new(),
   kinds: List<KindInfo> = [],
   has_class_objects: Bool = false,
   notation: Notation = :hex,
@@ -99,7 +100,8 @@ inline fn Heap.kind(self, object: Object) -> Kind {
 }
 
 pub inline fn Heap.class(self, object: Object) -> Class { @kinds[@kind(object)].class }
-pub fn Heap.class_name(self, class: Class) -> Str { @class_names[class] }
+pub fn Heap.class_count(self) -> Int { @class_names.count() }
+pub fn Heap.class_name(self, class: Class) -> Text { @class_names.at(class).utf8_lossy() }
 
 pub fn Heap.address_text(self, object: Object) -> Text {
   group = @addresses[@addresses.partition_point(each => each.first <= object) - 1]
@@ -169,6 +171,7 @@ pub type Builder {
   // Until it's finished, `targets` has the low halves of the batches' references.
   heap: Heap = Heap {},
   roots: List<(Int, Roots)> = [],  // Each batch's, and how many references came before it.
+  class_names: NameTable = NameTable.new(),
   class_addresses: List<(Kind, u64)> = [],
 
   // There's one of these for each batch, whose references are between two of the bounds.
@@ -183,10 +186,9 @@ const most_pending = 1 << 14
 
 pub fn Builder.new() -> Builder { Builder {} }
 
-pub fn Builder.add_class(edit self, name: Str) -> Class {
-  class = counted(@heap.class_names.size + 1) - 1
-  @heap.class_names.push(name)
-  class
+// Classes are numbered from 0, in the order that their names first come.
+pub fn Builder.class_called(edit self, name: [u8]) -> Class {
+  @class_names.number(name) else fail Invalid.too_large
 }
 
 // Each object of this kind refers to `class_address`, if there is one.
@@ -265,6 +267,7 @@ pub fn Builder.finish(take self, notation: Notation, dangling: Dangling = :refus
   @add_pending()
   var heap = take @heap, targets = heap.targets.take()
   heap.notation = notation
+  heap.class_names = (take @class_names).into_names()
   heap.starts.push(u32(targets.size))
   index = Index.new(heap.addresses) catch Duplicate(duplicate) {
     fail Invalid.defined_twice(notation.write(duplicate.address))

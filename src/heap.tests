@@ -1,5 +1,5 @@
 fn Builder.new_kind(edit self, name: Str) -> Kind {
-  class = @add_class(name)
+  class = @class_called(name)
   @add_kind(class)
 }
 
@@ -54,7 +54,7 @@ test "roots can go on over several batches" {
 
 test "a reference to a class is counted for each object, and left out if it dangles" {
   var builder = Builder.new()
-  class = builder.add_class("Node")
+  class = builder.class_called("Node")
   kinds = [builder.add_kind(class), builder.add_kind(class, 0), builder.add_kind(class, 99)]
   for address, kind in [0, 1, 1, 2, 2, 2] { builder.add_object(u64(address), kinds[kind]) }
 
@@ -81,7 +81,7 @@ test "an object's references can go on over several batches, and be far apart" {
 
 test "there can be more classes than 16 bits number" {
   var builder = Builder.new()
-  for address in u64(0)..70_000 { builder.add_object(address, builder.new_kind("")) }
+  for address in u64(0)..70_000 { builder.add_object(address, builder.new_kind("{address}")) }
   heap = builder.finish(:decimal)
   for object in [0, 300, 65_535, 65_536, 69_999] { expect heap.class(Object(object)) == object }
 }

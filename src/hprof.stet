@@ -158,7 +158,6 @@ type Dump {
   id_size: Int = 8,
   builder: Builder = Builder.new(),
   strings: Map<u64, Text> = Map(),
-  classes: Map<Text, Class> = Map(),
   plain_kinds: Map<Class, Kind> = Map(),
   shapes: Shapes = Shapes.new(),
   has_guessed_layouts: Bool = false,
@@ -232,7 +231,7 @@ fn Dump.read_class_name(edit self) {
   address = @id()
   @skip(4)  // A stack trace.
   name = java_classes.readable_name(@name())
-  class = @class_called(name)
+  class = @builder.class_called(name)
   kind = @builder.add_kind(class, address)
   @named[address] = (name, kind)
   @shapes.set_kind(address, kind)
@@ -355,13 +354,9 @@ fn Dump.read_reference(edit self) -> ignorable u64 {
   address
 }
 
-fn Dump.class_called(edit self, name: Str) -> Class {
-  @classes.get_or_insert_by(name, () => @builder.add_class(name))
-}
-
 // Returns the kind for objects that have this class name, but don't refer to a class.
 fn Dump.plain_kind(edit self, name: Str) -> Kind {
-  class = @class_called(name)
+  class = @builder.class_called(name)
   @plain_kinds.get_or_insert_by(class, () => @builder.add_kind(class))
 }
 

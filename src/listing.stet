@@ -8,7 +8,7 @@
 // line means depends on the pieces before it, so that's settled as they're joined.
 import cores
 import io
-import ./heap { Builder, Heap, Kind, Notation }
+import ./heap { Builder, Heap, Notation }
 import ./input { Input, read_part }
 import ./listing_words { Parsed, Place, Problem, parse, separators }
 
@@ -81,7 +81,7 @@ fn Piece.of(text: [u8]) -> Piece {
 // The pieces that have been joined so far.
 type Listing {
   builder: Builder = Builder.new(),
-  kinds: Map<List<u8>, Kind> = Map(),
+  kind_count: Int = 0,  // Each class has one kind, with the same number.
   notation: Notation = :decimal,
   place: Place = Place {},
   line_number: Int = 1,
@@ -107,10 +107,9 @@ fn Listing.add(edit self, take parsed: Parsed) {
   @place = take parsed.end
 
   kinds = parsed.class_names.map(name => {
-    @kinds.get_or_insert_by(name, () => {
-      class = @builder.add_class(name.utf8_lossy())
-      @builder.add_kind(class)
-    })
+    class = @builder.class_called(name)
+    if class == @kind_count { @kind_count = @builder.add_kind(class) + 1 }
+    class
   })
 
   for edit kind in parsed.batch.kinds { kind = kinds[kind] }

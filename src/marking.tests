@@ -53,7 +53,7 @@ test "scouts don't change the order in which a scattered list is scanned" {
 
   // It has to be spread over more groups of objects than the mark takes to be in the cache.
   var builder = Builder.new()
-  class = builder.add_class("Node")
+  class = builder.class_called("Node")
   kind = builder.add_kind(class)
   (size, stride) = (100_003, 7919)
   builder.add_root(0)

@@ -45,10 +45,10 @@ pub fn Sample.with_links(take self, heap: Heap, shortcuts: [Shortcut]) -> Sample
 // With class objects, if an object's first reference is to a multiple of 5, it's stored as a dump
 // stores one to a class.
 pub fn Sample.heap(self, has_class_objects: Bool = true) -> Heap {
-  var builder = Builder.new(), classes = Map<Text, u32>()
+  var builder = Builder.new()
   for root in @roots { builder.add_root(u64(root)) }
   for address, object in @objects {
-    class = classes.get_or_insert_by(object.class, () => builder.add_class(object.class))
+    class = builder.class_called(object.class)
     class_address = if has_class_objects
         and object.references.first() is some(first)
         and first % 5 == 0 {
