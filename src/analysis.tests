@@ -1,0 +1,53 @@
+import system { FakeDisk }
+import tasks
+import ./input { Input }
+import ./listing
+
+// The most bytes for each object that reading and analyzing a shape may hold at once. That's about
+// a tenth more than it does. Spare room in a list counts here, though it takes no real memory.
+table Shape     | bytes_per_object: Int {
+  list          | 34
+  two_way_list  | 58
+  list_of_lists | 34
+  array         | 40
+  all_roots     | 40
+  own_classes   | 76
+  sparse_list   | 54
+  long_comment  | 6
+}
+
+const shape_size = 1 << 15
+
+fn Shape.line(self, index: Int) -> Text {
+  next = (index + 1) % shape_size
+  match self {
+    :list => "{index} Node {next}\n"
+    :two_way_list => "{index} Node {max(index - 1, 0)} {next}\n"
+    :list_of_lists if index % 16 == 0 => "{index} Node {next} {(index + 16) % shape_size}\n"
+    :list_of_lists => "{index} Item {if next % 16 == 0 { 0 } else { next }}\n"
+    :array if index == 0 => "0 Array {List.filled_by(shape_size, item => "{item}").join(" ")}\n"
+    :array => "{index} Item\n"
+    :all_roots => "root {index}\n{index} Item\n"
+    :own_classes => "{index} C{index} {next}\n"
+    :sparse_list => "{scattered(index)} Node {scattered(next)}\n"
+    :long_comment if index == 0 => "0 Node #"
+    :long_comment => "x".repeat(64)
+  }
+}
+
+fn scattered(index: Int) -> u64 { u64(index) *% 0x9e37_79b9_7f4a_7c15 }
+
+// slow/memory.py measures the built program on millions of objects.
+test "no shape takes much memory" with Fs, Disk, FileInfo, FileControl = FakeDisk.new() {
+  set_time_limit(120s)
+  shape = each(Shape.all)
+  var text = "root 0\n"
+  for index in 0..shape_size { text.add(shape.line(index)) }
+  Fs.files["listing"] = text.into_bytes()
+
+  limits = tasks.Limits { memory: shape.bytes_per_object * shape_size }
+  expect tasks.isolated(limits: limits, () => {
+    heap = listing.read(Input.open("listing"), piece_size: 8192)
+    analyze(heap, Request { counts: [1, 32], links: 64, min_chain: 16 })
+  }) succeeds
+}
