@@ -53,13 +53,35 @@ pub type Heap {
   kind_highs: List<u16> = [],
 }
 
+// Returns all that an object refers to, in the order that a scan follows them.
+pub spec fn Heap.targets_of(self, object: Object) -> [Object] {
+  opaque
+
+  (start, end) = (@starts.get(object) else 0, @starts.get(object + 1) else 0)
+  @class_targets(object) + if start <= end <= @targets.size { @targets[start..end] } else { [] }
+}
+
+pub spec fn Heap.class_targets(self, object: Object) -> [Object] {
+  kind = Int(@kind_highs.get(object) else 0) * kind_low_count + (@kind_lows.get(object) else 0)
+  if @kinds.get(kind) is some(info) and info.class_object != missing {
+    [info.class_object]
+  } else {
+    []
+  }
+}
+
 // An object refers to this first, unless it's `missing`.
 pub inline fn Heap.class_object(self, object: Object) -> Object {
+  claim @class_targets(object) == if result == missing { [] } else { [result] }
+
   @kinds[@kind(object)].class_object
 }
 
 // Returns an object's other references.
 pub inline fn Heap.references(self, object: Object) -> [Object] {
+  claim @targets_of(object) == @class_targets(object) + result
+
+  proof unfold @targets_of(object)
   @targets[@starts[object]..@starts[Int(object) + 1]]
 }
 
@@ -71,6 +93,8 @@ pub inline fn Heap.each_target(self, object: Object, visit: fn(Object)) {
 }
 
 pub inline fn Heap.refers_to(self, object: Object, target: Object) -> Bool {
+  claim result == @targets_of(object).has(target)
+
   @references(object).has(target) or (target != missing and @class_object(object) == target)
 }
 
@@ -112,17 +136,15 @@ pub fn Heap.address_text(self, object: Object) -> Text {
 // half of a kind alone, so it can't remove one that shares that with another.
 pub type LiveClasses { flags: Box<[Bool; kind_low_count]>, were_any: Bool }
 
-// Every kind that isn't live has no class object, or one that's marked.
-pub spec fn LiveClasses.is_sound(self, heap: Heap, marked: [u64]) -> Bool {
-  every kind in 0..heap.kinds.size {
-    (@were_any and @flags[kind % kind_low_count])
-      or heap.kinds[kind].class_object == missing
-      or bits.holds(marked, heap.kinds[kind].class_object)
+// Some kind that isn't live has this class object.
+pub spec fn LiveClasses.skips(self, heap: Heap, target: Object) -> Bool {
+  target != missing and any kind in 0..heap.kinds.size {
+    heap.kinds[kind].class_object == target and not (@were_any and @flags[kind % kind_low_count])
   }
 }
 
 pub fn LiveClasses.all(heap: Heap) -> LiveClasses {
-  claim every marked: [u64] { result.is_sound(heap, marked) }
+  claim every target: Object { not result.skips(heap, target) }
 
   var live = LiveClasses { flags: Box.of([false; kind_low_count]), were_any: false }
   for kind, info in heap.kinds {
@@ -135,20 +157,23 @@ pub fn LiveClasses.all(heap: Heap) -> LiveClasses {
 }
 
 pub inline fn LiveClasses.may_have(self, heap: Heap, object: Object) -> Bool {
+  claim result or every target in heap.class_targets(object) { @skips(heap, target) }
+
   @were_any and @flags[heap.kind_lows[object]]
 }
 
-// Removes this object's kind, if its class object is marked.
-pub fn LiveClasses.remove(edit self, heap: Heap, object: Object, marked: [u64]) {
-  proved require @is_sound(heap, marked)
-  claim @is_sound(heap, marked)
+// Removes this object's kind, if its class object is in the set.
+pub fn LiveClasses.remove(edit self, heap: Heap, object: Object, set: [u64]) {
+  claim every target: Object {
+    if @skips(heap, target) and not (old self).skips(heap, target) {
+      heap.class_targets(object).has(target) and bits.holds(set, target)
+    }
+  }
 
   kind = heap.kind(object)
   class_object = heap.kinds[kind].class_object
   is_alone = kind < kind_low_count and kind + kind_low_count >= heap.kinds.size
-  if is_alone and class_object != missing and bits.has(marked, class_object) {
-    @flags[kind] = false
-  }
+  if is_alone and class_object != missing and bits.has(set, class_object) { @flags[kind] = false }
 }
 
 pub type Invalid = too_large | defined_twice(address: Text) | never_defined(address: Text)

@@ -7,6 +7,7 @@ import bitset { BitSet }
 import ./address_index { missing }
 import ./bits
 import ./heap { Heap, LiveClasses, Object }
+import ./ideal { Mark, is_distinct, with_all, with_one }
 import ./scout { Trails, is_trailhead }
 import ./timing { Stopwatch, Timing, Workers }
 
@@ -14,6 +15,7 @@ import ./timing { Stopwatch, Timing, Workers }
 // *children* are the objects that scanning it discovered, so a trace is also a forest. The roots
 // come first in `order`, then the children of position 0, then those of position 1, and so on.
 pub type Trace {
+  pub readonly heap: ProofOnly<Heap>,
   pub readonly order: List<Object>,
   pub readonly root_count: Size,
 
@@ -30,42 +32,51 @@ pub type Trace {
   // The positions whose objects had such a reference, to a deep object.
   pub readonly crossing: BitSet,
 }
+  // It's the ideal mark's order, with the number that had been discovered before each scan.
+  claim @order == Mark { heap: @heap }.order() and @root_count == Mark { heap: @heap }.found(0).size
+  claim @first_children.size == @order.size + 1
+  claim are_counted(@heap, @first_children, @first_children.size)
 
 // `shallow_levels` only affects the speed of a rerun.
 pub fn trace(heap: Heap, shallow_levels: Int = 32) -> Trace {
-  // No object is scanned twice.
-  claim is_distinct(result.order)
+  claim identical(result.heap, heap)
 
-  // No reachable object is missed.
-  claim every root in heap.roots { result.order.has(root) }
-  claim every object in result.order {
-    every target: Object {
-      if heap.refers_to(object, target) { result.order.has(target) }
-    }
+  // Every reachable object is scanned, none twice, and no garbage.
+  claim is_distinct(result.order)
+  claim every object: Object {
+    result.order.has(object) == Mark { heap }.reaches(heap.roots, object)
   }
 
-  // No garbage is scanned.
-  claim is_connected(heap, result.order)
-
   var tracer = Tracer.new(heap)
-  for root in heap.roots {
+  for index, root in heap.roots {
     invariant tracer.is_sound(heap) and tracer.scanned == 0
+    invariant tracer.found() == with_all([], heap.roots[..index])
 
+    proof ideal.follow_once([], heap.roots, index)
     if not bits.has(tracer.marked, root) { tracer.enqueue(heap, root) }
   }
 
+  proof unfold Mark { heap }.found(0)
+  prove heap.roots[..heap.roots.size] == heap.roots
   root_count = tracer.discovered
 
-  for _ in 1..shallow_levels { tracer.scan_to(heap, tracer.discovered) }
+  for _ in 1..shallow_levels {
+    invariant tracer.is_between_scans(heap)
+
+    tracer.scan_to(heap, tracer.discovered)
+  }
 
   shallow_count = tracer.discovered
   tracer.sharing.deep = tracer.marked.map(word => ~word)
   tracer.scan_deep(heap)
+  proof ideal.found_in_order(Mark { heap }, tracer.scanned)
+  proof ideal.scans_reachable_once(Mark { heap })
 
   tracer.order.truncate(tracer.discovered)
   tracer.first_children.truncate(tracer.discovered)
   tracer.first_children.push(u32(tracer.discovered))
   Trace {
+    heap: proof_only(heap),
     order: take tracer.order,
     root_count,
     first_children: take tracer.first_children,
@@ -101,15 +112,21 @@ type Tracer {
   revisits: List<Revisit> = List.filled(1024, Revisit {}),
 }
 
+spec fn Tracer.found(self) -> [Object] { @order[..min(@discovered, @order.size)] }
+
 spec fn Tracer.is_sound(self, heap: Heap) -> Bool {
-  is_queue(heap, @order, @discovered, @marked)
+  is_queue(@order, @discovered, @marked) and are_skippable(heap, @live_classes, @marked)
+}
+
+spec fn Tracer.is_between_scans(self, heap: Heap) -> Bool {
+  @is_sound(heap)
     and @scanned <= @discovered
-    and are_scanned(heap, @order, @scanned, @marked)
-    and @live_classes.is_sound(heap, @marked)
+    and @found() == Mark { heap }.found(@scanned)
+    and are_counted(heap, @first_children, @scanned)
 }
 
 fn Tracer.new(heap: Heap) -> Tracer {
-  claim result.is_sound(heap) and result.scanned == 0
+  claim result.is_sound(heap) and result.scanned == 0 and result.discovered == 0
 
   size = heap.object_count
   Tracer {
@@ -127,28 +144,17 @@ fn Tracer.new(heap: Heap) -> Tracer {
 
 inline fn Tracer.enqueue(edit self, heap: Heap, object: Object) {
   proved require @is_sound(heap) and not bits.holds(@marked, object)
-  proved require is_reached(heap, @order, @discovered, object)
-  claim @is_sound(heap) and has_grown(old @marked, @marked) and bits.holds(@marked, object)
-  claim @scanned == old @scanned and @discovered > old @discovered
-  claim every at in 0..old @discovered { @order[at] == (old @order)[at] }
+  claim @is_sound(heap) and @found() == (old self).found() + [object]
 
-  enqueue(heap, object, edit @order, @discovered, edit @marked)
+  enqueue(object, edit @order, @discovered, edit @marked)
   @discovered += 1
 }
 
-// Marks an object, and puts it after the first `count` in the order. The heap is for the claims.
-inline fn enqueue(
-  heap: Heap,
-  object: Object,
-  edit order: [Object],
-  count: Size,
-  edit marked: [u64],
-) {
-  proved require is_queue(heap, order, count, marked) and not bits.holds(marked, object)
-  proved require is_reached(heap, order, count, object)
-  claim is_queue(heap, order, count + 1, marked)
-  claim has_grown(old marked, marked) and bits.holds(marked, object)
-  claim every at in 0..count { order[at] == (old order)[at] }
+// Marks an object, and puts it after the first `count` in the order.
+inline fn enqueue(object: Object, edit order: [Object], count: Size, edit marked: [u64]) {
+  proved require is_queue(order, count, marked)
+  claim is_queue(order, count + 1, marked) and has_grown(old marked, marked)
+  claim order[..count + 1] == (old order)[..count] + [object]
 
   bits.add(edit marked, object)
   order[count] = object
@@ -165,11 +171,13 @@ const scouted_per_wait = 128
 
 // Scans all that's left, and sends out scouts once the waits have shown that they're needed.
 fn Tracer.scan_deep(edit self, heap: Heap) {
-  proved require @is_sound(heap) and has_roots(heap, @marked)
-  claim @is_sound(heap) and has_roots(heap, @marked) and @scanned == @discovered
+  proved require @is_between_scans(heap)
+  claim @is_between_scans(heap) and @scanned == @discovered
 
   var waits = 0
   while @scanned < @discovered {
+    invariant @is_between_scans(heap)
+
     first = @scanned
     @scan_to(heap, min(first + round_size, heap.object_count))
     if not @trails.is_empty() or not 0 < @discovered - @scanned < wide_queue { continue }
@@ -185,10 +193,12 @@ fn Tracer.scan_deep(edit self, heap: Heap) {
 
 // Scans the positions before `end`, or all that there are.
 fn Tracer.scan_to(edit self, heap: Heap, end: Size) {
-  proved require @is_sound(heap) and has_roots(heap, @marked)
-  claim @is_sound(heap) and has_roots(heap, @marked)
+  proved require @is_between_scans(heap)
+  claim @is_between_scans(heap)
 
   while @scanned < min(end, @discovered) {
+    invariant @is_between_scans(heap)
+
     progress = scan_quickly(
       heap,
       @live_classes,
@@ -221,19 +231,15 @@ simd fn scan_quickly(
   edit revisits: [Revisit],
 ) -> Progress {
   require first_children.size <= order.size <= u32.max_value(), start.discovered <= order.size
-  proved require is_queue(heap, order, start.discovered, marked)
-    and start.scanned <= start.discovered
-  proved require are_scanned(heap, order, start.scanned, marked)
-    and live_classes.is_sound(heap, marked)
-  claim is_queue(heap, order, result.discovered, marked) and result.scanned <= result.discovered
-  claim are_scanned(heap, order, result.scanned, marked) and has_grown(old marked, marked)
+  proved require is_progress(heap, start.scanned, start.discovered, order, first_children, marked)
+  proved require are_skippable(heap, live_classes, marked)
+  claim is_progress(heap, result.scanned, result.discovered, order, first_children, marked)
+  claim has_grown(old marked, marked)
 
   var scanned = start.scanned, discovered = start.discovered, revisited = start.revisited
   while scanned < discovered and scanned < first_children.size {
-    invariant is_queue(heap, order, discovered, marked) and scanned <= discovered
-
-    // Once the queue is empty, this shows that no reachable object was missed.
-    invariant are_scanned(heap, order, scanned, marked) and has_grown(old marked, marked)
+    invariant is_progress(heap, scanned, discovered, order, first_children, marked)
+    invariant has_grown(old marked, marked)
 
     object = order[scanned]
     if scanned + wide_queue < discovered {
@@ -246,23 +252,30 @@ simd fn scan_quickly(
     targets = heap.references(object)
     if live_classes.may_have(heap, object) or revisited + targets.size > revisits.size { break }
 
+    spec known = Mark { heap }.found(scanned)
+    spec all = heap.targets_of(object)
+    spec skipped = heap.class_targets(object).size
+    prove with_all(known, all[..skipped]) == known by {
+      if skipped > 0 { ideal.follow_once(known, all, 0) }
+    }
+
     first_children[scanned] = u32(discovered)
     for index, target in targets {
-      invariant is_queue(heap, order, discovered, marked)
-        and scanned < discovered
-        and order[scanned] == object
-      invariant are_scanned(heap, order, scanned, marked) and has_grown(old marked, marked)
-      invariant every earlier in targets[..index] { bits.holds(marked, earlier) }
+      invariant is_queue(order, discovered, marked) and has_grown(old marked, marked)
+      invariant order[..discovered] == with_all(known, all[..skipped + index])
 
+      proof ideal.follow_once(known, all, skipped + index)
       if bits.has(marked, target) {
         revisits[revisited] = Revisit { source: u32(scanned), target }
         revisited += 1
       } else {
-        enqueue(heap, target, edit order, discovered, edit marked)
+        enqueue(target, edit order, discovered, edit marked)
         discovered += 1
       }
     }
 
+    proof ideal.scan_plainly(heap, scanned)
+    prove all[..skipped + targets.size] == all
     scanned += 1
   }
 
@@ -271,10 +284,13 @@ simd fn scan_quickly(
 
 // Scans the next object, whatever it is.
 inline fn Tracer.scan_next(edit self, heap: Heap) {
-  proved require @is_sound(heap) and @scanned < @discovered
-  claim @is_sound(heap) and has_grown(old @marked, @marked)
+  proved require @is_between_scans(heap) and @scanned < @discovered
+  claim @is_between_scans(heap)
 
   object = @order[@scanned]
+  spec known = Mark { heap }.found(@scanned)
+  spec all = heap.targets_of(object)
+  spec skipped = heap.class_targets(object).size
   if is_trailhead(object) { @trails.load(heap, object, @marked) }
   @first_children[@scanned] = u32(@discovered)
 
@@ -283,28 +299,25 @@ inline fn Tracer.scan_next(edit self, heap: Heap) {
     // If this is a revisit to a shallow object, another would have nothing new to say about it.
     if not bits.has(@sharing.deep, class_object) { @live_classes.remove(heap, object, @marked) }
     @follow(heap, class_object)
+    proof ideal.follow_once(known, all, 0)
   }
 
   for index, target in targets {
-    invariant @scanned < @discovered and @order[@scanned] == object
-    invariant class_object == missing or bits.holds(@marked, class_object)
-    invariant every earlier in targets[..index] { bits.holds(@marked, earlier) }
+    invariant @is_sound(heap) and @found() == with_all(known, all[..skipped + index])
 
+    proof ideal.follow_once(known, all, skipped + index)
     @follow(heap, target)
   }
 
+  proof ideal.scan_plainly(heap, @scanned)
+  prove all[..skipped + targets.size] == all
   @scanned += 1
 }
 
 // Follows one of the references of the object that's being scanned.
 inline fn Tracer.follow(edit self, heap: Heap, target: Object) {
   proved require @is_sound(heap)
-    and @scanned < @discovered
-    and heap.refers_to(@order[@scanned], target)
-  claim @is_sound(heap) and has_grown(old @marked, @marked) and bits.holds(@marked, target)
-  claim @scanned == old @scanned
-    and @scanned < @discovered
-    and @order[@scanned] == (old @order)[@scanned]
+  claim @is_sound(heap) and @found() == with_one((old self).found(), target)
 
   if bits.has(@marked, target) {
     @sharing.note(Revisit { source: u32(@scanned), target })
@@ -313,56 +326,42 @@ inline fn Tracer.follow(edit self, heap: Heap, target: Object) {
   }
 }
 
-// The first `count` in the order are the marked objects, once each, and are all reachable.
-spec fn is_queue(heap: Heap, order: [Object], count: Int, marked: [u64]) -> Bool {
+// The first `count` in the order are the marked objects.
+spec fn is_queue(order: [Object], count: Int, marked: [u64]) -> Bool {
   0 <= count <= order.size
-    and (every i in 0..count {
-      bits.holds(marked, order[i]) and is_reached(heap, order, i, order[i])
-    })
-    and (every i in 0..count {
-      every j in 0..i { order[i] != order[j] }
-    })
-    and (every object: Object {
-      if bits.holds(marked, object) {
-        any i in 0..count { order[i] == object }
-      }
-    })
+    and every object: Object { bits.holds(marked, object) == order[..count].has(object) }
 }
 
-// The object is a root, or one of the first `count` in the order refers to it.
-spec fn is_reached(heap: Heap, order: [Object], count: Int, object: Object) -> Bool {
-  heap.roots.has(object) or any j in 0..min(count, order.size) { heap.refers_to(order[j], object) }
-}
-
-// Whatever the first `count` in the order refer to is marked, and so will be scanned in its turn.
-spec fn are_scanned(heap: Heap, order: [Object], count: Int, marked: [u64]) -> Bool {
-  every at in 0..min(count, order.size) {
-    every target: Object {
-      if heap.refers_to(order[at], target) { bits.holds(marked, target) }
-    }
+// The counts for the first `scans` are the ideal mark's.
+spec fn are_counted(heap: Heap, first_children: [u32], scans: Int) -> Bool {
+  every at in 0..min(scans, first_children.size) {
+    first_children[at] == Mark { heap }.found(at).size
   }
 }
 
-spec fn has_roots(heap: Heap, marked: [u64]) -> Bool {
-  every root in heap.roots { bits.holds(marked, root) }
+spec fn is_progress(
+  heap: Heap,
+  scanned: Int,
+  discovered: Int,
+  order: [Object],
+  first_children: [u32],
+  marked: [u64],
+) -> Bool {
+  is_queue(order, discovered, marked)
+    and scanned <= discovered
+    and order[..discovered] == Mark { heap }.found(scanned)
+    and are_counted(heap, first_children, scanned)
+}
+
+spec fn are_skippable(heap: Heap, live_classes: LiveClasses, marked: [u64]) -> Bool {
+  every target: Object {
+    if live_classes.skips(heap, target) { bits.holds(marked, target) }
+  }
 }
 
 spec fn has_grown(before: [u64], after: [u64]) -> Bool {
   every object: Object {
     if bits.holds(before, object) { bits.holds(after, object) }
-  }
-}
-
-spec fn is_distinct(objects: [Object]) -> Bool {
-  every i in 0..objects.size {
-    every j in 0..i { objects[i] != objects[j] }
-  }
-}
-
-// Each object is a root, or an earlier one refers to it.
-spec fn is_connected(heap: Heap, objects: [Object]) -> Bool {
-  every i in 0..objects.size {
-    heap.roots.has(objects[i]) or any j in 0..i { heap.refers_to(objects[j], objects[i]) }
   }
 }
 

@@ -1,0 +1,117 @@
+// What a mark is, written as plainly as it can be. The claims on the fast code are in these terms.
+// None of it is ever run, and it calls none of that code.
+part proofs/ideal
+
+import ./heap { Heap, Object }
+
+// An extra reference, which is followed after its holder's own.
+pub spec data Link { from: Object, to: Object }
+
+// A mark of a heap that has had some links added.
+pub spec data Mark { heap: Heap, links: List<Link> = [] }
+
+// Returns what an object refers to, in the order that a scan follows them.
+pub spec fn Mark.targets(self, object: Object) -> [Object] {
+  @heap.targets_of(object) + @links.filter(link => link.from == object).map(link => link.to)
+}
+
+// Returns the targets that weren't known, once each and in order.
+pub spec fn fresh(known: [Object], targets: [Object]) -> [Object] {
+  claim every object: Object {
+    result.has(object) == (targets.has(object) and not known.has(object))
+  }
+
+  claim is_distinct(result)
+
+  last = targets.last() else return []
+  earlier = fresh(known, targets[..targets.size - 1])
+  if known.has(last) or earlier.has(last) { earlier } else { earlier + [last] }
+}
+
+pub spec fn with_all(known: [Object], targets: [Object]) -> [Object] {
+  known + fresh(known, targets)
+}
+
+pub spec fn with_one(known: [Object], target: Object) -> [Object] {
+  if known.has(target) { known } else { known + [target] }
+}
+
+// Returns the objects that have been discovered after this many scans, oldest first. That's also
+// the order in which they're scanned.
+pub spec fn Mark.found(self, scans: Int) -> [Object] {
+  opaque
+
+  decreases scans
+
+  if scans <= 0 { return fresh([], @heap.roots) }
+  known = @found(scans - 1)
+  if scans > known.size { known } else { with_all(known, @targets(known[scans - 1])) }
+}
+
+// Returns all the objects that are scanned, in order. No mark has more scans than this.
+pub spec fn Mark.order(self) -> [Object] {
+  opaque
+
+  @found(1 << 32)
+}
+
+pub spec fn is_distinct(objects: [Object]) -> Bool {
+  every i in 0..objects.size {
+    every j in 0..i { objects[i] != objects[j] }
+  }
+}
+
+// Returns whether there's a way to an object from one of the `starts`, by following references.
+pub spec fn Mark.reaches(self, starts: [Object], object: Object) -> Bool {
+  opaque
+
+  any way: Way {
+    @is_way(way.objects) and starts.has(way.objects[0]) and way.objects.last() == object
+  }
+}
+
+spec data Way { objects: List<Object> }
+
+spec fn Mark.is_way(self, objects: [Object]) -> Bool {
+  objects.size > 0 and every i in 1..objects.size { @targets(objects[i - 1]).has(objects[i]) }
+}
+
+// A mark scans every reachable object exactly once, and no other.
+pub proof fn scans_reachable_once(mark: Mark) {
+  claim is_distinct(mark.order())
+  claim every object: Object {
+    mark.order().has(object) == mark.reaches(mark.heap.roots, object)
+  }
+
+  ends(mark)
+  unfold mark.order()
+  found_is_distinct(mark, 1 << 32)
+  prove every object: Object {
+    if mark.order().has(object) { mark.reaches(mark.heap.roots, object) }
+  } by {
+    found_is_reached(mark, 1 << 32, object)
+  }
+
+  order_is_closed(mark)
+  prove every object: Object {
+    if mark.reaches(mark.heap.roots, object) { mark.order().has(object) }
+  } by {
+    stays_inside(mark, mark.heap.roots, mark.order(), object)
+  }
+}
+
+// A link is harmless if the heap already has a way between its ends.
+pub spec fn Mark.has_harmless_links(self) -> Bool {
+  every link in @links { Mark { heap: @heap }.reaches([link.from], link.to) }
+}
+
+// Harmless links don't change what's reachable. That's so from any objects, and so it still is if
+// some of the roots are dropped.
+pub proof fn links_keep_reachable(mark: Mark, starts: [Object], object: Object) {
+  require mark.has_harmless_links()
+  claim mark.reaches(starts, object) == Mark { heap: mark.heap }.reaches(starts, object)
+
+  plain = Mark { heap: mark.heap }
+  if mark.reaches(starts, object) { carries_over(mark, plain, starts, object) }
+  if plain.reaches(starts, object) { carries_over(plain, mark, starts, object) }
+}

@@ -1,0 +1,224 @@
+// Lemmas about what a mark is.
+part of ideal
+
+pub proof fn follow_once(known: [Object], targets: [Object], index: Int) {
+  require 0 <= index < targets.size
+  claim with_all(known, targets[..index + 1])
+    == with_one(with_all(known, targets[..index]), targets[index])
+
+  unfold fresh(known, targets[..index + 1])
+  prove targets[..index + 1][..index] == targets[..index]
+}
+
+pub proof fn scan_once(mark: Mark, scans: Int) {
+  require 0 <= scans < mark.found(scans).size
+  claim mark.found(scans + 1) == with_all(mark.found(scans), mark.targets(mark.found(scans)[scans]))
+
+  unfold mark.found(scans + 1)
+}
+
+pub proof fn scan_plainly(heap: Heap, scans: Int) {
+  spec known = Mark { heap }.found(scans)
+
+  require 0 <= scans < known.size
+
+  claim Mark { heap }.found(scans + 1) == with_all(known, heap.targets_of(known[scans]))
+
+  scan_once(Mark { heap }, scans)
+  prove Mark { heap }.targets(known[scans]) == heap.targets_of(known[scans])
+}
+
+pub proof fn found_is_distinct(mark: Mark, scans: Int) {
+  decreases scans
+  claim is_distinct(mark.found(scans))
+
+  unfold mark.found(scans)
+  if scans > 0 { found_is_distinct(mark, scans - 1) }
+}
+
+pub proof fn found_grows(mark: Mark, earlier: Int, later: Int) {
+  require 0 <= earlier <= later
+  decreases later
+  claim mark.found(earlier).is_prefix_of(mark.found(later))
+  claim if mark.found(earlier).size <= earlier { mark.found(later) == mark.found(earlier) }
+
+  if earlier < later {
+    found_grows(mark, earlier, later - 1)
+    unfold mark.found(later)
+  }
+}
+
+proof fn found_is_few(mark: Mark, scans: Int) {
+  claim mark.found(scans).size <= 1 << 32
+
+  found_is_distinct(mark, scans)
+  pigeonhole_in_range(mark.found(scans), object => Int(object), 0, 1 << 32)
+}
+
+// What has been found is the start of the order, and is all of it once the queue is empty.
+pub proof fn found_in_order(mark: Mark, scans: Int) {
+  require scans >= 0
+  claim mark.found(scans).is_prefix_of(mark.order())
+  claim if mark.found(scans).size <= scans { mark.order() == mark.found(scans) }
+
+  unfold mark.order()
+  found_is_few(mark, 1 << 32)
+  if scans <= 1 << 32 {
+    found_grows(mark, scans, 1 << 32)
+  } else {
+    found_grows(mark, 1 << 32, scans)
+  }
+}
+
+proof fn ends(mark: Mark) {
+  claim every scans in 0..mark.order().size { scans < mark.found(scans).size }
+
+  prove every scans in 0..mark.order().size { scans < mark.found(scans).size } by {
+    found_in_order(mark, scans)
+  }
+}
+
+proof fn order_is_closed(mark: Mark) {
+  claim every root in mark.heap.roots { mark.order().has(root) }
+  claim every at in 0..mark.order().size {
+    every target in mark.targets(mark.order()[at]) { mark.order().has(target) }
+  }
+
+  found_in_order(mark, 0)
+  unfold mark.found(0)
+  prove every at in 0..mark.order().size {
+    every target in mark.targets(mark.order()[at]) { mark.order().has(target) }
+  } by {
+    found_in_order(mark, at)
+    found_in_order(mark, at + 1)
+    scan_once(mark, at)
+    prove mark.found(at + 1).has(target)
+  }
+}
+
+proof fn has_way(mark: Mark, starts: [Object], way: Way) {
+  require mark.is_way(way.objects) and starts.has(way.objects[0])
+  claim mark.reaches(starts, way.objects[way.objects.size - 1])
+
+  unfold mark.reaches(starts, way.objects[way.objects.size - 1])
+}
+
+pub proof fn reaches_start(mark: Mark, starts: [Object], start: Object) {
+  require starts.has(start)
+  claim mark.reaches(starts, start)
+
+  has_way(mark, starts, Way { objects: [start] })
+}
+
+pub proof fn reaches_target(mark: Mark, starts: [Object], object: Object, target: Object) {
+  require mark.reaches(starts, object), mark.targets(object).has(target)
+  claim mark.reaches(starts, target)
+
+  unfold mark.reaches(starts, object)
+  prove every way: Way {
+    if mark.is_way(way.objects) and starts.has(way.objects[0]) and way.objects.last() == object {
+      mark.reaches(starts, target)
+    }
+  } by {
+    has_way(mark, starts, Way { objects: way.objects + [target] })
+  }
+}
+
+proof fn found_is_reached(mark: Mark, scans: Int, object: Object) {
+  require mark.found(scans).has(object)
+  decreases scans
+  claim mark.reaches(mark.heap.roots, object)
+
+  unfold mark.found(scans)
+  if scans <= 0 {
+    reaches_start(mark, mark.heap.roots, object)
+  } else if mark.found(scans - 1).has(object) {
+    found_is_reached(mark, scans - 1, object)
+  } else {
+    found_is_reached(mark, scans - 1, mark.found(scans - 1)[scans - 1])
+    reaches_target(mark, mark.heap.roots, mark.found(scans - 1)[scans - 1], object)
+  }
+}
+
+proof fn stays_inside(mark: Mark, starts: [Object], objects: [Object], object: Object) {
+  require mark.reaches(starts, object), every start in starts { objects.has(start) }
+  require every at in 0..objects.size {
+    every target in mark.targets(objects[at]) { objects.has(target) }
+  }
+
+  claim objects.has(object)
+
+  unfold mark.reaches(starts, object)
+  prove every way: Way {
+    if mark.is_way(way.objects) and starts.has(way.objects[0]) and way.objects.last() == object {
+      objects.has(object)
+    }
+  } by {
+    prove every i in 0..way.objects.size { objects.has(way.objects[i]) }
+  }
+}
+
+pub proof fn reaches_through(mark: Mark, starts: [Object], middle: Object, object: Object) {
+  require mark.reaches(starts, middle), mark.reaches([middle], object)
+  claim mark.reaches(starts, object)
+
+  unfold mark.reaches([middle], object)
+  prove every way: Way {
+    if mark.is_way(way.objects) and way.objects[0] == middle and way.objects.last() == object {
+      mark.reaches(starts, object)
+    }
+  } by {
+    along_way(mark, starts, way.objects, way.objects.size - 1)
+  }
+}
+
+proof fn along_way(mark: Mark, starts: [Object], way: [Object], steps: Int) {
+  require mark.is_way(way) and 0 <= steps < way.size and mark.reaches(starts, way[0])
+  decreases steps
+  claim mark.reaches(starts, way[steps])
+
+  if steps > 0 {
+    along_way(mark, starts, way, steps - 1)
+    reaches_target(mark, starts, way[steps - 1], way[steps])
+  }
+}
+
+spec fn is_covered(mark: Mark, other: Mark) -> Bool {
+  identical(mark.heap, other.heap)
+    and every link in mark.links { other.reaches([link.from], link.to) }
+}
+
+proof fn carries_over(mark: Mark, other: Mark, starts: [Object], object: Object) {
+  require is_covered(mark, other), mark.reaches(starts, object)
+  claim other.reaches(starts, object)
+
+  unfold mark.reaches(starts, object)
+  prove every way: Way {
+    if mark.is_way(way.objects) and starts.has(way.objects[0]) and way.objects.last() == object {
+      other.reaches(starts, object)
+    }
+  } by {
+    carries_along(mark, other, starts, way.objects, way.objects.size - 1)
+  }
+}
+
+proof fn carries_along(mark: Mark, other: Mark, starts: [Object], way: [Object], steps: Int) {
+  require is_covered(mark, other)
+    and mark.is_way(way)
+    and 0 <= steps < way.size
+    and starts.has(way[0])
+  decreases steps
+  claim other.reaches(starts, way[steps])
+
+  if steps == 0 {
+    reaches_start(other, starts, way[0])
+  } else {
+    carries_along(mark, other, starts, way, steps - 1)
+    if mark.heap.targets_of(way[steps - 1]).has(way[steps]) {
+      reaches_target(other, starts, way[steps - 1], way[steps])
+    } else {
+      prove any link in mark.links { link.from == way[steps - 1] and link.to == way[steps] }
+      reaches_through(other, starts, way[steps - 1], way[steps])
+    }
+  }
+}
