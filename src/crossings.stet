@@ -5,6 +5,7 @@
 // classes, and stop mattering after a few levels. Those are looked up in the heap. The others are
 // kept here in order, so that a rerun can stay away from the heap, where objects may be scattered.
 import parallel
+import ./bits
 import ./heap { Heap }
 import ./marking { Trace }
 import ./ranked_set { RankedSet }
@@ -51,19 +52,19 @@ pub type Crossings {
 }
 
 pub fn Crossings.new(heap: Heap, trace: Trace) -> Crossings {
-  shared = RankedSet.new(trace.shared.key(), heap.object_count)
+  shared = RankedSet.new(trace.shared, heap.object_count)
   var crossings = Crossings {
     heap,
     trace,
     shared_positions: positions_of(shared, trace.order),
     shared,
-    sources: RankedSet.new(trace.crossing.key(), trace.order.size),
+    sources: RankedSet.new(trace.crossing, trace.order.size),
   }
 
   // Each row begins by holding its source's position.
   var rows = List<Row>()
   rows.reserve_exact(crossings.sources.size)
-  trace.crossing.each_in(0, trace.order.size, source => rows.push(u32(source)))
+  bits.each_member(trace.crossing, source => rows.push(source))
   rows.parallel_chunks(1 << 14, (_, edit chunk) => crossings.fill_in(edit chunk))
   crossings.rows = rows
   crossings.aside = crossings.find_aside()
@@ -128,8 +129,8 @@ inline fn Crossings.row_for(self, source: u32) -> Row {
 simd fn Crossings.find_aside(self) -> List<u8> {
   var aside = List.filled(@trace.order.size / 8 + 8, u8(0)), index = 0
   first_children = @trace.first_children[..]
-  @trace.crossing.each_in(0, @trace.order.size, source => {
-    leads_back = Crossing.of(@rows[index], u32(source)) is some(crossing)
+  bits.each_member(@trace.crossing, source => {
+    leads_back = Crossing.of(@rows[index], source) is some(crossing)
       and first_children[crossing.target] <= source < first_children[crossing.target + 1]
     aside[source / 8] |= u8(not leads_back) << (source % 8)
     index += 1

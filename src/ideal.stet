@@ -55,6 +55,19 @@ pub spec fn Mark.order(self) -> [Object] {
   @found(1 << 32)
 }
 
+// Returns whether a scan of the mark without links follows a reference to this target when it has
+// already been discovered.
+pub spec fn revisits(heap: Heap, scan: Int, target: Object) -> Bool {
+  opaque
+
+  known = Mark { heap }.found(scan)
+  if not 0 <= scan < known.size { return false }
+  targets = heap.targets_of(known[scan])
+  any at in 0..targets.size {
+    targets[at] == target and with_all(known, targets[..at]).has(target)
+  }
+}
+
 pub spec fn is_distinct(objects: [Object]) -> Bool {
   every i in 0..objects.size {
     every j in 0..i { objects[i] != objects[j] }

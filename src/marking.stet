@@ -3,7 +3,6 @@
 // The workers share one queue of discovered objects, which starts with the roots. So objects are
 // scanned in the same breadth-first order however many workers there are. The heap is traced once
 // to find that order, and each number of workers is then timed over the trace.
-import bitset { BitSet }
 import ./address_index { missing }
 import ./bits
 import ./heap { Heap, LiveClasses, Object }
@@ -27,15 +26,25 @@ pub type Trace {
   pub readonly shallow_count: Size,
 
   // The objects that a reference led to when they were already marked.
-  pub readonly shared: BitSet,
+  pub readonly shared: List<u64>,
 
   // The positions whose objects had such a reference, to a deep object.
-  pub readonly crossing: BitSet,
+  pub readonly crossing: List<u64>,
 }
   // It's the ideal mark's order, with the number that had been discovered before each scan.
   claim @order == Mark { heap: @heap }.order() and @root_count == Mark { heap: @heap }.found(0).size
   claim @first_children.size == @order.size + 1
   claim are_counted(@heap, @first_children, @first_children.size)
+  // `shared` and `crossing` leave nothing out.
+  claim @shallow_count <= @order.size
+  claim every position in 0..@order.size {
+    every target: Object {
+      if ideal.revisits(@heap, position, target) {
+        bits.holds(@shared, target)
+          and (bits.holds(@crossing, u32(position)) or @order[..@shallow_count].has(target))
+      }
+    }
+  }
 
 // `shallow_levels` only affects the speed of a rerun.
 pub fn trace(heap: Heap, shallow_levels: Int = 32) -> Trace {
@@ -67,10 +76,23 @@ pub fn trace(heap: Heap, shallow_levels: Int = 32) -> Trace {
   }
 
   shallow_count = tracer.discovered
-  tracer.sharing.deep = tracer.marked.map(word => ~word)
+  spec shallow = tracer.found()
+  spec shallow_scans = tracer.scanned
+  tracer.begin_deep(heap)
   tracer.scan_deep(heap)
   proof ideal.found_in_order(Mark { heap }, tracer.scanned)
   proof ideal.scans_reachable_once(Mark { heap })
+  proof ideal.found_in_order(Mark { heap }, shallow_scans)
+  prove every position in 0..tracer.scanned {
+    every target: Object {
+      if ideal.revisits(heap, position, target) and not bits.holds(tracer.sharing.deep, target) {
+        shallow.has(target)
+      }
+    }
+  } by {
+    ideal.revisit_is_found(heap, position, target, tracer.scanned)
+    prove bits.holds(tracer.marked, target)
+  }
 
   tracer.order.truncate(tracer.discovered)
   tracer.first_children.truncate(tracer.discovered)
@@ -81,8 +103,8 @@ pub fn trace(heap: Heap, shallow_levels: Int = 32) -> Trace {
     root_count,
     first_children: take tracer.first_children,
     shallow_count,
-    shared: BitSet.of_words(take tracer.sharing.shared),
-    crossing: BitSet.of_words(take tracer.sharing.crossing),
+    shared: take tracer.sharing.shared,
+    crossing: take tracer.sharing.crossing,
   }
 }
 
@@ -92,9 +114,43 @@ data Revisit { source: u32 = 0, target: Object = 0 }
 // What the revisits have shown. `deep` is empty until the shallow objects are all known.
 type Sharing { shared: List<u64>, crossing: List<u64>, deep: List<u64> }
 
+spec fn Sharing.has_noted(self, source: Int, target: Object) -> Bool {
+  bits.holds(@shared, target)
+    and ((0 <= source <= u32.max_value() and bits.holds(@crossing, u32(source)))
+      or not bits.holds(@deep, target))
+}
+
+spec fn Sharing.has_noted_scans(self, heap: Heap, scans: Int) -> Bool {
+  every source in 0..scans {
+    every target: Object {
+      if ideal.revisits(heap, source, target) { @has_noted(source, target) }
+    }
+  }
+}
+
+spec fn Sharing.adds_to(self, before: Sharing) -> Bool {
+  has_grown(before.shared, @shared)
+    and has_grown(before.crossing, @crossing)
+    and identical(@deep, before.deep)
+}
+
 inline fn Sharing.note(edit self, revisit: Revisit) {
+  claim @adds_to(old self) and @has_noted(revisit.source, revisit.target)
+
   bits.add(edit @shared, revisit.target)
-  @crossing[revisit.source / 64] |= u64(bits.has(@deep, revisit.target)) << (revisit.source % 64)
+  bits.add_if(edit @crossing, revisit.source, bits.has(@deep, revisit.target))
+}
+
+inline fn Sharing.note_all(edit self, revisits: [Revisit]) {
+  claim @adds_to(old self)
+    and every revisit in revisits { @has_noted(revisit.source, revisit.target) }
+
+  for at, revisit in revisits {
+    invariant @adds_to(old self)
+      and every k in 0..at { @has_noted(revisits[k].source, revisits[k].target) }
+
+    @note(revisit)
+  }
 }
 
 // A trace in the making. Its lists have room for every object.
@@ -115,7 +171,13 @@ type Tracer {
 spec fn Tracer.found(self) -> [Object] { @order[..min(@discovered, @order.size)] }
 
 spec fn Tracer.is_sound(self, heap: Heap) -> Bool {
-  is_queue(@order, @discovered, @marked) and are_skippable(heap, @live_classes, @marked)
+  is_queue(@order, @discovered, @marked)
+    and are_skippable(heap, @live_classes, @marked)
+    and every target: Object {
+      if @live_classes.skips(heap, target) {
+        bits.holds(@sharing.shared, target) and not bits.holds(@sharing.deep, target)
+      }
+    }
 }
 
 spec fn Tracer.is_between_scans(self, heap: Heap) -> Bool {
@@ -123,6 +185,7 @@ spec fn Tracer.is_between_scans(self, heap: Heap) -> Bool {
     and @scanned <= @discovered
     and @found() == Mark { heap }.found(@scanned)
     and are_counted(heap, @first_children, @scanned)
+    and @sharing.has_noted_scans(heap, @scanned)
 }
 
 fn Tracer.new(heap: Heap) -> Tracer {
@@ -160,6 +223,25 @@ inline fn enqueue(object: Object, edit order: [Object], count: Size, edit marked
   order[count] = object
 }
 
+// Makes every object deep that hasn't been discovered yet.
+fn Tracer.begin_deep(edit self, heap: Heap) {
+  proved require @is_between_scans(heap)
+  claim @is_between_scans(heap)
+  claim every object: Object {
+    bits.holds(@sharing.deep, object) == (object / 64 < @marked.size and not @found().has(object))
+  }
+
+  prove every source in 0..@scanned {
+    every target: Object {
+      if ideal.revisits(heap, source, target) { bits.holds(@marked, target) }
+    }
+  } by {
+    ideal.revisit_is_found(heap, source, target, @scanned)
+  }
+
+  @sharing.deep = bits.complement(@marked)
+}
+
 // How many objects are scanned between looks at whether the mark is waiting for memory.
 const round_size = 1 << 14
 
@@ -172,11 +254,12 @@ const scouted_per_wait = 128
 // Scans all that's left, and sends out scouts once the waits have shown that they're needed.
 fn Tracer.scan_deep(edit self, heap: Heap) {
   proved require @is_between_scans(heap)
-  claim @is_between_scans(heap) and @scanned == @discovered
+  claim @is_between_scans(heap) and identical(@sharing.deep, old @sharing.deep)
+  claim @scanned == @discovered
 
   var waits = 0
   while @scanned < @discovered {
-    invariant @is_between_scans(heap)
+    invariant @is_between_scans(heap) and identical(@sharing.deep, old @sharing.deep)
 
     first = @scanned
     @scan_to(heap, min(first + round_size, heap.object_count))
@@ -194,10 +277,10 @@ fn Tracer.scan_deep(edit self, heap: Heap) {
 // Scans the positions before `end`, or all that there are.
 fn Tracer.scan_to(edit self, heap: Heap, end: Size) {
   proved require @is_between_scans(heap)
-  claim @is_between_scans(heap)
+  claim @is_between_scans(heap) and identical(@sharing.deep, old @sharing.deep)
 
   while @scanned < min(end, @discovered) {
-    invariant @is_between_scans(heap)
+    invariant @is_between_scans(heap) and identical(@sharing.deep, old @sharing.deep)
 
     progress = scan_quickly(
       heap,
@@ -211,7 +294,7 @@ fn Tracer.scan_to(edit self, heap: Heap, end: Size) {
     )
 
     (@scanned, @discovered) = (progress.scanned, progress.discovered)
-    for revisit in @revisits[..progress.revisited] { @sharing.note(revisit) }
+    @sharing.note_all(@revisits[..progress.revisited])
     if @scanned < min(end, @discovered) { @scan_next(heap) }
   }
 }
@@ -231,15 +314,19 @@ simd fn scan_quickly(
   edit revisits: [Revisit],
 ) -> Progress {
   require first_children.size <= order.size <= u32.max_value(), start.discovered <= order.size
+  proved require start.revisited == 0
   proved require is_progress(heap, start.scanned, start.discovered, order, first_children, marked)
   proved require are_skippable(heap, live_classes, marked)
   claim is_progress(heap, result.scanned, result.discovered, order, first_children, marked)
   claim has_grown(old marked, marked)
+  claim result.revisited <= revisits.size
+  claim are_put_off(heap, live_classes, start.scanned, result.scanned, revisits, result.revisited)
 
   var scanned = start.scanned, discovered = start.discovered, revisited = start.revisited
   while scanned < discovered and scanned < first_children.size {
     invariant is_progress(heap, scanned, discovered, order, first_children, marked)
-    invariant has_grown(old marked, marked)
+    invariant has_grown(old marked, marked) and revisited <= revisits.size
+    invariant are_put_off(heap, live_classes, start.scanned, scanned, revisits, revisited)
 
     object = order[scanned]
     if scanned + wide_queue < discovered {
@@ -259,10 +346,19 @@ simd fn scan_quickly(
       if skipped > 0 { ideal.follow_once(known, all, 0) }
     }
 
+    spec revisited_before = revisited
+    spec revisits_before = revisits
     first_children[scanned] = u32(discovered)
     for index, target in targets {
       invariant is_queue(order, discovered, marked) and has_grown(old marked, marked)
       invariant order[..discovered] == with_all(known, all[..skipped + index])
+      invariant revisited_before <= revisited <= revisits.size
+      invariant every k in 0..revisited_before { revisits[k] == revisits_before[k] }
+      invariant every at in skipped..skipped + index {
+        if with_all(known, all[..at]).has(all[at]) {
+          has_revisit(revisits, revisited, scanned, all[at])
+        }
+      }
 
       proof ideal.follow_once(known, all, skipped + index)
       if bits.has(marked, target) {
@@ -275,6 +371,14 @@ simd fn scan_quickly(
     }
 
     proof ideal.scan_plainly(heap, scanned)
+    prove every target: Object {
+      if ideal.revisits(heap, scanned, target) {
+        live_classes.skips(heap, target) or has_revisit(revisits, revisited, scanned, target)
+      }
+    } by {
+      unfold ideal.revisits(heap, scanned, target)
+    }
+
     prove all[..skipped + targets.size] == all
     scanned += 1
   }
@@ -285,7 +389,7 @@ simd fn scan_quickly(
 // Scans the next object, whatever it is.
 inline fn Tracer.scan_next(edit self, heap: Heap) {
   proved require @is_between_scans(heap) and @scanned < @discovered
-  claim @is_between_scans(heap)
+  claim @is_between_scans(heap) and identical(@sharing.deep, old @sharing.deep)
 
   object = @order[@scanned]
   spec known = Mark { heap }.found(@scanned)
@@ -296,20 +400,33 @@ inline fn Tracer.scan_next(edit self, heap: Heap) {
 
   (class_object, targets) = (heap.class_object(object), heap.references(object))
   if class_object != missing {
-    // If this is a revisit to a shallow object, another would have nothing new to say about it.
-    if not bits.has(@sharing.deep, class_object) { @live_classes.remove(heap, object, @marked) }
     @follow(heap, class_object)
     proof ideal.follow_once(known, all, 0)
+
+    // After one revisit to a shallow object, another would have nothing new to say about it.
+    if not bits.has(@sharing.deep, class_object) {
+      @live_classes.remove(heap, object, @sharing.shared)
+    }
   }
 
   for index, target in targets {
     invariant @is_sound(heap) and @found() == with_all(known, all[..skipped + index])
+    invariant @sharing.adds_to(old @sharing)
+    invariant every at in 0..skipped + index {
+      if with_all(known, all[..at]).has(all[at]) { @sharing.has_noted(@scanned, all[at]) }
+    }
 
     proof ideal.follow_once(known, all, skipped + index)
     @follow(heap, target)
   }
 
   proof ideal.scan_plainly(heap, @scanned)
+  prove every target: Object {
+    if ideal.revisits(heap, @scanned, target) { @sharing.has_noted(@scanned, target) }
+  } by {
+    unfold ideal.revisits(heap, @scanned, target)
+  }
+
   prove all[..skipped + targets.size] == all
   @scanned += 1
 }
@@ -318,6 +435,8 @@ inline fn Tracer.scan_next(edit self, heap: Heap) {
 inline fn Tracer.follow(edit self, heap: Heap, target: Object) {
   proved require @is_sound(heap)
   claim @is_sound(heap) and @found() == with_one((old self).found(), target)
+  claim @sharing.adds_to(old @sharing)
+  claim if (old self).found().has(target) { @sharing.has_noted(@scanned, target) }
 
   if bits.has(@marked, target) {
     @sharing.note(Revisit { source: u32(@scanned), target })
@@ -351,6 +470,30 @@ spec fn is_progress(
     and scanned <= discovered
     and order[..discovered] == Mark { heap }.found(scanned)
     and are_counted(heap, first_children, scanned)
+}
+
+// The revisits of these scans are among the first `count`, or are to classes that aren't live.
+spec fn are_put_off(
+  heap: Heap,
+  live_classes: LiveClasses,
+  first: Int,
+  end: Int,
+  revisits: [Revisit],
+  count: Int,
+) -> Bool {
+  every source in first..end {
+    every target: Object {
+      if ideal.revisits(heap, source, target) {
+        live_classes.skips(heap, target) or has_revisit(revisits, count, source, target)
+      }
+    }
+  }
+}
+
+spec fn has_revisit(revisits: [Revisit], count: Int, source: Int, target: Object) -> Bool {
+  any at in 0..min(count, revisits.size) {
+    revisits[at].source == source and revisits[at].target == target
+  }
 }
 
 spec fn are_skippable(heap: Heap, live_classes: LiveClasses, marked: [u64]) -> Bool {

@@ -222,3 +222,13 @@ proof fn carries_along(mark: Mark, other: Mark, starts: [Object], way: [Object],
     }
   }
 }
+
+pub proof fn revisit_is_found(heap: Heap, scan: Int, target: Object, later: Int) {
+  require revisits(heap, scan, target), scan < later
+  claim Mark { heap }.found(later).has(target)
+
+  unfold revisits(heap, scan, target)
+  scan_plainly(heap, scan)
+  prove Mark { heap }.found(scan + 1).has(target)
+  found_grows(Mark { heap }, scan + 1, later)
+}
