@@ -45,6 +45,16 @@ pub inline fn with_bit(word: u64, bit: Int, is_wanted: Bool = true) -> u64 {
   word | (u64(is_wanted) << bit)
 }
 
+// Returns `size` of a word's bits, from `first` on.
+pub inline fn part_of(word: u64, first: Int, size: Int) -> u64 {
+  require 0 <= first < 64, 0 <= size < 64
+  claim every k in 0..64 {
+    has_bit(result, k) == (k < size and has_bit(word, first + k))
+  }
+
+  (word >> first) & ((u64(1) << size) - 1)
+}
+
 // Returns the numbers that the set has room for, but doesn't have.
 pub fn complement(words: [u64]) -> List<u64> {
   claim every number: u32 {
@@ -54,13 +64,96 @@ pub fn complement(words: [u64]) -> List<u64> {
   words.map(word => ~word)
 }
 
-// Calls `visit` with each member, in ascending order.
-pub inline fn each_member(words: [u64], visit: fn(u32)) {
+// Returns the members that are below a limit, in ascending order.
+pub spec fn below(words: [u64], limit: Int) -> [u32] {
+  opaque
+
+  decreases limit
+
+  if limit <= 0 { return [] }
+  earlier = below(words, limit - 1)
+  if limit <= 1 << 32 and holds(words, u32(limit - 1)) {
+    earlier + [u32(limit - 1)]
+  } else {
+    earlier
+  }
+}
+
+// Returns all the members in ascending order, in a list with room for `room`.
+pub fn members(words: [u64], room: Size) -> List<u32> {
+  claim result == below(words, 64 * words.size)
+
+  var numbers = List<u32>()
+  numbers.reserve_exact(room)
+  proof unfold below(words, 0)
   for index, word in words {
+    invariant numbers == below(words, 64 * index)
+
     var rest = word
+    spec var from = 0
     while rest != 0 {
-      visit(u32(64 * index + masks.first_set_bit(rest)))
+      invariant 0 <= from <= 64 and numbers == below(words, 64 * index + from)
+      invariant every k in 0..64 { has_bit(rest, k) == (k >= from and has_bit(word, k)) }
+
+      bit = masks.first_set_bit(rest)
+      numbers.push(u32(64 * index + bit))
+      proof skip_gap(words, index, from, bit)
+      proof unfold below(words, 64 * index + bit + 1)
       rest = masks.clear_first_set_bit(rest)
+      spec from = bit + 1
     }
+
+    proof skip_gap(words, index, from, 64)
+  }
+
+  numbers
+}
+
+proof fn skip_gap(words: [u64], index: Int, from: Int, to: Int) {
+  require 0 <= index < words.size, 0 <= from <= to <= 64
+  require every k in from..to { not has_bit(words[index], k) }
+  decreases to
+  claim below(words, 64 * index + to) == below(words, 64 * index + from)
+
+  if from < to {
+    skip_gap(words, index, from, to - 1)
+    unfold below(words, 64 * index + to)
+  }
+}
+
+// A member's index in the list is how many members are below it.
+pub proof fn is_listed(words: [u64], number: u32, limit: Int) {
+  require holds(words, number), number < limit
+  decreases limit
+  claim below(words, limit).get(below(words, number).size) == number
+
+  unfold below(words, limit)
+  if number < limit - 1 { is_listed(words, number, limit - 1) }
+}
+
+pub proof fn count_in_word(words: [u64], index: Int, count: Int) {
+  spec word = words.get(index) else 0
+
+  require 0 <= index < 1 << 26, 0 <= count <= 64
+  decreases count
+
+  claim below(words, 64 * index + count).size
+    == below(words, 64 * index).size + ones_below(word, count)
+
+  if count > 0 {
+    count_in_word(words, index, count - 1)
+    unfold below(words, 64 * index + count)
+    one_more(word, count - 1)
+  }
+}
+
+pub spec fn ones_below(word: u64, count: Int) -> Int {
+  if 0 <= count < 64 { (word & ((u64(1) << count) - 1)).count_ones() } else { word.count_ones() }
+}
+
+proof fn one_more(word: u64, bit: Int) {
+  require 0 <= bit < 64
+  claim ones_below(word, bit + 1) == ones_below(word, bit) + Int(has_bit(word, bit)) by {
+    cases bit
   }
 }

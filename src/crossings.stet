@@ -4,14 +4,54 @@
 // comes first, so a rerun may discover something through one. Most lead to shallow objects, such as
 // classes, and stop mattering after a few levels. Those are looked up in the heap. The others are
 // kept here in order, so that a rerun can stay away from the heap, where objects may be scattered.
-import parallel
+import masks
 import ./bits
-import ./heap { Heap }
+import ./heap { Heap, Object }
+import ./ideal { with_all }
+import ./lookup { Lookup, run_size }
 import ./marking { Trace }
 import ./ranked_set { RankedSet }
+import ./windows
 
 // An object's one cross reference to a deep object. It's followed after this many children.
 pub data Crossing { target: u32, children_before: u32 }
+
+// Returns the source's children up to `end`, with this reference in its place among them.
+pub spec fn Crossing.among_children(self, trace: Trace, source: Int, end: Int) -> [Object] {
+  first = trace.first_child(source)
+  trace.between(first, first + @children_before)
+    + trace.between(@target, @target + 1)
+    + trace.between(first + @children_before, end)
+}
+
+// Once the shallow objects are marked, this and the source's children are all that a scan needs.
+pub spec fn Crossing.is_all_of(self, trace: Trace, source: Int) -> Bool {
+  opaque
+
+  (shallow, end) = (trace.between(0, trace.shallow_count), trace.first_child(source + 1))
+  @target < trace.order.size
+    and trace.first_child(source) + @children_before <= end
+    and with_all(shallow, trace.targets(source))
+      == with_all(shallow, @among_children(trace, source, end))
+}
+
+// Every reference of the source's leads to a shallow object, to a child or to this position.
+pub spec fn leads_only_to(trace: Trace, source: Int, other: Int) -> Bool {
+  every object in trace.targets(source) {
+    trace.between(0, trace.shallow_count).has(object)
+      or trace.children(source).has(object)
+      or trace.order.get(other) == object
+  }
+}
+
+// That position is the source's parent.
+pub spec fn leads_only_back(trace: Trace, source: Int) -> Bool {
+  opaque
+
+  any parent in 0..trace.order.size {
+    trace.is_parent(parent, source) and leads_only_to(trace, source, parent)
+  }
+}
 
 // A Crossing in 4 bytes, with `children_before` in the low bits and the distance to its target in
 // the rest. It's `in_heap` if those don't fit, or if the object has more than one such reference.
@@ -21,7 +61,18 @@ const child_bits = 4
 const in_heap: Row = (1 << child_bits) - 1
 const reach = 1 << (31 - child_bits)
 
+spec fn is_row_of(row: Row, trace: Trace, source: Int) -> Bool {
+  target = source + (row >> child_bits) - reach
+  row == in_heap
+    or (0 <= target <= u32.max_value()
+      and Crossing { target: u32(target), children_before: row & in_heap }.is_all_of(trace, source))
+}
+
 fn Crossing.row(self, source: u32) -> Row {
+  claim result == in_heap
+    or (source + (result >> child_bits) - reach == @target
+      and (result & in_heap) == @children_before)
+
   distance = Int(@target) - source
   if distance.abs() >= reach or @children_before >= in_heap { return in_heap }
   (u32(distance + reach) << child_bits) | @children_before
@@ -36,170 +87,234 @@ inline fn Crossing.of(row: Row, source: u32) -> Crossing? {
 }
 
 pub type Crossings {
-  heap: read Heap,
-  trace: read Trace,
-
-  // The objects that cross references lead to, and the position of each.
-  shared: RankedSet,
-  shared_positions: List<u32>,
+  pub readonly lookup: Lookup,
 
   // The positions that have cross references to deep objects, and a row for each.
   sources: RankedSet,
-  rows: List<Row> = [],
+  rows: List<Row>,
 
   // A bit for each of those positions, apart from any whose row only leads back to its parent.
-  aside: List<u8> = [],
+  aside: List<u8>,
+}
+  claim identical(@sources.members, @lookup.trace.crossing) and are_rows(@rows, @lookup.trace)
+  claim every source in 0..@lookup.trace.order.size {
+    is_aside_if_needed(@aside, @lookup.trace, source)
+  }
+
+spec fn are_rows(rows: [Row], trace: Trace) -> Bool {
+  every source: u32 {
+    if bits.holds(trace.crossing, source) {
+      rows.get(bits.below(trace.crossing, source).size) is some(row)
+        and is_row_of(row, trace, source)
+    }
+  }
+}
+
+spec fn is_aside_if_needed(aside: [u8], trace: Trace, source: Int) -> Bool {
+  windows.holds(aside, source) or not trace.is_crossing(source) or leads_only_back(trace, source)
 }
 
 pub fn Crossings.new(heap: Heap, trace: Trace) -> Crossings {
-  shared = RankedSet.new(trace.shared, heap.object_count)
-  var crossings = Crossings {
-    heap,
-    trace,
-    shared_positions: positions_of(shared, trace.order),
-    shared,
-    sources: RankedSet.new(trace.crossing, trace.order.size),
-  }
+  proved require identical(trace.heap, heap)
+  claim identical(result.lookup.trace, trace)
+
+  lookup = Lookup.new(heap, trace)
+  sources = RankedSet.new(trace.crossing, trace.order.size)
 
   // Each row begins by holding its source's position.
-  var rows = List<Row>()
-  rows.reserve_exact(crossings.sources.size)
-  bits.each_member(trace.crossing, source => rows.push(source))
-  rows.parallel_chunks(1 << 14, (_, edit chunk) => crossings.fill_in(edit chunk))
-  crossings.rows = rows
-  crossings.aside = crossings.find_aside()
-  crossings
-}
+  var rows = bits.members(trace.crossing, sources.size)
+  spec listed = rows
+  rows.parallel_chunks(1 << 14, (first, edit chunk) => {
+    invariant every at in 0..min(first, listed.size) { is_row_of(rows[at], trace, listed[at]) }
+    invariant every at in first..listed.size { rows[at] == listed[at] }
 
-const part_size = 1 << 18
-
-simd fn positions_of(objects: RankedSet, order: [u32]) -> List<u32> {
-  parts = parallel.filled_by(order.size.ceil_div(part_size), part => {
-    find_members(objects, order.chunk_up_to(part, part_size), u32(part * part_size))
+    fill_in(lookup, edit chunk)
   })
 
-  var positions = List.filled(objects.size, u32(0))
-  for part in parts {
-    for position in part { positions[objects.rank(order[position])] = position }
+  prove every source: u32 {
+    if bits.holds(trace.crossing, source) {
+      rows.get(bits.below(trace.crossing, source).size) is some(row)
+        and is_row_of(row, trace, source)
+    }
+  } by {
+    bits.is_listed(trace.crossing, source, 64 * trace.crossing.size)
   }
 
-  positions
+  aside = find_aside(trace, sources, rows)
+  Crossings { lookup, sources, rows, aside }
 }
 
-// Returns the positions of those objects in a part of the order that are in the set.
-simd fn find_members(objects: RankedSet, order: [u32], first: u32) -> List<u32> {
-  var positions = List<u32>(), found = [u32(0); 1024], position = first
-  for run in order.chunks(found.size) {
-    // Picking them out takes no branch.
-    var count = 0
-    for object in run {
-      found[count] = position
-      count += Int(objects.has(object))
-      position += 1
+simd fn fill_in(lookup: Lookup, edit rows: [Row]) {
+  claim every at in 0..rows.size { is_row_of(rows[at], lookup.trace, (old rows)[at]) }
+
+  for index in 0..rows.size {
+    invariant every at in 0..index { is_row_of(rows[at], lookup.trace, (old rows)[at]) }
+    invariant every at in index..rows.size { rows[at] == (old rows)[at] }
+
+    if index % run_size == 0 { lookup.prefetch(rows[index..].first_items(run_size)) }
+    rows[index] = row_for(lookup, rows[index])
+  }
+}
+
+inline fn row_for(lookup: Lookup, source: u32) -> Row {
+  spec trace = lookup.trace
+  claim is_row_of(result, trace, source)
+
+  spec (shallow, all, first) =
+    (trace.between(0, trace.shallow_count), trace.targets(source), trace.first_child(source))
+  var targets = lookup.targets(source), count = 0
+  var crossing = Crossing { target: 0, children_before: 0 }
+  proof marking.children_are_fresh(trace, source)
+
+  // The references so far, without those to shallow objects.
+  spec var kept: List<Object> = []
+  while targets.next() is some(target) {
+    invariant identical(targets.lookup, lookup) and targets.source == source and count >= 0
+    invariant with_all(shallow, all[..targets.followed]) == with_all(shallow, kept)
+    invariant if count == 0 { kept == trace.between(first, targets.child) }
+    invariant if count == 1 {
+      crossing.target < trace.order.size
+        and first + crossing.children_before <= targets.child
+        and kept == crossing.among_children(trace, source, targets.child)
     }
 
-    positions.extend(found[..count])
-  }
+    proof ideal.follow_once(shallow, all, targets.followed - 1)
+    if not target.is_child {
+      if target.position < lookup.trace.shallow_count {
+        prove shallow[target.position] == all[targets.followed - 1]
+        continue
+      }
 
-  positions
-}
-
-simd fn Crossings.fill_in(self, edit rows: [Row]) {
-  for first in 0..rows.size by run_size {
-    edit run = rows[first..].first_items(run_size)
-    @prefetch(run)
-    for edit row in run { row = @row_for(row) }
-  }
-}
-
-inline fn Crossings.row_for(self, source: u32) -> Row {
-  var row = in_heap, children_before = u32(0), count = 0
-  @each_target(source, (target, is_child) => {
-    if is_child {
-      children_before += 1
-    } else if target >= @trace.shallow_count {
-      row = Crossing { target, children_before }.row(source)
+      children_before = targets.child - lookup.trace.first_children[source]
+      crossing = Crossing { target: target.position, children_before }
       count += 1
     }
-  })
 
-  if count == 1 { row } else { in_heap }
+    proof ideal.follow_one_more(shallow, kept, trace.order[target.position])
+    spec kept = kept + [trace.order[target.position]]
+  }
+
+  prove all[..all.size] == all
+  prove if count == 1 { crossing.is_all_of(trace, source) } by {
+    unfold crossing.is_all_of(trace, source)
+  }
+
+  if count == 1 { crossing.row(source) } else { in_heap }
 }
 
-simd fn Crossings.find_aside(self) -> List<u8> {
-  var aside = List.filled(@trace.order.size / 8 + 8, u8(0)), index = 0
-  first_children = @trace.first_children[..]
-  bits.each_member(@trace.crossing, source => {
-    leads_back = Crossing.of(@rows[index], source) is some(crossing)
-      and first_children[crossing.target] <= source < first_children[crossing.target + 1]
-    aside[source / 8] |= u8(not leads_back) << (source % 8)
-    index += 1
-  })
+simd fn find_aside(trace: Trace, sources: RankedSet, rows: [Row]) -> List<u8> {
+  proved require identical(sources.members, trace.crossing) and are_rows(rows, trace)
+  claim every source in 0..trace.order.size { is_aside_if_needed(result, trace, source) }
+
+  var aside = windows.empty(64 * trace.crossing.size)
+  for index, word in trace.crossing {
+    invariant every source in 0..min(64 * index, trace.order.size) {
+      is_aside_if_needed(aside, trace, source)
+    }
+
+    var rest = word, window = u64(0)
+    while rest != 0 {
+      invariant every k in 0..64 { has_bit(word, k) or not has_bit(rest, k) }
+      invariant every k in 0..64 {
+        has_bit(rest, k)
+          or has_bit(window, k)
+          or not has_bit(word, k)
+          or leads_only_back(trace, 64 * index + k)
+      }
+
+      bit = masks.first_set_bit(rest)
+      source = u32(64 * index + bit)
+      prove bits.holds(trace.crossing, source)
+      window = bits.with_bit(window, bit, not is_back(rows[sources.rank(source)], trace, source))
+      rest = masks.clear_first_set_bit(rest)
+    }
+
+    windows.store(edit aside, 8 * index, window)
+  }
 
   aside
+}
+
+inline fn is_back(row: Row, trace: Trace, source: u32) -> Bool {
+  proved require is_row_of(row, trace, source)
+  claim if result and source < trace.order.size { leads_only_back(trace, source) }
+
+  crossing = Crossing.of(row, source) else return false
+  proof if source < trace.order.size { leads_only_there(trace, source, crossing) }
+  proof unfold leads_only_back(trace, source)
+  trace.first_children[crossing.target] <= source < trace.first_children[crossing.target + 1]
+}
+
+pub proof fn leads_only_there(trace: Trace, source: Int, crossing: Crossing) {
+  require 0 <= source < trace.order.size, crossing.is_all_of(trace, source)
+  claim leads_only_to(trace, source, crossing.target)
+
+  unfold crossing.is_all_of(trace, source)
+  marking.children_are_fresh(trace, source)
+  first = trace.first_child(source)
+  end = trace.first_child(source + 1)
+  prove trace.children(source)
+    == trace.between(first, first + crossing.children_before)
+      + trace.between(first + crossing.children_before, end)
+  prove every object in trace.targets(source) {
+    with_all(trace.between(0, trace.shallow_count), trace.targets(source)).has(object)
+  }
+}
+
+// An object with no cross reference to a deep object only refers to shallow ones and its children.
+pub proof fn leads_nowhere_else(trace: Trace, source: Int) {
+  require 0 <= source < trace.order.size, not trace.is_crossing(source)
+  claim every index, object in trace.targets(source) {
+    trace.between(0, trace.shallow_count).has(object) or trace.children(source).has(object)
+  } by {
+    marking.children_are_fresh(trace, source)
+    unfold ideal.revisits(trace.heap, source, object)
+    if trace.order[..trace.first_child(source)].has(object) {
+      prove with_all(trace.order[..trace.first_child(source)], trace.targets(source)[..index])
+        .has(object)
+      prove ideal.revisits(trace.heap, source, object)
+    }
+  }
 }
 
 // Returns a bit for each of these positions that may have a cross reference to a deep object, other
 // than its parent.
 pub inline fn Crossings.leading_aside(self, first: u32, size: u32) -> u64 {
+  spec trace = @lookup.trace
   require size <= 56
-
-  (@aside.load_le64(first / 8) >> (first % 8)) & ((u64(1) << size) - 1)
-}
-
-// About as many positions as it's worth calling `prefetch` for.
-pub const run_size = 128
-
-// Starts loading what `each_target` will need for these positions.
-pub simd fn Crossings.prefetch(self, positions: [u32]) {
-  order = @trace.order[..]
-  for position in positions {
-    order.prefetch(position)
-    @trace.first_children.prefetch(position)
+  claim every k in 0..64 { k < size or not has_bit(result, k) }
+  claim every source in first..min(first + size, trace.order.size) {
+    has_bit(result, source - first)
+      or not trace.is_crossing(source)
+      or leads_only_back(trace, source)
   }
 
-  for position in positions {
-    @heap.prefetch_object(order[position])
-    order.prefetch(@trace.first_children[position])
-  }
-
-  for position in positions { @heap.prefetch_references(order[position]) }
-  for position in positions {
-    for object in @heap.references(order[position]).first_items(4) {
-      @shared_positions.prefetch(@shared.rank(object))
-    }
-  }
-}
-
-// Calls `visit` with the position that each of an object's references leads to, and with whether
-// it's the reference that discovered a child.
-pub inline fn Crossings.each_target(self, position: u32, visit: fn(u32, Bool)) {
-  var child = @trace.first_children[position]
-  end = @trace.first_children[position + 1]
-  @heap.each_target(@trace.order[position], object => {
-    if child < end and @trace.order[child] == object {
-      visit(child, true)
-      child += 1
-    } else {
-      visit(@shared_positions[@shared.rank(object)], false)
-    }
-  })
+  bits.part_of(windows.load(@aside, first / 8), first % 8, size)
 }
 
 // Returns whether the object at a position has any cross reference to a deep object.
-pub inline fn Crossings.has(self, position: u32) -> Bool { @sources.has(position) }
+pub inline fn Crossings.has(self, position: u32) -> Bool {
+  claim result == @lookup.trace.is_crossing(position)
 
-// Returns that reference, or none if it takes `each_target` to find them all.
+  @sources.has(position)
+}
+
+// Returns that reference, or none if it takes the lookup to find them all.
 pub inline fn Crossings.only(self, position: u32) -> Crossing? {
+  claim if result is some(crossing) and @lookup.trace.is_crossing(position) {
+    crossing.is_all_of(@lookup.trace, position)
+  }
+
   Crossing.of(@rows[@sources.rank(position)], position)
 }
 
 // Returns whether an object refers to its parent.
 pub inline fn Crossings.leads_back(self, position: u32, parent: u32) -> Bool {
-  if parent >= @trace.shallow_count {
+  trace = @lookup.trace
+  if parent >= trace.shallow_count {
     if not @has(position) { return false }
     if @only(position) is some(crossing) { return crossing.target == parent }
   }
 
-  @heap.refers_to(@trace.order[position], @trace.order[parent])
+  @lookup.heap.refers_to(trace.order[position], trace.order[parent])
 }

@@ -85,13 +85,6 @@ pub inline fn Heap.references(self, object: Object) -> [Object] {
   @targets[@starts[object]..@starts[Int(object) + 1]]
 }
 
-// Calls `visit` with each object that this one refers to, in the order that a scan follows them.
-pub inline fn Heap.each_target(self, object: Object, visit: fn(Object)) {
-  class_object = @class_object(object)
-  if class_object != missing { visit(class_object) }
-  for target in @references(object) { visit(target) }
-}
-
 pub inline fn Heap.refers_to(self, object: Object, target: Object) -> Bool {
   claim result == @targets_of(object).has(target)
 

@@ -153,7 +153,7 @@ fn written(heap: Heap) -> Text {
   var text = "{heap.roots} {heap.reference_count} {heap.dangling_count}"
   for object in u32(0)..u32(heap.object_count) {
     text.add("\n{heap.address_text(object)} {heap.class_name(heap.class(object))}")
-    heap.each_target(object, target => text.add(" {target}"))
+    text.add(" {heap.class_object(object)} {heap.references(object)}")
   }
 
   text

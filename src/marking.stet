@@ -3,6 +3,8 @@
 // The workers share one queue of discovered objects, which starts with the roots. So objects are
 // scanned in the same breadth-first order however many workers there are. The heap is traced once
 // to find that order, and each number of workers is then timed over the trace.
+part proofs/marking
+
 import ./address_index { missing }
 import ./bits
 import ./heap { Heap, LiveClasses, Object }
@@ -506,6 +508,31 @@ spec fn has_grown(before: [u64], after: [u64]) -> Bool {
   every object: Object {
     if bits.holds(before, object) { bits.holds(after, object) }
   }
+}
+
+// Returns the objects from one position up to another.
+pub spec fn Trace.between(self, first: Int, end: Int) -> [Object] {
+  if 0 <= first <= end <= @order.size { @order[first..end] } else { [] }
+}
+
+// Returns the position of this one's first child, which is how many were discovered before its
+// scan.
+pub spec fn Trace.first_child(self, position: Int) -> Int { @first_children.get(position) else 0 }
+
+pub spec fn Trace.children(self, position: Int) -> [Object] {
+  @between(@first_child(position), @first_child(position + 1))
+}
+
+pub spec fn Trace.targets(self, position: Int) -> [Object] {
+  if 0 <= position < @order.size { @heap.targets_of(@order[position]) } else { [] }
+}
+
+pub spec fn Trace.is_crossing(self, position: Int) -> Bool {
+  0 <= position <= u32.max_value() and bits.holds(@crossing, u32(position))
+}
+
+pub spec fn Trace.is_parent(self, parent: Int, child: Int) -> Bool {
+  0 <= parent < @order.size and @first_child(parent) <= child < @first_child(parent + 1)
 }
 
 // Returns the position that this one was discovered through, unless it's a root.

@@ -4,7 +4,8 @@
 // positions. A span's children are a span too. So unless some of them are marked already, or a
 // cross reference would discover something, several objects are scanned in one step.
 import masks
-import ./crossings { Crossings, run_size }
+import ./crossings { Crossings }
+import ./lookup { run_size }
 import ./marking { Trace }
 import ./timing { Stopwatch, Timing, Workers }
 
@@ -273,7 +274,8 @@ simd fn Mark.scan_one(edit self, position: u32) {
     if @loaded_ahead == 0 { @load_ahead() }
     @loaded_ahead -= 1
     crossings = @crossings
-    crossings.each_target(position, (target, is_child) => @discover(target, is_child))
+    var targets = crossings.lookup.targets(position)
+    while targets.next() is some(target) { @discover(target.position, target.is_child) }
   }
 }
 
@@ -287,7 +289,7 @@ fn Mark.load_ahead(edit self) {
     }
   }
 
-  @crossings.prefetch(positions[..count])
+  @crossings.lookup.prefetch(positions[..count])
   @loaded_ahead = max(count, step_size)
 }
 

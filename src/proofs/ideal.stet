@@ -232,3 +232,23 @@ pub proof fn revisit_is_found(heap: Heap, scan: Int, target: Object, later: Int)
   prove Mark { heap }.found(scan + 1).has(target)
   found_grows(Mark { heap }, scan + 1, later)
 }
+
+pub proof fn follows_in_order(known: [Object], targets: [Object], count: Int) {
+  require 0 <= count <= targets.size
+  decreases targets.size - count
+  claim with_all(known, targets[..count]).is_prefix_of(with_all(known, targets))
+
+  if count < targets.size {
+    follow_once(known, targets, count)
+    follows_in_order(known, targets, count + 1)
+  } else {
+    prove targets[..count] == targets
+  }
+}
+
+pub proof fn follow_one_more(known: [Object], targets: [Object], target: Object) {
+  claim with_all(known, targets + [target]) == with_one(with_all(known, targets), target)
+
+  unfold fresh(known, targets + [target])
+  prove (targets + [target])[..targets.size] == targets
+}
