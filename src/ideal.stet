@@ -68,6 +68,22 @@ pub spec fn revisits(heap: Heap, scan: Int, target: Object) -> Bool {
   }
 }
 
+// `busy` and `idle` count one for each worker in each tick.
+pub spec data Tally { ticks: Int = 0, busy: Int = 0, idle: Int = 0 }
+
+// Counts the ticks that are left after some scans, one at a time. In each, every worker takes an
+// object if one was waiting when the tick began, and is otherwise idle.
+pub spec fn Mark.tally(self, workers: Int, scans: Int) -> Tally {
+  opaque
+
+  decreases @order().size - scans
+
+  busy = min(workers, @found(scans).size - scans)
+  if busy <= 0 or scans >= @order().size { return Tally {} }
+  later = @tally(workers, scans + busy)
+  Tally { ticks: later.ticks + 1, busy: later.busy + busy, idle: later.idle + (workers - busy) }
+}
+
 pub spec fn is_distinct(objects: [Object]) -> Bool {
   every i in 0..objects.size {
     every j in 0..i { objects[i] != objects[j] }
@@ -110,6 +126,23 @@ pub proof fn scans_reachable_once(mark: Mark) {
     if mark.reaches(mark.heap.roots, object) { mark.order().has(object) }
   } by {
     stays_inside(mark, mark.heap.roots, mark.order(), object)
+  }
+}
+
+// A worker is busy once for each object that's scanned, and is idle for the rest of its ticks.
+pub proof fn ticks_add_up(mark: Mark, workers: Int, scans: Int) {
+  spec tally = mark.tally(workers, scans)
+
+  require workers > 0, 0 <= scans <= mark.order().size
+  decreases mark.order().size - scans
+
+  claim tally.busy == mark.order().size - scans
+  claim tally.busy + tally.idle == tally.ticks * workers
+
+  unfold mark.tally(workers, scans)
+  found_in_order(mark, scans)
+  if scans < mark.order().size {
+    ticks_add_up(mark, workers, min(scans + workers, mark.found(scans).size))
   }
 }
 

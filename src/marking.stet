@@ -10,7 +10,7 @@ import ./bits
 import ./heap { Heap, LiveClasses, Object }
 import ./ideal { Mark, is_distinct, with_all, with_one }
 import ./scout { Trails, is_trailhead }
-import ./timing { Stopwatch, Timing, Workers }
+import ./timing { Stopwatch, Timing, Workers, are_timings }
 
 // What a mark did, in 8 bytes for each object. A *position* is an index into `order`. An object's
 // *children* are the objects that scanning it discovered, so a trace is also a forest. The roots
@@ -553,15 +553,34 @@ pub inline fn Trace.each_tick(self, workers: Int, on_tick: fn(Int, Int)) {
 
 // Returns the mark's timing for each number of workers.
 pub fn Trace.timings(self, counts: [Workers]) -> List<Timing> {
-  var stopwatch = Stopwatch.new(counts)
-  for part in @first_children[..@order.size].chunks(4096) { stopwatch.advance(part) }
+  claim are_timings(result, Mark { heap: @heap }, counts)
+
+  var stopwatch = Stopwatch.new(proof_only(Mark { heap: @heap }), counts)
+  while stopwatch.scanned < @order.size {
+    invariant stopwatch.scanned <= @order.size
+
+    stopwatch.advance(@first_children[stopwatch.scanned..@order.size].first_items(4096))
+  }
+
   stopwatch.timings()
 }
 
 // Returns the number of objects on the longest path that the mark follows, which is how many ticks
 // it takes with any number of workers to spare.
 pub fn Trace.depth(self) -> Int {
-  var ticks = 0
-  @each_tick(@order.size, (_, _) => { ticks += 1 })
+  spec mark = Mark { heap: @heap }
+  claim result == mark.tally(@order.size, 0).ticks
+
+  var ticks = 0, scanned = 0
+  while scanned < @order.size {
+    invariant 0 <= scanned <= @order.size
+    invariant ticks + mark.tally(@order.size, scanned).ticks == mark.tally(@order.size, 0).ticks
+
+    proof ideal.found_in_order(mark, scanned)
+    proof ideal.tick_once(mark, @order.size, scanned)
+    (ticks, scanned) = (ticks + 1, @first_children[scanned])
+  }
+
+  proof unfold mark.tally(@order.size, scanned)
   ticks
 }

@@ -5,6 +5,7 @@
 // cross reference would discover something, several objects are scanned in one step.
 import masks
 import ./crossings { Crossings }
+import ./ideal
 import ./lookup { run_size }
 import ./marking { Trace }
 import ./timing { Stopwatch, Timing, Workers }
@@ -64,7 +65,7 @@ pub fn run(
   var mark = Mark {
     trace,
     crossings,
-    stopwatch: Stopwatch.new(counts),
+    stopwatch: Stopwatch.new(proof_only(ideal.Mark { heap: trace.heap }), counts),
     marked: List.filled(size / 8 + 16, 0),
   }
 

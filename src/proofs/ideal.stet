@@ -252,3 +252,47 @@ pub proof fn follow_one_more(known: [Object], targets: [Object], target: Object)
   unfold fresh(known, targets + [target])
   prove (targets + [target])[..targets.size] == targets
 }
+
+pub proof fn tick_once(mark: Mark, workers: Int, scans: Int) {
+  spec after = min(scans + workers, mark.found(scans).size)
+
+  require workers > 0, 0 <= scans < mark.found(scans).size
+
+  claim mark.tally(workers, scans).ticks == 1 + mark.tally(workers, after).ticks
+  claim after <= mark.order().size
+
+  unfold mark.tally(workers, scans)
+  found_in_order(mark, scans)
+}
+
+// Several ticks can be taken at once if there's enough to do at the start of each.
+pub proof fn tick_busily(mark: Mark, workers: Int, scans: Int, ticks: Int) {
+  spec after = scans + ticks * workers
+
+  require workers > 0, 0 <= scans <= mark.order().size, ticks >= 0
+  require every at in scans..after - workers + 1 { mark.found(at).size - at >= workers }
+  decreases ticks
+
+  claim mark.tally(workers, scans).ticks == ticks + mark.tally(workers, after).ticks
+  claim after <= mark.order().size
+
+  if ticks > 0 {
+    tick_once(mark, workers, scans)
+    tick_busily(mark, workers, scans + workers, ticks - 1)
+  }
+}
+
+pub proof fn tick_through_queue(mark: Mark, workers: Int, scans: Int, ticks: Int) {
+  spec after = scans + ticks * workers
+
+  require workers > 0, 0 <= scans <= mark.order().size, ticks >= 0, after <= mark.found(scans).size
+
+  claim mark.tally(workers, scans).ticks == ticks + mark.tally(workers, after).ticks
+  claim after <= mark.order().size
+
+  prove every at in scans..after - workers + 1 { mark.found(at).size - at >= workers } by {
+    found_grows(mark, scans, at)
+  }
+
+  tick_busily(mark, workers, scans, ticks)
+}
