@@ -61,6 +61,8 @@ fn try_shortcuts(
   long_paths: Paths,
   request: Request,
 ) -> List<Trial> {
+  proved require identical(crossings.lookup.trace, trace)
+
   sets = shortcuts.propose(trace, crossings, long_paths, request.links, request.min_chain)
 
   // The largest sets take longest, so they go first.

@@ -247,7 +247,7 @@ inline fn is_back(row: Row, trace: Trace, source: u32) -> Bool {
 
 pub proof fn leads_only_there(trace: Trace, source: Int, crossing: Crossing) {
   require 0 <= source < trace.order.size, crossing.is_all_of(trace, source)
-  claim leads_only_to(trace, source, crossing.target)
+  claim crossing.target < trace.order.size and leads_only_to(trace, source, crossing.target)
 
   unfold crossing.is_all_of(trace, source)
   marking.children_are_fresh(trace, source)

@@ -3,16 +3,32 @@
 // This works on the positions of the first mark's trace, and its queue holds *spans* of consecutive
 // positions. A span's children are a span too. So unless some of them are marked already, or a
 // cross reference would discover something, several objects are scanned in one step.
+part proofs/rerun
+
 import masks
-import ./crossings { Crossings }
-import ./ideal
+import ./crossings {
+  Crossing, Crossings, leads_nowhere_else, leads_only_back, leads_only_there, leads_only_to,
+}
+import ./heap { Object }
+import ./ideal { Link, Mark, with_all, with_one }
 import ./lookup { run_size }
 import ./marking { Trace }
-import ./timing { Stopwatch, Timing, Workers }
+import ./spans as queue { Span, has_parents, is_next, is_queue }
+import ./timing { Stopwatch, Timing, Workers, are_discovered, are_timings }
+import ./windows
 
 // An extra reference from a root, which is followed after the root's own. Its ends are positions.
 // `steps` is how many references the mark would otherwise follow to get from one to the other.
 pub data Shortcut { from: u32, to: u32, steps: Int }
+
+// The ideal mark of the trace's heap, with these shortcuts added to it.
+pub spec fn with_shortcuts(trace: Trace, shortcuts: [Shortcut]) -> Mark {
+  Mark { heap: trace.heap, links: shortcuts.map(shortcut => shortcut.link(trace)) }
+}
+
+pub spec fn Shortcut.link(self, trace: Trace) -> Link {
+  Link { from: trace.order.get(@from) else 0, to: trace.order.get(@to) else 0 }
+}
 
 // The most objects that are scanned in one step, and the most children that they can have.
 const step_size = 16
@@ -20,19 +36,15 @@ const most_children = 32
 
 const log_size = 4096
 
-// Some objects that were discovered through their parents, so those are marked. If `size` is 0,
-// it's instead the one at `first`, which was discovered some other way.
-data Span { first: u32, size: u32 }
-
 // What changes at every step.
 data Progress {
-  head: Size = 0,  // The queue is this part of `Mark.spans`.
+  head: Size = 0,  // The queue is this part of `Rerun.spans`.
   tail: Size = 0,
   logged: Size = 0,
   discovered: u32 = 0,
 }
 
-type Mark {
+type Rerun {
   trace: read Trace,
   crossings: read Crossings,
   stopwatch: Stopwatch,
@@ -48,6 +60,10 @@ type Mark {
 
   // How many objects had been discovered before each of the latest scans, which haven't been timed.
   log: List<u32> = List.filled(log_size + step_size, 0),
+
+  // The objects that have been discovered, and how many of them have left the queue.
+  found: ProofOnly<List<Object>> = proof_only([]),
+  taken: ProofOnly<Int> = proof_only(0),
 }
 
 // Returns the mark's timing for each number of workers.
@@ -57,62 +73,129 @@ pub fn run(
   shortcuts: [Shortcut],
   counts: [Workers],
 ) -> List<Timing> {
+  spec mark = with_shortcuts(trace, shortcuts)
+  proved require identical(crossings.lookup.trace, trace)
+
+  claim are_timings(result, mark, counts)
+
+  // That mark scans the same objects as the first, once each.
+  claim ideal.is_distinct(mark.order())
+    and every object: Object { mark.order().has(object) == trace.order.has(object) }
+  claim every timed in result { timed.busy == trace.order.size }
+  claim every shortcut in shortcuts { shortcut.from < trace.root_count }
+
   size = trace.order.size
   if shortcuts.any(shortcut => shortcut.from >= trace.root_count or shortcut.to >= size) {
     panic("a shortcut leads from a root to a reachable object")
   }
 
-  var mark = Mark {
+  var rerun = Rerun {
     trace,
     crossings,
-    stopwatch: Stopwatch.new(proof_only(ideal.Mark { heap: trace.heap }), counts),
-    marked: List.filled(size / 8 + 16, 0),
+    stopwatch: Stopwatch.new(proof_only(mark), counts),
+    marked: windows.empty(size),
   }
 
-  mark.scan_roots(shortcuts)
-  mark.scan_queue()
-  mark.time_log()
-
-  mark.settle()
-  if mark.settled != size or mark.progress.discovered != size {
-    panic("a shortcut changed what's reachable")
+  proof queue.is_empty(rerun.spans[..0], trace, [], 0)
+  proof marking.children_in_order(trace, 0, 0)
+  prove every at, shortcut in shortcuts {
+    trace.between(0, trace.root_count)[shortcut.from] == mark.links[at].from
   }
 
-  timings = mark.stopwatch.timings()
-  if timings.any(timed => timed.busy != size) { panic("a mark scans each reachable object once") }
-  timings
+  rerun.scan_roots(shortcuts)
+  rerun.scan_queue()
+  rerun.time_log()
+  proof queue.is_empty(rerun.queued(), trace, rerun.found, rerun.taken)
+  proof ideal.found_in_order(mark, rerun.scans())
+  proof ideal.scans_the_same(mark)
+  prove every workers in counts { mark.tally(workers, 0).busy == size } by {
+    ideal.ticks_add_up(mark, workers, 0)
+  }
+
+  rerun.stopwatch.timings()
 }
 
-fn Mark.scan_roots(edit self, shortcuts: [Shortcut]) {
-  root_count = u32(@trace.root_count)
-  for root in u32(0)..root_count { @discover(root, is_child: true) }
-  @progress.head = @progress.tail
+fn Rerun.scan_roots(edit self, shortcuts: [Shortcut]) {
+  spec trace = old @trace
+  spec mark = old @stopwatch.mark
+  proved require @is_sound() and @found.size == 0 and @scans() == 0
+  proved require identical(mark, with_shortcuts(trace, shortcuts))
+  proved require every shortcut in shortcuts {
+    shortcut.from < trace.root_count and shortcut.to < trace.order.size
+  }
 
-  by_root = shortcuts.sorted_by(shortcut => shortcut.from)
-  var unused = by_root[..]
+  claim @is_between_spans() and @is_part_of(old self)
+
+  root_count = u32(@trace.root_count)
+  proof starts_with_roots(mark, trace)
+  prove has_parents(trace, @found, 0, root_count) by {
+    prove every parent in 0..trace.order.size { trace.first_child(parent) >= root_count } by {
+      marking.children_in_order(trace, parent, parent)
+    }
+  }
+
+  proof follow_unmarked(trace, @found, 0, root_count)
+  @discover_children(0, root_count)
+  (@progress.head, @taken) = (@progress.tail, proof_only(root_count))
+  proof queue.is_empty(@queued(), trace, @found, @taken)
+
+  by_root = shortcuts.group_by(shortcut => shortcut.from)
   for root in u32(0)..root_count {
+    invariant @is_sound() and @is_part_of(old self) and @taken == root_count
+    invariant @scans() == root and @found == mark.found(root)
+
+    spec own = shortcuts.filter(shortcut => shortcut.from == root)
+    proof ideal.found_grows(mark, 0, root)
+    prove @found[root] == trace.order[root]
+    proof scan_root(trace, shortcuts, root)
     @scan_one(root)
-    while unused.first() is some(shortcut) and shortcut.from == root {
-      @discover(shortcut.to, is_child: false)
-      unused = unused[1..]
+    if by_root.get(root) is some(group) {
+      prove group == own
+      @follow_shortcuts(group)
+    } else {
+      proof filter_none(shortcuts, shortcut => shortcut.from == root)
     }
   }
 }
 
-fn Mark.scan_queue(edit self) {
+fn Rerun.follow_shortcuts(edit self, shortcuts: [Shortcut]) {
+  spec targets = shortcuts.map(shortcut => shortcut.link(old @trace).to)
+  proved require @is_sound() and every shortcut in shortcuts { shortcut.to < @trace.order.size }
+  claim @has_found(old self, with_all(old @found, targets))
+
+  for index, shortcut in shortcuts {
+    invariant @has_found(old self, with_all(old @found, targets[..index]))
+
+    proof ideal.follow_once(old @found, targets, index)
+    @discover(shortcut.to, is_child: false)
+  }
+
+  prove targets[..targets.size] == targets
+}
+
+fn Rerun.scan_queue(edit self) {
+  proved require @is_between_spans()
+  claim @is_between_spans() and @is_part_of(old self) and @progress.head == @progress.tail
+
   while @progress.head < @progress.tail {
+    invariant @is_between_spans() and @is_part_of(old self)
+
     if @progress.logged >= log_size { @time_log() }
     if @progress.tail + step_size > @spans.size { @make_room() }
 
     if @has_marked_shallow() {
+      spec scans = @scans()
       @progress = scan_quickly(
         @trace.first_children,
         @crossings,
+        proof_only(@stopwatch),
         @progress,
         edit @spans,
         edit @marked,
         edit @log,
       )
+      (@found, @taken) = (proof_only(@stopwatch.mark.found(@scans())), proof_only(@scans()))
+      proof ideal.found_grows(@stopwatch.mark, scans, @scans())
       if @progress.head == @progress.tail { break }
     }
 
@@ -124,15 +207,53 @@ fn Mark.scan_queue(edit self) {
 simd fn scan_quickly(
   first_children: [u32],
   crossings: Crossings,
+  stopwatch: ProofOnly<Stopwatch>,
   start: Progress,
   edit spans: [Span],
   edit marked: [u8],
   edit log: [u32],
 ) -> Progress {
+  spec trace = crossings.lookup.trace
+  spec mark = stopwatch.mark
+  spec timed = stopwatch.scanned
   require log.size == log_size + step_size, start.tail <= spans.size
+  proved require identical(first_children, trace.first_children) and is_rerun(mark, trace)
+  proved require timed + start.logged >= trace.root_count
+    and has_all_before(trace, mark.found(timed + start.logged), trace.shallow_count)
+  proved require is_logged(log, start.logged, mark, timed)
+  proved require holds_mark(
+    spans,
+    marked,
+    start,
+    trace,
+    mark.found(timed + start.logged),
+    timed + start.logged,
+  )
+  claim is_logged(log, result.logged, mark, timed) and result.logged >= start.logged
+  claim holds_mark(
+    spans,
+    marked,
+    result,
+    trace,
+    mark.found(timed + result.logged),
+    timed + result.logged,
+  )
 
   var head = start.head, tail = start.tail, logged = start.logged, discovered = start.discovered
   while head < tail and tail + 3 < spans.size and logged < log_size {
+    spec scans = timed + logged
+    spec found = mark.found(timed + logged)
+
+    invariant is_logged(log, logged, mark, timed) and logged >= start.logged
+    invariant holds_mark(
+      spans,
+      marked,
+      Progress { head, tail, logged, discovered },
+      trace,
+      found,
+      scans,
+    )
+
     Span { first, size } = spans[head]
     if size > step_size or Int(first) + step_size >= first_children.size { break }
 
@@ -141,41 +262,91 @@ simd fn scan_quickly(
     count = ahead[max(size, 1)] - first_child
     if count > most_children { break }
 
+    spec rest = spans[head + 1..tail]
+    proof queue.pop(spans[head..tail], trace, found, scans)
+    prove spans[head..tail][1..] == rest
+    proof ideal.found_grows(mark, timed + start.logged, scans)
+    prove has_all_before(trace, found, trace.shallow_count)
+
     // A list's next nodes come a little later in the trace.
     first_children.prefetch(Int(first_child) + 128)
-    window = marked.load_le64(first_child / 32 * 4)
-    children = ((u64(1) << count) - 1) << (first_child % 32)
+    window = windows.load(marked, first_child / 32 * 4)
+    children = windows.run(first_child % 32, count)
     if size > 0 {
-      if (window & children) != 0 or not lead_nowhere_new(crossings, marked, first, size) { break }
+      if (window & children) != 0
+          or not lead_nowhere_new(crossings, marked, proof_only(found), first, size) {
+        break
+      }
 
-      marked.store_le64(first_child / 32 * 4, window | children)
+      proof are_all_unmarked(marked, window, children, first_child, count)
+      proof scan_all_together(mark, trace, scans, first, size)
+      proof is_between(trace, first_child, first_child + count)
+      mark_run(edit marked, window, children, first_child, proof_only(count))
       log_step(ahead, discovered, edit log[logged..logged + step_size])
-      spans[tail] = Span { first: first_child, size: count }
-      tail += Int(count > 0)
+      tail = push_children(edit spans, proof_only(head + 1), tail, Span {
+        first: first_child,
+        size: count,
+      })
+
+      proof queue_run(rest, trace, found, scans + size, Span { first: first_child, size: count })
       discovered += count
       logged += size
     } else {
       // This is how the mark goes up a doubly linked list.
       if not crossings.has(first) { break }
       crossing = crossings.only(first) else break
-      unmarked = children & ~window
       if crossing.target >= first { break }
-      earlier = unmarked & ((u64(1) << (crossing.children_before + first_child % 32)) - 1)
-      later = unmarked ^ earlier
-      if not (is_one_run(earlier) & is_one_run(later)) or is_marked(marked, crossing.target) {
+      prove crossing.children_before <= count by { unfold crossing.is_all_of(trace, first) }
+      before = windows.run(first_child % 32, crossing.children_before)
+      (earlier_run, later_run) = (before & ~window, children & ~before & ~window)
+      if not (is_one_run(earlier_run) & is_one_run(later_run))
+          or windows.has(marked, crossing.target) {
         break
       }
 
+      (earlier, later) = (span_of(earlier_run, first_child), span_of(later_run, first_child))
+      spec middle = first_child + crossing.children_before
+      spec target = Span { first: crossing.target, size: 0 }
+      prove every k in 0..64 {
+        has_bit(earlier_run, k) == (has_bit(before, k) and not has_bit(window, k))
+          and has_bit(later_run, k)
+            == (has_bit(children, k) and not has_bit(before, k) and not has_bit(window, k))
+      }
+
+      proof is_unmarked_run(
+        marked,
+        trace,
+        found,
+        window,
+        earlier_run,
+        earlier,
+        first_child / 32 * 32,
+        first_child,
+        middle,
+      )
+      proof is_unmarked_run(
+        marked,
+        trace,
+        found,
+        window,
+        later_run,
+        later,
+        first_child / 32 * 32,
+        middle,
+        first_child + count,
+      )
+      proof scan_upward(mark, trace, scans, first, crossing, earlier, later)
+      proof queue_three(rest, trace, found, scans + 1, earlier, target, later)
+
       first_children.prefetch(Int(first) - 128)
-      marked.store_le64(first_child / 32 * 4, window | children)
-      mark(edit marked, crossing.target)
+      mark_run(edit marked, window, children, first_child, proof_only(count))
+      windows.add(edit marked, crossing.target)
       log[logged] = discovered
-      spans[tail] = span_of(earlier, first_child)
-      tail += Int(earlier != 0)
+      tail = push_children(edit spans, proof_only(head + 1), tail, earlier)
       spans[tail] = Span { first: crossing.target, size: 0 }
-      spans[tail + 1] = span_of(later, first_child)
-      tail += 1 + Int(later != 0)
-      discovered += u32(unmarked.count_ones() + 1)
+      prove spans[head + 1..tail + 1] == rest + spans_of(earlier) + [target]
+      tail = push_children(edit spans, proof_only(head + 1), tail + 1, later)
+      discovered += earlier.size + later.size + 1
       logged += 1
     }
 
@@ -185,13 +356,74 @@ simd fn scan_quickly(
   Progress { head, tail, logged, discovered }
 }
 
+// Adds some children to the queue that begins at `head`, unless there are none, and returns its new
+// tail. It takes no branch.
+inline fn push_children(
+  edit spans: [Span],
+  head: ProofOnly<Int>,
+  tail: Size,
+  children: Span,
+) -> Size {
+  proved require 0 <= head <= tail
+  claim head <= result <= spans.size
+    and spans[head..result] == (old spans)[head..tail] + spans_of(children)
+
+  spans[tail] = children
+  tail + Int(children.size > 0)
+}
+
+// Marks `count` positions from `first` on, which are the bits of `run` in their window.
+inline fn mark_run(edit marked: [u8], window: u64, run: u64, first: u32, count: ProofOnly<Int>) {
+  proved require is_window(marked, window, first / 32 * 32) and is_run(run, first % 32, count)
+  claim every position: Int {
+    windows.holds(marked, position)
+      == (windows.holds(old marked, position) or first <= position < first + count)
+  }
+
+  prove every k in 0..64 {
+    has_bit(window | run, k) == (has_bit(window, k) or has_bit(run, k))
+  }
+
+  windows.store(edit marked, first / 32 * 4, window | run)
+}
+
 // Returns true if these objects' cross references to deep objects are known to lead only to marked
-// ones. Their parents have to be marked.
-inline fn lead_nowhere_new(crossings: Crossings, marked: [u8], first: u32, size: u32) -> Bool {
+// ones.
+inline fn lead_nowhere_new(
+  crossings: Crossings,
+  marked: [u8],
+  found: ProofOnly<List<Object>>,
+  first: u32,
+  size: u32,
+) -> Bool {
+  spec trace = crossings.lookup.trace
+  proved require are_marked(marked, trace, found)
+    and has_all_before(trace, found, trace.shallow_count)
+  proved require first + size <= trace.order.size and has_parents(trace, found, first, first + size)
+  claim if result { find_only_children(trace, found, first, size) }
+
   var aside = crossings.leading_aside(first, size)
+  prove every position in first..first + size {
+    has_bit(aside, position - first) or finds_only_children(trace, found, first, position)
+  } by {
+    if trace.is_crossing(position) {
+      finds_nothing_back(trace, found, first, position)
+    } else {
+      finds_nothing_aside(trace, found, first, position, 0)
+    }
+  }
+
   while aside != 0 {
-    crossing = crossings.only(first + u32(masks.first_set_bit(aside))) else return false
-    if not is_marked(marked, crossing.target) { return false }
+    invariant every k in size..64 { not has_bit(aside, k) }
+    invariant every position in first..first + size {
+      has_bit(aside, position - first) or finds_only_children(trace, found, first, position)
+    }
+
+    source = first + u32(masks.first_set_bit(aside))
+    crossing = crossings.only(source) else return false
+    if not windows.has(marked, crossing.target) { return false }
+    proof if trace.is_crossing(source) { leads_only_there(trace, source, crossing) }
+    proof finds_nothing_aside(trace, found, first, source, crossing.target)
     aside = masks.clear_first_set_bit(aside)
   }
 
@@ -199,7 +431,11 @@ inline fn lead_nowhere_new(crossings: Crossings, marked: [u8], first: u32, size:
 }
 
 // Returns whether the bits that are set are all next to each other.
-inline fn is_one_run(mask: u64) -> Bool { (((mask | (mask -% 1)) +% 1) & mask) == 0 }
+inline fn is_one_run(mask: u64) -> Bool {
+  claim if result { is_run(mask, mask.trailing_zeros() % 64, mask.count_ones()) }
+
+  (((mask | (mask -% 1)) +% 1) & mask) == 0
+}
 
 // Returns the span for a run of bits in the window that has this position.
 inline fn span_of(run: u64, position: u32) -> Span {
@@ -210,78 +446,177 @@ inline fn span_of(run: u64, position: u32) -> Span {
 // be negative, so the sums are meant to wrap.
 inline fn log_step(first_children: [u32], discovered: u32, edit log: [u32]) {
   require first_children.size >= step_size, log.size == step_size
+  claim every at in 0..step_size {
+    count = discovered + first_children[at] - first_children[0]
+    if 0 <= count <= u32.max_value() { log[at] == count }
+  }
 
   offset = discovered -% first_children[0]
   for index in 0..step_size { log[index] = first_children[index] +% offset }
 }
 
 // Scans up to a step's worth of the first span, whatever it holds.
-simd fn Mark.scan_span(edit self) {
-  edit span = @spans[@progress.head]
-  (first, first_children) = (span.first, @trace.first_children[span.first..])
-  were_children = span.size > 0
+simd fn Rerun.scan_span(edit self) {
+  spec trace = old @trace
+  spec mark = old @stopwatch.mark
+  spec scans = (old self).scans()
+  proved require @is_between_spans() and @progress.head < @progress.tail
+  claim @is_between_spans() and @is_part_of(old self)
+
+  were_children = @spans[@progress.head].size > 0
+  (first, size) = @take_step()
+  if were_children and @scan_together(first, size) { return }
+  for position in first..first + size {
+    invariant @is_sound() and @is_part_of(old self) and @taken == scans + size
+    invariant @scans() == scans + position - first and @found == mark.found(@scans())
+
+    proof ideal.found_grows(mark, scans, @scans())
+    prove mark.found(scans)[scans..scans + size][position - first] == trace.order[position]
+    prove @found[@scans()] == trace.order[position]
+    proof scan_without_links(mark, trace, @scans(), position)
+    @scan_one(position)
+  }
+}
+
+// Takes up to a step's worth from the first span. Returns its first position, and its size.
+inline fn Rerun.take_step(edit self) -> (u32, u32) {
+  proved require @is_sound() and @progress.head < @progress.tail
+  claim @is_sound()
+    and @is_part_of(old self)
+    and @scans() == (old self).scans()
+    and @found == old @found
+  claim 0 < result.1 <= step_size and @taken == old @taken + result.1
+  claim is_next(@trace, @found, old @taken, result.0, result.1)
+  claim if (old @spans)[old @progress.head].size > 0 {
+    has_parents(@trace, @found, result.0, result.0 + result.1)
+  }
+
+  spec before = @queued()
+  proof queue.pop(before, @trace, @found, @taken)
+  span = @spans[@progress.head]
+  first_children = @trace.first_children[span.first..]
   var size = min(max(span.size, 1), step_size)
   while size > 1 and first_children[size] - first_children[0] > most_children { size /= 2 }
   if span.size > size {
-    span = Span { first: first + size, size: span.size - size }
+    rest = Span { first: span.first + size, size: span.size - size }
+    @spans[@progress.head] = rest
+    proof queue.split(before, @trace, @found, @taken, size, rest)
+    prove @queued() == [rest] + before[1..]
+    prove @found[@taken..@taken + span.size][..size] == @trace.order[span.first..span.end()][..size]
   } else {
     @progress.head += 1
+    prove @queued() == before[1..]
   }
 
-  if were_children and @scan_together(first, size) { return }
-  for position in first..first + size { @scan_one(position) }
+  @taken = proof_only(@taken + size)
+  (span.first, size)
 }
 
 // Scans these objects if they discover all of their children and nothing else. Otherwise it does
 // nothing, and returns false.
-inline fn Mark.scan_together(edit self, first: u32, size: u32) -> Bool {
+inline fn Rerun.scan_together(edit self, first: u32, size: u32) -> Bool {
+  spec trace = old @trace
+  spec mark = old @stopwatch.mark
+  spec scans = (old self).scans()
+  proved require @is_sound() and @found == mark.found(scans) and scans >= trace.root_count
+  proved require 0 < size <= step_size and is_next(trace, @found, scans, first, size)
+  proved require has_parents(trace, @found, first, first + size)
+  claim @is_sound() and @is_part_of(old self) and @taken == old @taken
+  claim @scans() == (if result { scans + size } else { scans }) and @found == mark.found(@scans())
+
   ahead = @trace.first_children[first..]
   (first_child, count) = (ahead[0], ahead[size] - ahead[0])
   if count > most_children or ahead.size < step_size { return false }
 
-  window = @marked.load_le64(first_child / 32 * 4)
-  children = ((u64(1) << count) - 1) << (first_child % 32)
+  window = windows.load(@marked, first_child / 32 * 4)
+  children = windows.run(first_child % 32, count)
   if (window & children) != 0 { return false }
-  if not @is_caught_up(first)
-      and not (@has_marked_shallow() and lead_nowhere_new(@crossings, @marked, first, size)) {
+  if @is_caught_up(first) {
+    proof caught_up(trace, @found, first, size)
+  } else if not (@has_marked_shallow()
+      and lead_nowhere_new(@crossings, @marked, @found, first, size)) {
     return false
   }
 
-  @marked.store_le64(first_child / 32 * 4, window | children)
+  proof are_all_unmarked(@marked, window, children, first_child, count)
+  proof scan_all_together(mark, trace, scans, first, size)
+  proof is_between(trace, first_child, first_child + count)
   if @progress.logged >= log_size { @time_log() }
+  mark_run(edit @marked, window, children, first_child, proof_only(count))
   log_step(ahead, @progress.discovered, edit @log[@progress.logged..@progress.logged + step_size])
-  @progress.logged += size
   if count > 0 { @queue_children(first_child, count) }
+  @progress.logged += size
   true
 }
 
 // Until it has, there are cross references that only the heap has.
-inline fn Mark.has_marked_shallow(self) -> Bool { @settled >= @trace.shallow_count }
+inline fn Rerun.has_marked_shallow(self) -> Bool { @settled >= @trace.shallow_count }
 
-simd fn Mark.scan_one(edit self, position: u32) {
+simd fn Rerun.scan_one(edit self, position: u32) {
+  spec trace = old @trace
+  spec mark = old @stopwatch.mark
+  spec scans = (old self).scans()
+  proved require @is_sound() and @found == mark.found(scans) and scans < @found.size
+  proved require position < trace.order.size and @found[scans] == trace.order[position]
+  claim @is_sound() and @is_part_of(old self) and @taken == old @taken and @scans() == scans + 1
+  claim @found == with_all(old @found, trace.targets(position))
+
+  proof ideal.found_in_order(mark, scans)
   if @progress.logged >= log_size { @time_log() }
   @log[@progress.logged] = @progress.discovered
   @progress.logged += 1
 
   (first_child, end) = (@trace.first_children[position], @trace.first_children[position + 1])
+  proof marking.children_are_fresh(trace, position)
+  proof children_have_parents(trace, @found, position, position + 1)
   if @is_caught_up(position) or (@has_marked_shallow() and not @crossings.has(position)) {
-    for child in first_child..end { @discover(child, is_child: true) }
+    prove finds_only_children(trace, @found, position, position) by {
+      if first_child <= @settled {
+        caught_up(trace, @found, position, 1)
+      } else {
+        finds_nothing_aside(trace, @found, position, position, 0)
+      }
+    }
+
+    proof unfold finds_only_children(trace, @found, position, position)
+    proof follow_children(trace, @found, position)
+    @discover_children(first_child, end)
   } else if @has_marked_shallow() and @crossings.only(position) is some(crossing) {
+    proof follow_crossing(trace, @found, position, crossing)
     next_child = first_child + crossing.children_before
-    for child in first_child..next_child { @discover(child, is_child: true) }
+    @discover_children(first_child, next_child)
     @discover(crossing.target, is_child: false)
-    for child in next_child..end { @discover(child, is_child: true) }
+    @discover_children(next_child, end)
   } else {
-    if @loaded_ahead == 0 { @load_ahead() }
-    @loaded_ahead -= 1
-    crossings = @crossings
-    var targets = crossings.lookup.targets(position)
-    while targets.next() is some(target) { @discover(target.position, target.is_child) }
+    @look_up(position)
   }
 }
 
+// Follows an object's references in the heap.
+inline fn Rerun.look_up(edit self, position: u32) {
+  spec trace = old @trace
+  spec all = (old @trace).targets(position)
+  proved require @is_sound()
+    and has_parents(trace, @found, trace.first_child(position), trace.first_child(position + 1))
+  claim @has_found(old self, with_all(old @found, all))
+
+  if @loaded_ahead == 0 { @load_ahead() }
+  @loaded_ahead -= 1
+  crossings = @crossings
+  var targets = crossings.lookup.targets(position)
+  while targets.next() is some(target) {
+    invariant identical(targets.lookup, crossings.lookup) and targets.source == position
+    invariant @has_found(old self, with_all(old @found, all[..targets.followed]))
+
+    proof ideal.follow_once(old @found, all, targets.followed - 1)
+    @discover(target.position, target.is_child)
+  }
+
+  prove all[..all.size] == all
+}
+
 // Where one object has to be looked up in the heap, the next ones in the queue usually do too.
-fn Mark.load_ahead(edit self) {
+fn Rerun.load_ahead(edit self) {
   var positions = [u32(0); run_size], count = 0
   for span in @spans[@progress.head..@progress.tail].first_items(run_size) {
     for position in span.first..span.first + min(max(span.size, 1), u32(run_size - count)) {
@@ -296,63 +631,95 @@ fn Mark.load_ahead(edit self) {
 
 // Returns whether everything is marked that the first mark had discovered when it got to this
 // position. Its cross references found nothing new then, and so they can't now.
-inline fn Mark.is_caught_up(edit self, position: u32) -> Bool {
-  @settle()
+inline fn Rerun.is_caught_up(edit self, position: u32) -> Bool {
+  proved require @is_sound()
+  claim @has_found(old self, old @found) and result == (@trace.first_child(position) <= @settled)
+
+  @settled = windows.first_missing(@marked, @settled)
   @trace.first_children[position] <= @settled
 }
 
-inline fn Mark.settle(edit self) {
-  var word = Int(@settled / 64)
-  while @marked.load_le64(8 * word) == u64.max_value() { word += 1 }
-  @settled = u32(64 * word + (~@marked.load_le64(8 * word)).trailing_zeros())
+inline fn Rerun.discover_children(edit self, first: u32, end: u32) {
+  spec children = (old @trace).between(first, end)
+  proved require @is_sound()
+    and first <= end <= @trace.order.size
+    and has_parents(@trace, @found, first, end)
+  claim @has_found(old self, with_all(old @found, children))
+
+  for child in first..end {
+    invariant @has_found(old self, with_all(old @found, children[..child - first]))
+
+    proof ideal.follow_once(old @found, children, child - first)
+    @discover(child, is_child: true)
+  }
+
+  prove children[..end - first] == children
 }
 
-inline fn is_marked(marked: [u8], position: u32) -> Bool {
-  ((marked.load_le32(position / 32 * 4) >> (position % 32)) & 1) != 0
+inline fn Rerun.discover(edit self, position: u32, is_child: Bool) {
+  proved require @is_sound() and position < @trace.order.size
+  proved require if is_child { has_parents(@trace, @found, position, position + 1) }
+  claim @has_found(old self, with_one(old @found, @trace.order[position]))
+
+  if windows.has(@marked, position) { return }
+  windows.add(edit @marked, position)
+  proof is_between(@trace, position, position + 1)
+  prove @trace.between(position, position + 1) == [@trace.order[position]]
+  if is_child { @queue_children(position, 1) } else { @enqueue(Span { first: position, size: 0 }) }
 }
 
-inline fn mark(edit marked: [u8], position: u32) {
-  marked.store_le64(
-    position / 32 * 4,
-    marked.load_le64(position / 32 * 4) | (u64(1) << (position % 32)),
-  )
-}
+inline fn Rerun.queue_children(edit self, first: u32, size: u32) {
+  spec span = Span { first, size }
+  proved require @has_queue() and size > 0 and span.is_sound(@trace, @found)
+  claim @has_queue() and @found == old @found + span.objects(@trace)
 
-inline fn Mark.discover(edit self, position: u32, is_child: Bool) {
-  if is_marked(@marked, position) { return }
-  mark(edit @marked, position)
-  if is_child { @queue_children(position, 1) } else { @queue(Span { first: position, size: 0 }) }
-}
-
-inline fn Mark.queue_children(edit self, first: u32, size: u32) {
   if @progress.head < @progress.tail {
-    edit last = @spans[@progress.tail - 1]
+    last = @spans[@progress.tail - 1]
     if last.size > 0 and last.first + last.size == first {
-      last.size += size
+      spec before = @queued()
+      spec others = @spans[@progress.head..@progress.tail - 1]
+      proof queue.push(before, @trace, @found, @taken, span)
+      @spans[@progress.tail - 1].size += size
       @progress.discovered += size
+      @found = proof_only(@found + span.objects(@trace))
+      prove before == others + [last] and @queued() == others + [@spans[@progress.tail - 1]]
+      proof queue.merge(others, @trace, @found, @taken, last, span, @spans[@progress.tail - 1])
       return
     }
   }
 
-  @queue(Span { first, size })
+  @enqueue(Span { first, size })
 }
 
-inline fn Mark.queue(edit self, span: Span) {
+inline fn Rerun.enqueue(edit self, span: Span) {
+  proved require @has_queue() and span.is_sound(@trace, @found)
+  claim @has_queue() and @found == old @found + span.objects(@trace)
+
   if @progress.tail == @spans.size { @make_room() }
+  spec before = @queued()
+  proof queue.push(before, @trace, @found, @taken, span)
   @spans[@progress.tail] = span
   @progress.tail += 1
   @progress.discovered += max(span.size, 1)
+  @found = proof_only(@found + span.objects(@trace))
+  prove @queued() == before + [span]
 }
 
 // Moves the queue to the front of `spans`, and sees that there's more room behind it than it takes.
-fn Mark.make_room(edit self) {
+fn Rerun.make_room(edit self) {
+  proved require @progress.head <= @progress.tail <= @spans.size
+  claim @progress.head <= @progress.tail <= @spans.size and @queued() == (old self).queued()
+
   length = @progress.tail - @progress.head
   @spans.copy_items(@progress.head, 0, length)
   @spans.grow_to(2 * length + 2048, Span { first: 0, size: 0 })
   (@progress.head, @progress.tail) = (0, length)
 }
 
-fn Mark.time_log(edit self) {
+fn Rerun.time_log(edit self) {
+  proved require is_logged(@log, @progress.logged, @stopwatch.mark, @stopwatch.scanned)
+  claim @progress.logged == 0 and @scans() == (old self).scans() and @is_part_of(old self)
+
   @stopwatch.advance(@log[..@progress.logged])
   @progress.logged = 0
 }

@@ -20,6 +20,7 @@ pub fn Trial.run(
   counts: [Workers],
 ) -> Trial {
   require counts.size > 0
+  proved require identical(crossings.lookup.trace, trace)
 
   timings = rerun.run(trace, crossings, shortcuts, counts)
   Trial { shortcuts, timings }

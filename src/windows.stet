@@ -1,5 +1,7 @@
 // Sets of numbers with a bit for each, kept in bytes so that a *window* of 64 bits can begin at any
 // multiple of 8.
+import masks
+import ./bits
 
 pub spec fn holds(bytes: [u8], number: Int) -> Bool {
   opaque
@@ -46,6 +48,37 @@ pub inline fn store(edit bytes: [u8], at: Int, window: u64) {
   }
 }
 
+// These two use the window that a rerun would, so that the processor can pass a store on to a load.
+pub inline fn has(bytes: [u8], number: u32) -> Bool {
+  claim result == holds(bytes, number)
+
+  ((load(bytes, number / 32 * 4) >> (number % 32)) & 1) != 0
+}
+
+pub inline fn add(edit bytes: [u8], number: u32) {
+  claim every other: Int {
+    holds(bytes, other) == (other == number or holds(old bytes, other))
+  }
+
+  store(edit bytes, number / 32 * 4, bits.with_bit(load(bytes, number / 32 * 4), number % 32))
+}
+
+// Returns the first number that the set lacks. It has all of those before `known`.
+pub inline fn first_missing(bytes: [u8], known: u32) -> u32 {
+  claim every number in known..result { holds(bytes, number) }
+
+  var word = Int(known / 64)
+  while load(bytes, 8 * word) == u64.max_value() {
+    invariant word >= known / 64 and every number in known..64 * word { holds(bytes, number) }
+
+    word += 1
+  }
+
+  window = load(bytes, 8 * word)
+  prove every k in 0..64 { has_bit(window, k) != has_bit(~window, k) }
+  u32(64 * word + masks.first_set_bit(~window))
+}
+
 proof fn bits_of_window(bytes: [u8], at: Int) {
   require 0 <= at, at + 8 <= bytes.size <= 1 << 48
   claim every number in 8 * at..8 * at + 64 {
@@ -65,4 +98,12 @@ proof fn byte_of_window(bytes: [u8], at: Int, index: Int) {
 proof fn bit_of_byte(window: u64, index: Int, bit: Int) {
   require 0 <= index < 8, 0 <= bit < 8
   claim has_bit(window, 8 * index + bit) == has_bit((window >> (8 * index)) & 0xff, bit) by bits
+}
+
+// Returns a word with `count` bits set, from `first` on.
+pub inline fn run(first: Int, count: Int) -> u64 {
+  require 0 <= first <= 32, 0 <= count <= 32
+  claim every k in 0..64 { has_bit(result, k) == (first <= k < first + count) }
+
+  ((u64(1) << count) - 1) << first
 }

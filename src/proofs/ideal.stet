@@ -296,3 +296,79 @@ pub proof fn tick_through_queue(mark: Mark, workers: Int, scans: Int, ticks: Int
 
   tick_busily(mark, workers, scans, ticks)
 }
+
+pub proof fn follow_both(known: [Object], first: [Object], second: [Object]) {
+  decreases second.size
+  claim with_all(known, first + second) == with_all(with_all(known, first), second)
+
+  if second.last() is some(last) {
+    rest = second[..second.size - 1]
+    follow_both(known, first, rest)
+    follow_one_more(known, first + rest, last)
+    follow_one_more(with_all(known, first), rest, last)
+    prove first + second == first + rest + [last] and second == rest + [last]
+  } else {
+    prove first + second == first
+  }
+}
+
+// It makes no difference to drop some targets that are known anyway.
+pub proof fn follow_fewer(dropped: [Object], known: [Object], targets: [Object]) {
+  require every target in targets { known.has(target) or not dropped.has(target) }
+  decreases targets.size
+  claim with_all(known, targets) == with_all(known, fresh(dropped, targets))
+
+  if targets.last() is some(last) {
+    rest = targets[..targets.size - 1]
+    follow_fewer(dropped, known, rest)
+    follow_one_more(known, rest, last)
+    follow_one_more(known, fresh(dropped, rest), last)
+    prove targets == rest + [last]
+    unfold fresh(dropped, targets)
+  }
+}
+
+pub proof fn follow_known(known: [Object], targets: [Object]) {
+  require every target in targets { known.has(target) }
+  claim with_all(known, targets) == known
+
+  if fresh(known, targets).first() is some(first) { prove fresh(known, targets).has(first) }
+}
+
+pub proof fn follow_unknown(known: [Object], targets: [Object]) {
+  require is_distinct(targets), every target in targets { not known.has(target) }
+  decreases targets.size
+  claim with_all(known, targets) == known + targets
+
+  if targets.last() is some(last) {
+    rest = targets[..targets.size - 1]
+    follow_unknown(known, rest)
+    follow_one_more(known, rest, last)
+    prove targets == rest + [last]
+  }
+}
+
+// Links to objects that the mark would reach anyway only change the order of its scans.
+pub proof fn scans_the_same(mark: Mark) {
+  spec plain = Mark { heap: mark.heap }
+
+  require every link in mark.links { plain.order().has(link.to) }
+
+  claim is_distinct(mark.order()) and mark.order().size == plain.order().size
+  claim every object: Object { mark.order().has(object) == plain.order().has(object) }
+
+  scans_reachable_once(mark)
+  scans_reachable_once(plain)
+  order_is_closed(mark)
+  order_is_closed(plain)
+  prove every object in mark.order() { plain.order().has(object) } by {
+    stays_inside(mark, mark.heap.roots, plain.order(), object)
+  }
+
+  prove every object in plain.order() { mark.order().has(object) } by {
+    stays_inside(plain, mark.heap.roots, mark.order(), object)
+  }
+
+  pigeonhole(mark.order(), object => object, plain.order())
+  pigeonhole(plain.order(), object => object, mark.order())
+}
