@@ -61,7 +61,7 @@ fn try_shortcuts(
   long_paths: Paths,
   request: Request,
 ) -> List<Trial> {
-  proved require identical(crossings.lookup.trace, trace)
+  proved require identical(crossings.lookup.trace, trace) and identical(long_paths.trace, trace)
 
   sets = shortcuts.propose(trace, crossings, long_paths, request.links, request.min_chain)
 

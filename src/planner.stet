@@ -5,6 +5,7 @@
 // object, so nearly all of a long path can be jumped over.
 import parallel
 import ./crossings { Crossings }
+import ./forest { along, branches_off, leads_to }
 import ./marking { Trace }
 import ./paths { Path, Paths }
 import ./rerun { Shortcut }
@@ -31,7 +32,7 @@ data Junction { index: u32, first: u32, end: u32 }
 data Route { junctions: List<Junction>, root: u32, level: u32 = 0 }
 
 pub type Planner {
-  paths: read Paths,
+  pub readonly paths: read Paths,
   blocks: List<Block>,
   longest_first: List<u32>,  // Indexes into `paths.listed`.
 
@@ -39,33 +40,158 @@ pub type Planner {
   first_blocks: List<Int>,
   routes: List<Route>,
 }
+  claim @routes.size == @paths.listed.size and @first_blocks.size == @paths.listed.size + 1
+  claim every id, path in @paths.listed {
+    @routes[id].root < @paths.trace.root_count
+      and leads_to(@paths.trace, @routes[id].root, path.start)
+      and has_blocks(@blocks, @first_blocks[id], @paths.trace, path)
+  }
+
+// The blocks from `first` on begin at every 16th object of the path.
+spec fn has_blocks(blocks: [Block], first: Int, trace: Trace, path: Path) -> Bool {
+  every at in 0..Int(path.length).ceil_div(block_size) {
+    blocks.get(first + at) is some(block)
+      and block.position == along(trace, path.start, at * block_size)
+  }
+}
+
+// The junctions have only paths that this one leads to, and all those that branch off it.
+spec fn are_junctions(junctions: [Junction], paths: Paths, start: Int) -> Bool {
+  opaque
+
+  (every junction in junctions { junction.is_below(paths, start) })
+    and every side, path in paths.listed {
+      if branches_off(paths.trace, path.start, start) { has_side(junctions, side) }
+    }
+}
+
+spec fn Junction.is_below(self, paths: Paths, start: Int) -> Bool {
+  every side in @first..@end {
+    paths.listed.get(side) is some(path) and leads_to(paths.trace, start, path.start)
+  }
+}
+
+spec fn has_side(junctions: [Junction], side: Int) -> Bool {
+  any junction in junctions { junction.first <= side < junction.end }
+}
 
 pub fn Planner.new(trace: Trace, crossings: Crossings, paths: Paths) -> Planner {
+  proved require identical(paths.trace, trace)
+  claim identical(result.paths, paths)
+
   listed = paths.listed[..]
   var first_blocks: List<Int> = [0]
   for id, path in listed {
+    invariant first_blocks.size == id + 1
+    invariant every at in 0..id {
+      0 <= first_blocks[at]
+        and first_blocks[at] + Int(listed[at].length).ceil_div(block_size)
+          == first_blocks[at + 1]
+          <= first_blocks[id]
+    }
+
     first_blocks.push(first_blocks[id] + Int(path.length).ceil_div(block_size))
   }
 
   var blocks = List.filled(first_blocks[listed.size], Block {})
   var routes = parallel.map_parts(edit blocks, first_blocks, (id, edit own_blocks) => {
+    invariant every at in 0..id {
+      first_blocks[at + 1] <= first_blocks[id]
+        and has_blocks(blocks, first_blocks[at], trace, listed[at])
+    }
+
     survey(trace, crossings, paths, listed[id], edit own_blocks)
   })
 
+  join_routes(edit routes, paths)
+  var longest_first = List.filled_by(listed.size, id => u32(id))
+  longest_first.sort_by_int(id => -Int(listed[id].length))
+  Planner { paths, blocks, longest_first, first_blocks, routes }
+}
+
+// Makes each route begin at the root that its path was discovered from.
+fn join_routes(edit routes: [Route], paths: Paths) {
+  spec trace = paths.trace
+  proved require routes.size == paths.listed.size
+  proved require every id, path in paths.listed {
+    routes[id].root == path.start and are_junctions(routes[id].junctions, paths, path.start)
+  }
+
+  claim every id, path in paths.listed {
+    routes[id].root < trace.root_count and leads_to(trace, routes[id].root, path.start)
+  }
+
+  prove every path in paths.listed { leads_to(trace, path.start, path.start) } by {
+    forest.leads_to_itself(trace, path.start)
+  }
+
   // A side path comes after the path that it branches off.
   for id in 0..routes.size {
+    invariant are_joined(routes, old routes, paths)
+    invariant every side, path in paths.listed {
+      if path.start < trace.root_count
+          or any trunk in 0..id { branches_off(trace, path.start, paths.listed[trunk].start) } {
+        routes[side].root < trace.root_count
+      }
+    }
+
+    spec start = paths.listed[id].start
+    spec junctions = (old routes)[id].junctions
+    spec before = routes
+    proof has_earlier_trunk(paths, id)
+    proof unfold are_junctions(junctions, paths, start)
     (root, level) = (routes[id].root, routes[id].level)
+    prove root < trace.root_count
     for at in 0..routes[id].junctions.size {
+      invariant are_joined(routes, before, paths)
+      invariant every side in 0..routes.size {
+        routes[side].root == root
+          or (routes[side].root == before[side].root and not has_side(junctions[..at], side))
+      }
+
       junction = routes[id].junctions[at]
-      for edit side in routes[junction.first..junction.end] {
-        (side.root, side.level) = (root, level + junction.index + 1)
+      spec earlier = routes
+      for side in junction.first..junction.end {
+        invariant are_joined(routes, before, paths)
+        invariant every other in 0..routes.size {
+          routes[other].root
+            == if junction.first <= other < side { root } else { earlier[other].root }
+        }
+
+        proof forest.leads_on(trace, root, start, paths.listed[side].start)
+        (routes[side].root, routes[side].level) = (root, level + junction.index + 1)
       }
     }
   }
 
-  var longest_first = List.filled_by(listed.size, id => u32(id))
-  longest_first.sort_by_int(id => -Int(listed[id].length))
-  Planner { paths, blocks, longest_first, first_blocks, routes }
+  prove every id in 0..routes.size { routes[id].root < trace.root_count } by {
+    has_earlier_trunk(paths, id)
+  }
+}
+
+// Each route has the junctions that it had, and begins at an object that leads to its path.
+spec fn are_joined(routes: [Route], before: [Route], paths: Paths) -> Bool {
+  routes.size == before.size == paths.listed.size and every id, path in paths.listed {
+    identical(routes[id].junctions, before[id].junctions)
+      and leads_to(paths.trace, routes[id].root, path.start)
+  }
+}
+
+proof fn has_earlier_trunk(paths: Paths, id: Int) {
+  spec start = paths.listed[id].start
+
+  require 0 <= id < paths.listed.size
+
+  claim start < paths.trace.root_count
+    or any trunk in 0..id { branches_off(paths.trace, start, paths.listed[trunk].start) }
+
+  prove every parent in 0..paths.trace.order.size {
+    if forest.is_side(paths.trace, parent, start) {
+      any trunk in 0..id { branches_off(paths.trace, start, paths.listed[trunk].start) }
+    }
+  } by {
+    forest.has_trunk(paths.trace, parent, start)
+  }
 }
 
 // Walks down a path and fills in its blocks. The route is returned as if it began at a root.
@@ -76,9 +202,29 @@ simd fn survey(
   path: Path,
   edit blocks: [Block],
 ) -> Route {
+  proved require identical(paths.trace, trace) and path.is_whole(trace, paths.min_length)
+  claim result.root == path.start and are_junctions(result.junctions, paths, path.start)
+  claim has_blocks(blocks, 0, trace, path)
+
   var junctions = List<Junction>(), back_run = u32(0)
   var position = path.start, parent = trace.parent(position).map(above => u32(above))
   for index in 0..Int(path.length) {
+    invariant position == if index == 0 { path.start } else { along(trace, path.start, index - 1) }
+    invariant every at in 0..index.ceil_div(block_size) {
+      blocks.get(at) is some(done) and done.position == along(trace, path.start, at * block_size)
+    }
+
+    invariant every junction in junctions { junction.is_below(paths, path.start) }
+    invariant every steps in 0..index {
+      every side, other in paths.listed {
+        if forest.is_side(trace, along(trace, path.start, steps), other.start) {
+          has_side(junctions, side)
+        }
+      }
+    }
+
+    proof forest.go_along(trace, path.start, max(index - 1, 0))
+    proof forest.go_along(trace, path.start, index)
     if index > 0 { (parent, position) = (position, paths.next(position)) }
     goes_back = parent is some(above) and crossings.leads_back(position, above)
     back_run = if goes_back { back_run + 1 } else { 0 }
@@ -89,10 +235,15 @@ simd fn survey(
       paths.unlisted_height(position) | (leads_back * Step(goes_back))
     if paths.has_listed_side(position) {
       (first, end) = paths.listed_sides(position)
+      prove every side in first..end { leads_to(trace, path.start, paths.listed[side].start) } by {
+        forest.leads_to_child(trace, path.start, position, paths.listed[side].start)
+      }
+
       junctions.push(Junction { index: u32(index), first: u32(first), end: u32(end) })
     }
   }
 
+  proof unfold are_junctions(junctions, paths, path.start)
   Route { junctions, root: path.start }
 }
 
@@ -102,9 +253,16 @@ pub fn Planner.fits(self, span: Int, links: Size) -> Bool { @targets(span, links
 // Returns the shortcuts for a span in order of position, or none if there are more than `links`.
 pub fn Planner.shortcuts(self, span: Int, links: Size) -> List<Shortcut>? {
   claim if result is some(set) { set.size <= links }
+  claim if result is some(set) {
+    every shortcut in set { shortcut.is_harmless(@paths.trace) }
+  }
 
   var placed = (try @targets(span, links)).map(target => (@position_of(target), target))
   placed.sort_by_int(((position, _)) => position)
+  prove every (position, target) in placed {
+    target.is_on(@paths) and leads_to(@paths.trace, @routes[target.path].root, position)
+  }
+
   placed.map(((position, target)) => Shortcut {
     from: @routes[target.path].root,
     to: position,
@@ -115,9 +273,28 @@ pub fn Planner.shortcuts(self, span: Int, links: Size) -> List<Shortcut>? {
 // An object, by its index along a listed path.
 data Target { path: u32, index: u32 }
 
+spec fn Target.is_on(self, paths: Paths) -> Bool {
+  paths.listed.get(@path) is some(path) and @index < path.length
+}
+
 fn Planner.position_of(self, target: Target) -> u32 {
+  spec trace = @paths.trace
+  proved require target.is_on(@paths)
+  claim leads_to(trace, @routes[target.path].root, result)
+
   var position = @blocks[@first_blocks[target.path] + target.index / block_size].position
-  for _ in 0..target.index % block_size { position = @paths.next(position) }
+  spec start = @paths.listed[target.path].start
+  spec skipped = target.index / block_size * block_size
+  for step in 0..target.index % block_size {
+    invariant position == along(trace, start, skipped + step)
+
+    proof forest.go_along(trace, start, skipped + step)
+    proof forest.go_along(trace, start, skipped + step + 1)
+    position = @paths.next(position)
+  }
+
+  proof forest.go_along(trace, start, target.index)
+  proof forest.leads_on(trace, @routes[target.path].root, start, position)
   position
 }
 
@@ -142,7 +319,9 @@ data OverBudget {}
 
 fn Planner.targets(self, span: Int, links: Size) -> List<Target>? {
   require span >= @paths.min_length
-  claim if result is some(placed) { placed.size <= links }
+  claim if result is some(placed) {
+    placed.size <= links and placed.all(target => target.is_on(@paths))
+  }
 
   // A side path is shorter than the path that it branches off, so it's done first.
   long_count = @longest_first.partition_point(id => @paths.listed[id].length >= span)
@@ -157,7 +336,9 @@ fn Planner.targets(self, span: Int, links: Size) -> List<Target>? {
 // Places the targets on one path, and returns the shortfall at its top.
 fn Planner.climb(self, id: u32, edit plan: Plan) -> Shortfall {
   proved require plan.targets.size <= plan.links
-  claim plan.targets.size <= plan.links and plan.links == old plan.links
+    and plan.targets.all(target => target.is_on(@paths))
+  claim plan.targets.size <= plan.links and plan.targets.all(target => target.is_on(@paths))
+  claim plan.links == old plan.links
 
   blocks = @blocks[@first_blocks[id]..@first_blocks[id + 1]]
   var junctions = @routes[id].junctions[..]

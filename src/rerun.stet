@@ -9,6 +9,7 @@ import masks
 import ./crossings {
   Crossing, Crossings, leads_nowhere_else, leads_only_back, leads_only_there, leads_only_to,
 }
+import ./forest
 import ./heap { Object }
 import ./ideal { Link, Mark, with_all, with_one }
 import ./lookup { run_size }
@@ -24,6 +25,11 @@ pub data Shortcut { from: u32, to: u32, steps: Int }
 // The ideal mark of the trace's heap, with these shortcuts added to it.
 pub spec fn with_shortcuts(trace: Trace, shortcuts: [Shortcut]) -> Mark {
   Mark { heap: trace.heap, links: shortcuts.map(shortcut => shortcut.link(trace)) }
+}
+
+// It starts at a root, and ends at an object which that root already reaches.
+pub spec fn Shortcut.is_harmless(self, trace: Trace) -> Bool {
+  @from < trace.root_count and forest.leads_to(trace, @from, @to)
 }
 
 pub spec fn Shortcut.link(self, trace: Trace) -> Link {

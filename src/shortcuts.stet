@@ -30,7 +30,11 @@ pub fn propose(
   min_length: MinLength,
 ) -> List<List<Shortcut>> {
   require paths.min_length <= min_length
+  proved require identical(paths.trace, trace)
   claim every set in result { set.size <= budget }
+  claim every set in result {
+    every shortcut in set { shortcut.is_harmless(trace) }
+  }
 
   var sets = List<List<Shortcut>>()
   if budget == 0 { return sets }
