@@ -2,22 +2,71 @@
 import parallel
 import ./chains
 import ./crossings { Crossings }
-import ./heap { Heap }
+import ./forest
+import ./heap { Heap, Object }
+import ./ideal { Mark }
 import ./marking { Trace }
 import ./paths { Paths }
 import ./report
+import ./rerun { Shortcut, with_shortcuts }
 import ./shortcuts
-import ./timing { Workers }
+import ./timing { Workers, are_timings }
 import ./trials { Trial }
 
 const chains_listed = 10
 
-// `counts` has the numbers of workers to simulate, with the most last.
+// `counts` has the numbers of workers to simulate, in ascending order.
 pub data Request { counts: List<Workers>, links: shortcuts.Budget, min_chain: chains.MinLength }
-  where counts.size > 0
+  where counts.size > 0 and counts.is_sorted()
 
 pub fn analyze(heap: Heap, request: Request) -> Text {
+  spec plain = Mark { heap }
+  spec most_workers = request.counts[request.counts.size - 1]
+
+  // The report is given the ideal marks' timings, for the numbers of workers that were asked for.
+  claim before report.timings(rows) { are_timings(rows, plain, request.counts) }
+  claim before report.advice(given_heap, traced, unlinked, tried, _) {
+    identical(given_heap, heap)
+      and identical(traced.heap, heap)
+      and are_timings(unlinked, plain, request.counts)
+      and every trial in tried {
+        trial.is_true(traced, request.counts) and trial.shortcuts.size <= request.links
+      }
+  }
+
+  // The set that it recommends is one of those. It shortens the mark for the most workers.
+  claim before report.advice(_, traced, _, tried, recommended) {
+    if recommended is some(chosen) {
+      tried.has(chosen)
+        and with_shortcuts(traced, chosen.shortcuts).tally(most_workers, 0).ticks
+          < plain.tally(most_workers, 0).ticks
+    }
+  }
+
+  // No set that was tried beats the advice by more than 1%, even if that's to add no links.
+  claim before report.advice(_, traced, _, tried, recommended) {
+    advised = if recommended is some(chosen) {
+      with_shortcuts(traced, chosen.shortcuts)
+    } else {
+      plain
+    }
+
+    every trial in tried {
+      100 * advised.tally(most_workers, 0).ticks
+        <= 101 * with_shortcuts(traced, trial.shortcuts).tally(most_workers, 0).ticks
+    }
+  }
+
+  // No set changes what's reachable.
+  claim before report.advice(_, traced, _, tried, _) {
+    every trial in tried { keeps_reachable(traced, trial.shortcuts) }
+  }
+
+  // Only a heap with no roots gets no advice.
+  claim heap.roots.is_empty() or (report.timings called and report.advice called)
+
   trace = marking.trace(heap)
+  proof if heap.roots.first() is some(root) { ideal.reaches_start(plain, heap.roots, root) }
   if trace.order.is_empty() { return report.summary(heap, trace) }
 
   // Each of these borrows the trace, so a thread can't return it.
@@ -55,6 +104,44 @@ pub fn analyze(heap: Heap, request: Request) -> Text {
   ].join("\n")
 }
 
+// Each shortcut is from a root. Whichever objects are roots, the same ones are reachable with them.
+spec fn keeps_reachable(trace: Trace, set: [Shortcut]) -> Bool {
+  opaque
+
+  (every shortcut in set { trace.heap.roots.has(shortcut.link(trace).from) })
+    and every roots: List<Object> {
+      every object: Object {
+        with_shortcuts(trace, set).reaches(roots, object)
+          == Mark { heap: trace.heap }.reaches(roots, object)
+      }
+    }
+}
+
+proof fn harmless_keeps_reachable(trace: Trace, set: [Shortcut]) {
+  require every shortcut in set { shortcut.is_harmless(trace) }
+  claim keeps_reachable(trace, set)
+
+  unfold keeps_reachable(trace, set)
+  prove every shortcut in set {
+    link = shortcut.link(trace)
+    trace.heap.roots.has(link.from) and Mark { heap: trace.heap }.reaches([link.from], link.to)
+  } by {
+    unfold forest.leads_to(trace, shortcut.from, shortcut.to)
+    unfold Mark { heap: trace.heap }.found(0)
+    ideal.found_in_order(Mark { heap: trace.heap }, 0)
+    prove Mark { heap: trace.heap }.found(0)[shortcut.from] == trace.order[shortcut.from]
+  }
+
+  prove every roots: List<Object> {
+    every object: Object {
+      with_shortcuts(trace, set).reaches(roots, object)
+        == Mark { heap: trace.heap }.reaches(roots, object)
+    }
+  } by {
+    ideal.links_keep_reachable(with_shortcuts(trace, set), roots, object)
+  }
+}
+
 fn try_shortcuts(
   trace: Trace,
   crossings: Crossings,
@@ -62,8 +149,17 @@ fn try_shortcuts(
   request: Request,
 ) -> List<Trial> {
   proved require identical(crossings.lookup.trace, trace) and identical(long_paths.trace, trace)
+  claim every trial in result {
+    trial.is_true(trace, request.counts)
+      and trial.shortcuts.size <= request.links
+      and keeps_reachable(trace, trial.shortcuts)
+  }
 
   sets = shortcuts.propose(trace, crossings, long_paths, request.links, request.min_chain)
+
+  prove every set in sets { keeps_reachable(trace, set) } by {
+    harmless_keeps_reachable(trace, set)
+  }
 
   // The largest sets take longest, so they go first.
   parallel.map(sets.reversed(), set => Trial.run(trace, crossings, set, request.counts)).reversed()

@@ -25,7 +25,7 @@ Options is cli.Cli {
 }
 
 // In ascending order, with no repeats.
-data WorkerCounts { counts: List<Workers> } where counts.size > 0
+data WorkerCounts { counts: List<Workers> } where counts.size > 0 and counts.is_sorted()
 
 WorkerCounts is Shown {
   fn text(self) -> Text { @counts.map(count => "{count}").join(",") }
@@ -53,6 +53,17 @@ fn report_error(exit_code: u8, message: Str) -> u8 {
 }
 
 fn main() -> u8 {
+  // The analysis is of what the command line asked for, and nothing else is printed as the report.
+  claim before analyze(_, request) {
+    any cli.read<Options>(_, _, _, _, _) returned options {
+      request.counts == options.workers.counts
+        and request.links == options.links
+        and request.min_chain == options.min_chain
+    }
+  }
+
+  claim before io.write_stdout(bytes) { last analyze returned text and bytes == text.bytes }
+
   options = cli.read<Options>("markers") catch e { return cli.report(e) }
   heap = read_heap(options.snapshot) catch e {
     return match e {

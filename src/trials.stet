@@ -1,8 +1,8 @@
 // Tests sets of shortcuts by marking the heap again, and decides which to recommend.
 import ./crossings { Crossings }
 import ./marking { Trace }
-import ./rerun { Shortcut }
-import ./timing { Timing, Workers }
+import ./rerun { Shortcut, with_shortcuts }
+import ./timing { Timing, Workers, are_timings }
 
 // Only `Trial.run` makes one, so its timings always come from a mark with its shortcuts.
 pub type Trial {
@@ -13,6 +13,12 @@ pub type Trial {
 // The mark with the most workers, which is the one that a trial is judged by.
 pub fn Trial.ticks(self) -> Int { @timings[@timings.size - 1].ticks }
 
+// Its timings are those of the ideal mark with its shortcuts.
+pub spec fn Trial.is_true(self, trace: Trace, counts: [Workers]) -> Bool {
+  are_timings(@timings, with_shortcuts(trace, @shortcuts), counts)
+    and every timed in @timings { timed.busy == trace.order.size }
+}
+
 pub fn Trial.run(
   trace: Trace,
   crossings: Crossings,
@@ -21,6 +27,7 @@ pub fn Trial.run(
 ) -> Trial {
   require counts.size > 0
   proved require identical(crossings.lookup.trace, trace)
+  claim identical(result.shortcuts, shortcuts) and result.is_true(trace, counts)
 
   timings = rerun.run(trace, crossings, shortcuts, counts)
   Trial { shortcuts, timings }
@@ -36,6 +43,14 @@ pub fn recommend(trials: [Trial], ticks_before: Int) -> Trial? {
   claim every trial in trials {
     100 * (if result is some(chosen) { chosen.ticks() } else { ticks_before })
       <= 101 * trial.ticks()
+  }
+
+  // Any set that has fewer links is more than 1% behind some other.
+  claim if result is some(chosen) {
+    every trial in trials {
+      trial.shortcuts.size >= chosen.shortcuts.size
+        or any other in trials { 100 * trial.ticks() > 101 * other.ticks() }
+    }
   }
 
   shortest = (try trials.min_by(trial => trial.ticks())).ticks()
