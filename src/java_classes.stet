@@ -42,10 +42,10 @@ const weak_classes: List<Text> = ["java.lang.ref.WeakReference", "java.lang.ref.
 
 // Returns none if the class or one above it isn't declared, or if it inherits from itself.
 pub fn layout_of(class: u64, declarations: Map<u64, Declaration>) -> Layout? {
-  var layout = Layout {}, next = class, is_weak = false
+  var layout = Layout {}, next = class, is_weak = false, seen = Set<u64>()
 
   // An instance has its own class's fields first, and then its superclass's.
-  for _ in 0..declarations.size {
+  while seen.add(next) {
     declaration = try declarations.get(next)
     is_weak = is_weak or weak_classes.has(declaration.name)
     skips_referent = is_weak and declaration.name == "java.lang.ref.Reference"

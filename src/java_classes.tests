@@ -23,6 +23,13 @@ fn layout(class: u64) -> Layout? {
   ]))
 }
 
+test "a class that inherits from itself is soon given up on, however many others there are" {
+  fields = List.filled(20, reference("next"))
+  declarations =
+    Map.of_pairs(List.filled_by(20_000, index => (u64(index + 1), declared("Loop", 1, fields))))
+  for class, _ in declarations { expect layout_of(class, declarations) is none }
+}
+
 expect layout(2) == Layout { size: 16, offsets: [8] }
 expect layout(3) == Layout { size: 16, offsets: [0, 8] }
 expect layout(4) == Layout { size: 28, offsets: [4, 20] }
