@@ -2,6 +2,28 @@ import system { FakeDisk }
 import tasks
 import ./input { Input }
 import ./listing
+import ./model
+import ./samples { Sample, SampleObject }
+
+// The proofs are about calls that return, so they leave it to tests that no heap makes one panic.
+test "any heap is analyzed" (size: u8, roots: List<u8>, references: List<(u8, u8)>, links: u8) {
+  count = 1 + Int(size)
+  var sample = Sample { roots: roots.map(root => Int(root) % count) }
+  for object in 0..count {
+    sample.objects.push(SampleObject { class: "C{object % 40 / 30}" })
+  }
+
+  for (from, to) in references {
+    first = Int(from) % count
+    sample.link(first, Int(to) % count)
+
+    // A run of references makes a chain, which the others cross.
+    for object in first..min(first + to / 4, count - 1) { sample.link(object, object + 1) }
+  }
+
+  text = analyze(sample.heap(), Request { counts: [1, 3, 1_000_000_000], links, min_chain: 2 })
+  expect text.contains(" with {model.reachable(sample).size} reachable ")
+}
 
 // The most bytes for each object that reading and analyzing a shape may hold at once. That's about
 // a tenth more than it does. Spare room in a list counts here, though it takes no real memory.

@@ -145,6 +145,17 @@ test "a dump is told from a listing by its first bytes" with scenarios {
   })
 }
 
+test "the report counts what a dump refers to and lacks" with scenarios {
+  header = "JAVA PROFILE 1.0.2\0\0\0\0\u{4}" + "\0".repeat(8)
+  heap_with_a_root = "\u{c}" + "\0".repeat(7) + "\u{5}" + "\u{5}\0\0\0\u{10}"
+  with_tool(() => {
+    expect run_command("-", input: header + heap_with_a_root).stdout
+      == "The heap has 0 objects and 0 references, with 0 reachable from 0 roots.\n"
+        + "That leaves out 1 reference to objects that the snapshot lacks.\n"
+        + "There's nothing to mark.\n"
+  })
+}
+
 fn listing_of(sample: Sample) -> Text {
   var text = sample.roots.map(root => "root {root}\n").join("")
   for address, object in sample.objects {
@@ -164,26 +175,44 @@ fn table_under(report: Str, title: Str) -> List<List<Text>> {
 fn number(cell: Str) -> Int { cell.to_int() else panic("the cell isn't a number") }
 
 // Checks the printed numbers against the model, which is given the printed links. Returns the ticks
-// with them.
+// that 8 workers take with them.
 fn checked_ticks(sample: Sample, links: u8) -> Int {
-  result = run_command("- -w 8 --min-chain 3 -l {links}", input: listing_of(sample))
+  result = run_command("- -w 8,2,3 --min-chain 3 -l {links}", input: listing_of(sample))
   expect result.exit_code == 0
-  before = model.simulate_mark(sample, 8)
-  if before.ticks == 0 { return before.ticks }
-  expect table_under(result.stdout, "Marking")[0][..4].map(number)
-    == [8, before.ticks, before.busy, before.idle]
+  counts = [2, 3, 8]
+  before = counts.map(workers => model.simulate_mark(sample, workers))
+  if before[2].ticks == 0 { return 0 }
+
+  unlinked = table_under(result.stdout, "Marking")
+  expect unlinked.size == counts.size
+  for row, run in before {
+    expect unlinked[row][..4].map(number) == [counts[row], run.ticks, run.busy, run.idle]
+  }
 
   shortcuts = table_under(result.stdout, "Recommended")
-  if shortcuts.is_empty() { return before.ticks }
+  if shortcuts.is_empty() { return before[2].ticks }
 
   var linked = copy sample
-  for row in shortcuts { linked.link(number(row[1]), number(row[3])) }
-  after = model.simulate_mark(linked, 8)
-  expect shortcuts.size <= links and after.ticks < before.ticks
+  for row in shortcuts {
+    (from, to) = (number(row[1]), number(row[3]))
+    expect sample.roots.has(from) and model.reachable(Sample { ..sample, roots: [from] }).has(to)
+    linked.link(from, to)
+  }
+
+  after = counts.map(workers => model.simulate_mark(linked, workers))
+  expect shortcuts.size <= links and after[2].ticks < before[2].ticks
   expect model.reachable(linked) == model.reachable(sample)
-  expect table_under(result.stdout, "Predicted")[0][..5].map(number)
-    == [8, before.ticks, after.ticks, after.busy, after.idle]
-  after.ticks
+  expect table_under(result.stdout, "Shortcut sets tried with 8 workers")
+    .any(row => row[..2].map(number) == [shortcuts.size, after[2].ticks])
+
+  gains = table_under(result.stdout, "Predicted")
+  expect gains.size == counts.size
+  for row, run in after {
+    expect gains[row][..5].map(number)
+      == [counts[row], before[row].ticks, run.ticks, run.busy, run.idle]
+  }
+
+  after[2].ticks
 }
 
 test "the printed links give the printed gains" (seed: u32, size: u8, links: u8) with scenarios {
