@@ -121,15 +121,11 @@ proof fn harmless_keeps_reachable(trace: Trace, set: [Shortcut]) {
   require every shortcut in set { shortcut.is_harmless(trace) }
   claim keeps_reachable(trace, set)
 
-  unfold keeps_reachable(trace, set)
   prove every shortcut in set {
     link = shortcut.link(trace)
     trace.heap.roots.has(link.from) and Mark { heap: trace.heap }.reaches([link.from], link.to)
   } by {
-    unfold forest.leads_to(trace, shortcut.from, shortcut.to)
-    unfold Mark { heap: trace.heap }.found(0)
     ideal.found_in_order(Mark { heap: trace.heap }, 0)
-    prove Mark { heap: trace.heap }.found(0)[shortcut.from] == trace.order[shortcut.from]
   }
 
   prove every roots: List<Object> {

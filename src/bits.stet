@@ -85,10 +85,7 @@ pub fn members(words: [u64], room: Size) -> List<u32> {
 
   var numbers = List<u32>()
   numbers.reserve_exact(room)
-  proof unfold below(words, 0)
   for index, word in words {
-    invariant numbers == below(words, 64 * index)
-
     var rest = word
     spec var from = 0
     while rest != 0 {
@@ -98,7 +95,6 @@ pub fn members(words: [u64], room: Size) -> List<u32> {
       bit = masks.first_set_bit(rest)
       numbers.push(u32(64 * index + bit))
       proof skip_gap(words, index, from, bit)
-      proof unfold below(words, 64 * index + bit + 1)
       rest = masks.clear_first_set_bit(rest)
       spec from = bit + 1
     }
@@ -115,10 +111,7 @@ proof fn skip_gap(words: [u64], index: Int, from: Int, to: Int) {
   decreases to
   claim below(words, 64 * index + to) == below(words, 64 * index + from)
 
-  if from < to {
-    skip_gap(words, index, from, to - 1)
-    unfold below(words, 64 * index + to)
-  }
+  if from < to { skip_gap(words, index, from, to - 1) }
 }
 
 // A member's index in the list is how many members are below it.
@@ -127,7 +120,6 @@ pub proof fn is_listed(words: [u64], number: u32, limit: Int) {
   decreases limit
   claim below(words, limit).get(below(words, number).size) == number
 
-  unfold below(words, limit)
   if number < limit - 1 { is_listed(words, number, limit - 1) }
 }
 
@@ -142,7 +134,6 @@ pub proof fn count_in_word(words: [u64], index: Int, count: Int) {
 
   if count > 0 {
     count_in_word(words, index, count - 1)
-    unfold below(words, 64 * index + count)
     one_more(word, count - 1)
   }
 }
@@ -153,7 +144,5 @@ pub spec fn ones_below(word: u64, count: Int) -> Int {
 
 proof fn one_more(word: u64, bit: Int) {
   require 0 <= bit < 64
-  claim ones_below(word, bit + 1) == ones_below(word, bit) + Int(has_bit(word, bit)) by {
-    cases bit
-  }
+  claim ones_below(word, bit + 1) == ones_below(word, bit) + Int(has_bit(word, bit))
 }

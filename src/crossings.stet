@@ -148,9 +148,6 @@ simd fn fill_in(lookup: Lookup, edit rows: [Row]) {
   claim every at in 0..rows.size { is_row_of(rows[at], lookup.trace, (old rows)[at]) }
 
   for index in 0..rows.size {
-    invariant every at in 0..index { is_row_of(rows[at], lookup.trace, (old rows)[at]) }
-    invariant every at in index..rows.size { rows[at] == (old rows)[at] }
-
     if index % run_size == 0 { lookup.prefetch(rows[index..].first_items(run_size)) }
     rows[index] = row_for(lookup, rows[index])
   }
@@ -164,12 +161,10 @@ inline fn row_for(lookup: Lookup, source: u32) -> Row {
     (trace.between(0, trace.shallow_count), trace.targets(source), trace.first_child(source))
   var targets = lookup.targets(source), count = 0
   var crossing = Crossing { target: 0, children_before: 0 }
-  proof marking.children_are_fresh(trace, source)
 
   // The references so far, without those to shallow objects.
   spec var kept: List<Object> = []
   while targets.next() is some(target) {
-    invariant identical(targets.lookup, lookup) and targets.source == source and count >= 0
     invariant with_all(shallow, all[..targets.followed]) == with_all(shallow, kept)
     invariant if count == 0 { kept == trace.between(first, targets.child) }
     invariant if count == 1 {
@@ -180,23 +175,14 @@ inline fn row_for(lookup: Lookup, source: u32) -> Row {
 
     proof ideal.follow_once(shallow, all, targets.followed - 1)
     if not target.is_child {
-      if target.position < lookup.trace.shallow_count {
-        prove shallow[target.position] == all[targets.followed - 1]
-        continue
-      }
+      if target.position < lookup.trace.shallow_count { continue }
 
       children_before = targets.child - lookup.trace.first_children[source]
       crossing = Crossing { target: target.position, children_before }
       count += 1
     }
 
-    proof ideal.follow_one_more(shallow, kept, trace.order[target.position])
     spec kept = kept + [trace.order[target.position]]
-  }
-
-  prove all[..all.size] == all
-  prove if count == 1 { crossing.is_all_of(trace, source) } by {
-    unfold crossing.is_all_of(trace, source)
   }
 
   if count == 1 { crossing.row(source) } else { in_heap }
@@ -208,10 +194,6 @@ simd fn find_aside(trace: Trace, sources: RankedSet, rows: [Row]) -> List<u8> {
 
   var aside = windows.empty(64 * trace.crossing.size)
   for index, word in trace.crossing {
-    invariant every source in 0..min(64 * index, trace.order.size) {
-      is_aside_if_needed(aside, trace, source)
-    }
-
     var rest = word, window = u64(0)
     while rest != 0 {
       invariant every k in 0..64 { has_bit(word, k) or not has_bit(rest, k) }
@@ -224,7 +206,6 @@ simd fn find_aside(trace: Trace, sources: RankedSet, rows: [Row]) -> List<u8> {
 
       bit = masks.first_set_bit(rest)
       source = u32(64 * index + bit)
-      prove bits.holds(trace.crossing, source)
       window = bits.with_bit(window, bit, not is_back(rows[sources.rank(source)], trace, source))
       rest = masks.clear_first_set_bit(rest)
     }
@@ -241,7 +222,6 @@ inline fn is_back(row: Row, trace: Trace, source: u32) -> Bool {
 
   crossing = Crossing.of(row, source) else return false
   proof if source < trace.order.size { leads_only_there(trace, source, crossing) }
-  proof unfold leads_only_back(trace, source)
   trace.first_children[crossing.target] <= source < trace.first_children[crossing.target + 1]
 }
 
@@ -256,9 +236,6 @@ pub proof fn leads_only_there(trace: Trace, source: Int, crossing: Crossing) {
   prove trace.children(source)
     == trace.between(first, first + crossing.children_before)
       + trace.between(first + crossing.children_before, end)
-  prove every object in trace.targets(source) {
-    with_all(trace.between(0, trace.shallow_count), trace.targets(source)).has(object)
-  }
 }
 
 // An object with no cross reference to a deep object only refers to shallow ones and its children.
@@ -272,7 +249,6 @@ pub proof fn leads_nowhere_else(trace: Trace, source: Int) {
     if trace.order[..trace.first_child(source)].has(object) {
       prove with_all(trace.order[..trace.first_child(source)], trace.targets(source)[..index])
         .has(object)
-      prove ideal.revisits(trace.heap, source, object)
     }
   }
 }

@@ -60,7 +60,6 @@ pub proof fn leads_to_itself(trace: Trace, position: Int) {
   require 0 <= position < trace.order.size
   claim leads_to(trace, position, position)
 
-  unfold leads_to(trace, position, position)
   ideal.reaches_start(Mark { heap: trace.heap }, [trace.order[position]], trace.order[position])
 }
 
@@ -68,9 +67,6 @@ pub proof fn leads_on(trace: Trace, from: Int, middle: Int, to: Int) {
   require leads_to(trace, from, middle), leads_to(trace, middle, to)
   claim leads_to(trace, from, to)
 
-  unfold leads_to(trace, from, middle)
-  unfold leads_to(trace, middle, to)
-  unfold leads_to(trace, from, to)
   ideal.reaches_through(
     Mark { heap: trace.heap },
     [trace.order[from]],
@@ -83,11 +79,7 @@ pub proof fn leads_to_child(trace: Trace, from: Int, parent: Int, child: Int) {
   require leads_to(trace, from, parent), trace.is_parent(parent, child)
   claim leads_to(trace, from, child) and parent < child < trace.order.size
 
-  unfold leads_to(trace, from, parent)
-  unfold leads_to(trace, from, child)
   marking.children_are_fresh(trace, parent)
-  prove trace.children(parent)[child - trace.first_child(parent)] == trace.order[child]
-  prove trace.targets(parent).has(trace.order[child])
   ideal.reaches_target(
     Mark { heap: trace.heap },
     [trace.order[from]],
@@ -101,9 +93,6 @@ proof fn levels_of_both(trace: Trace, first: Int, middle: Int, end: Int) {
   decreases trace.order.size - first
   claim levels(trace, first, end) == max(levels(trace, first, middle), levels(trace, middle, end))
 
-  unfold levels(trace, first, end)
-  unfold levels(trace, first, middle)
-  unfold levels(trace, middle, end)
   if first < middle < end {
     marking.children_are_fresh(trace, first)
     marking.children_are_fresh(trace, middle)
@@ -128,8 +117,6 @@ proof fn levels_of_tallest(trace: Trace, first: Int, end: Int) {
   if first < end {
     levels_of_tallest(trace, first, end - 1)
     levels_of_both(trace, first, end - 1, end)
-  } else {
-    unfold levels(trace, first, end)
   }
 }
 
@@ -144,20 +131,15 @@ pub proof fn heights_of_children(trace: Trace, position: Int) {
   claim position < first <= end <= trace.order.size and height(trace, position) >= 1
   claim every child in first..end { 1 <= height(trace, child) < height(trace, position) } by {
     marking.children_are_fresh(trace, child)
-    unfold levels(trace, child, child + 1)
   }
 
   claim height(trace, position) == 1
     or (first <= tallest < end and height(trace, tallest) == height(trace, position) - 1)
   claim every child in first..min(tallest, end) {
     height(trace, child) < height(trace, position) - 1
-  } by {
-    prove range_list(first, end)[child - first] == child
   }
 
   marking.children_are_fresh(trace, position)
-  unfold levels(trace, position, position + 1)
-  unfold tallest_child(trace, position)
   levels_of_tallest(trace, first, end)
   prove every child in first..end { range_list(first, end)[child - first] == child }
 }
@@ -174,7 +156,6 @@ pub proof fn go_along(trace: Trace, start: Int, steps: Int) {
   claim position
     == if steps == 0 { start } else { tallest_child(trace, along(trace, start, steps - 1)) }
 
-  unfold along(trace, start, steps)
   if steps == 0 {
     leads_to_itself(trace, start)
   } else {
@@ -220,7 +201,6 @@ proof fn lies_on_path(trace: Trace, position: Int) {
   heights_of_children(trace, position)
   if begins_path(trace, position) {
     go_along(trace, position, 0)
-    prove is_on_path(trace, position, position, 0)
   } else {
     parent = parent_of(trace, position, position)
     has_parent(trace, position, position)
@@ -232,7 +212,6 @@ proof fn lies_on_path(trace: Trace, position: Int) {
       }
     } by {
       go_along(trace, start, steps)
-      go_along(trace, start, steps + 1)
     }
   }
 }

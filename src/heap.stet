@@ -81,7 +81,6 @@ pub inline fn Heap.class_object(self, object: Object) -> Object {
 pub inline fn Heap.references(self, object: Object) -> [Object] {
   claim @targets_of(object) == @class_targets(object) + result
 
-  proof unfold @targets_of(object)
   @targets[@starts[object]..@starts[Int(object) + 1]]
 }
 

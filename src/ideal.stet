@@ -112,8 +112,6 @@ pub proof fn scans_reachable_once(mark: Mark) {
     mark.order().has(object) == mark.reaches(mark.heap.roots, object)
   }
 
-  ends(mark)
-  unfold mark.order()
   found_is_distinct(mark, 1 << 32)
   prove every object: Object {
     if mark.order().has(object) { mark.reaches(mark.heap.roots, object) }
@@ -122,11 +120,6 @@ pub proof fn scans_reachable_once(mark: Mark) {
   }
 
   order_is_closed(mark)
-  prove every object: Object {
-    if mark.reaches(mark.heap.roots, object) { mark.order().has(object) }
-  } by {
-    stays_inside(mark, mark.heap.roots, mark.order(), object)
-  }
 }
 
 // A worker is busy once for each object that's scanned, and is idle for the rest of its ticks.
@@ -139,7 +132,6 @@ pub proof fn ticks_add_up(mark: Mark, workers: Int, scans: Int) {
   claim tally.busy == mark.order().size - scans
   claim tally.busy + tally.idle == tally.ticks * workers
 
-  unfold mark.tally(workers, scans)
   found_in_order(mark, scans)
   if scans < mark.order().size {
     ticks_add_up(mark, workers, min(scans + workers, mark.found(scans).size))
@@ -159,5 +151,4 @@ pub proof fn links_keep_reachable(mark: Mark, starts: [Object], object: Object) 
 
   plain = Mark { heap: mark.heap }
   if mark.reaches(starts, object) { carries_over(mark, plain, starts, object) }
-  if plain.reaches(starts, object) { carries_over(plain, mark, starts, object) }
 }

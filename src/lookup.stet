@@ -48,10 +48,6 @@ simd fn positions_of(objects: RankedSet, order: [Object]) -> List<u32> {
 
   var positions = List.filled(objects.size, u32(0))
   for index, part in parts {
-    invariant every earlier in 0..min(index * part_size, order.size) {
-      is_placed(positions, objects.members, order, earlier)
-    }
-
     for at, position in part {
       invariant every earlier in 0..min(index * part_size, order.size) {
         is_placed(positions, objects.members, order, earlier)
@@ -66,7 +62,6 @@ simd fn positions_of(objects: RankedSet, order: [Object]) -> List<u32> {
           object == order[position]
         }
       } by {
-        bits.is_listed(objects.members, object, 1 << 32)
         bits.is_listed(objects.members, order[position], 1 << 32)
       }
 
@@ -100,13 +95,10 @@ simd fn find_members(objects: RankedSet, order: [Object], first: Size, end: Size
 
   var positions = List<u32>(), found = [u32(0); 1024], start = first
   while start < end {
-    invariant are_members(positions, objects.members, order, first, start)
-
     // Picking them out takes no branch.
     var count = 0
     stop = min(start + found.size, end)
     for position in start..stop {
-      invariant 0 <= count <= position - start
       invariant are_members(found[..count], objects.members, order, start, position)
 
       found[count] = u32(position)
@@ -172,7 +164,6 @@ pub inline fn Lookup.targets(self, position: u32) -> Targets {
   claim result.followed == 0 and result.child == @trace.first_child(position)
 
   object = @trace.order[position]
-  proof marking.children_are_fresh(@trace, position)
   Targets {
     lookup: self,
     source: position,
@@ -199,14 +190,12 @@ pub inline fn Targets.next(edit self) -> Target? {
   }
 
   proof marking.children_are_fresh(trace, @source)
-  prove all[..all.size] == all
   var object = replace(edit @class_object, missing)
   if object == missing {
     object = try @references.first()
     @references = @references[1..]
   }
 
-  prove object == all[@followed] and all[@followed + 1..] == @references
   proof marking.follow_again(trace, @source, @followed, @child)
   @followed = proof_only(@followed + 1)
   if @child < @end and @lookup.trace.order[@child] == object {

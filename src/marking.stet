@@ -261,8 +261,6 @@ fn Tracer.scan_deep(edit self, heap: Heap) {
 
   var waits = 0
   while @scanned < @discovered {
-    invariant @is_between_scans(heap) and identical(@sharing.deep, old @sharing.deep)
-
     first = @scanned
     @scan_to(heap, min(first + round_size, heap.object_count))
     if not @trails.is_empty() or not 0 < @discovered - @scanned < wide_queue { continue }
@@ -425,11 +423,8 @@ inline fn Tracer.scan_next(edit self, heap: Heap) {
   proof ideal.scan_plainly(heap, @scanned)
   prove every target: Object {
     if ideal.revisits(heap, @scanned, target) { @sharing.has_noted(@scanned, target) }
-  } by {
-    unfold ideal.revisits(heap, @scanned, target)
   }
 
-  prove all[..skipped + targets.size] == all
   @scanned += 1
 }
 
@@ -557,8 +552,6 @@ pub fn Trace.timings(self, counts: [Workers]) -> List<Timing> {
 
   var stopwatch = Stopwatch.new(proof_only(Mark { heap: @heap }), counts)
   while stopwatch.scanned < @order.size {
-    invariant stopwatch.scanned <= @order.size
-
     stopwatch.advance(@first_children[stopwatch.scanned..@order.size].first_items(4096))
   }
 
@@ -573,14 +566,11 @@ pub fn Trace.depth(self) -> Int {
 
   var ticks = 0, scanned = 0
   while scanned < @order.size {
-    invariant 0 <= scanned <= @order.size
     invariant ticks + mark.tally(@order.size, scanned).ticks == mark.tally(@order.size, 0).ticks
 
     proof ideal.found_in_order(mark, scanned)
-    proof ideal.tick_once(mark, @order.size, scanned)
     (ticks, scanned) = (ticks + 1, @first_children[scanned])
   }
 
-  proof unfold mark.tally(@order.size, scanned)
   ticks
 }

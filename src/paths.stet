@@ -213,14 +213,9 @@ simd fn search_slab(trace: Trace, first: Int, min_length: Int, edit forks: [Fork
   longest_queue = most_waiting(first, first_children[first..=end])
   block_size = max(longest_queue / 8, min(forks.size, 1 << 14))
   var heights = List.filled(block_size + longest_queue + few, u32(0))
-  for position in end..first_children[end] {
-    invariant are_heights(heights, trace, end, end, position)
-
-    heights[position - end] = height_of(trace, position)
-  }
+  for position in end..first_children[end] { heights[position - end] = height_of(trace, position) }
 
   while end > first {
-    invariant first <= end <= first + forks.size
     invariant are_heights(heights, trace, end, end, trace.first_child(end))
     invariant are_forks(forks, trace, first, end, min_length)
     invariant slab.has_all(trace, end, first + forks.size, min_length)
@@ -269,10 +264,8 @@ inline fn height_of(trace: Trace, position: Int) -> u32 {
     spec above = (first, end)
     (first, end, levels) = (trace.first_children[first], trace.first_children[end], levels + 1)
     proof marking.children_are_fresh(trace, above.0)
-    proof unfold forest.levels(trace, above.0, above.1)
   }
 
-  proof unfold forest.levels(trace, first, end)
   levels
 }
 
@@ -292,13 +285,11 @@ fn Slab.add_block(edit self, trace: Trace, start: Size, edit heights: [u32], edi
   first_children = trace.first_children[start..=start + forks.size]
   var index: Int = forks.size
   while index > 0 {
-    invariant 0 <= index <= forks.size
     invariant @adds_to(old self, trace)
       and lists_sides(@listed, trace, start + index, block_end, @min_length)
     invariant are_heights(heights, trace, start, start + index, known_end)
     invariant are_forks(forks, trace, start, start + index, @min_length)
 
-    proof marking.children_in_order(trace, start + index, block_end)
     index = add_simple(
       proof_only(trace),
       first_children[..=index],
@@ -343,8 +334,6 @@ fn add_simple(
   for index in reverse 0..forks.size {
     invariant are_heights(heights, trace, start, start + index, end)
     invariant every at in forks.size..heights.size { heights[at] == (old heights)[at] }
-    invariant are_forks(forks, trace, start, start + index, min_length)
-    invariant every position in start + index..end { has_short_sides(trace, position, min_length) }
 
     proof forest.heights_of_children(trace, start + index)
     proof marking.children_in_order(trace, start + index + 1, end)
@@ -362,11 +351,7 @@ fn add_simple(
     prove count <= 0 or a == height(trace, first)
     prove count <= 1 or b == height(trace, first + 1)
     prove count <= 2 or c == height(trace, first + 2)
-    prove below + 1 == height(trace, start + index)
-    prove count == 0 or first + tallest == tallest_child(trace, start + index)
-    prove has_short_sides(trace, start + index, min_length)
     forks[index] = (tallest << tallest_shift) | u8(side)
-    prove forks[index] >> tallest_shift == tallest
     heights[index] = below + 1
   }
 
@@ -393,7 +378,6 @@ fn Slab.add_any(
     and lists_sides(@listed, trace, position, position + 1, @min_length)
 
   proof forest.heights_of_children(trace, position)
-  prove every at, known in children { known == height(trace, first + at) }
   below = children.max() else return (1, 0)
   tallest = children.find(below) else panic("it's the largest of them")
   prove below + 1 == height(trace, position) and first + tallest == tallest_child(trace, position)
@@ -411,7 +395,6 @@ fn Slab.add_any(
     if length < @min_length {
       side = max(side, length)
     } else {
-      prove is_side(trace, position, first + index)
       @listed.push(Path { start: first + u32(index), length })
       has_listed = true
     }

@@ -127,7 +127,6 @@ fn join_routes(edit routes: [Route], paths: Paths) {
 
   // A side path comes after the path that it branches off.
   for id in 0..routes.size {
-    invariant are_joined(routes, old routes, paths)
     invariant every side, path in paths.listed {
       if path.start < trace.root_count
           or any trunk in 0..id { branches_off(trace, path.start, paths.listed[trunk].start) } {
@@ -141,7 +140,6 @@ fn join_routes(edit routes: [Route], paths: Paths) {
     proof has_earlier_trunk(paths, id)
     proof unfold are_junctions(junctions, paths, start)
     (root, level) = (routes[id].root, routes[id].level)
-    prove root < trace.root_count
     for at in 0..routes[id].junctions.size {
       invariant are_joined(routes, before, paths)
       invariant every side in 0..routes.size {
@@ -150,22 +148,11 @@ fn join_routes(edit routes: [Route], paths: Paths) {
       }
 
       junction = routes[id].junctions[at]
-      spec earlier = routes
       for side in junction.first..junction.end {
-        invariant are_joined(routes, before, paths)
-        invariant every other in 0..routes.size {
-          routes[other].root
-            == if junction.first <= other < side { root } else { earlier[other].root }
-        }
-
         proof forest.leads_on(trace, root, start, paths.listed[side].start)
         (routes[side].root, routes[side].level) = (root, level + junction.index + 1)
       }
     }
-  }
-
-  prove every id in 0..routes.size { routes[id].root < trace.root_count } by {
-    has_earlier_trunk(paths, id)
   }
 }
 
@@ -214,7 +201,6 @@ simd fn survey(
       blocks.get(at) is some(done) and done.position == along(trace, path.start, at * block_size)
     }
 
-    invariant every junction in junctions { junction.is_below(paths, path.start) }
     invariant every steps in 0..index {
       every side, other in paths.listed {
         if forest.is_side(trace, along(trace, path.start, steps), other.start) {
@@ -243,7 +229,6 @@ simd fn survey(
     }
   }
 
-  proof unfold are_junctions(junctions, paths, path.start)
   Route { junctions, root: path.start }
 }
 
@@ -259,9 +244,6 @@ pub fn Planner.shortcuts(self, span: Int, links: Size) -> List<Shortcut>? {
 
   var placed = (try @targets(span, links)).map(target => (@position_of(target), target))
   placed.sort_by_int(((position, _)) => position)
-  prove every (position, target) in placed {
-    target.is_on(@paths) and leads_to(@paths.trace, @routes[target.path].root, position)
-  }
 
   placed.map(((position, target)) => Shortcut {
     from: @routes[target.path].root,
@@ -289,7 +271,6 @@ fn Planner.position_of(self, target: Target) -> u32 {
     invariant position == along(trace, start, skipped + step)
 
     proof forest.go_along(trace, start, skipped + step)
-    proof forest.go_along(trace, start, skipped + step + 1)
     position = @paths.next(position)
   }
 

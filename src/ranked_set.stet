@@ -21,13 +21,8 @@ pub simd fn RankedSet.new(members: [u64], limit: Size) -> RankedSet {
   claim identical(result.members, members)
 
   var words = List.filled(limit / 64 + 1, Word { bits: 0, members_before: 0 }), size = 0
-  proof unfold bits.below(members, 0)
   for index in 0..words.size {
     invariant size == bits.below(members, 64 * index).size
-    invariant every at in 0..index {
-      words[at].bits == (members.get(at) else 0)
-        and words[at].members_before == bits.below(members, 64 * at).size
-    }
 
     words[index] = Word { bits: members.get(index) else 0, members_before: u32(size) }
     proof bits.count_in_word(members, index, 64)

@@ -172,11 +172,8 @@ fn Rerun.follow_shortcuts(edit self, shortcuts: [Shortcut]) {
   for index, shortcut in shortcuts {
     invariant @has_found(old self, with_all(old @found, targets[..index]))
 
-    proof ideal.follow_once(old @found, targets, index)
     @discover(shortcut.to, is_child: false)
   }
-
-  prove targets[..targets.size] == targets
 }
 
 fn Rerun.scan_queue(edit self) {
@@ -386,10 +383,6 @@ inline fn mark_run(edit marked: [u8], window: u64, run: u64, first: u32, count: 
       == (windows.holds(old marked, position) or first <= position < first + count)
   }
 
-  prove every k in 0..64 {
-    has_bit(window | run, k) == (has_bit(window, k) or has_bit(run, k))
-  }
-
   windows.store(edit marked, first / 32 * 4, window | run)
 }
 
@@ -412,11 +405,7 @@ inline fn lead_nowhere_new(
   prove every position in first..first + size {
     has_bit(aside, position - first) or finds_only_children(trace, found, first, position)
   } by {
-    if trace.is_crossing(position) {
-      finds_nothing_back(trace, found, first, position)
-    } else {
-      finds_nothing_aside(trace, found, first, position, 0)
-    }
+    if trace.is_crossing(position) { finds_nothing_back(trace, found, first, position) }
   }
 
   while aside != 0 {
@@ -473,12 +462,9 @@ simd fn Rerun.scan_span(edit self) {
   (first, size) = @take_step()
   if were_children and @scan_together(first, size) { return }
   for position in first..first + size {
-    invariant @is_sound() and @is_part_of(old self) and @taken == scans + size
     invariant @scans() == scans + position - first and @found == mark.found(@scans())
 
     proof ideal.found_grows(mark, scans, @scans())
-    prove mark.found(scans)[scans..scans + size][position - first] == trace.order[position]
-    prove @found[@scans()] == trace.order[position]
     proof scan_without_links(mark, trace, @scans(), position)
     @scan_one(position)
   }
@@ -507,11 +493,8 @@ inline fn Rerun.take_step(edit self) -> (u32, u32) {
     rest = Span { first: span.first + size, size: span.size - size }
     @spans[@progress.head] = rest
     proof queue.split(before, @trace, @found, @taken, size, rest)
-    prove @queued() == [rest] + before[1..]
-    prove @found[@taken..@taken + span.size][..size] == @trace.order[span.first..span.end()][..size]
   } else {
     @progress.head += 1
-    prove @queued() == before[1..]
   }
 
   @taken = proof_only(@taken + size)
@@ -577,14 +560,11 @@ simd fn Rerun.scan_one(edit self, position: u32) {
   proof children_have_parents(trace, @found, position, position + 1)
   if @is_caught_up(position) or (@has_marked_shallow() and not @crossings.has(position)) {
     prove finds_only_children(trace, @found, position, position) by {
-      if first_child <= @settled {
-        caught_up(trace, @found, position, 1)
-      } else {
+      if first_child <= @settled {} else {
         finds_nothing_aside(trace, @found, position, position, 0)
       }
     }
 
-    proof unfold finds_only_children(trace, @found, position, position)
     proof follow_children(trace, @found, position)
     @discover_children(first_child, end)
   } else if @has_marked_shallow() and @crossings.only(position) is some(crossing) {
@@ -611,14 +591,10 @@ inline fn Rerun.look_up(edit self, position: u32) {
   crossings = @crossings
   var targets = crossings.lookup.targets(position)
   while targets.next() is some(target) {
-    invariant identical(targets.lookup, crossings.lookup) and targets.source == position
     invariant @has_found(old self, with_all(old @found, all[..targets.followed]))
 
-    proof ideal.follow_once(old @found, all, targets.followed - 1)
     @discover(target.position, target.is_child)
   }
-
-  prove all[..all.size] == all
 }
 
 // Where one object has to be looked up in the heap, the next ones in the queue usually do too.
@@ -652,14 +628,7 @@ inline fn Rerun.discover_children(edit self, first: u32, end: u32) {
     and has_parents(@trace, @found, first, end)
   claim @has_found(old self, with_all(old @found, children))
 
-  for child in first..end {
-    invariant @has_found(old self, with_all(old @found, children[..child - first]))
-
-    proof ideal.follow_once(old @found, children, child - first)
-    @discover(child, is_child: true)
-  }
-
-  prove children[..end - first] == children
+  for child in first..end { @discover(child, is_child: true) }
 }
 
 inline fn Rerun.discover(edit self, position: u32, is_child: Bool) {
@@ -670,7 +639,6 @@ inline fn Rerun.discover(edit self, position: u32, is_child: Bool) {
   if windows.has(@marked, position) { return }
   windows.add(edit @marked, position)
   proof is_between(@trace, position, position + 1)
-  prove @trace.between(position, position + 1) == [@trace.order[position]]
   if is_child { @queue_children(position, 1) } else { @enqueue(Span { first: position, size: 0 }) }
 }
 
@@ -688,7 +656,6 @@ inline fn Rerun.queue_children(edit self, first: u32, size: u32) {
       @spans[@progress.tail - 1].size += size
       @progress.discovered += size
       @found = proof_only(@found + span.objects(@trace))
-      prove before == others + [last] and @queued() == others + [@spans[@progress.tail - 1]]
       proof queue.merge(others, @trace, @found, @taken, last, span, @spans[@progress.tail - 1])
       return
     }
@@ -708,7 +675,6 @@ inline fn Rerun.enqueue(edit self, span: Span) {
   @progress.tail += 1
   @progress.discovered += max(span.size, 1)
   @found = proof_only(@found + span.objects(@trace))
-  prove @queued() == before + [span]
 }
 
 // Moves the queue to the front of `spans`, and sees that there's more room behind it than it takes.

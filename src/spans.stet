@@ -37,9 +37,6 @@ pub proof fn is_empty(spans: [Span], trace: Trace, found: [Object], taken: Int) 
   }
 
   claim if spans.size == 0 and taken == found.size { is_queue(spans, trace, found, taken) }
-
-  unfold is_queue(spans, trace, found, taken)
-  if spans.size > 0 and is_queue(spans, trace, found, taken) { pop(spans, trace, found, taken) }
 }
 
 pub proof fn push(spans: [Span], trace: Trace, found: [Object], taken: Int, last: Span) {
@@ -48,11 +45,6 @@ pub proof fn push(spans: [Span], trace: Trace, found: [Object], taken: Int, last
   require is_queue(spans, trace, found, taken), last.is_sound(trace, found)
 
   claim is_queue(spans + [last], trace, now_found, taken)
-
-  unfold is_queue(spans, trace, found, taken)
-  unfold is_queue(spans + [last], trace, now_found, taken)
-  flat_map_join(spans, [last], span => span.objects(trace))
-  prove every span in spans + [last] { span.is_sound(trace, now_found) }
 }
 
 // The last two spans can be one, if they're children that are next to each other.
@@ -74,13 +66,6 @@ pub proof fn merge(
   claim is_queue(spans + [both], trace, found, taken)
 
   unfold is_queue(spans + [a] + [b], trace, found, taken)
-  unfold is_queue(spans + [both], trace, found, taken)
-  flat_map_join(spans + [a], [b], span => span.objects(trace))
-  flat_map_join(spans, [a], span => span.objects(trace))
-  flat_map_join(spans, [both], span => span.objects(trace))
-  prove (spans + [a] + [b])[spans.size] == a and (spans + [a] + [b])[spans.size + 1] == b
-  prove both.objects(trace) == a.objects(trace) + b.objects(trace)
-  prove both.is_sound(trace, found)
 }
 
 pub proof fn pop(spans: [Span], trace: Trace, found: [Object], taken: Int) {
@@ -89,12 +74,7 @@ pub proof fn pop(spans: [Span], trace: Trace, found: [Object], taken: Int) {
   claim is_next(trace, found, taken, spans[0].first, max(spans[0].size, 1))
   claim is_queue(spans[1..], trace, found, taken + max(spans[0].size, 1))
 
-  unfold is_queue(spans, trace, found, taken)
-  unfold is_queue(spans[1..], trace, found, taken + max(spans[0].size, 1))
   flat_map_join([spans[0]], spans[1..], span => span.objects(trace))
-  prove spans == [spans[0]] + spans[1..]
-  prove found[taken..] == spans[0].objects(trace) + spans[1..].flat_map(span => span.objects(trace))
-  prove every at in 0..max(spans[0].size, 1) { found[taken..][at] == spans[0].objects(trace)[at] }
 }
 
 // The objects at these positions come after the first `taken` that were found.
@@ -119,9 +99,4 @@ pub proof fn split(
   claim is_queue([rest] + spans[1..], trace, found, taken + size)
 
   pop(spans, trace, found, taken)
-  unfold is_queue(spans[1..], trace, found, taken + spans[0].size)
-  unfold is_queue([rest] + spans[1..], trace, found, taken + size)
-  flat_map_join([rest], spans[1..], span => span.objects(trace))
-  prove rest.objects(trace) == found[taken..taken + spans[0].size][size..]
-  prove found[taken + size..] == rest.objects(trace) + found[taken + spans[0].size..]
 }

@@ -89,8 +89,6 @@ pub simd fn Stopwatch.advance(edit self, discovered: [u32]) {
   shortest_queue = least_waiting(first, discovered)
   prove every at in first..@scanned {
     shortest_queue == 0 or @mark.found(at).size - at >= shortest_queue
-  } by {
-    prove discovered[at - first] == @mark.found(at).size
   }
 
   var sometimes_idle = List<Int>()
@@ -166,13 +164,9 @@ simd fn step_through(
   var is_done = false
   while not is_done {
     invariant every j in 0..group_size { lanes[j].follows((old lanes)[j], mark) }
-    invariant if is_done {
-      every j in 0..group_size { lanes[j].busy >= first + discovered.size }
-    }
 
     is_done = true
     for k in 0..group_size {
-      invariant every j in 0..group_size { lanes[j].follows((old lanes)[j], mark) }
       invariant if is_done {
         every j in 0..k { lanes[j].busy >= first + discovered.size }
       }
@@ -194,7 +188,6 @@ inline fn Lane.step(edit self, mark: ProofOnly<Mark>, waiting: Int) {
 
   ticks = max(waiting >> @shift, 1)
   proof ideal.tick_once(mark, @workers, @busy)
-  prove ticks == 1 or ticks * @workers <= waiting
   proof if ticks > 1 { ideal.tick_through_queue(mark, @workers, @busy, ticks) }
   @ticks += ticks
   @busy += min(ticks * @workers, waiting)
@@ -212,7 +205,6 @@ pub fn Stopwatch.timings(self) -> List<Timing> {
       and tally.idle == lane.ticks * lane.workers - lane.busy
   } by {
     ideal.ticks_add_up(@mark, lane.workers, 0)
-    unfold @mark.tally(lane.workers, lane.busy)
   }
 
   @lanes.map(lane => {

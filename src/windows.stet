@@ -39,13 +39,6 @@ pub inline fn store(edit bytes: [u8], at: Int, window: u64) {
 
   bytes.store_le64(at, window)
   proof bits_of_window(bytes, at)
-  prove bytes.load_le64(at) == window
-  prove every number: Int {
-    if not 8 * at <= number < 8 * at + 64 { holds(bytes, number) == holds(old bytes, number) }
-  } by {
-    unfold holds(bytes, number)
-    unfold holds(old bytes, number)
-  }
 }
 
 // These two use the window that a rerun would, so that the processor can pass a store on to a load.
@@ -75,7 +68,6 @@ pub inline fn first_missing(bytes: [u8], known: u32) -> u32 {
   }
 
   window = load(bytes, 8 * word)
-  prove every k in 0..64 { has_bit(window, k) != has_bit(~window, k) }
   u32(64 * word + masks.first_set_bit(~window))
 }
 
@@ -84,7 +76,6 @@ proof fn bits_of_window(bytes: [u8], at: Int) {
   claim every number in 8 * at..8 * at + 64 {
     has_bit(bytes.load_le64(at), number - 8 * at) == holds(bytes, number)
   } by {
-    unfold holds(bytes, number)
     byte_of_window(bytes, at, number / 8 - at)
     bit_of_byte(bytes.load_le64(at), number / 8 - at, number % 8)
   }
@@ -92,7 +83,7 @@ proof fn bits_of_window(bytes: [u8], at: Int) {
 
 proof fn byte_of_window(bytes: [u8], at: Int, index: Int) {
   require 0 <= at, at + 8 <= bytes.size <= 1 << 48, 0 <= index < 8
-  claim bytes[at + index] == (bytes.load_le64(at) >> (8 * index)) & 0xff by { cases index }
+  claim bytes[at + index] == (bytes.load_le64(at) >> (8 * index)) & 0xff
 }
 
 proof fn bit_of_byte(window: u64, index: Int, bit: Int) {

@@ -5,16 +5,11 @@ pub proof fn follow_once(known: [Object], targets: [Object], index: Int) {
   require 0 <= index < targets.size
   claim with_all(known, targets[..index + 1])
     == with_one(with_all(known, targets[..index]), targets[index])
-
-  unfold fresh(known, targets[..index + 1])
-  prove targets[..index + 1][..index] == targets[..index]
 }
 
 pub proof fn scan_once(mark: Mark, scans: Int) {
   require 0 <= scans < mark.found(scans).size
   claim mark.found(scans + 1) == with_all(mark.found(scans), mark.targets(mark.found(scans)[scans]))
-
-  unfold mark.found(scans + 1)
 }
 
 pub proof fn scan_plainly(heap: Heap, scans: Int) {
@@ -23,9 +18,6 @@ pub proof fn scan_plainly(heap: Heap, scans: Int) {
   require 0 <= scans < known.size
 
   claim Mark { heap }.found(scans + 1) == with_all(known, heap.targets_of(known[scans]))
-
-  scan_once(Mark { heap }, scans)
-  prove Mark { heap }.targets(known[scans]) == heap.targets_of(known[scans])
 }
 
 pub proof fn found_is_distinct(mark: Mark, scans: Int) {
@@ -42,16 +34,12 @@ pub proof fn found_grows(mark: Mark, earlier: Int, later: Int) {
   claim mark.found(earlier).is_prefix_of(mark.found(later))
   claim if mark.found(earlier).size <= earlier { mark.found(later) == mark.found(earlier) }
 
-  if earlier < later {
-    found_grows(mark, earlier, later - 1)
-    unfold mark.found(later)
-  }
+  if earlier < later { found_grows(mark, earlier, later - 1) }
 }
 
 proof fn found_is_few(mark: Mark, scans: Int) {
   claim mark.found(scans).size <= 1 << 32
 
-  found_is_distinct(mark, scans)
   pigeonhole_in_range(mark.found(scans), object => Int(object), 0, 1 << 32)
 }
 
@@ -61,21 +49,8 @@ pub proof fn found_in_order(mark: Mark, scans: Int) {
   claim mark.found(scans).is_prefix_of(mark.order())
   claim if mark.found(scans).size <= scans { mark.order() == mark.found(scans) }
 
-  unfold mark.order()
   found_is_few(mark, 1 << 32)
-  if scans <= 1 << 32 {
-    found_grows(mark, scans, 1 << 32)
-  } else {
-    found_grows(mark, 1 << 32, scans)
-  }
-}
-
-proof fn ends(mark: Mark) {
-  claim every scans in 0..mark.order().size { scans < mark.found(scans).size }
-
-  prove every scans in 0..mark.order().size { scans < mark.found(scans).size } by {
-    found_in_order(mark, scans)
-  }
+  if scans <= 1 << 32 { found_grows(mark, scans, 1 << 32) }
 }
 
 proof fn order_is_closed(mark: Mark) {
@@ -85,11 +60,9 @@ proof fn order_is_closed(mark: Mark) {
   }
 
   found_in_order(mark, 0)
-  unfold mark.found(0)
   prove every at in 0..mark.order().size {
     every target in mark.targets(mark.order()[at]) { mark.order().has(target) }
   } by {
-    found_in_order(mark, at)
     found_in_order(mark, at + 1)
     scan_once(mark, at)
     prove mark.found(at + 1).has(target)
@@ -99,8 +72,6 @@ proof fn order_is_closed(mark: Mark) {
 proof fn has_way(mark: Mark, starts: [Object], way: Way) {
   require mark.is_way(way.objects) and starts.has(way.objects[0])
   claim mark.reaches(starts, way.objects[way.objects.size - 1])
-
-  unfold mark.reaches(starts, way.objects[way.objects.size - 1])
 }
 
 pub proof fn reaches_start(mark: Mark, starts: [Object], start: Object) {
@@ -114,7 +85,6 @@ pub proof fn reaches_target(mark: Mark, starts: [Object], object: Object, target
   require mark.reaches(starts, object), mark.targets(object).has(target)
   claim mark.reaches(starts, target)
 
-  unfold mark.reaches(starts, object)
   prove every way: Way {
     if mark.is_way(way.objects) and starts.has(way.objects[0]) and way.objects.last() == object {
       mark.reaches(starts, target)
@@ -129,7 +99,6 @@ proof fn found_is_reached(mark: Mark, scans: Int, object: Object) {
   decreases scans
   claim mark.reaches(mark.heap.roots, object)
 
-  unfold mark.found(scans)
   if scans <= 0 {
     reaches_start(mark, mark.heap.roots, object)
   } else if mark.found(scans - 1).has(object) {
@@ -147,22 +116,12 @@ proof fn stays_inside(mark: Mark, starts: [Object], objects: [Object], object: O
   }
 
   claim objects.has(object)
-
-  unfold mark.reaches(starts, object)
-  prove every way: Way {
-    if mark.is_way(way.objects) and starts.has(way.objects[0]) and way.objects.last() == object {
-      objects.has(object)
-    }
-  } by {
-    prove every i in 0..way.objects.size { objects.has(way.objects[i]) }
-  }
 }
 
 pub proof fn reaches_through(mark: Mark, starts: [Object], middle: Object, object: Object) {
   require mark.reaches(starts, middle), mark.reaches([middle], object)
   claim mark.reaches(starts, object)
 
-  unfold mark.reaches([middle], object)
   prove every way: Way {
     if mark.is_way(way.objects) and way.objects[0] == middle and way.objects.last() == object {
       mark.reaches(starts, object)
@@ -192,7 +151,6 @@ proof fn carries_over(mark: Mark, other: Mark, starts: [Object], object: Object)
   require is_covered(mark, other), mark.reaches(starts, object)
   claim other.reaches(starts, object)
 
-  unfold mark.reaches(starts, object)
   prove every way: Way {
     if mark.is_way(way.objects) and starts.has(way.objects[0]) and way.objects.last() == object {
       other.reaches(starts, object)
@@ -229,8 +187,6 @@ pub proof fn revisit_is_found(heap: Heap, scan: Int, target: Object, later: Int)
 
   unfold revisits(heap, scan, target)
   scan_plainly(heap, scan)
-  prove Mark { heap }.found(scan + 1).has(target)
-  found_grows(Mark { heap }, scan + 1, later)
 }
 
 pub proof fn follows_in_order(known: [Object], targets: [Object], count: Int) {
@@ -238,19 +194,11 @@ pub proof fn follows_in_order(known: [Object], targets: [Object], count: Int) {
   decreases targets.size - count
   claim with_all(known, targets[..count]).is_prefix_of(with_all(known, targets))
 
-  if count < targets.size {
-    follow_once(known, targets, count)
-    follows_in_order(known, targets, count + 1)
-  } else {
-    prove targets[..count] == targets
-  }
+  if count < targets.size { follows_in_order(known, targets, count + 1) }
 }
 
 pub proof fn follow_one_more(known: [Object], targets: [Object], target: Object) {
   claim with_all(known, targets + [target]) == with_one(with_all(known, targets), target)
-
-  unfold fresh(known, targets + [target])
-  prove (targets + [target])[..targets.size] == targets
 }
 
 pub proof fn tick_once(mark: Mark, workers: Int, scans: Int) {
@@ -261,7 +209,6 @@ pub proof fn tick_once(mark: Mark, workers: Int, scans: Int) {
   claim mark.tally(workers, scans).ticks == 1 + mark.tally(workers, after).ticks
   claim after <= mark.order().size
 
-  unfold mark.tally(workers, scans)
   found_in_order(mark, scans)
 }
 
@@ -304,11 +251,6 @@ pub proof fn follow_both(known: [Object], first: [Object], second: [Object]) {
   if second.last() is some(last) {
     rest = second[..second.size - 1]
     follow_both(known, first, rest)
-    follow_one_more(known, first + rest, last)
-    follow_one_more(with_all(known, first), rest, last)
-    prove first + second == first + rest + [last] and second == rest + [last]
-  } else {
-    prove first + second == first
   }
 }
 
@@ -321,18 +263,12 @@ pub proof fn follow_fewer(dropped: [Object], known: [Object], targets: [Object])
   if targets.last() is some(last) {
     rest = targets[..targets.size - 1]
     follow_fewer(dropped, known, rest)
-    follow_one_more(known, rest, last)
-    follow_one_more(known, fresh(dropped, rest), last)
-    prove targets == rest + [last]
-    unfold fresh(dropped, targets)
   }
 }
 
 pub proof fn follow_known(known: [Object], targets: [Object]) {
   require every target in targets { known.has(target) }
   claim with_all(known, targets) == known
-
-  if fresh(known, targets).first() is some(first) { prove fresh(known, targets).has(first) }
 }
 
 pub proof fn follow_unknown(known: [Object], targets: [Object]) {
@@ -343,8 +279,6 @@ pub proof fn follow_unknown(known: [Object], targets: [Object]) {
   if targets.last() is some(last) {
     rest = targets[..targets.size - 1]
     follow_unknown(known, rest)
-    follow_one_more(known, rest, last)
-    prove targets == rest + [last]
   }
 }
 

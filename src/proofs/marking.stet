@@ -11,9 +11,7 @@ pub proof fn children_are_fresh(trace: Trace, position: Int) {
   claim trace.order[..end] == with_all(trace.order[..first], trace.targets(position))
   claim trace.children(position) == ideal.fresh(trace.order[..first], trace.targets(position))
 
-  ideal.found_in_order(Mark { heap: trace.heap }, position)
   ideal.found_in_order(Mark { heap: trace.heap }, position + 1)
-  ideal.scan_plainly(trace.heap, position)
 }
 
 pub proof fn children_in_order(trace: Trace, earlier: Int, later: Int) {
@@ -57,9 +55,4 @@ pub proof fn follow_again(trace: Trace, position: Int, index: Int, next: Int) {
   ideal.follow_once(known, targets, index)
   ideal.follows_in_order(known, targets, index + 1)
   unfold ideal.revisits(trace.heap, position, targets[index])
-  if trace.order[..next].has(targets[index]) {
-    prove ideal.revisits(trace.heap, position, targets[index])
-  } else {
-    prove with_all(known, targets[..index + 1])[next] == targets[index]
-  }
 }

@@ -115,8 +115,6 @@ proof fn starts_with_roots(mark: Mark, trace: Trace) {
   require is_rerun(mark, trace)
   claim trace.root_count <= trace.order.size and mark.found(0) == trace.order[..trace.root_count]
 
-  unfold mark.found(0)
-  unfold Mark { heap: trace.heap }.found(0)
   ideal.found_in_order(Mark { heap: trace.heap }, 0)
 }
 
@@ -126,14 +124,10 @@ proof fn scan_without_links(mark: Mark, trace: Trace, scans: Int, position: Int)
   claim mark.found(scans + 1) == with_all(mark.found(scans), trace.targets(position))
 
   object = mark.found(scans)[scans]
-  prove mark.found(scans)[scans..scans + 1][0] == trace.order[position..position + 1][0]
   starts_with_roots(mark, trace)
   ideal.found_grows(mark, 0, scans)
   ideal.found_is_distinct(mark, scans)
   prove not mark.found(0).has(object)
-  filter_none(mark.links, link => link.from == object)
-  prove mark.targets(object) == trace.targets(position)
-  ideal.scan_once(mark, scans)
 }
 
 proof fn scan_root(trace: Trace, shortcuts: [Shortcut], root: Int) {
@@ -151,7 +145,6 @@ proof fn scan_root(trace: Trace, shortcuts: [Shortcut], root: Int) {
   )
 
   links_of_root(trace, shortcuts, root)
-  ideal.scan_once(mark, root)
   ideal.follow_both(
     mark.found(root),
     trace.targets(root),
@@ -170,11 +163,7 @@ proof fn links_of_root(trace: Trace, shortcuts: [Shortcut], root: Int) {
     == shortcuts.filter(shortcut => shortcut.from == root).map(shortcut => shortcut.link(trace).to)
 
   marking.order_is_distinct(trace)
-  if shortcuts.last() is some(last) {
-    links_of_root(trace, shortcuts[..shortcuts.size - 1], root)
-    prove shortcuts == shortcuts[..shortcuts.size - 1] + [last]
-    prove (last.link(trace).from == trace.order[root]) == (last.from == root)
-  }
+  if shortcuts.last() is some(last) { links_of_root(trace, shortcuts[..shortcuts.size - 1], root) }
 }
 
 proof fn children_have_parents(trace: Trace, found: [Object], first: Int, end: Int) {
@@ -187,7 +176,6 @@ proof fn children_have_parents(trace: Trace, found: [Object], first: Int, end: I
       and (parent < end or trace.first_child(parent) >= trace.first_child(end))
   } by {
     if parent < first { marking.children_in_order(trace, parent + 1, first) }
-    if parent >= end { marking.children_in_order(trace, end, parent) }
   }
 }
 
@@ -200,10 +188,6 @@ proof fn caught_up(trace: Trace, found: [Object], first: Int, size: Int) {
   } by {
     unfold finds_only_children(trace, found, first, position)
     marking.children_are_fresh(trace, position)
-    marking.children_in_order(trace, first, position)
-    (start, end) = (trace.first_child(first), trace.first_child(position + 1))
-    prove every object in trace.targets(position) { trace.order[..end].has(object) }
-    prove trace.order[..end] == trace.order[..start] + trace.order[start..end]
   }
 }
 
@@ -217,13 +201,8 @@ proof fn finds_nothing_aside(trace: Trace, found: [Object], first: Int, position
       and found.has(trace.order[other]))
   claim finds_only_children(trace, found, first, position)
 
-  unfold finds_only_children(trace, found, first, position)
   if not trace.is_crossing(position) { leads_nowhere_else(trace, position) }
-  marking.children_are_fresh(trace, position)
   marking.children_in_order(trace, first, position)
-  prove trace.between(trace.first_child(first), trace.first_child(position + 1))
-    == trace.between(trace.first_child(first), trace.first_child(position))
-      + trace.children(position)
 }
 
 proof fn finds_nothing_back(trace: Trace, found: [Object], first: Int, position: Int) {
@@ -232,7 +211,6 @@ proof fn finds_nothing_back(trace: Trace, found: [Object], first: Int, position:
   require leads_only_back(trace, position), has_parents(trace, found, position, position + 1)
   claim finds_only_children(trace, found, first, position)
 
-  unfold leads_only_back(trace, position)
   prove every parent in 0..trace.order.size {
     if trace.is_parent(parent, position) and leads_only_to(trace, position, parent) {
       finds_only_children(trace, found, first, position)
@@ -267,17 +245,14 @@ proof fn follow_crossing(trace: Trace, found: [Object], position: Int, crossing:
     trace.between(middle, end),
   )
 
-  unfold crossing.is_all_of(trace, position)
   shallow = trace.between(0, trace.shallow_count)
   kept = crossing.among_children(trace, position, end)
   target = trace.order[crossing.target]
   ideal.follow_fewer(shallow, found, trace.targets(position))
   ideal.follow_fewer(shallow, found, kept)
-  prove with_all(shallow, kept)[shallow.size..] == ideal.fresh(shallow, kept)
   prove ideal.fresh(shallow, trace.targets(position)) == ideal.fresh(shallow, kept)
   prove kept == trace.between(first, middle) + [target] + trace.between(middle, end)
   ideal.follow_both(found, trace.between(first, middle) + [target], trace.between(middle, end))
-  ideal.follow_one_more(found, trace.between(first, middle), target)
 }
 
 // Whether a position is in a range is all that decides whether its object is.
@@ -287,9 +262,6 @@ proof fn is_between(trace: Trace, first: Int, end: Int) {
     trace.between(first, end).has(trace.order[position]) == (first <= position < end)
   } by {
     marking.order_is_distinct(trace)
-    if first <= position < end {
-      prove trace.between(first, end)[position - first] == trace.order[position]
-    }
   }
 }
 
@@ -338,14 +310,10 @@ proof fn scan_some_together(
     (position, found) = (first + count - 1, mark.found(scans + count - 1))
     middle = trace.first_child(position)
     marking.children_are_fresh(trace, position)
-    prove mark.found(scans)[scans..scans + size][count - 1]
-      == trace.order[first..first + size][count - 1]
     scan_without_links(mark, trace, scans + count - 1, position)
     prove finds_only_children(trace, mark.found(scans), first, position)
-    unfold finds_only_children(trace, mark.found(scans), first, position)
     prove trace.between(start, end) == trace.between(start, middle) + trace.children(position)
     follow_children(trace, found, position)
-    is_between(trace, start, middle)
     follow_unmarked(trace, found, middle, end)
   }
 }
@@ -368,9 +336,6 @@ proof fn scan_all_together(mark: Mark, trace: Trace, scans: Int, first: Int, siz
 
   scan_some_together(mark, trace, scans, first, size, size)
   ideal.found_in_order(mark, scans)
-  prove every position in first..first + size { mark.found(scans).has(trace.order[position]) } by {
-    prove mark.found(scans)[scans..scans + size][position - first] == trace.order[position]
-  }
 
   children_have_parents(trace, mark.found(scans), first, first + size)
 }
@@ -392,9 +357,7 @@ proof fn follow_run(children: Span, trace: Trace, found: [Object], first: Int, e
   require 0 <= first <= end <= trace.order.size, are_unmarked(children, trace, found, first, end)
   claim with_all(found, trace.between(first, end)) == found + objects_of(children, trace)
 
-  if children.size == 0 {
-    ideal.follow_known(found, trace.between(first, end))
-  } else {
+  if children.size == 0 {} else {
     (before, run, after) = (
       trace.between(first, children.first),
       children.objects(trace),
@@ -402,7 +365,6 @@ proof fn follow_run(children: Span, trace: Trace, found: [Object], first: Int, e
     )
     prove trace.between(first, end) == before + run + after
     ideal.follow_both(found, before + run, after)
-    ideal.follow_both(found, before, run)
     ideal.follow_known(found, before)
     follow_unmarked(trace, found, children.first, children.end())
     ideal.follow_known(found + run, after)
@@ -455,7 +417,6 @@ proof fn scan_upward(
   prove not with_all(found, trace.between(first, middle)).has(target)
   follow_run(later, trace, with_all(found, trace.between(first, middle)) + [target], middle, end)
   ideal.found_in_order(mark, scans)
-  prove found[scans..scans + 1][0] == trace.order[position]
   children_have_parents(trace, found, position, position + 1)
 }
 
@@ -467,12 +428,6 @@ proof fn queue_run(spans: [Span], trace: Trace, found: [Object], taken: Int, chi
   require is_queue(spans, trace, found, taken),
     children.size == 0 or children.is_sound(trace, found)
   claim is_queue(spans + spans_of(children), trace, found + objects_of(children, trace), taken)
-
-  if children.size > 0 {
-    queue.push(spans, trace, found, taken, children)
-  } else {
-    prove spans + spans_of(children) == spans and found + objects_of(children, trace) == found
-  }
 }
 
 proof fn queue_three(
@@ -495,7 +450,6 @@ proof fn queue_three(
   )
 
   queue_run(spans, trace, found, taken, earlier)
-  queue.push(spans + spans_of(earlier), trace, found + objects_of(earlier, trace), taken, target)
   queue_run(
     spans + spans_of(earlier) + [target],
     trace,
@@ -522,8 +476,6 @@ proof fn are_all_unmarked(marked: [u8], window: u64, run: u64, first: u32, count
     is_run(run, first % 32, count),
     (window & run) == 0
   claim every position in first..first + count { not windows.holds(marked, position) }
-
-  prove every k in 0..64 { not (has_bit(window, k) and has_bit(run, k)) }
 }
 
 proof fn is_unmarked_run(
@@ -550,9 +502,5 @@ proof fn is_unmarked_run(
   if children.size > 0 {
     prove has_bit(run, children.first - base)
       and has_bit(run, children.first + children.size - 1 - base)
-  }
-
-  prove every position in first..end {
-    has_bit(run, position - base) != windows.holds(marked, position)
   }
 }
