@@ -1,4 +1,6 @@
 // Runs each part of the analysis of a heap, and puts the report together.
+part proofs/analysis
+
 import parallel
 import ./chains
 import ./crossings { Crossings }
@@ -115,27 +117,6 @@ spec fn keeps_reachable(trace: Trace, set: [Shortcut]) -> Bool {
           == Mark { heap: trace.heap }.reaches(roots, object)
       }
     }
-}
-
-proof fn harmless_keeps_reachable(trace: Trace, set: [Shortcut]) {
-  require every shortcut in set { shortcut.is_harmless(trace) }
-  claim keeps_reachable(trace, set)
-
-  prove every shortcut in set {
-    link = shortcut.link(trace)
-    trace.heap.roots.has(link.from) and Mark { heap: trace.heap }.reaches([link.from], link.to)
-  } by {
-    ideal.found_in_order(Mark { heap: trace.heap }, 0)
-  }
-
-  prove every roots: List<Object> {
-    every object: Object {
-      with_shortcuts(trace, set).reaches(roots, object)
-        == Mark { heap: trace.heap }.reaches(roots, object)
-    }
-  } by {
-    ideal.links_keep_reachable(with_shortcuts(trace, set), roots, object)
-  }
 }
 
 fn try_shortcuts(

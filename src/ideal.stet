@@ -28,6 +28,7 @@ pub spec fn fresh(known: [Object], targets: [Object]) -> [Object] {
   if known.has(last) or earlier.has(last) { earlier } else { earlier + [last] }
 }
 
+// These return what's known after following some references, or one.
 pub spec fn with_all(known: [Object], targets: [Object]) -> [Object] {
   known + fresh(known, targets)
 }

@@ -1,6 +1,8 @@
 // Splits a trace's forest into *paths*, by having each object continue through its tallest child,
 // or the first of them in a tie. An object's *height* is the number of objects on its path, from
 // itself down. Its other children begin *side paths*.
+part proofs/paths
+
 import parallel
 import ./forest { begins_path, height, is_side, tallest_child }
 import ./marking { Trace }
@@ -44,18 +46,6 @@ pub spec fn Path.is_whole(self, trace: Trace, min_length: Int) -> Bool {
 // The path that begins here is in the list, unless it's too short.
 pub spec fn lists(listed: [Path], trace: Trace, start: Int, min_length: Int) -> Bool {
   height(trace, start) < min_length or any path in listed { path.start == start }
-}
-
-spec fn lists_sides(listed: [Path], trace: Trace, first: Int, end: Int, min_length: Int) -> Bool {
-  every parent in first..end {
-    every child in 0..trace.order.size {
-      if is_side(trace, parent, child) { lists(listed, trace, child, min_length) }
-    }
-  }
-}
-
-spec fn lists_roots(listed: [Path], trace: Trace, first: Int, end: Int, min_length: Int) -> Bool {
-  every root in first..min(end, trace.root_count) { lists(listed, trace, root, min_length) }
 }
 
 pub type Paths {
@@ -168,36 +158,6 @@ fn slab_bounds(first_children: [u32], least_slab: Int) -> List<Int> {
 
 // What has been found in some consecutive positions.
 type Slab { min_length: Int, listed: List<Path> = [], far_children: List<(Int, u32)> = [] }
-
-spec fn Slab.is_sound(self, trace: Trace) -> Bool {
-  (every path in @listed { path.is_whole(trace, @min_length) })
-    and every (position, child) in @far_children { child == tallest_child(trace, position) }
-}
-
-spec fn Slab.has_all(self, trace: Trace, first: Int, end: Int, min_length: Int) -> Bool {
-  @min_length == min_length
-    and @is_sound(trace)
-    and lists_sides(@listed, trace, first, end, min_length)
-    and lists_roots(@listed, trace, first, end, min_length)
-}
-
-spec fn Slab.adds_to(self, before: Slab, trace: Trace) -> Bool {
-  @min_length == before.min_length and @is_sound(trace) and before.listed.is_prefix_of(@listed)
-}
-
-// These are right for the positions from `first` up to `end`, where index 0 is the position
-// `start`.
-spec fn are_heights(heights: [u32], trace: Trace, start: Int, first: Int, end: Int) -> Bool {
-  every position in first..end {
-    heights.get(position - start) is some(known) and known == height(trace, position)
-  }
-}
-
-spec fn are_forks(forks: [Fork], trace: Trace, start: Int, first: Int, min_length: Int) -> Bool {
-  every at in max(first - start, 0)..forks.size {
-    is_fork(forks[at], trace, start + at, min_length)
-  }
-}
 
 // Fills in the forks of the positions from `first` on.
 simd fn search_slab(trace: Trace, first: Int, min_length: Int, edit forks: [Fork]) -> Slab {

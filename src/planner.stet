@@ -3,6 +3,8 @@
 // It works up each path from its end, and places a target as late as it can. A path that's shorter
 // than the span needs none. Between two targets or junctions, the tally only goes up by one at each
 // object, so nearly all of a long path can be jumped over.
+part proofs/planner
+
 import parallel
 import ./crossings { Crossings }
 import ./forest { along, branches_off, leads_to }
@@ -53,26 +55,6 @@ spec fn has_blocks(blocks: [Block], first: Int, trace: Trace, path: Path) -> Boo
     blocks.get(first + at) is some(block)
       and block.position == along(trace, path.start, at * block_size)
   }
-}
-
-// The junctions have only paths that this one leads to, and all those that branch off it.
-spec fn are_junctions(junctions: [Junction], paths: Paths, start: Int) -> Bool {
-  opaque
-
-  (every junction in junctions { junction.is_below(paths, start) })
-    and every side, path in paths.listed {
-      if branches_off(paths.trace, path.start, start) { has_side(junctions, side) }
-    }
-}
-
-spec fn Junction.is_below(self, paths: Paths, start: Int) -> Bool {
-  every side in @first..@end {
-    paths.listed.get(side) is some(path) and leads_to(paths.trace, start, path.start)
-  }
-}
-
-spec fn has_side(junctions: [Junction], side: Int) -> Bool {
-  any junction in junctions { junction.first <= side < junction.end }
 }
 
 pub fn Planner.new(trace: Trace, crossings: Crossings, paths: Paths) -> Planner {
@@ -153,31 +135,6 @@ fn join_routes(edit routes: [Route], paths: Paths) {
         (routes[side].root, routes[side].level) = (root, level + junction.index + 1)
       }
     }
-  }
-}
-
-// Each route has the junctions that it had, and begins at an object that leads to its path.
-spec fn are_joined(routes: [Route], before: [Route], paths: Paths) -> Bool {
-  routes.size == before.size == paths.listed.size and every id, path in paths.listed {
-    identical(routes[id].junctions, before[id].junctions)
-      and leads_to(paths.trace, routes[id].root, path.start)
-  }
-}
-
-proof fn has_earlier_trunk(paths: Paths, id: Int) {
-  spec start = paths.listed[id].start
-
-  require 0 <= id < paths.listed.size
-
-  claim start < paths.trace.root_count
-    or any trunk in 0..id { branches_off(paths.trace, start, paths.listed[trunk].start) }
-
-  prove every parent in 0..paths.trace.order.size {
-    if forest.is_side(paths.trace, parent, start) {
-      any trunk in 0..id { branches_off(paths.trace, start, paths.listed[trunk].start) }
-    }
-  } by {
-    forest.has_trunk(paths.trace, parent, start)
   }
 }
 

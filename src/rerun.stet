@@ -88,7 +88,6 @@ pub fn run(
   claim ideal.is_distinct(mark.order())
     and every object: Object { mark.order().has(object) == trace.order.has(object) }
   claim every timed in result { timed.busy == trace.order.size }
-  claim every shortcut in shortcuts { shortcut.from < trace.root_count }
 
   size = trace.order.size
   if shortcuts.any(shortcut => shortcut.from >= trace.root_count or shortcut.to >= size) {
@@ -223,39 +222,14 @@ simd fn scan_quickly(
   proved require identical(first_children, trace.first_children) and is_rerun(mark, trace)
   proved require timed + start.logged >= trace.root_count
     and has_all_before(trace, mark.found(timed + start.logged), trace.shallow_count)
-  proved require is_logged(log, start.logged, mark, timed)
-  proved require holds_mark(
-    spans,
-    marked,
-    start,
-    trace,
-    mark.found(timed + start.logged),
-    timed + start.logged,
-  )
-  claim is_logged(log, result.logged, mark, timed) and result.logged >= start.logged
-  claim holds_mark(
-    spans,
-    marked,
-    result,
-    trace,
-    mark.found(timed + result.logged),
-    timed + result.logged,
-  )
+  proved require has_come_to(start, spans, marked, log, trace, stopwatch)
+  claim has_come_to(result, spans, marked, log, trace, stopwatch) and result.logged >= start.logged
 
   var head = start.head, tail = start.tail, logged = start.logged, discovered = start.discovered
   while head < tail and tail + 3 < spans.size and logged < log_size {
-    spec scans = timed + logged
-    spec found = mark.found(timed + logged)
+    spec progress = Progress { head, tail, logged, discovered }
 
-    invariant is_logged(log, logged, mark, timed) and logged >= start.logged
-    invariant holds_mark(
-      spans,
-      marked,
-      Progress { head, tail, logged, discovered },
-      trace,
-      found,
-      scans,
-    )
+    invariant has_come_to(progress, spans, marked, log, trace, stopwatch) and logged >= start.logged
 
     Span { first, size } = spans[head]
     if size > step_size or Int(first) + step_size >= first_children.size { break }
@@ -265,7 +239,8 @@ simd fn scan_quickly(
     count = ahead[max(size, 1)] - first_child
     if count > most_children { break }
 
-    spec rest = spans[head + 1..tail]
+    spec scans = timed + logged
+    spec (found, rest) = (mark.found(scans), spans[head + 1..tail])
     proof queue.pop(spans[head..tail], trace, found, scans)
     prove spans[head..tail][1..] == rest
     proof ideal.found_grows(mark, timed + start.logged, scans)
@@ -286,12 +261,9 @@ simd fn scan_quickly(
       proof is_between(trace, first_child, first_child + count)
       mark_run(edit marked, window, children, first_child, proof_only(count))
       log_step(ahead, discovered, edit log[logged..logged + step_size])
-      tail = push_children(edit spans, proof_only(head + 1), tail, Span {
-        first: first_child,
-        size: count,
-      })
-
-      proof queue_run(rest, trace, found, scans + size, Span { first: first_child, size: count })
+      span = Span { first: first_child, size: count }
+      tail = push_children(edit spans, proof_only(head + 1), tail, span)
+      proof queue_run(rest, trace, found, scans + size, span)
       discovered += count
       logged += size
     } else {
@@ -308,36 +280,17 @@ simd fn scan_quickly(
       }
 
       (earlier, later) = (span_of(earlier_run, first_child), span_of(later_run, first_child))
-      spec middle = first_child + crossing.children_before
       spec target = Span { first: crossing.target, size: 0 }
+      spec (base, middle, end) =
+        (first_child / 32 * 32, first_child + crossing.children_before, first_child + count)
       prove every k in 0..64 {
         has_bit(earlier_run, k) == (has_bit(before, k) and not has_bit(window, k))
           and has_bit(later_run, k)
             == (has_bit(children, k) and not has_bit(before, k) and not has_bit(window, k))
       }
 
-      proof is_unmarked_run(
-        marked,
-        trace,
-        found,
-        window,
-        earlier_run,
-        earlier,
-        first_child / 32 * 32,
-        first_child,
-        middle,
-      )
-      proof is_unmarked_run(
-        marked,
-        trace,
-        found,
-        window,
-        later_run,
-        later,
-        first_child / 32 * 32,
-        middle,
-        first_child + count,
-      )
+      proof is_left(marked, trace, found, window, earlier_run, earlier, first_child, middle, base)
+      proof is_left(marked, trace, found, window, later_run, later, middle, end, base)
       proof scan_upward(mark, trace, scans, first, crossing, earlier, later)
       proof queue_three(rest, trace, found, scans + 1, earlier, target, later)
 

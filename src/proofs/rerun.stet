@@ -72,6 +72,20 @@ spec fn holds_mark(
   holds_queue(spans, progress, trace, found, taken) and are_marked(marked, trace, found)
 }
 
+// It's where the ideal mark is after the scans that have been timed or logged.
+spec fn has_come_to(
+  progress: Progress,
+  spans: [Span],
+  marked: [u8],
+  log: [u32],
+  trace: Trace,
+  stopwatch: Stopwatch,
+) -> Bool {
+  scans = stopwatch.scanned + progress.logged
+  is_logged(log, progress.logged, stopwatch.mark, stopwatch.scanned)
+    and holds_mark(spans, marked, progress, trace, stopwatch.mark.found(scans), scans)
+}
+
 // The log has the ideal mark's counts, for the scans after those that have been timed.
 spec fn is_logged(log: [u32], logged: Int, mark: Mark, timed: Int) -> Bool {
   0 <= logged <= log.size
@@ -478,16 +492,17 @@ proof fn are_all_unmarked(marked: [u8], window: u64, run: u64, first: u32, count
   claim every position in first..first + count { not windows.holds(marked, position) }
 }
 
-proof fn is_unmarked_run(
+// The run has the positions in a range that the window leaves unmarked.
+proof fn is_left(
   marked: [u8],
   trace: Trace,
   found: [Object],
   window: u64,
   run: u64,
   children: Span,
-  base: Int,
   first: Int,
   end: Int,
+  base: Int,
 ) {
   require are_marked(marked, trace, found),
     is_window(marked, window, base),

@@ -1,0 +1,23 @@
+// Why harmless shortcuts change nothing that is reachable.
+part of analysis
+
+proof fn harmless_keeps_reachable(trace: Trace, set: [Shortcut]) {
+  require every shortcut in set { shortcut.is_harmless(trace) }
+  claim keeps_reachable(trace, set)
+
+  prove every shortcut in set {
+    link = shortcut.link(trace)
+    trace.heap.roots.has(link.from) and Mark { heap: trace.heap }.reaches([link.from], link.to)
+  } by {
+    ideal.found_in_order(Mark { heap: trace.heap }, 0)
+  }
+
+  prove every roots: List<Object> {
+    every object: Object {
+      with_shortcuts(trace, set).reaches(roots, object)
+        == Mark { heap: trace.heap }.reaches(roots, object)
+    }
+  } by {
+    ideal.links_keep_reachable(with_shortcuts(trace, set), roots, object)
+  }
+}
