@@ -59,6 +59,16 @@ pub fn analyze(heap: Heap, request: Request) -> Text {
     }
   }
 
+  // A set that has fewer links than the recommended one is more than 1% behind some other.
+  claim before report.advice(_, _, _, tried, recommended) {
+    if recommended is some(chosen) {
+      every trial in tried {
+        trial.shortcuts.size >= chosen.shortcuts.size
+          or any other in tried { 100 * trial.ticks() > 101 * other.ticks() }
+      }
+    }
+  }
+
   // No set changes what's reachable.
   claim before report.advice(_, traced, _, tried, _) {
     every trial in tried { keeps_reachable(traced, trial.shortcuts) }

@@ -53,7 +53,7 @@ fn report_error(exit_code: u8, message: Str) -> u8 {
 }
 
 fn main() -> u8 {
-  // The analysis is of what the command line asked for, and nothing else is printed as the report.
+  // The analysis is of what the command line asked for, and its report is what's written.
   claim before analyze(_, request) {
     any cli.read<Options>(_, _, _, _, _) returned options {
       request.counts == options.workers.counts
