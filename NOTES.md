@@ -31,6 +31,8 @@
   phantom reference isn't followed, but that of a soft or finalizable one is.
 - A dump has to give a class before its instances, as HotSpot does. Android's dumps aren't read, and a
   compressed one has to be piped through `zcat`.
+- In a listing, an address can have any number of leading zeros, and a class's name can be of any
+  length. A name is kept whole, so a very long one takes several times its size in memory.
 - Addresses are printed in hex if the snapshot has any in hex, and otherwise in decimal.
 - A snapshot can have just under 2^32 objects, and as many references.
 - Each proposed link takes a few hundred bytes, which only matters if `--links` is in the millions.

@@ -84,8 +84,10 @@ line for each object, in any order. Addresses are decimal or hex, of up to 64 bi
 ## Time and memory
 The heap's graph takes about 8 bytes for each object and 4 for each reference, and a dump's references
 to classes take none. Analyzing it usually takes 11 to 15 more for each object, and up to 21 if most
-objects have several references to them. The file is never held in memory. It uses all cores, unless
-`STET_CORES` allows fewer, and the report is the same on any number.
+objects have several references to them. A root takes about 4 more, and a class about 35. Of the file's
+own text, only the names of classes are kept, and while a dump is read, its table of strings and its
+classes' fields. It uses all cores, unless `STET_CORES` allows fewer, and the report is the same on any
+number.
 
 These were measured on four cores, with the file in the page cache, on a shared machine that took up to
 twice as long when it was busy. `slow/time_load.sh ./markers` makes the first five and
@@ -112,25 +114,51 @@ times them.
 
 A pipe takes about a second for the busy service, and `--min-chain 2` takes 1.8 s and 490 MB.
 
-## What's proved, and what isn't
-Proved, of every call that returns:
-- The mark without shortcuts scans every reachable object, none twice, and no others.
-- Busy and idle ticks add up to the workers times the ticks, and neither is negative.
-- No proposed set has more links than you allowed.
-- A set is recommended only if its rerun took fewer ticks than the mark without it, and no set that
-  was tried beats the advice by more than 1%. Both are about the largest number of workers.
+`slow/memory.py ./markers` measures fifteen listings, and fails if one has grown. These are among them.
 
-Checked on every run, which would stop with a panic otherwise:
-- Each shortcut leads from a root to an object that the mark reached without it.
-- With each set of shortcuts, the mark reaches exactly the objects that it reached without them, and
-  makes as many scans as there are of those.
-- The busy ticks of each simulation equal the objects scanned.
+| Listings of four million objects | Peak memory |
+|-|-|
+| One list | 105 MB |
+| No references, and every object a root | 114 MB |
+| One list whose objects are all roots | 169 MB |
+| One list with a class for each object | 245 MB |
+| Just one object, and a comment that is one word of 80 MB | under 20 MB |
+
+## What's proved, and what isn't
+The claims compare the fast code with an *ideal mark*, which src/ideal.stet defines by following one
+reference and counting one tick at a time. To check what they mean, read that file, `Heap.targets_of`,
+and the claims on `analyze` and `main`. The proofs begin at the heap's graph, and end at the numbers
+and links that are handed to the code that writes the report.
+
+Proved, of every run that gets as far as a report:
+- Each mark, with or without shortcuts, scans every reachable object, none twice, and no others. A rerun
+  keeps no list of its scans, so there that's proved of its queue, at every step.
+- Its ticks, busy ticks and idle ticks are the ideal mark's, for each number of workers that you asked
+  for. The busy ticks equal the reachable objects, and busy and idle add up to the workers times the
+  ticks. The depth is the ideal mark's ticks with a worker for every object.
+- Each proposed link starts at a root, and ends at an object which that root already reaches. So no
+  set changes what's reachable, and that stays true if you drop any of the roots.
+- A set's ticks are those of the heap with just that set's links added.
+- No set has more links than you allowed.
+- A set is recommended only if its mark is shorter than the one without it. No set that was tried
+  beats the advice by more than 1%, and none with fewer links comes within 1% of the shortest. These
+  are all about the largest number of workers that you asked for, on both sides.
+
+The limit on links is checked on every run. The planner gives up on a set as soon as it's over the
+limit, and the command would panic if its search then settled on such a set. The rest holds without a
+check of the answer. It isn't proved that a run ends, or that it doesn't panic, as it would at an index
+that's out of range. Nor is it proved that any set is proposed, or that it's a good one.
 
 Only tested:
-- The counts of ticks, with and without shortcuts, and that the printed links give the printed gains,
-  against a plain simulation that steps every worker, on generated heaps.
-- Reading snapshots into the graph that the proofs are about, including damaged ones and a real JVM's.
-  The quick readers are compared with plain ones.
-- Finding chains and sharing out the blame, and where the shortcuts go, against plain versions.
+- Reading the options, and reading snapshots into the graph, including damaged ones and a real JVM's.
+  The quick readers are compared with plain ones. That a damaged snapshot is refused, and causes no
+  crash or hang, is only tested too.
+- Writing the numbers and links as text. On generated heaps, the printed links and ticks are compared
+  with a plain simulation that steps every worker, and shares nothing with the ideal mark.
+- Splitting the long paths into chains and sharing out the blame, where the shortcuts go and how many
+  steps they bridge, against plain versions.
+- That generated heaps are analyzed without a panic.
 - That the report is the same on one core as on several.
-- That it copes with millions of objects. Memory was measured by hand.
+- That it copes with millions of objects.
+- Memory, by reading and analyzing eight shapes of small listing under a limit for each object. The
+  figures for large heaps were measured by hand, and so was all that's said of a dump's memory.

@@ -80,7 +80,7 @@ SHAPES = [
     ("every object a root", 114, graph(lambda i: [], roots=range(N))),
     ("a list whose objects are all roots", 169, graph(lambda i: [i + 1], roots=range(N))),
     ("lists of 16", 110, graph(short_lists, roots=range(0, N, 16))),
-    ("a list of lists of 16", 129, graph(list_of_lists)),
+    ("a list of lists of 16", 100, graph(list_of_lists)),
     ("a list of arrays of 8", 124, graph(list_of_arrays)),
     ("a binary tree", 108, graph(lambda i: [2 * i + 1, 2 * i + 2])),
     ("a grid", 153, graph(grid)),
