@@ -99,6 +99,7 @@ simd fn find_members(objects: RankedSet, order: [Object], first: Size, end: Size
     var count = 0
     stop = min(start + found.size, end)
     for position in start..stop {
+      // What was written at `count` is only kept if it was a member.
       invariant are_members(found[..count], objects.members, order, start, position)
 
       found[count] = u32(position)

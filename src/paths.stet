@@ -177,6 +177,8 @@ simd fn search_slab(trace: Trace, first: Int, min_length: Int, edit forks: [Fork
 
   while end > first {
     invariant are_heights(heights, trace, end, end, trace.first_child(end))
+
+    // The positions from `end` on are done.
     invariant are_forks(forks, trace, first, end, min_length)
     invariant slab.has_all(trace, end, first + forks.size, min_length)
 
@@ -293,6 +295,8 @@ fn add_simple(
 
   for index in reverse 0..forks.size {
     invariant are_heights(heights, trace, start, start + index, end)
+
+    // The later heights are still needed, for children that are beyond these positions.
     invariant every at in forks.size..heights.size { heights[at] == (old heights)[at] }
 
     proof forest.heights_of_children(trace, start + index)

@@ -87,9 +87,6 @@ pub simd fn Stopwatch.advance(edit self, discovered: [u32]) {
   @scanned += discovered.size
 
   shortest_queue = least_waiting(first, discovered)
-  prove every at in first..@scanned {
-    shortest_queue == 0 or @mark.found(at).size - at >= shortest_queue
-  }
 
   var sometimes_idle = List<Int>()
   for index, edit lane in @lanes {

@@ -64,7 +64,6 @@ proof fn order_is_closed(mark: Mark) {
     every target in mark.targets(mark.order()[at]) { mark.order().has(target) }
   } by {
     found_in_order(mark, at + 1)
-    scan_once(mark, at)
     prove mark.found(at + 1).has(target)
   }
 }
