@@ -358,6 +358,7 @@ inline fn lead_nowhere_new(
   prove every position in first..first + size {
     has_bit(aside, position - first) or finds_only_children(trace, found, first, position)
   } by {
+    // One whose bit is clear can only refer back to its parent, which is marked.
     if trace.is_crossing(position) { finds_nothing_back(trace, found, first, position) }
   }
 
