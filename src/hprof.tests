@@ -116,6 +116,14 @@ test "each fault is named" {
     == :wrong_size
 }
 
+test "a segment whose tag is damaged isn't passed over" {
+  intact = record(0x1c, node(4, 0x600, 0))
+  for tag in [0x1d, 0x05, 0x01] {
+    damaged = record(tag, node(4, 0x700, 0x600) + be(1, 0x05) + be(4, 0x700))
+    expect problem_after_sample(intact + damaged + record(0x2c, [])) is not none
+  }
+}
+
 test "an id has 4 or 8 bytes" {
   expect read_bytes(sample(2)) fails Damaged { offset: 23, problem: :bad_header }
 }
