@@ -237,6 +237,37 @@ test "a dump reads as it does a record at a time, whole or damaged" (seed: u32) 
   expect_plain_outcome(bytes)
 }
 
+// Returns where each of a dump's records begins.
+fn record_starts(bytes: [u8]) -> List<Int> {
+  var starts = List<Int>(), start = 31  // After the header.
+  while start < bytes.size {
+    starts.push(start)
+    start += record_header_size + bytes.load_be32(start + 5)
+  }
+
+  starts
+}
+
+test "a dump with any record's tag changed is refused, or gives the same heap" (
+  seed: u32,
+  tag: u8,
+) {
+  var rng = random.new(seed)
+  n = 4 + 4 * rng.below(2)
+
+  // A JVM writes just one end record, so the sample's is taken out.
+  var bytes = some_dump(n, edit rng)
+  bytes.remove_range(sample(n).size - record_header_size, sample(n).size)
+  expected = written(read_bytes(bytes))
+
+  for start in record_starts(bytes) {
+    var damaged = copy bytes
+    damaged[start] = if seed % 2 == 0 { tag } else { tag % 16 }
+    heap = read_bytes(damaged) catch Damaged(_) { continue }
+    expect written(heap) == expected
+  }
+}
+
 test "a class that's declared twice is named, even if other cores had its first layout" {
   bytes = concat([
     sample(4),
