@@ -31,6 +31,8 @@
   phantom reference isn't followed, but that of a soft or finalizable one is.
 - A dump has to give a class before its instances, as HotSpot does. Android's dumps aren't read, and a
   compressed one has to be piped through `zcat`.
+- A dump is refused if it has a record that HPROF doesn't define, or if a string, a stack trace or the
+  like comes between its heap's segments. Either may be a damaged segment.
 - In a listing, an address can have any number of leading zeros, and a class's name can be of any
   length. A name is kept whole, so a very long one takes several times its size in memory.
 - Addresses are printed in hex if the snapshot has any in hex, and otherwise in decimal.

@@ -18,15 +18,16 @@ const signature = "JAVA PROFILE 1.0."
 const reference_code = 2
 const max_name_size = 65_535  // The JVM has no longer names, so a longer string isn't needed.
 
-pub table Problem | message: Str {
-  truncated       | "the dump ends too soon"
-  bad_header      | "this isn't a version of HPROF that the JVM writes"
-  no_heap         | "the file has no heap in it"
-  unknown_record  | "a heap record is of an unknown kind"
-  unknown_type    | "a field or an array is of an unknown type"
-  unknown_name    | "a name is used before it's given"
-  unknown_class   | "an instance comes before its class or a superclass"
-  wrong_size      | "a record's size doesn't match its contents"
+pub table Problem   | message: Str {
+  truncated         | "the dump ends too soon"
+  bad_header        | "this isn't a version of HPROF that the JVM writes"
+  no_heap           | "the file has no heap in it"
+  unexpected_record | "a record is of an unknown kind, or is out of place"
+  unknown_record    | "a heap record is of an unknown kind"
+  unknown_type      | "a field or an array is of an unknown type"
+  unknown_name      | "a name is used before it's given"
+  unknown_class     | "an instance comes before its class or a superclass"
+  wrong_size        | "a record's size doesn't match its contents"
 }
 
 pub data Damaged { offset: Int, problem: Problem }
@@ -65,6 +66,7 @@ fn read_from(take input: io.Reader, file: read io.File?, least_shared: Int) -> H
     dump.skip(4)  // The time.
     size = dump.count(4)
     end = dump.input.position() + size
+    if not is_expected(tag, awaits_end) { fail dump.damaged(:unexpected_record) }
     match tag {
       0x01 => dump.read_string(size)
       0x02 => dump.read_class_name()
@@ -89,6 +91,15 @@ fn read_from(take input: io.Reader, file: read io.File?, least_shared: Int) -> H
   if awaits_end { fail dump.damaged(:truncated) }
   if not has_heap { fail dump.damaged(:no_heap) }
   dump.builder.finish(:hex, dangling: :leave_out)
+}
+
+// A segment whose tag is damaged mustn't pass for some other record, or its objects would be lost
+// without a word. So once the segments have begun, only records whose contents are checked may
+// come.
+table is_expected(tag: u64, awaits_end: Bool) -> Bool {
+  0x02 or 0x0c or 0x1c or 0x2c | _     => true
+  0x01..=0x07 or 0x0a..=0x0e   | false => true
+  _                            | _     => false
 }
 
 // Where a segment's heap records are in the file.

@@ -120,8 +120,16 @@ test "a segment whose tag is damaged isn't passed over" {
   intact = record(0x1c, node(4, 0x600, 0))
   for tag in [0x1d, 0x05, 0x01] {
     damaged = record(tag, node(4, 0x700, 0x600) + be(1, 0x05) + be(4, 0x700))
-    expect problem_after_sample(intact + damaged + record(0x2c, [])) is not none
+    expect problem_after_sample(intact + damaged + record(0x2c, [])) == :unexpected_record
   }
+}
+
+test "HPROF's other records are passed over outside the heap, and any other tag is refused" {
+  tag = each(0..256)
+  if tag is 0x01 | 0x02 | 0x0c | 0x1c | 0x2c { return }
+  is_known = [0x03, 0x04, 0x05, 0x06, 0x07, 0x0a, 0x0b, 0x0d, 0x0e].has(tag)
+  expect problem_after_sample(record(tag, "details"))
+    == if is_known { none } else { :unexpected_record }
 }
 
 test "an id has 4 or 8 bytes" {
@@ -138,6 +146,7 @@ fn plain_read(bytes: [u8]) -> Heap {
     dump.skip(4)
     size = dump.count(4)
     end = dump.input.position() + size
+    if not is_expected(tag, awaits_end) { fail dump.damaged(:unexpected_record) }
     match tag {
       0x01 => dump.read_string(size)
       0x02 => dump.read_class_name()
