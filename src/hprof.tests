@@ -1,5 +1,6 @@
 import random
 import system { FakeDisk }
+import tasks
 import ./heap { Invalid }
 import ./marking
 
@@ -295,4 +296,34 @@ test "an array can be longer than the input's buffer" {
   array = object(8, 0x22, 0x700) + be(4, 20_000) + be(8, 0x20) + items
   heap = read_bytes(sample(8) + record(0x1c, array) + record(0x2c, []))
   expect heap.references(7) == List.filled_by(13_333, index => u32(2 + index % 2))
+}
+
+// Returns some classes to put after the sample. They're numbered from 1, and 0 is no superclass.
+fn more_classes(count: Int, superclass: fn(Int) -> Int, references: fn(Int) -> Int) -> List<u8> {
+  var names = List<u8>(), classes = List<u8>()
+  for index in 1..=count {
+    names.extend(class_name(4, 0x1000 + index, 2))
+    above = if superclass(index) == 0 { 0 } else { 0x1000 + superclass(index) }
+    classes.extend(class_record(4, 0x1000 + index, above, references(index)))
+  }
+
+  concat([names, record(0x1c, classes), record(0x1c, node(4, 0x600, 0)), record(0x2c, [])])
+}
+
+// Reads a dump in memory and time that are in proportion to its size. Returns how many objects it
+// has.
+fn read_cheaply(bytes: [u8]) -> Int {
+  Fs.files["dump"] = copy bytes
+  limits = tasks.Limits { memory: 30 * bytes.size + (1 << 20), cpu: :total(5s) }
+  tasks.isolated(limits: limits, () => read(Input.open("dump"), 1).object_count)
+}
+
+test "classes that inherit in one long line take little memory" {
+  expect read_cheaply(sample(4) + more_classes(3000, index => index - 1, _ => 1)) == 3008
+}
+
+test "classes that inherit in one long circle take little time" {
+  count = 40_000
+  expect read_cheaply(sample(4) + more_classes(count, index => index % count + 1, _ => 1))
+    == count + 8
 }
