@@ -327,3 +327,26 @@ test "classes that inherit in one long circle take little time" {
   expect read_cheaply(sample(4) + more_classes(count, index => index % count + 1, _ => 1))
     == count + 8
 }
+
+test "reading a dump is cheap, however its classes inherit" (seed: u32) {
+  set_time_limit(120s)
+  var rng = random.new(seed)
+  count = 1500
+
+  // A class is below one that's a few before or after it, or they're all below the first.
+  (step, has_top) = ([-2, -1, 1, 2, 0][rng.below(5)], rng.below(4) > 0)
+  (top_references, references) = ([0, 1, 2000][rng.below(3)], rng.below(2))
+  classes = more_classes(
+    count,
+    index => if index == 1 and has_top {
+      0
+    } else if step == 0 {
+      1
+    } else {
+      max(index + step, 1) % (count + 1)
+    },
+    index => if index == 1 { top_references } else { references },
+  )
+
+  expect read_cheaply(sample(4) + classes) == count + 8
+}
