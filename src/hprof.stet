@@ -9,10 +9,10 @@
 import cores
 import io
 import ./batch { Batch, PackedBatch }
-import ./heap { Builder, Class, Heap, Kind }
+import ./heap { Builder, Class, Heap, Invalid, Kind, Notation }
 import ./hprof_objects { Shapes, read_items, read_objects }
 import ./input { Input, read_part }
-import ./java_classes { Declaration, Field, Layout, Primitive }
+import ./java_classes { Declaration, Field, Hierarchy, Layout, Primitive }
 
 const signature = "JAVA PROFILE 1.0."
 const reference_code = 2
@@ -45,19 +45,7 @@ pub fn is_next(edit input: io.Reader) -> Bool {
 // It only uses other cores for at least `least_shared` bytes of segments in a row.
 pub fn read(take source: Input, least_shared: Int = 1 << 20) -> Heap {
   Input { reader, file } = take source
-  read_from(reader, file, least_shared) catch Redeclared(_) {
-    whole = file else panic("only a file's segments are shared out")
-    read_from(whole.reader(), none, least_shared) catch Redeclared(_) {
-      panic("nothing was guessed")
-    }
-  }
-}
-
-// A class was declared again after other cores were told its layout, which may have been too soon.
-data Redeclared {}
-
-fn read_from(take input: io.Reader, file: read io.File?, least_shared: Int) -> Heap {
-  var dump = Dump { input }
+  var dump = Dump { input: reader }
   dump.read_header()
 
   var has_heap = false, awaits_end = false, looked_to = 0
@@ -150,7 +138,7 @@ fn begin_segment(file: io.File, segment: Segment, id_size: Int, shapes: Shapes) 
 
 // Reads these segments on all cores, and returns the dump with its input at their end.
 fn share_out(take dump: Dump, file: io.File, segments: [Segment]) -> Dump {
-  dump.guess_layouts()
+  dump.prepare_layouts()
   (shapes, id_size) = (copy dump.shapes, dump.id_size)
   var done = cores.fold(
     segments,
@@ -171,23 +159,28 @@ type Dump {
   strings: Map<u64, Text> = Map(),
   plain_kinds: Map<Class, Kind> = Map(),
   shapes: Shapes = Shapes.new(),
-  has_guessed_layouts: Bool = false,
+  classes: Hierarchy = Hierarchy.new(),
+  // An instance's, summed over the classes that `prepare_layouts` laid out.
+  prepared_size: Int = 0,
 
   // These are by the class's address.
   named: Map<u64, (Text, Kind)> = Map(),
-  declarations: Map<u64, Declaration> = Map(),
   layouts: Map<u64, Layout> = Map(),
 }
 
 // A layout is normally worked out at a class's first instance, but other cores need it before then.
-fn Dump.guess_layouts(edit self) {
-  @has_guessed_layouts = true
-  for class, _ in @declarations {
-    if @layouts.has(class) { continue }
-    layout = java_classes.layout_of(class, @declarations) else continue
-    @shapes.set_layout(class, layout)
-    @layouts[class] = layout
+// Many classes could each inherit many fields, so the work is kept within the bytes read so far.
+fn Dump.prepare_layouts(edit self) {
+  for (class, size) in @classes.instance_sizes() {
+    if @layouts.has(class) or @prepared_size + size > @input.position() { continue }
+    @prepared_size += size
+    @add_layout(class, @classes.layout_of(class) else panic("the class is complete"))
   }
+}
+
+fn Dump.add_layout(edit self, class: u64, take layout: Layout) {
+  @shapes.set_layout(class, layout)
+  @layouts[class] = layout
 }
 
 fn Dump.finish_segment(edit self, take begun: Begun) {
@@ -298,8 +291,8 @@ fn Dump.read_class(edit self) {
     })
   }
 
-  if @has_guessed_layouts and @declarations.has(address) { fail Redeclared {} }
-  @declarations[address] = Declaration { name, superclass, fields }
+  if @classes.has(address) { fail Invalid.defined_twice(Notation.hex.write(address)) }
+  @classes.declare(address, Declaration { name, superclass, fields })
 }
 
 fn Dump.read_value(edit self) {
@@ -312,9 +305,7 @@ fn Dump.read_instance(edit self) {
   class = @id()
   size = @count(4)
   if not @layouts.has(class) {
-    found = java_classes.layout_of(class, @declarations) else fail @damaged(:unknown_class)
-    @shapes.set_layout(class, found)
-    @layouts[class] = found
+    @add_layout(class, @classes.layout_of(class) else fail @damaged(:unknown_class))
   }
 
   @add_object_of(address, class)

@@ -1,7 +1,6 @@
 import random
 import system { FakeDisk }
 import tasks
-import ./heap { Invalid }
 import ./marking
 
 with Fs, Disk, FileInfo, FileControl = FakeDisk.new()

@@ -40,26 +40,91 @@ pub data Layout { size: Int = 0, offsets: List<Int> = [] }
 // A marker doesn't follow the referents of these. It does keep a soft or a finalizable one alive.
 const weak_classes: List<Text> = ["java.lang.ref.WeakReference", "java.lang.ref.PhantomReference"]
 
-// Returns none if the class or one above it isn't declared, or if it inherits from itself.
-pub fn layout_of(class: u64, declarations: Map<u64, Declaration>) -> Layout? {
-  var layout = Layout {}, next = class, is_weak = false, seen = Set<u64>()
+// What a class adds up to, along with those above it. An instance has its own class's fields first,
+// and then its superclass's, so each class's are `size` bytes from the end in any subclass too.
+data Lineage {
+  size: Int = 0,
+  is_weak: Bool = false,
+  holder: u64? = none,  // The nearest class that has fields of its own.
+}
 
-  // An instance has its own class's fields first, and then its superclass's.
-  while seen.add(next) {
-    declaration = try declarations.get(next)
-    is_weak = is_weak or weak_classes.has(declaration.name)
-    skips_referent = is_weak and declaration.name == "java.lang.ref.Reference"
-    for field in declaration.fields {
-      if field.is_reference and not (skips_referent and field.name == "referent") {
-        layout.offsets.push(layout.size)
-      }
+// A dump's classes, by their addresses. Each takes room for its own fields alone, however many it
+// inherits.
+pub type Hierarchy {
+  declarations: Map<u64, Declaration> = Map(),
 
-      layout.size += field.size
-    }
+  // A class is *complete* once all those above it are declared, so one in a circle never is.
+  complete: Map<u64, Lineage> = Map(),
+  waiting: Map<u64, List<u64>> = Map(),  // The others, by their superclass.
+}
 
-    next = declaration.superclass
-    if next == 0 { return layout }
+pub fn Hierarchy.new() -> Hierarchy { Hierarchy {} }
+
+pub fn Hierarchy.has(self, class: u64) -> Bool { @declarations.has(class) }
+
+// Classes may come in any order.
+pub fn Hierarchy.declare(edit self, class: u64, take declaration: Declaration) {
+  require not @has(class)
+
+  superclass = declaration.superclass
+  @declarations[class] = declaration
+  if superclass != 0 and not @complete.has(superclass) {
+    return @waiting.get_or_insert(superclass, []).push(class)
   }
 
-  none
+  var ready: List<u64> = [class]
+  while ready.pop() is some(next) {
+    @complete[next] = @new_lineage(next)
+    ready.append(@waiting.swap_remove(next) else [])
+  }
+}
+
+fn Hierarchy.new_lineage(self, class: u64) -> Lineage {
+  declaration = @declaration(class)
+  above = @lineage_above(declaration)
+  Lineage {
+    size: above.size + declaration.fields.sum(field => field.size),
+    is_weak: above.is_weak or weak_classes.has(declaration.name),
+    holder: if declaration.fields.is_empty() { above.holder } else { class },
+  }
+}
+
+// Returns each complete class, and the size of an instance.
+pub fn Hierarchy.instance_sizes(self) -> List<(u64, Int)> {
+  @complete.map((class, lineage) => (class, lineage.size))
+}
+
+// Returns none if the class or one above it isn't declared, or if they inherit in a circle. It
+// takes about a step for each field, so no longer than reading an instance would.
+pub fn Hierarchy.layout_of(self, class: u64) -> Layout? {
+  whole = try @complete.get(class)
+  var offsets = List<Int>(), next = whole.holder
+  while next is some(holder) {
+    declaration = @declaration(holder)
+    skips_referent = whole.is_weak and declaration.name == "java.lang.ref.Reference"
+    var offset = whole.size - @lineage(holder).size
+    for field in declaration.fields {
+      if field.is_reference and not (skips_referent and field.name == "referent") {
+        offsets.push(offset)
+      }
+
+      offset += field.size
+    }
+
+    next = @lineage_above(declaration).holder
+  }
+
+  Layout { size: whole.size, offsets }
+}
+
+fn Hierarchy.declaration(self, class: u64) -> read Declaration {
+  @declarations.get(class) else panic("the class has been declared")
+}
+
+fn Hierarchy.lineage(self, class: u64) -> Lineage {
+  @complete.get(class) else panic("the class is complete")
+}
+
+fn Hierarchy.lineage_above(self, declaration: Declaration) -> Lineage {
+  if declaration.superclass == 0 { Lineage {} } else { @lineage(declaration.superclass) }
 }

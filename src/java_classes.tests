@@ -1,3 +1,5 @@
+import random
+
 expect readable_name("java/util/LinkedList$Node") == "java.util.LinkedList$Node"
 expect readable_name("[Ljava/lang/Object;") == "java.lang.Object[]"
 expect readable_name("[[J") == "long[][]"
@@ -11,26 +13,84 @@ fn declared(name: Str, superclass: u64, take fields: List<Field> = []) -> Declar
   Declaration { name, superclass, fields }
 }
 
+fn hierarchy_of(declarations: [(u64, Declaration)]) -> Hierarchy {
+  var hierarchy = Hierarchy.new()
+  for (class, declaration) in declarations { hierarchy.declare(class, declaration) }
+  hierarchy
+}
+
 fn layout(class: u64) -> Layout? {
   count = Field { name: "count", size: 4, is_reference: false }
-  layout_of(class, Map.of_pairs([
+  hierarchy_of([
     (u64(1), declared("java.lang.ref.Reference", 0, [reference("referent"), reference("queue")])),
     (2, declared("java.lang.ref.WeakReference", 1)),
     (3, declared("java.lang.ref.SoftReference", 1)),
     (4, declared("Entry", 2, [count, reference("referent")])),
     (5, declared("Orphan", 99)),
     (6, declared("Loop", 6)),
-  ]))
+  ]).layout_of(class)
 }
 
 test "a class that inherits from itself is soon given up on, however many others there are" {
   fields = List.filled(20, reference("next"))
-  declarations =
-    Map.of_pairs(List.filled_by(20_000, index => (u64(index + 1), declared("Loop", 1, fields))))
-  for class, _ in declarations { expect layout_of(class, declarations) is none }
+  declarations = List.filled_by(20_000, index => (u64(index + 1), declared("Loop", 1, fields)))
+  hierarchy = hierarchy_of(declarations)
+  for (class, _) in declarations { expect hierarchy.layout_of(class) is none }
 }
 
 expect layout(2) == Layout { size: 16, offsets: [8] }
 expect layout(3) == Layout { size: 16, offsets: [0, 8] }
 expect layout(4) == Layout { size: 28, offsets: [4, 20] }
 expect layout(each(0, 5, 6, 7)) is none
+
+// Lists a class and those above it, and goes through all of their fields.
+fn plain_layout(class: u64, declarations: Map<u64, Declaration>) -> Layout? {
+  var line: List<Declaration> = [try declarations.get(class)]
+  while line[line.size - 1].superclass != 0 {
+    if line.size > declarations.size { return none }
+    line.push(try declarations.get(line[line.size - 1].superclass))
+  }
+
+  var plain = Layout {}
+  is_weak = line.any(each => each.name == "java.lang.ref.WeakReference")
+  for each in line {
+    for field in each.fields {
+      is_skipped = is_weak and each.name == "java.lang.ref.Reference" and field.name == "referent"
+      if field.is_reference and not is_skipped { plain.offsets.push(plain.size) }
+      plain.size += field.size
+    }
+  }
+
+  plain
+}
+
+test "a layout is the plain version's, in whatever order the classes come" (seed: u32) {
+  var rng = random.new(seed)
+  names: List<Text> = ["A", "B", "java.lang.ref.Reference", "java.lang.ref.WeakReference"]
+  fields = [
+    reference("referent"),
+    reference("next"),
+    Field { name: "n", size: 2, is_reference: false },
+  ]
+  var declarations = List.filled_by(
+    12,
+    class => (
+      u64(class),
+      declared(
+        names[rng.below(names.size)],
+        u64(rng.below(if rng.below(8) == 0 { 14 } else { max(class, 1) })),
+        List.filled_by(rng.below(3), _ => fields[rng.below(3)]),
+      ),
+    ),
+  )
+
+  rng.shuffle(edit declarations)
+  var hierarchy = Hierarchy.new(), so_far = Map<u64, Declaration>()
+  for (class, declaration) in declarations {
+    hierarchy.declare(class, declaration)
+    so_far[class] = declaration
+    for asked in u64(0)..14 {
+      expect hierarchy.layout_of(asked) == plain_layout(asked, so_far)
+    }
+  }
+}
