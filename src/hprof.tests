@@ -349,3 +349,18 @@ test "reading a dump is cheap, however its classes inherit" (seed: u32) {
 
   expect read_cheaply(sample(4) + classes) == count + 8
 }
+
+// The sample's classes and fields keep their names, but later ones get these.
+fn new_names(class: Str, field: Str) -> List<u8> {
+  record(0x01, concat([be(4, 2), class])) + record(0x01, concat([be(4, 3), field]))
+}
+
+test "a long name that many fields share takes little memory" {
+  names = new_names("A", "f".repeat(max_name_size))
+  expect read_cheaply(sample(4) + names + more_classes(1, _ => 0, _ => 2000)) == 9
+}
+
+test "a long name that many classes share takes little memory" {
+  names = new_names("A".repeat(max_name_size), "f")
+  expect read_cheaply(sample(4) + names + more_classes(1000, _ => 0, _ => 0)) == 1008
+}
