@@ -327,7 +327,9 @@ test "classes that inherit in one long circle take little time" {
     == count + 8
 }
 
-test "reading a dump is cheap, however its classes inherit" (seed: u32) {
+test "reading a dump is cheap, however its classes inherit and whatever they're called" (
+  seed: u32,
+) {
   set_time_limit(120s)
   var rng = random.new(seed)
   count = 1500
@@ -347,7 +349,10 @@ test "reading a dump is cheap, however its classes inherit" (seed: u32) {
     index => if index == 1 { top_references } else { references },
   )
 
-  expect read_cheaply(sample(4) + classes) == count + 8
+  sizes = [1, 1000, max_name_size]
+  names =
+    new_names(["A", "["][rng.below(2)].repeat(sizes[rng.below(3)]), "f".repeat(sizes[rng.below(3)]))
+  expect read_cheaply(sample(4) + names + classes) == count + 8
 }
 
 // The sample's classes and fields keep their names, but later ones get these.
