@@ -12,7 +12,7 @@ import ./batch { Batch, PackedBatch }
 import ./heap { Builder, Class, Heap, Invalid, Kind, Notation }
 import ./hprof_objects { Shapes, read_items, read_objects }
 import ./input { Input, read_part }
-import ./java_classes { Declaration, Field, Hierarchy, Layout, Primitive }
+import ./java_classes { Declaration, Field, Hierarchy, Layout, Primitive, Role }
 
 const signature = "JAVA PROFILE 1.0."
 const reference_code = 2
@@ -152,11 +152,15 @@ fn share_out(take dump: Dump, file: io.File, segments: [Segment]) -> Dump {
   done
 }
 
+// What a string comes to as the name of a class. `own_kind` is for the class's own object.
+data ClassName { class: Class, own_kind: Kind, role: Role }
+
 type Dump {
   input: io.Reader,
   id_size: Int = 8,
   builder: Builder = Builder.new(),
   strings: Map<u64, Text> = Map(),
+  class_names: Map<u64, ClassName> = Map(),  // By the string's id.
   plain_kinds: Map<Class, Kind> = Map(),
   shapes: Shapes = Shapes.new(),
   classes: Hierarchy = Hierarchy.new(),
@@ -164,7 +168,7 @@ type Dump {
   prepared_size: Int = 0,
 
   // These are by the class's address.
-  named: Map<u64, (Text, Kind)> = Map(),
+  named: Map<u64, (ClassName, Kind)> = Map(),
   layouts: Map<u64, Layout> = Map(),
 }
 
@@ -225,6 +229,7 @@ fn Dump.read_string(edit self, record_size: Int) {
   if size <= max_name_size {
     @need(size)
     @strings[id] = @input.buffered()[..size].utf8_lossy()
+    _ = @class_names.swap_remove(id)
   }
 
   @skip(size)
@@ -234,11 +239,24 @@ fn Dump.read_class_name(edit self) {
   @skip(4)  // A serial number.
   address = @id()
   @skip(4)  // A stack trace.
-  name = java_classes.readable_name(@name())
-  class = @builder.class_called(name)
-  kind = @builder.add_kind(class, address)
+  name = @class_name(@id())
+  kind = @builder.add_kind(name.class, address)
   @named[address] = (name, kind)
   @shapes.set_kind(address, kind)
+}
+
+fn Dump.class_name(edit self, id: u64) -> ClassName {
+  if @class_names.get(id) is some(known) { return known }
+
+  text = java_classes.readable_name(@string(id))
+  name = ClassName {
+    class: @builder.class_called(text),
+    own_kind: @plain_kind("class {text}"),
+    role: java_classes.role_of(text),
+  }
+
+  @class_names[id] = name
+  name
 }
 
 fn Dump.read_heap_record(edit self) {
@@ -263,8 +281,8 @@ fn Dump.read_root(edit self, details_size: Int) {
 
 fn Dump.read_class(edit self) {
   address = @object_address()
-  name = copy (@named.get(address) else fail @damaged(:unknown_name)).0
-  @builder.add_object(address, @plain_kind("class {name}"))
+  (name, _) = @named.get(address) else fail @damaged(:unknown_name)
+  @builder.add_object(address, name.own_kind)
 
   superclass = @read_reference()
   for _ in 0..3 { @read_reference() }  // Its loader, signers and protection domain.
@@ -282,17 +300,12 @@ fn Dump.read_class(edit self) {
 
   var fields = List<Field>()
   for _ in 0..@count(2) {
-    field_name = @name()
-    code = @number(1)
-    fields.push(Field {
-      name: field_name,
-      size: @size_of(code),
-      is_reference: code == reference_code,
-    })
+    (name_id, code) = (@id(), @number(1))
+    fields.push(Field.new(@string(name_id), @size_of(code), code == reference_code))
   }
 
   if @classes.has(address) { fail Invalid.defined_twice(Notation.hex.write(address)) }
-  @classes.declare(address, Declaration { name, superclass, fields })
+  @classes.declare(address, Declaration { role: name.role, superclass, fields })
 }
 
 fn Dump.read_value(edit self) {
@@ -376,10 +389,7 @@ fn Dump.object_address(edit self) -> u64 {
   address
 }
 
-fn Dump.name(edit self) -> Text {
-  id = @id()
-  @strings.get(id) else fail @damaged(:unknown_name)
-}
+fn Dump.string(self, id: u64) -> Str { @strings.get(id) else fail @damaged(:unknown_name) }
 
 fn Dump.id(edit self) -> u64 { @number(@id_size) }
 fn Dump.count(edit self, size: Int) -> Int { Int(@number(size)) }

@@ -29,16 +29,28 @@ pub fn readable_name(internal: Str) -> Text {
   name.replace("/", ".") + "[]".repeat(dimensions)
 }
 
-pub data Field { name: Text, size: Int, is_reference: Bool }
+// A marker doesn't follow the field `referent` of the base class, in an instance of a weak class or
+// of one below it. It does keep a soft or a finalizable referent alive.
+pub type Role = ordinary | reference_base | weak
+
+pub table role_of(class_name: Str) -> Role {
+  "java.lang.ref.Reference" => :reference_base
+  "java.lang.ref.WeakReference" or "java.lang.ref.PhantomReference" => :weak
+  else                      => :ordinary
+}
+
+// Any number of fields or classes can share a long name, so none of them keeps a copy.
+pub data Field { size: Int, is_reference: Bool, is_referent: Bool }
+
+pub fn Field.new(name: Str, size: Int, is_reference: Bool) -> Field {
+  Field { size, is_reference, is_referent: name == "referent" }
+}
 
 // A class has only its own fields. `superclass` is an address, or 0 if there's none.
-pub data Declaration { name: Text, superclass: u64, fields: List<Field> }
+pub data Declaration { role: Role, superclass: u64, fields: List<Field> }
 
 // An instance's size in the dump, and the offsets of the references that a marker follows.
 pub data Layout { size: Int = 0, offsets: List<Int> = [] }
-
-// A marker doesn't follow the referents of these. It does keep a soft or a finalizable one alive.
-const weak_classes: List<Text> = ["java.lang.ref.WeakReference", "java.lang.ref.PhantomReference"]
 
 // What a class adds up to, along with those above it. An instance has its own class's fields first,
 // and then its superclass's, so each class's are `size` bytes from the end in any subclass too.
@@ -84,7 +96,7 @@ fn Hierarchy.new_lineage(self, class: u64) -> Lineage {
   above = @lineage_above(declaration)
   Lineage {
     size: above.size + declaration.fields.sum(field => field.size),
-    is_weak: above.is_weak or weak_classes.has(declaration.name),
+    is_weak: above.is_weak or declaration.role is :weak,
     holder: if declaration.fields.is_empty() { above.holder } else { class },
   }
 }
@@ -101,12 +113,10 @@ pub fn Hierarchy.layout_of(self, class: u64) -> Layout? {
   var offsets = List<Int>(), next = whole.holder
   while next is some(holder) {
     declaration = @declaration(holder)
-    skips_referent = whole.is_weak and declaration.name == "java.lang.ref.Reference"
+    skips_referent = whole.is_weak and declaration.role is :reference_base
     var offset = whole.size - @lineage(holder).size
     for field in declaration.fields {
-      if field.is_reference and not (skips_referent and field.name == "referent") {
-        offsets.push(offset)
-      }
+      if field.is_reference and not (skips_referent and field.is_referent) { offsets.push(offset) }
 
       offset += field.size
     }

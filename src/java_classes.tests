@@ -7,10 +7,10 @@ expect readable_name("J") == "J"
 
 test "any name can be read" (name: Text) { _ = readable_name(name) }
 
-fn reference(name: Str) -> Field { Field { name, size: 8, is_reference: true } }
+fn reference(name: Str) -> Field { Field.new(name, 8, true) }
 
 fn declared(name: Str, superclass: u64, take fields: List<Field> = []) -> Declaration {
-  Declaration { name, superclass, fields }
+  Declaration { role: role_of(name), superclass, fields }
 }
 
 fn hierarchy_of(declarations: [(u64, Declaration)]) -> Hierarchy {
@@ -20,7 +20,7 @@ fn hierarchy_of(declarations: [(u64, Declaration)]) -> Hierarchy {
 }
 
 fn layout(class: u64) -> Layout? {
-  count = Field { name: "count", size: 4, is_reference: false }
+  count = Field.new("count", 4, false)
   hierarchy_of([
     (u64(1), declared("java.lang.ref.Reference", 0, [reference("referent"), reference("queue")])),
     (2, declared("java.lang.ref.WeakReference", 1)),
@@ -28,6 +28,7 @@ fn layout(class: u64) -> Layout? {
     (4, declared("Entry", 2, [count, reference("referent")])),
     (5, declared("Orphan", 99)),
     (6, declared("Loop", 6)),
+    (8, declared("java.lang.ref.PhantomReference", 1)),
   ]).layout_of(class)
 }
 
@@ -38,7 +39,7 @@ test "a class that inherits from itself is soon given up on, however many others
   for (class, _) in declarations { expect hierarchy.layout_of(class) is none }
 }
 
-expect layout(2) == Layout { size: 16, offsets: [8] }
+expect layout(each(2, 8)) == Layout { size: 16, offsets: [8] }
 expect layout(3) == Layout { size: 16, offsets: [0, 8] }
 expect layout(4) == Layout { size: 28, offsets: [4, 20] }
 expect layout(each(0, 5, 6, 7)) is none
@@ -52,10 +53,10 @@ fn plain_layout(class: u64, declarations: Map<u64, Declaration>) -> Layout? {
   }
 
   var plain = Layout {}
-  is_weak = line.any(each => each.name == "java.lang.ref.WeakReference")
+  is_weak = line.any(each => each.role is :weak)
   for each in line {
     for field in each.fields {
-      is_skipped = is_weak and each.name == "java.lang.ref.Reference" and field.name == "referent"
+      is_skipped = is_weak and each.role is :reference_base and field.is_referent
       if field.is_reference and not is_skipped { plain.offsets.push(plain.size) }
       plain.size += field.size
     }
@@ -67,11 +68,7 @@ fn plain_layout(class: u64, declarations: Map<u64, Declaration>) -> Layout? {
 test "a layout is the plain version's, in whatever order the classes come" (seed: u32) {
   var rng = random.new(seed)
   names: List<Text> = ["A", "B", "java.lang.ref.Reference", "java.lang.ref.WeakReference"]
-  fields = [
-    reference("referent"),
-    reference("next"),
-    Field { name: "n", size: 2, is_reference: false },
-  ]
+  fields = [reference("referent"), reference("next"), Field.new("n", 2, false)]
   var declarations = List.filled_by(
     12,
     class => (
