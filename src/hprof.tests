@@ -369,3 +369,18 @@ test "a long name that many classes share takes little memory" {
   names = new_names("A".repeat(max_name_size), "f")
   expect read_cheaply(sample(4) + names + more_classes(1000, _ => 0, _ => 0)) == 1008
 }
+
+fn class_called(spelling: [u8]) -> Text {
+  heap = read_bytes(
+    sample(4)
+      + record(0x01, be(4, 2) + spelling)
+      + class_name(4, 0x10, 2)
+      + record(0x0c, node(4, 0x600, 0))
+  )
+  heap.class_name(heap.class(7))
+}
+
+// These are the bytes that OpenJDK 17 wrote.
+test "a class's name can have a character beyond the first 65,536" {
+  expect class_called([0xed, 0xa1, 0x82, 0xed, 0xbe, 0xb7]) == "\u{20bb7}"
+}
