@@ -384,3 +384,33 @@ fn class_called(spelling: [u8]) -> Text {
 test "a class's name can have a character beyond the first 65,536" {
   expect class_called([0xed, 0xa1, 0x82, 0xed, 0xbe, 0xb7]) == "\u{20bb7}"
 }
+
+// Spells each of a text's UTF-16 units by itself, as the JVM's specification says in 4.4.7.
+fn jvm_spelling(text: Str) -> List<u8> {
+  var bytes = List<u8>()
+  for char in text.chars {
+    code = Int(char)
+    units: List<Int> = if code < 0x10000 {
+      [code]
+    } else {
+      [0xd800 + (code - 0x10000) / 1024, 0xdc00 + code % 1024]
+    }
+
+    for unit in units {
+      spelled: List<Int> = match unit {
+        1..=0x7f => [unit]
+        0 | 0x80..=0x7ff => [0xc0 + unit / 64, 0x80 + unit % 64]
+        else => [0xe0 + unit / 4096, 0x80 + unit / 64 % 64, 0x80 + unit % 64]
+      }
+
+      bytes.extend(spelled.map(byte => u8(byte)))
+    }
+  }
+
+  bytes
+}
+
+test "any name that the JVM spells is read back" (chars: [Char; 6]) {
+  name = chars.map(char => "{char}").join("")
+  expect class_called(jvm_spelling(name)) == java_classes.readable_name(name)
+}
