@@ -228,7 +228,7 @@ fn Dump.read_string(edit self, record_size: Int) {
   if size < 0 { fail @damaged(:wrong_size) }
   if size <= max_name_size {
     @need(size)
-    @strings[id] = @input.buffered()[..size].utf8_lossy()
+    @strings[id] = java_classes.decode(@input.buffered()[..size])
     _ = @class_names.swap_remove(id)
   }
 

@@ -14,6 +14,36 @@ pub table Primitive | code: u8 | letter: u8 | size: Int {
   long              | 11       | 'J'        | 8
 }
 
+// The JVM writes UTF-8, except that a zero takes two bytes, and a character beyond the first 65,536
+// is written as its two surrogates.
+pub fn decode(bytes: [u8]) -> Text {
+  if bytes.utf8() is some(text) { return text }
+
+  var plain = List<u8>(), rest = bytes
+  while not rest.is_empty() {
+    match rest {
+      [0xc0, 0x80, ..] => {
+        plain.push(0)
+        rest = rest[2..]
+      }
+      [0xed, 0xa0..=0xaf, 0x80..=0xbf, 0xed, 0xb0..=0xbf, 0x80..=0xbf, ..] => {
+        code = 0x10000 + 1024 * surrogate_bits(rest) + surrogate_bits(rest[3..])
+        plain.extend("{Char(code)}")
+        rest = rest[6..]
+      }
+      else => {
+        plain.push(rest[0])
+        rest = rest[1..]
+      }
+    }
+  }
+
+  plain.utf8_lossy()
+}
+
+// Returns the ten bits that the surrogate in the first three bytes holds.
+fn surrogate_bits(bytes: [u8]) -> u32 { u32(bytes[1] % 16) * 64 + bytes[2] % 64 }
+
 // Turns the JVM's spelling of a class, such as `[Ljava/lang/Object;`, into Java's.
 pub fn readable_name(internal: Str) -> Text {
   dimensions = internal.skip(0, "[")

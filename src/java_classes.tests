@@ -7,6 +7,11 @@ expect readable_name("J") == "J"
 
 test "any name can be read" (name: Text) { _ = readable_name(name) }
 
+test "any bytes can be decoded" (bytes: List<u8>) { _ = decode(bytes) }
+
+expect decode([0xed, 0xaf, 0xbf, 0xed, 0xbf, 0xbf]) == "\u{10ffff}"
+expect decode([0x41, 0xed, 0xa1, 0x82, 0x42]) == "A\u{fffd}\u{fffd}\u{fffd}B"
+
 fn reference(name: Str) -> Field { Field.new(name, 8, true) }
 
 fn declared(name: Str, superclass: u64, take fields: List<Field> = []) -> Declaration {
