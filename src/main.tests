@@ -231,3 +231,11 @@ test "a passage that's two objects wide is bridged" with scenarios {
   // After the root's tick, all 8 workers are busy until the end.
   with_tool(() => { expect checked_ticks(sample, 8) == 1 + 402.ceil_div(8) })
 }
+
+test "a class with a very long name doesn't swell the report" with scenarios {
+  input = "root 1\n1 {"é".repeat(50_000)} 100\n" + list_lines("Call", 100, 1099)
+  with_tool(() => {
+    output = run_command("-", input: input).stdout
+    expect output.contains("Recommended") and output.size < input.size
+  })
+}
