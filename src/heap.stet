@@ -117,7 +117,14 @@ inline fn Heap.kind(self, object: Object) -> Kind {
 
 pub inline fn Heap.class(self, object: Object) -> Class { @kinds[@kind(object)].class }
 pub fn Heap.class_count(self) -> Int { @class_names.count() }
-pub fn Heap.class_name(self, class: Class) -> Text { @class_names.at(class).utf8_lossy() }
+
+// This is the only way to get a name from a heap.
+pub fn Heap.class_name(self, class: Class) -> Text {
+  // A report can repeat a name in every row, so it has to be short whatever the snapshot says.
+  claim result.size < 4096
+
+  @class_names.at(class).utf8_lossy()
+}
 
 pub fn Heap.address_text(self, object: Object) -> Text {
   group = @addresses[@addresses.partition_point(each => each.first <= object) - 1]
