@@ -35,6 +35,7 @@
   like comes between its heap's segments. Either may be a damaged segment.
 - In a listing, an address can have any number of leading zeros, and a class's name can be of any
   length. A name is kept whole, so a very long one takes several times its size in memory.
+- The report shows the first 1,000 bytes of a class's name, and then "..." if there's more.
 - Addresses are printed in hex if the snapshot has any in hex, and otherwise in decimal.
 - A snapshot can have just under 2^32 objects, and as many references.
 - Each proposed link takes a few hundred bytes, which only matters if `--links` is in the millions.

@@ -118,12 +118,16 @@ inline fn Heap.kind(self, object: Object) -> Kind {
 pub inline fn Heap.class(self, object: Object) -> Class { @kinds[@kind(object)].class }
 pub fn Heap.class_count(self) -> Int { @class_names.count() }
 
-// This is the only way to get a name from a heap.
+const longest_name = 1000  // In bytes.
+
+// This is the only way to get a name from a heap. A very long one is cut short.
 pub fn Heap.class_name(self, class: Class) -> Text {
   // A report can repeat a name in every row, so it has to be short whatever the snapshot says.
   claim result.size < 4096
 
-  @class_names.at(class).utf8_lossy()
+  name = @class_names.at(class)
+  if name.size <= longest_name { return name.utf8_lossy() }
+  name[..longest_name].trim_partial_char().utf8_lossy() + "..."
 }
 
 pub fn Heap.address_text(self, object: Object) -> Text {

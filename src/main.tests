@@ -237,5 +237,6 @@ test "a class with a very long name doesn't swell the report" with scenarios {
   with_tool(() => {
     output = run_command("-", input: input).stdout
     expect output.contains("Recommended") and output.size < input.size
+    expect output.contains(" 1 {"é".repeat(500)}...  ")
   })
 }
