@@ -70,6 +70,18 @@ def grid(i):
     return [i + 1, i + 2000] if i % 2000 < 1999 else [i + 2000]
 
 
+def two_tables(i):
+    """Two lists each lead to a table of the same objects. With shortcuts, the later is met first."""
+    step = N // 40
+    if i == 0:
+        return [1, step + 1]
+    if i == step:
+        return range(5 * step + 1, N)
+    if i == 3 * step:
+        return [*range(N - 1, 5 * step, -1), i + 1]
+    return [i + 1] if i < 5 * step else []
+
+
 # Each shape's name, the megabytes that it took on four cores, and its lines.
 SHAPES = [
     ("a list", 105, list_of()),
@@ -85,6 +97,7 @@ SHAPES = [
     ("a binary tree", 108, graph(lambda i: [2 * i + 1, 2 * i + 2])),
     ("a grid", 153, graph(grid)),
     ("random references behind a passage", 168, graph(behind_passage)),
+    ("two tables of the same objects, behind lists", 165, graph(two_tables)),
     ("a comment that is one long word", 20, long_word("root 1\n1 A # ", "x", "\n")),
     ("an address with many zeros", 20, long_word("root 1\n", "0", "1 A\n")),
 ]
