@@ -1,10 +1,12 @@
 #!/usr/bin/env python3
 """Measures a build's peak memory on listings of four million objects, in many shapes, and fails if
-any takes over a tenth more than it did when it was last measured. It needs GNU time.
+any takes over a tenth more than it did when it was last measured. It also draws some heaps, and fails if
+one takes much beyond its graph. It needs GNU time.
 
     slow/memory.py PROGRAM
 """
 import os
+import random
 import subprocess
 import sys
 import tempfile
@@ -103,6 +105,26 @@ SHAPES = [
 ]
 
 
+MOST_EXTRA = 30  # Bytes for each object, beyond the graph's own.
+
+
+def drawn(seed):
+    """Returns the references of some lists that hang from one another, and of a few tables on them,
+    each of which holds the remaining objects in an order of its own."""
+    rng = random.Random(seed)
+    references = [[]]
+    for _ in range(rng.randint(2, 5)):
+        last = rng.choice([0, rng.randrange(len(references))])
+        for _ in range(rng.randrange(N // 20)):
+            references[last].append(len(references))
+            last = len(references)
+            references.append([])
+    items = range(len(references), N)
+    for _ in range(rng.randint(2, 3)):
+        rng.choice(references).extend(rng.sample(items, len(items)))
+    return references + [()] * len(items)
+
+
 def peak_megabytes(program, lines):
     with tempfile.NamedTemporaryFile("w") as listing, tempfile.NamedTemporaryFile("r") as peak:
         listing.writelines(lines)
@@ -122,5 +144,13 @@ for name, expected, lines in SHAPES:
     is_over = peak > 1.1 * expected
     has_failed |= is_over
     print(f"{peak:4} MB  {name}" + (f": TOO MUCH, it was {expected}" if is_over else ""))
+
+for seed in range(8):
+    references = drawn(seed)
+    peak = peak_megabytes(sys.argv[1], graph(references.__getitem__))
+    extra = (peak * 1_000_000 - 8 * N - 4 * sum(map(len, references))) // N
+    is_over = extra > MOST_EXTRA
+    has_failed |= is_over
+    print(f"{peak:4} MB  drawn heap {seed}, {extra} extra bytes each" + (": TOO MUCH" if is_over else ""))
 
 sys.exit(has_failed)
