@@ -1,6 +1,7 @@
 // Runs each part of the analysis of a heap, and puts the report together.
 part proofs/analysis
 
+import cores
 import parallel
 import ./chains
 import ./crossings { Crossings }
@@ -148,6 +149,5 @@ fn try_shortcuts(
     harmless_keeps_reachable(trace, set)
   }
 
-  // The largest sets take longest, so they go first.
-  parallel.map(sets.reversed(), set => Trial.run(trace, crossings, set, request.counts)).reversed()
+  trials.run_all(trace, crossings, sets, request.counts, cores.count())
 }

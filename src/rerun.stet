@@ -54,6 +54,7 @@ type Rerun {
   trace: read Trace,
   crossings: read Crossings,
   stopwatch: Stopwatch,
+  most_spans: Int,
   progress: Progress = Progress {},
   spans: List<Span> = [],
   marked: List<u8>,  // A bit for each position.
@@ -72,22 +73,32 @@ type Rerun {
   taken: ProofOnly<Int> = proof_only(0),
 }
 
-// Returns the mark's timing for each number of workers.
+// A rerun's queue outgrew the room that it was allowed.
+pub data Crowded {}
+
+// Returns the mark's timing for each number of workers. It gives up if it has to make room in a
+// queue of more than `most_spans`.
 pub fn run(
   trace: Trace,
   crossings: Crossings,
   shortcuts: [Shortcut],
   counts: [Workers],
+  most_spans: Int = Int.max_value(),
 ) -> List<Timing> {
   spec mark = with_shortcuts(trace, shortcuts)
   proved require identical(crossings.lookup.trace, trace)
 
-  claim are_timings(result, mark, counts)
+  claim if succeeds { are_timings(result, mark, counts) }
 
   // That mark scans the same objects as the first, once each.
-  claim ideal.is_distinct(mark.order())
-    and every object: Object { mark.order().has(object) == trace.order.has(object) }
-  claim every timed in result { timed.busy == trace.order.size }
+  claim if succeeds {
+    ideal.is_distinct(mark.order())
+      and every object: Object { mark.order().has(object) == trace.order.has(object) }
+  }
+
+  claim if succeeds {
+    every timed in result { timed.busy == trace.order.size }
+  }
 
   size = trace.order.size
   if shortcuts.any(shortcut => shortcut.from >= trace.root_count or shortcut.to >= size) {
@@ -98,6 +109,7 @@ pub fn run(
     trace,
     crossings,
     stopwatch: Stopwatch.new(proof_only(mark), counts),
+    most_spans,
     marked: windows.empty(size),
   }
 
@@ -129,7 +141,7 @@ fn Rerun.scan_roots(edit self, shortcuts: [Shortcut]) {
     shortcut.from < trace.root_count and shortcut.to < trace.order.size
   }
 
-  claim @is_between_spans() and @is_part_of(old self)
+  claim if succeeds { @is_between_spans() and @is_part_of(old self) }
 
   root_count = u32(@trace.root_count)
   proof starts_with_roots(mark, trace)
@@ -166,7 +178,7 @@ fn Rerun.scan_roots(edit self, shortcuts: [Shortcut]) {
 fn Rerun.follow_shortcuts(edit self, shortcuts: [Shortcut]) {
   spec targets = shortcuts.map(shortcut => shortcut.link(old @trace).to)
   proved require @is_sound() and every shortcut in shortcuts { shortcut.to < @trace.order.size }
-  claim @has_found(old self, with_all(old @found, targets))
+  claim if succeeds { @has_found(old self, with_all(old @found, targets)) }
 
   for index, shortcut in shortcuts {
     invariant @has_found(old self, with_all(old @found, targets[..index]))
@@ -177,7 +189,9 @@ fn Rerun.follow_shortcuts(edit self, shortcuts: [Shortcut]) {
 
 fn Rerun.scan_queue(edit self) {
   proved require @is_between_spans()
-  claim @is_between_spans() and @is_part_of(old self) and @progress.head == @progress.tail
+  claim if succeeds {
+    @is_between_spans() and @is_part_of(old self) and @progress.head == @progress.tail
+  }
 
   while @progress.head < @progress.tail {
     invariant @is_between_spans() and @is_part_of(old self)
@@ -410,7 +424,7 @@ simd fn Rerun.scan_span(edit self) {
   spec mark = old @stopwatch.mark
   spec scans = (old self).scans()
   proved require @is_between_spans() and @progress.head < @progress.tail
-  claim @is_between_spans() and @is_part_of(old self)
+  claim if succeeds { @is_between_spans() and @is_part_of(old self) }
 
   were_children = @spans[@progress.head].size > 0
   (first, size) = @take_step()
@@ -464,8 +478,13 @@ inline fn Rerun.scan_together(edit self, first: u32, size: u32) -> Bool {
   proved require @is_sound() and @found == mark.found(scans) and scans >= trace.root_count
   proved require 0 < size <= step_size and is_next(trace, @found, scans, first, size)
   proved require has_parents(trace, @found, first, first + size)
-  claim @is_sound() and @is_part_of(old self) and @taken == old @taken
-  claim @scans() == (if result { scans + size } else { scans }) and @found == mark.found(@scans())
+  claim if succeeds {
+    @is_sound() and @is_part_of(old self) and @taken == old @taken
+  }
+
+  claim if succeeds {
+    @scans() == (if result { scans + size } else { scans }) and @found == mark.found(@scans())
+  }
 
   ahead = @trace.first_children[first..]
   (first_child, count) = (ahead[0], ahead[size] - ahead[0])
@@ -501,8 +520,11 @@ simd fn Rerun.scan_one(edit self, position: u32) {
   spec scans = (old self).scans()
   proved require @is_sound() and @found == mark.found(scans) and scans < @found.size
   proved require position < trace.order.size and @found[scans] == trace.order[position]
-  claim @is_sound() and @is_part_of(old self) and @taken == old @taken and @scans() == scans + 1
-  claim @found == with_all(old @found, trace.targets(position))
+  claim if succeeds {
+    @is_sound() and @is_part_of(old self) and @taken == old @taken and @scans() == scans + 1
+  }
+
+  claim if succeeds { @found == with_all(old @found, trace.targets(position)) }
 
   proof ideal.found_in_order(mark, scans)
   if @progress.logged >= log_size { @time_log() }
@@ -538,7 +560,7 @@ inline fn Rerun.look_up(edit self, position: u32) {
   spec all = (old @trace).targets(position)
   proved require @is_sound()
     and has_parents(trace, @found, trace.first_child(position), trace.first_child(position + 1))
-  claim @has_found(old self, with_all(old @found, all))
+  claim if succeeds { @has_found(old self, with_all(old @found, all)) }
 
   if @loaded_ahead == 0 { @load_ahead() }
   @loaded_ahead -= 1
@@ -580,7 +602,7 @@ inline fn Rerun.discover_children(edit self, first: u32, end: u32) {
   proved require @is_sound()
     and first <= end <= @trace.order.size
     and has_parents(@trace, @found, first, end)
-  claim @has_found(old self, with_all(old @found, children))
+  claim if succeeds { @has_found(old self, with_all(old @found, children)) }
 
   for child in first..end { @discover(child, is_child: true) }
 }
@@ -588,7 +610,9 @@ inline fn Rerun.discover_children(edit self, first: u32, end: u32) {
 inline fn Rerun.discover(edit self, position: u32, is_child: Bool) {
   proved require @is_sound() and position < @trace.order.size
   proved require if is_child { has_parents(@trace, @found, position, position + 1) }
-  claim @has_found(old self, with_one(old @found, @trace.order[position]))
+  claim if succeeds {
+    @has_found(old self, with_one(old @found, @trace.order[position]))
+  }
 
   if windows.has(@marked, position) { return }
   windows.add(edit @marked, position)
@@ -599,7 +623,7 @@ inline fn Rerun.discover(edit self, position: u32, is_child: Bool) {
 inline fn Rerun.queue_children(edit self, first: u32, size: u32) {
   spec span = Span { first, size }
   proved require @has_queue() and size > 0 and span.is_sound(@trace, @found)
-  claim @has_queue() and @found == old @found + span.objects(@trace)
+  claim if succeeds { @has_queue() and @found == old @found + span.objects(@trace) }
 
   if @progress.head < @progress.tail {
     last = @spans[@progress.tail - 1]
@@ -620,7 +644,7 @@ inline fn Rerun.queue_children(edit self, first: u32, size: u32) {
 
 inline fn Rerun.enqueue(edit self, span: Span) {
   proved require @has_queue() and span.is_sound(@trace, @found)
-  claim @has_queue() and @found == old @found + span.objects(@trace)
+  claim if succeeds { @has_queue() and @found == old @found + span.objects(@trace) }
 
   if @progress.tail == @spans.size { @make_room() }
   spec before = @queued()
@@ -631,14 +655,16 @@ inline fn Rerun.enqueue(edit self, span: Span) {
   @found = proof_only(@found + span.objects(@trace))
 }
 
-// Moves the queue to the front of `spans`, and sees that there's more room behind it than it takes.
+// Moves the queue to the front of `spans`, and sees that there's room behind it.
 fn Rerun.make_room(edit self) {
   proved require @progress.head <= @progress.tail <= @spans.size
   claim @progress.head <= @progress.tail <= @spans.size and @queued() == (old self).queued()
 
   length = @progress.tail - @progress.head
+  if length > @most_spans { fail Crowded {} }
+
   @spans.copy_items(@progress.head, 0, length)
-  @spans.grow_to(2 * length + 2048, Span { first: 0, size: 0 })
+  @spans.grow_to(length + length / 4 + 2048, Span { first: 0, size: 0 })
   (@progress.head, @progress.tail) = (0, length)
 }
 

@@ -1,10 +1,11 @@
 // Tests sets of shortcuts by marking the heap again, and decides which to recommend.
+import parallel
 import ./crossings { Crossings }
 import ./marking { Trace }
-import ./rerun { Shortcut, with_shortcuts }
+import ./rerun { Crowded, Shortcut, with_shortcuts }
 import ./timing { Timing, Workers, are_timings }
 
-// Only `Trial.run` makes one, so its timings always come from a mark with its shortcuts.
+// Only `Trial.run_within` makes one, so its timings always come from a mark with its shortcuts.
 pub type Trial {
   pub readonly shortcuts: List<Shortcut>,
   pub readonly timings: List<Timing>,  // One for each number of workers, with the most last.
@@ -29,8 +30,57 @@ pub fn Trial.run(
   proved require identical(crossings.lookup.trace, trace)
   claim identical(result.shortcuts, shortcuts) and result.is_true(trace, counts)
 
-  timings = rerun.run(trace, crossings, shortcuts, counts)
+  Trial.run_within(trace.order.size, trace, crossings, shortcuts, counts)
+    else panic("a queue has no more spans than objects")
+}
+
+// Returns none if the rerun's queue needs room for more than about this many spans.
+fn Trial.run_within(
+  most_spans: Int,
+  trace: Trace,
+  crossings: Crossings,
+  take shortcuts: List<Shortcut>,
+  counts: [Workers],
+) -> Trial? {
+  require counts.size > 0
+  proved require identical(crossings.lookup.trace, trace)
+  claim if result is some(trial) {
+    identical(trial.shortcuts, shortcuts) and trial.is_true(trace, counts)
+  }
+
+  timings = rerun.run(trace, crossings, shortcuts, counts, most_spans) catch Crowded(_) {
+    return none
+  }
+
   Trial { shortcuts, timings }
+}
+
+// Returns a trial for each set, and runs as many at once as there are cores.
+//
+// A rerun's queue is usually short, but it can have a span for nearly every object. So those that
+// run together share room for one such queue, and any that outgrow their share then run alone.
+pub fn run_all(
+  trace: Trace,
+  crossings: Crossings,
+  sets: [List<Shortcut>],
+  counts: [Workers],
+  core_count: Int,
+) -> List<Trial> {
+  require counts.size > 0, core_count > 0
+  proved require identical(crossings.lookup.trace, trace)
+  claim result.size == sets.size
+  claim every at, trial in result {
+    identical(trial.shortcuts, sets[at]) and trial.is_true(trace, counts)
+  }
+
+  if sets.is_empty() { return [] }
+  share = trace.order.size / min(core_count, sets.size)
+
+  // The largest sets take longest, so they go first.
+  together = parallel
+    .map(sets.reversed(), set => Trial.run_within(share, trace, crossings, set, counts))
+    .reversed()
+  List.filled_by(sets.size, at => together[at] else Trial.run(trace, crossings, sets[at], counts))
 }
 
 // Returns the trial to recommend. Each link is work for someone to maintain, so it's the one with

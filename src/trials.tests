@@ -53,6 +53,27 @@ test "the plain simulation agrees that a recommended set shortens the mark" (
   }
 }
 
+test "a set whose queue outgrows its share of the room is still timed" {
+  var sample = Sample {}
+  root = sample.add(none, "App")
+  (near, far) = (sample.add_list(root, "Node", 50), sample.add_list(root, "Node", 100))
+  items = List.filled_by(5000, _ => sample.add(near, "Item"))
+  for item in reverse items { sample.link(far, item) }
+
+  heap = sample.heap()
+  trace = marking.trace(heap)
+  crossings = Crossings.new(heap, trace)
+
+  // A shortcut to the far table finds each item out of turn, so that it takes a span of its own.
+  sets: List<List<Shortcut>> =
+    [5, trace.order.size - 1, 6].map(to => [Shortcut { from: 0, to: u32(to), steps: 0 }])
+  expect sets.map(set => Trial.run_within(1000, trace, crossings, set, [4]) is none)
+    == [false, true, false]
+
+  expect run_all(trace, crossings, sets, [4], each(1, 2, 64)).map(trial => trial.ticks())
+    == sets.map(set => model.simulate_mark(sample.with_links(heap, set), 4).ticks)
+}
+
 test "a shortcut to garbage is caught" {
   var sample = Sample {}
   sample.add_list(none, "Node", 2)
