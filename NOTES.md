@@ -1,6 +1,20 @@
 # Notes
 
 ## Open questions about the spec
+- **May a shortcut lead behind a soft reference?** A list that only a `SoftReference` holds counts as
+  reachable, so links into it are recommended with no warning. Adding them as ordinary references
+  would keep the JVM from ever dropping that list. The same goes for an object that awaits its
+  finalizer. The alternative is to propose no such links, or to flag them.
+- **How much damage has to be noticed?** Neither format has a checksum, and a listing has no end mark.
+  So an address that's changed into another, or a listing that's cut where nothing refers past the
+  cut, still gets a report. Empty input, as from a failed `zcat`, is a heap with nothing to mark and
+  exits with 0. It could be refused, and a listing could be made to end with a line that says so.
+- **Can a snapshot be hostile?** The hash tables have fixed keys, so a listing of 200,000 addresses that
+  were chosen to collide takes 22 s, which grows with the square of their number. No real heap does
+  that. The alternative is a random key for each run.
+- **Is the search for shortcuts good enough?** It gives each strand of a wide passage its own links,
+  even if one link would spread to them all. So for 12 strands and `--links 8` it can find no set,
+  where one link would halve the mark. The alternative is a slower search that reruns its guesses.
 - **Which snapshots?** The spec names no format. The command reads a plain text listing that any
   runtime can export, and the JVM's HPROF dumps.
 - **In what order do workers take objects?** The spec doesn't say. Here they share one queue, oldest
@@ -15,7 +29,7 @@
 4. A shortcut set is recommended only if rerunning the simulation shows a shorter mark.
 5. I'm never given more links than I allowed.
 6. Millions of objects take little memory beyond the heap's own graph, whatever its shape.
-7. A snapshot that's damaged is refused with a reason, and never crashes or hangs the command.
+7. A snapshot whose damage shows is refused with a reason. No damage crashes or hangs the command.
 
 ## Other rules that a user would notice
 - Roots are discovered before the first tick, and a root that's given twice counts once.
@@ -29,6 +43,8 @@
   left out and counted. Two objects at one address are an error in both.
 - In a dump, an instance or an array of objects also refers to its class. The referent of a weak or
   phantom reference isn't followed, but that of a soft or finalizable one is.
+- What a dump has no reference to counts as garbage, even if the JVM keeps it alive, as it does the
+  value of a `ClassValue`.
 - A dump has to give a class before its instances, as HotSpot does. Android's dumps aren't read, and a
   compressed one has to be piped through `zcat`.
 - A dump is refused if it has a record that HPROF doesn't define, or if a string, a stack trace or the

@@ -83,11 +83,14 @@ line for each object, in any order. Addresses are decimal or hex, of up to 64 bi
 
 ## Time and memory
 The heap's graph takes about 8 bytes for each object and 4 for each reference, and a dump's references
-to classes take none. Analyzing it usually takes 11 to 15 more for each object, and up to 21 if most
-objects have several references to them. A root takes about 4 more, and a class about 35. Of the file's
-own text, only the names of classes are kept, and while a dump is read, its table of strings and its
-classes' fields. It uses all cores, unless `STET_CORES` allows fewer, and the report is the same on any
-number.
+to classes take none. Analyzing it usually takes 11 to 15 more for each object, and up to about 28 if
+most objects have several references to them. A root takes about 4 more, and a class about 35. Of the
+file's own text, only the names of classes are kept, and while a dump is read, its classes' fields and
+its table of strings, which takes about twice its size in the file.
+
+It uses all cores, unless `STET_CORES` allows fewer, and the report is the same on any number. If
+shortcuts leave much of the heap waiting in the queue at once, their sets are tried one at a time to
+save memory, which takes about as long as on one core.
 
 These were measured on four cores, with the file in the page cache, on a shared machine that took up to
 twice as long when it was busy. `slow/time_load.sh ./markers` makes the first five and
@@ -114,13 +117,15 @@ times them.
 
 A pipe takes about a second for the busy service, and `--min-chain 2` takes 1.8 s and 490 MB.
 
-`slow/memory.py ./markers` measures fifteen listings, and fails if one has grown. These are among them.
+`slow/memory.py ./markers` measures sixteen listings, and fails if one has grown. These are among them.
+It also holds eight drawn heaps to 30 bytes for each object beyond the graph.
 
 | Listings of four million objects | Peak memory |
 |-|-|
 | One list | 105 MB |
 | No references, and every object a root | 114 MB |
 | One list whose objects are all roots | 169 MB |
+| Two tables of the same objects, behind lists | 157 MB |
 | One list with a class for each object | 245 MB |
 | Just one object, and a comment that is one word of 80 MB | under 20 MB |
 
@@ -137,7 +142,8 @@ Proved, of every run that gets as far as a report:
   for. The busy ticks equal the reachable objects, and busy and idle add up to the workers times the
   ticks. The depth is the ideal mark's ticks with a worker for every object.
 - Each proposed link starts at a root, and ends at an object which that root already reaches. So no
-  set changes what's reachable, and that stays true if you drop any of the roots.
+  set changes what's reachable, and that stays true if you drop any of the roots. A soft reference
+  counts as reaching its object, so a link past one would keep alive what the JVM could have dropped.
 - A set's ticks are those of the heap with just that set's links added.
 - No set has more links than you allowed.
 - A set is recommended only if its mark is shorter than the one without it. No set that was tried
@@ -152,7 +158,8 @@ that's out of range. Nor is it proved that any set is proposed, or that it's a g
 Only tested:
 - Reading the options, and reading snapshots into the graph, including damaged ones and a real JVM's.
   The quick readers are compared with plain ones. That a damaged snapshot is refused, and causes no
-  crash or hang, is only tested too.
+  crash or hang, is only tested too. Damage that leaves it well formed, such as one address changed
+  into another, isn't noticed.
 - Writing the numbers and links as text. On generated heaps, the printed links and ticks are compared
   with a plain simulation that steps every worker, and shares nothing with the ideal mark.
 - Splitting the long paths into chains and sharing out the blame, where the shortcuts go and how many
@@ -160,5 +167,6 @@ Only tested:
 - That generated heaps are analyzed without a panic.
 - That the report is the same on one core as on several.
 - That it copes with millions of objects.
-- Memory, by reading and analyzing eight shapes of small listing under a limit for each object. The
-  figures for large heaps were measured by hand, and so was all that's said of a dump's memory.
+- Memory, by reading and analyzing eight shapes of small listing under a limit for each object, and
+  by reading dumps of many classes under a limit for each byte. The figures for large heaps were
+  measured by hand, and so were those for several cores and for a dump's objects and strings.

@@ -99,7 +99,7 @@ SHAPES = [
     ("a binary tree", 108, graph(lambda i: [2 * i + 1, 2 * i + 2])),
     ("a grid", 153, graph(grid)),
     ("random references behind a passage", 168, graph(behind_passage)),
-    ("two tables of the same objects, behind lists", 165, graph(two_tables)),
+    ("two tables of the same objects, behind lists", 157, graph(two_tables)),
     ("a comment that is one long word", 20, long_word("root 1\n1 A # ", "x", "\n")),
     ("an address with many zeros", 20, long_word("root 1\n", "0", "1 A\n")),
 ]
