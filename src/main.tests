@@ -1,5 +1,5 @@
 // These tests run the real main on a simulated machine.
-import server/scenarios { CommandResult, run_command }
+import server/scenarios { CommandResult, run_command, write_file }
 import ./model
 import ./samples { Sample, random_sample }
 
@@ -145,12 +145,45 @@ test "a dump is told from a listing by its first bytes" with scenarios {
   })
 }
 
-test "the report counts what a dump refers to and lacks" with scenarios {
-  header = "JAVA PROFILE 1.0.2\0\0\0\0\u{4}" + "\0".repeat(8)
-  heap_with_a_root = "\u{c}" + "\0".repeat(7) + "\u{5}" + "\u{5}\0\0\0\u{10}"
+const dump_header = "JAVA PROFILE 1.0.2\0\0\0\0\u{4}" + "\0".repeat(8)
+
+fn record(tag: Str, body: Str) -> Text { tag + "\0".repeat(7) + "{Char(u8(body.size))}{body}" }
+
+const dangling_root = "\u{5}\0\0\0\u{10}"
+const empty_array = "\u{23}\0\0\0\u{20}" + "\0".repeat(8) + "\u{8}"
+
+test "a snapshot with no objects is refused" with scenarios {
+  refusal = CommandResult { exit_code: 1, stderr: "markers: the snapshot has no objects\n" }
+  snapshots: List<Text> = [
+    "",
+    "# exported at noon\n\n",
+    dump_header + record("\u{1c}", "") + record("\u{2c}", ""),
+    dump_header + record("\u{c}", dangling_root),
+  ]
+
   with_tool(() => {
-    expect run_command("-", input: header + heap_with_a_root).stdout
-      == "The heap has 0 objects and 0 references, with 0 reachable from 0 roots.\n"
+    for snapshot in snapshots {
+      write_file("heap", snapshot)
+      expect run_command("heap") == refusal
+      expect run_command("-", input: snapshot) == refusal
+    }
+  })
+}
+
+test "any other error comes before a lack of objects" with scenarios {
+  with_tool(() => {
+    expect run_command("-", input: "root 1\n").stderr.contains("refers to 1, but has no object")
+    expect run_command("-", input: "x\n").stderr.contains("line 1: expected an address")
+    expect run_command("-", input: dump_header).stderr.contains("the file has no heap in it")
+    expect run_command("- -w 0", input: "").exit_code == 2
+  })
+}
+
+test "the report counts what a dump refers to and lacks" with scenarios {
+  dump = dump_header + record("\u{c}", dangling_root + empty_array)
+  with_tool(() => {
+    expect run_command("-", input: dump).stdout
+      == "The heap has 1 object and 0 references, with 0 reachable from 0 roots.\n"
         + "That leaves out 1 reference to objects that the snapshot lacks.\n"
         + "There's nothing to mark.\n"
   })
