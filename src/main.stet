@@ -62,6 +62,9 @@ fn main() -> u8 {
     }
   }
 
+  // Whatever its format, a snapshot with no objects never gets a report.
+  claim before analyze(heap, _) { heap.object_count > 0 }
+
   claim before io.write_stdout(bytes) { last analyze returned text and bytes == text.bytes }
 
   options = cli.read<Options>("markers") catch e { return cli.report(e) }
