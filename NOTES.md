@@ -7,8 +7,7 @@
   finalizer. The alternative is to propose no such links, or to flag them.
 - **How much damage has to be noticed?** Neither format has a checksum, and a listing has no end mark.
   So an address that's changed into another, or a listing that's cut where nothing refers past the
-  cut, still gets a report. Empty input, as from a failed `zcat`, is a heap with nothing to mark and
-  exits with 0. It could be refused, and a listing could be made to end with a line that says so.
+  cut, still gets a report.
 - **Can a snapshot be hostile?** The hash tables have fixed keys, so a listing of 200,000 addresses that
   were chosen to collide takes 22 s, which grows with the square of their number. No real heap does
   that. The alternative is a random key for each run.
@@ -41,6 +40,8 @@
 - A chain is never cut into pieces shorter than `--min-chain`, except for the piece at its start.
 - A reference to a missing object is an error in a listing. In an HPROF dump, where it's normal, it's
   left out and counted. Two objects at one address are an error in both.
+- A snapshot is refused for having no objects only if nothing else is wrong with it. One with objects
+  but no roots gets a report, which says that there's nothing to mark.
 - In a dump, an instance or an array of objects also refers to its class. The referent of a weak or
   phantom reference isn't followed, but that of a soft or finalizable one is.
 - What a dump has no reference to counts as garbage, even if the JVM keeps it alive, as it does the

@@ -57,8 +57,8 @@ To try a real JVM's heap, use `jcmd PID GC.heap_dump FILE` on your own program, 
 | `-l`, `--links N` | The most shortcuts to propose | 64 |
 | `--min-chain N` | The fewest objects that count as a chain | 16 |
 
-It exits with 1 for an invalid snapshot, 2 for a bad option or a file it can't read, and 3 if the
-report couldn't be written.
+It exits with 1 for a snapshot that's invalid or has no objects, 2 for a bad option or a file it can't
+read, and 3 if the report couldn't be written.
 
 ## Snapshots
 A snapshot is an HPROF dump or a text listing, in a file or on standard input (`-`). A listing has a
@@ -136,6 +136,7 @@ and the claims on `analyze` and `main`. The proofs begin at the heap's graph, an
 and links that are handed to the code that writes the report.
 
 Proved, of every run that gets as far as a report:
+- The heap has at least one object.
 - Each mark, with or without shortcuts, scans every reachable object, none twice, and no others. A rerun
   keeps no list of its scans, so there that's proved of its queue, at every step.
 - Its ticks, busy ticks and idle ticks are the ideal mark's, for each number of workers that you asked

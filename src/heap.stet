@@ -179,11 +179,16 @@ pub fn LiveClasses.remove(edit self, heap: Heap, object: Object, set: [u64]) {
   if is_alone and class_object != missing and bits.has(set, class_object) { @flags[kind] = false }
 }
 
-pub type Invalid = too_large | defined_twice(address: Text) | never_defined(address: Text)
+pub type Invalid =
+  | no_objects
+  | too_large
+  | defined_twice(address: Text)
+  | never_defined(address: Text)
 
 pub Invalid is Shown {
   fn text(self) -> Text {
     match self {
+      :no_objects => "the snapshot has no objects"
       :too_large => "the snapshot has too many objects or references to number in 32 bits"
       :defined_twice(address) => "the snapshot has two objects at {address}"
       :never_defined(address) => "the snapshot refers to {address}, but has no object there"

@@ -45,7 +45,9 @@ WorkerCounts is FromText {
 
 fn read_heap(snapshot: cli.FileOrDash) -> Heap {
   var source = Input.open(snapshot.path())
-  if hprof.is_next(edit source.reader) { hprof.read(source) } else { listing.read(source) }
+  heap = if hprof.is_next(edit source.reader) { hprof.read(source) } else { listing.read(source) }
+  if heap.object_count == 0 { fail Invalid.no_objects }
+  heap
 }
 
 fn report_error(exit_code: u8, message: Str) -> u8 {

@@ -211,7 +211,7 @@ fn number(cell: Str) -> Int { cell.to_int() else panic("the cell isn't a number"
 // that 8 workers take with them.
 fn checked_ticks(sample: Sample, links: u8) -> Int {
   result = run_command("- -w 8,2,3 --min-chain 3 -l {links}", input: listing_of(sample))
-  expect result.exit_code == 0
+  expect result.exit_code == if sample.objects.is_empty() { 1 } else { 0 }
   counts = [2, 3, 8]
   before = counts.map(workers => model.simulate_mark(sample, workers))
   if before[2].ticks == 0 { return 0 }
