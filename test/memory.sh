@@ -1,0 +1,32 @@
+#!/bin/sh
+# Measures the built program's peak memory where only real cores, files and pipes can show it.
+set -eu
+
+if ! env time -f %M true 2> /dev/null; then
+  echo "there's no GNU time" > "$SKIP_FILE"
+  exit 0
+fi
+
+expect_line() { grep -q -- "$1" out || { echo "expected '$1' in:"; cat out; exit 1; }; }
+
+# Takes the most megabytes, and a snapshot.
+run_within() {
+  STET_CORES=4 env time -f %M -o peak "$PROGRAM" "$2" > out
+  [ "$(cat peak)" -le "${1}000" ] || { echo "$2 took $(cat peak) KB, which is over $1 MB"; exit 1; }
+}
+
+# Two lists each lead to a table of the same objects. With shortcuts the later table is met first,
+# so every rerun has a long queue. One such queue makes 160 MB in all, and one a core makes 260.
+awk 'BEGIN {
+  size = 4000000; step = size / 40
+  print "root 0\n0 Node 1", step + 1
+  for (i = 1; i < size; i++) {
+    printf "%d Node", i
+    if (i == step) for (to = 5 * step + 1; to < size; to++) printf " %d", to
+    if (i == 3 * step) for (to = size - 1; to > 5 * step; to--) printf " %d", to
+    print (i < 5 * step && i != step ? " " i + 1 : "")
+  }
+}' > tables.txt
+run_within 195 tables.txt
+expect_line '4,000,000 reachable'
+expect_line '^Recommended'
