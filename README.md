@@ -170,5 +170,6 @@ Only tested:
 - That it copes with millions of objects.
 - Memory, by reading and analyzing eight shapes of small listing under a limit for each object, and
   by reading dumps of many classes under a limit for each byte. test/memory.sh holds the built
-  program to a limit on the two tables, which needs a machine with four cores to mean much. The other
-  figures for large heaps were measured by hand, and so were those for a dump's objects and strings.
+  program to a limit on a dump with an array of 500 MB, and on the two tables, which needs a machine
+  with four cores to mean much. The other figures for large heaps were measured by hand, and so were
+  those for a dump's objects and strings.

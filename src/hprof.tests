@@ -414,3 +414,24 @@ test "any name that the JVM spells is read back" (chars: [Char; 6]) {
   name = chars.map(char => "{char}").join("")
   expect class_called(jvm_spelling(name)) == java_classes.readable_name(name)
 }
+
+test "nothing that a dump's reader passes over is held in memory" {
+  size = 1 << 23
+  filler = List.filled(size, u8(0))
+  item = each(Primitive.all)
+  array = object(4, 0x23, 0x600) + be(4, size / item.size) + be(1, item.code) + filler
+  Fs.files["dump"] = concat([
+    sample(4),
+    record(0x01, be(4, 9) + filler),
+    record(0x05, filler),
+    record(0x1c, node(4, 0x700, 0)),
+    record(0x1c, array),
+    record(0x2c, []),
+  ])
+
+  limits = tasks.Limits { memory: size / 8 }
+  for least_shared in [1, 1 << 30] {
+    expect tasks.isolated(limits: limits, () => read(Input.open("dump"), least_shared).object_count)
+      == 9
+  }
+}

@@ -30,3 +30,16 @@ awk 'BEGIN {
 run_within 195 tables.txt
 expect_line '4,000,000 reachable'
 expect_line '^Recommended'
+
+# A dump with one array of 500 MB (0x1dcd6500 bytes), which is a root.
+{
+  printf 'JAVA PROFILE 1.0.2\0\0\0\0\4\0\0\0\0\0\0\0\0'
+  printf '\14\0\0\0\0\35\315\145\23'
+  printf '\5\0\0\0\20'
+  printf '\43\0\0\0\20\0\0\0\0\35\315\145\0\10'
+} > array.hprof
+truncate -s +500000000 array.hprof
+run_within 50 array.hprof
+expect_line '1 reachable from 1 root'
+cat array.hprof | run_within 50 -
+expect_line '1 reachable from 1 root'
