@@ -1,6 +1,7 @@
 import random
 import system { FakeDisk }
 import tasks
+import ./dumps { be, object, record }
 import ./marking
 
 with Fs, Disk, FileInfo, FileControl = FakeDisk.new()
@@ -9,15 +10,6 @@ fn read_bytes(bytes: [u8], least_shared: Int = 1) -> Heap {
   Fs.files["dump"] = copy bytes
   read(Input.open("dump"), least_shared)
 }
-
-fn be(size: Int, number: Int) -> List<u8> { copy u64(number).be_bytes()[8 - size..] }
-
-fn record(tag: Int, body: [u8]) -> List<u8> {
-  concat([be(1, tag), be(4, 0), be(4, body.size), body])
-}
-
-// Each of the records for a class, an instance and an array starts this way. An id has `n` bytes.
-fn object(n: Int, tag: Int, address: Int) -> List<u8> { be(1, tag) + be(n, address) + be(4, 0) }
 
 fn node(n: Int, address: Int, next: Int) -> List<u8> {
   object(n, 0x21, address) + be(n, 0x10) + be(4, 4 + n) + be(4, 0x300) + be(n, next)

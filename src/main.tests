@@ -1,5 +1,6 @@
 // These tests run the real main on a simulated machine.
 import server/scenarios { CommandResult, run_command, write_file }
+import ./dumps { JavaClass, JavaHeap }
 import ./model
 import ./samples { Sample, random_sample }
 
@@ -271,5 +272,104 @@ test "a class with a very long name doesn't swell the report" with scenarios {
     output = run_command("-", input: input).stdout
     expect output.contains("Recommended") and output.size < input.size
     expect output.contains(" 1 {"é".repeat(500)}...  ")
+  })
+}
+
+fn report_on(heap: JavaHeap, options: Str) -> Text {
+  write_file("heap.hprof", heap.dump())
+  result = run_command("heap.hprof {options}")
+  expect result.exit_code == 0
+  result.stdout
+}
+
+// A static field holds a reference object, whose referent is a list.
+fn list_behind(class: JavaClass) -> JavaHeap {
+  var heap = JavaHeap { statics: [0x201] }
+  heap.add(0x201, class, 0x1001)
+  heap.add_list(0x1001, 40)
+  heap
+}
+
+const soft_report = """
+  The heap has 49 objects and 87 references, with 45 reachable from 1 root.
+  Its depth is 42, so no number of workers can mark it more than 1.07x as fast as one.
+
+  Marking it as it is:
+    workers  ticks  busy  idle  speedup  in use
+          1     45    45     0    1.00x  100.0%
+          4     42    45   123    1.07x   26.8%
+
+  Chains responsible for the 123 idle ticks of 4 workers:
+    share  shape        length  made of  starts at  held by
+    95.1%  linked list      40  Node     0x1001     0x201 java.lang.ref.SoftReference
+    The chain at 0x1001 is held only by a soft or finalizer reference.
+
+  No shortcuts are recommended: no set was found that makes the heap shallower.
+
+  """
+
+const finalizer_report = """
+  The heap has 49 objects and 87 references, with 46 reachable from 1 root.
+  Its depth is 42, so no number of workers can mark it more than 1.10x as fast as one.
+
+  Marking it as it is:
+    workers  ticks  busy  idle  speedup  in use
+          4     42    46   122    1.10x   27.4%
+
+  Chains responsible for the 122 idle ticks of 4 workers:
+    share  shape        length  made of  starts at  held by
+    95.1%  linked list      40  Node     0x1001     0x201 java.lang.ref.Finalizer
+    The chain at 0x1001 is held only by a soft or finalizer reference.
+
+  No shortcuts are recommended: no set was found that makes the heap shallower.
+
+  """
+
+test "a list that only a soft or finalizer reference holds gets a line, and no links"
+    with scenarios {
+  with_tool(() => {
+    expect report_on(list_behind(:soft), "-w 1,4 -l 4") == soft_report
+    expect report_on(list_behind(:finalizer), "-w 4") == finalizer_report
+    expect report_on(list_behind(:cached), "-w 4 -l 0")
+      == finalizer_report.replace("java.lang.ref.Finalizer", "Cached")
+  })
+}
+
+const twice_held_report = """
+  The heap has 51 objects and 92 references, with 47 reachable from 1 root.
+  Its depth is 42, so no number of workers can mark it more than 1.12x as fast as one.
+
+  Marking it as it is:
+    workers  ticks  busy  idle  speedup  in use
+          4     42    47   121    1.12x   28.0%
+
+  Chains responsible for the 121 idle ticks of 4 workers:
+    share  shape        length  made of  starts at  held by
+    95.9%  linked list      40  Node     0x1001     0x201 java.lang.ref.SoftReference
+
+  No shortcuts are recommended: no set was found that makes the heap shallower.
+
+  """
+
+test "a list that ordinary references also hold gets links, and no line" with scenarios {
+  var heap = list_behind(:soft)
+  heap.statics.push(0x202)
+  heap.add_list(0x202, 2, then: 0x1001)
+  with_tool(() => {
+    expect report_on(heap, "-w 4 -l 0") == twice_held_report
+    expect report_on(heap, "-w 4 -l 1").contains("  0x101 class Main  0x1014 Node\n")
+  })
+}
+
+test "a link starts at a root that holds its target by ordinary references" with scenarios {
+  var heap = list_behind(:soft)
+  heap.roots = [0x301, 0x201]
+  heap.add_list(0x301, 8, then: 0x1001)
+  with_tool(() => {
+    expect report_on(heap, "-w 4 -l 1").contains("  0x301 Node  0x1014 Node\n")
+
+    // The root that the mark finds the list from is kept, if it will do.
+    heap.add(0x201, :soft, 0x1001, 0x304)
+    expect report_on(heap, "-w 4 -l 1").contains("  0x201 java.lang.ref.SoftReference  0x1014")
   })
 }

@@ -1,0 +1,71 @@
+// Small heaps of a JVM's, with its kinds of reference, for the tests to dump.
+
+// A class's object is at `address`. An instance has two references. Below `reference`, the first
+// of them is its referent.
+pub table JavaClass | address: Int | superclass: Int | spelling: Str {
+  main              | 0x101        | 0               | "Main"
+  node              | 0x102        | 0               | "Node"
+  reference         | 0x103        | 0               | "java/lang/ref/Reference"
+  soft              | 0x104        | 0x103           | "java/lang/ref/SoftReference"
+  final             | 0x105        | 0x103           | "java/lang/ref/FinalReference"
+  finalizer         | 0x106        | 0x105           | "java/lang/ref/Finalizer"
+  weak              | 0x107        | 0x103           | "java/lang/ref/WeakReference"
+  cached            | 0x108        | 0x104           | "Cached"
+}
+
+// Each number is an address, or 0 for null. The static fields are Main's.
+pub data Instance { class: JavaClass, fields: [Int; 2] }
+pub data JavaHeap {
+  roots: List<Int> = [0x101],
+  statics: List<Int> = [],
+  instances: Map<Int, Instance> = Map(),
+}
+
+pub fn JavaHeap.add(edit self, address: Int, class: JavaClass, first: Int, second: Int = 0) {
+  @instances[address] = Instance { class, fields: [first, second] }
+}
+
+pub fn JavaHeap.add_list(edit self, first: Int, length: Int, then: Int = 0) {
+  for node in first..first + length {
+    @add(node, :node, if node + 1 < first + length { node + 1 } else { then })
+  }
+}
+
+pub fn be(size: Int, number: Int) -> List<u8> { copy u64(number).be_bytes()[8 - size..] }
+
+pub fn record(tag: Int, body: [u8]) -> List<u8> {
+  concat([be(1, tag), be(4, 0), be(4, body.size), body])
+}
+
+// Each of the records for a class, an instance and an array starts this way. An id has `n` bytes.
+pub fn object(n: Int, tag: Int, address: Int) -> List<u8> { be(1, tag) + be(n, address) + be(4, 0) }
+
+pub fn JavaHeap.dump(self) -> List<u8> {
+  (referent, other) = (be(4, 1), be(4, 2))
+  var names = record(0x01, concat([referent, "referent"])) + record(0x01, concat([other, "other"]))
+  var classes = List<u8>(), objects = List<u8>()
+  for class in JavaClass.all {
+    id = be(4, class.address)
+    names.extend(record(0x01, concat([id, class.spelling])))
+    names.extend(record(0x02, be(4, 0) + id + be(4, 0) + id))
+
+    statics = if class is :main { @statics[..] } else { [] }
+    classes.extend(object(4, 0x20, class.address) + be(4, class.superclass) + be(2, 0).repeat(13))
+    classes.extend(be(2, statics.size))
+    for value in statics { classes.extend(other + be(1, 2) + be(4, value)) }
+
+    // A Node's first field is an ordinary one, whatever it's called.
+    has_fields = class is :node | :reference
+    classes.extend(be(2, if has_fields { 2 } else { 0 }))
+    if has_fields { classes.extend(referent + be(1, 2) + other + be(1, 2)) }
+  }
+
+  for address, instance in @instances {
+    objects.extend(object(4, 0x21, address) + be(4, instance.class.address) + be(4, 8))
+    for field in instance.fields { objects.extend(be(4, field)) }
+  }
+
+  for root in @roots { objects.extend(be(1, 0xff) + be(4, root)) }
+  header = concat(["JAVA PROFILE 1.0.2", be(1, 0) + be(4, 4) + be(8, 0)])
+  concat([header, names, record(0x1c, classes), record(0x1c, objects), record(0x2c, [])])
+}
