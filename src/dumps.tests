@@ -1,4 +1,6 @@
 // Small heaps of a JVM's, with its kinds of reference, for the tests to dump.
+import random
+import ./samples { Sample, SampleObject }
 
 // A class's object is at `address`. An instance has two references. Below `reference`, the first
 // of them is its referent.
@@ -68,4 +70,62 @@ pub fn JavaHeap.dump(self) -> List<u8> {
   for root in @roots { objects.extend(be(1, 0xff) + be(4, root)) }
   header = concat(["JAVA PROFILE 1.0.2", be(1, 0) + be(4, 4) + be(8, 0)])
   concat([header, names, record(0x1c, classes), record(0x1c, objects), record(0x2c, [])])
+}
+
+// Returns the references that a mark follows. Without referents, they're just those that stop the
+// JVM from dropping an object. An object's index is its address.
+pub fn JavaHeap.sample(self, has_referents: Bool) -> Sample {
+  size = 1 + (@instances.keys().max() else JavaClass.cached.address)
+  var sample = Sample { roots: @roots, objects: List.filled(size, SampleObject { class: "" }) }
+  for class in JavaClass.all { sample.link(class.address, class.superclass) }
+  for value in @statics { sample.link(JavaClass.main.address, value) }
+  for address, instance in @instances {
+    sample.link(address, instance.class.address)
+    if instance.class is :node | :reference or (has_referents and instance.class is not :weak) {
+      sample.link(address, instance.fields[0])
+    }
+
+    sample.link(address, instance.fields[1])
+  }
+
+  for edit each_object in sample.objects { each_object.references.retain(target => target != 0) }
+  sample
+}
+
+// Returns lists that hang from roots and from one another, often through reference objects. Many
+// are held in more than one way.
+pub fn random_java_heap(seed: u32) -> JavaHeap {
+  var rng = random.new(seed), heap = JavaHeap {}, heads = List<Int>()
+  first = JavaClass.cached.address + 1
+  for _ in 0..1 + rng.below(8) {
+    head = first + heap.instances.size
+    length = 1 + rng.below([4, 60][rng.below(2)])
+    then = match rng.below(4) {
+      0 => 0
+      1 => first + rng.below(heap.instances.size + length)
+      else => rng.choice(heads) else 0
+    }
+
+    heap.add_list(head, length, then)
+    heads.push(head)
+    is_two_way = rng.below(5) == 0
+    for address in head..head + length {
+      edit instance = heap.instances.get(address) else panic("it was just added")
+      if is_two_way and address > head { instance.fields[1] = address - 1 }
+      if rng.below(40) == 0 { instance.fields[1] = first + rng.below(address + 1 - first) }
+      if rng.below(if address == head { 2 } else { 60 }) == 0 {
+        instance.class = JavaClass.all[2 + rng.below(6)]
+        if rng.below(4) == 0 { instance.fields[1] = instance.fields[0] }
+        if rng.below(16) == 0 { instance.fields[0] = 0 }
+      }
+    }
+
+    match rng.below(5) {
+      0 | 1 => heap.roots.insert(rng.below(heap.roots.size + 1), head)
+      2 | 3 => heap.statics.push(head)
+      else => {}
+    }
+  }
+
+  heap
 }

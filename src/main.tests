@@ -1,7 +1,8 @@
 // These tests run the real main on a simulated machine.
 import server/scenarios { CommandResult, run_command, write_file }
-import ./dumps { JavaClass, JavaHeap }
+import ./dumps { JavaClass, JavaHeap, random_java_heap }
 import ./model
+import ./plain
 import ./samples { Sample, random_sample }
 
 // Returns the lines for a list of objects at these addresses.
@@ -371,5 +372,65 @@ test "a link starts at a root that holds its target by ordinary references" with
     // The root that the mark finds the list from is kept, if it will do.
     heap.add(0x201, :soft, 0x1001, 0x304)
     expect report_on(heap, "-w 4 -l 1").contains("  0x201 java.lang.ref.SoftReference  0x1014")
+  })
+}
+
+fn address(cell: Str) -> Int {
+  Int(cell.trim_prefix("0x").parse_digits(16) else panic("the cell isn't an address"))
+}
+
+fn addresses(row: [Text]) -> List<Int> { row.filter(cell => cell.starts_with("0x")).map(address) }
+
+// Returns what stays alive if the JVM drops all that it may, and has just these roots.
+fn kept_by(ordinary: Sample, roots: [Int]) -> List<Int> {
+  model.reachable(Sample { ..ordinary, roots: copy roots })
+}
+
+fn check_advice(heap: JavaHeap, links: Int) {
+  report = report_on(heap, "-w 6 --min-chain 3 -l {links}")
+  (marked, ordinary) = (heap.sample(has_referents: true), heap.sample(has_referents: false))
+
+  var linked = copy marked, ordinary_linked = copy ordinary
+  for row in table_under(report, "Recommended") {
+    [from, to] = addresses(row) else panic("a link has two ends")
+    expect heap.roots.has(from)
+    linked.link(from, to)
+    ordinary_linked.link(from, to)
+  }
+
+  for root in heap.roots {
+    expect kept_by(ordinary_linked, [root]) == kept_by(ordinary, [root])
+  }
+
+  ticks = model.simulate_mark(linked, 6).ticks
+  expect number(table_under(report, "Marking")[0][1]) == model.simulate_mark(marked, 6).ticks
+  for row in table_under(report, "Predicted") { expect number(row[2]) == ticks }
+
+  // The advice is about as good as any harmless set that a search blind to referents finds.
+  for set in plain.proposals(marked, links, 3) {
+    if not set.all(link => kept_by(ordinary, [link.from]).has(link.to)) { continue }
+    var blind = copy marked
+    for link in set { blind.link(link.from, link.to) }
+    expect 100 * ticks <= 101 * model.simulate_mark(blind, 6).ticks
+  }
+
+  rows = table_under(report, "Chains")
+  kept = kept_by(ordinary, heap.roots)
+  starts = rows.filter(row => row[0].ends_with("%")).map(row => addresses(row)[0])
+  softly_held = starts.filter(start => not kept.has(start))
+  expect report.count("The chain at") == softly_held.size
+  expect report.contains(
+    softly_held
+        .map(
+          start => "  The chain at 0x{start.hex(1)} is held only by a soft or finalizer reference.\n"
+        )
+        .join("")
+      + "\n"
+  )
+}
+
+test "the advice keeps nothing alive that the JVM could have dropped" (seed: u32) with scenarios {
+  with_tool(() => {
+    for links in [1, 3, 16] { check_advice(random_java_heap(seed), links) }
   })
 }
