@@ -8,6 +8,7 @@ pub type Batch {
   kinds: List<u32> = [],
   starts: List<u32> = [],  // Where each object's references begin.
   references: List<u64> = [],
+  soft_places: List<u32> = [],  // Which of the references are soft.
   roots: List<u64> = [],
   root_places: List<u64> = [],  // How many references came before each root.
 }
@@ -37,6 +38,11 @@ pub inline fn Batch.add_unless_null(edit self, address: u64) {
   @references.truncate(@references.size - Int(address == 0))
 }
 
+pub fn Batch.add_soft_reference(edit self, address: u64) {
+  @soft_places.push(u32(@references.size))
+  @references.push(address)
+}
+
 pub fn Batch.add_root(edit self, address: u64) {
   @roots.push(address)
   @root_places.push(u64(@references.size))
@@ -54,6 +60,7 @@ pub data PackedBatch {
   reference_frame: Frame,
   low_halves: List<u32>,
   high_halves: List<u32>,
+  soft_places: List<u32>,
   roots: Roots,
 }
 
@@ -74,6 +81,7 @@ pub simd fn Batch.pack(take self) -> PackedBatch {
     } else {
       @references.map(address => u32(frame.offset(address) >> 32))
     },
+    soft_places: take @soft_places,
     roots: Roots { addresses: Addresses.of(@roots), places: Addresses.of(@root_places) },
   }
 }

@@ -17,6 +17,7 @@ pub table JavaClass | address: Int | superclass: Int | spelling: Str {
 
 // Each number is an address, or 0 for null. The static fields are Main's.
 pub data Instance { class: JavaClass, fields: [Int; 2] }
+
 pub data JavaHeap {
   roots: List<Int> = [0x101],
   statics: List<Int> = [],

@@ -48,6 +48,12 @@ pub type Heap {
   starts: List<u32> = [],
   targets: List<Object> = [],
 
+  // A *soft* reference is the referent of a soft or finalizer reference object. A mark follows it,
+  // but it doesn't stop the JVM from dropping its target. These have a bit for each object that has
+  // one, and for each of `targets` that is one. They're empty if there are none.
+  soft_holders: List<u64> = [],
+  soft_places: List<u64> = [],
+
   // The two halves of each object's kind. The high ones stop after the last that isn't 0.
   kind_lows: List<u16> = [],
   kind_highs: List<u16> = [],
@@ -68,6 +74,39 @@ pub spec fn Heap.class_targets(self, object: Object) -> [Object] {
   } else {
     []
   }
+}
+
+// Returns whether the reference at this index of `targets_of` is soft. The others are *ordinary*.
+pub spec fn Heap.is_soft_at(self, object: Object, index: Int) -> Bool {
+  own_index = index - @class_targets(object).size
+  place = (@starts.get(object) else 0) + own_index
+  bits.holds(@soft_holders, object)
+    and own_index >= 0
+    and place <= u32.max_value()
+    and bits.holds(@soft_places, u32(place))
+}
+
+// The object has an ordinary reference to the target.
+pub spec fn Heap.keeps(self, object: Object, target: Object) -> Bool {
+  any index in 0..@targets_of(object).size {
+    @targets_of(object)[index] == target and not @is_soft_at(object, index)
+  }
+}
+
+pub fn Heap.has_soft_references(self) -> Bool { not @soft_holders.is_empty() }
+
+pub inline fn Heap.has_soft_reference(self, object: Object) -> Bool {
+  claim result or every index: Int { not @is_soft_at(object, index) }
+
+  @has_soft_references() and bits.has(@soft_holders, object)
+}
+
+pub inline fn Heap.is_soft(self, object: Object, index: Size) -> Bool {
+  claim result == @is_soft_at(object, index)
+
+  if not @has_soft_reference(object) { return false }
+  own_index = index - Int(@class_object(object) != missing)
+  own_index >= 0 and bits.has(@soft_places, u32(@starts[object] + own_index))
 }
 
 // An object refers to this first, unless it's `missing`.
@@ -206,6 +245,7 @@ pub type Builder {
   roots: List<(Int, Roots)> = [],  // Each batch's, and how many references came before it.
   class_names: NameTable = NameTable.new(),
   class_addresses: List<(Kind, u64)> = [],
+  soft_places: List<u32> = [],  // Indexes into `targets`.
 
   // There's one of these for each batch, whose references are between two of the bounds.
   unresolved: List<Unresolved> = [],
@@ -248,6 +288,11 @@ pub inline fn Builder.add_reference(edit self, address: u64) {
   @limit_pending()
 }
 
+pub fn Builder.add_soft_reference(edit self, address: u64) {
+  @pending.add_soft_reference(address)
+  @limit_pending()
+}
+
 // Lets `add` add any number of things, and returns its result.
 pub inline fn Builder.add_with<R: Plain>(edit self, add: fn(edit Batch) -> R) -> R {
   result = add(edit @pending)
@@ -277,6 +322,7 @@ simd fn Builder.append(edit self, take batch: PackedBatch) {
   for edit start in batch.starts { start += offset }
   @heap.starts.extend(batch.starts)
   @heap.targets.extend(batch.low_halves)
+  for place in batch.soft_places { @soft_places.push(offset + place) }
 
   @heap.kind_lows.append(batch.kinds.map(kind => u16.wrap(kind)))
   if @heap.kinds.size > kind_low_count {
@@ -323,7 +369,21 @@ pub fn Builder.finish(take self, notation: Notation, dangling: Dangling = :refus
   }
 
   if not @class_addresses.is_empty() { heap.link_classes(index, @class_addresses) }
+  if not @soft_places.is_empty() { heap.mark_soft(@soft_places) }
   heap
+}
+
+fn Heap.mark_soft(edit self, places: [u32]) {
+  (@soft_holders, @soft_places) = (bits.empty(@object_count), bits.empty(@targets.size))
+  for place in places {
+    bits.add(edit @soft_holders, holder_of(@starts, place))
+    bits.add(edit @soft_places, place)
+  }
+}
+
+// Returns the object that has the reference at this index of `targets`.
+fn holder_of(starts: [u32], place: Int) -> Object {
+  Object(starts.partition_point(start => start <= place) - 1)
 }
 
 // Adds the roots that lead to objects, and returns the gaps in each batch that has others.
@@ -391,7 +451,7 @@ simd fn resolve(
     (at, address) => {
       earlier = gaps else Gaps { count: 0, address, references_before: first + at }
       gaps = Gaps { ..earlier, count: earlier.count + 1 }
-      Object(starts.partition_point(start => start <= first + at) - 1)
+      holder_of(starts, first + at)
     },
   )
 

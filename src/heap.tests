@@ -88,3 +88,18 @@ test "there can be more classes than 16 bits number" {
 
 expect counted(4_294_967_295) == 4_294_967_295
 expect counted(4_294_967_296) fails Invalid.too_large
+
+test "a soft reference can be in a later batch than its holder" {
+  var builder = Builder.new()
+  kind = builder.new_kind("Node")
+  for address in u64(0)..2 { builder.add_object(address, kind) }
+  for _ in 0..most_pending { builder.add_reference(0) }
+  builder.add_soft_reference(0)
+  builder.add_object(2, kind)
+  builder.add_reference(0)
+
+  heap = builder.finish(:decimal)
+  expect List.filled_by(3, object => heap.has_soft_reference(Object(object)))
+    == [false, true, false]
+  expect heap.is_soft(1, most_pending) and not heap.is_soft(1, most_pending - 1)
+}

@@ -328,7 +328,12 @@ fn Dump.read_instance(edit self) {
 
   for offset in layout.offsets {
     target = big_endian(@input.buffered()[offset..offset + @id_size])
-    if target != 0 { @builder.add_reference(target) }
+    if target == 0 { continue }
+    if offset == layout.soft_offset {
+      @builder.add_soft_reference(target)
+    } else {
+      @builder.add_reference(target)
+    }
   }
 
   @input.skip(size)

@@ -1,7 +1,9 @@
 import random
 import system { FakeDisk }
 import tasks
-import ./dumps { be, object, record }
+import ./address_index { missing }
+import ./dumps { be, object, random_java_heap, record }
+import ./heap { Object }
 import ./marking
 
 with Fs, Disk, FileInfo, FileControl = FakeDisk.new()
@@ -158,11 +160,22 @@ fn plain_read(bytes: [u8]) -> Heap {
   dump.builder.finish(:hex, dangling: :leave_out)
 }
 
+// Returns the addresses that an object's soft references lead to.
+fn soft_targets(heap: Heap, object: Object) -> List<Text> {
+  skipped = Int(heap.class_object(object) != missing)
+  var soft = List<Text>()
+  for index, target in heap.references(object) {
+    if heap.is_soft(object, skipped + index) { soft.push(heap.address_text(target)) }
+  }
+
+  soft
+}
+
 fn written(heap: Heap) -> Text {
   var text = "{heap.roots} {heap.reference_count} {heap.dangling_count}"
   for object in u32(0)..u32(heap.object_count) {
     text.add("\n{heap.address_text(object)} {heap.class_name(heap.class(object))}")
-    text.add(" {heap.class_object(object)} {heap.references(object)}")
+    text.add(" {heap.class_object(object)} {heap.references(object)} {soft_targets(heap, object)}")
   }
 
   text
@@ -425,5 +438,18 @@ test "nothing that a dump's reader passes over is held in memory" {
   for least_shared in [1, 1 << 30] {
     expect tasks.isolated(limits: limits, () => read(Input.open("dump"), least_shared).object_count)
       == 9
+  }
+}
+
+test "just the referents of soft and finalizer references are soft" (seed: u32) {
+  java = random_java_heap(seed)
+  expect_plain_outcome(java.dump())
+
+  heap = read_bytes(java.dump())
+  first = heap.object_count - java.instances.size
+  for at, instance in java.instances.values() {
+    is_soft = instance.class is :soft | :cached | :final | :finalizer and instance.fields[0] != 0
+    expect soft_targets(heap, Object(first + at))
+      == if is_soft { ["0x{instance.fields[0].hex(1)}"] } else { [] }
   }
 }

@@ -11,9 +11,11 @@ data Shape {
   instance_size: Int = no_layout,
   first_offset: u32 = 0,  // Its references' offsets are these of `Shapes.offsets`.
   offset_count: u32 = 0,
+  soft_offset: u32 = no_offset,
 }
 
 const no_layout = -1
+const no_offset = u32.max_value()
 
 data PrimitiveArray { kind: Kind, item_size: u8 }
 
@@ -54,6 +56,7 @@ pub fn Shapes.set_layout(edit self, address: u64, layout: Layout) {
 
   shape.instance_size = layout.size
   (shape.first_offset, shape.offset_count) = (u32(@offsets.size), u32(layout.offsets.size))
+  shape.soft_offset = u32(layout.soft_offset else no_offset)
   for offset in layout.offsets { @offsets.push(u32(offset)) }
 }
 
@@ -101,7 +104,12 @@ inline fn read_with(bytes: [u8], id_size: Int, shapes: Shapes, edit batch: Batch
       for offset in shapes.offsets[
         shape.first_offset..Int(shape.first_offset) + shape.offset_count
       ] {
-        batch.add_unless_null(id_at(rest, header_size + offset, id_size))
+        target = id_at(rest, header_size + offset, id_size)
+        if offset == shape.soft_offset and target != 0 {
+          batch.add_soft_reference(target)
+        } else {
+          batch.add_unless_null(target)
+        }
       }
 
       at += header_size + size

@@ -60,12 +60,14 @@ pub fn readable_name(internal: Str) -> Text {
 }
 
 // A marker doesn't follow the field `referent` of the base class, in an instance of a weak class or
-// of one below it. It does keep a soft or a finalizable referent alive.
-pub type Role = ordinary | reference_base | weak
+// of one below it. It does follow a soft class's, which includes a finalizer's, but the JVM may
+// still drop what that leads to.
+pub type Role = ordinary | reference_base | weak | soft
 
 pub table role_of(class_name: Str) -> Role {
   "java.lang.ref.Reference" => :reference_base
   "java.lang.ref.WeakReference" or "java.lang.ref.PhantomReference" => :weak
+  "java.lang.ref.SoftReference" or "java.lang.ref.FinalReference" => :soft
   else                      => :ordinary
 }
 
@@ -79,14 +81,16 @@ pub fn Field.new(name: Str, size: Int, is_reference: Bool) -> Field {
 // A class has only its own fields. `superclass` is an address, or 0 if there's none.
 pub data Declaration { role: Role, superclass: u64, fields: List<Field> }
 
-// An instance's size in the dump, and the offsets of the references that a marker follows.
-pub data Layout { size: Int = 0, offsets: List<Int> = [] }
+// An instance's size in the dump, and the offsets of the references that a marker follows. One of
+// them may be a soft class's referent.
+pub data Layout { size: Int = 0, offsets: List<Int> = [], soft_offset: Int? = none }
 
 // What a class adds up to, along with those above it. An instance has its own class's fields first,
 // and then its superclass's, so each class's are `size` bytes from the end in any subclass too.
 data Lineage {
   size: Int = 0,
   is_weak: Bool = false,
+  is_soft: Bool = false,
   holder: u64? = none,  // The nearest class that has fields of its own.
 }
 
@@ -127,6 +131,7 @@ fn Hierarchy.new_lineage(self, class: u64) -> Lineage {
   Lineage {
     size: above.size + declaration.fields.sum(field => field.size),
     is_weak: above.is_weak or declaration.role is :weak,
+    is_soft: above.is_soft or declaration.role is :soft,
     holder: if declaration.fields.is_empty() { above.holder } else { class },
   }
 }
@@ -140,13 +145,16 @@ pub fn Hierarchy.instance_sizes(self) -> List<(u64, Int)> {
 // takes about a step for each field, so no longer than reading an instance would.
 pub fn Hierarchy.layout_of(self, class: u64) -> Layout? {
   whole = try @complete.get(class)
-  var offsets = List<Int>(), next = whole.holder
+  var layout = Layout { size: whole.size }, next = whole.holder
   while next is some(holder) {
     declaration = @declaration(holder)
-    skips_referent = whole.is_weak and declaration.role is :reference_base
     var offset = whole.size - @lineage(holder).size
     for field in declaration.fields {
-      if field.is_reference and not (skips_referent and field.is_referent) { offsets.push(offset) }
+      is_referent = field.is_referent and declaration.role is :reference_base
+      if field.is_reference and not (is_referent and whole.is_weak) {
+        layout.offsets.push(offset)
+        if is_referent and whole.is_soft { layout.soft_offset = offset }
+      }
 
       offset += field.size
     }
@@ -154,7 +162,7 @@ pub fn Hierarchy.layout_of(self, class: u64) -> Layout? {
     next = @lineage_above(declaration).holder
   }
 
-  Layout { size: whole.size, offsets }
+  layout
 }
 
 fn Hierarchy.declaration(self, class: u64) -> read Declaration {

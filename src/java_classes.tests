@@ -34,6 +34,8 @@ fn layout(class: u64) -> Layout? {
     (5, declared("Orphan", 99)),
     (6, declared("Loop", 6)),
     (8, declared("java.lang.ref.PhantomReference", 1)),
+    (9, declared("java.lang.ref.FinalReference", 1)),
+    (10, declared("Cached", 3, [count, reference("referent")])),
   ]).layout_of(class)
 }
 
@@ -45,7 +47,9 @@ test "a class that inherits from itself is soon given up on, however many others
 }
 
 expect layout(each(2, 8)) == Layout { size: 16, offsets: [8] }
-expect layout(3) == Layout { size: 16, offsets: [0, 8] }
+expect layout(1) == Layout { size: 16, offsets: [0, 8] }
+expect layout(each(3, 9)) == Layout { size: 16, offsets: [0, 8], soft_offset: 0 }
+expect layout(10) == Layout { size: 28, offsets: [4, 12, 20], soft_offset: 12 }
 expect layout(4) == Layout { size: 28, offsets: [4, 20] }
 expect layout(each(0, 5, 6, 7)) is none
 
@@ -59,10 +63,15 @@ fn plain_layout(class: u64, declarations: Map<u64, Declaration>) -> Layout? {
 
   var plain = Layout {}
   is_weak = line.any(each => each.role is :weak)
+  is_soft = not is_weak and line.any(each => each.role is :soft)
   for each in line {
     for field in each.fields {
       is_skipped = is_weak and each.role is :reference_base and field.is_referent
       if field.is_reference and not is_skipped { plain.offsets.push(plain.size) }
+      if is_soft and each.role is :reference_base and field.is_referent {
+        plain.soft_offset = plain.size
+      }
+
       plain.size += field.size
     }
   }
@@ -72,7 +81,10 @@ fn plain_layout(class: u64, declarations: Map<u64, Declaration>) -> Layout? {
 
 test "a layout is the plain version's, in whatever order the classes come" (seed: u32) {
   var rng = random.new(seed)
-  names: List<Text> = ["A", "B", "java.lang.ref.Reference", "java.lang.ref.WeakReference"]
+  names: List<Text> = [
+    "A", "B", "java.lang.ref.Reference", "java.lang.ref.WeakReference",
+    "java.lang.ref.SoftReference",
+  ]
   fields = [reference("referent"), reference("next"), Field.new("n", 2, false)]
   var declarations = List.filled_by(
     12,
