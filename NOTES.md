@@ -1,10 +1,6 @@
 # Notes
 
 ## Open questions about the spec
-- **May a shortcut lead behind a soft reference?** A list that only a `SoftReference` holds counts as
-  reachable, so links into it are recommended with no warning. Adding them as ordinary references
-  would keep the JVM from ever dropping that list. The same goes for an object that awaits its
-  finalizer. The alternative is to propose no such links, or to flag them.
 - **How much damage has to be noticed?** Neither format has a checksum, and a listing has no end mark.
   So an address that's changed into another, or a listing that's cut where nothing refers past the
   cut, still gets a report.
@@ -29,6 +25,11 @@
 5. I'm never given more links than I allowed.
 6. Millions of objects take little memory beyond the heap's own graph, whatever its shape.
 7. A snapshot whose damage shows is refused with a reason. No damage crashes or hangs the command.
+8. No link, or set of links, keeps alive anything that the JVM could have dropped without it. So a
+   link's root already reaches its target without the referent of a soft or finalizer reference.
+9. Keeping rule 8 costs at most 1% of the mark, wherever a search that's blind to those referents
+   would have advised only links that keep it.
+10. A busy service's snapshot takes about the time and memory that README.md gives.
 
 ## Other rules that a user would notice
 - Roots are discovered before the first tick, and a root that's given twice counts once.
@@ -38,6 +39,9 @@
 - The ten worst chains are listed, apart from any with under a thousandth of the worst one's share.
   The rest are summed up in a line.
 - A chain is never cut into pieces shorter than `--min-chain`, except for the piece at its start.
+- A link starts at the root that the mark finds its target from, if that root reaches it by ordinary
+  references. Otherwise it starts at another that does. Its steps are the mark's either way.
+- A link may lead to a reference object itself, if ordinary references hold that.
 - A reference to a missing object is an error in a listing. In an HPROF dump, where it's normal, it's
   left out and counted. Two objects at one address are an error in both.
 - A snapshot is refused for having no objects only if nothing else is wrong with it. One with objects

@@ -76,10 +76,13 @@ line for each object, in any order. Addresses are decimal or hex, of up to 64 bi
 - **Chains.** A linked list is a long run of objects of one class, each discovered through the one
   before. A narrow passage is such a run of mixed classes. A list that's entered from both ends shows
   as two halves, and a passage that's several objects wide may show as a chain for each strand.
-- **Shortcuts** lead into a chain from a root that already reaches it, as an array in a static field
-  might. "Steps bridged" says how far down each leads. Sets are tried for `--links`, half of that, a
-  quarter and so on. The smallest that comes within 1% of the shortest mark is recommended, or none if
-  the heap already does. The search is a heuristic, so a better set may exist.
+- **Soft references.** In a dump, a mark follows the referent of a `SoftReference`, a `FinalReference`
+  or a subclass, but the JVM may drop what only those hold. Any other reference is *ordinary*.
+- **Shortcuts** lead into a chain from a root that already reaches it by ordinary references, as an
+  array in a static field might. "Steps bridged" says how far down each leads. Sets are tried for
+  `--links`, half of that, a quarter and so on, and the best of each size is shown. The smallest that
+  comes within 1% of the shortest mark is recommended, or none if the heap already does. The search is
+  a heuristic, so a better set may exist.
 
 ## Time and memory
 The heap's graph takes about 8 bytes for each object and 4 for each reference, and a dump's references
@@ -132,7 +135,7 @@ It also holds eight drawn heaps to 30 bytes for each object beyond the graph.
 ## What's proved, and what isn't
 The claims compare the fast code with an *ideal mark*, which src/ideal.stet defines by following one
 reference and counting one tick at a time. To check what they mean, read that file, `Heap.targets_of`,
-and the claims on `analyze` and `main`. The proofs begin at the heap's graph, and end at the numbers
+`Heap.keeps`, and the claims on `analyze` and `main`. The proofs begin at the heap's graph, and end at the numbers
 and links that are handed to the code that writes the report.
 
 Proved, of every run that gets as far as a report:
@@ -142,9 +145,10 @@ Proved, of every run that gets as far as a report:
 - Its ticks, busy ticks and idle ticks are the ideal mark's, for each number of workers that you asked
   for. The busy ticks equal the reachable objects, and busy and idle add up to the workers times the
   ticks. The depth is the ideal mark's ticks with a worker for every object.
-- Each proposed link starts at a root, and ends at an object which that root already reaches. So no
-  set changes what's reachable, and that stays true if you drop any of the roots. A soft reference
-  counts as reaching its object, so a link past one would keep alive what the JVM could have dropped.
+- Each proposed link starts at a root, and ends at an object which that root already reaches by
+  ordinary references. So no set changes what's reachable, or keeps alive what the JVM could have
+  dropped, and that stays true if you drop any of the roots. Telling which of a dump's references are
+  ordinary is only tested.
 - A set's ticks are those of the heap with just that set's links added.
 - No set has more links than you allowed.
 - A set is recommended only if its mark is shorter than the one without it. No set that was tried

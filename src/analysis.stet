@@ -7,8 +7,9 @@ import ./chains
 import ./crossings { Crossings }
 import ./forest
 import ./heap { Heap, Object }
-import ./ideal { Mark }
+import ./ideal { Following, Mark }
 import ./marking { Trace }
+import ./owners { Owners }
 import ./paths { Paths }
 import ./report
 import ./rerun { Shortcut, with_shortcuts }
@@ -70,7 +71,7 @@ pub fn analyze(heap: Heap, request: Request) -> Text {
     }
   }
 
-  // No set changes what's reachable.
+  // No set changes what's reachable, or keeps alive what the JVM could have dropped.
   claim before report.advice(_, traced, _, tried, _) {
     every trial in tried { keeps_reachable(traced, trial.shortcuts) }
   }
@@ -79,21 +80,29 @@ pub fn analyze(heap: Heap, request: Request) -> Text {
   claim heap.roots.is_empty() or (report.timings called and report.advice called)
 
   trace = marking.trace(heap)
-  proof if heap.roots.first() is some(root) { ideal.reaches_start(plain, heap.roots, root) }
+  proof if heap.roots.first() is some(root) {
+    ideal.reaches_start(plain, heap.roots, root, :every_reference)
+  }
+
   if trace.order.is_empty() { return report.summary(heap, trace) }
 
   // Each of these borrows the trace, so a thread can't return it.
   var found_paths: Paths? = none, found_crossings: Crossings? = none
+  var found_owners: Owners? = none
   _ = parallel.both_complete(
-    () => { found_crossings = Crossings.new(heap, trace) },
-    () => { found_paths = paths.find(trace, request.min_chain) },
+    () => { found_owners = Owners.new(heap, trace) },
+    () => parallel.both_complete(
+      () => { found_crossings = Crossings.new(heap, trace) },
+      () => { found_paths = paths.find(trace, request.min_chain) },
+    ),
   )
 
   (some(long_paths), some(crossings)) =
     (found_paths, found_crossings) else panic("both were just found")
+  var owners = found_owners else panic("they were just found")
   counts = request.counts
   (tried, (findings, (summary, timings))) = parallel.both_complete(
-    () => try_shortcuts(trace, crossings, long_paths, request),
+    () => try_shortcuts(trace, crossings, long_paths, edit owners, request),
     () => parallel.both_complete(
       () => chains.find(
         heap,
@@ -117,15 +126,18 @@ pub fn analyze(heap: Heap, request: Request) -> Text {
   ].join("\n")
 }
 
-// Each shortcut is from a root. Whichever objects are roots, the same ones are reachable with them.
+// Each shortcut is from a root. Whichever objects are roots, the same ones are reachable with them,
+// whether or not soft references count.
 spec fn keeps_reachable(trace: Trace, set: [Shortcut]) -> Bool {
   opaque
 
   (every shortcut in set { trace.heap.roots.has(shortcut.link(trace).from) })
     and every roots: List<Object> {
       every object: Object {
-        with_shortcuts(trace, set).reaches(roots, object)
-          == Mark { heap: trace.heap }.reaches(roots, object)
+        every following: Following {
+          with_shortcuts(trace, set).reaches_by(roots, object, following)
+            == Mark { heap: trace.heap }.reaches_by(roots, object, following)
+        }
       }
     }
 }
@@ -134,20 +146,24 @@ fn try_shortcuts(
   trace: Trace,
   crossings: Crossings,
   long_paths: Paths,
+  edit owners: Owners,
   request: Request,
 ) -> List<Trial> {
   proved require identical(crossings.lookup.trace, trace) and identical(long_paths.trace, trace)
+  proved require identical(owners.trace, trace)
+  claim identical(owners.trace, trace)
   claim every trial in result {
     trial.is_true(trace, request.counts)
       and trial.shortcuts.size <= request.links
       and keeps_reachable(trace, trial.shortcuts)
   }
 
-  sets = shortcuts.propose(trace, crossings, long_paths, request.links, request.min_chain)
+  sets =
+    shortcuts.propose(trace, crossings, long_paths, edit owners, request.links, request.min_chain)
 
   prove every set in sets { keeps_reachable(trace, set) } by {
     harmless_keeps_reachable(trace, set)
   }
 
-  trials.run_all(trace, crossings, sets, request.counts, cores.count())
+  trials.best_of_each_size(trials.run_all(trace, crossings, sets, request.counts, cores.count()))
 }

@@ -4,13 +4,41 @@ part proofs/forest
 import ./ideal { Mark }
 import ./marking { Trace }
 
-// The heap has a way from the object at one position to the object at the other.
+// The mark discovers the object at `to` through the one at `from`, or they're the same.
 pub spec fn leads_to(trace: Trace, from: Int, to: Int) -> Bool {
+  opaque
+
+  decreases to
+  claim if result { 0 <= from <= to < trace.order.size }
+
+  if not 0 <= from <= to < trace.order.size { return false }
+  if from == to { return true }
+  parent = parent_of(trace, to, to)
+  parent < to and trace.is_parent(parent, to) and leads_to(trace, from, parent)
+}
+
+// Returns an object's parent, searching back from `below`.
+pub spec fn parent_of(trace: Trace, child: Int, below: Int) -> Int {
+  decreases below
+
+  if below <= 1 or trace.first_child(below - 1) <= child {
+    below - 1
+  } else {
+    parent_of(trace, child, below - 1)
+  }
+}
+
+// The heap has a way by ordinary references, from the object at one position to that at the other.
+pub spec fn owns(trace: Trace, from: Int, to: Int) -> Bool {
   opaque
 
   0 <= from < trace.order.size
     and 0 <= to < trace.order.size
-    and Mark { heap: trace.heap }.reaches([trace.order[from]], trace.order[to])
+    and Mark { heap: trace.heap }.reaches_by(
+      [trace.order[from]],
+      trace.order[to],
+      :ordinary_references,
+    )
 }
 
 // Returns how many levels these positions and their descendants take up.

@@ -101,12 +101,11 @@ pub inline fn Heap.has_soft_reference(self, object: Object) -> Bool {
   @has_soft_references() and bits.has(@soft_holders, object)
 }
 
+// Returns whether the one at this index of `references` is soft.
 pub inline fn Heap.is_soft(self, object: Object, index: Size) -> Bool {
-  claim result == @is_soft_at(object, index)
+  claim result == @is_soft_at(object, @class_targets(object).size + index)
 
-  if not @has_soft_reference(object) { return false }
-  own_index = index - Int(@class_object(object) != missing)
-  own_index >= 0 and bits.has(@soft_places, u32(@starts[object] + own_index))
+  @has_soft_reference(object) and bits.has(@soft_places, u32(@starts[object] + index))
 }
 
 // An object refers to this first, unless it's `missing`.

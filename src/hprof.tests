@@ -1,7 +1,6 @@
 import random
 import system { FakeDisk }
 import tasks
-import ./address_index { missing }
 import ./dumps { be, object, random_java_heap, record }
 import ./heap { Object }
 import ./marking
@@ -162,10 +161,9 @@ fn plain_read(bytes: [u8]) -> Heap {
 
 // Returns the addresses that an object's soft references lead to.
 fn soft_targets(heap: Heap, object: Object) -> List<Text> {
-  skipped = Int(heap.class_object(object) != missing)
   var soft = List<Text>()
   for index, target in heap.references(object) {
-    if heap.is_soft(object, skipped + index) { soft.push(heap.address_text(target)) }
+    if heap.is_soft(object, index) { soft.push(heap.address_text(target)) }
   }
 
   soft

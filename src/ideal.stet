@@ -93,17 +93,33 @@ pub spec fn is_distinct(objects: [Object]) -> Bool {
 
 // Returns whether there's a way to an object from one of the `starts`, by following references.
 pub spec fn Mark.reaches(self, starts: [Object], object: Object) -> Bool {
+  @reaches_by(starts, object, :every_reference)
+}
+
+// A mark follows every reference, but only the ordinary ones stop the JVM from dropping an object.
+// A link is an ordinary reference.
+pub type Following = every_reference | ordinary_references
+
+pub spec fn Mark.reaches_by(self, starts: [Object], object: Object, following: Following) -> Bool {
   opaque
 
   any way: Way {
-    @is_way(way.objects) and starts.has(way.objects[0]) and way.objects.last() == object
+    @is_way(way.objects, following) and starts.has(way.objects[0]) and way.objects.last() == object
   }
 }
 
 spec data Way { objects: List<Object> }
 
-spec fn Mark.is_way(self, objects: [Object]) -> Bool {
-  objects.size > 0 and every i in 1..objects.size { @targets(objects[i - 1]).has(objects[i]) }
+spec fn Mark.is_way(self, objects: [Object], following: Following) -> Bool {
+  objects.size > 0
+    and every i in 1..objects.size { @is_step(objects[i - 1], objects[i], following) }
+}
+
+pub spec fn Mark.is_step(self, from: Object, to: Object, following: Following) -> Bool {
+  @targets(from).has(to)
+    and (following is :every_reference
+      or @heap.keeps(from, to)
+      or any link in @links { link.from == from and link.to == to })
 }
 
 // A mark scans every reachable object exactly once, and no other.
@@ -139,17 +155,35 @@ pub proof fn ticks_add_up(mark: Mark, workers: Int, scans: Int) {
   }
 }
 
-// A link is harmless if the heap already has a way between its ends.
+// A link is harmless if the heap already has a way between its ends, by ordinary references.
 pub spec fn Mark.has_harmless_links(self) -> Bool {
-  every link in @links { Mark { heap: @heap }.reaches([link.from], link.to) }
+  every link in @links {
+    Mark { heap: @heap }.reaches_by([link.from], link.to, :ordinary_references)
+  }
 }
 
-// Harmless links don't change what's reachable. That's so from any objects, and so it still is if
-// some of the roots are dropped.
-pub proof fn links_keep_reachable(mark: Mark, starts: [Object], object: Object) {
-  require mark.has_harmless_links()
-  claim mark.reaches(starts, object) == Mark { heap: mark.heap }.reaches(starts, object)
+// Harmless links change neither what a mark reaches, nor what the JVM has to keep. That's so from
+// any objects, and so it still is if some of the roots are dropped.
+pub proof fn links_keep_reachable(
+  mark: Mark,
+  starts: [Object],
+  object: Object,
+  following: Following,
+) {
+  spec plain = Mark { heap: mark.heap }
 
-  plain = Mark { heap: mark.heap }
-  if mark.reaches(starts, object) { carries_over(mark, plain, starts, object) }
+  require mark.has_harmless_links()
+
+  claim mark.reaches_by(starts, object, following) == plain.reaches_by(starts, object, following)
+
+  prove is_covered(mark, plain, following) by {
+    prove every link in mark.links { plain.reaches_by([link.from], link.to, following) } by {
+      unfold plain.reaches_by([link.from], link.to, :ordinary_references)
+      unfold plain.reaches_by([link.from], link.to, following)
+    }
+  }
+
+  if mark.reaches_by(starts, object, following) {
+    carries_over(mark, plain, starts, object, following)
+  }
 }

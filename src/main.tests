@@ -367,11 +367,47 @@ test "a link starts at a root that holds its target by ordinary references" with
   heap.roots = [0x301, 0x201]
   heap.add_list(0x301, 8, then: 0x1001)
   with_tool(() => {
-    expect report_on(heap, "-w 4 -l 1").contains("  0x301 Node  0x1014 Node\n")
+    expect report_on(heap, "-w 4 -l 1").contains("  0x301 Node  0x1015 Node\n")
 
     // The root that the mark finds the list from is kept, if it will do.
     heap.add(0x201, :soft, 0x1001, 0x304)
-    expect report_on(heap, "-w 4 -l 1").contains("  0x201 java.lang.ref.SoftReference  0x1014")
+    expect report_on(heap, "-w 4 -l 1").contains("  0x201 java.lang.ref.SoftReference  0x1015")
+  })
+}
+
+fn ticks_after(report: Str) -> Int { number(table_under(report, "Predicted")[0][2]) }
+
+test "an ordinary list gets its links beside shorter soft ones" with scenarios {
+  var heap = list_behind(:soft)
+  heap.add(0x202, :finalizer, 0x2001)
+  heap.add_list(0x2001, 40)
+  heap.add_list(0x3001, 200)
+  heap.statics.extend([0x202, 0x3001])
+
+  // The soft lists end at a depth of 42, and no link can change that.
+  with_tool(() => {
+    expect ticks_after(report_on(heap, "-w 16 -l {each(4, 64)}")) == 42
+  })
+}
+
+test "a list is cut between the soft objects that the mark goes through" with scenarios {
+  gap = each(1, 20)
+
+  // Each of its 12 hops has a soft way and a longer ordinary one.
+  var heap = JavaHeap { statics: [0x1000] }
+  for hop in 0x1000..0x1000 + 12 * 64 by 64 {
+    heap.add(hop, :soft, hop + 1, hop + 32)
+    heap.add_list(hop + 1, gap, then: hop + 64)
+    heap.add_list(hop + 32, gap + 1, then: hop + 64)
+  }
+
+  heap.add(0x1000 + 12 * 64, :node, 0)
+  with_tool(() => {
+    for links in 1..=3 {
+      report = report_on(heap, "-w 32 -l {links} --min-chain 2")
+      expect table_under(report, "Recommended").all(row => not (1 <= addresses(row)[1] % 64 < 32))
+      expect ticks_after(report) <= (12 / (links + 1) + 1) * (gap + 1) + 3
+    }
   })
 }
 

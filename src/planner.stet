@@ -33,10 +33,14 @@ data Junction { index: u32, first: u32, end: u32 }
 // What's known about a listed path, apart from its blocks.
 data Route { junctions: List<Junction>, root: u32, level: u32 = 0 }
 
+// The objects from `first` up to `end` along a listed path.
+data Stretch { path: u32, first: u32, end: u32 }
+
 pub type Planner {
   pub readonly paths: read Paths,
   blocks: List<Block>,
-  longest_first: List<u32>,  // Indexes into `paths.listed`.
+  longest_first: List<u32>,    // Indexes into `paths.listed`.
+  barred: List<Stretch> = [],  // Where no target may be, in order.
 
   // These are indexed like `paths.listed`.
   first_blocks: List<Int>,
@@ -189,6 +193,39 @@ simd fn survey(
   Route { junctions, root: path.start }
 }
 
+// From now on, targets are only at the positions that are allowed. One that can't be where it's
+// needed goes at the nearest such position above.
+pub fn Planner.allow_only(edit self, is_allowed: fn(u32) -> Bool) {
+  claim identical(@paths, old @paths)
+
+  @barred.clear()
+  for id, path in @paths.listed {
+    var position = path.start, first = u32(0)
+    for end in 1..=path.length {
+      if end > 1 { position = @paths.next(position) }
+      if is_allowed(position) {
+        first = end
+      } else if first + 1 == end {
+        @barred.push(Stretch { path: u32(id), first, end })
+      } else {
+        @barred[@barred.size - 1].end = end
+      }
+    }
+  }
+}
+
+// Returns the most objects in a row that can't be targets.
+pub fn Planner.longest_barred(self) -> Int {
+  @barred.map(stretch => Int(stretch.end - stretch.first)).max() else 0
+}
+
+// Returns how many objects in a row can't be targets, from this one up.
+fn Planner.barred_from(self, id: u32, index: Int) -> Int {
+  after = @barred.partition_point(stretch => (stretch.path, Int(stretch.first)) <= (id, index))
+  stretch = @barred[..after].last() else return 0
+  if stretch.path == id and index < stretch.end { index + 1 - stretch.first } else { 0 }
+}
+
 // Returns whether a span takes no more than this many links.
 pub fn Planner.fits(self, span: Int, links: Size) -> Bool { @targets(span, links) is not none }
 
@@ -196,7 +233,7 @@ pub fn Planner.fits(self, span: Int, links: Size) -> Bool { @targets(span, links
 pub fn Planner.shortcuts(self, span: Int, links: Size) -> List<Shortcut>? {
   claim if result is some(set) { set.size <= links }
   claim if result is some(set) {
-    every shortcut in set { shortcut.is_harmless(@paths.trace) }
+    every shortcut in set { shortcut.goes_down(@paths.trace) }
   }
 
   var placed = (try @targets(span, links)).map(target => (@position_of(target), target))
@@ -286,8 +323,7 @@ fn Planner.climb(self, id: u32, edit plan: Plan) -> Shortfall {
   var index = Int(@paths.listed[id].length) - 1, shortfall: Shortfall = 1
   while index > top {
     below_junction = junctions.last().map(junction => Int(junction.index) + 1) else 0
-    jump =
-      min(index - max(top, below_junction), @uneventful_steps(blocks, index, shortfall, plan.span))
+    jump = min(index - max(top, below_junction), @uneventful_steps(id, index, shortfall, plan.span))
     if jump > 0 {
       (index, shortfall) = (index - jump, shortfall + jump)
       continue
@@ -303,7 +339,7 @@ fn Planner.climb(self, id: u32, edit plan: Plan) -> Shortfall {
     index -= 1
     shortfall = if levels.covered >= levels.needed {
       1 - levels.covered
-    } else if levels.needed < plan.span {
+    } else if levels.needed < plan.span or @barred_from(id, index) > 0 {
       levels.needed
     } else {
       // A target any higher up would be too far from the deepest object below.
@@ -318,16 +354,11 @@ fn Planner.climb(self, id: u32, edit plan: Plan) -> Shortfall {
 
 // Returns for how many steps up from `index` the shortfall is sure to just rise by one, as long as
 // no side path is a listed one.
-fn Planner.uneventful_steps(
-  self,
-  blocks: [Block],
-  index: Int,
-  shortfall: Shortfall,
-  span: Int,
-) -> Int {
+fn Planner.uneventful_steps(self, id: u32, index: Int, shortfall: Shortfall, span: Int) -> Int {
+  if shortfall >= span { return @barred_from(id, index - 1) }
   if shortfall >= @paths.min_length { return span - 1 - shortfall }
   if index % block_size != 0 { return 0 }
-  min(-shortfall - @paths.min_length, Int(blocks[index / block_size].back_run))
+  min(-shortfall - @paths.min_length, Int(@blocks[@first_blocks[id] + index / block_size].back_run))
 }
 
 fn Planner.add_sides(self, junction: Junction, plan: Plan, edit levels: Levels) {

@@ -19,7 +19,7 @@ import ./timing { Stopwatch, Timing, Workers, are_discovered, are_timings }
 import ./windows
 
 // An extra reference from a root, which is followed after the root's own. Its ends are positions.
-// `steps` is how many references the mark would otherwise follow to get from one to the other.
+// `steps` is how many references the mark would otherwise follow to get to its target.
 pub data Shortcut { from: u32, to: u32, steps: Int }
 
 // The ideal mark of the trace's heap, with these shortcuts added to it.
@@ -27,9 +27,14 @@ pub spec fn with_shortcuts(trace: Trace, shortcuts: [Shortcut]) -> Mark {
   Mark { heap: trace.heap, links: shortcuts.map(shortcut => shortcut.link(trace)) }
 }
 
-// It starts at a root, and ends at an object which that root already reaches.
-pub spec fn Shortcut.is_harmless(self, trace: Trace) -> Bool {
+// It starts at the root that its target was discovered from.
+pub spec fn Shortcut.goes_down(self, trace: Trace) -> Bool {
   @from < trace.root_count and forest.leads_to(trace, @from, @to)
+}
+
+// It starts at a root, and ends at an object which that root already keeps alive.
+pub spec fn Shortcut.is_harmless(self, trace: Trace) -> Bool {
+  @from < trace.root_count and forest.owns(trace, @from, @to)
 }
 
 pub spec fn Shortcut.link(self, trace: Trace) -> Link {

@@ -1,5 +1,6 @@
 import random
 import ./model
+import ./owners { Owners }
 import ./paths
 import ./samples { Sample, any_sample }
 import ./shortcuts
@@ -29,7 +30,8 @@ test "a proposed shortcut is followed just as a reference is" (
   levels: u8,
 ) {
   check_reruns(any_sample(seed, size), 1 + Int(levels) % 40, (trace, crossings) => {
-    shortcuts.propose(trace, crossings, paths.find(trace, 2), budget, 2)
+    var owners = Owners.new(crossings.lookup.heap, trace)
+    shortcuts.propose(trace, crossings, paths.find(trace, 2), edit owners, budget, 2)
   })
 }
 

@@ -5,11 +5,11 @@
 // have to cover, the planner finds the fewest targets that cover it all. A binary search then finds
 // the smallest span that fits the budget.
 //
-// Each shortcut starts at the root that its target was discovered from. That root already reaches
-// the target, so the shortcut can't keep anything else alive.
+// Each shortcut starts at a root that owns its target, so it can't keep anything else alive.
 import ./chains { MinLength }
 import ./crossings { Crossings }
 import ./marking { Trace }
+import ./owners { Owners }
 import ./paths { Paths }
 import ./planner { Planner }
 import ./rerun { Shortcut }
@@ -19,35 +19,61 @@ pub type Budget = u32
 // The search for a span stops when it's within one part in this many.
 const precision = 1024
 
-// Returns the distinct sets of shortcuts for the whole budget, half of it, a quarter and so on,
-// with the smallest first. No set is empty, and each target has a path of `min_length` objects
-// below it.
+// Returns distinct sets of shortcuts for the whole budget, half of it, a quarter and so on, with
+// the smallest first. No set is empty, and each target has a path of `min_length` objects below it.
 pub fn propose(
   trace: Trace,
   crossings: Crossings,
   paths: Paths,
+  edit owners: Owners,
   budget: Budget,
   min_length: MinLength,
 ) -> List<List<Shortcut>> {
   require paths.min_length <= min_length
-  proved require identical(paths.trace, trace)
+  proved require identical(paths.trace, trace) and identical(owners.trace, trace)
+  claim identical(owners.trace, trace)
   claim every set in result { set.size <= budget }
   claim every set in result {
     every shortcut in set { shortcut.is_harmless(trace) }
   }
 
+  if budget == 0 or widest_span(paths) <= min_length { return [] }
+
+  var planner = Planner.new(trace, crossings, paths)
+  var sets = plan_sets(trace, planner, budget, min_length)
+  if not sets.all(set => set.all(shortcut => owners.has(shortcut.to))) {
+    planner.allow_only(position => owners.has(position))
+    for set in plan_sets(trace, planner, budget, min_length) { sets.push_unique(set) }
+  }
+
+  owners.make_harmless(sets).sorted_by(set => set.size)
+}
+
+// Objects that a root refers to are found in the first tick anyway, so this span needs no links.
+fn widest_span(paths: Paths) -> Int {
+  paths.listed.max_by(path => path.length).map(path => Int(path.length) - 1) else 0
+}
+
+// Returns the planner's set for each halving of the budget.
+fn plan_sets(
+  trace: Trace,
+  planner: Planner,
+  budget: Budget,
+  min_length: MinLength,
+) -> List<List<Shortcut>> {
+  claim every set in result {
+    set.size <= budget and every shortcut in set { shortcut.goes_down(planner.paths.trace) }
+  }
+
+  // The heap stays as deep as what no link may enter. A span that's a little longer spares a link
+  // to just above that, which would gain under 1%.
+  barred = planner.longest_barred()
+  var span = max(min_length, barred + barred / 128 + 1), links: Int = budget
   var sets = List<List<Shortcut>>()
-  if budget == 0 { return sets }
-
-  // Objects that a root refers to are found in the first tick anyway, so this span needs no links.
-  widest_span = paths.listed.max_by(path => path.length).map(path => Int(path.length) - 1) else 0
-  if widest_span <= min_length { return sets }
-
-  planner = Planner.new(trace, crossings, paths)
-  var span: Int = min_length, links: Int = budget
+  widest = widest_span(planner.paths)
   while links > 0 {
     // Each target has a path of `span` objects to itself, which limits how many there can be.
-    span = smallest_span(planner, links, span, min(widest_span, trace.order.size / (links + 1) + 1))
+    span = smallest_span(planner, links, span, min(widest, trace.order.size / (links + 1) + 1))
     set = planner.shortcuts(span, links) else panic("the search returns a span that fits")
     if set.is_empty() { break }
 
@@ -55,7 +81,6 @@ pub fn propose(
     sets.push(set)
   }
 
-  sets.reverse()
   sets
 }
 

@@ -7,7 +7,15 @@ import ./samples { Sample, any_sample, index_of, random_sample }
 
 fn sets_for(heap: Heap, budget: Budget, min_length: MinLength) -> List<List<Shortcut>> {
   trace = marking.trace(heap)
-  propose(trace, Crossings.new(heap, trace), paths.find(trace, min_length), budget, min_length)
+  var owners = Owners.new(heap, trace)
+  propose(
+    trace,
+    Crossings.new(heap, trace),
+    paths.find(trace, min_length),
+    edit owners,
+    budget,
+    min_length,
+  )
 }
 
 // Returns the index in the sample of the object at a position.

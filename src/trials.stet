@@ -83,6 +83,27 @@ pub fn run_all(
   List.filled_by(sets.size, at => together[at] else Trial.run(trace, crossings, sets[at], counts))
 }
 
+// Takes trials in order of size, and returns the first with the shortest mark for each size.
+pub fn best_of_each_size(trials: [Trial]) -> List<Trial> {
+  claim every best in result { trials.has(best) }
+  claim every trial in trials {
+    any best in result {
+      best.shortcuts.size == trial.shortcuts.size and best.ticks() <= trial.ticks()
+    }
+  }
+
+  var kept = List<Trial>()
+  for trial in trials {
+    if kept.last() is some(rival) and rival.shortcuts.size == trial.shortcuts.size {
+      if trial.ticks() < rival.ticks() { kept[kept.size - 1] = trial }
+    } else {
+      kept.push(trial)
+    }
+  }
+
+  kept
+}
+
 // Returns the trial to recommend. Each link is work for someone to maintain, so it's the one with
 // the fewest links that comes within 1% of the shortest mark, or none if the heap already does.
 pub fn recommend(trials: [Trial], ticks_before: Int) -> Trial? {

@@ -1,6 +1,7 @@
 import sim
 import tasks
 import ./model
+import ./owners { Owners }
 import ./paths
 import ./samples { Sample, random_sample }
 import ./shortcuts
@@ -33,6 +34,12 @@ expect recommended_links(50, [(1, 50), (2, 49)]) == 2
 expect recommended_links(200, [(4, 100), (2, 101), (1, 102)]) == 2
 expect recommended_links(200, [(1, 100), (2, 100), (4, 150)]) == 1
 
+test "of the sets of one size, only the best is kept" {
+  trials = [(1, 9), (1, 8), (2, 5), (2, 7), (3, 6)].map(((links, ticks)) => trial_of(links, ticks))
+  expect best_of_each_size(trials).map(trial => (trial.shortcuts.size, trial.ticks()))
+    == [(1, 8), (2, 5), (3, 6)]
+}
+
 test "the plain simulation agrees that a recommended set shortens the mark" (
   seed: u32,
   size: u8,
@@ -43,7 +50,8 @@ test "the plain simulation agrees that a recommended set shortens the mark" (
   trace = marking.trace(heap)
   ticks_before = trace.timings([4])[0].ticks
   crossings = Crossings.new(heap, trace)
-  sets = shortcuts.propose(trace, crossings, paths.find(trace, 2), budget, 2)
+  var owners = Owners.new(heap, trace)
+  sets = shortcuts.propose(trace, crossings, paths.find(trace, 2), edit owners, budget, 2)
 
   if recommend(sets.map(set => Trial.run(trace, crossings, set, [1, 4])), ticks_before)
       is some(trial) {

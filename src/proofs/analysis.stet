@@ -7,17 +7,20 @@ proof fn harmless_keeps_reachable(trace: Trace, set: [Shortcut]) {
 
   prove every shortcut in set {
     link = shortcut.link(trace)
-    trace.heap.roots.has(link.from) and Mark { heap: trace.heap }.reaches([link.from], link.to)
+    trace.heap.roots.has(link.from)
+      and Mark { heap: trace.heap }.reaches_by([link.from], link.to, :ordinary_references)
   } by {
     ideal.found_in_order(Mark { heap: trace.heap }, 0)
   }
 
   prove every roots: List<Object> {
     every object: Object {
-      with_shortcuts(trace, set).reaches(roots, object)
-        == Mark { heap: trace.heap }.reaches(roots, object)
+      every following: Following {
+        with_shortcuts(trace, set).reaches_by(roots, object, following)
+          == Mark { heap: trace.heap }.reaches_by(roots, object, following)
+      }
     }
   } by {
-    ideal.links_keep_reachable(with_shortcuts(trace, set), roots, object)
+    ideal.links_keep_reachable(with_shortcuts(trace, set), roots, object, following)
   }
 }

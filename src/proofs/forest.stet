@@ -5,19 +5,17 @@ pub proof fn leads_to_itself(trace: Trace, position: Int) {
   require 0 <= position < trace.order.size
   claim leads_to(trace, position, position)
 
-  ideal.reaches_start(Mark { heap: trace.heap }, [trace.order[position]], trace.order[position])
+  unfold leads_to(trace, position, position)
 }
 
 pub proof fn leads_on(trace: Trace, from: Int, middle: Int, to: Int) {
   require leads_to(trace, from, middle), leads_to(trace, middle, to)
+  decreases to
   claim leads_to(trace, from, to)
 
-  ideal.reaches_through(
-    Mark { heap: trace.heap },
-    [trace.order[from]],
-    trace.order[middle],
-    trace.order[to],
-  )
+  unfold leads_to(trace, middle, to)
+  unfold leads_to(trace, from, to)
+  if middle < to { leads_on(trace, from, middle, parent_of(trace, to, to)) }
 }
 
 pub proof fn leads_to_child(trace: Trace, from: Int, parent: Int, child: Int) {
@@ -25,12 +23,13 @@ pub proof fn leads_to_child(trace: Trace, from: Int, parent: Int, child: Int) {
   claim leads_to(trace, from, child) and parent < child < trace.order.size
 
   marking.children_are_fresh(trace, parent)
-  ideal.reaches_target(
-    Mark { heap: trace.heap },
-    [trace.order[from]],
-    trace.order[parent],
-    trace.order[child],
-  )
+  marking.children_are_fresh(trace, child)
+  marking.children_in_order(trace, parent, parent)
+  has_parent(trace, child, child)
+  found = parent_of(trace, child, child)
+  if found < parent { marking.children_in_order(trace, found + 1, parent) }
+  if parent < found { marking.children_in_order(trace, parent + 1, found) }
+  unfold leads_to(trace, from, child)
 }
 
 proof fn levels_of_both(trace: Trace, first: Int, middle: Int, end: Int) {
@@ -107,17 +106,6 @@ pub proof fn go_along(trace: Trace, start: Int, steps: Int) {
     go_along(trace, start, steps - 1)
     heights_of_children(trace, along(trace, start, steps - 1))
     leads_to_child(trace, start, along(trace, start, steps - 1), position)
-  }
-}
-
-// Returns an object's parent, searching back from `below`.
-spec fn parent_of(trace: Trace, child: Int, below: Int) -> Int {
-  decreases below
-
-  if below <= 1 or trace.first_child(below - 1) <= child {
-    below - 1
-  } else {
-    parent_of(trace, child, below - 1)
   }
 }
 

@@ -68,28 +68,36 @@ proof fn order_is_closed(mark: Mark) {
   }
 }
 
-proof fn has_way(mark: Mark, starts: [Object], way: Way) {
-  require mark.is_way(way.objects) and starts.has(way.objects[0])
-  claim mark.reaches(starts, way.objects[way.objects.size - 1])
+proof fn has_way(mark: Mark, starts: [Object], way: Way, following: Following) {
+  require mark.is_way(way.objects, following) and starts.has(way.objects[0])
+  claim mark.reaches_by(starts, way.objects[way.objects.size - 1], following)
 }
 
-pub proof fn reaches_start(mark: Mark, starts: [Object], start: Object) {
+pub proof fn reaches_start(mark: Mark, starts: [Object], start: Object, following: Following) {
   require starts.has(start)
-  claim mark.reaches(starts, start)
+  claim mark.reaches_by(starts, start, following)
 
-  has_way(mark, starts, Way { objects: [start] })
+  has_way(mark, starts, Way { objects: [start] }, following)
 }
 
-pub proof fn reaches_target(mark: Mark, starts: [Object], object: Object, target: Object) {
-  require mark.reaches(starts, object), mark.targets(object).has(target)
-  claim mark.reaches(starts, target)
+pub proof fn reaches_target(
+  mark: Mark,
+  starts: [Object],
+  object: Object,
+  target: Object,
+  following: Following,
+) {
+  require mark.reaches_by(starts, object, following), mark.is_step(object, target, following)
+  claim mark.reaches_by(starts, target, following)
 
   prove every way: Way {
-    if mark.is_way(way.objects) and starts.has(way.objects[0]) and way.objects.last() == object {
-      mark.reaches(starts, target)
+    if mark.is_way(way.objects, following)
+        and starts.has(way.objects[0])
+        and way.objects.last() == object {
+      mark.reaches_by(starts, target, following)
     }
   } by {
-    has_way(mark, starts, Way { objects: way.objects + [target] })
+    has_way(mark, starts, Way { objects: way.objects + [target] }, following)
   }
 }
 
@@ -99,12 +107,18 @@ proof fn found_is_reached(mark: Mark, scans: Int, object: Object) {
   claim mark.reaches(mark.heap.roots, object)
 
   if scans <= 0 {
-    reaches_start(mark, mark.heap.roots, object)
+    reaches_start(mark, mark.heap.roots, object, :every_reference)
   } else if mark.found(scans - 1).has(object) {
     found_is_reached(mark, scans - 1, object)
   } else {
     found_is_reached(mark, scans - 1, mark.found(scans - 1)[scans - 1])
-    reaches_target(mark, mark.heap.roots, mark.found(scans - 1)[scans - 1], object)
+    reaches_target(
+      mark,
+      mark.heap.roots,
+      mark.found(scans - 1)[scans - 1],
+      object,
+      :every_reference,
+    )
   }
 }
 
@@ -117,65 +131,90 @@ proof fn stays_inside(mark: Mark, starts: [Object], objects: [Object], object: O
   claim objects.has(object)
 }
 
-pub proof fn reaches_through(mark: Mark, starts: [Object], middle: Object, object: Object) {
-  require mark.reaches(starts, middle), mark.reaches([middle], object)
-  claim mark.reaches(starts, object)
+proof fn reaches_through(
+  mark: Mark,
+  starts: [Object],
+  middle: Object,
+  object: Object,
+  following: Following,
+) {
+  require mark.reaches_by(starts, middle, following), mark.reaches_by([middle], object, following)
+  claim mark.reaches_by(starts, object, following)
 
   prove every way: Way {
-    if mark.is_way(way.objects) and way.objects[0] == middle and way.objects.last() == object {
-      mark.reaches(starts, object)
+    if mark.is_way(way.objects, following)
+        and way.objects[0] == middle
+        and way.objects.last() == object {
+      mark.reaches_by(starts, object, following)
     }
   } by {
-    along_way(mark, starts, way.objects, way.objects.size - 1)
+    along_way(mark, starts, way.objects, way.objects.size - 1, following)
   }
 }
 
-proof fn along_way(mark: Mark, starts: [Object], way: [Object], steps: Int) {
-  require mark.is_way(way) and 0 <= steps < way.size and mark.reaches(starts, way[0])
+proof fn along_way(mark: Mark, starts: [Object], way: [Object], steps: Int, following: Following) {
+  require mark.is_way(way, following)
+    and 0 <= steps < way.size
+    and mark.reaches_by(starts, way[0], following)
   decreases steps
-  claim mark.reaches(starts, way[steps])
+  claim mark.reaches_by(starts, way[steps], following)
 
   if steps > 0 {
-    along_way(mark, starts, way, steps - 1)
-    reaches_target(mark, starts, way[steps - 1], way[steps])
+    along_way(mark, starts, way, steps - 1, following)
+    reaches_target(mark, starts, way[steps - 1], way[steps], following)
   }
 }
 
-spec fn is_covered(mark: Mark, other: Mark) -> Bool {
+spec fn is_covered(mark: Mark, other: Mark, following: Following) -> Bool {
   identical(mark.heap, other.heap)
-    and every link in mark.links { other.reaches([link.from], link.to) }
+    and every link in mark.links { other.reaches_by([link.from], link.to, following) }
 }
 
-proof fn carries_over(mark: Mark, other: Mark, starts: [Object], object: Object) {
-  require is_covered(mark, other), mark.reaches(starts, object)
-  claim other.reaches(starts, object)
+proof fn carries_over(
+  mark: Mark,
+  other: Mark,
+  starts: [Object],
+  object: Object,
+  following: Following,
+) {
+  require is_covered(mark, other, following), mark.reaches_by(starts, object, following)
+  claim other.reaches_by(starts, object, following)
 
   prove every way: Way {
-    if mark.is_way(way.objects) and starts.has(way.objects[0]) and way.objects.last() == object {
-      other.reaches(starts, object)
+    if mark.is_way(way.objects, following)
+        and starts.has(way.objects[0])
+        and way.objects.last() == object {
+      other.reaches_by(starts, object, following)
     }
   } by {
-    carries_along(mark, other, starts, way.objects, way.objects.size - 1)
+    carries_along(mark, other, starts, way.objects, way.objects.size - 1, following)
   }
 }
 
-proof fn carries_along(mark: Mark, other: Mark, starts: [Object], way: [Object], steps: Int) {
-  require is_covered(mark, other)
-    and mark.is_way(way)
+proof fn carries_along(
+  mark: Mark,
+  other: Mark,
+  starts: [Object],
+  way: [Object],
+  steps: Int,
+  following: Following,
+) {
+  require is_covered(mark, other, following)
+    and mark.is_way(way, following)
     and 0 <= steps < way.size
     and starts.has(way[0])
   decreases steps
-  claim other.reaches(starts, way[steps])
+  claim other.reaches_by(starts, way[steps], following)
 
   if steps == 0 {
-    reaches_start(other, starts, way[0])
+    reaches_start(other, starts, way[0], following)
   } else {
-    carries_along(mark, other, starts, way, steps - 1)
-    if mark.heap.targets_of(way[steps - 1]).has(way[steps]) {
-      reaches_target(other, starts, way[steps - 1], way[steps])
+    carries_along(mark, other, starts, way, steps - 1, following)
+    if Mark { heap: mark.heap }.is_step(way[steps - 1], way[steps], following) {
+      reaches_target(other, starts, way[steps - 1], way[steps], following)
     } else {
       prove any link in mark.links { link.from == way[steps - 1] and link.to == way[steps] }
-      reaches_through(other, starts, way[steps - 1], way[steps])
+      reaches_through(other, starts, way[steps - 1], way[steps], following)
     }
   }
 }

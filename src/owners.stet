@@ -1,0 +1,260 @@
+// Finds the roots that keep objects alive. A root *owns* whatever it reaches by ordinary references
+// alone, and the JVM may drop an object that has no owner.
+//
+// An object is owned by the root that it was discovered from, unless the way down from there passes
+// an object that has a soft reference. Then it's *doubtful*. Every JVM has some of those, but they
+// seldom matter, so the heap is only searched for owners once one of them is asked about.
+part proofs/owners
+
+import ./address_index { missing }
+import ./bits
+import ./forest { leads_to, owns }
+import ./heap { Heap, Object }
+import ./ideal { Mark }
+import ./marking { Trace }
+import ./rerun { Shortcut }
+
+const nobody = u32.max_value()
+
+pub type Owners {
+  heap: read Heap,
+  pub readonly trace: read Trace,
+  doubtful: List<u64>,    // A bit for each position.
+  roots: List<u32> = [],  // After the search, each object has an owner's position, or `nobody`.
+}
+  claim identical(@trace.heap, @heap)
+  claim covers_doubt(@doubtful, @trace, @trace.order.size) and are_owners(@roots, @trace)
+
+// Below the first `end` positions, no doubtful object is left out.
+spec fn covers_doubt(doubtful: [u64], trace: Trace, end: Int) -> Bool {
+  every parent in 0..end {
+    every child: u32 {
+      if trace.is_parent(parent, child) and not bits.holds(doubtful, child) {
+        not bits.holds(doubtful, u32(parent))
+          and every index: Int { not trace.heap.is_soft_at(trace.order[parent], index) }
+      }
+    }
+  }
+}
+
+spec fn is_owner(trace: Trace, root: u32, object: Object) -> Bool {
+  root == nobody
+    or (root < trace.root_count
+      and trace.order.get(root) is some(start)
+      and Mark { heap: trace.heap }.reaches_by([start], object, :ordinary_references))
+}
+
+spec fn are_owners(roots: [u32], trace: Trace) -> Bool {
+  every object: Object { is_owner(trace, roots.get(object) else nobody, object) }
+}
+
+pub simd fn Owners.new(heap: Heap, trace: Trace) -> Owners {
+  proved require identical(trace.heap, heap)
+  claim identical(result.trace, trace)
+
+  var doubtful = bits.empty(trace.order.size)
+  if heap.has_soft_references() {
+    for position, object in trace.order {
+      invariant covers_doubt(doubtful, trace, position)
+
+      if not bits.has(doubtful, u32(position)) and not heap.has_soft_reference(object) { continue }
+      spec before = doubtful
+      (first, end) = (trace.first_children[position], trace.first_children[position + 1])
+      proof marking.children_are_fresh(trace, position)
+      for child in first..end {
+        invariant every other: u32 {
+          bits.holds(doubtful, other) == (bits.holds(before, other) or first <= other < child)
+        }
+
+        bits.add(edit doubtful, child)
+      }
+    }
+  }
+
+  Owners { heap, trace, doubtful }
+}
+
+// Returns whether the object at this position has an owner.
+pub inline fn Owners.has(edit self, position: u32) -> Bool {
+  claim identical(@trace, old @trace)
+
+  if not bits.has(@doubtful, position) { return true }
+  if @roots.is_empty() {
+    @roots = List.filled(@heap.object_count, nobody)
+    search(@heap, @trace, 0, u32(@trace.root_count), edit @roots)
+  }
+
+  @owner(position) != nobody
+}
+
+inline fn Owners.owner(self, position: u32) -> u32 {
+  claim result == nobody or (result < @trace.root_count and owns(@trace, result, position))
+
+  root = @roots[@trace.order[position]]
+  proof unfold owns(@trace, root, position)
+  root
+}
+
+// Takes sets whose shortcuts start at the roots that their targets were discovered from. It keeps
+// each such root if it's an owner, and otherwise puts an owner in its place. A set is left out if
+// any of its targets has none.
+pub fn Owners.make_harmless(edit self, sets: [List<Shortcut>]) -> List<List<Shortcut>> {
+  spec trace = old @trace
+  proved require every set in sets {
+    every shortcut in set { shortcut.goes_down(trace) }
+  }
+
+  claim identical(@trace, trace)
+  claim every set in result {
+    (every shortcut in set { shortcut.is_harmless(trace) })
+      and any given in sets { given.size == set.size }
+  }
+
+  chosen = @choose(sets.flatten())
+  var harmless = List<List<Shortcut>>()
+  for set in sets {
+    if @with_owners(set, chosen) is some(owned) { harmless.push(owned) }
+  }
+
+  harmless
+}
+
+// Returns an owner for each doubtful target that has one.
+fn Owners.choose(edit self, shortcuts: [Shortcut]) -> Map<u32, u32> {
+  claim identical(@trace, old @trace)
+  claim every target, root in result { root < @trace.root_count and owns(@trace, root, target) }
+
+  var by_root = Map<u32, List<u32>>(), chosen = Map<u32, u32>()
+  for shortcut in shortcuts {
+    if bits.has(@doubtful, shortcut.to) and @has(shortcut.to) {
+      by_root.get_or_insert(shortcut.from, []).push(shortcut.to)
+    }
+  }
+
+  // Any owner would be harmless, but a link from another root may give a slightly longer mark.
+  for root, targets in by_root {
+    if targets.any(target => @owner(target) != root) {
+      search(@heap, @trace, root, root + 1, edit @roots)
+    }
+
+    for target in targets {
+      if @owner(target) != nobody { chosen[target] = @owner(target) }
+    }
+  }
+
+  chosen
+}
+
+fn Owners.with_owners(self, set: [Shortcut], chosen: Map<u32, u32>) -> List<Shortcut>? {
+  proved require every shortcut in set { shortcut.goes_down(@trace) }
+  proved require every target, root in chosen {
+    root < @trace.root_count and owns(@trace, root, target)
+  }
+
+  claim if result is some(owned) {
+    owned.size == set.size and every shortcut in owned { shortcut.is_harmless(@trace) }
+  }
+
+  var owned = List<Shortcut>()
+  for shortcut in set {
+    proof owns_below(@doubtful, @trace, shortcut.from, shortcut.to)
+    from = if bits.has(@doubtful, shortcut.to) {
+      try chosen.get(shortcut.to)
+    } else {
+      shortcut.from
+    }
+
+    owned.push(Shortcut { ..shortcut, from })
+  }
+
+  owned
+}
+
+// A search's progress. It sweeps through the objects in the mark's order, so that it can load ahead
+// as a walk down a list can't. What it reaches behind the sweep is scanned before it goes on.
+type Sweep {
+  reached: List<u64>,
+  passed: List<u64>,
+  behind: List<Object> = [],
+  waiting: Int = 0,  // How many objects have been reached, but not scanned.
+}
+
+const lookahead = 32
+
+// Gives each object that the roots from `first` up to `end` own to one of them.
+simd fn search(heap: Heap, trace: Trace, first: u32, end: u32, edit roots: [u32]) {
+  require end <= trace.root_count <= trace.order.size
+  proved require identical(trace.heap, heap) and are_owners(roots, trace)
+  claim are_owners(roots, trace)
+
+  order = trace.order[..]
+  var sweep = Sweep { reached: bits.empty(roots.size), passed: bits.empty(roots.size) }
+  for root in first..end {
+    invariant are_owners(roots, trace)
+
+    proof ideal.reaches_start(Mark { heap }, [order[root]], order[root], :ordinary_references)
+    sweep.reach(order[root], root, edit roots)
+  }
+
+  for position, next in order {
+    invariant are_owners(roots, trace)
+
+    if sweep.waiting == 0 { break }
+    bits.add(edit sweep.passed, next)
+    if not bits.has(sweep.reached, next) { continue }
+    if position + lookahead < order.size {
+      heap.prefetch_object(order[position + lookahead])
+      roots.prefetch(order[position + lookahead])
+      heap.prefetch_references(order[position + lookahead / 2])
+    }
+
+    var object = next
+    loop {
+      invariant are_owners(roots, trace)
+
+      sweep.scan(heap, proof_only(trace), object, edit roots)
+      object = sweep.behind.pop() else break
+    }
+  }
+}
+
+inline fn Sweep.scan(
+  edit self,
+  heap: Heap,
+  trace: ProofOnly<Trace>,
+  object: Object,
+  edit roots: [u32],
+) {
+  proved require identical(trace.heap, heap) and are_owners(roots, trace)
+  claim are_owners(roots, trace)
+
+  @waiting -= 1
+  (root, class_object, targets) =
+    (roots[object], heap.class_object(object), heap.references(object))
+  if class_object != missing {
+    prove heap.targets_of(object)[0] == class_object
+    proof owns_on(trace, root, object, class_object)
+    @reach(class_object, root, edit roots)
+  }
+
+  for index, target in targets {
+    invariant are_owners(roots, trace)
+
+    if heap.is_soft(object, index) { continue }
+    prove heap.targets_of(object)[heap.class_targets(object).size + index] == target
+    proof owns_on(trace, root, object, target)
+    @reach(target, root, edit roots)
+  }
+}
+
+inline fn Sweep.reach(edit self, object: Object, root: u32, edit roots: [u32]) {
+  claim every at in 0..roots.size {
+    roots[at] == (old roots)[at] or (at == object and roots[at] == root)
+  }
+
+  if bits.has(@reached, object) { return }
+  bits.add(edit @reached, object)
+  roots[object] = root
+  @waiting += 1
+  if bits.has(@passed, object) { @behind.push(object) }
+}
