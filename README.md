@@ -77,7 +77,8 @@ line for each object, in any order. Addresses are decimal or hex, of up to 64 bi
   before. A narrow passage is such a run of mixed classes. A list that's entered from both ends shows
   as two halves, and a passage that's several objects wide may show as a chain for each strand.
 - **Soft references.** In a dump, a mark follows the referent of a `SoftReference`, a `FinalReference`
-  or a subclass, but the JVM may drop what only those hold. Any other reference is *ordinary*.
+  or a subclass, but the JVM may drop what only those hold. Any other reference is *ordinary*. A line
+  under the chains names each listed one whose first object no root reaches by ordinary references.
 - **Shortcuts** lead into a chain from a root that already reaches it by ordinary references, as an
   array in a static field might. "Steps bridged" says how far down each leads. Sets are tried for
   `--links`, half of that, a quarter and so on, and the best of each size is shown. The smallest that
@@ -169,6 +170,8 @@ Only tested:
   with a plain simulation that steps every worker, and shares nothing with the ideal mark.
 - Splitting the long paths into chains and sharing out the blame, where the shortcuts go and how many
   steps they bridge, against plain versions.
+- Which chains are held only by soft or finalizer references, and that the others still get their
+  links, on drawn dumps and a real JVM's.
 - That generated heaps are analyzed without a panic.
 - That the report is the same on one core as on several.
 - That it copes with millions of objects.

@@ -116,12 +116,13 @@ pub fn analyze(heap: Heap, request: Request) -> Text {
     ),
   )
 
+  unowned = findings.worst.filter(chain => not owners.has(chain.start))
   most = timings[timings.size - 1]
   recommended = trials.recommend(tried, most.ticks)
   [
     summary,
     report.timings(timings),
-    report.findings(heap, findings, most),
+    report.findings(heap, findings, unowned, most),
     report.advice(heap, trace, timings, tried, recommended),
   ].join("\n")
 }

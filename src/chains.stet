@@ -21,6 +21,7 @@ pub data Chain {
   shape: Shape,
   length: Int,
   idle_ticks: F64,
+  start: u32,  // The position of `first`.
   first: Object,
   holder: Object?,       // The object that `first` was discovered through, unless it's a root.
   classes: List<Class>,  // The commonest comes first.
@@ -189,6 +190,7 @@ fn describe(heap: Heap, trace: Trace, paths: Paths, shape: Shape, stretch: Stret
     shape,
     length: stretch.length,
     idle_ticks: stretch.idle_ticks,
+    start: stretch.start,
     first,
     holder: trace.parent(stretch.start).map(parent => trace.order[parent]),
     classes: match shape {

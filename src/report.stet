@@ -38,8 +38,9 @@ pub fn timings(rows: [Timing]) -> Text {
     + table_of(["workers", "ticks", "busy", "idle", "speedup", "in use"], cells)
 }
 
-// `timing` is the mark that the findings are about.
-pub fn findings(heap: Heap, found: Findings, timing: Timing) -> Text {
+// `timing` is the mark that the findings are about. `unowned` has those of the worst chains that no
+// root reaches by ordinary references.
+pub fn findings(heap: Heap, found: Findings, unowned: [Chain], timing: Timing) -> Text {
   workers = counted(timing.workers, "worker")
   if found.worst.is_empty() { return "No long chain causes idle ticks with {workers}.\n" }
 
@@ -62,6 +63,11 @@ pub fn findings(heap: Heap, found: Findings, timing: Timing) -> Text {
   if found.other_count > 0 {
     others = counted(found.other_count, "more chain")
     text.add("  and {others}, with {percent(found.other_idle_ticks, all_idle)} in all\n")
+  }
+
+  for chain in unowned {
+    address = heap.address_text(chain.first)
+    text.add("  The chain at {address} is held only by a soft or finalizer reference.\n")
   }
 
   text
