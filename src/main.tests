@@ -267,6 +267,28 @@ test "a passage that's two objects wide is bridged" with scenarios {
   with_tool(() => { expect checked_ticks(sample, 8) == 1 + 402.ceil_div(8) })
 }
 
+fn passage(strands: Int, rows: Int) -> Sample {
+  var sample = Sample {}
+  sample.add_passage(sample.add(none, "App"), strands, rows)
+  sample
+}
+
+// Returns how long the mark is for someone who takes the report's advice.
+fn advised_ticks(sample: Sample, workers: Int, links: Int) -> Int {
+  report = run_command("- -w {workers} -l {links}", input: listing_of(sample)).stdout
+  if table_under(report, "Predicted").first() is some(row) { return number(row[2]) }
+  number(table_under(report, "Marking")[0][1])
+}
+
+test "a wide passage is bridged with fewer links than it has strands" with scenarios {
+  set_time_limit(120s)
+  with_tool(() => {
+    expect advised_ticks(passage(12, 2000), 32, 8) <= 829
+    expect advised_ticks(passage(2, 30_000), 32, 1) <= 16_502
+    expect advised_ticks(passage(8, 5000), 64, 8) <= 696
+  })
+}
+
 test "a class with a very long name doesn't swell the report" with scenarios {
   input = "root 1\n1 {"é".repeat(50_000)} 100\n" + list_lines("Call", 100, 1099)
   with_tool(() => {
