@@ -1,4 +1,5 @@
 // These tests run the real main on a simulated machine.
+import random
 import server/scenarios { CommandResult, run_command, write_file }
 import ./dumps { JavaClass, JavaHeap, random_java_heap }
 import ./model
@@ -286,6 +287,21 @@ test "a wide passage is bridged with fewer links than it has strands" with scena
     expect advised_ticks(passage(12, 2000), 32, 8) <= 829
     expect advised_ticks(passage(2, 30_000), 32, 1) <= 16_502
     expect advised_ticks(passage(8, 5000), 64, 8) <= 696
+  })
+}
+
+test "any passage does about as well as with links spaced evenly down a strand" (seed: u32)
+    with scenarios {
+  set_time_limit(120s)
+  var rng = random.new(seed)
+  (strands, rows, links) = (2 + rng.below(15), 1000 + rng.below(100), 1 + rng.below(16))
+  workers = 1 + rng.below([20, 100, 500][rng.below(3)])
+
+  var spaced = passage(strands, rows)
+  for link in 1..=links { spaced.link(0, 1 + link * rows / (links + 1) * strands) }
+  with_tool(() => {
+    expect 10 * advised_ticks(passage(strands, rows), workers, links)
+      <= 11 * model.simulate_mark(spaced, workers).ticks
   })
 }
 
