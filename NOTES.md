@@ -7,9 +7,6 @@
 - **Can a snapshot be hostile?** The hash tables have fixed keys, so a listing of 200,000 addresses that
   were chosen to collide takes 22 s, which grows with the square of their number. No real heap does
   that. The alternative is a random key for each run.
-- **Is the search for shortcuts good enough?** It gives each strand of a wide passage its own links,
-  even if one link would spread to them all. So for 12 strands and `--links 8` it can find no set,
-  where one link would halve the mark. The alternative is a slower search that reruns its guesses.
 - **Which snapshots?** The spec names no format. The command reads a plain text listing that any
   runtime can export, and the JVM's HPROF dumps.
 - **In what order do workers take objects?** The spec doesn't say. Here they share one queue, oldest
@@ -41,6 +38,8 @@
 - A chain is never cut into pieces shorter than `--min-chain`, except for the piece at its start.
 - A link starts at the root that the mark finds its target from, if that root reaches it by ordinary
   references. Otherwise it starts at another that does. Its steps are the mark's either way.
+- Strands are only looked for among the 256 longest paths, of 128 objects or more, and only where a
+  passage has fewer of them than there are workers.
 - A link may lead to a reference object itself, if ordinary references hold that.
 - A reference to a missing object is an error in a listing. In an HPROF dump, where it's normal, it's
   left out and counted. Two objects at one address are an error in both.

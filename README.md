@@ -84,6 +84,10 @@ line for each object, in any order. Addresses are decimal or hex, of up to 64 bi
   `--links`, half of that, a quarter and so on, and the best of each size is shown. The smallest that
   comes within 1% of the shortest mark is recommended, or none if the heap already does. The search is
   a heuristic, so a better set may exist.
+- **Wide passages.** Where the strands of a passage refer to one another all along it, links into one
+  strand are tried too. Take 1,000 rows or more of 2 to 16 objects, each referring to the one below it
+  and the next in its row. With `--links` from 1 to 16, the advised mark is at most 10% longer than
+  with those links spaced evenly down a strand.
 
 ## Time and memory
 The heap's graph takes about 8 bytes for each object and 4 for each reference, and a dump's references
@@ -172,6 +176,7 @@ Only tested:
   steps they bridge, against plain versions.
 - Which chains are held only by soft or finalizer references, and that the others still get their
   links, on drawn dumps and a real JVM's.
+- The 10% for wide passages, on drawn ones of about 1,000 rows and three longer ones.
 - That generated heaps are analyzed without a panic.
 - That the report is the same on one core as on several.
 - That it copes with millions of objects.

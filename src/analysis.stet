@@ -159,8 +159,16 @@ fn try_shortcuts(
       and keeps_reachable(trace, trial.shortcuts)
   }
 
-  sets =
-    shortcuts.propose(trace, crossings, long_paths, edit owners, request.links, request.min_chain)
+  most_workers = request.counts[request.counts.size - 1]
+  sets = shortcuts.propose(
+    trace,
+    crossings,
+    long_paths,
+    edit owners,
+    most_workers,
+    request.links,
+    request.min_chain,
+  )
 
   prove every set in sets { keeps_reachable(trace, set) } by {
     harmless_keeps_reachable(trace, set)

@@ -305,6 +305,15 @@ test "any passage does about as well as with links spaced evenly down a strand" 
   })
 }
 
+test "two wide passages and a list share the links" with scenarios {
+  var sample = passage(12, 1000)
+  sample.add_passage(0, 5, 2000)
+  sample.add_list(0, "Call", 1500)
+
+  // Pieces of 500 take 1, 3 and 2 links, and a mark takes 11 more ticks to cross the wider passage.
+  with_tool(() => { expect advised_ticks(sample, 200, 6) == 1 + 500 + 11 })
+}
+
 test "a class with a very long name doesn't swell the report" with scenarios {
   input = "root 1\n1 {"é".repeat(50_000)} 100\n" + list_lines("Call", 100, 1099)
   with_tool(() => {

@@ -67,6 +67,10 @@ pub type Paths {
     if begins_path(@trace, start) { lists(@listed, @trace, start, @min_length) }
   }
 
+pub fn Paths.ends_at(self, position: u32) -> Bool {
+  @first_children[position] == @first_children[Int(position) + 1]
+}
+
 // Returns the position that follows this one on its path, which mustn't end here.
 pub inline fn Paths.next(self, position: Int) -> u32 {
   claim if height(@trace, position) > 1 { result == tallest_child(@trace, position) }

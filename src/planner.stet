@@ -12,7 +12,7 @@ import ./marking { Trace }
 import ./paths { Path, Paths }
 import ./rerun { Shortcut }
 
-const block_size = 16
+pub const block_size = 16
 
 // Some consecutive objects of a path. An object *leads back* if it refers to its parent, as in a
 // doubly linked list. From a shortcut, the mark spreads up through those as well as down.
@@ -39,8 +39,8 @@ data Stretch { path: u32, first: u32, end: u32 }
 pub type Planner {
   pub readonly paths: read Paths,
   blocks: List<Block>,
-  longest_first: List<u32>,    // Indexes into `paths.listed`.
-  barred: List<Stretch> = [],  // Where no target may be, in order.
+  pub readonly longest_first: List<u32>,  // The paths to cover, as indexes into `paths.listed`.
+  barred: List<Stretch> = [],             // Where no target may be, in order.
 
   // These are indexed like `paths.listed`.
   first_blocks: List<Int>,
@@ -191,6 +191,18 @@ simd fn survey(
   }
 
   Route { junctions, root: path.start }
+}
+
+// Returns the position of the first object in one of a listed path's blocks.
+pub fn Planner.block_start(self, id: u32, block: Int) -> u32 {
+  @blocks[@first_blocks[id] + block].position
+}
+
+// From now on, these listed paths get no targets, and count as covered.
+pub fn Planner.leave_out(edit self, ids: [u32]) {
+  claim identical(@paths, old @paths)
+
+  @longest_first.retain(id => not ids.has(id))
 }
 
 // From now on, targets are only at the positions that are allowed. One that can't be where it's

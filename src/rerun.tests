@@ -31,7 +31,7 @@ test "a proposed shortcut is followed just as a reference is" (
 ) {
   check_reruns(any_sample(seed, size), 1 + Int(levels) % 40, (trace, crossings) => {
     var owners = Owners.new(crossings.lookup.heap, trace)
-    shortcuts.propose(trace, crossings, paths.find(trace, 2), edit owners, budget, 2)
+    shortcuts.propose(trace, crossings, paths.find(trace, 2), edit owners, 20, budget, 2)
   })
 }
 

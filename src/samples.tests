@@ -32,8 +32,8 @@ pub fn Sample.add_two_way_list(edit self, holder: Int, class: Str, length: Int) 
   @link(holder, last)
 }
 
-// Adds rows of objects, and returns the first. Each refers to the one below it, and then to the next
-// in its row, wrapping around. The holder refers to the whole first row.
+// Adds rows of objects, and returns the first. Each refers to the one below it, and then to the
+// next in its row, wrapping around. The holder refers to the whole first row.
 pub fn Sample.add_passage(edit self, holder: Int, strands: Int, rows: Int) -> ignorable Int {
   first = @objects.size
   for index in 0..strands * rows {

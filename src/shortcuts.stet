@@ -5,6 +5,9 @@
 // have to cover, the planner finds the fewest targets that cover it all. A binary search then finds
 // the smallest span that fits the budget.
 //
+// The planner doesn't see a mark spread sideways. So where a passage is several objects wide, it's
+// asked again with just one strand to cover, and the reruns decide between the two answers.
+//
 // Each shortcut starts at a root that owns its target, so it can't keep anything else alive.
 import ./chains { MinLength }
 import ./crossings { Crossings }
@@ -13,6 +16,8 @@ import ./owners { Owners }
 import ./paths { Paths }
 import ./planner { Planner }
 import ./rerun { Shortcut }
+import ./strands
+import ./timing { Workers }
 
 pub type Budget = u32
 
@@ -26,6 +31,7 @@ pub fn propose(
   crossings: Crossings,
   paths: Paths,
   edit owners: Owners,
+  workers: Workers,
   budget: Budget,
   min_length: MinLength,
 ) -> List<List<Shortcut>> {
@@ -40,13 +46,28 @@ pub fn propose(
   if budget == 0 or widest_span(paths) <= min_length { return [] }
 
   var planner = Planner.new(trace, crossings, paths)
-  var sets = plan_sets(trace, planner, budget, min_length)
-  if not sets.all(set => set.all(shortcut => owners.has(shortcut.to))) {
-    planner.allow_only(position => owners.has(position))
-    for set in plan_sets(trace, planner, budget, min_length) { sets.push_unique(set) }
+  var sets = List<List<Shortcut>>(), rounds: List<List<u32>> = [[]]
+  rounds.push_unique(strands.followers(planner, crossings, workers))
+  for left_out in rounds {
+    invariant are_planned(sets, trace, budget)
+
+    planner.leave_out(left_out)
+    var planned = plan_sets(trace, planner, budget, min_length)
+    if not planned.all(set => set.all(shortcut => owners.has(shortcut.to))) {
+      planner.allow_only(position => owners.has(position))
+      planned.append(plan_sets(trace, planner, budget, min_length))
+    }
+
+    for set in planned { sets.push_unique(set) }
   }
 
   owners.make_harmless(sets).sorted_by(set => set.size)
+}
+
+spec fn are_planned(sets: [List<Shortcut>], trace: Trace, budget: Budget) -> Bool {
+  every set in sets {
+    set.size <= budget and every shortcut in set { shortcut.goes_down(trace) }
+  }
 }
 
 // Objects that a root refers to are found in the first tick anyway, so this span needs no links.
@@ -61,9 +82,7 @@ fn plan_sets(
   budget: Budget,
   min_length: MinLength,
 ) -> List<List<Shortcut>> {
-  claim every set in result {
-    set.size <= budget and every shortcut in set { shortcut.goes_down(planner.paths.trace) }
-  }
+  claim are_planned(result, planner.paths.trace, budget)
 
   // The heap stays as deep as what no link may enter. A span that's a little longer spares a link
   // to just above that, which would gain under 1%.

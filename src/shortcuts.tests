@@ -5,7 +5,12 @@ import ./paths
 import ./plain
 import ./samples { Sample, any_sample, index_of, random_sample }
 
-fn sets_for(heap: Heap, budget: Budget, min_length: MinLength) -> List<List<Shortcut>> {
+fn sets_for(
+  heap: Heap,
+  budget: Budget,
+  min_length: MinLength,
+  workers: Workers = 32,
+) -> List<List<Shortcut>> {
   trace = marking.trace(heap)
   var owners = Owners.new(heap, trace)
   propose(
@@ -13,6 +18,7 @@ fn sets_for(heap: Heap, budget: Budget, min_length: MinLength) -> List<List<Shor
     Crossings.new(heap, trace),
     paths.find(trace, min_length),
     edit owners,
+    workers,
     budget,
     min_length,
   )
@@ -112,7 +118,11 @@ test "the sets are the plain version's" (seed: u32, size: u8, budget: u8, min_le
   sample = any_sample(seed, size)
   heap = sample.heap()
   least = 2 + Int(min_length) % 24
-  sets = sets_for(heap, budget, least)
+
+  // The plain version knows nothing of strands, which one worker has no use for. With more workers,
+  // they may add to its sets.
+  (sets, with_strands) = (sets_for(heap, budget, least, workers: 1), sets_for(heap, budget, least))
+  expect sets.all(set => with_strands.has(set))
   expect plain.proposals(sample, budget, least) == sets.map(set => set.map(shortcut => plain.Link {
     from: index_at(heap, shortcut.from),
     to: index_at(heap, shortcut.to),

@@ -51,7 +51,7 @@ test "the plain simulation agrees that a recommended set shortens the mark" (
   ticks_before = trace.timings([4])[0].ticks
   crossings = Crossings.new(heap, trace)
   var owners = Owners.new(heap, trace)
-  sets = shortcuts.propose(trace, crossings, paths.find(trace, 2), edit owners, budget, 2)
+  sets = shortcuts.propose(trace, crossings, paths.find(trace, 2), edit owners, 4, budget, 2)
 
   if recommend(sets.map(set => Trial.run(trace, crossings, set, [1, 4])), ticks_before)
       is some(trial) {
