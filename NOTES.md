@@ -1,18 +1,7 @@
 # Notes
 
 ## Open questions about the spec
-- **How much damage has to be noticed?** Neither format has a checksum, and a listing has no end mark.
-  So an address that's changed into another, or a listing that's cut where nothing refers past the
-  cut, still gets a report.
-- **Can a snapshot be hostile?** The hash tables have fixed keys, so a listing of 200,000 addresses that
-  were chosen to collide takes 22 s, which grows with the square of their number. No real heap does
-  that. The alternative is a random key for each run.
-- **Which snapshots?** The spec names no format. The command reads a plain text listing that any
-  runtime can export, and the JVM's HPROF dumps.
-- **In what order do workers take objects?** The spec doesn't say. Here they share one queue, oldest
-  first. A collector with a stack for each worker would take a somewhat different number of ticks.
-- **Shorter for how many workers?** A shortcut set is judged at the largest number of workers asked
-  for. The other numbers are rerun and shown, but a tick or two lost there doesn't veto it.
+None.
 
 ## Rules that must always hold
 1. Shortcuts never change which objects are reachable.
@@ -24,11 +13,13 @@
 7. A snapshot whose damage shows is refused with a reason. No damage crashes or hangs the command.
 8. No link, or set of links, keeps alive anything that the JVM could have dropped without it. So a
    link's root already reaches its target without the referent of a soft or finalizer reference.
-9. Keeping rule 8 costs at most 1% of the mark, wherever a search that's blind to those referents
-   would have advised only links that keep it.
+9. If a search that's blind to referents and to strands would advise only links that keep rule 8, the
+   advised mark is at most 1% longer than with those.
 10. A busy service's snapshot takes about the time and memory that README.md gives.
 
 ## Other rules that a user would notice
+- A shortcut set is judged at the largest number of workers asked for. The other numbers are rerun and
+  shown, but a tick or two lost there doesn't veto it.
 - Roots are discovered before the first tick, and a root that's given twice counts once.
 - A scan follows an object's references in the snapshot's order, and then its shortcuts.
 - A tick's idle workers are blamed on the long paths being marked in it, in proportion to their
@@ -38,9 +29,9 @@
 - A chain is never cut into pieces shorter than `--min-chain`, except for the piece at its start.
 - A link starts at the root that the mark finds its target from, if that root reaches it by ordinary
   references. Otherwise it starts at another that does. Its steps are the mark's either way.
+- A link may lead to a reference object itself, if ordinary references hold that.
 - Strands are only looked for among the 256 longest paths, of 128 objects or more, and only where a
   passage has fewer of them than there are workers.
-- A link may lead to a reference object itself, if ordinary references hold that.
 - A reference to a missing object is an error in a listing. In an HPROF dump, where it's normal, it's
   left out and counted. Two objects at one address are an error in both.
 - A snapshot is refused for having no objects only if nothing else is wrong with it. One with objects

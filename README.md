@@ -68,9 +68,14 @@ line for each object, in any order. Addresses are decimal or hex, of up to 64 bi
     0x10 CallLog 0x28    # ADDRESS CLASS REFERENCE...
     0x28 Call
 
+No other format is read. Neither has a checksum, and a listing has no end mark, so damage that leaves a
+snapshot well formed may go unnoticed. Snapshots are trusted: the hash tables have fixed keys, so
+addresses that were chosen to collide may be slow. 200,000 of them take 22 s.
+
 ## Reading the report
 - **Ticks.** Workers share one queue, oldest first. In a tick, each scans one object of any size, and
   what it discovers can be scanned from the next tick on. Busy and idle count each worker's ticks.
+  A collector with a stack for each worker would take a somewhat different number of ticks.
   Caches, locks and the cost of keeping shortcuts up to date aren't simulated.
 - **Depth** is how many objects lie on the way from a root to the farthest one.
 - **Chains.** A linked list is a long run of objects of one class, each discovered through the one
@@ -95,6 +100,11 @@ to classes take none. Analyzing it usually takes 11 to 15 more for each object, 
 most objects have several references to them. A root takes about 4 more, and a class about 35. Of the
 file's own text, only the names of classes are kept, and while a dump is read, its classes' fields and
 its table of strings, which takes about twice its size in the file.
+
+A dump's soft references take about 3 bits for each object. If the mark finds a listed chain or a
+link's target through a soft or finalizer reference object, the heap is searched for the roots that
+hold it. That takes 4 more bytes for each object, and about a quarter more time. The search may be
+repeated for each root that such targets are found from.
 
 It uses all cores, unless `STET_CORES` allows fewer, and the report is the same on any number. If
 shortcuts leave much of the heap waiting in the queue at once, their sets are tried one at a time to
@@ -156,9 +166,9 @@ Proved, of every run that gets as far as a report:
   ordinary is only tested.
 - A set's ticks are those of the heap with just that set's links added.
 - No set has more links than you allowed.
-- A set is recommended only if its mark is shorter than the one without it. No set that was tried
-  beats the advice by more than 1%, and none with fewer links comes within 1% of the shortest. These
-  are all about the largest number of workers that you asked for, on both sides.
+- A set is recommended only if its mark is shorter than the one without it. No set that's shown
+  as tried beats the advice by more than 1%, and none with fewer links comes within 1% of the shortest.
+  These are all about the largest number of workers that you asked for, on both sides.
 
 The limit on links is checked on every run. The planner gives up on a set as soon as it's over the
 limit, and the command would panic if its search then settled on such a set. The rest holds without a
@@ -175,7 +185,8 @@ Only tested:
 - Splitting the long paths into chains and sharing out the blame, where the shortcuts go and how many
   steps they bridge, against plain versions.
 - Which chains are held only by soft or finalizer references, and that the others still get their
-  links, on drawn dumps and a real JVM's.
+  links, on drawn dumps and a real JVM's. On the drawn ones, the advice has to come within 1% of each
+  harmless set that a plain search finds.
 - The 10% for wide passages, on drawn ones of about 1,000 rows and three longer ones.
 - That generated heaps are analyzed without a panic.
 - That the report is the same on one core as on several.

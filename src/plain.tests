@@ -153,7 +153,8 @@ fn links_for(sample: Sample, nodes: [Node], span: Int) -> List<Link> {
   links.reversed()
 }
 
-// Returns the sets of links to try, with the smallest first.
+// Returns the sets of links to try, with the smallest first. It's blind to soft references and to
+// strands, so where a heap has those, the real code has to do as well as its harmless sets.
 pub fn proposals(sample: Sample, budget: Int, min_length: Int) -> List<List<Link>> {
   nodes = forest_of(sample)
   widest_span = nodes.last()?.level else 0
