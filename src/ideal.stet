@@ -176,12 +176,7 @@ pub proof fn links_keep_reachable(
 
   claim mark.reaches_by(starts, object, following) == plain.reaches_by(starts, object, following)
 
-  prove is_covered(mark, plain, following) by {
-    prove every link in mark.links { plain.reaches_by([link.from], link.to, following) } by {
-      unfold plain.reaches_by([link.from], link.to, :ordinary_references)
-      unfold plain.reaches_by([link.from], link.to, following)
-    }
-  }
+  prove is_covered(mark, plain, following)
 
   if mark.reaches_by(starts, object, following) {
     carries_over(mark, plain, starts, object, following)

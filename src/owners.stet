@@ -91,7 +91,6 @@ inline fn Owners.owner(self, position: u32) -> u32 {
   claim result == nobody or (result < @trace.root_count and owns(@trace, result, position))
 
   root = @roots[@trace.order[position]]
-  proof unfold owns(@trace, root, position)
   root
 }
 
@@ -197,8 +196,6 @@ simd fn search(heap: Heap, trace: Trace, first: u32, end: u32, edit roots: [u32]
   }
 
   for position, next in order {
-    invariant are_owners(roots, trace)
-
     if sweep.waiting == 0 { break }
     bits.add(edit sweep.passed, next)
     if not bits.has(sweep.reached, next) { continue }
@@ -210,8 +207,6 @@ simd fn search(heap: Heap, trace: Trace, first: u32, end: u32, edit roots: [u32]
 
     var object = next
     loop {
-      invariant are_owners(roots, trace)
-
       sweep.scan(heap, proof_only(trace), object, edit roots)
       object = sweep.behind.pop() else break
     }
@@ -232,16 +227,12 @@ inline fn Sweep.scan(
   (root, class_object, targets) =
     (roots[object], heap.class_object(object), heap.references(object))
   if class_object != missing {
-    prove heap.targets_of(object)[0] == class_object
     proof owns_on(trace, root, object, class_object)
     @reach(class_object, root, edit roots)
   }
 
   for index, target in targets {
-    invariant are_owners(roots, trace)
-
     if heap.is_soft(object, index) { continue }
-    prove heap.targets_of(object)[heap.class_targets(object).size + index] == target
     proof owns_on(trace, root, object, target)
     @reach(target, root, edit roots)
   }

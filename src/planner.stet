@@ -107,10 +107,6 @@ fn join_routes(edit routes: [Route], paths: Paths) {
     routes[id].root < trace.root_count and leads_to(trace, routes[id].root, path.start)
   }
 
-  prove every path in paths.listed { leads_to(trace, path.start, path.start) } by {
-    forest.leads_to_itself(trace, path.start)
-  }
-
   // A side path comes after the path that it branches off.
   for id in 0..routes.size {
     invariant every side, path in paths.listed {

@@ -1,20 +1,11 @@
 // Lemmas about a trace's paths.
 part of forest
 
-pub proof fn leads_to_itself(trace: Trace, position: Int) {
-  require 0 <= position < trace.order.size
-  claim leads_to(trace, position, position)
-
-  unfold leads_to(trace, position, position)
-}
-
 pub proof fn leads_on(trace: Trace, from: Int, middle: Int, to: Int) {
   require leads_to(trace, from, middle), leads_to(trace, middle, to)
   decreases to
   claim leads_to(trace, from, to)
 
-  unfold leads_to(trace, middle, to)
-  unfold leads_to(trace, from, to)
   if middle < to { leads_on(trace, from, middle, parent_of(trace, to, to)) }
 }
 
@@ -29,7 +20,6 @@ pub proof fn leads_to_child(trace: Trace, from: Int, parent: Int, child: Int) {
   found = parent_of(trace, child, child)
   if found < parent { marking.children_in_order(trace, found + 1, parent) }
   if parent < found { marking.children_in_order(trace, parent + 1, found) }
-  unfold leads_to(trace, from, child)
 }
 
 proof fn levels_of_both(trace: Trace, first: Int, middle: Int, end: Int) {
@@ -100,9 +90,7 @@ pub proof fn go_along(trace: Trace, start: Int, steps: Int) {
   claim position
     == if steps == 0 { start } else { tallest_child(trace, along(trace, start, steps - 1)) }
 
-  if steps == 0 {
-    leads_to_itself(trace, start)
-  } else {
+  if steps > 0 {
     go_along(trace, start, steps - 1)
     heights_of_children(trace, along(trace, start, steps - 1))
     leads_to_child(trace, start, along(trace, start, steps - 1), position)

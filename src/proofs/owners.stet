@@ -24,13 +24,10 @@ proof fn owns_below(doubtful: [u64], trace: Trace, from: u32, to: u32) {
 
   (mark, start) = (Mark { heap: trace.heap }, trace.order[from])
   parent = forest.parent_of(trace, to, to)
-  unfold leads_to(trace, from, to)
-  unfold owns(trace, from, to)
   if from == to {
     ideal.reaches_start(mark, [start], start, :ordinary_references)
   } else if not bits.holds(doubtful, to) {
     owns_below(doubtful, trace, from, u32(parent))
-    unfold owns(trace, from, parent)
     marking.children_are_fresh(trace, parent)
     prove trace.children(parent).has(trace.order[to])
     ideal.reaches_target(mark, [start], trace.order[parent], trace.order[to], :ordinary_references)
