@@ -150,8 +150,8 @@ It also holds eight drawn heaps to 30 bytes for each object beyond the graph.
 ## What's proved, and what isn't
 The claims compare the fast code with an *ideal mark*, which src/ideal.stet defines by following one
 reference and counting one tick at a time. To check what they mean, read that file, `Heap.targets_of`,
-`Heap.keeps`, and the claims on `analyze` and `main`. The proofs begin at the heap's graph, and end at the numbers
-and links that are handed to the code that writes the report.
+`Heap.keeps`, and the claims on `analyze` and `main`. The proofs begin at the heap's graph, and end at
+the numbers and links that are handed to the code that writes the report.
 
 Proved, of every run that gets as far as a report:
 - The heap has at least one object.
@@ -171,9 +171,10 @@ Proved, of every run that gets as far as a report:
   These are all about the largest number of workers that you asked for, on both sides.
 
 The limit on links is checked on every run. The planner gives up on a set as soon as it's over the
-limit, and the command would panic if its search then settled on such a set. The rest holds without a
-check of the answer. It isn't proved that a run ends, or that it doesn't panic, as it would at an index
-that's out of range. Nor is it proved that any set is proposed, or that it's a good one.
+limit, and the command would panic if its search then settled on such a set. A set is also dropped if no
+root is found to hold one of its targets. The rest holds without a check of the answer. It isn't proved
+that a run ends, or that it doesn't panic, as it would at an index that's out of range. Nor is it
+proved that any set is proposed, or that it's a good one.
 
 Only tested:
 - Reading the options, and reading snapshots into the graph, including damaged ones and a real JVM's.
