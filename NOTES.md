@@ -1,7 +1,10 @@
 # Notes
 
 ## Open questions about the spec
-None.
+- With `--mine`, may a chain that causes no idle ticks get links? For now it may, as it can without
+  `--mine`, since it may be what's left idling once the others are bridged.
+- If a mark gets from my object to the next by a reference that isn't a field, such as a class's loader,
+  but a field leads there too, does that field lie on the way? For now it does.
 
 ## Rules that must always hold
 1. Shortcuts never change which objects are reachable.
@@ -12,10 +15,19 @@ None.
 6. Millions of objects take little memory beyond the heap's own graph, whatever its shape.
 7. A snapshot whose damage shows is refused with a reason. No damage crashes or hangs the command.
 8. No link, or set of links, keeps alive anything that the JVM could have dropped without it. So a
-   link's root already reaches its target without the referent of a soft or finalizer reference.
-9. If a search that's blind to referents and to strands would advise only links that keep rule 8, the
-   advised mark is at most 1% longer than with those.
-10. A busy service's snapshot takes about the time and memory that README.md gives.
+   link's start already reaches its target without the referent of a soft or finalizer reference.
+9. Without `--mine`, if a search that's blind to referents and to strands would advise only links that
+   keep rule 8, the advised mark is at most 1% longer than with those.
+10. A busy service's snapshot takes about the time and memory that README.md gives. With `--mine` it
+    takes at most a third more memory and twice the time, from a file or a pipe, even if every class is
+    mine.
+11. With `--mine`, every link starts at an object of mine that already keeps its target alive. That's
+    the keeper of the chain that the target is in.
+12. Every field shown really lies on the way to its chains' last objects.
+13. `--mine` changes nothing in the report up to the end of the chains' section.
+14. If the links that are advised without `--mine` are all allowed once they start at their keepers, the
+    mark that's advised with it is at most 1% longer than with those.
+15. Chains that can't have links don't stop others from getting theirs.
 
 ## Other rules that a user would notice
 - A shortcut set is judged at the largest number of workers asked for. The other numbers are rerun and
@@ -27,8 +39,13 @@ None.
 - The ten worst chains are listed, apart from any with under a thousandth of the worst one's share.
   The rest are summed up in a line.
 - A chain is never cut into pieces shorter than `--min-chain`, except for the piece at its start.
-- A link starts at the root that the mark finds its target from, if that root reaches it by ordinary
-  references. Otherwise it starts at another that does. Its steps are the mark's either way.
+- Without `--mine`, a link starts at the root that the mark finds its target from, if that root reaches
+  it by ordinary references. Otherwise it starts at another that does. Its steps are the mark's either way.
+- A prefix is compared with the whole of a class's name, even one that the report cuts short. The word
+  "class" before the name of a dump's object for a class is no part of it.
+- A static field whose name the dump hasn't given by then isn't a field of mine. The dump isn't refused.
+- The referent of a soft or finalizer reference is a field, if that reference object is mine.
+- With `--mine`, no link leads to the object that its keeper's field already refers to.
 - A link may lead to a reference object itself, if ordinary references hold that.
 - Strands are only looked for among the 256 longest paths, of 128 objects or more, and only where a
   passage has fewer of them than there are workers.
@@ -46,7 +63,7 @@ None.
   like comes between its heap's segments. Either may be a damaged segment.
 - In a listing, an address can have any number of leading zeros, and a class's name can be of any
   length. A name is kept whole, so a very long one takes several times its size in memory.
-- The report shows the first 1,000 bytes of a class's name, and then "..." if there's more.
+- The report shows the first 1,000 bytes of a class's or a field's name, and then "..." if there's more.
 - Addresses are printed in hex if the snapshot has any in hex, and otherwise in decimal.
 - A snapshot can have just under 2^32 objects, and as many references.
 - Each proposed link takes a few hundred bytes, which only matters if `--links` is in the millions.
