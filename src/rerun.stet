@@ -2,7 +2,7 @@
 //
 // This works on the positions of the first mark's trace, and its queue holds *spans* of consecutive
 // positions. A span's children are a span too. So unless some of them are marked already, or a
-// cross reference would discover something, several objects are scanned in one step.
+// cross reference or a shortcut would discover something, several objects are scanned in one step.
 part proofs/rerun
 
 import masks
@@ -14,12 +14,13 @@ import ./heap { Object }
 import ./ideal { Link, Mark, with_all, with_one }
 import ./lookup { run_size }
 import ./marking { Trace }
+import ./sources { Sources }
 import ./spans as queue { Span, has_parents, is_next, is_queue }
 import ./timing { Stopwatch, Timing, Workers, are_discovered, are_timings }
 import ./windows
 
-// An extra reference from a root, which is followed after the root's own. Its ends are positions.
-// `steps` is how many references the mark would otherwise follow to get to its target.
+// An extra reference, which is followed after its *source's* own. Its ends are positions. `steps`
+// is how many references the mark would otherwise follow to get to its target.
 pub data Shortcut { from: u32, to: u32, steps: Int }
 
 // The ideal mark of the trace's heap, with these shortcuts added to it.
@@ -58,6 +59,7 @@ data Progress {
 type Rerun {
   trace: read Trace,
   crossings: read Crossings,
+  sources: read Sources,
   stopwatch: Stopwatch,
   most_spans: Int,
   progress: Progress = Progress {},
@@ -106,13 +108,15 @@ pub fn run(
   }
 
   size = trace.order.size
-  if shortcuts.any(shortcut => shortcut.from >= trace.root_count or shortcut.to >= size) {
-    panic("a shortcut leads from a root to a reachable object")
+  if shortcuts.any(shortcut => shortcut.from >= size or shortcut.to >= size) {
+    panic("a shortcut leads from one reachable object to another")
   }
 
+  sources = Sources.new(shortcuts)
   var rerun = Rerun {
     trace,
     crossings,
+    sources,
     stopwatch: Stopwatch.new(proof_only(mark), counts),
     most_spans,
     marked: windows.empty(size),
@@ -120,11 +124,7 @@ pub fn run(
 
   proof queue.is_empty(rerun.spans[..0], trace, [], 0)
   proof marking.children_in_order(trace, 0, 0)
-  prove every at, shortcut in shortcuts {
-    trace.between(0, trace.root_count)[shortcut.from] == mark.links[at].from
-  }
-
-  rerun.scan_roots(shortcuts)
+  rerun.scan_roots()
   rerun.scan_queue()
   rerun.time_log()
   proof queue.is_empty(rerun.queued(), trace, rerun.found, rerun.taken)
@@ -137,15 +137,10 @@ pub fn run(
   rerun.stopwatch.timings()
 }
 
-fn Rerun.scan_roots(edit self, shortcuts: [Shortcut]) {
+fn Rerun.scan_roots(edit self) {
   spec trace = old @trace
   spec mark = old @stopwatch.mark
   proved require @is_sound() and @found.size == 0 and @scans() == 0
-  proved require identical(mark, with_shortcuts(trace, shortcuts))
-  proved require every shortcut in shortcuts {
-    shortcut.from < trace.root_count and shortcut.to < trace.order.size
-  }
-
   claim if succeeds { @is_between_spans() and @is_part_of(old self) }
 
   root_count = u32(@trace.root_count)
@@ -161,22 +156,35 @@ fn Rerun.scan_roots(edit self, shortcuts: [Shortcut]) {
   (@progress.head, @taken) = (@progress.tail, proof_only(root_count))
   proof queue.is_empty(@queued(), trace, @found, @taken)
 
-  by_root = shortcuts.group_by(shortcut => shortcut.from)
   for root in u32(0)..root_count {
     invariant @is_sound() and @is_part_of(old self) and @taken == root_count
     invariant @scans() == root and @found == mark.found(root)
 
-    spec own = shortcuts.filter(shortcut => shortcut.from == root)
     proof ideal.found_grows(mark, 0, root)
     prove @found[root] == trace.order[root]
-    proof scan_root(trace, shortcuts, root)
-    @scan_one(root)
-    if by_root.get(root) is some(group) {
-      prove group == own
-      @follow_shortcuts(group)
-    } else {
-      proof filter_none(shortcuts, shortcut => shortcut.from == root)
-    }
+    @scan_with_shortcuts(root)
+  }
+}
+
+inline fn Rerun.scan_with_shortcuts(edit self, position: u32) {
+  spec trace = old @trace
+  spec mark = old @stopwatch.mark
+  spec scans = (old self).scans()
+  proved require @is_sound() and @found == mark.found(scans) and scans < @found.size
+  proved require position < trace.order.size and @found[scans] == trace.order[position]
+  claim if succeeds {
+    @is_sound() and @is_part_of(old self) and @taken == old @taken and @scans() == scans + 1
+  }
+
+  claim if succeeds { @found == mark.found(scans + 1) }
+
+  sources = @sources
+  proof scan_source(trace, sources.shortcuts, scans, position)
+  @scan_one(position)
+  if sources.has_any(position, 1) {
+    @follow_shortcuts(sources.shortcuts_from(position))
+  } else {
+    proof filter_none(sources.shortcuts, shortcut => shortcut.from == position)
   }
 }
 
@@ -209,6 +217,7 @@ fn Rerun.scan_queue(edit self) {
       @progress = scan_quickly(
         @trace.first_children,
         @crossings,
+        @sources,
         proof_only(@stopwatch),
         @progress,
         edit @spans,
@@ -228,6 +237,7 @@ fn Rerun.scan_queue(edit self) {
 simd fn scan_quickly(
   first_children: [u32],
   crossings: Crossings,
+  sources: Sources,
   stopwatch: ProofOnly<Stopwatch>,
   start: Progress,
   edit spans: [Span],
@@ -238,9 +248,8 @@ simd fn scan_quickly(
   spec mark = stopwatch.mark
   spec timed = stopwatch.scanned
   require log.size == log_size + step_size, start.tail <= spans.size
-  proved require identical(first_children, trace.first_children) and is_rerun(mark, trace)
-  proved require timed + start.logged >= trace.root_count
-    and has_all_before(trace, mark.found(timed + start.logged), trace.shallow_count)
+  proved require identical(first_children, trace.first_children) and is_rerun(mark, trace, sources)
+  proved require has_all_before(trace, mark.found(timed + start.logged), trace.shallow_count)
   proved require has_come_to(start, spans, marked, log, trace, stopwatch)
   claim has_come_to(result, spans, marked, log, trace, stopwatch) and result.logged >= start.logged
 
@@ -256,7 +265,7 @@ simd fn scan_quickly(
     ahead = first_children[first..Int(first) + step_size + 1]
     first_child = ahead[0]
     count = ahead[max(size, 1)] - first_child
-    if count > most_children { break }
+    if count > most_children or sources.has_any(first, max(size, 1)) { break }
 
     spec scans = timed + logged
     spec (found, rest) = (mark.found(scans), spans[head + 1..tail])
@@ -276,7 +285,7 @@ simd fn scan_quickly(
       }
 
       proof are_all_unmarked(marked, window, children, first_child, count)
-      proof scan_all_together(mark, trace, scans, first, size)
+      proof scan_all_together(mark, trace, sources, scans, first, size)
       proof is_between(trace, first_child, first_child + count)
       mark_run(edit marked, window, children, first_child, proof_only(count))
       log_step(ahead, discovered, edit log[logged..logged + step_size])
@@ -310,7 +319,7 @@ simd fn scan_quickly(
 
       proof is_left(marked, trace, found, window, earlier_run, earlier, first_child, middle, base)
       proof is_left(marked, trace, found, window, later_run, later, middle, end, base)
-      proof scan_upward(mark, trace, scans, first, crossing, earlier, later)
+      proof scan_upward(mark, trace, sources, scans, first, crossing, earlier, later)
       proof queue_three(rest, trace, found, scans + 1, earlier, target, later)
 
       first_children.prefetch(Int(first) - 128)
@@ -425,7 +434,6 @@ inline fn log_step(first_children: [u32], discovered: u32, edit log: [u32]) {
 
 // Scans up to a step's worth of the first span, whatever it holds.
 simd fn Rerun.scan_span(edit self) {
-  spec trace = old @trace
   spec mark = old @stopwatch.mark
   spec scans = (old self).scans()
   proved require @is_between_spans() and @progress.head < @progress.tail
@@ -438,8 +446,7 @@ simd fn Rerun.scan_span(edit self) {
     invariant @scans() == scans + position - first and @found == mark.found(@scans())
 
     proof ideal.found_grows(mark, scans, @scans())
-    proof scan_without_links(mark, trace, @scans(), position)
-    @scan_one(position)
+    @scan_with_shortcuts(position)
   }
 }
 
@@ -480,7 +487,7 @@ inline fn Rerun.scan_together(edit self, first: u32, size: u32) -> Bool {
   spec trace = old @trace
   spec mark = old @stopwatch.mark
   spec scans = (old self).scans()
-  proved require @is_sound() and @found == mark.found(scans) and scans >= trace.root_count
+  proved require @is_sound() and @found == mark.found(scans)
   proved require 0 < size <= step_size and is_next(trace, @found, scans, first, size)
   proved require has_parents(trace, @found, first, first + size)
   claim if succeeds {
@@ -493,7 +500,9 @@ inline fn Rerun.scan_together(edit self, first: u32, size: u32) -> Bool {
 
   ahead = @trace.first_children[first..]
   (first_child, count) = (ahead[0], ahead[size] - ahead[0])
-  if count > most_children or ahead.size < step_size { return false }
+  if count > most_children or ahead.size < step_size or @sources.has_any(first, size) {
+    return false
+  }
 
   window = windows.load(@marked, first_child / 32 * 4)
   children = windows.run(first_child % 32, count)
@@ -506,7 +515,7 @@ inline fn Rerun.scan_together(edit self, first: u32, size: u32) -> Bool {
   }
 
   proof are_all_unmarked(@marked, window, children, first_child, count)
-  proof scan_all_together(mark, trace, scans, first, size)
+  proof scan_all_together(mark, trace, @sources, scans, first, size)
   proof is_between(trace, first_child, first_child + count)
   if @progress.logged >= log_size { @time_log() }
   mark_run(edit @marked, window, children, first_child, proof_only(count))

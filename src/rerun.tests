@@ -47,6 +47,31 @@ test "so is one from any root to any reachable object" (seed: u32, size: u8, lev
   })
 }
 
+test "and so is one from any reachable object" (seed: u32, size: u8, levels: u8) {
+  var rng = random.new(seed)
+  check_reruns(any_sample(seed, size), 1 + Int(levels) % 40, (trace, _) => {
+    if trace.order.is_empty() { return [] }
+    [1, 3, 12].map(count => {
+      starts = List.filled_by(1 + count / 3, _ => u32(rng.below(trace.order.size)))
+      List.filled_by(count, _ => Shortcut {
+        from: starts[rng.below(starts.size)],
+        to: u32(rng.below(trace.order.size)),
+        steps: 0,
+      })
+    })
+  })
+}
+
+test "a shortcut is followed from an object that the mark comes to from below" {
+  var sample = Sample {}
+  root = sample.add(none, "App")
+  sample.add_two_way_list(root, "Node", 400)
+  sample.add_list(root, "Entry", 600)
+  check_reruns(sample, 2, (_, _) => [
+    [Shortcut { from: 0, to: 400, steps: 0 }, Shortcut { from: 340, to: 800, steps: 0 }],
+  ])
+}
+
 test "a mark that's longer than the log is timed in parts" {
   var sample = Sample {}
   root = sample.add(none, "App")

@@ -1,10 +1,12 @@
 // Why each of a rerun's ways to scan does what the ideal mark does.
 part of rerun
 
-// It's a mark of the trace's heap, whose links are all from roots.
-spec fn is_rerun(mark: Mark, trace: Trace) -> Bool {
-  identical(mark.heap, trace.heap)
-    and every link in mark.links { trace.between(0, trace.root_count).has(link.from) }
+// It's a mark of the trace's heap, with the shortcuts from these sources.
+spec fn is_rerun(mark: Mark, trace: Trace, sources: Sources) -> Bool {
+  identical(mark, with_shortcuts(trace, sources.shortcuts))
+    and every shortcut in sources.shortcuts {
+      shortcut.from < trace.order.size and shortcut.to < trace.order.size
+    }
 }
 
 spec fn Rerun.scans(self) -> Int { @stopwatch.scanned + @progress.logged }
@@ -21,17 +23,15 @@ spec fn Rerun.has_queue(self) -> Bool { holds_queue(@spans, @progress, @trace, @
 
 spec fn Rerun.is_sound(self) -> Bool {
   identical(@crossings.lookup.trace, @trace)
-    and is_rerun(@stopwatch.mark, @trace)
+    and is_rerun(@stopwatch.mark, @trace, @sources)
     and holds_mark(@spans, @marked, @progress, @trace, @found, @taken)
     and is_logged(@log, @progress.logged, @stopwatch.mark, @stopwatch.scanned)
     and has_all_before(@trace, @found, @settled)
 }
 
-// The roots have been scanned, and so has all that has left the queue.
+// All that has left the queue has been scanned.
 spec fn Rerun.is_between_spans(self) -> Bool {
-  @is_sound()
-    and @taken == @scans() >= @trace.root_count
-    and @found == @stopwatch.mark.found(@scans())
+  @is_sound() and @taken == @scans() and @found == @stopwatch.mark.found(@scans())
 }
 
 spec fn Rerun.is_part_of(self, before: Rerun) -> Bool {
@@ -126,58 +126,57 @@ spec fn find_only_children(trace: Trace, found: [Object], first: Int, size: Int)
 }
 
 proof fn starts_with_roots(mark: Mark, trace: Trace) {
-  require is_rerun(mark, trace)
+  require identical(mark.heap, trace.heap)
   claim trace.root_count <= trace.order.size and mark.found(0) == trace.order[..trace.root_count]
 
   ideal.found_in_order(Mark { heap: trace.heap }, 0)
 }
 
-proof fn scan_without_links(mark: Mark, trace: Trace, scans: Int, position: Int) {
-  require is_rerun(mark, trace), scans >= trace.root_count
+proof fn scan_without_links(mark: Mark, trace: Trace, sources: Sources, scans: Int, position: Int) {
+  require is_rerun(mark, trace, sources), sources.has_none(position, 1)
   require is_next(trace, mark.found(scans), scans, position, 1)
   claim mark.found(scans + 1) == with_all(mark.found(scans), trace.targets(position))
 
-  object = mark.found(scans)[scans]
-  starts_with_roots(mark, trace)
-  ideal.found_grows(mark, 0, scans)
-  ideal.found_is_distinct(mark, scans)
-  prove not mark.found(0).has(object)
+  scan_source(trace, sources.shortcuts, scans, position)
+  filter_none(sources.shortcuts, shortcut => shortcut.from == position)
 }
 
-proof fn scan_root(trace: Trace, shortcuts: [Shortcut], root: Int) {
+proof fn scan_source(trace: Trace, shortcuts: [Shortcut], scans: Int, position: Int) {
   spec mark = with_shortcuts(trace, shortcuts)
-  spec own = shortcuts.filter(shortcut => shortcut.from == root)
+  spec own = shortcuts.filter(shortcut => shortcut.from == position)
 
-  require 0 <= root < trace.order.size,
-    root < mark.found(root).size,
-    mark.found(root)[root] == trace.order[root]
+  require 0 <= position < trace.order.size,
+    0 <= scans < mark.found(scans).size,
+    mark.found(scans)[scans] == trace.order[position]
   require every shortcut in shortcuts { shortcut.from < trace.order.size }
 
-  claim mark.found(root + 1) == with_all(
-    with_all(mark.found(root), trace.targets(root)),
+  claim mark.found(scans + 1) == with_all(
+    with_all(mark.found(scans), trace.targets(position)),
     own.map(shortcut => shortcut.link(trace).to),
   )
 
-  links_of_root(trace, shortcuts, root)
+  links_from(trace, shortcuts, position)
   ideal.follow_both(
-    mark.found(root),
-    trace.targets(root),
+    mark.found(scans),
+    trace.targets(position),
     own.map(shortcut => shortcut.link(trace).to),
   )
 }
 
-proof fn links_of_root(trace: Trace, shortcuts: [Shortcut], root: Int) {
-  require 0 <= root < trace.order.size,
+proof fn links_from(trace: Trace, shortcuts: [Shortcut], source: Int) {
+  require 0 <= source < trace.order.size,
     every shortcut in shortcuts { shortcut.from < trace.order.size }
   decreases shortcuts.size
   claim shortcuts
       .map(shortcut => shortcut.link(trace))
-      .filter(link => link.from == trace.order[root])
+      .filter(link => link.from == trace.order[source])
       .map(link => link.to)
-    == shortcuts.filter(shortcut => shortcut.from == root).map(shortcut => shortcut.link(trace).to)
+    == shortcuts
+      .filter(shortcut => shortcut.from == source)
+      .map(shortcut => shortcut.link(trace).to)
 
   marking.order_is_distinct(trace)
-  if shortcuts.last() is some(last) { links_of_root(trace, shortcuts[..shortcuts.size - 1], root) }
+  if shortcuts.last() is some(last) { links_from(trace, shortcuts[..shortcuts.size - 1], source) }
 }
 
 proof fn children_have_parents(trace: Trace, found: [Object], first: Int, end: Int) {
@@ -288,9 +287,16 @@ proof fn follow_unmarked(trace: Trace, found: [Object], first: Int, end: Int) {
 }
 
 // The next `size` objects each discover all of their children, and nothing else.
-spec fn can_scan_together(mark: Mark, trace: Trace, scans: Int, first: Int, size: Int) -> Bool {
-  is_rerun(mark, trace)
-    and scans >= trace.root_count
+spec fn can_scan_together(
+  mark: Mark,
+  trace: Trace,
+  sources: Sources,
+  scans: Int,
+  first: Int,
+  size: Int,
+) -> Bool {
+  is_rerun(mark, trace, sources)
+    and sources.has_none(first, size)
     and is_next(trace, mark.found(scans), scans, first, size)
     and find_only_children(trace, mark.found(scans), first, size)
     and has_none_between(
@@ -304,6 +310,7 @@ spec fn can_scan_together(mark: Mark, trace: Trace, scans: Int, first: Int, size
 proof fn scan_some_together(
   mark: Mark,
   trace: Trace,
+  sources: Sources,
   scans: Int,
   first: Int,
   size: Int,
@@ -311,7 +318,7 @@ proof fn scan_some_together(
 ) {
   spec (start, end) = (trace.first_child(first), trace.first_child(first + count))
 
-  require can_scan_together(mark, trace, scans, first, size), 0 <= count <= size
+  require can_scan_together(mark, trace, sources, scans, first, size), 0 <= count <= size
   decreases count
 
   claim start <= end <= trace.order.size
@@ -320,11 +327,11 @@ proof fn scan_some_together(
   marking.children_in_order(trace, first, first + count)
   marking.children_in_order(trace, first + count, first + size)
   if count > 0 {
-    scan_some_together(mark, trace, scans, first, size, count - 1)
+    scan_some_together(mark, trace, sources, scans, first, size, count - 1)
     (position, found) = (first + count - 1, mark.found(scans + count - 1))
     middle = trace.first_child(position)
     marking.children_are_fresh(trace, position)
-    scan_without_links(mark, trace, scans + count - 1, position)
+    scan_without_links(mark, trace, sources, scans + count - 1, position)
     prove finds_only_children(trace, mark.found(scans), first, position)
     prove trace.between(start, end) == trace.between(start, middle) + trace.children(position)
     follow_children(trace, found, position)
@@ -332,10 +339,17 @@ proof fn scan_some_together(
   }
 }
 
-proof fn scan_all_together(mark: Mark, trace: Trace, scans: Int, first: Int, size: Int) {
+proof fn scan_all_together(
+  mark: Mark,
+  trace: Trace,
+  sources: Sources,
+  scans: Int,
+  first: Int,
+  size: Int,
+) {
   spec (start, end) = (trace.first_child(first), trace.first_child(first + size))
 
-  require can_scan_together(mark, trace, scans, first, size)
+  require can_scan_together(mark, trace, sources, scans, first, size)
 
   claim start <= end <= trace.order.size and scans + size <= mark.order().size
   claim mark.found(scans + size) == mark.found(scans) + trace.between(start, end)
@@ -344,11 +358,11 @@ proof fn scan_all_together(mark: Mark, trace: Trace, scans: Int, first: Int, siz
     mark.found(at).size == mark.found(scans).size + trace.first_child(first + at - scans) - start
       and start <= trace.first_child(first + at - scans) <= end
   } by {
-    scan_some_together(mark, trace, scans, first, size, at - scans)
+    scan_some_together(mark, trace, sources, scans, first, size, at - scans)
     marking.children_in_order(trace, first + at - scans, first + size)
   }
 
-  scan_some_together(mark, trace, scans, first, size, size)
+  scan_some_together(mark, trace, sources, scans, first, size, size)
   ideal.found_in_order(mark, scans)
 
   children_have_parents(trace, mark.found(scans), first, first + size)
@@ -389,6 +403,7 @@ proof fn follow_run(children: Span, trace: Trace, found: [Object], first: Int, e
 proof fn scan_upward(
   mark: Mark,
   trace: Trace,
+  sources: Sources,
   scans: Int,
   position: Int,
   crossing: Crossing,
@@ -398,8 +413,8 @@ proof fn scan_upward(
   spec (first, end) = (trace.first_child(position), trace.first_child(position + 1))
   spec (found, middle) = (mark.found(scans), first + crossing.children_before)
 
-  require is_rerun(mark, trace),
-    scans >= trace.root_count,
+  require is_rerun(mark, trace, sources),
+    sources.has_none(position, 1),
     is_next(trace, found, scans, position, 1)
   require crossing.is_all_of(trace, position), has_all_before(trace, found, trace.shallow_count)
   require crossing.target < position, not found.has(trace.order[crossing.target])
@@ -421,7 +436,7 @@ proof fn scan_upward(
 
   target = trace.order[crossing.target]
   marking.children_are_fresh(trace, position)
-  scan_without_links(mark, trace, scans, position)
+  scan_without_links(mark, trace, sources, scans, position)
   follow_crossing(trace, found, position, crossing)
   is_between(trace, first, middle)
   is_between(trace, middle, end)
