@@ -1,5 +1,6 @@
 // Consecutive objects, references and roots of a snapshot, with their addresses not yet looked up.
 // Readers make batches on any core, and a heap's builder joins them in order.
+import ./labels { Label, unlabeled }
 import ./packing { Addresses, Frame }
 
 // References that come before the first object belong to the last one of the batch before.
@@ -9,6 +10,7 @@ pub type Batch {
   starts: List<u32> = [],  // Where each object's references begin.
   references: List<u64> = [],
   soft_places: List<u32> = [],  // Which of the references are soft.
+  labels: List<u64> = [],       // The references' labels, as far as the last that has one.
   roots: List<u64> = [],
   root_places: List<u64> = [],  // How many references came before each root.
 }
@@ -43,6 +45,13 @@ pub fn Batch.add_soft_reference(edit self, address: u64) {
   @references.push(address)
 }
 
+// Labels the reference that's added next.
+pub inline fn Batch.label_next(edit self, label: Label) {
+  if label == unlabeled { return }
+  if @labels.size < @references.size { @labels.grow_to(@references.size, unlabeled) }
+  @labels.push(label)
+}
+
 pub fn Batch.add_root(edit self, address: u64) {
   @roots.push(address)
   @root_places.push(u64(@references.size))
@@ -61,6 +70,7 @@ pub data PackedBatch {
   low_halves: List<u32>,
   high_halves: List<u32>,
   soft_places: List<u32>,
+  labels: Addresses,
   roots: Roots,
 }
 
@@ -82,6 +92,7 @@ pub simd fn Batch.pack(take self) -> PackedBatch {
       @references.map(address => u32(frame.offset(address) >> 32))
     },
     soft_places: take @soft_places,
+    labels: Addresses.of(@labels),
     roots: Roots { addresses: Addresses.of(@roots), places: Addresses.of(@root_places) },
   }
 }

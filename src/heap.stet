@@ -4,6 +4,7 @@ import parallel
 import ./address_index { Duplicate, Group, Index, missing }
 import ./batch { Batch, PackedBatch, Roots }
 import ./bits
+import ./labels { Label, Labels, unlabeled }
 import ./names { NameTable, Names }
 import ./packing { Frame }
 
@@ -57,6 +58,10 @@ pub type Heap {
   // The two halves of each object's kind. The high ones stop after the last that isn't 0.
   kind_lows: List<u16> = [],
   kind_highs: List<u16> = [],
+
+  // A listing has no labels, since its fields are just numbered.
+  labels: Labels? = none,
+  field_names: Names = Names.new(),
 }
 
 // Returns all that an object refers to, in the order that a scan follows them.
@@ -158,14 +163,51 @@ pub fn Heap.class_count(self) -> Int { @class_names.count() }
 
 const longest_name = 1000  // In bytes.
 
-// This is the only way to get a name from a heap. A very long one is cut short.
+// This and `field_name` are the only ways to get a name from a heap. A very long one is cut short.
 pub fn Heap.class_name(self, class: Class) -> Text {
   // A report can repeat a name in every row, so it has to be short whatever the snapshot says.
   claim result.size < 4096
 
-  name = @class_names.at(class)
+  shortened(@class_names.at(class))
+}
+
+fn shortened(name: [u8]) -> Text {
+  claim result.size < 4096
+
   if name.size <= longest_name { return name.utf8_lossy() }
   name[..longest_name].trim_partial_char().utf8_lossy() + "..."
+}
+
+// A dump's object for the class A is called "class A". No name in a listing has a space.
+pub const class_prefix = "class "
+
+// Returns the name of the class that this kind's object stands for, if it's such an object.
+fn Heap.class_described(self, kind: Kind) -> [u8]? {
+  if @kinds[kind].class_object != missing { return none }
+  @class_names.at(@kinds[kind].class).strip_prefix(class_prefix)
+}
+
+// Returns the index in `references` of the first of an object's fields that leads to the target.
+pub fn Heap.field_to(self, object: Object, target: Object) -> Size? {
+  claim if result is some(index) { @references(object).get(index) == target }
+
+  for index, each in @references(object) {
+    if each == target and @is_field(object, index) { return index }
+  }
+
+  none
+}
+
+fn Heap.is_field(self, object: Object, index: Size) -> Bool {
+  if @labels is some(labels) { labels.at(@starts[object] + index) != unlabeled } else { true }
+}
+
+// Takes an index that `field_to` returned.
+pub fn Heap.field_name(self, object: Object, index: Size) -> Text {
+  labels = @labels else return "{@class_name(@class(object))}#{index + 1}"
+  name = shortened(@field_names.at(labels.at(@starts[object] + index) - 1))
+  if @class_described(@kind(object)) is some(class) { return "static {shortened(class)}.{name}" }
+  "{@class_name(@class(object))}.{name}"
 }
 
 pub fn Heap.address_text(self, object: Object) -> Text {
@@ -243,6 +285,7 @@ pub type Builder {
   heap: Heap = Heap {},
   roots: List<(Int, Roots)> = [],  // Each batch's, and how many references came before it.
   class_names: NameTable = NameTable.new(),
+  field_names: NameTable = NameTable.new(),
   class_addresses: List<(Kind, u64)> = [],
   soft_places: List<u32> = [],  // Indexes into `targets`.
 
@@ -257,6 +300,14 @@ pub type Builder {
 const most_pending = 1 << 14
 
 pub fn Builder.new() -> Builder { Builder {} }
+
+// In this one's heap, only the references that are given labels are fields.
+pub fn Builder.with_labels() -> Builder { Builder { heap: Heap { labels: Labels.new() } } }
+
+pub fn Builder.label_for(edit self, field_name: [u8]) -> Label {
+  number = @field_names.number(field_name) else fail Invalid.too_large
+  number + 1
+}
 
 // Classes are numbered from 0, in the order that their names first come.
 pub fn Builder.class_called(edit self, name: [u8]) -> Class {
@@ -282,12 +333,14 @@ pub fn Builder.add_object(edit self, address: u64, kind: Kind) {
 }
 
 // Adds a reference from the object that was added last.
-pub inline fn Builder.add_reference(edit self, address: u64) {
+pub inline fn Builder.add_reference(edit self, address: u64, label: Label = unlabeled) {
+  @pending.label_next(label)
   @pending.add_reference(address)
   @limit_pending()
 }
 
-pub fn Builder.add_soft_reference(edit self, address: u64) {
+pub fn Builder.add_soft_reference(edit self, address: u64, label: Label = unlabeled) {
+  @pending.label_next(label)
   @pending.add_soft_reference(address)
   @limit_pending()
 }
@@ -322,6 +375,7 @@ simd fn Builder.append(edit self, take batch: PackedBatch) {
   @heap.starts.extend(batch.starts)
   @heap.targets.extend(batch.low_halves)
   for place in batch.soft_places { @soft_places.push(offset + place) }
+  if edit @heap.labels is some(labels) { labels.add(first_reference, take batch.labels) }
 
   @heap.kind_lows.append(batch.kinds.map(kind => u16.wrap(kind)))
   if @heap.kinds.size > kind_low_count {
@@ -346,6 +400,7 @@ pub fn Builder.finish(take self, notation: Notation, dangling: Dangling = :refus
   var heap = take @heap, targets = heap.targets.take()
   heap.notation = notation
   heap.class_names = (take @class_names).into_names()
+  heap.field_names = (take @field_names).into_names()
   heap.starts.push(u32(targets.size))
   index = Index.new(heap.addresses) catch Duplicate(duplicate) {
     fail Invalid.defined_twice(notation.write(duplicate.address))

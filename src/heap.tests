@@ -103,3 +103,20 @@ test "a soft reference can be in a later batch than its holder" {
     == [false, true, false]
   expect heap.is_soft(1, most_pending) and not heap.is_soft(1, most_pending - 1)
 }
+
+test "labels stay with their references over several batches" {
+  var builder = Builder.with_labels()
+  kind = builder.new_kind("Node")
+  builder.add_object(0, kind)
+  for target in 0..3 * most_pending {
+    label = if target % 5 == 2 { builder.label_for("f{target}") } else { unlabeled }
+    builder.add_reference(u64(target), label)
+  }
+
+  for address in 1..3 * most_pending { builder.add_object(u64(address), kind) }
+  heap = builder.finish(:decimal)
+  for target in 0..3 * most_pending {
+    expect heap.is_field(0, target) == (target % 5 == 2)
+    if target % 5 == 2 { expect heap.field_name(0, target) == "Node.f{target}" }
+  }
+}

@@ -9,10 +9,11 @@
 import cores
 import io
 import ./batch { Batch, PackedBatch }
-import ./heap { Builder, Class, Heap, Invalid, Kind, Notation }
+import ./heap { Builder, Class, Heap, Invalid, Kind, Notation, class_prefix }
 import ./hprof_objects { Shapes, read_items, read_objects }
 import ./input { Input, read_part }
 import ./java_classes { Declaration, Field, Hierarchy, Layout, Primitive, Role }
+import ./labels { Label, unlabeled }
 
 const signature = "JAVA PROFILE 1.0."
 const reference_code = 2
@@ -42,10 +43,11 @@ pub fn is_next(edit input: io.Reader) -> Bool {
   input.buffered().starts_with(signature)
 }
 
-// It only uses other cores for at least `least_shared` bytes of segments in a row.
-pub fn read(take source: Input, least_shared: Int = 1 << 20) -> Heap {
+// It only uses other cores for at least `least_shared` bytes of segments in a row. Without
+// `keeps_fields` the heap has no fields, which saves some time and memory.
+pub fn read(take source: Input, least_shared: Int = 1 << 20, keeps_fields: Bool = false) -> Heap {
   Input { reader, file } = take source
-  var dump = Dump { input: reader }
+  var dump = Dump { input: reader, keeps_fields }
   dump.read_header()
 
   var has_heap = false, awaits_end = false, looked_to = 0
@@ -157,10 +159,12 @@ data ClassName { class: Class, own_kind: Kind, role: Role }
 
 type Dump {
   input: io.Reader,
+  keeps_fields: Bool,
   id_size: Int = 8,
-  builder: Builder = Builder.new(),
+  builder: Builder = Builder.with_labels(),
   strings: Map<u64, Text> = Map(),
   class_names: Map<u64, ClassName> = Map(),  // By the string's id.
+  labels: Map<u64, Label> = Map(),           // So are these.
   plain_kinds: Map<Class, Kind> = Map(),
   shapes: Shapes = Shapes.new(),
   classes: Hierarchy = Hierarchy.new(),
@@ -230,6 +234,7 @@ fn Dump.read_string(edit self, record_size: Int) {
     @need(size)
     @strings[id] = java_classes.decode(@input.buffered()[..size])
     _ = @class_names.swap_remove(id)
+    _ = @labels.swap_remove(id)
   }
 
   @skip(size)
@@ -251,12 +256,28 @@ fn Dump.class_name(edit self, id: u64) -> ClassName {
   text = java_classes.readable_name(@string(id))
   name = ClassName {
     class: @builder.class_called(text),
-    own_kind: @plain_kind("class {text}"),
+    own_kind: @plain_kind("{class_prefix}{text}"),
     role: java_classes.role_of(text),
   }
 
   @class_names[id] = name
   name
+}
+
+fn Dump.label(edit self, name_id: u64) -> Label {
+  if not @keeps_fields { return unlabeled }
+  if @labels.get(name_id) is some(known) { return known }
+
+  label = @builder.label_for(copy @string(name_id))
+  @labels[name_id] = label
+  label
+}
+
+// HotSpot writes some references of its own as if they were static fields, such as `<init_lock>`,
+// and hasn't always given their names.
+fn Dump.static_label(edit self, name_id: u64) -> Label {
+  is_field = @keeps_fields and @strings.get(name_id) is some(name) and not name.starts_with("<")
+  if is_field { @label(name_id) } else { unlabeled }
 }
 
 fn Dump.read_heap_record(edit self) {
@@ -294,23 +315,24 @@ fn Dump.read_class(edit self) {
   }
 
   for _ in 0..@count(2) {  // The static fields.
-    @skip(@id_size)
-    @read_value()
+    name_id = @id()
+    @read_value(@static_label(name_id))
   }
 
   var fields = List<Field>()
   for _ in 0..@count(2) {
     (name_id, code) = (@id(), @number(1))
-    fields.push(Field.new(@string(name_id), @size_of(code), code == reference_code))
+    label = @label(name_id)
+    fields.push(Field.new(@string(name_id), @size_of(code), code == reference_code, label))
   }
 
   if @classes.has(address) { fail Invalid.defined_twice(Notation.hex.write(address)) }
   @classes.declare(address, Declaration { role: name.role, superclass, fields })
 }
 
-fn Dump.read_value(edit self) {
+fn Dump.read_value(edit self, label: Label = unlabeled) {
   code = @number(1)
-  if code == reference_code { @read_reference() } else { @skip(@size_of(code)) }
+  if code == reference_code { @read_reference(label) } else { @skip(@size_of(code)) }
 }
 
 fn Dump.read_instance(edit self) {
@@ -326,13 +348,15 @@ fn Dump.read_instance(edit self) {
   if size != layout.size { fail @damaged(:wrong_size) }
   if @input.fill(size) < size { fail @damaged(:truncated) }
 
-  for offset in layout.offsets {
+  for index, offset in layout.offsets {
     target = big_endian(@input.buffered()[offset..offset + @id_size])
     if target == 0 { continue }
+
+    label = if @keeps_fields { layout.labels[index] } else { unlabeled }
     if offset == layout.soft_offset {
-      @builder.add_soft_reference(target)
+      @builder.add_soft_reference(target, label)
     } else {
-      @builder.add_reference(target)
+      @builder.add_reference(target, label)
     }
   }
 
@@ -368,9 +392,9 @@ fn Dump.add_object_of(edit self, address: u64, class_address: u64) {
 }
 
 // Reads an address, and unless it's null, adds it to the latest object's references.
-fn Dump.read_reference(edit self) -> ignorable u64 {
+fn Dump.read_reference(edit self, label: Label = unlabeled) -> ignorable u64 {
   address = @id()
-  if address != 0 { @builder.add_reference(address) }
+  if address != 0 { @builder.add_reference(address, label) }
   address
 }
 

@@ -7,9 +7,9 @@ import ./marking
 
 with Fs, Disk, FileInfo, FileControl = FakeDisk.new()
 
-fn read_bytes(bytes: [u8], least_shared: Int = 1) -> Heap {
+fn read_bytes(bytes: [u8], least_shared: Int = 1, keeps_fields: Bool = false) -> Heap {
   Fs.files["dump"] = copy bytes
-  read(Input.open("dump"), least_shared)
+  read(Input.open("dump"), least_shared, keeps_fields)
 }
 
 fn node(n: Int, address: Int, next: Int) -> List<u8> {
@@ -130,9 +130,9 @@ test "an id has 4 or 8 bytes" {
 }
 
 // Reads every record with the careful reader, as the command did before it was tuned.
-fn plain_read(bytes: [u8]) -> Heap {
+fn plain_read(bytes: [u8], keeps_fields: Bool) -> Heap {
   Fs.files["dump"] = copy bytes
-  var dump = Dump { input: io.reader("dump") }, has_heap = false, awaits_end = false
+  var dump = Dump { input: io.reader("dump"), keeps_fields }, has_heap = false, awaits_end = false
   dump.read_header()
   while dump.input.fill(1) > 0 {
     tag = dump.number(1)
@@ -179,10 +179,33 @@ fn written(heap: Heap) -> Text {
   text
 }
 
+// Returns the first field from each object to each of its targets, as in "0x10 A.next 0x20".
+fn fields_in(heap: Heap) -> List<Text> {
+  var fields = List<Text>()
+  for object in u32(0)..u32(heap.object_count) {
+    for index, target in heap.references(object) {
+      if heap.field_to(object, target) != index { continue }
+      name = heap.field_name(object, index)
+      fields.push("{heap.address_text(object)} {name} {heap.address_text(target)}")
+    }
+  }
+
+  fields
+}
+
 fn expect_plain_outcome(bytes: [u8]) {
-  expected = written(plain_read(bytes)) catch e { "{e}" }
+  expected = written(plain_read(bytes, keeps_fields: false)) catch e { "{e}" }
+  fields = fields_in(plain_read(bytes, keeps_fields: true)) catch _ { [] }
   for least_shared in [1, 1 << 20] {
     expect (written(read_bytes(bytes, least_shared)) catch e { "{e}" }) == expected
+
+    // Keeping the fields changes nothing else.
+    heap = read_bytes(bytes, least_shared, keeps_fields: true) catch e {
+      expect "{e}" == expected
+      continue
+    }
+
+    expect written(heap) == expected and fields_in(heap) == fields
   }
 }
 
@@ -317,7 +340,8 @@ fn more_classes(count: Int, superclass: fn(Int) -> Int, references: fn(Int) -> I
 fn read_cheaply(bytes: [u8]) -> Int {
   Fs.files["dump"] = copy bytes
   limits = tasks.Limits { memory: 30 * bytes.size + (1 << 20), cpu: :total(5s) }
-  tasks.isolated(limits: limits, () => read(Input.open("dump"), 1).object_count)
+  keeps_fields = each(false, true)
+  tasks.isolated(limits: limits, () => read(Input.open("dump"), 1, keeps_fields).object_count)
 }
 
 test "classes that inherit in one long line take little memory" {
@@ -450,4 +474,62 @@ test "just the referents of soft and finalizer references are soft" (seed: u32) 
     expect soft_targets(heap, Object(first + at))
       == if is_soft { ["0x{instance.fields[0].hex(1)}"] } else { [] }
   }
+}
+
+// Each field is the id of its name, and a static one has a value too. They're all references.
+fn class_with(class: Int, above: [Int; 2], statics: [(Int, Int)], fields: [Int]) -> List<u8> {
+  concat([
+    object(4, 0x20, class) + be(4, above[0]) + be(4, above[1]) + be(2, 0).repeat(11),
+    be(2, statics.size) + statics.flat_map(((name, to)) => be(4, name) + be(1, 2) + be(4, to)),
+    be(2, fields.size) + fields.flat_map(name => be(4, name) + be(1, 2)),
+  ])
+}
+
+fn instance_of(class: Int, address: Int, values: [Int]) -> List<u8> {
+  object(4, 0x21, address)
+    + be(4, class)
+    + be(4, 4 * values.size)
+    + values.flat_map(to => be(4, to))
+}
+
+test "a reference is named after the first field that holds it, if any does" {
+  names: List<Text> = [
+    "lib/Base", "app/Desk", "waiting", "unset", "history", "audit", "<init_lock>",
+  ]
+  var bytes = sample(4)
+  for index, name in names {
+    bytes.extend(record(0x01, concat([be(4, 11 + index), name])))
+  }
+
+  bytes.extend(class_name(4, 0x600, 11) + class_name(4, 0x700, 12))
+
+  // The loader is at 0x100, and no string has the id 99.
+  statics = [(14, 0), (17, 0x200), (99, 0x300), (17, 0x400), (16, 0x400), (15, 0x400), (13, 0x100)]
+  bytes.extend(record(0x1c, class_with(0x600, [0, 0x100], [], [13])))
+  bytes.extend(record(0x1c, class_with(0x700, [0x600, 0x100], statics, [14, 15])))
+  for address, values in [[0, 0x100, 0x200], [0, 0, 0x300], [0x100, 0x100, 0x700]] {
+    bytes.extend(record(0x1c, instance_of(0x700, 0x801 + address, values)))
+  }
+
+  bytes.extend(record(0x2c, []))
+  expect fields_in(read_bytes(bytes)) == []
+  expect fields_in(read_bytes(bytes, each(1, 1 << 20), keeps_fields: true)) == [
+    "0x10 static app.Node.field 0x400",
+    "0x100 app.Node.field 0x200",
+    "0x200 app.Node.field 0x500",
+    "0x700 static app.Desk.audit 0x400",
+    "0x700 static app.Desk.waiting 0x100",
+    "0x801 app.Desk.history 0x100",
+    "0x801 app.Desk.waiting 0x200",
+    "0x802 app.Desk.waiting 0x300",
+    "0x803 app.Desk.unset 0x100",
+    "0x803 app.Desk.waiting 0x700",
+  ]
+}
+
+test "a field with a very long name is cut short, and a later string doesn't rename it" {
+  names = new_names("A", "f".repeat(max_name_size))
+  late = class_name(4, 0x600, 2) + record(0x0c, class_with(0x600, [0, 0], [(3, 0x100)], []))
+  fields = fields_in(read_bytes(sample(4) + names + late, keeps_fields: true))
+  expect fields[2..] == ["0x200 app.Node.field 0x500", "0x600 static A.{"f".repeat(1000)}... 0x100"]
 }

@@ -3,6 +3,7 @@
 import ./batch { Batch }
 import ./heap { Kind }
 import ./java_classes { Layout, Primitive }
+import ./labels { Label }
 
 // What it takes to read the objects of the class at `address`. An empty slot has the address 0.
 data Shape {
@@ -24,6 +25,7 @@ pub type Shapes {
   slots: List<Shape> = List.filled(16, Shape {}),
   count: Int = 0,
   offsets: List<u32> = [],
+  labels: List<Label> = [],  // One for each offset, unless fields have no labels.
   primitive_arrays: [PrimitiveArray?; 16] = [none; 16],  // By the code of their items' type.
 }
 
@@ -58,6 +60,7 @@ pub fn Shapes.set_layout(edit self, address: u64, layout: Layout) {
   (shape.first_offset, shape.offset_count) = (u32(@offsets.size), u32(layout.offsets.size))
   shape.soft_offset = u32(layout.soft_offset else no_offset)
   for offset in layout.offsets { @offsets.push(u32(offset)) }
+  @labels.extend(layout.labels)
 }
 
 // Returns the slot that has this address, or else the empty one where it belongs.
@@ -101,10 +104,14 @@ inline fn read_with(bytes: [u8], id_size: Int, shapes: Shapes, edit batch: Batch
       if size != shape.instance_size or header_size + size > rest.size { break }
 
       batch.add_object(address, shape.kind)
-      for offset in shapes.offsets[
+      for index, offset in shapes.offsets[
         shape.first_offset..Int(shape.first_offset) + shape.offset_count
       ] {
         target = id_at(rest, header_size + offset, id_size)
+        if not shapes.labels.is_empty() and target != 0 {
+          batch.label_next(shapes.labels[shape.first_offset + index])
+        }
+
         if offset == shape.soft_offset and target != 0 {
           batch.add_soft_reference(target)
         } else {

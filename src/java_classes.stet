@@ -1,5 +1,6 @@
 // What a JVM's heap dump says about its classes: their names, and where an instance's references
 // are.
+import ./labels { Label, unlabeled }
 
 // The types of fields and of array items, with their codes in a dump and their letters in a class's
 // name. A reference's size is set by the dump.
@@ -72,18 +73,23 @@ pub table role_of(class_name: Str) -> Role {
 }
 
 // Any number of fields or classes can share a long name, so none of them keeps a copy.
-pub data Field { size: Int, is_reference: Bool, is_referent: Bool }
+pub data Field { size: Int, is_reference: Bool, is_referent: Bool, label: Label }
 
-pub fn Field.new(name: Str, size: Int, is_reference: Bool) -> Field {
-  Field { size, is_reference, is_referent: name == "referent" }
+pub fn Field.new(name: Str, size: Int, is_reference: Bool, label: Label = unlabeled) -> Field {
+  Field { size, is_reference, is_referent: name == "referent", label }
 }
 
 // A class has only its own fields. `superclass` is an address, or 0 if there's none.
 pub data Declaration { role: Role, superclass: u64, fields: List<Field> }
 
 // An instance's size in the dump, and the offsets of the references that a marker follows. One of
-// them may be a soft class's referent.
-pub data Layout { size: Int = 0, offsets: List<Int> = [], soft_offset: Int? = none }
+// them may be a soft class's referent. If the fields have labels, there's one for each offset.
+pub data Layout {
+  size: Int = 0,
+  offsets: List<Int> = [],
+  soft_offset: Int? = none,
+  labels: List<Label> = [],
+}
 
 // What a class adds up to, along with those above it. An instance has its own class's fields first,
 // and then its superclass's, so each class's are `size` bytes from the end in any subclass too.
@@ -153,6 +159,7 @@ pub fn Hierarchy.layout_of(self, class: u64) -> Layout? {
       is_referent = field.is_referent and declaration.role is :reference_base
       if field.is_reference and not (is_referent and whole.is_weak) {
         layout.offsets.push(offset)
+        if field.label != unlabeled { layout.labels.push(field.label) }
         if is_referent and whole.is_soft { layout.soft_offset = offset }
       }
 
