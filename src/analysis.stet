@@ -9,6 +9,7 @@ import ./forest
 import ./heap { Heap, Object }
 import ./ideal { Following, Mark }
 import ./marking { Trace }
+import ./mine { Mine }
 import ./owners { Owners }
 import ./paths { Paths }
 import ./report
@@ -20,8 +21,12 @@ import ./trials { Trial }
 const chains_listed = 10
 
 // `counts` has the numbers of workers to simulate, in ascending order.
-pub data Request { counts: List<Workers>, links: shortcuts.Budget, min_chain: chains.MinLength }
-  where counts.size > 0 and counts.is_sorted()
+pub data Request {
+  counts: List<Workers>,
+  links: shortcuts.Budget,
+  min_chain: chains.MinLength,
+  mine: Mine? = none,
+} where counts.size > 0 and counts.is_sorted()
 
 pub fn analyze(heap: Heap, request: Request) -> Text {
   spec plain = Mark { heap }

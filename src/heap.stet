@@ -154,7 +154,7 @@ pub inline fn Heap.prefetch_object(self, object: Object) {
   if @has_class_objects { @prefetch_kind(object) }
 }
 
-inline fn Heap.kind(self, object: Object) -> Kind {
+pub inline fn Heap.kind(self, object: Object) -> Kind {
   Kind(@kind_highs.get(object) else 0) * kind_low_count + @kind_lows[object]
 }
 
@@ -163,7 +163,7 @@ pub fn Heap.class_count(self) -> Int { @class_names.count() }
 
 const longest_name = 1000  // In bytes.
 
-// This and `field_name` are the only ways to get a name from a heap. A very long one is cut short.
+// This and `field_name` are the only ways to get a name for a report. A very long one is cut short.
 pub fn Heap.class_name(self, class: Class) -> Text {
   // A report can repeat a name in every row, so it has to be short whatever the snapshot says.
   claim result.size < 4096
@@ -185,6 +185,14 @@ pub const class_prefix = "class "
 fn Heap.class_described(self, kind: Kind) -> [u8]? {
   if @kinds[kind].class_object != missing { return none }
   @class_names.at(@kinds[kind].class).strip_prefix(class_prefix)
+}
+
+// Tests the whole name of each kind's class, or of the class that its object stands for.
+pub fn Heap.kinds_called(self, is_wanted: fn(Str) -> Bool) -> List<Bool> {
+  List.filled_by(@kinds.size, kind => {
+    name = @class_described(Kind(kind)) else @class_names.at(@kinds[kind].class)
+    is_wanted(name.utf8_lossy())
+  })
 }
 
 // Returns the index in `references` of the first of an object's fields that leads to the target.

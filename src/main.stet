@@ -8,6 +8,7 @@ import ./heap { Heap, Invalid }
 import ./hprof
 import ./input { Input }
 import ./listing
+import ./mine { Mine, Prefixes }
 import ./shortcuts
 import ./timing { Workers }
 
@@ -18,10 +19,14 @@ data Options {
   workers: WorkerCounts = WorkerCounts { counts: [1, 2, 4, 8, 16, 32] },  // how many to simulate
   links: shortcuts.Budget = 64,  // the most shortcuts to propose
   min_chain: chains.MinLength = 16,  // the fewest objects that count as a chain
+  mine: Prefixes?,  // tie the chains and shortcuts to the classes whose names begin with these
 }
 
 Options is cli.Cli {
-  snapshot as "SNAPSHOT", workers as "-w --workers N,N...", links as "-l --links"
+  snapshot as "SNAPSHOT",
+  workers as "-w --workers N,N...",
+  links as "-l --links",
+  mine as "--mine PREFIX,PREFIX..."
 }
 
 // In ascending order, with no repeats.
@@ -43,9 +48,14 @@ WorkerCounts is FromText {
   }
 }
 
-fn read_heap(snapshot: cli.FileOrDash) -> Heap {
+fn read_heap(snapshot: cli.FileOrDash, keeps_fields: Bool) -> Heap {
   var source = Input.open(snapshot.path())
-  heap = if hprof.is_next(edit source.reader) { hprof.read(source) } else { listing.read(source) }
+  heap = if hprof.is_next(edit source.reader) {
+    hprof.read(source, keeps_fields: keeps_fields)
+  } else {
+    listing.read(source)
+  }
+
   if heap.object_count == 0 { fail Invalid.no_objects }
   heap
 }
@@ -70,7 +80,7 @@ fn main() -> u8 {
   claim before io.write_stdout(bytes) { last analyze returned text and bytes == text.bytes }
 
   options = cli.read<Options>("markers") catch e { return cli.report(e) }
-  heap = read_heap(options.snapshot) catch e {
+  heap = read_heap(options.snapshot, keeps_fields: options.mine is not none) catch e {
     return match e {
       listing.BadLine(bad_line) => report_error(1, "{bad_line}")
       hprof.Damaged(damaged) => report_error(1, "{damaged}")
@@ -79,10 +89,16 @@ fn main() -> u8 {
     }
   }
 
+  mine = if options.mine is some(prefixes) { Mine.find(heap, prefixes) } else { none }
+  if options.mine is not none and mine is none {
+    return report_error(2, "no object is of a class that --mine names")
+  }
+
   output = analyze(heap, Request {
     counts: options.workers.counts,
     links: options.links,
     min_chain: options.min_chain,
+    mine,
   })
 
   io.write_stdout(output) catch e { return report_error(3, "the output is incomplete: {e}") }

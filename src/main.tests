@@ -517,3 +517,33 @@ test "the advice keeps nothing alive that the JVM could have dropped" (seed: u32
     for links in [1, 3, 16] { check_advice(random_java_heap(seed), links) }
   })
 }
+
+test "--mine has to name the class of some object" with scenarios {
+  refusal = CommandResult {
+    exit_code: 2,
+    stderr: "markers: no object is of a class that --mine names\n",
+  }
+
+  with_tool(() => {
+    expect run_command("- --mine acme.", input: "root 1\n1 com.acme.Desk 2\n2 acme.Call[]\n")
+      == refusal
+    expect run_command("- --mine acme.", input: "1 A") == refusal
+    expect run_command("pair -w 1,4 --mine Garb") == CommandResult { stdout: pair_report }
+    expect run_command("- --mine acme.", input: "").exit_code == 1
+    expect run_command("- --mine acme.", input: "1 A 2").exit_code == 1
+
+    // A class is an object too, even if it has no instances.
+    write_file("heap.hprof", JavaHeap {}.dump())
+    expect run_command("heap.hprof --mine java.lang.ref.Soft").exit_code == 0
+    expect run_command("heap.hprof --mine java/lang,class,int") == refusal
+  })
+}
+
+test "no prefix may be empty" with scenarios {
+  with_tool(() => {
+    for option in ["--mine acme.,", "--mine ,acme.", "--mine="] {
+      result = run_command("- {option}", input: "root 1\n1 acme.Desk\n")
+      expect result.exit_code == 2 and result.stdout == "" and result.stderr.contains("--mine")
+    }
+  })
+}
