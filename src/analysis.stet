@@ -8,6 +8,7 @@ import ./crossings { Crossings }
 import ./forest
 import ./heap { Heap, Object }
 import ./ideal { Following, Mark }
+import ./keepers { Keepers }
 import ./marking { Trace }
 import ./mine { Mine }
 import ./owners { Owners }
@@ -105,18 +106,18 @@ pub fn analyze(heap: Heap, request: Request) -> Text {
   (some(long_paths), some(crossings)) =
     (found_paths, found_crossings) else panic("both were just found")
   var owners = found_owners else panic("they were just found")
+  kept = request.mine.map(mine => Keepers.find(heap, trace, long_paths, mine, request.min_chain))
   counts = request.counts
-  (tried, (findings, (summary, timings))) = parallel.both_complete(
+  (tried, ((findings, totals), (summary, timings))) = parallel.both_complete(
     () => try_shortcuts(trace, crossings, long_paths, edit owners, request),
     () => parallel.both_complete(
-      () => chains.find(
-        heap,
-        trace,
-        long_paths,
-        counts[counts.size - 1],
-        request.min_chain,
-        chains_listed,
-      ),
+      () => {
+        blamed = chains.blame(heap, trace, long_paths, counts[counts.size - 1], request.min_chain)
+        (
+          chains.findings(heap, trace, long_paths, blamed, chains_listed),
+          if kept is some(found) { found.totals(blamed) } else { Map() },
+        )
+      },
       () => (report.summary(heap, trace), trace.timings(counts)),
     ),
   )
@@ -124,12 +125,14 @@ pub fn analyze(heap: Heap, request: Request) -> Text {
   unowned = findings.worst.filter(chain => not owners.has(chain.start))
   most = timings[timings.size - 1]
   recommended = trials.recommend(tried, most.ticks)
-  [
+  var sections: List<Text> = [
     summary,
     report.timings(timings),
     report.findings(heap, findings, unowned, most),
-    report.advice(heap, trace, timings, tried, recommended),
-  ].join("\n")
+  ]
+  if not totals.is_empty() { sections.push(report.fields(totals, most)) }
+  sections.push(report.advice(heap, trace, timings, tried, recommended))
+  sections.join("\n")
 }
 
 // Each shortcut is from a root. Whichever objects are roots, the same ones are reachable with them,

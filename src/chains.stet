@@ -33,23 +33,17 @@ pub data Findings {
   other_idle_ticks: F64,
 }
 
-// A chain isn't worth describing if the worst one causes this many times its idle ticks.
-const negligible = 1000.0
+// A chain or a field isn't worth describing if the worst one causes this many times its idle ticks.
+pub const negligible = 1000.0
 
-// Finds the chains that leave any of these workers idle, and describes up to `limit` of them.
-pub fn find(
+// Takes the chains that `blame` returned, and describes up to `limit` of them.
+pub fn findings(
   heap: Heap,
   trace: Trace,
   paths: Paths,
-  workers: Workers,
-  min_length: MinLength,
+  blamed: [(Shape, Stretch)],
   limit: Size,
 ) -> Findings {
-  require paths.min_length <= min_length
-
-  var blamed = blame(heap, trace, paths, workers, min_length)
-  blamed.sort_by(((_, stretch)) => (-stretch.idle_ticks, stretch.start))
-
   worst = blamed.first_items(limit)
     .filter(((_, stretch)) => stretch.idle_ticks * negligible >= blamed[0].1.idle_ticks)
   others = blamed[worst.size..]
@@ -61,13 +55,15 @@ pub fn find(
 }
 
 // A part of a path, which begins at the position `start`.
-data Stretch { start: u32, length: u32 = 0, idle_ticks: F64 = 0.0 }
+pub data Stretch { start: u32, length: u32 = 0, idle_ticks: F64 = 0.0 }
 
-// The chains that have caused some idle ticks.
-type Blamed { min_length: MinLength, chains: List<(Shape, Stretch)> = [] }
+// The chains that have caused some idle ticks, and with `keeps_all` the others too.
+type Blamed { min_length: MinLength, keeps_all: Bool = false, chains: List<(Shape, Stretch)> = [] }
 
 fn Blamed.add(edit self, shape: Shape, stretch: Stretch) {
-  if stretch.length >= @min_length and stretch.idle_ticks > 0.0 { @chains.push((shape, stretch)) }
+  if stretch.length >= @min_length and (stretch.idle_ticks > 0.0 or @keeps_all) {
+    @chains.push((shape, stretch))
+  }
 }
 
 // Follows one long path down, as the mark does.
@@ -136,16 +132,33 @@ fn Walker.end_run(edit self, edit blamed: Blamed) {
   @run = Stretch { start: @position }
 }
 
+// Returns all the chains on a path, from the top down, with no blame.
+pub fn on_path(
+  heap: Heap,
+  trace: Trace,
+  paths: Paths,
+  path: Path,
+  min_length: MinLength,
+) -> List<(Shape, Stretch)> {
+  var found = Blamed { min_length, keeps_all: true }
+  var walker = Walker.new(path, heap.class(trace.order[path.start]))
+  walker.walk_to(trace.order.size, heap, trace, paths, edit found)
+  take found.chains
+}
+
 const lookahead = 128
 
-// Replays the mark, and shares out each tick's idle workers.
-fn blame(
+// Replays the mark, and shares out each tick's idle workers. Returns the chains that leave any of
+// them idle, with the worst first.
+pub fn blame(
   heap: Heap,
   trace: Trace,
   paths: Paths,
   workers: Workers,
   min_length: MinLength,
 ) -> List<(Shape, Stretch)> {
+  require paths.min_length <= min_length
+
   var blamed = Blamed { min_length }, walkers = List<Walker>(), total_length = 0, started = 0
   trace.each_tick(workers, (start, end) => {
     if end - start == workers { return }
@@ -181,6 +194,7 @@ fn blame(
     walker.walk_to(trace.order.size, heap, trace, paths, edit blamed)
   }
 
+  blamed.chains.sort_by(((_, stretch)) => (-stretch.idle_ticks, stretch.start))
   take blamed.chains
 }
 

@@ -10,7 +10,8 @@ fn find_in(
   min_length: MinLength,
   limit: Size,
 ) -> Findings {
-  find(heap, trace, paths.find(trace, min_length), workers, min_length, limit)
+  long_paths = paths.find(trace, min_length)
+  findings(heap, trace, long_paths, blame(heap, trace, long_paths, workers, min_length), limit)
 }
 
 // Describes each chain of 5 objects or more, such as "linked_list 20 Node at 1 from 0, idle 60".
@@ -76,9 +77,9 @@ test "a list isn't hidden by the short lists that hang from it" {
 
   heap = sample.heap()
   trace = marking.trace(heap)
-  findings = find_in(heap, trace, 16, 5, 1)
-  expect findings.worst[0].idle_ticks > 0.9 * F64(trace.timings([16])[0].idle)
-  expect findings.other_count == 500
+  found = find_in(heap, trace, 16, 5, 1)
+  expect found.worst[0].idle_ticks > 0.9 * F64(trace.timings([16])[0].idle)
+  expect found.other_count == 500
 }
 
 test "a chain that's negligible beside the worst is only counted" {
@@ -86,18 +87,18 @@ test "a chain that's negligible beside the worst is only counted" {
   sample.add_list(none, "Short", 5)
   sample.add_list(none, "Long", 200)
   heap = sample.heap()
-  findings = find_in(heap, marking.trace(heap), 4, 5, 10)
-  expect findings.worst.map(chain => chain.length) == [200] and findings.other_count == 1
+  found = find_in(heap, marking.trace(heap), 4, 5, 10)
+  expect found.worst.map(chain => chain.length) == [200] and found.other_count == 1
 }
 
 test "no idle tick is blamed twice" (seed: u32, size: u8, min_length: u8) {
   heap = random_sample(seed, size).heap()
   trace = marking.trace(heap)
   for workers in [2, 5] {
-    findings = find_in(heap, trace, workers, 2 + Int(min_length) % 8, 3)
-    blamed = findings.worst.sum(chain => chain.idle_ticks) + findings.other_idle_ticks
+    found = find_in(heap, trace, workers, 2 + Int(min_length) % 8, 3)
+    blamed = found.worst.sum(chain => chain.idle_ticks) + found.other_idle_ticks
     expect blamed <= F64(trace.timings([workers])[0].idle) + 1e-6
-    for chain in findings.worst {
+    for chain in found.worst {
       expect chain.length <= trace.depth()
       expect (chain.shape is :linked_list) == (chain.classes.size == 1)
       expect if chain.holder is some(holder) {
@@ -113,14 +114,14 @@ test "the chains are the plain version's" (seed: u32, size: u8, workers: u8, min
   sample = any_sample(seed, size)
   heap = sample.heap()
   (most, least) = (1 + Int(workers) % 40, 2 + Int(min_length) % 24)
-  findings = find_in(heap, marking.trace(heap), most, least, 10)
+  found = find_in(heap, marking.trace(heap), most, least, 10)
   expected = plain.chains(sample, most, least)
 
-  listed = findings.worst.size
+  listed = found.worst.size
   expect listed == expected.first_items(10)
     .count(chain => { chain.idle_ticks * 1000.0 >= expected[0].idle_ticks })
 
-  expect expected[..listed] == findings.worst.map(chain => plain.Chain {
+  expect expected[..listed] == found.worst.map(chain => plain.Chain {
     is_list: chain.shape is :linked_list,
     length: chain.length,
     idle_ticks: chain.idle_ticks,
@@ -129,6 +130,6 @@ test "the chains are the plain version's" (seed: u32, size: u8, workers: u8, min
     classes: chain.classes.map(class => heap.class_name(class)),
   })
 
-  expect findings.other_count == expected.size - listed
-  expect findings.other_idle_ticks == expected[listed..].sum(chain => chain.idle_ticks)
+  expect found.other_count == expected.size - listed
+  expect found.other_idle_ticks == expected[listed..].sum(chain => chain.idle_ticks)
 }

@@ -15,7 +15,10 @@ pub table JavaClass | address: Int | superclass: Int | spelling: Str {
   cached            | 0x108        | 0x104           | "Cached"
 }
 
-// Each number is an address, or 0 for null. The static fields are Main's.
+pub fn JavaClass.readable(self) -> Text { @spelling.replace("/", ".") }
+
+// Each number is an address, or 0 for null. The static fields are Main's, and are called s0, s1 and
+// so on.
 pub data Instance { class: JavaClass, fields: [Int; 2] }
 
 pub data JavaHeap {
@@ -43,6 +46,22 @@ pub fn record(tag: Int, body: [u8]) -> List<u8> {
 // Each of the records for a class, an instance and an array starts this way. An id has `n` bytes.
 pub fn object(n: Int, tag: Int, address: Int) -> List<u8> { be(1, tag) + be(n, address) + be(4, 0) }
 
+// Each field is the id of its name, and a static one has a value too. They're all references.
+pub fn class_with(class: Int, above: [Int; 2], statics: [(Int, Int)], fields: [Int]) -> List<u8> {
+  concat([
+    object(4, 0x20, class) + be(4, above[0]) + be(4, above[1]) + be(2, 0).repeat(11),
+    be(2, statics.size) + statics.flat_map(((name, to)) => be(4, name) + be(1, 2) + be(4, to)),
+    be(2, fields.size) + fields.flat_map(name => be(4, name) + be(1, 2)),
+  ])
+}
+
+pub fn instance_of(class: Int, address: Int, values: [Int]) -> List<u8> {
+  object(4, 0x21, address)
+    + be(4, class)
+    + be(4, 4 * values.size)
+    + values.flat_map(to => be(4, to))
+}
+
 pub fn JavaHeap.dump(self) -> List<u8> {
   (referent, other) = (be(4, 1), be(4, 2))
   var names = record(0x01, concat([referent, "referent"])) + record(0x01, concat([other, "other"]))
@@ -55,7 +74,10 @@ pub fn JavaHeap.dump(self) -> List<u8> {
     statics = if class is :main { @statics[..] } else { [] }
     classes.extend(object(4, 0x20, class.address) + be(4, class.superclass) + be(2, 0).repeat(13))
     classes.extend(be(2, statics.size))
-    for value in statics { classes.extend(other + be(1, 2) + be(4, value)) }
+    for index, value in statics {
+      names.extend(record(0x01, concat([be(4, 0x1000 + index), "s{index}"])))
+      classes.extend(be(4, 0x1000 + index) + be(1, 2) + be(4, value))
+    }
 
     // A Node's first field is an ordinary one, whatever it's called.
     has_fields = class is :node | :reference
@@ -78,9 +100,14 @@ pub fn JavaHeap.dump(self) -> List<u8> {
 pub fn JavaHeap.sample(self, has_referents: Bool) -> Sample {
   size = 1 + (@instances.keys().max() else JavaClass.cached.address)
   var sample = Sample { roots: @roots, objects: List.filled(size, SampleObject { class: "" }) }
-  for class in JavaClass.all { sample.link(class.address, class.superclass) }
+  for class in JavaClass.all {
+    sample.objects[class.address].class = "class {class.readable()}"
+    sample.link(class.address, class.superclass)
+  }
+
   for value in @statics { sample.link(JavaClass.main.address, value) }
   for address, instance in @instances {
+    sample.objects[address].class = instance.class.readable()
     sample.link(address, instance.class.address)
     if instance.class is :node | :reference or (has_referents and instance.class is not :weak) {
       sample.link(address, instance.fields[0])
@@ -91,6 +118,18 @@ pub fn JavaHeap.sample(self, has_referents: Bool) -> Sample {
 
   for edit each_object in sample.objects { each_object.references.retain(target => target != 0) }
   sample
+}
+
+// Returns the first field that leads from one object to another, if it's of one of these classes.
+pub fn JavaHeap.field_between(self, from: Int, to: Int, mine: [JavaClass]) -> Text? {
+  if from == JavaClass.main.address and mine.has(:main) {
+    return "static Main.s{try @statics.find(to)}"
+  }
+
+  instance = try @instances.get(from)
+  if not mine.has(instance.class) or not instance.fields.has(to) { return none }
+  is_first = instance.fields[0] == to and instance.class is not :weak
+  "{instance.class.readable()}.{if is_first { "referent" } else { "other" }}"
 }
 
 // Returns lists that hang from roots and from one another, often through reference objects. Many

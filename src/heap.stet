@@ -196,11 +196,13 @@ pub fn Heap.kinds_called(self, is_wanted: fn(Str) -> Bool) -> List<Bool> {
 }
 
 // Returns the index in `references` of the first of an object's fields that leads to the target.
-pub fn Heap.field_to(self, object: Object, target: Object) -> Size? {
+// The search begins at the index `first`.
+pub fn Heap.field_to(self, object: Object, target: Object, first: Size = 0) -> Size? {
   claim if result is some(index) { @references(object).get(index) == target }
 
-  for index, each in @references(object) {
-    if each == target and @is_field(object, index) { return index }
+  targets = @references(object)
+  for index in first..targets.size {
+    if targets[index] == target and @is_field(object, index) { return index }
   }
 
   none

@@ -1,7 +1,7 @@
 import random
 import system { FakeDisk }
 import tasks
-import ./dumps { be, object, random_java_heap, record }
+import ./dumps { be, class_with, instance_of, object, random_java_heap, record }
 import ./heap { Object }
 import ./marking
 
@@ -474,22 +474,6 @@ test "just the referents of soft and finalizer references are soft" (seed: u32) 
     expect soft_targets(heap, Object(first + at))
       == if is_soft { ["0x{instance.fields[0].hex(1)}"] } else { [] }
   }
-}
-
-// Each field is the id of its name, and a static one has a value too. They're all references.
-fn class_with(class: Int, above: [Int; 2], statics: [(Int, Int)], fields: [Int]) -> List<u8> {
-  concat([
-    object(4, 0x20, class) + be(4, above[0]) + be(4, above[1]) + be(2, 0).repeat(11),
-    be(2, statics.size) + statics.flat_map(((name, to)) => be(4, name) + be(1, 2) + be(4, to)),
-    be(2, fields.size) + fields.flat_map(name => be(4, name) + be(1, 2)),
-  ])
-}
-
-fn instance_of(class: Int, address: Int, values: [Int]) -> List<u8> {
-  object(4, 0x21, address)
-    + be(4, class)
-    + be(4, 4 * values.size)
-    + values.flat_map(to => be(4, to))
 }
 
 test "a reference is named after the first field that holds it, if any does" {

@@ -83,9 +83,8 @@ pub data Chain {
 
 data Stretch { is_list: Bool = false, positions: List<Int> = [], idle_ticks: F64 = 0.0 }
 
-// Returns every chain that causes idle ticks, with the worst first.
-pub fn chains(sample: Sample, workers: Int, min_length: Int) -> List<Chain> {
-  nodes = forest_of(sample)
+// Returns every chain, with the worst first.
+fn stretches_of(sample: Sample, nodes: [Node], workers: Int, min_length: Int) -> List<Stretch> {
   classes = nodes.map(node => sample.objects[node.object].class)
   paths = long_paths(nodes, min_length)
   blamed = blame(nodes, paths, workers)
@@ -107,9 +106,16 @@ pub fn chains(sample: Sample, workers: Int, min_length: Int) -> List<Chain> {
     stretches.push(passage)
   }
 
-  stretches.retain(stretch => stretch.positions.size >= min_length and stretch.idle_ticks > 0.0)
-  stretches.sort_by(stretch => (-stretch.idle_ticks, stretch.positions[0]))
-  stretches.map(stretch => {
+  stretches.retain(stretch => stretch.positions.size >= min_length)
+  stretches.sorted_by(stretch => (-stretch.idle_ticks, stretch.positions[0]))
+}
+
+// Returns every chain that causes idle ticks, with the worst first.
+pub fn chains(sample: Sample, workers: Int, min_length: Int) -> List<Chain> {
+  nodes = forest_of(sample)
+  classes = nodes.map(node => sample.objects[node.object].class)
+  stretches = stretches_of(sample, nodes, workers, min_length)
+  stretches.filter(stretch => stretch.idle_ticks > 0.0).map(stretch => {
     var counts = Map<Text, Int>()
     for position in stretch.positions { counts.increment(classes[position]) }
     first = nodes[stretch.positions[0]]
@@ -121,6 +127,45 @@ pub fn chains(sample: Sample, workers: Int, min_length: Int) -> List<Chain> {
       holder: first.parent.map(parent => nodes[parent].object),
       classes: counts.entry_list().sorted_by(entry => -entry.value).map(entry => entry.key),
     }
+  })
+}
+
+// `way` has the objects from a root to the chain's last, and its keeper is one of those.
+pub data KeptChain {
+  objects: List<Int>,
+  idle_ticks: F64,
+  way: List<Int>,
+  keeper: Int? = none,
+  field: Text = "(not in your code)",
+}
+
+// Returns every chain, with the worst first. `field_between` names the first field of the user's
+// that leads from one object to another.
+pub fn kept_chains(
+  sample: Sample,
+  workers: Int,
+  min_length: Int,
+  field_between: fn(Int, Int) -> Text?,
+) -> List<KeptChain> {
+  nodes = forest_of(sample)
+  stretches_of(sample, nodes, workers, min_length).map(stretch => {
+    var way = List<Int>(), next = stretch.positions.last()
+    while next is some(position) {
+      way.insert(0, nodes[position].object)
+      next = nodes[position].parent
+    }
+
+    first = way.size - stretch.positions.size
+    var chain = KeptChain { objects: way[first..], idle_ticks: stretch.idle_ticks, way: copy way }
+    before = List.filled_by(first, step => step).reversed()
+    after = List.filled_by(way.size - 1 - first, step => first + step)
+    for step in before + after {
+      field = field_between(way[step], way[step + 1]) else continue
+      (chain.keeper, chain.field) = (way[step], field)
+      break
+    }
+
+    chain
   })
 }
 

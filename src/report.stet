@@ -1,7 +1,8 @@
 // Writes the sections of the report. Each is a few whole lines.
 import unicode { Align }
-import ./chains { Chain, Findings }
+import ./chains { Chain, Findings, negligible }
 import ./heap { Heap, Object }
+import ./keepers { Total }
 import ./marking { Trace }
 import ./timing { Timing }
 import ./trials { Trial }
@@ -71,6 +72,35 @@ pub fn findings(heap: Heap, found: Findings, unowned: [Chain], timing: Timing) -
   }
 
   text
+}
+
+const fields_listed = 10
+
+// `timing` is the mark that the totals are about. There has to be at least one of those.
+pub fn fields(totals: Map<Text, Total>, timing: Timing) -> Text {
+  all_idle = F64(timing.idle)
+  largest = totals.values().map(total => total.idle_ticks).max() else panic("there's a total")
+  var shown = totals.entry_list()
+    .filter(row => row.value.idle_ticks * negligible >= largest)
+    .sorted_by(row => (-printed_tenths(row.value.idle_ticks, all_idle), row.key[..]))
+  shown.truncate(fields_listed)
+  cells: List<List<Text>> = shown.map(row => [
+    percent(row.value.idle_ticks, all_idle),
+    row.value.chains.with_commas(),
+    row.value.objects.with_commas(),
+    row.key,
+  ])
+
+  text = "Where they are in your code:\n"
+    + table_of(["share", "chains", "objects", "field"], cells, text_columns: ["field"])
+  others = totals.filter_map((name, total) => {
+    if shown.any(row => row.key == name) { none } else { total.idle_ticks }
+  })
+
+  if others.is_empty() { return text }
+
+  share = percent(others.sum(), all_idle)
+  "{text}  and {counted(others.size, "more field")}, with {share} in all\n"
 }
 
 // `before` has the marks without shortcuts, with the most workers last.
@@ -152,3 +182,8 @@ fn counted(count: Int, noun: Str) -> Text {
 
 fn ratio(a: Int, b: Int) -> Text { "{(F64(a) / F64(b)).to_fixed(2)}x" }
 fn percent(part: F64, whole: F64) -> Text { "{(100.0 * part / whole).to_fixed(1)}%" }
+
+// Returns the tenths of a percent that `percent` shows.
+fn printed_tenths(part: F64, whole: F64) -> Int {
+  percent(part, whole).trim_suffix("%").replace(".", "").to_int() else panic("a share is a number")
+}

@@ -1,0 +1,135 @@
+// Ties each chain to one of the user's fields, on the way by which the mark gets to its last
+// object.
+//
+// That's the last such field before the chain's first object, or else the first one after. The
+// object that has the field is the chain's *keeper*.
+import ./chains { MinLength, Shape, Stretch }
+import ./heap { Heap }
+import ./marking { Trace }
+import ./mine { Mine }
+import ./paths { Path, Paths }
+
+// One of a keeper's references, by the keeper's position and an index into its `references`.
+pub data Field { keeper: u32, index: u32 }
+
+// How the mark gets to an object: by this field, and then by no other, in this many steps.
+data Way { field: Field, steps: u32 }
+
+// A chain that has a keeper, and begins at the position `start`.
+pub data Kept { start: u32, field: Field }
+
+pub type Keepers {
+  pub readonly heap: read Heap,
+  pub readonly trace: read Trace,
+  pub readonly kept: List<Kept>,  // In order of `start`.
+}
+
+// A search in progress. It goes down each listed path, and a side path comes after its trunk.
+type Search {
+  heap: read Heap,
+  trace: read Trace,
+  paths: read Paths,
+  mine: read Mine,
+  ways: List<Way?>,  // To the start of each listed path.
+  kept: List<Kept> = [],
+}
+
+pub fn Keepers.find(
+  heap: Heap,
+  trace: Trace,
+  paths: Paths,
+  mine: Mine,
+  min_length: MinLength,
+) -> Keepers {
+  require paths.min_length <= min_length
+
+  var search = Search { heap, trace, paths, mine, ways: List<Way?>.filled(paths.listed.size, none) }
+  for id, path in paths.listed {
+    if path.length < min_length { continue }
+    search.go_down(path, search.ways[id], chains.on_path(heap, trace, paths, path, min_length))
+  }
+
+  search.kept.sort_by_int(chain => chain.start)
+  Keepers { heap, trace, kept: take search.kept }
+}
+
+fn Search.go_down(edit self, path: Path, to_start: Way?, on_path: [(Shape, Stretch)]) {
+  var position = path.start, way = to_start, later = on_path
+
+  // The chain that has begun, while it still has no keeper, and the index at which it ends.
+  var start = path.start, end = 0
+  for index in 0..Int(path.length) {
+    if index > 0 {
+      next = @paths.next(position)
+      (way, position) = (@way_on(way, position, next, 0), next)
+    }
+
+    if later.first() is some((_, chain)) and chain.start == position {
+      (start, end, later) = (position, index + chain.length, later[1..])
+    }
+
+    if index < end and way is some(found) {
+      @kept.push(Kept { start, field: found.field })
+      end = 0
+    }
+
+    if @paths.has_listed_side(position) { @branch_off(position, way) }
+  }
+}
+
+// Finds the ways to the listed paths that branch off here.
+fn Search.branch_off(edit self, position: u32, way: Way?) {
+  object = @trace.order[position]
+  (first, end) = @paths.listed_sides(position)
+
+  // An object may have millions of them, but they're in the order of its references.
+  var passed: Size = 0
+  for side in first..end {
+    start = @paths.listed[side].start
+    if @trace.order[start] != @heap.class_object(object) {
+      passed += @heap.references(object)[passed..].find(@trace.order[start])
+        else panic("an object refers to its children")
+    }
+
+    @ways[side] = @way_on(way, position, start, passed)
+  }
+}
+
+// Returns the way to a child, given that to its parent. None of the parent's first `passed`
+// references leads to it.
+inline fn Search.way_on(self, way: Way?, parent: u32, child: u32, passed: Size) -> Way? {
+  object = @trace.order[parent]
+  if @mine.has(@heap, object)
+      and @heap.field_to(object, @trace.order[child], passed) is some(index) {
+    return Way { field: Field { keeper: parent, index: u32(index) }, steps: 1 }
+  }
+
+  way.map(above => Way { ..above, steps: above.steps + 1 })
+}
+
+pub fn Field.name(self, heap: Heap, trace: Trace) -> Text {
+  heap.field_name(trace.order[@keeper], @index)
+}
+
+// Returns the field of the chain that begins at this position.
+fn Keepers.field_of(self, start: u32) -> Field? {
+  chain = try @kept.get(@kept.partition_point(each => each.start < start))
+  if chain.start == start { chain.field } else { none }
+}
+
+// What the chains of one field's name come to.
+pub data Total { idle_ticks: F64 = 0.0, chains: Int = 0, objects: Int = 0 }
+
+// Adds up some chains by their fields' names.
+pub fn Keepers.totals(self, blamed: [(Shape, Stretch)]) -> Map<Text, Total> {
+  var totals = Map<Text, Total>()
+  for (_, chain) in blamed {
+    name = @field_of(chain.start).map(field => field.name(@heap, @trace)) else "(not in your code)"
+    edit total = totals.get_or_insert(name, Total {})
+    total.idle_ticks += chain.idle_ticks
+    total.chains += 1
+    total.objects += chain.length
+  }
+
+  totals
+}
