@@ -1,0 +1,89 @@
+// Finds what each of several objects keeps alive, in one sweep through the heap.
+//
+// Almost any object of a JVM's reaches most of the heap through its class, so a search for each one
+// would take too long. The sweep goes in the mark's order, so that it can load ahead.
+import ./address_index { missing }
+import ./bits
+import ./heap { Heap, Object }
+import ./ideal { Mark }
+import ./marking { Trace }
+
+// Has a bit for each of the holders that reaches an object by ordinary references.
+pub type Holders = u32
+
+pub const most_holders = 32
+
+// No object has the bit of a holder that doesn't keep it alive.
+pub spec fn are_held(held: [Holders], trace: Trace, holders: [u32]) -> Bool {
+  every object: Object { is_held(held.get(object) else 0, trace, holders, object) }
+}
+
+spec fn is_held(by: Holders, trace: Trace, holders: [u32], object: Object) -> Bool {
+  every k in 0..min(holders.size, most_holders) {
+    if has_bit(by, k) {
+      trace.order.get(holders[k]) is some(start)
+        and Mark { heap: trace.heap }.reaches_by([start], object, :ordinary_references)
+    }
+  }
+}
+
+type Sweep {
+  passed: List<u64>,
+  behind: Deque<Object> = Deque(),  // What has gained a holder since the sweep passed it.
+}
+
+const lookahead = 32
+
+// Takes the holders' positions, and returns the holders of each object.
+pub simd fn find(heap: Heap, trace: Trace, holders: [u32]) -> List<Holders> {
+  require holders.size <= most_holders
+  proved require identical(trace.heap, heap)
+  claim are_held(result, trace, holders)
+
+  order = trace.order[..]
+  var held = List.filled(heap.object_count, Holders(0))
+  for k, position in holders { held[order[position]] |= Holders(1) << k }
+
+  // What's behind waits until every holder has been passed, so that it's seldom scanned for each.
+  last_holder = holders.max() else 0
+  var sweep = Sweep { passed: bits.empty(held.size) }
+  for position, next in order {
+    if position + lookahead < order.size {
+      heap.prefetch_object(order[position + lookahead])
+      held.prefetch(order[position + lookahead])
+      heap.prefetch_references(order[position + lookahead / 2])
+    }
+
+    var object = next
+    loop {
+      sweep.scan(heap, object, edit held)
+      if position < last_holder { break }
+      object = sweep.behind.pop_front() else break
+    }
+  }
+
+  held
+}
+
+inline fn Sweep.scan(edit self, heap: Heap, object: Object, edit held: [Holders]) {
+  bits.add(edit @passed, object)
+  by = held[object]
+  if by == 0 { return }
+
+  class_object = heap.class_object(object)
+  if class_object != missing { @pass_on(by, class_object, edit held) }
+  for index, target in heap.references(object) {
+    if not heap.is_soft(object, index) { @pass_on(by, target, edit held) }
+  }
+}
+
+inline fn Sweep.pass_on(edit self, by: Holders, target: Object, edit held: [Holders]) {
+  if (by & ~held[target]) == 0 { return }
+  held[target] |= by
+
+  // It's only queued once, however many holders it gains before its turn.
+  if bits.has(@passed, target) {
+    @passed[target / 64] ^= u64(1) << (target % 64)
+    @behind.push_back(target)
+  }
+}
