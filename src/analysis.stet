@@ -109,7 +109,7 @@ pub fn analyze(heap: Heap, request: Request) -> Text {
   kept = request.mine.map(mine => Keepers.find(heap, trace, long_paths, mine, request.min_chain))
   counts = request.counts
   (tried, ((findings, totals), (summary, timings))) = parallel.both_complete(
-    () => try_shortcuts(trace, crossings, long_paths, edit owners, request),
+    () => try_shortcuts(trace, crossings, long_paths, edit owners, kept, request),
     () => parallel.both_complete(
       () => {
         blamed = chains.blame(heap, trace, long_paths, counts[counts.size - 1], request.min_chain)
@@ -156,6 +156,7 @@ fn try_shortcuts(
   crossings: Crossings,
   long_paths: Paths,
   edit owners: Owners,
+  kept: Keepers?,
   request: Request,
 ) -> List<Trial> {
   proved require identical(crossings.lookup.trace, trace) and identical(long_paths.trace, trace)
@@ -176,6 +177,7 @@ fn try_shortcuts(
     most_workers,
     request.links,
     request.min_chain,
+    kept,
   )
 
   prove every set in sets { keeps_reachable(trace, set) } by {

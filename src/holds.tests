@@ -4,7 +4,6 @@ import ./dumps { random_java_heap }
 import ./hprof
 import ./input { Input }
 import ./model
-import ./samples { Sample }
 
 test "each holder has just what the plain version reaches from it" (seed: u32)
     with Fs, Disk, FileInfo, FileControl = FakeDisk.new() {

@@ -15,12 +15,14 @@ pub data Field { keeper: u32, index: u32 }
 // How the mark gets to an object: by this field, and then by no other, in this many steps.
 data Way { field: Field, steps: u32 }
 
-// A chain that has a keeper, and begins at the position `start`.
-pub data Kept { start: u32, field: Field }
+// A chain that has a keeper, and runs from the position `start` to `last`. Its last `count` objects
+// are further along the way than the keeper. The `first` of those is `steps` from it.
+pub data Kept { start: u32, last: u32, field: Field, first: u32, count: u32, steps: u32 }
 
 pub type Keepers {
   pub readonly heap: read Heap,
   pub readonly trace: read Trace,
+  pub readonly paths: read Paths,
   pub readonly kept: List<Kept>,  // In order of `start`.
 }
 
@@ -50,14 +52,14 @@ pub fn Keepers.find(
   }
 
   search.kept.sort_by_int(chain => chain.start)
-  Keepers { heap, trace, kept: take search.kept }
+  Keepers { heap, trace, paths, kept: take search.kept }
 }
 
 fn Search.go_down(edit self, path: Path, to_start: Way?, on_path: [(Shape, Stretch)]) {
   var position = path.start, way = to_start, later = on_path
 
-  // The chain that has begun, while it still has no keeper, and the index at which it ends.
-  var start = path.start, end = 0
+  // The latest chain to begin, and the index at which it ends.
+  var start = path.start, end = 0, kept: Kept? = none
   for index in 0..Int(path.length) {
     if index > 0 {
       next = @paths.next(position)
@@ -68,9 +70,12 @@ fn Search.go_down(edit self, path: Path, to_start: Way?, on_path: [(Shape, Stret
       (start, end, later) = (position, index + chain.length, later[1..])
     }
 
-    if index < end and way is some(found) {
-      @kept.push(Kept { start, field: found.field })
-      end = 0
+    if index < end and kept is none and way is some(Way { field, steps }) {
+      kept = Kept { start, last: position, field, first: position, count: u32(end - index), steps }
+    }
+
+    if index + 1 == end and kept.take() is some(chain) {
+      @kept.push(Kept { ..chain, last: position })
     }
 
     if @paths.has_listed_side(position) { @branch_off(position, way) }
@@ -105,6 +110,15 @@ inline fn Search.way_on(self, way: Way?, parent: u32, child: u32, passed: Size) 
   }
 
   way.map(above => Way { ..above, steps: above.steps + 1 })
+}
+
+// Calls `visit` for each of a chain's objects from `first` on, with its number and its position.
+pub inline fn Keepers.each_object(self, chain: Kept, visit: fn(u32, u32)) {
+  var position = chain.first
+  for number in 0..chain.count {
+    if number > 0 { position = @paths.next(position) }
+    visit(number, position)
+  }
 }
 
 pub fn Field.name(self, heap: Heap, trace: Trace) -> Text {

@@ -731,6 +731,136 @@ test "a dump's fields go by their names" with scenarios {
   })
 }
 
+const queue_report = """
+  The heap has 86 objects and 85 references, with 86 reachable from 1 root.
+  Its depth is 55, so no number of workers can mark it more than 1.56x as fast as one.
+
+  Marking it as it is:
+    workers  ticks  busy  idle  speedup  in use
+          1     86    86     0    1.00x  100.0%
+          4     55    86   134    1.56x   39.1%
+
+  Chains responsible for the 134 idle ticks of 4 workers:
+    share  shape        length  made of    starts at  held by
+    49.3%  linked list      22  jdk.Node   100        3 jdk.Queue
+    29.0%  linked list      30  jdk.Left   200        121 jdk.Node
+    15.8%  linked list      30  jdk.Right  300        121 jdk.Node
+
+  Where they are in your code:
+    share  chains  objects  field
+    94.0%       3       82  acme.Desk#2
+
+  Shortcut sets tried with 4 workers:
+    links  ticks   gain
+        1     33  1.67x
+
+  Recommended: 1 shortcut.
+    steps bridged  from         to            field
+               23  2 acme.Desk  121 jdk.Node  acme.Desk#2
+
+  Predicted gains with the recommended shortcuts:
+    workers  ticks before  ticks after  busy  idle   gain
+          1            86           86    86     0  1.00x
+          4            55           33    86    46  1.67x
+
+  """
+
+test "a link starts at its chain's keeper, and names the field" with scenarios {
+  input = "root 1\n1 jdk.Loader 2\n2 acme.Desk 9 3\n3 jdk.Queue 100\n9 jdk.String\n"
+    + list_lines("jdk.Node", 100, 121).replace("121 jdk.Node", "121 jdk.Node 200 300")
+    + list_lines("jdk.Left", 200, 229)
+    + list_lines("jdk.Right", 300, 329)
+  with_tool(() => {
+    expect run_command("- -w 1,4 -l 1 --mine acme.", input: input)
+      == CommandResult { stdout: queue_report }
+  })
+}
+
+const unkept_report = """
+  The heap has 43 objects and 41 references, with 43 reachable from 2 roots.
+  Its depth is 42, so no number of workers can mark it more than 1.02x as fast as one.
+
+  Marking it as it is:
+    workers  ticks  busy  idle  speedup  in use
+          4     42    43   125    1.02x   25.6%
+
+  Chains responsible for the 125 idle ticks of 4 workers:
+    share  shape        length  made of        starts at  held by
+    96.0%  linked list      40  jdk.Finalizer  100        1 jdk.Finalizers
+
+  Where they are in your code:
+    share  chains  objects  field
+    96.0%       1       40  (not in your code)
+
+  No shortcuts are recommended: no set was found that makes the heap shallower.
+
+  """
+
+test "a chain with no keeper gets no links" with scenarios {
+  input = "root 1 2\n1 jdk.Finalizers 100\n2 acme.Desk\n3 acme.Call\n"
+    + list_lines("jdk.Finalizer", 100, 139).replace("139 jdk.Finalizer", "139 jdk.Finalizer 3")
+  with_tool(() => {
+    expect run_command("- -w 4 -l 4 --mine acme.", input: input)
+      == CommandResult { stdout: unkept_report }
+  })
+}
+
+const cache_report = """
+  The heap has 45 objects and 83 references, with 45 reachable from 1 root.
+  Its depth is 42, so no number of workers can mark it more than 1.07x as fast as one.
+
+  Marking it as it is:
+    workers  ticks  busy  idle  speedup  in use
+          4     42    45   123    1.07x   26.8%
+
+  Chains responsible for the 123 idle ticks of 4 workers:
+    share  shape        length  made of         starts at  held by
+    95.1%  linked list      40  java.util.Node  0x1001     0x201 java.lang.ref.SoftReference
+    The chain at 0x1001 is held only by a soft or finalizer reference.
+
+  Where they are in your code:
+    share  chains  objects  field
+    95.1%       1       40  static com.acme.Registry.cache
+
+  No shortcuts are recommended: no set was found that makes the heap shallower.
+
+  """
+
+test "nor does one that its keeper only holds softly" with scenarios {
+  names: List<Str> = [
+    "com/acme/Registry", "java/util/Node", "java/lang/ref/Reference", "java/lang/ref/SoftReference",
+    "next", "referent", "cache",
+  ]
+  records = concat([
+    class_with(0x101, [0, 0], [(7, 0x201)], []),
+    class_with(0x102, [0, 0], [], [5]),
+    class_with(0x103, [0, 0], [], [6]),
+    class_with(0x104, [0x103, 0], [], []),
+    instance_of(0x104, 0x201, [0x1001]) + node_records(0x1001, 40),
+  ])
+
+  with_tool(() => {
+    write_file("heap.hprof", dump_of(names, 4, records))
+    expect run_command("heap.hprof -w 4 -l 4 --mine com.acme.")
+      == CommandResult { stdout: cache_report }
+  })
+}
+
+test "any number of keepers can each hold a list both softly and otherwise" with scenarios {
+  var heap = JavaHeap {}
+  for head in 0x1000..0x1000 + 40 * 64 by 64 {
+    heap.statics.push(head)
+    heap.add(head, :cached, head + 4, head + 1)
+    heap.add_list(head + 1, 3, then: head + 4)
+    heap.add_list(head + 4, 60)
+  }
+
+  with_tool(() => {
+    links = links_in(report_on(heap, "-w 1000 -l 40 --mine Cached"))
+    expect links.map(link => link.0) == heap.statics
+  })
+}
+
 // Returns the lines of the table of fields, with one space between words.
 fn expected_rows(chains: [KeptChain], all_idle: Int) -> List<Text> {
   rows = chains
@@ -774,6 +904,48 @@ fn check_fields(report: Str, without: Str, chains: [KeptChain]) {
     == expected_rows(chains, all_idle)
 }
 
+// Returns the two ends of each recommended link.
+fn links_in(report: Str) -> List<(Int, Int)> {
+  table_under(report, "Recommended").map(row => {
+    if addresses(row) is [from, to] { (from, to) } else { (number(row[1]), number(row[3])) }
+  })
+}
+
+// Returns the chain that a link to this target would belong to, if there may be such a link.
+fn chain_allowing(target: Int, chains: [KeptChain], ordinary: Sample) -> KeptChain? {
+  chain = try chains.first_where(each => each.objects.has(target))
+  keeper = try chain.keeper
+  is_further = (try chain.way.find(keeper)) < (try chain.way.find(target))
+  if is_further and kept_by(ordinary, [keeper]).has(target) { chain } else { none }
+}
+
+// Checks the links of a report with --mine in the same way. `ordinary` lacks the soft references.
+fn check_links(report: Str, without: Str, chains: [KeptChain], marked: Sample, ordinary: Sample) {
+  workers = number(table_under(report, "Marking")[0][0])
+  var linked = copy marked
+  for at, (from, to) in links_in(report) {
+    chain = chain_allowing(to, chains, ordinary) else panic("the link isn't allowed")
+    row = table_under(report, "Recommended")[at]
+    expect chain.keeper == from and row.join(" ").ends_with(" {chain.field}")
+    expect chain.way.get((chain.way.find(from) else 0) + number(row[0])) == to
+      and number(row[0]) > 1
+    linked.link(from, to)
+  }
+
+  run = model.simulate_mark(linked, workers)
+  for row in table_under(report, "Predicted") {
+    expect row[2..5].map(number) == [run.ticks, run.busy, run.idle]
+  }
+
+  var moved = copy marked
+  for (_, to) in links_in(without) {
+    keeper = chain_allowing(to, chains, ordinary)?.keeper else return
+    moved.link(keeper, to)
+  }
+
+  expect 100 * run.ticks <= 101 * model.simulate_mark(moved, workers).ticks
+}
+
 // Returns a sample in which some objects are of the classes that begin "my.".
 fn sample_of_mine(seed: u32, size: u8) -> Sample {
   var rng = random.new(seed), sample = any_sample(seed, size)
@@ -790,8 +962,11 @@ fn sample_of_mine(seed: u32, size: u8) -> Sample {
   sample
 }
 
-test "a listing's fields are the plain version's" (seed: u32, size: u8, workers: u8)
-    with scenarios {
+test "a listing's fields and links agree with the plain version's" (
+  seed: u32,
+  size: u8,
+  workers: u8,
+) with scenarios {
   sample = sample_of_mine(seed, size)
   (most, least) = (1 + Int(workers) % 40, [2, 3, 8, 20][Int(seed) / 3 % 4])
   chains = plain.kept_chains(sample, most, least, (from, to) => {
@@ -802,12 +977,16 @@ test "a listing's fields are the plain version's" (seed: u32, size: u8, workers:
 
   with_tool(() => {
     write_file("heap", listing_of(sample))
-    options = "heap -w {most} --min-chain {least} -l {1 + Int(size) % 9}"
-    check_fields(run_command("{options} --mine my.").stdout, run_command(options).stdout, chains)
+    links = 1 + Int(size) % 9
+    options = "heap -w {most} --min-chain {least} -l {links}"
+    (report, without) = (run_command("{options} --mine my.").stdout, run_command(options).stdout)
+    check_fields(report, without, chains)
+    check_links(report, without, chains, sample, sample)
+    expect links_in(report).size <= links
   })
 }
 
-test "a dump's fields are the plain version's" (seed: u32) with scenarios {
+test "a dump's fields and links agree with the plain version's" (seed: u32) with scenarios {
   var rng = random.new(seed)
   heap = random_java_heap(seed)
   mine: List<JavaClass> =
@@ -817,6 +996,8 @@ test "a dump's fields are the plain version's" (seed: u32) with scenarios {
   with_tool(() => {
     options = "-w 6 --min-chain 3 -l {[1, 3, 16][rng.below(3)]}"
     report = report_on(heap, "{options} --mine {mine.map(class => class.readable()).join(",")}")
-    check_fields(report, report_on(heap, options), chains)
+    without = report_on(heap, options)
+    check_fields(report, without, chains)
+    check_links(report, without, chains, marked, heap.sample(has_referents: false))
   })
 }

@@ -74,6 +74,15 @@ pub simd fn Owners.new(heap: Heap, trace: Trace) -> Owners {
   Owners { heap, trace, doubtful }
 }
 
+// Unless an object is doubtful, all those on the way to it keep it alive.
+pub inline fn Owners.is_doubtful(self, position: u32) -> Bool {
+  claim result or every from: u32 {
+    if leads_to(@trace, from, position) { owns(@trace, from, position) }
+  }
+
+  bits.has(@doubtful, position)
+}
+
 // Returns whether the object at this position has an owner.
 pub inline fn Owners.has(edit self, position: u32) -> Bool {
   claim identical(@trace, old @trace)

@@ -133,14 +133,21 @@ fn trial_table(before: Timing, tried: [Trial]) -> Text {
 }
 
 fn links(heap: Heap, trace: Trace, trial: Trial) -> Text {
-  cells: List<List<Text>> = trial.shortcuts.map(shortcut => [
-    shortcut.steps.with_commas(),
-    object_text(heap, trace.order[shortcut.from]),
-    object_text(heap, trace.order[shortcut.to]),
-  ])
+  cells = trial.shortcuts.map(shortcut => {
+    (from, to) = (trace.order[shortcut.from], trace.order[shortcut.to])
+    var row: List<Text> = [
+      shortcut.steps.with_commas(),
+      object_text(heap, from),
+      object_text(heap, to),
+    ]
+    if shortcut.field is some(index) { row.push(heap.field_name(from, index)) }
+    row
+  })
 
+  var headings: List<Text> = ["steps bridged", "from", "to"]
+  if trial.shortcuts.any(shortcut => shortcut.field is not none) { headings.push("field") }
   "Recommended: {counted(cells.size, "shortcut")}.\n"
-    + table_of(["steps bridged", "from", "to"], cells, text_columns: ["from", "to"])
+    + table_of(headings, cells, text_columns: ["from", "to", "field"])
 }
 
 fn gains(before: [Timing], after: [Timing]) -> Text {

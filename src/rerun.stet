@@ -20,8 +20,9 @@ import ./timing { Stopwatch, Timing, Workers, are_discovered, are_timings }
 import ./windows
 
 // An extra reference, which is followed after its *source's* own. Its ends are positions. `steps`
-// is how many references the mark would otherwise follow to get to its target.
-pub data Shortcut { from: u32, to: u32, steps: Int }
+// is how many references the mark would otherwise follow to get to its target. If the source is a
+// keeper, `field` is the index of the first of those among its references.
+pub data Shortcut { from: u32, to: u32, steps: Int, field: u32? = none }
 
 // The ideal mark of the trace's heap, with these shortcuts added to it.
 pub spec fn with_shortcuts(trace: Trace, shortcuts: [Shortcut]) -> Mark {

@@ -8,9 +8,12 @@
 // The planner doesn't see a mark spread sideways. So where a passage is several objects wide, it's
 // asked again with just one strand to cover, and the reruns decide between the two answers.
 //
-// Each shortcut starts at a root that owns its target, so it can't keep anything else alive.
+// Each shortcut starts at a root that owns its target, so it can't keep anything else alive. If the
+// chains have keepers, it starts instead at its chain's, which has to own the target too.
 import ./chains { MinLength }
 import ./crossings { Crossings }
+import ./keeper_links { KeeperLinks }
+import ./keepers { Keepers }
 import ./marking { Trace }
 import ./owners { Owners }
 import ./paths { Paths }
@@ -34,6 +37,7 @@ pub fn propose(
   workers: Workers,
   budget: Budget,
   min_length: MinLength,
+  keepers: Keepers? = none,
 ) -> List<List<Shortcut>> {
   require paths.min_length <= min_length
   proved require identical(paths.trace, trace) and identical(owners.trace, trace)
@@ -61,7 +65,10 @@ pub fn propose(
     for set in planned { sets.push_unique(set) }
   }
 
-  owners.make_harmless(sets).sorted_by(set => set.size)
+  found = keepers else return owners.make_harmless(sets).sorted_by(set => set.size)
+  var links = KeeperLinks.new(found, owners)
+  links.check(sets)
+  links.start_at_keepers(sets).sorted_by(set => set.size)
 }
 
 spec fn are_planned(sets: [List<Shortcut>], trace: Trace, budget: Budget) -> Bool {

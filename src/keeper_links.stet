@@ -1,0 +1,110 @@
+// Starts shortcuts at the keepers of the chains that they lead into.
+//
+// A keeper has to keep its targets alive already. It does unless they're doubtful, and a chain that
+// has doubtful objects is only checked if a shortcut is wanted in it.
+import ./bits
+import ./holds { most_holders }
+import ./keepers { Keepers }
+import ./owners { Owners }
+import ./rerun { Shortcut }
+
+// An object of a chain, by the chain's index in `Keepers.kept` and its own number from `first` on.
+data Spot { chain: u32, number: u32 }
+
+// The objects of a chain whose numbers are from `first` up to `end`.
+data Run { first: u32, end: u32 }
+
+pub type KeeperLinks {
+  keepers: read Keepers,
+  owners: read Owners,
+  checked: Map<u32, List<Run>> = Map(),  // What the keeper of each such chain keeps alive.
+}
+
+pub fn KeeperLinks.new(keepers: Keepers, owners: Owners) -> KeeperLinks {
+  KeeperLinks { keepers, owners }
+}
+
+// Returns where each target is, unless it's in no chain or isn't beyond its chain's keeper.
+fn KeeperLinks.locate(self, sets: [List<Shortcut>]) -> Map<u32, Spot> {
+  var targets = bits.empty(@keepers.trace.order.size), spots = Map<u32, Spot>()
+  for shortcut in sets.flatten() { bits.add(edit targets, shortcut.to) }
+  for id, chain in @keepers.kept {
+    @keepers.each_object(chain, (number, position) => {
+      if bits.has(targets, position) { spots[position] = Spot { chain: u32(id), number } }
+    })
+  }
+
+  spots
+}
+
+fn KeeperLinks.needs_check(self, id: u32) -> Bool {
+  @owners.is_doubtful(@keepers.kept[id].last) and not @checked.has(id)
+}
+
+// Checks the chains that these sets lead into.
+pub fn KeeperLinks.check(edit self, sets: [List<Shortcut>]) {
+  keepers = @keepers
+  if not keepers.kept.any(chain => @owners.is_doubtful(chain.last)) { return }
+
+  var wanted = Set<u32>()
+  for _, spot in @locate(sets) {
+    if @needs_check(spot.chain) { wanted.add(keepers.kept[spot.chain].field.keeper) }
+  }
+
+  // Keepers that are close together in the mark are quicker to check together.
+  for holders in wanted.keys().sorted().chunks(most_holders) { @check_keepers(holders) }
+}
+
+fn KeeperLinks.check_keepers(edit self, holders: [u32]) {
+  keepers = @keepers
+  held = holds.find(keepers.heap, keepers.trace, holders)
+  for id, chain in keepers.kept {
+    holder = holders.find(chain.field.keeper) else continue
+    var runs = List<Run>()
+    keepers.each_object(chain, (number, position) => {
+      if ((held[keepers.trace.order[position]] >> holder) & 1) == 0 { return }
+      if edit runs.last() is some(run) and run.end == number {
+        run.end += 1
+      } else {
+        runs.push(Run { first: number, end: number + 1 })
+      }
+    })
+
+    @checked[u32(id)] = runs
+  }
+}
+
+// Takes sets whose targets' chains have been checked, and starts each shortcut at its keeper. A set
+// is left out if any of its shortcuts isn't then allowed.
+pub fn KeeperLinks.start_at_keepers(self, sets: [List<Shortcut>]) -> List<List<Shortcut>> {
+  spots = @locate(sets)
+  var started = List<List<Shortcut>>()
+  for set in sets {
+    if @from_keepers(set, spots) is some(allowed) and not allowed.is_empty() {
+      started.push_unique(allowed)
+    }
+  }
+
+  started
+}
+
+fn KeeperLinks.from_keepers(self, set: [Shortcut], spots: Map<u32, Spot>) -> List<Shortcut>? {
+  var started = List<Shortcut>()
+  for Shortcut { to, .. } in set {
+    spot = try spots.get(to)
+    if @owners.is_doubtful(to) and not @is_held(spot) { return none }
+
+    // A shortcut that's no shorter than the keeper's own field would change nothing.
+    chain = @keepers.kept[spot.chain]
+    steps = Int(chain.steps) + spot.number
+    if steps > 1 {
+      started.push(Shortcut { from: chain.field.keeper, to, steps, field: chain.field.index })
+    }
+  }
+
+  started
+}
+
+fn KeeperLinks.is_held(self, spot: Spot) -> Bool {
+  @checked.get(spot.chain) is some(runs) and runs.any(run => run.first <= spot.number < run.end)
+}
