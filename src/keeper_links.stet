@@ -6,6 +6,7 @@ import ./bits
 import ./holds { most_holders }
 import ./keepers { Keepers }
 import ./owners { Owners }
+import ./planner { Opening }
 import ./rerun { Shortcut }
 
 // An object of a chain, by the chain's index in `Keepers.kept` and its own number from `first` on.
@@ -41,10 +42,34 @@ fn KeeperLinks.needs_check(self, id: u32) -> Bool {
   @owners.is_doubtful(@keepers.kept[id].last) and not @checked.has(id)
 }
 
-// Checks the chains that these sets lead into.
-pub fn KeeperLinks.check(edit self, sets: [List<Shortcut>]) {
+// Returns where shortcuts may lead. That's only in a chain that needs a check if it's `hopeful`.
+pub fn KeeperLinks.openings(self, hopeful: Bool) -> List<Opening> {
+  var openings = List<Opening>()
+  for id, chain in @keepers.kept {
+    if @needs_check(u32(id)) and not hopeful { continue }
+
+    whole = [Run { first: 0, end: chain.count }]
+    for run in if @checked.get(u32(id)) is some(runs) { runs[..] } else { whole[..] } {
+      // The keeper's own field is as good as a shortcut to the same object.
+      first = max(run.first, u32(chain.steps == 1))
+      if first == run.end { continue }
+      openings.push(Opening {
+        path: chain.path,
+        first: chain.index + first,
+        end: chain.index + run.end,
+        delay: chain.field.level,
+      })
+    }
+  }
+
+  openings
+}
+
+// Checks the chains that these sets lead into. Returns whether their keepers keep all of them
+// alive.
+pub fn KeeperLinks.check(edit self, sets: [List<Shortcut>]) -> Bool {
   keepers = @keepers
-  if not keepers.kept.any(chain => @owners.is_doubtful(chain.last)) { return }
+  if not keepers.kept.any(chain => @owners.is_doubtful(chain.last)) { return true }
 
   var wanted = Set<u32>()
   for _, spot in @locate(sets) {
@@ -53,6 +78,7 @@ pub fn KeeperLinks.check(edit self, sets: [List<Shortcut>]) {
 
   // Keepers that are close together in the mark are quicker to check together.
   for holders in wanted.keys().sorted().chunks(most_holders) { @check_keepers(holders) }
+  @checked.all((id, runs) => runs == [Run { first: 0, end: keepers.kept[id].count }])
 }
 
 fn KeeperLinks.check_keepers(edit self, holders: [u32]) {

@@ -7,17 +7,29 @@ import ./chains { MinLength, Shape, Stretch }
 import ./heap { Heap }
 import ./marking { Trace }
 import ./mine { Mine }
-import ./paths { Path, Paths }
+import ./paths { Paths }
 
 // One of a keeper's references, by the keeper's position and an index into its `references`.
-pub data Field { keeper: u32, index: u32 }
+// `level` is the keeper's least.
+pub data Field { keeper: u32, index: u32, level: u32 }
 
-// How the mark gets to an object: by this field, and then by no other, in this many steps.
-data Way { field: Field, steps: u32 }
+// How the mark gets to an object: by this field, and then by no other, in this many steps. Its
+// *least level* is the one that it would be in if every chain had all the links that it may have.
+data Way { field: Field? = none, steps: u32 = 0, least_level: u32 = 0 }
 
 // A chain that has a keeper, and runs from the position `start` to `last`. Its last `count` objects
-// are further along the way than the keeper. The `first` of those is `steps` from it.
-pub data Kept { start: u32, last: u32, field: Field, first: u32, count: u32, steps: u32 }
+// are further along the way than the keeper. The `first` of those is `steps` from it, and is at
+// `index` along the listed path numbered `path`.
+pub data Kept {
+  start: u32,
+  last: u32,
+  field: Field,
+  first: u32,
+  count: u32,
+  steps: u32,
+  path: u32,
+  index: u32,
+}
 
 pub type Keepers {
   pub readonly heap: read Heap,
@@ -32,7 +44,7 @@ type Search {
   trace: read Trace,
   paths: read Paths,
   mine: read Mine,
-  ways: List<Way?>,  // To the start of each listed path.
+  ways: List<Way>,  // To the start of each listed path.
   kept: List<Kept> = [],
 }
 
@@ -45,18 +57,19 @@ pub fn Keepers.find(
 ) -> Keepers {
   require paths.min_length <= min_length
 
-  var search = Search { heap, trace, paths, mine, ways: List<Way?>.filled(paths.listed.size, none) }
+  var search = Search { heap, trace, paths, mine, ways: List.filled(paths.listed.size, Way {}) }
   for id, path in paths.listed {
     if path.length < min_length { continue }
-    search.go_down(path, search.ways[id], chains.on_path(heap, trace, paths, path, min_length))
+    search.go_down(id, chains.on_path(heap, trace, paths, path, min_length))
   }
 
   search.kept.sort_by_int(chain => chain.start)
   Keepers { heap, trace, paths, kept: take search.kept }
 }
 
-fn Search.go_down(edit self, path: Path, to_start: Way?, on_path: [(Shape, Stretch)]) {
-  var position = path.start, way = to_start, later = on_path
+fn Search.go_down(edit self, id: Size, on_path: [(Shape, Stretch)]) {
+  path = @paths.listed[id]
+  var position = path.start, way = copy @ways[id], later = on_path
 
   // The latest chain to begin, and the index at which it ends.
   var start = path.start, end = 0, kept: Kept? = none
@@ -70,8 +83,21 @@ fn Search.go_down(edit self, path: Path, to_start: Way?, on_path: [(Shape, Stret
       (start, end, later) = (position, index + chain.length, later[1..])
     }
 
-    if index < end and kept is none and way is some(Way { field, steps }) {
-      kept = Kept { start, last: position, field, first: position, count: u32(end - index), steps }
+    if index < end and kept is none and way.field is some(field) {
+      kept = Kept {
+        start,
+        last: position,
+        field,
+        first: position,
+        count: u32(end - index),
+        steps: way.steps,
+        path: u32(id),
+        index: u32(index),
+      }
+    }
+
+    if kept is some(chain) {
+      way.least_level = min(way.least_level, chain.field.level + 1)
     }
 
     if index + 1 == end and kept.take() is some(chain) {
@@ -83,7 +109,7 @@ fn Search.go_down(edit self, path: Path, to_start: Way?, on_path: [(Shape, Stret
 }
 
 // Finds the ways to the listed paths that branch off here.
-fn Search.branch_off(edit self, position: u32, way: Way?) {
+fn Search.branch_off(edit self, position: u32, way: Way) {
   object = @trace.order[position]
   (first, end) = @paths.listed_sides(position)
 
@@ -102,14 +128,15 @@ fn Search.branch_off(edit self, position: u32, way: Way?) {
 
 // Returns the way to a child, given that to its parent. None of the parent's first `passed`
 // references leads to it.
-inline fn Search.way_on(self, way: Way?, parent: u32, child: u32, passed: Size) -> Way? {
+inline fn Search.way_on(self, way: Way, parent: u32, child: u32, passed: Size) -> Way {
   object = @trace.order[parent]
   if @mine.has(@heap, object)
       and @heap.field_to(object, @trace.order[child], passed) is some(index) {
-    return Way { field: Field { keeper: parent, index: u32(index) }, steps: 1 }
+    field = Field { keeper: parent, index: u32(index), level: way.least_level }
+    return Way { field, steps: 1, least_level: way.least_level + 1 }
   }
 
-  way.map(above => Way { ..above, steps: above.steps + 1 })
+  Way { ..way, steps: way.steps + 1, least_level: way.least_level + 1 }
 }
 
 // Calls `visit` for each of a chain's objects from `first` on, with its number and its position.

@@ -861,6 +861,51 @@ test "any number of keepers can each hold a list both softly and otherwise" with
   })
 }
 
+fn ticks_with_mine(sample: Sample, links: Int) -> Int {
+  ticks_after(run_command("- -w 64 -l {links} --mine Desk", input: listing_of(sample)).stdout)
+}
+
+test "a chain with no keeper doesn't take another's links" with scenarios {
+  var sample = Sample {}
+  sample.add_list(sample.add(none, "Desk"), "Call", 1000)
+  sample.add_list(sample.add(none, "Cleaner"), "Entry", 250)
+  with_tool(() => { expect ticks_with_mine(sample, each(4, 64)) == 251 })
+}
+
+test "nor does one that its keeper only holds softly take them" with scenarios {
+  var heap = list_behind(:soft)
+  heap.add_list(0x3001, 200)
+  heap.statics.push(0x3001)
+  with_tool(() => {
+    expect ticks_after(report_on(heap, "-w 16 -l {each(4, 64)} --mine Main")) == 42
+  })
+}
+
+test "the links go to a keeper that the mark comes to late" with scenarios {
+  var sample = Sample {}
+  sample.add_list(sample.add(sample.add_list(none, "Entry", 1000), "Desk"), "Call", 500)
+  for _ in 0..6 { sample.add_list(sample.add(none, "Desk"), "Call", 900) }
+
+  // No link can get to that keeper any sooner, and the other lists end before it's reached.
+  with_tool(() => { expect ticks_with_mine(sample, 4) == 1000 + 1 + 100 })
+}
+
+test "a keeper at the end of a chain is itself linked to" with scenarios {
+  var sample = Sample {}
+  sample.add_list(sample.add_list(sample.add(none, "Desk"), "Desk.Page", 500), "Call", 500)
+  with_tool(() => { expect ticks_with_mine(sample, 1) == 1 + 1 + 500 })
+}
+
+test "the objects between chains take no links, and don't hold them up" with scenarios {
+  var sample = Sample {}
+  var last = sample.add(none, "Desk")
+  for _ in 0..64 {
+    last = sample.add_list(sample.add_list(last, "Call", 16), "Gap", 15)
+  }
+
+  with_tool(() => { expect ticks_with_mine(sample, 15) <= 1 + 64 * 31 / 16 + 15 })
+}
+
 // Returns the lines of the table of fields, with one space between words.
 fn expected_rows(chains: [KeptChain], all_idle: Int) -> List<Text> {
   rows = chains

@@ -33,16 +33,22 @@ data Junction { index: u32, first: u32, end: u32 }
 // What's known about a listed path, apart from its blocks.
 data Route { junctions: List<Junction>, root: u32, level: u32 = 0 }
 
-// The objects from `first` up to `end` along a listed path.
-data Stretch { path: u32, first: u32, end: u32 }
+// Targets may be from `first` up to `end` along a listed path. A shortcut to one is followed
+// `delay` levels later than a root's would be, so its target can cover that many fewer.
+pub data Opening { path: u32, first: u32, end: u32, delay: u32 = 0 }
 
 pub type Planner {
   pub readonly paths: read Paths,
   blocks: List<Block>,
-  pub readonly longest_first: List<u32>,  // The paths to cover, as indexes into `paths.listed`.
-  barred: List<Stretch> = [],             // Where no target may be, in order.
+  openings: List<Opening>? = none,  // In order. Until there's a list, a target may be anywhere.
+  least_reach: Int = 0,
+
+  // These are indexes into `paths.listed`. A path's delay counts as part of its length.
+  pub readonly longest_first: List<u32>,
+  left_out: List<u32> = [],
 
   // These are indexed like `paths.listed`.
+  delays: List<u32> = [],  // The longest on or below each path. It's empty if there are none.
   first_blocks: List<Int>,
   routes: List<Route>,
 }
@@ -194,44 +200,79 @@ pub fn Planner.block_start(self, id: u32, block: Int) -> u32 {
   @blocks[@first_blocks[id] + block].position
 }
 
-// From now on, these listed paths get no targets, and count as covered.
+// From now on, just these listed paths get no targets, and count as covered.
 pub fn Planner.leave_out(edit self, ids: [u32]) {
   claim identical(@paths, old @paths)
 
-  @longest_first.retain(id => not ids.has(id))
+  @left_out = copy ids
 }
 
 // From now on, targets are only at the positions that are allowed. One that can't be where it's
-// needed goes at the nearest such position above.
-pub fn Planner.allow_only(edit self, is_allowed: fn(u32) -> Bool) {
+// needed goes at the nearest such position above. Returns the most objects in a row that aren't.
+pub fn Planner.allow_only(edit self, is_allowed: fn(u32) -> Bool) -> Int {
   claim identical(@paths, old @paths)
 
-  @barred.clear()
+  var openings = List<Opening>(), longest_barred = 0
   for id, path in @paths.listed {
-    var position = path.start, first = u32(0)
+    var position = path.start, barred = 0
     for end in 1..=path.length {
       if end > 1 { position = @paths.next(position) }
-      if is_allowed(position) {
-        first = end
-      } else if first + 1 == end {
-        @barred.push(Stretch { path: u32(id), first, end })
+      if not is_allowed(position) {
+        barred += 1
+        longest_barred = max(longest_barred, barred)
+      } else if end == 1 or replace(edit barred, 0) > 0 {
+        openings.push(Opening { path: u32(id), first: end - 1, end })
       } else {
-        @barred[@barred.size - 1].end = end
+        openings[openings.size - 1].end = end
       }
     }
   }
+
+  @openings = openings
+  longest_barred
 }
 
-// Returns the most objects in a row that can't be targets.
-pub fn Planner.longest_barred(self) -> Int {
-  @barred.map(stretch => Int(stretch.end - stretch.first)).max() else 0
+// Like `allow_only`, but the targets are in these openings, which may have delays. However late
+// it's followed, no target covers fewer levels than `least_reach`.
+pub fn Planner.open_only(edit self, take openings: List<Opening>, least_reach: Int) {
+  claim identical(@paths, old @paths)
+
+  var delays = List.filled(@routes.size, u32(0))
+  for opening in openings {
+    delays[opening.path] = max(delays[opening.path], opening.delay)
+  }
+
+  // That keeps each path longer than its side paths.
+  for id, route in reverse @routes {
+    for junction in route.junctions {
+      for side in junction.first..junction.end { delays[id] = max(delays[id], delays[side]) }
+    }
+  }
+
+  @longest_first.sort_by_int(id => -Int(@paths.listed[id].length) - delays[id])
+  openings.sort_by(opening => (opening.path, opening.first))
+  (@openings, @delays, @least_reach) = (openings, delays, least_reach)
 }
 
-// Returns how many objects in a row can't be targets, from this one up.
-fn Planner.barred_from(self, id: u32, index: Int) -> Int {
-  after = @barred.partition_point(stretch => (stretch.path, Int(stretch.first)) <= (id, index))
-  stretch = @barred[..after].last() else return 0
-  if stretch.path == id and index < stretch.end { index + 1 - stretch.first } else { 0 }
+pub fn Planner.longest_delay(self) -> Int { @delays.max() else 0 }
+
+// Returns whether a path is too short to need any target, on it or below it.
+fn Planner.is_short(self, id: u32, span: Int) -> Bool {
+  Int(@paths.listed[id].length) + (@delays.get(id) else 0) < span
+}
+
+// How many levels a target can cover, at each of some objects in a row from `first` down.
+data Reach { levels: Int, first: Int }
+
+// Returns the reach around an object. Where no target may be, it's more than any could need.
+fn Planner.reach_at(self, id: u32, index: Int, span: Int) -> Reach {
+  openings = @openings else return Reach { levels: span, first: 0 }
+  after = openings.partition_point(each => (each.path, Int(each.first)) <= (id, index))
+  barred = Reach { levels: Int.max_value(), first: 0 }
+  opening = openings[..after].last() else return barred
+  if opening.path != id { return barred }
+  if index >= opening.end { return Reach { ..barred, first: opening.end } }
+  Reach { levels: max(span - opening.delay, @least_reach), first: opening.first }
 }
 
 // Returns whether a span takes no more than this many links.
@@ -307,9 +348,10 @@ fn Planner.targets(self, span: Int, links: Size) -> List<Target>? {
   }
 
   // A side path is shorter than the path that it branches off, so it's done first.
-  long_count = @longest_first.partition_point(id => @paths.listed[id].length >= span)
+  long_count = @longest_first.partition_point(id => not @is_short(id, span))
   var plan = Plan { span, links, shortfalls: List.filled(@routes.size, 0) }
   for id in reverse @longest_first[..long_count] {
+    if @left_out.has(id) { continue }
     plan.shortfalls[id] = @climb(id, edit plan) catch OverBudget(_) { return none }
   }
 
@@ -331,7 +373,8 @@ fn Planner.climb(self, id: u32, edit plan: Plan) -> Shortfall {
   var index = Int(@paths.listed[id].length) - 1, shortfall: Shortfall = 1
   while index > top {
     below_junction = junctions.last().map(junction => Int(junction.index) + 1) else 0
-    jump = min(index - max(top, below_junction), @uneventful_steps(id, index, shortfall, plan.span))
+    reach = @reach_at(id, index - 1, plan.span)
+    jump = min(index - max(top, below_junction), @uneventful_steps(id, index, shortfall, reach))
     if jump > 0 {
       (index, shortfall) = (index - jump, shortfall + jump)
       continue
@@ -347,13 +390,13 @@ fn Planner.climb(self, id: u32, edit plan: Plan) -> Shortfall {
     index -= 1
     shortfall = if levels.covered >= levels.needed {
       1 - levels.covered
-    } else if levels.needed < plan.span or @barred_from(id, index) > 0 {
+    } else if levels.needed < reach.levels {
       levels.needed
     } else {
       // A target any higher up would be too far from the deepest object below.
       if plan.targets.size == plan.links { fail OverBudget {} }
       plan.targets.push(Target { path: id, index: u32(index) })
-      1 - plan.span
+      1 - reach.levels
     }
   }
 
@@ -362,9 +405,11 @@ fn Planner.climb(self, id: u32, edit plan: Plan) -> Shortfall {
 
 // Returns for how many steps up from `index` the shortfall is sure to just rise by one, as long as
 // no side path is a listed one.
-fn Planner.uneventful_steps(self, id: u32, index: Int, shortfall: Shortfall, span: Int) -> Int {
-  if shortfall >= span { return @barred_from(id, index - 1) }
-  if shortfall >= @paths.min_length { return span - 1 - shortfall }
+fn Planner.uneventful_steps(self, id: u32, index: Int, shortfall: Shortfall, reach: Reach) -> Int {
+  if shortfall >= @paths.min_length {
+    return min(reach.levels - 1 - shortfall, index - reach.first)
+  }
+
   if index % block_size != 0 { return 0 }
   min(-shortfall - @paths.min_length, Int(@blocks[@first_blocks[id] + index / block_size].back_run))
 }
@@ -372,7 +417,7 @@ fn Planner.uneventful_steps(self, id: u32, index: Int, shortfall: Shortfall, spa
 fn Planner.add_sides(self, junction: Junction, plan: Plan, edit levels: Levels) {
   for side in junction.first..junction.end {
     length = Int(@paths.listed[side].length)
-    shortfall = if length < plan.span { length } else { plan.shortfalls[side] }
+    shortfall = if @is_short(side, plan.span) { length } else { plan.shortfalls[side] }
     levels.add_child(shortfall, @blocks[@first_blocks[side]].steps[0])
   }
 }

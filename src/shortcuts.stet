@@ -9,7 +9,8 @@
 // asked again with just one strand to cover, and the reruns decide between the two answers.
 //
 // Each shortcut starts at a root that owns its target, so it can't keep anything else alive. If the
-// chains have keepers, it starts instead at its chain's, which has to own the target too.
+// chains have keepers, it starts instead at its chain's, which has to own the target too. Then
+// the planner is asked once more, with just the places where that may be so.
 import ./chains { MinLength }
 import ./crossings { Crossings }
 import ./keeper_links { KeeperLinks }
@@ -50,16 +51,19 @@ pub fn propose(
   if budget == 0 or widest_span(paths) <= min_length { return [] }
 
   var planner = Planner.new(trace, crossings, paths)
-  var sets = List<List<Shortcut>>(), rounds: List<List<u32>> = [[]]
+  var sets = List<List<Shortcut>>(), rounds: List<List<u32>> = [[]], least_span: Int = min_length
   rounds.push_unique(strands.followers(planner, crossings, workers))
   for left_out in rounds {
     invariant are_planned(sets, trace, budget)
 
     planner.leave_out(left_out)
-    var planned = plan_sets(trace, planner, budget, min_length)
+    var planned = plan_sets(trace, planner, budget, least_span)
     if not planned.all(set => set.all(shortcut => owners.has(shortcut.to))) {
-      planner.allow_only(position => owners.has(position))
-      planned.append(plan_sets(trace, planner, budget, min_length))
+      // The heap stays as deep as what no link may enter. A span that's a little longer spares a
+      // link to just above that, which would gain under 1%.
+      barred = planner.allow_only(position => owners.has(position))
+      least_span = max(min_length, barred + barred / 128 + 1)
+      planned.append(plan_sets(trace, planner, budget, least_span))
     }
 
     for set in planned { sets.push_unique(set) }
@@ -67,8 +71,33 @@ pub fn propose(
 
   found = keepers else return owners.make_harmless(sets).sorted_by(set => set.size)
   var links = KeeperLinks.new(found, owners)
-  links.check(sets)
-  links.start_at_keepers(sets).sorted_by(set => set.size)
+  planner.open_only(links.openings(hopeful: true), min_length)
+  var for_keepers = plan_rounds(trace, edit planner, rounds, budget, min_length)
+  if not links.check(sets + for_keepers) {
+    // The heap stays as deep as what that ruled out, so the chains that weren't wanted still
+    // aren't.
+    planner.open_only(links.openings(hopeful: false), min_length)
+    for_keepers = plan_rounds(trace, edit planner, rounds, budget, min_length)
+  }
+
+  links.start_at_keepers(sets + for_keepers).sorted_by(set => set.size)
+}
+
+// Returns the planner's sets with each round's paths left out.
+fn plan_rounds(
+  trace: Trace,
+  edit planner: Planner,
+  rounds: [List<u32>],
+  budget: Budget,
+  least_span: Int,
+) -> List<List<Shortcut>> {
+  var sets = List<List<Shortcut>>()
+  for left_out in rounds {
+    planner.leave_out(left_out)
+    sets.append(plan_sets(trace, planner, budget, least_span))
+  }
+
+  sets
 }
 
 spec fn are_planned(sets: [List<Shortcut>], trace: Trace, budget: Budget) -> Bool {
@@ -87,19 +116,17 @@ fn plan_sets(
   trace: Trace,
   planner: Planner,
   budget: Budget,
-  min_length: MinLength,
+  least_span: Int,
 ) -> List<List<Shortcut>> {
   claim are_planned(result, planner.paths.trace, budget)
 
-  // The heap stays as deep as what no link may enter. A span that's a little longer spares a link
-  // to just above that, which would gain under 1%.
-  barred = planner.longest_barred()
-  var span = max(min_length, barred + barred / 128 + 1), links: Int = budget
-  var sets = List<List<Shortcut>>()
-  widest = widest_span(planner.paths)
+  var span = least_span, links: Int = budget, sets = List<List<Shortcut>>()
+  (widest, delay) = (widest_span(planner.paths), planner.longest_delay())
   while links > 0 {
-    // Each target has a path of `span` objects to itself, which limits how many there can be.
-    span = smallest_span(planner, links, span, min(widest, trace.order.size / (links + 1) + 1))
+    // Each target has a path of `span - delay` objects to itself, which limits how many there can
+    // be.
+    enough = min(widest, trace.order.size / (links + 1) + 1) + delay
+    span = smallest_span(planner, links, span, enough)
     set = planner.shortcuts(span, links) else panic("the search returns a span that fits")
     if set.is_empty() { break }
 
