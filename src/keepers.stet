@@ -9,13 +9,17 @@ import ./marking { Trace }
 import ./mine { Mine }
 import ./paths { Paths }
 
-// One of a keeper's references, by the keeper's position and an index into its `references`.
-// `level` is the keeper's least.
-pub data Field { keeper: u32, index: u32, level: u32 }
+// An object on the way. Its level is the least that links could give it, if there were enough.
+data Stop { position: u32, level: u32 = 0 }
 
-// How the mark gets to an object: by this field, and then by no other, in this many steps. Its
-// *least level* is the one that it would be in if every chain had all the links that it may have.
-data Way { field: Field? = none, steps: u32 = 0, least_level: u32 = 0 }
+fn Stop.child(self, position: u32) -> Stop { Stop { position, level: @level + 1 } }
+
+// One of a keeper's references. It has the keeper's position and level, as a Stop does, and an
+// index into its `references`.
+pub data Field { keeper: u32, level: u32, index: u32 }
+
+// How the mark gets to an object: by this field, and then by no other, in this many steps.
+data Way { field: Field, steps: u32 }
 
 // A chain that has a keeper, and runs from the position `start` to `last`. Its last `count` objects
 // are further along the way than the keeper. The `first` of those is `steps` from it, and is at
@@ -44,7 +48,7 @@ type Search {
   trace: read Trace,
   paths: read Paths,
   mine: read Mine,
-  ways: List<Way>,  // To the start of each listed path.
+  starts: List<(Stop, Way?)>,  // The first object of each listed path, and the way to it.
   kept: List<Kept> = [],
 }
 
@@ -57,7 +61,8 @@ pub fn Keepers.find(
 ) -> Keepers {
   require paths.min_length <= min_length
 
-  var search = Search { heap, trace, paths, mine, ways: List.filled(paths.listed.size, Way {}) }
+  starts: List<(Stop, Way?)> = paths.listed.map(path => (Stop { position: path.start }, none))
+  var search = Search { heap, trace, paths, mine, starts }
   for id, path in paths.listed {
     if path.length < min_length { continue }
     search.go_down(id, chains.on_path(heap, trace, paths, path, min_length))
@@ -67,51 +72,60 @@ pub fn Keepers.find(
   Keepers { heap, trace, paths, kept: take search.kept }
 }
 
+// It's slow to look for a field at every step, and only the last one matters. So that's put off for
+// up to this many steps, and then done backward.
+const most_put_off = 256
+
 fn Search.go_down(edit self, id: Size, on_path: [(Shape, Stretch)]) {
   path = @paths.listed[id]
-  var position = path.start, way = copy @ways[id], later = on_path
+  var (here, way) = copy @starts[id]
+  var put_off = List<Stop>(), later = on_path
 
   // The latest chain to begin, and the index at which it ends.
   var start = path.start, end = 0, kept: Kept? = none
   for index in 0..Int(path.length) {
     if index > 0 {
-      next = @paths.next(position)
-      (way, position) = (@way_on(way, position, next, 0), next)
+      put_off.push(here)
+      here = here.child(@paths.next(here.position))
     }
 
+    position = here.position
     if later.first() is some((_, chain)) and chain.start == position {
       (start, end, later) = (position, index + chain.length, later[1..])
     }
 
-    if index < end and kept is none and way.field is some(field) {
+    needs_keeper = index < end and kept is none
+    if needs_keeper or @paths.has_listed_side(position) or put_off.size == most_put_off {
+      way = @way_through(way, put_off, position)
+      put_off.clear()
+    }
+
+    if needs_keeper and way is some(Way { field, steps }) {
       kept = Kept {
         start,
         last: position,
         field,
         first: position,
         count: u32(end - index),
-        steps: way.steps,
+        steps,
         path: u32(id),
         index: u32(index),
       }
     }
 
-    if kept is some(chain) {
-      way.least_level = min(way.least_level, chain.field.level + 1)
-    }
-
+    if kept is some(chain) { here.level = min(here.level, chain.field.level + 1) }
     if index + 1 == end and kept.take() is some(chain) {
       @kept.push(Kept { ..chain, last: position })
     }
 
-    if @paths.has_listed_side(position) { @branch_off(position, way) }
+    if @paths.has_listed_side(position) { @branch_off(here, way) }
   }
 }
 
 // Finds the ways to the listed paths that branch off here.
-fn Search.branch_off(edit self, position: u32, way: Way) {
-  object = @trace.order[position]
-  (first, end) = @paths.listed_sides(position)
+fn Search.branch_off(edit self, here: Stop, way: Way?) {
+  object = @trace.order[here.position]
+  (first, end) = @paths.listed_sides(here.position)
 
   // An object may have millions of them, but they're in the order of its references.
   var passed: Size = 0
@@ -122,21 +136,26 @@ fn Search.branch_off(edit self, position: u32, way: Way) {
         else panic("an object refers to its children")
     }
 
-    @ways[side] = @way_on(way, position, start, passed)
+    @starts[side] = (here.child(start), @way_through(way, [here], start, passed))
   }
 }
 
-// Returns the way to a child, given that to its parent. None of the parent's first `passed`
-// references leads to it.
-inline fn Search.way_on(self, way: Way, parent: u32, child: u32, passed: Size) -> Way {
-  object = @trace.order[parent]
-  if @mine.has(@heap, object)
-      and @heap.field_to(object, @trace.order[child], passed) is some(index) {
-    field = Field { keeper: parent, index: u32(index), level: way.least_level }
-    return Way { field, steps: 1, least_level: way.least_level + 1 }
+// Takes the way to the first of some stops, and returns that to the last one's child. No field
+// that's on the way has an index below `passed`.
+inline fn Search.way_through(self, way: Way?, stops: [Stop], child: u32, passed: Size = 0) -> Way? {
+  var next = child
+  for at, stop in reverse stops {
+    object = @trace.order[stop.position]
+    if @mine.has(@heap, object)
+        and @heap.field_to(object, @trace.order[next], passed) is some(index) {
+      field = Field { keeper: stop.position, index: u32(index), level: stop.level }
+      return Way { field, steps: u32(stops.size - at) }
+    }
+
+    next = stop.position
   }
 
-  Way { ..way, steps: way.steps + 1, least_level: way.least_level + 1 }
+  way.map(above => Way { ..above, steps: above.steps + u32(stops.size) })
 }
 
 // Calls `visit` for each of a chain's objects from `first` on, with its number and its position.
