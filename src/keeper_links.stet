@@ -43,7 +43,8 @@ fn KeeperLinks.needs_check(self, id: u32) -> Bool {
 }
 
 // Returns where shortcuts may lead. That's only in a chain that needs a check if it's `hopeful`.
-pub fn KeeperLinks.openings(self, hopeful: Bool) -> List<Opening> {
+// Delays of up to `negligible` are left out.
+pub fn KeeperLinks.openings(self, negligible: Int, hopeful: Bool) -> List<Opening> {
   var openings = List<Opening>()
   for id, chain in @keepers.kept {
     if @needs_check(u32(id)) and not hopeful { continue }
@@ -57,7 +58,7 @@ pub fn KeeperLinks.openings(self, hopeful: Bool) -> List<Opening> {
         path: chain.path,
         first: chain.index + first,
         end: chain.index + run.end,
-        delay: chain.field.level,
+        delay: if chain.field.level > negligible { chain.field.level } else { 0 },
       })
     }
   }
