@@ -264,15 +264,17 @@ fn Planner.is_short(self, id: u32, span: Int) -> Bool {
 // How many levels a target can cover, at each of some objects in a row from `first` down.
 data Reach { levels: Int, first: Int }
 
-// Returns the reach around an object. Where no target may be, it's more than any could need.
-fn Planner.reach_at(self, id: u32, index: Int, span: Int) -> Reach {
-  openings = @openings else return Reach { levels: span, first: 0 }
-  after = openings.partition_point(each => (each.path, Int(each.first)) <= (id, index))
-  barred = Reach { levels: Int.max_value(), first: 0 }
-  opening = openings[..after].last() else return barred
-  if opening.path != id { return barred }
-  if index >= opening.end { return Reach { ..barred, first: opening.end } }
+// Returns the reach around an object, given the last opening on its path that doesn't begin below
+// it. Where no target may be, it's more than any could need.
+inline fn Planner.reach_at(self, index: Int, nearest: Opening?, span: Int) -> Reach {
+  opening = nearest else return Reach { levels: Int.max_value(), first: 0 }
+  if index >= opening.end { return Reach { levels: Int.max_value(), first: opening.end } }
   Reach { levels: max(span - opening.delay, @least_reach), first: opening.first }
+}
+
+fn on_path(openings: [Opening], id: u32) -> [Opening] {
+  first = openings.partition_point(opening => opening.path < id)
+  openings[first..openings.partition_point(opening => opening.path <= id)]
 }
 
 // Returns whether a span takes no more than this many links.
@@ -367,13 +369,19 @@ fn Planner.climb(self, id: u32, edit plan: Plan) -> Shortfall {
 
   blocks = @blocks[@first_blocks[id]..@first_blocks[id + 1]]
   var junctions = @routes[id].junctions[..]
+  whole = [Opening { path: id, first: 0, end: @paths.listed[id].length }]
+  var openings = if @openings is some(all) { on_path(all, id) } else { whole[..] }
 
   // Roots and their children are never targets.
   top = max(2 - Int(@routes[id].level), 0)
   var index = Int(@paths.listed[id].length) - 1, shortfall: Shortfall = 1
   while index > top {
     below_junction = junctions.last().map(junction => Int(junction.index) + 1) else 0
-    reach = @reach_at(id, index - 1, plan.span)
+    while openings.last() is some(last) and last.first >= index {
+      openings = openings[..openings.size - 1]
+    }
+
+    reach = @reach_at(index - 1, openings.last(), plan.span)
     jump = min(index - max(top, below_junction), @uneventful_steps(id, index, shortfall, reach))
     if jump > 0 {
       (index, shortfall) = (index - jump, shortfall + jump)
