@@ -38,13 +38,27 @@ fn KeeperLinks.locate(self, sets: [List<Shortcut>]) -> Map<u32, Spot> {
   spots
 }
 
+// Takes shortcuts from roots. Returns whether each target is sure to be kept alive by a keeper
+// that's within this many steps of its root.
+pub fn KeeperLinks.are_kept_early(self, sets: [List<Shortcut>], steps: Int) -> Bool {
+  spots = @locate(sets)
+  sets.flatten().all(shortcut => {
+    spots.get(shortcut.to) is some(spot)
+      and not @owners.is_doubtful(shortcut.to)
+      and shortcut.steps - @steps_to(spot) <= steps
+  })
+}
+
+fn KeeperLinks.steps_to(self, spot: Spot) -> Int {
+  Int(@keepers.kept[spot.chain].steps) + spot.number
+}
+
 fn KeeperLinks.needs_check(self, id: u32) -> Bool {
   @owners.is_doubtful(@keepers.kept[id].last) and not @checked.has(id)
 }
 
 // Returns where shortcuts may lead. That's only in a chain that needs a check if it's `hopeful`.
-// Delays of up to `negligible` are left out.
-pub fn KeeperLinks.openings(self, negligible: Int, hopeful: Bool) -> List<Opening> {
+pub fn KeeperLinks.openings(self, hopeful: Bool) -> List<Opening> {
   var openings = List<Opening>()
   for id, chain in @keepers.kept {
     if @needs_check(u32(id)) and not hopeful { continue }
@@ -58,7 +72,7 @@ pub fn KeeperLinks.openings(self, negligible: Int, hopeful: Bool) -> List<Openin
         path: chain.path,
         first: chain.index + first,
         end: chain.index + run.end,
-        delay: if chain.field.level > negligible { chain.field.level } else { 0 },
+        delay: chain.field.level,
       })
     }
   }
@@ -122,10 +136,9 @@ fn KeeperLinks.from_keepers(self, set: [Shortcut], spots: Map<u32, Spot>) -> Lis
     if @owners.is_doubtful(to) and not @is_held(spot) { return none }
 
     // A shortcut that's no shorter than the keeper's own field would change nothing.
-    chain = @keepers.kept[spot.chain]
-    steps = Int(chain.steps) + spot.number
+    (field, steps) = (@keepers.kept[spot.chain].field, @steps_to(spot))
     if steps > 1 {
-      started.push(Shortcut { from: chain.field.keeper, to, steps, field: chain.field.index })
+      started.push(Shortcut { from: field.keeper, to, steps, field: field.index })
     }
   }
 

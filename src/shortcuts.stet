@@ -72,18 +72,21 @@ pub fn propose(
   found = keepers else return owners.make_harmless(sets).sorted_by(set => set.size)
   var links = KeeperLinks.new(found, owners)
 
-  // Delays that are a tiny part of any span would only give nearly the same sets to rerun.
-  negligible = widest_span(paths) / (Int(budget) + 1) / 256
-  planner.open_only(links.openings(negligible, hopeful: true), min_length)
-  var for_keepers = plan_rounds(trace, edit planner, rounds, budget, min_length)
-  if not links.check(sets + for_keepers) {
-    // The heap stays as deep as what that ruled out, so the chains that weren't wanted still
-    // aren't.
-    planner.open_only(links.openings(negligible, hopeful: false), min_length)
-    for_keepers = plan_rounds(trace, edit planner, rounds, budget, min_length)
+  // If the keepers' levels are a tiny part of any span, another plan would be nearly the same.
+  if not links.are_kept_early(sets, widest_span(paths) / (Int(budget) + 1) / 256) {
+    planner.open_only(links.openings(hopeful: true), min_length)
+    var for_keepers = plan_rounds(trace, edit planner, rounds, budget, min_length)
+
+    // The heap stays as deep as what's ruled out, so the chains that weren't wanted still aren't.
+    if not links.check(sets + for_keepers) {
+      planner.open_only(links.openings(hopeful: false), min_length)
+      for_keepers = plan_rounds(trace, edit planner, rounds, budget, min_length)
+    }
+
+    sets.append(for_keepers)
   }
 
-  links.start_at_keepers(sets + for_keepers).sorted_by(set => set.size)
+  links.start_at_keepers(sets).sorted_by(set => set.size)
 }
 
 // Returns the planner's sets with each round's paths left out.
