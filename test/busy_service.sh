@@ -18,6 +18,14 @@ check() {
   expect_line 'linked list  *200,000  .*Entry'
   expect_line 'linked list  *50,000  .*Node'
   expect_line 'narrow passage  *20,00.  .*Stage'
+
+  # With --mine it's the same up to the fields, even if every class is mine.
+  mine=B,C,E,H,I,L,N,S,b,c,j,l,s
+  "$PROGRAM" "$1" --mine $mine > with_mine
+  cat "$1" | STET_CORES=1 "$PROGRAM" - --mine $mine | diff with_mine -
+  sed '/^Shortcut sets/,$d' out > chains
+  sed '/^Where they are/,$d' with_mine | diff chains -
+  grep -q '^  steps bridged .* field$' with_mine
 }
 
 generators="$(dirname "$0")/../slow"

@@ -9,10 +9,12 @@ fi
 
 expect_line() { grep -q -- "$1" out || { echo "expected '$1' in:"; cat out; exit 1; }; }
 
-# Takes the most megabytes, and a snapshot.
+# Takes the most megabytes, and a snapshot and any options.
 run_within() {
-  STET_CORES=4 env time -f %M -o peak "$PROGRAM" "$2" > out
-  [ "$(cat peak)" -le "${1}000" ] || { echo "$2 took $(cat peak) KB, which is over $1 MB"; exit 1; }
+  most=$1
+  shift
+  STET_CORES=4 env time -f %M -o peak "$PROGRAM" "$@" > out
+  [ "$(cat peak)" -le "${most}000" ] || { echo "$* took $(cat peak) KB, over $most MB"; exit 1; }
 }
 
 # Two lists each lead to a table of the same objects. With shortcuts the later table is met first,
@@ -43,3 +45,11 @@ run_within 50 array.hprof
 expect_line '1 reachable from 1 root'
 cat array.hprof | run_within 50 -
 expect_line '1 reachable from 1 root'
+
+# With --mine, a busy service's dump takes at most a third more, even if every class is mine.
+if command -v javac > /dev/null; then
+  java -Xms1g -Xmn600m "$(dirname "$0")/../slow/BusyService.java" 30 scattered busy.hprof
+  run_within 200 busy.hprof
+  run_within $(($(cat peak) * 4 / 3000)) busy.hprof --mine B,b,c,j,s
+  expect_line '^Where they are'
+fi
