@@ -8,7 +8,7 @@ import ./crossings { Crossings }
 import ./forest
 import ./heap { Heap, Object }
 import ./ideal { Following, Mark }
-import ./keepers { Keepers }
+import ./keepers { Keepers, is_on_way }
 import ./marking { Trace }
 import ./mine { Mine }
 import ./owners { Owners }
@@ -82,6 +82,13 @@ pub fn analyze(heap: Heap, request: Request) -> Text {
     every trial in tried { keeps_reachable(traced, trial.shortcuts) }
   }
 
+  // Each link starts at a root, or else at one of the user's objects if any are.
+  claim before report.advice(_, traced, _, tried, _) {
+    every trial in tried {
+      every shortcut in trial.shortcuts { is_rightly_held(traced, shortcut, request.mine) }
+    }
+  }
+
   // Only a heap with no roots gets no advice.
   claim heap.roots.is_empty() or (report.timings called and report.advice called)
 
@@ -135,20 +142,35 @@ pub fn analyze(heap: Heap, request: Request) -> Text {
   sections.join("\n")
 }
 
-// Each shortcut is from a root. Whichever objects are roots, the same ones are reachable with them,
-// whether or not soft references count.
+// Its source is a root or the user's, and already reaches its target by ordinary references. The
+// field that it names is on the mark's way to that target.
+spec fn is_rightly_held(trace: Trace, shortcut: Shortcut, mine: Mine?) -> Bool {
+  opaque
+
+  link = shortcut.link(trace)
+  Mark { heap: trace.heap }.reaches_by([link.from], link.to, :ordinary_references)
+    and if mine is some(own) {
+      own.holds(trace.heap, link.from)
+        and shortcut.field is some(index)
+        and is_on_way(trace, own, shortcut.from, index, shortcut.to)
+    } else {
+      trace.heap.roots.has(link.from)
+    }
+}
+
+// Whichever objects are roots, the same ones are reachable with these shortcuts, whether or not
+// soft references count.
 spec fn keeps_reachable(trace: Trace, set: [Shortcut]) -> Bool {
   opaque
 
-  (every shortcut in set { trace.heap.roots.has(shortcut.link(trace).from) })
-    and every roots: List<Object> {
-      every object: Object {
-        every following: Following {
-          with_shortcuts(trace, set).reaches_by(roots, object, following)
-            == Mark { heap: trace.heap }.reaches_by(roots, object, following)
-        }
+  every roots: List<Object> {
+    every object: Object {
+      every following: Following {
+        with_shortcuts(trace, set).reaches_by(roots, object, following)
+          == Mark { heap: trace.heap }.reaches_by(roots, object, following)
       }
     }
+  }
 }
 
 fn try_shortcuts(
@@ -160,12 +182,14 @@ fn try_shortcuts(
   request: Request,
 ) -> List<Trial> {
   proved require identical(crossings.lookup.trace, trace) and identical(long_paths.trace, trace)
-  proved require identical(owners.trace, trace)
+  proved require identical(owners.trace, trace) and identical(kept?.mine, request.mine)
+  proved require if kept is some(found) { identical(found.trace, trace) }
   claim identical(owners.trace, trace)
   claim every trial in result {
     trial.is_true(trace, request.counts)
       and trial.shortcuts.size <= request.links
       and keeps_reachable(trace, trial.shortcuts)
+      and every shortcut in trial.shortcuts { is_rightly_held(trace, shortcut, request.mine) }
   }
 
   most_workers = request.counts[request.counts.size - 1]
@@ -182,6 +206,12 @@ fn try_shortcuts(
 
   prove every set in sets { keeps_reachable(trace, set) } by {
     harmless_keeps_reachable(trace, set)
+  }
+
+  prove every set in sets {
+    every shortcut in set { is_rightly_held(trace, shortcut, request.mine) }
+  } by {
+    holds_rightly(trace, shortcut, request.mine)
   }
 
   trials.best_of_each_size(trials.run_all(trace, crossings, sets, request.counts, cores.count()))

@@ -72,9 +72,17 @@ pub spec fn Heap.targets_of(self, object: Object) -> [Object] {
   @class_targets(object) + if start <= end <= @targets.size { @targets[start..end] } else { [] }
 }
 
+pub spec fn Heap.kind_of(self, object: Object) -> Int {
+  Int(@kind_highs.get(object) else 0) * kind_low_count + (@kind_lows.get(object) else 0)
+}
+
+// The reference at this index of `references` leads to the target.
+pub spec fn Heap.refers_at(self, object: Object, index: Int, target: Object) -> Bool {
+  index >= 0 and @targets_of(object).get(@class_targets(object).size + index) == target
+}
+
 pub spec fn Heap.class_targets(self, object: Object) -> [Object] {
-  kind = Int(@kind_highs.get(object) else 0) * kind_low_count + (@kind_lows.get(object) else 0)
-  if @kinds.get(kind) is some(info) and info.class_object != missing {
+  if @kinds.get(@kind_of(object)) is some(info) and info.class_object != missing {
     [info.class_object]
   } else {
     []
@@ -198,7 +206,7 @@ pub fn Heap.kinds_called(self, is_wanted: fn(Str) -> Bool) -> List<Bool> {
 // Returns the index in `references` of the first of an object's fields that leads to the target.
 // The search begins at the index `first`.
 pub fn Heap.field_to(self, object: Object, target: Object, first: Size = 0) -> Size? {
-  claim if result is some(index) { @references(object).get(index) == target }
+  claim if result is some(index) { @refers_at(object, index, target) }
 
   targets = @references(object)
   for index in first..targets.size {

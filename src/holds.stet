@@ -42,7 +42,13 @@ pub simd fn find(heap: Heap, trace: Trace, holders: [u32]) -> List<Holders> {
 
   order = trace.order[..]
   var held = List.filled(heap.object_count, Holders(0))
-  for k, position in holders { held[order[position]] |= Holders(1) << k }
+  for k, position in holders {
+    invariant are_held(held, trace, holders)
+
+    object = order[position]
+    proof ideal.reaches_start(Mark { heap }, [object], object, :ordinary_references)
+    held[object] |= Holders(1) << k
+  }
 
   // What's behind waits until every holder has been passed, so that it's seldom scanned for each.
   last_holder = holders.max() else 0
@@ -56,7 +62,7 @@ pub simd fn find(heap: Heap, trace: Trace, holders: [u32]) -> List<Holders> {
 
     var object = next
     loop {
-      sweep.scan(heap, object, edit held)
+      sweep.scan(heap, proof_only(trace), holders, object, edit held)
       if position < last_holder { break }
       object = sweep.behind.pop_front() else break
     }
@@ -65,19 +71,43 @@ pub simd fn find(heap: Heap, trace: Trace, holders: [u32]) -> List<Holders> {
   held
 }
 
-inline fn Sweep.scan(edit self, heap: Heap, object: Object, edit held: [Holders]) {
+inline fn Sweep.scan(
+  edit self,
+  heap: Heap,
+  trace: ProofOnly<Trace>,
+  holders: [u32],
+  object: Object,
+  edit held: [Holders],
+) {
+  proved require identical(trace.heap, heap) and are_held(held, trace, holders)
+  claim are_held(held, trace, holders)
+
   bits.add(edit @passed, object)
   by = held[object]
   if by == 0 { return }
 
   class_object = heap.class_object(object)
-  if class_object != missing { @pass_on(by, class_object, edit held) }
+  if class_object != missing {
+    proof holds_on(by, trace, holders, object, class_object)
+    @pass_on(by, class_object, edit held)
+  }
+
   for index, target in heap.references(object) {
-    if not heap.is_soft(object, index) { @pass_on(by, target, edit held) }
+    if heap.is_soft(object, index) { continue }
+    proof holds_on(by, trace, holders, object, target)
+    @pass_on(by, target, edit held)
   }
 }
 
 inline fn Sweep.pass_on(edit self, by: Holders, target: Object, edit held: [Holders]) {
+  claim every at in 0..held.size {
+    every k in 0..most_holders {
+      if has_bit(held[at], k) {
+        has_bit((old held)[at], k) or (at == target and has_bit(by, k))
+      }
+    }
+  }
+
   if (by & ~held[target]) == 0 { return }
   held[target] |= by
 
@@ -85,5 +115,18 @@ inline fn Sweep.pass_on(edit self, by: Holders, target: Object, edit held: [Hold
   if bits.has(@passed, target) {
     @passed[target / 64] ^= u64(1) << (target % 64)
     @behind.push_back(target)
+  }
+}
+
+proof fn holds_on(by: Holders, trace: Trace, holders: [u32], object: Object, target: Object) {
+  require is_held(by, trace, holders, object), trace.heap.keeps(object, target)
+  claim is_held(by, trace, holders, target)
+
+  prove every start in trace.order {
+    if Mark { heap: trace.heap }.reaches_by([start], object, :ordinary_references) {
+      Mark { heap: trace.heap }.reaches_by([start], target, :ordinary_references)
+    }
+  } by {
+    ideal.reaches_target(Mark { heap: trace.heap }, [start], object, target, :ordinary_references)
   }
 }

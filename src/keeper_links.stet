@@ -3,8 +3,10 @@
 // A keeper has to keep its targets alive already. It does unless they're doubtful, and a chain that
 // has doubtful objects is only checked if a shortcut is wanted in it.
 import ./bits
-import ./holds { most_holders }
-import ./keepers { Keepers }
+import ./forest { along, owns }
+import ./holds { Holders, most_holders }
+import ./keepers { Keepers, Kept, goes_further }
+import ./marking { Trace }
 import ./owners { Owners }
 import ./planner { Opening }
 import ./rerun { Shortcut }
@@ -16,17 +18,47 @@ data Spot { chain: u32, number: u32 }
 data Run { first: u32, end: u32 }
 
 pub type KeeperLinks {
-  keepers: read Keepers,
+  pub readonly keepers: read Keepers,
   owners: read Owners,
   checked: Map<u32, List<Run>> = Map(),  // What the keeper of each such chain keeps alive.
 }
+  claim identical(@owners.trace, @keepers.trace)
+  claim every id, runs in @checked {
+    @keepers.kept.get(id) is some(chain) and are_held(runs, chain, @keepers.trace)
+  }
+
+spec fn are_held(runs: [Run], chain: Kept, trace: Trace) -> Bool {
+  every run in runs {
+    every number in run.first..run.end {
+      owns(trace, chain.field.keeper, along(trace, chain.first, number))
+    }
+  }
+}
+
+spec fn are_spots(spots: Map<u32, Spot>, keepers: Keepers) -> Bool {
+  every position, spot in spots {
+    keepers.kept.get(spot.chain) is some(chain)
+      and spot.number < chain.count
+      and position == along(keepers.trace, chain.first, spot.number)
+  }
+}
+
+// It's harmless, and starts at one of the user's objects.
+pub spec fn is_allowed(shortcut: Shortcut, keepers: Keepers) -> Bool {
+  shortcut.is_harmless(keepers.trace) and shortcut.starts_rightly(keepers.trace, keepers.mine)
+}
 
 pub fn KeeperLinks.new(keepers: Keepers, owners: Owners) -> KeeperLinks {
+  proved require identical(owners.trace, keepers.trace)
+  claim identical(result.keepers, keepers)
+
   KeeperLinks { keepers, owners }
 }
 
 // Returns where each target is, unless it's in no chain or isn't beyond its chain's keeper.
 fn KeeperLinks.locate(self, sets: [List<Shortcut>]) -> Map<u32, Spot> {
+  claim are_spots(result, @keepers)
+
   var targets = bits.empty(@keepers.trace.order.size), spots = Map<u32, Spot>()
   for shortcut in sets.flatten() { bits.add(edit targets, shortcut.to) }
   for id, chain in @keepers.kept {
@@ -83,6 +115,8 @@ pub fn KeeperLinks.openings(self, hopeful: Bool) -> List<Opening> {
 // Checks the chains that these sets lead into. Returns whether their keepers keep all of them
 // alive.
 pub fn KeeperLinks.check(edit self, sets: [List<Shortcut>]) -> Bool {
+  claim identical(@keepers, old @keepers)
+
   keepers = @keepers
   if not keepers.kept.any(chain => @owners.is_doubtful(chain.last)) { return true }
 
@@ -97,27 +131,54 @@ pub fn KeeperLinks.check(edit self, sets: [List<Shortcut>]) -> Bool {
 }
 
 fn KeeperLinks.check_keepers(edit self, holders: [u32]) {
+  claim identical(@keepers, old @keepers)
+
   keepers = @keepers
   held = holds.find(keepers.heap, keepers.trace, holders)
   for id, chain in keepers.kept {
     holder = holders.find(chain.field.keeper) else continue
-    var runs = List<Run>()
-    keepers.each_object(chain, (number, position) => {
-      if ((held[keepers.trace.order[position]] >> holder) & 1) == 0 { return }
-      if edit runs.last() is some(run) and run.end == number {
-        run.end += 1
-      } else {
-        runs.push(Run { first: number, end: number + 1 })
-      }
-    })
-
-    @checked[u32(id)] = runs
+    @checked[u32(id)] = held_runs(keepers, chain, held, proof_only(holders), holder)
   }
+}
+
+// Returns the objects of a chain that have this holder's bit.
+fn held_runs(
+  keepers: Keepers,
+  chain: Kept,
+  held: [Holders],
+  holders: ProofOnly<List<u32>>,
+  holder: Size,
+) -> List<Run> {
+  spec trace = keepers.trace
+  require holder < most_holders
+  proved require chain.is_true(trace, keepers.mine) and holds.are_held(held, trace, holders)
+  proved require holders.get(holder) == chain.field.keeper
+  claim are_held(result, chain, trace)
+
+  var runs = List<Run>()
+  keepers.each_object(chain, (number, position) => {
+    invariant are_held(runs, chain, trace)
+
+    if ((held[keepers.trace.order[position]] >> holder) & 1) == 0 { return }
+    prove owns(trace, chain.field.keeper, position)
+    if edit runs.last() is some(run) and run.end == number {
+      run.end += 1
+    } else {
+      runs.push(Run { first: number, end: number + 1 })
+    }
+  })
+
+  runs
 }
 
 // Takes sets whose targets' chains have been checked, and starts each shortcut at its keeper. A set
 // is left out if any of its shortcuts isn't then allowed.
 pub fn KeeperLinks.start_at_keepers(self, sets: [List<Shortcut>]) -> List<List<Shortcut>> {
+  claim every set in result {
+    (every shortcut in set { is_allowed(shortcut, @keepers) })
+      and any given in sets { set.size <= given.size }
+  }
+
   spots = @locate(sets)
   var started = List<List<Shortcut>>()
   for set in sets {
@@ -130,6 +191,11 @@ pub fn KeeperLinks.start_at_keepers(self, sets: [List<Shortcut>]) -> List<List<S
 }
 
 fn KeeperLinks.from_keepers(self, set: [Shortcut], spots: Map<u32, Spot>) -> List<Shortcut>? {
+  proved require are_spots(spots, @keepers)
+  claim if result is some(allowed) {
+    allowed.size <= set.size and every shortcut in allowed { is_allowed(shortcut, @keepers) }
+  }
+
   var started = List<Shortcut>()
   for Shortcut { to, .. } in set {
     spot = try spots.get(to)
@@ -137,6 +203,9 @@ fn KeeperLinks.from_keepers(self, set: [Shortcut], spots: Map<u32, Spot>) -> Lis
 
     // A shortcut that's no shorter than the keeper's own field would change nothing.
     (field, steps) = (@keepers.kept[spot.chain].field, @steps_to(spot))
+    spec first = @keepers.kept[spot.chain].first
+    proof forest.go_along(@keepers.trace, first, spot.number)
+    proof goes_further(@keepers.trace, @keepers.mine, field, first, to)
     if steps > 1 {
       started.push(Shortcut { from: field.keeper, to, steps, field: field.index })
     }

@@ -3,7 +3,10 @@
 //
 // That's the last such field before the chain's first object, or else the first one after. The
 // object that has the field is the chain's *keeper*.
+part proofs/keepers
+
 import ./chains { MinLength, Shape, Stretch }
+import ./forest { along, height, leads_to }
 import ./heap { Heap }
 import ./marking { Trace }
 import ./mine { Mine }
@@ -35,12 +38,39 @@ pub data Kept {
   index: u32,
 }
 
+// The keeper is the user's, and the mark's way to this position goes from there to the target of
+// the keeper's reference with this index.
+pub spec fn is_on_way(trace: Trace, mine: Mine, keeper: Int, index: Int, position: Int) -> Bool {
+  opaque
+
+  any child in 0..trace.order.size {
+    trace.is_parent(keeper, child)
+      and mine.holds(trace.heap, trace.order[keeper])
+      and trace.heap.refers_at(trace.order[keeper], index, trace.order[child])
+      and leads_to(trace, child, position)
+  }
+}
+
+pub spec fn Field.is_before(self, position: Int, trace: Trace, mine: Mine) -> Bool {
+  is_on_way(trace, mine, @keeper, @index, position)
+}
+
+pub spec fn Kept.is_true(self, trace: Trace, mine: Mine) -> Bool {
+  @field.is_before(@first, trace, mine)
+    and @field.is_before(@last, trace, mine)
+    and @first < trace.order.size
+    and @count <= height(trace, @first)
+}
+
 pub type Keepers {
   pub readonly heap: read Heap,
   pub readonly trace: read Trace,
   pub readonly paths: read Paths,
+  pub readonly mine: read Mine,
   pub readonly kept: List<Kept>,  // In order of `start`.
 }
+  claim identical(@trace.heap, @heap) and identical(@paths.trace, @trace)
+  claim every chain in @kept { chain.is_true(@trace, @mine) }
 
 // A search in progress. It goes down each listed path, and a side path comes after its trunk.
 type Search {
@@ -51,6 +81,13 @@ type Search {
   starts: List<(Stop, Way?)>,  // The first object of each listed path, and the way to it.
   kept: List<Kept> = [],
 }
+  claim identical(@trace.heap, @heap) and identical(@paths.trace, @trace)
+  claim every chain in @kept { chain.is_true(@trace, @mine) }
+  claim @starts.size == @paths.listed.size
+  claim every id, start in @starts {
+    start.0.position == @paths.listed[id].start
+      and is_way_to(start.1, start.0.position, @trace, @mine)
+  }
 
 pub fn Keepers.find(
   heap: Heap,
@@ -60,6 +97,8 @@ pub fn Keepers.find(
   min_length: MinLength,
 ) -> Keepers {
   require paths.min_length <= min_length
+  proved require identical(trace.heap, heap) and identical(paths.trace, trace)
+  claim identical(result.trace, trace) and identical(result.mine, mine)
 
   starts: List<(Stop, Way?)> = paths.listed.map(path => (Stop { position: path.start }, none))
   var search = Search { heap, trace, paths, mine, starts }
@@ -69,7 +108,7 @@ pub fn Keepers.find(
   }
 
   search.kept.sort_by_int(chain => chain.start)
-  Keepers { heap, trace, paths, kept: take search.kept }
+  Keepers { heap, trace, paths, mine, kept: take search.kept }
 }
 
 // It's slow to look for a field at every step, and only the last one matters. So that's put off for
@@ -84,9 +123,24 @@ fn Search.go_down(edit self, id: Size, on_path: [(Shape, Stretch)]) {
   // The latest chain to begin, and the index at which it ends.
   var start = path.start, end = 0, kept: Kept? = none
   for index in 0..Int(path.length) {
+    invariant here.position == along(@trace, path.start, max(index - 1, 0))
+    invariant goes_through(way, put_off, here.position, @trace, @mine)
+    invariant if kept is some(chain) {
+      chain.index < index
+        and chain.first < @trace.order.size
+        and height(@trace, chain.first) == path.length - chain.index
+        and chain.field.is_before(chain.first, @trace, @mine)
+        and chain.field.is_before(here.position, @trace, @mine)
+    }
+
+    proof forest.go_along(@trace, path.start, max(index - 1, 0))
+    proof forest.go_along(@trace, path.start, index)
     if index > 0 {
+      spec parent = here.position
+      proof forest.heights_of_children(@trace, parent)
       put_off.push(here)
       here = here.child(@paths.next(here.position))
+      proof if kept is some(chain) { goes_on(@trace, @mine, chain.field, parent, here.position) }
     }
 
     position = here.position
@@ -106,7 +160,7 @@ fn Search.go_down(edit self, id: Size, on_path: [(Shape, Stretch)]) {
         last: position,
         field,
         first: position,
-        count: u32(end - index),
+        count: 1,
         steps,
         path: u32(id),
         index: u32(index),
@@ -115,7 +169,7 @@ fn Search.go_down(edit self, id: Size, on_path: [(Shape, Stretch)]) {
 
     if kept is some(chain) { here.level = min(here.level, chain.field.level + 1) }
     if index + 1 == end and kept.take() is some(chain) {
-      @kept.push(Kept { ..chain, last: position })
+      @kept.push(Kept { ..chain, last: position, count: u32(index) + 1 - chain.index })
     }
 
     if @paths.has_listed_side(position) { @branch_off(here, way) }
@@ -124,6 +178,8 @@ fn Search.go_down(edit self, id: Size, on_path: [(Shape, Stretch)]) {
 
 // Finds the ways to the listed paths that branch off here.
 fn Search.branch_off(edit self, here: Stop, way: Way?) {
+  proved require is_way_to(way, here.position, @trace, @mine)
+
   object = @trace.order[here.position]
   (first, end) = @paths.listed_sides(here.position)
 
@@ -143,8 +199,14 @@ fn Search.branch_off(edit self, here: Stop, way: Way?) {
 // Takes the way to the first of some stops, and returns that to the last one's child. No field
 // that's on the way has an index below `passed`.
 inline fn Search.way_through(self, way: Way?, stops: [Stop], child: u32, passed: Size = 0) -> Way? {
+  proved require goes_through(way, stops, child, @trace, @mine) and child < @trace.order.size
+  claim is_way_to(result, child, @trace, @mine)
+
   var next = child
   for at, stop in reverse stops {
+    invariant next == (stops.get(at)?.position else child) and leads_to(@trace, next, child)
+
+    proof leads_down(@trace, stop.position, next, child)
     object = @trace.order[stop.position]
     if @mine.has(@heap, object)
         and @heap.field_to(object, @trace.order[next], passed) is some(index) {
@@ -155,13 +217,20 @@ inline fn Search.way_through(self, way: Way?, stops: [Stop], child: u32, passed:
     next = stop.position
   }
 
+  proof if way is some(above) { goes_further(@trace, @mine, above.field, next, child) }
   way.map(above => Way { ..above, steps: above.steps + u32(stops.size) })
 }
 
 // Calls `visit` for each of a chain's objects from `first` on, with its number and its position.
 pub inline fn Keepers.each_object(self, chain: Kept, visit: fn(u32, u32)) {
+  proved require chain.is_true(@trace, @mine)
+
   var position = chain.first
   for number in 0..chain.count {
+    invariant position == along(@trace, chain.first, max(number - 1, 0))
+
+    proof forest.go_along(@trace, chain.first, max(number - 1, 0))
+    proof forest.go_along(@trace, chain.first, number)
     if number > 0 { position = @paths.next(position) }
     visit(number, position)
   }

@@ -71,6 +71,7 @@ fn main() -> u8 {
       request.counts == options.workers.counts
         and request.links == options.links
         and request.min_chain == options.min_chain
+        and (request.mine is none) == (options.mine is none)
     }
   }
 

@@ -33,4 +33,12 @@ pub fn Mine.find(heap: Heap, prefixes: Prefixes) -> Mine? {
   none
 }
 
-pub inline fn Mine.has(self, heap: Heap, object: Object) -> Bool { @kinds[heap.kind(object)] }
+pub spec fn Mine.holds(self, heap: Heap, object: Object) -> Bool {
+  @kinds.get(heap.kind_of(object)) else false
+}
+
+pub inline fn Mine.has(self, heap: Heap, object: Object) -> Bool {
+  claim result == @holds(heap, object)
+
+  @kinds[heap.kind(object)]
+}

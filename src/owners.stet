@@ -80,6 +80,14 @@ pub inline fn Owners.is_doubtful(self, position: u32) -> Bool {
     if leads_to(@trace, from, position) { owns(@trace, from, position) }
   }
 
+  prove every from: u32 {
+    if leads_to(@trace, from, position) {
+      bits.holds(@doubtful, position) or owns(@trace, from, position)
+    }
+  } by {
+    owns_below(@doubtful, @trace, from, position)
+  }
+
   bits.has(@doubtful, position)
 }
 
@@ -114,8 +122,9 @@ pub fn Owners.make_harmless(edit self, sets: [List<Shortcut>]) -> List<List<Shor
 
   claim identical(@trace, trace)
   claim every set in result {
-    (every shortcut in set { shortcut.is_harmless(trace) })
-      and any given in sets { given.size == set.size }
+    (every shortcut in set {
+      shortcut.from < @trace.root_count and shortcut.is_harmless(trace)
+    }) and any given in sets { given.size == set.size }
   }
 
   chosen = @choose(sets.flatten())
@@ -160,7 +169,9 @@ fn Owners.with_owners(self, set: [Shortcut], chosen: Map<u32, u32>) -> List<Shor
   }
 
   claim if result is some(owned) {
-    owned.size == set.size and every shortcut in owned { shortcut.is_harmless(@trace) }
+    owned.size == set.size and every shortcut in owned {
+      shortcut.from < @trace.root_count and shortcut.is_harmless(@trace)
+    }
   }
 
   var owned = List<Shortcut>()

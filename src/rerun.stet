@@ -12,8 +12,10 @@ import ./crossings {
 import ./forest
 import ./heap { Object }
 import ./ideal { Link, Mark, with_all, with_one }
+import ./keepers { is_on_way }
 import ./lookup { run_size }
 import ./marking { Trace }
+import ./mine { Mine }
 import ./sources { Sources }
 import ./spans as queue { Span, has_parents, is_next, is_queue }
 import ./timing { Stopwatch, Timing, Workers, are_discovered, are_timings }
@@ -34,9 +36,14 @@ pub spec fn Shortcut.goes_down(self, trace: Trace) -> Bool {
   @from < trace.root_count and forest.leads_to(trace, @from, @to)
 }
 
-// It starts at a root, and ends at an object which that root already keeps alive.
-pub spec fn Shortcut.is_harmless(self, trace: Trace) -> Bool {
-  @from < trace.root_count and forest.owns(trace, @from, @to)
+// It ends at an object which its source already keeps alive.
+pub spec fn Shortcut.is_harmless(self, trace: Trace) -> Bool { forest.owns(trace, @from, @to) }
+
+// It starts at a root. If some objects are the user's, it starts instead at one of those, and names
+// a field of that object's which is on the mark's way to its target.
+pub spec fn Shortcut.starts_rightly(self, trace: Trace, mine: Mine?) -> Bool {
+  own = mine else return @from < trace.root_count
+  @field is some(index) and is_on_way(trace, own, @from, index, @to)
 }
 
 pub spec fn Shortcut.link(self, trace: Trace) -> Link {

@@ -42,10 +42,13 @@ pub fn propose(
 ) -> List<List<Shortcut>> {
   require paths.min_length <= min_length
   proved require identical(paths.trace, trace) and identical(owners.trace, trace)
+  proved require if keepers is some(found) { identical(found.trace, trace) }
   claim identical(owners.trace, trace)
   claim every set in result { set.size <= budget }
   claim every set in result {
-    every shortcut in set { shortcut.is_harmless(trace) }
+    every shortcut in set {
+      shortcut.is_harmless(trace) and shortcut.starts_rightly(trace, keepers?.mine)
+    }
   }
 
   if budget == 0 or widest_span(paths) <= min_length { return [] }
@@ -97,6 +100,9 @@ fn plan_rounds(
   budget: Budget,
   least_span: Int,
 ) -> List<List<Shortcut>> {
+  claim identical(planner.paths, old planner.paths)
+  claim every set in result { set.size <= budget }
+
   var sets = List<List<Shortcut>>()
   for left_out in rounds {
     planner.leave_out(left_out)

@@ -11,7 +11,10 @@ pub type Sources {
   members: List<u8>,
   end: Size,
 }
-  claim identical(@by_source, @shortcuts.group_by(shortcut => shortcut.from))
+  claim every source: u32 {
+    (@by_source.get(source) else []) == @shortcuts.filter(shortcut => shortcut.from == source)
+  }
+
   claim every shortcut in @shortcuts {
     shortcut.from < @end and windows.holds(@members, shortcut.from)
   }
@@ -22,7 +25,14 @@ pub fn Sources.new(shortcuts: [Shortcut]) -> Sources {
   end = shortcuts.map(shortcut => Int(shortcut.from) + 1).max() else 0
   var members = windows.empty(end)
   for shortcut in shortcuts { windows.add(edit members, shortcut.from) }
-  Sources { shortcuts, by_source: shortcuts.group_by(shortcut => shortcut.from), members, end }
+  by_source = shortcuts.group_by(shortcut => shortcut.from)
+  prove every source: u32 {
+    (by_source.get(source) else []) == shortcuts.filter(shortcut => shortcut.from == source)
+  } by {
+    if not by_source.has(source) { filter_none(shortcuts, shortcut => shortcut.from == source) }
+  }
+
+  Sources { shortcuts, by_source, members, end }
 }
 
 // No shortcut starts at any of the `size` positions from `first` on.

@@ -7,10 +7,7 @@ proof fn harmless_keeps_reachable(trace: Trace, set: [Shortcut]) {
 
   prove every shortcut in set {
     link = shortcut.link(trace)
-    trace.heap.roots.has(link.from)
-      and Mark { heap: trace.heap }.reaches_by([link.from], link.to, :ordinary_references)
-  } by {
-    ideal.found_in_order(Mark { heap: trace.heap }, 0)
+    Mark { heap: trace.heap }.reaches_by([link.from], link.to, :ordinary_references)
   }
 
   prove every roots: List<Object> {
@@ -23,4 +20,11 @@ proof fn harmless_keeps_reachable(trace: Trace, set: [Shortcut]) {
   } by {
     ideal.links_keep_reachable(with_shortcuts(trace, set), roots, object, following)
   }
+}
+
+proof fn holds_rightly(trace: Trace, shortcut: Shortcut, mine: Mine?) {
+  require shortcut.is_harmless(trace), shortcut.starts_rightly(trace, mine)
+  claim is_rightly_held(trace, shortcut, mine)
+
+  ideal.found_in_order(Mark { heap: trace.heap }, 0)
 }
