@@ -45,7 +45,7 @@ pub fn Batch.add_soft_reference(edit self, address: u64) {
   @references.push(address)
 }
 
-// Labels the reference that's added next.
+// Labels the next reference to be added, or the one after those that have been labeled ahead.
 pub inline fn Batch.label_next(edit self, label: Label) {
   if label == unlabeled { return }
   if @labels.size < @references.size { @labels.grow_to(@references.size, unlabeled) }

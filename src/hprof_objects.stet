@@ -104,14 +104,14 @@ inline fn read_with(bytes: [u8], id_size: Int, shapes: Shapes, edit batch: Batch
       if size != shape.instance_size or header_size + size > rest.size { break }
 
       batch.add_object(address, shape.kind)
-      for index, offset in shapes.offsets[
+      if not shapes.labels.is_empty() {
+        label_fields(rest[header_size..], id_size, shapes, shape, edit batch)
+      }
+
+      for offset in shapes.offsets[
         shape.first_offset..Int(shape.first_offset) + shape.offset_count
       ] {
         target = id_at(rest, header_size + offset, id_size)
-        if not shapes.labels.is_empty() and target != 0 {
-          batch.label_next(shapes.labels[shape.first_offset + index])
-        }
-
         if offset == shape.soft_offset and target != 0 {
           batch.add_soft_reference(target)
         } else {
@@ -134,6 +134,19 @@ inline fn read_with(bytes: [u8], id_size: Int, shapes: Shapes, edit batch: Batch
   }
 
   at
+}
+
+// Labels the references that an instance with these fields is about to add.
+inline fn label_fields(
+  fields: [u8],
+  id_size: Int,
+  shapes: Shapes,
+  shape: Shape,
+  edit batch: Batch,
+) {
+  for at in Int(shape.first_offset)..Int(shape.first_offset) + shape.offset_count {
+    if id_at(fields, shapes.offsets[at], id_size) != 0 { batch.label_next(shapes.labels[at]) }
+  }
 }
 
 // Adds some of an array's items, as references from the latest object.

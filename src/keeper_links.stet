@@ -81,9 +81,7 @@ pub fn KeeperLinks.are_kept_early(self, sets: [List<Shortcut>], steps: Int) -> B
   })
 }
 
-fn KeeperLinks.steps_to(self, spot: Spot) -> Int {
-  Int(@keepers.kept[spot.chain].steps) + spot.number
-}
+fn KeeperLinks.steps_to(self, spot: Spot) -> u32 { @keepers.kept[spot.chain].steps + spot.number }
 
 fn KeeperLinks.needs_check(self, id: u32) -> Bool {
   @owners.is_doubtful(@keepers.kept[id].last) and not @checked.has(id)

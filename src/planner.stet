@@ -375,13 +375,14 @@ fn Planner.climb(self, id: u32, edit plan: Plan) -> Shortfall {
   // Roots and their children are never targets.
   top = max(2 - Int(@routes[id].level), 0)
   var index = Int(@paths.listed[id].length) - 1, shortfall: Shortfall = 1
+  var reach = Reach { levels: 0, first: index }
   while index > top {
     below_junction = junctions.last().map(junction => Int(junction.index) + 1) else 0
-    while openings.last() is some(last) and last.first >= index {
-      openings = openings[..openings.size - 1]
+    if index <= reach.first {
+      openings = openings[..openings.partition_point(opening => opening.first < index)]
+      reach = @reach_at(index - 1, openings.last(), plan.span)
     }
 
-    reach = @reach_at(index - 1, openings.last(), plan.span)
     jump = min(index - max(top, below_junction), @uneventful_steps(id, index, shortfall, reach))
     if jump > 0 {
       (index, shortfall) = (index - jump, shortfall + jump)

@@ -136,7 +136,7 @@ fn links(heap: Heap, trace: Trace, trial: Trial) -> Text {
   cells = trial.shortcuts.map(shortcut => {
     (from, to) = (trace.order[shortcut.from], trace.order[shortcut.to])
     var row: List<Text> = [
-      shortcut.steps.with_commas(),
+      Int(shortcut.steps).with_commas(),
       object_text(heap, from),
       object_text(heap, to),
     ]

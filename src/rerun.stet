@@ -24,7 +24,7 @@ import ./windows
 // An extra reference, which is followed after its *source's* own. Its ends are positions. `steps`
 // is how many references the mark would otherwise follow to get to its target. If the source is a
 // keeper, `field` is the index of the first of those among its references.
-pub data Shortcut { from: u32, to: u32, steps: Int, field: u32? = none }
+pub data Shortcut { from: u32, to: u32, steps: u32, field: u32? = none }
 
 // The ideal mark of the trace's heap, with these shortcuts added to it.
 pub spec fn with_shortcuts(trace: Trace, shortcuts: [Shortcut]) -> Mark {
