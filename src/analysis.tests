@@ -2,6 +2,7 @@ import system { FakeDisk }
 import tasks
 import ./input { Input }
 import ./listing
+import ./mine { Prefixes }
 import ./model
 import ./samples { Sample, SampleObject }
 
@@ -23,6 +24,15 @@ test "any heap is analyzed" (size: u8, roots: List<u8>, references: List<(u8, u8
 
   text = analyze(sample.heap(), Request { counts: [1, 3, 1_000_000_000], links, min_chain: 2 })
   expect text.contains(" with {model.reachable(sample).size} reachable ")
+
+  prefixes = Prefixes { texts: [["C", "C0", "C1"][Int(links) % 3]] }
+  mine = Mine.find(sample.heap(), prefixes)
+  expect analyze(sample.heap(), Request {
+    counts: [1, 3, 1_000_000_000],
+    links,
+    min_chain: 2,
+    mine,
+  }).starts_with(text.cut_text("Chains").0.cut_text("No long chain").0)
 }
 
 // The most bytes for each object that reading and analyzing a shape may hold at once. That's about

@@ -890,6 +890,35 @@ test "the links go to a keeper that the mark comes to late" with scenarios {
   with_tool(() => { expect ticks_with_mine(sample, 4) == 1000 + 1 + 100 })
 }
 
+test "any lists are cut as well as they can be, beside and behind those with no keeper" (seed: u32)
+    with scenarios {
+  var rng = random.new(seed), sample = Sample {}
+  (links, unkept) = (1 + rng.below(12), 1 + rng.below([50, 600][rng.below(2)]))
+  for _ in 0..1 + rng.below(8) { sample.add_list(none, "Entry", unkept) }
+
+  // Each has the number of objects before its keeper, and its own length.
+  lists = List.filled_by(
+    1 + rng.below(4),
+    _ => (1 + rng.below([3, 400][rng.below(2)]), 20 + rng.below(600)),
+  )
+  for (before, length) in lists {
+    sample.add_list(sample.add(sample.add_list(none, "Entry", before), "Desk"), "Call", length)
+  }
+
+  // No piece is shorter than a chain.
+  var best = max(unkept, 1 + 16 + (lists.map(list => list.0).max() else 0))
+  while lists.sum(((before, length)) => length.ceil_div(best - before - 1) - 1) > links {
+    best += 1
+  }
+
+  with_tool(() => {
+    report = run_command("- -w 64 -l {links} --mine Desk", input: listing_of(sample)).stdout
+    run = table_under(report, "Predicted").first()
+    ticks = number(if run is some(row) { row[2] } else { table_under(report, "Marking")[0][1] })
+    expect 100 * ticks <= 101 * best
+  })
+}
+
 test "a keeper at the end of a chain is itself linked to" with scenarios {
   var sample = Sample {}
   sample.add_list(sample.add_list(sample.add(none, "Desk"), "Desk.Page", 500), "Call", 500)

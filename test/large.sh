@@ -20,3 +20,11 @@ awk 'BEGIN {
 }' | "$PROGRAM" - > out
 expect_line '^ *32  *125,001  *4,000,001  *31 '
 expect_line '^No shortcuts are recommended'
+
+# One object of mine, with a field for each of 400,000 lists.
+awk 'BEGIN {
+  printf "root 0\n0 Hub"
+  for (i = 1; i <= 6400000; i += 16) printf " %d", i
+  for (i = 1; i <= 6400000; i++) printf "\n%d Node %s", i, i % 16 ? i + 1 : ""
+}' | timeout 60 "$PROGRAM" - -w 1000000 --mine Hub > out
+expect_line '^  and 399,990 more fields'
