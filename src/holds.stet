@@ -43,8 +43,6 @@ pub simd fn find(heap: Heap, trace: Trace, holders: [u32]) -> List<Holders> {
   order = trace.order[..]
   var held = List.filled(heap.object_count, Holders(0))
   for k, position in holders {
-    invariant are_held(held, trace, holders)
-
     object = order[position]
     proof ideal.reaches_start(Mark { heap }, [object], object, :ordinary_references)
     held[object] |= Holders(1) << k

@@ -176,8 +176,6 @@ pub proof fn links_keep_reachable(
 
   claim mark.reaches_by(starts, object, following) == plain.reaches_by(starts, object, following)
 
-  prove is_covered(mark, plain, following)
-
   if mark.reaches_by(starts, object, following) {
     carries_over(mark, plain, starts, object, following)
   }

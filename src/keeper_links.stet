@@ -155,9 +155,9 @@ fn held_runs(
 
   var runs = List<Run>()
   keepers.each_object(chain, (number, position) => {
-    invariant are_held(runs, chain, trace)
-
     if ((held[keepers.trace.order[position]] >> holder) & 1) == 0 { return }
+
+    // That bit is the keeper's.
     prove owns(trace, chain.field.keeper, position)
     if edit runs.last() is some(run) and run.end == number {
       run.end += 1

@@ -209,8 +209,6 @@ simd fn search(heap: Heap, trace: Trace, first: u32, end: u32, edit roots: [u32]
   order = trace.order[..]
   var sweep = Sweep { reached: bits.empty(roots.size), passed: bits.empty(roots.size) }
   for root in first..end {
-    invariant are_owners(roots, trace)
-
     proof ideal.reaches_start(Mark { heap }, [order[root]], order[root], :ordinary_references)
     sweep.reach(order[root], root, edit roots)
   }

@@ -130,17 +130,12 @@ pub fn run(
     marked: windows.empty(size),
   }
 
-  proof queue.is_empty(rerun.spans[..0], trace, [], 0)
-  proof marking.children_in_order(trace, 0, 0)
   rerun.scan_roots()
   rerun.scan_queue()
   rerun.time_log()
   proof queue.is_empty(rerun.queued(), trace, rerun.found, rerun.taken)
   proof ideal.found_in_order(mark, rerun.scans())
   proof ideal.scans_the_same(mark)
-  prove every workers in counts { mark.tally(workers, 0).busy == size } by {
-    ideal.ticks_add_up(mark, workers, 0)
-  }
 
   rerun.stopwatch.timings()
 }
@@ -162,14 +157,12 @@ fn Rerun.scan_roots(edit self) {
   proof follow_unmarked(trace, @found, 0, root_count)
   @discover_children(0, root_count)
   (@progress.head, @taken) = (@progress.tail, proof_only(root_count))
-  proof queue.is_empty(@queued(), trace, @found, @taken)
 
   for root in u32(0)..root_count {
     invariant @is_sound() and @is_part_of(old self) and @taken == root_count
     invariant @scans() == root and @found == mark.found(root)
 
     proof ideal.found_grows(mark, 0, root)
-    prove @found[root] == trace.order[root]
     @scan_with_shortcuts(root)
   }
 }

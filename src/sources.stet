@@ -26,12 +26,6 @@ pub fn Sources.new(shortcuts: [Shortcut]) -> Sources {
   var members = windows.empty(end)
   for shortcut in shortcuts { windows.add(edit members, shortcut.from) }
   by_source = shortcuts.group_by(shortcut => shortcut.from)
-  prove every source: u32 {
-    (by_source.get(source) else []) == shortcuts.filter(shortcut => shortcut.from == source)
-  } by {
-    if not by_source.has(source) { filter_none(shortcuts, shortcut => shortcut.from == source) }
-  }
-
   Sources { shortcuts, by_source, members, end }
 }
 

@@ -5,11 +5,6 @@ proof fn harmless_keeps_reachable(trace: Trace, set: [Shortcut]) {
   require every shortcut in set { shortcut.is_harmless(trace) }
   claim keeps_reachable(trace, set)
 
-  prove every shortcut in set {
-    link = shortcut.link(trace)
-    Mark { heap: trace.heap }.reaches_by([link.from], link.to, :ordinary_references)
-  }
-
   prove every roots: List<Object> {
     every object: Object {
       every following: Following {

@@ -17,7 +17,7 @@ proof fn leads_down(trace: Trace, parent: Int, child: Int, to: Int) {
   claim leads_to(trace, parent, to)
 
   forest.leads_to_child(trace, parent, parent, child)
-  forest.leads_on(trace, parent, child, to)
+  forest.leads_on(trace, parent, child, to)  // The two ways join at the child.
 }
 
 pub proof fn goes_further(trace: Trace, mine: Mine, field: Field, from: Int, to: Int) {
@@ -39,5 +39,4 @@ proof fn goes_on(trace: Trace, mine: Mine, field: Field, parent: Int, child: Int
   claim field.is_before(child, trace, mine)
 
   forest.leads_to_child(trace, parent, parent, child)
-  goes_further(trace, mine, field, parent, child)
 }

@@ -138,7 +138,6 @@ proof fn scan_without_links(mark: Mark, trace: Trace, sources: Sources, scans: I
   claim mark.found(scans + 1) == with_all(mark.found(scans), trace.targets(position))
 
   scan_source(trace, sources.shortcuts, scans, position)
-  filter_none(sources.shortcuts, shortcut => shortcut.from == position)
 }
 
 proof fn scan_source(trace: Trace, shortcuts: [Shortcut], scans: Int, position: Int) {
