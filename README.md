@@ -56,9 +56,10 @@ To try a real JVM's heap, use `jcmd PID GC.heap_dump FILE` on your own program, 
 | `-w`, `--workers N,N...` | The numbers of workers to simulate. Chains and shortcuts are for the largest. | 1,2,4,8,16,32 |
 | `-l`, `--links N` | The most shortcuts to propose | 64 |
 | `--min-chain N` | The fewest objects that count as a chain | 16 |
+| `--mine PREFIX,PREFIX...` | Ties the chains and shortcuts to the classes whose names begin with these | |
 
-It exits with 1 for a snapshot that's invalid or has no objects, 2 for a bad option or a file it can't
-read, and 3 if the report couldn't be written.
+It exits with 1 for a snapshot that's invalid or has no objects, 2 for a bad option, a file it can't
+read or a `--mine` that names no object's class, and 3 if the report couldn't be written.
 
 ## Snapshots
 A snapshot is an HPROF dump or a text listing, in a file or on standard input (`-`). A listing has a
@@ -85,14 +86,52 @@ addresses that were chosen to collide may be slow. 200,000 of them take 22 s.
   or a subclass, but the JVM may drop what only those hold. Any other reference is *ordinary*. A line
   under the chains names each listed one whose first object no root reaches by ordinary references.
 - **Shortcuts** lead into a chain from a root that already reaches it by ordinary references, as an
-  array in a static field might. "Steps bridged" says how far down each leads. Sets are tried for
-  `--links`, half of that, a quarter and so on, and the best of each size is shown. The smallest that
-  comes within 1% of the shortest mark is recommended, or none if the heap already does. The search is
-  a heuristic, so a better set may exist.
+  array in a static field might, or with `--mine` from the chain's keeper. "Steps bridged" says how
+  far down each leads. Sets are tried for `--links`, half of that, a quarter and so on, and the best of
+  each size is shown. The smallest that comes within 1% of the shortest mark is recommended, or none if
+  the heap already does. The search is a heuristic, so a better set may exist.
 - **Wide passages.** Where the strands of a passage refer to one another all along it, links into one
   strand are tried too. Take 1,000 rows or more of 2 to 16 objects, each referring to the one below it
   and the next in its row. With `--links` from 1 to 16, the advised mark is at most 10% longer than
   with those links spaced evenly down a strand.
+
+## Your own code
+With `--mine`, the report says which of your fields the chains hang from, and every shortcut starts at
+an object of yours. Up to the end of the chains' section, it's the same as without.
+
+    $ awk -v calls=100000 -f examples/call_center.awk | ./markers - -w 16 -l 2 --mine Dispatcher,CallLog
+    ...
+    Where they are in your code:
+      share  chains  objects  field
+      99.1%       1  100,000  CallLog#1
+       0.9%       3   10,033  Dispatcher#2
+    ...
+    Recommended: 2 shortcuts.
+      steps bridged  from       to          field
+             33,325  2 CallLog  33334 Call  CallLog#1
+             66,663  2 CallLog  66672 Call  CallLog#1
+
+- **Your objects** are those whose class's name begins with a prefix and doesn't end in `[]`, and a
+  dump's objects for those classes. Spell it as the report does, as in `com.acme.`.
+- **Fields.** In a dump, an instance's is named after its own class even if it's inherited, as in
+  `com.acme.Desk.history`, and a class's is `static com.acme.Registry.audit`. References to a class, a
+  superclass, a loader and the like aren't fields, nor are statics whose names begin with `<`. In a
+  listing, `Desk#2` is the second reference on a Desk's line. Of several fields that lead from one
+  object to another, the first counts.
+- **A chain's field** is on the way by which the mark, without links, gets from a root to the chain's
+  last object. It's the last of yours before the chain's first object, or else the first one after.
+  The object that has it is the chain's *keeper*.
+- **The table** adds up every chain that causes idle ticks, by its field's name. Those with none share
+  the row `(not in your code)`. Rows are in order of their printed shares and then of their names. Ten
+  at most are shown, and none with under a thousandth of the largest share. The rest are summed up.
+- **Shortcuts** lead from a keeper to one of its chain's objects further along the way, which it
+  already reaches by ordinary references. Each is followed when its keeper is scanned, after the
+  keeper's own references, and its steps count from there. A chain with no keeper gets none, while a
+  keeper that's only softly held may have some.
+- **The search** tries the sets that it would without `--mine`, from their keepers, if that's allowed.
+  It also plans around the chains that can't have links. It takes a keeper inside another chain to be
+  reached as early as links could make it, so keepers far down one another's chains may get a set that's
+  well short of the best.
 
 ## Time and memory
 The heap's graph takes about 8 bytes for each object and 4 for each reference, and a dump's references
@@ -105,6 +144,12 @@ A dump's soft references take about 3 bits for each object. If the mark finds a 
 link's target through a soft or finalizer reference object, the heap is searched for the roots that
 hold it. That takes 4 more bytes for each object, and about a quarter more time. The search may be
 repeated for each root that such targets are found from.
+
+With `--mine`, a dump's references take about 2 more bytes each, and a chain about 70. On the busy
+service below, with every class yours, that came to at most 9% more memory and about 40% more time,
+from a file or a pipe. `slow/mine.py ./markers` measures it. If links are wanted in chains that the mark
+finds through a soft or finalizer reference object, the heap is searched once for every 32 of their
+keepers, with 4 more bytes for each object.
 
 It uses all cores, unless `STET_CORES` allows fewer, and the report is the same on any number. If
 shortcuts leave much of the heap waiting in the queue at once, their sets are tried one at a time to
@@ -150,8 +195,8 @@ It also holds eight drawn heaps to 30 bytes for each object beyond the graph.
 ## What's proved, and what isn't
 The claims compare the fast code with an *ideal mark*, which src/ideal.stet defines by following one
 reference and counting one tick at a time. To check what they mean, read that file, `Heap.targets_of`,
-`Heap.keeps`, and the claims on `analyze` and `main`. The proofs begin at the heap's graph, and end at
-the numbers and links that are handed to the code that writes the report.
+`Heap.keeps`, `is_on_way`, and the claims on `analyze` and `main`. The proofs begin at the heap's graph,
+and end at the numbers and links that are handed to the code that writes the report.
 
 Proved, of every run that gets as far as a report:
 - The heap has at least one object.
@@ -160,10 +205,12 @@ Proved, of every run that gets as far as a report:
 - Its ticks, busy ticks and idle ticks are the ideal mark's, for each number of workers that you asked
   for. The busy ticks equal the reachable objects, and busy and idle add up to the workers times the
   ticks. The depth is the ideal mark's ticks with a worker for every object.
-- Each proposed link starts at a root, and ends at an object which that root already reaches by
-  ordinary references. So no set changes what's reachable, or keeps alive what the JVM could have
-  dropped, and that stays true if you drop any of the roots. Telling which of a dump's references are
-  ordinary is only tested.
+- Each proposed link ends at an object which its start already reaches by ordinary references. So no
+  set changes what's reachable, or keeps alive what the JVM could have dropped, and that stays true if
+  you drop any of the roots. Telling which of a dump's references are ordinary is only tested.
+- Without `--mine`, each link starts at a root. With it, each starts at an object of yours, and the
+  reference that's given as its field leads to the next object on the mark's way to its target. Telling
+  which objects are yours, which references are fields and what they're called is only tested.
 - A set's ticks are those of the heap with just that set's links added.
 - No set has more links than you allowed.
 - A set is recommended only if its mark is shorter than the one without it. No set that's shown
@@ -172,9 +219,9 @@ Proved, of every run that gets as far as a report:
 
 The limit on links is checked on every run. The planner gives up on a set as soon as it's over the
 limit, and the command would panic if its search then settled on such a set. A set is also dropped if no
-root is found to hold one of its targets. The rest holds without a check of the answer. It isn't proved
-that a run ends, or that it doesn't panic, as it would at an index that's out of range. Nor is it
-proved that any set is proposed, or that it's a good one.
+root, or with `--mine` no keeper, is found to hold one of its targets. The rest holds without a check of
+the answer. It isn't proved that a run ends, or that it doesn't panic, as it would at an index that's
+out of range. Nor is it proved that any set is proposed, or that it's a good one.
 
 Only tested:
 - Reading the options, and reading snapshots into the graph, including damaged ones and a real JVM's.
@@ -188,6 +235,11 @@ Only tested:
 - Which chains are held only by soft or finalizer references, and that the others still get their
   links, on drawn dumps and a real JVM's. On the drawn ones, the advice has to come within 1% of each
   harmless set that a plain search finds.
+- With `--mine`: the table of fields, that each link starts at the keeper of its target's chain, its
+  steps, and that the report is the same up to the chains. These are compared with a plain version on
+  drawn listings and dumps, where the advice also has to come within 1% of the links that are advised
+  without `--mine`, once those start at their keepers. Drawn lists have to get their links beside and
+  behind chains that can't have any. Four of a real JVM's dumps are tried too.
 - The 10% for wide passages, on drawn ones of about 1,000 rows and three longer ones.
 - That generated heaps are analyzed without a panic.
 - That the report is the same on one core as on several.
@@ -195,5 +247,5 @@ Only tested:
 - Memory, by reading and analyzing eight shapes of small listing under a limit for each object, and
   by reading dumps of many classes under a limit for each byte. test/memory.sh holds the built
   program to a limit on a dump with an array of 500 MB, and on the two tables, which needs a machine
-  with four cores to mean much. The other figures for large heaps were measured by hand, and so were
-  those for a dump's objects and strings.
+  with four cores to mean much. It also holds `--mine` to a third more, on a smaller busy service. The
+  other figures for large heaps were measured by hand, and so were those for a dump's objects and strings.
