@@ -1,23 +1,23 @@
 # Notes
 
 ## Open questions about the spec
-- With `--mine`, may a chain that causes no idle ticks get links? For now it may, as it can without
-  `--mine`, since it may be what's left idling once the others are bridged.
-- If a mark gets from my object to the next by a reference that isn't a field, such as a class's loader,
-  but a field leads there too, does that field lie on the way? For now it does.
+- What should `--every` do if its set has more links than `--links` allows, which is 64 unless it's
+  given? For now rule 5 wins: the set isn't tried or cut short, and the report says how many it takes.
+- With `--every` and `--mine`, should a target get a link if its keeper's field already refers to it?
+  For now it doesn't, as in the search. Without `--mine`, one that its root refers to does get one.
 
 ## Rules that must always hold
 1. Shortcuts never change which objects are reachable.
 2. Every reachable object is scanned exactly once in each simulation, and no other object is.
 3. Busy and idle ticks add up to the workers times the length of the mark.
 4. A shortcut set is recommended only if rerunning the simulation shows a shorter mark.
-5. I'm never given more links than I allowed.
+5. I'm never given more links than I allowed, even with `--every`.
 6. Millions of objects take little memory beyond the heap's own graph, whatever its shape.
 7. A snapshot whose damage shows is refused with a reason. No damage crashes or hangs the command.
 8. No link, or set of links, keeps alive anything that the JVM could have dropped without it. So a
    link's start already reaches its target without the referent of a soft or finalizer reference.
-9. Without `--mine`, if a search that's blind to referents and to strands would advise only links that
-   keep rule 8, the advised mark is at most 1% longer than with those.
+9. Without `--mine` or `--every`, if a search that's blind to referents and to strands would advise only
+   links that keep rule 8, the advised mark is at most 1% longer than with those.
 10. A busy service's snapshot takes about the time and memory that README.md gives. With `--mine` it
     takes at most a third more memory and twice the time, from a file or a pipe, even if every class is
     mine.
@@ -25,9 +25,12 @@
     the keeper of the chain that the target is in.
 12. Every field shown really lies on the way to its chains' last objects.
 13. `--mine` changes nothing in the report up to the end of the chains' section.
-14. If the links that are advised without `--mine` are all allowed once they start at their keepers, the
-    mark that's advised with it is at most 1% longer than with those.
+14. Without `--every`, if the links that are advised without `--mine` are all allowed once they start at
+    their keepers, the mark that's advised with it is at most 1% longer than with those.
 15. Chains that can't have links don't stop others from getting theirs.
+16. With `--every N`, each link leads to an object that's a multiple of N steps past the first of its
+    chain.
+17. `--every` changes nothing in the report before the part on shortcuts.
 
 ## Other rules that a user would notice
 - A shortcut set is judged at the largest number of workers asked for. The other numbers are rerun and
@@ -38,12 +41,18 @@
   lengths. A tick with no long path is blamed on nothing, so the shares can add up to under 100%.
 - The ten worst chains are listed, apart from any with under a thousandth of the worst one's share.
   The rest are summed up in a line.
-- A chain is never cut into pieces shorter than `--min-chain`, except for the piece at its start.
+- The search never cuts a chain into pieces shorter than `--min-chain`, except for the piece at its
+  start. `--every` may.
+- A chain that causes no idle ticks may get links.
+- With `--every`, a target that rule 8 or 11 bars is passed over, and doesn't count against `--links`.
+  The others stay where they are, since steps count from the chain's first object and not its keeper.
 - Without `--mine`, a link starts at the root that the mark finds its target from, if that root reaches
   it by ordinary references. Otherwise it starts at another that does. Its steps are the mark's either way.
 - A prefix is compared with the whole of a class's name, even one that the report cuts short. The word
   "class" before the name of a dump's object for a class is no part of it.
 - A static field whose name the dump hasn't given by then isn't a field of mine. The dump isn't refused.
+- A field lies on the way if it leads to the next object, even where the mark steps there by another
+  reference.
 - The referent of a soft or finalizer reference is a field, if that reference object is mine.
 - With `--mine`, no link leads to the object that its keeper's field already refers to.
 - A link may lead to a reference object itself, if ordinary references hold that.
@@ -52,7 +61,8 @@
 - A reference to a missing object is an error in a listing. In an HPROF dump, where it's normal, it's
   left out and counted. Two objects at one address are an error in both.
 - A snapshot is refused for having no objects only if nothing else is wrong with it. One with objects
-  but no roots gets a report, which says that there's nothing to mark.
+  but no roots gets a report, which says that there's nothing to mark. It has no part on shortcuts, even
+  with `--every`.
 - In a dump, an instance or an array of objects also refers to its class. The referent of a weak or
   phantom reference isn't followed, but that of a soft or finalizable one is.
 - What a dump has no reference to counts as garbage, even if the JVM keeps it alive, as it does the
