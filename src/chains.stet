@@ -146,6 +146,27 @@ pub fn on_path(
   take found.chains
 }
 
+// Returns every chain of more than `length` objects, with no blame.
+pub fn longer_than(
+  length: Int,
+  heap: Heap,
+  trace: Trace,
+  paths: Paths,
+  min_length: MinLength,
+) -> List<Stretch> {
+  require paths.min_length <= min_length
+
+  var found = List<Stretch>()
+  for path in paths.listed {
+    if path.length <= length or path.length < min_length { continue }
+    for (_, chain) in on_path(heap, trace, paths, path, min_length) {
+      if chain.length > length { found.push(chain) }
+    }
+  }
+
+  found
+}
+
 const lookahead = 128
 
 // Replays the mark, and shares out each tick's idle workers. Returns the chains that leave any of

@@ -171,6 +171,19 @@ pub fn kept_chains(
 
 pub data Link { from: Int, to: Int, steps: Int }
 
+// Returns a link from its root to each object that's a multiple of `spacing` steps past the first
+// of its chain, in the mark's order. It's blind to soft references.
+pub fn spaced_links(sample: Sample, spacing: Int, min_length: Int) -> List<Link> {
+  nodes = forest_of(sample)
+  var targets = List<Int>()
+  for chain in stretches_of(sample, nodes, 1, min_length) {
+    for steps in spacing..chain.positions.size by spacing { targets.push(chain.positions[steps]) }
+  }
+
+  targets.sorted()
+    .map(at => Link { from: nodes[at].root, to: nodes[at].object, steps: nodes[at].level })
+}
+
 // Returns the fewest links that put every object within `span` levels of one or of a root's child.
 fn links_for(sample: Sample, nodes: [Node], span: Int) -> List<Link> {
   var links = List<Link>(), shortfalls = List.filled(nodes.size, 0)
