@@ -6,6 +6,7 @@
 part proofs/planner
 
 import parallel
+import ./bits
 import ./crossings { Crossings }
 import ./forest { along, branches_off, leads_to }
 import ./marking { Trace }
@@ -295,6 +296,21 @@ pub fn Planner.shortcuts(self, span: Int, links: Size) -> List<Shortcut>? {
     to: position,
     steps: @routes[target.path].level + target.index,
   })
+}
+
+// Calls `visit` with a shortcut from its root to each position on a listed path that has its bit
+// set.
+pub inline fn Planner.each_shortcut(self, targets: [u64], visit: fn(Shortcut)) {
+  for id, path in @paths.listed {
+    (root, level) = (@routes[id].root, @routes[id].level)
+    var position = path.start
+    for index in 0..path.length {
+      if index > 0 { position = @paths.next(position) }
+      if bits.has(targets, position) {
+        visit(Shortcut { from: root, to: position, steps: level + index })
+      }
+    }
+  }
 }
 
 // An object, by its index along a listed path.
