@@ -128,7 +128,8 @@ pub fn KeeperLinks.check(edit self, sets: [List<Shortcut>]) -> Bool {
   @checked.all((id, runs) => runs == [Run { first: 0, end: keepers.kept[id].count }])
 }
 
-fn KeeperLinks.check_keepers(edit self, holders: [u32]) {
+// Checks every chain of the keepers at these positions.
+pub fn KeeperLinks.check_keepers(edit self, holders: [u32]) {
   claim identical(@keepers, old @keepers)
 
   keepers = @keepers
@@ -198,18 +199,36 @@ fn KeeperLinks.from_keepers(self, set: [Shortcut], spots: Map<u32, Spot>) -> Lis
   for Shortcut { to, .. } in set {
     spot = try spots.get(to)
     if @owners.is_doubtful(to) and not @is_held(spot) { return none }
-
-    // A shortcut that's no shorter than the keeper's own field would change nothing.
-    (field, steps) = (@keepers.kept[spot.chain].field, @steps_to(spot))
-    spec first = @keepers.kept[spot.chain].first
-    proof forest.go_along(@keepers.trace, first, spot.number)
-    proof goes_further(@keepers.trace, @keepers.mine, field, first, to)
-    if steps > 1 {
-      started.push(Shortcut { from: field.keeper, to, steps, field: field.index })
-    }
+    if @shortcut_to(to, spot) is some(shortcut) { started.push(shortcut) }
   }
 
   started
+}
+
+// Calls `visit` with a shortcut from its keeper to each position that has its bit set, if that's
+// known to be allowed.
+pub inline fn KeeperLinks.each_shortcut(self, targets: [u64], visit: fn(Shortcut)) {
+  for id, chain in @keepers.kept {
+    @keepers.each_object(chain, (number, to) => {
+      if not bits.has(targets, to) { return }
+      spot = Spot { chain: u32(id), number }
+      if @owners.is_doubtful(to) and not @is_held(spot) { return }
+      if @shortcut_to(to, spot) is some(shortcut) { visit(shortcut) }
+    })
+  }
+}
+
+// Returns none if it would be no shorter than the keeper's own field, and so would change nothing.
+fn KeeperLinks.shortcut_to(self, to: u32, spot: Spot) -> Shortcut? {
+  (field, steps) = (@keepers.kept[spot.chain].field, @steps_to(spot))
+  spec first = @keepers.kept[spot.chain].first
+  proof forest.go_along(@keepers.trace, first, spot.number)
+  proof goes_further(@keepers.trace, @keepers.mine, field, first, to)
+  if steps > 1 {
+    Shortcut { from: field.keeper, to, steps, field: field.index }
+  } else {
+    none
+  }
 }
 
 fn KeeperLinks.is_held(self, spot: Spot) -> Bool {

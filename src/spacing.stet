@@ -5,6 +5,9 @@
 import ./bits
 import ./chains { Stretch }
 import ./crossings { Crossings }
+import ./holds { most_holders }
+import ./keeper_links { KeeperLinks }
+import ./keepers { Keepers }
 import ./marking { Trace }
 import ./owners { Owners }
 import ./paths { Paths }
@@ -20,7 +23,8 @@ pub type Obstacle =
   | barred_targets  // No link may lead to any of them.
   | over_budget(Excess)
 
-pub data Excess { links: Int, budget: Budget }
+// Unless it's exact, there may be more links than were counted.
+pub data Excess { links: Int, budget: Budget, is_exact: Bool = true }
 
 // Takes the chains that have more than `spacing` objects. Returns a shortcut to each of their
 // targets that may have one, in order of position.
@@ -32,11 +36,14 @@ pub fn propose(
   long_chains: [Stretch],
   spacing: Spacing,
   budget: Budget,
+  keepers: Keepers? = none,
 ) -> List<Shortcut> {
   proved require identical(paths.trace, trace) and identical(owners.trace, trace)
+  proved require if keepers is some(found) { identical(found.trace, trace) }
 
   if long_chains.is_empty() { fail Obstacle.short_chains }
   targets = targets_in(long_chains, spacing, trace, paths)
+  if keepers is some(found) { return from_keepers(found, edit owners, targets, budget) }
   from_roots(Planner.new(trace, crossings, paths), edit owners, targets, budget)
 }
 
@@ -68,6 +75,46 @@ fn from_roots(
   owners.make_harmless([tally.into_set()]).first() else panic("each target has an owner")
 }
 
+// Each batch of keepers in doubt takes a sweep through the heap, so it stops once it's over budget.
+fn from_keepers(
+  keepers: Keepers,
+  edit owners: Owners,
+  targets: [u64],
+  budget: Budget,
+) -> List<Shortcut> {
+  in_doubt = keepers_in_doubt(keepers, edit owners, targets)
+  var links = KeeperLinks.new(keepers, owners), unchecked = in_doubt[..]
+  loop {
+    var tally = Tally { budget }
+    links.each_shortcut(targets, shortcut => tally.add(shortcut))
+    if unchecked.is_empty() or tally.count > budget {
+      return tally.into_set(is_exact: unchecked.is_empty())
+    }
+
+    batch = unchecked.first_items(most_holders)
+    links.check_keepers(batch)
+    unchecked = unchecked[batch.size..]
+  }
+}
+
+// Returns the keepers that may or may not keep one of their targets alive, in order of position.
+fn keepers_in_doubt(keepers: Keepers, edit owners: Owners, targets: [u64]) -> List<u32> {
+  var in_doubt = Set<u32>()
+  for chain in keepers.kept {
+    if not owners.is_doubtful(chain.last) { continue }
+    keepers.each_object(chain, (_, position) => {
+      if not bits.has(targets, position) or not owners.is_doubtful(position) { return }
+
+      // A root that owns a keeper also owns all that it keeps alive.
+      if owners.has(position) or not owners.has(chain.field.keeper) {
+        in_doubt.add(chain.field.keeper)
+      }
+    })
+  }
+
+  in_doubt.keys().sorted()
+}
+
 // Counts shortcuts, and keeps as many as the budget allows.
 type Tally { budget: Budget, count: Int = 0, set: List<Shortcut> = [] }
 
@@ -76,10 +123,10 @@ fn Tally.add(edit self, shortcut: Shortcut) {
   if @set.size < @budget { @set.push(shortcut) }
 }
 
-fn Tally.into_set(take self) -> List<Shortcut> {
+fn Tally.into_set(take self, is_exact: Bool = true) -> List<Shortcut> {
   if @count == 0 { fail Obstacle.barred_targets }
   if @count > @budget {
-    fail Obstacle.over_budget(Excess { links: @count, budget: @budget })
+    fail Obstacle.over_budget(Excess { links: @count, budget: @budget, is_exact })
   }
 
   @set.sort_by_int(shortcut => shortcut.to)

@@ -1,9 +1,10 @@
 import ./marking
+import ./mine { Mine, Prefixes }
 import ./paths
 import ./plain
 import ./samples { Sample, any_sample, index_of }
 
-// Returns the proposed links, with their ends as indexes in the sample.
+// Returns the proposed links, with their ends as indexes in the sample. Any Desks are the user's.
 fn links_of(
   sample: Sample,
   spacing: Spacing,
@@ -15,7 +16,9 @@ fn links_of(
   (long_paths, crossings) = (paths.find(trace, min_length), Crossings.new(heap, trace))
   long_chains = chains.longer_than(spacing, heap, trace, long_paths, min_length)
   var owners = Owners.new(heap, trace)
-  set = propose(trace, crossings, long_paths, edit owners, long_chains, spacing, budget)
+  mine = Mine.find(heap, Prefixes { texts: ["Desk"] })
+  kept = mine.map(own => Keepers.find(heap, trace, long_paths, own, min_length))
+  set = propose(trace, crossings, long_paths, edit owners, long_chains, spacing, budget, kept)
   set.map(shortcut => plain.Link {
     from: index_of(heap, trace.order[shortcut.from]),
     to: index_of(heap, trace.order[shortcut.to]),
@@ -45,9 +48,17 @@ test "a set may use the whole budget, and isn't cut short to fit a smaller one" 
   var sample = Sample {}
   sample.add_list(none, "Node", 40)
   expect links_of(sample, 10, 5, budget: 3).size == 3
+  expect links_of(sample, 10, 5, budget: 2) fails Obstacle.over_budget(Excess {
+    links: 3,
+    budget: 2,
+    is_exact: true,
+  })
 
-  budget = each(u32(0), 2)
-  expect links_of(sample, 10, 5, budget) fails Obstacle.over_budget(Excess { links: 3, budget })
+  expect links_of(sample, 10, 5, budget: 0) fails Obstacle.over_budget(Excess {
+    links: 3,
+    budget: 0,
+    is_exact: true,
+  })
 }
 
 test "the links are the plain version's" (seed: u32, size: u8, gap: u8, min_length: u8) {
@@ -59,4 +70,28 @@ test "the links are the plain version's" (seed: u32, size: u8, gap: u8, min_leng
   } else {
     expect links_of(sample, spacing, least) == expected
   }
+}
+
+test "a chain with no keeper gets no links, and takes none of the budget" {
+  var sample = Sample {}
+  sample.add_list(none, "Entry", 100)
+  desk = sample.add(none, "Desk")
+  expect links_of(sample, 10, 5) fails Obstacle.barred_targets
+
+  sample.add_list(desk, "Call", 11)
+  expect links_of(sample, 10, 5, budget: 1) == [plain.Link { from: desk, to: desk + 11, steps: 11 }]
+}
+
+test "steps count from a chain's first object, even if its keeper is further down" {
+  var sample = Sample {}
+  var last = sample.add(none, "Stage")
+  for at in 1..20 {
+    last = sample.add(last, if at == 7 { "Desk" } else { "Stage{at % 2}" })
+  }
+
+  expect targets_of(sample, 5, 5) == [10, 15]
+  expect targets_of(sample, 7, 5) == [14]
+
+  // The keeper's own field already refers to 8.
+  expect targets_of(sample, 4, 5) == [12, 16]
 }
