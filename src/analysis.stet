@@ -3,7 +3,7 @@ part proofs/analysis
 
 import cores
 import parallel
-import ./chains
+import ./chains { Stretch }
 import ./crossings { Crossings }
 import ./forest
 import ./heap { Heap, Object }
@@ -16,6 +16,7 @@ import ./paths { Paths }
 import ./report
 import ./rerun { Shortcut, with_shortcuts }
 import ./shortcuts
+import ./spacing { Obstacle, Spacing }
 import ./timing { Workers, are_timings }
 import ./trials { Trial }
 
@@ -27,6 +28,7 @@ pub data Request {
   links: shortcuts.Budget,
   min_chain: chains.MinLength,
   mine: Mine? = none,
+  spacing: Spacing? = none,  // If there is one, its set is tried in place of a search.
 } where counts.size > 0 and counts.is_sorted()
 
 pub fn analyze(heap: Heap, request: Request) -> Text {
@@ -35,7 +37,7 @@ pub fn analyze(heap: Heap, request: Request) -> Text {
 
   // The report is given the ideal marks' timings, for the numbers of workers that were asked for.
   claim before report.timings(rows) { are_timings(rows, plain, request.counts) }
-  claim before report.advice(given_heap, traced, unlinked, tried, _) {
+  claim before report.advice(given_heap, traced, unlinked, tried, _, _) {
     identical(given_heap, heap)
       and identical(traced.heap, heap)
       and are_timings(unlinked, plain, request.counts)
@@ -45,7 +47,7 @@ pub fn analyze(heap: Heap, request: Request) -> Text {
   }
 
   // The set that it recommends is one of those. It shortens the mark for the most workers.
-  claim before report.advice(_, traced, _, tried, recommended) {
+  claim before report.advice(_, traced, _, tried, recommended, _) {
     if recommended is some(chosen) {
       tried.has(chosen)
         and with_shortcuts(traced, chosen.shortcuts).tally(most_workers, 0).ticks
@@ -54,7 +56,7 @@ pub fn analyze(heap: Heap, request: Request) -> Text {
   }
 
   // No set that was tried beats the advice by more than 1%, even if that's to add no links.
-  claim before report.advice(_, traced, _, tried, recommended) {
+  claim before report.advice(_, traced, _, tried, recommended, _) {
     advised = if recommended is some(chosen) {
       with_shortcuts(traced, chosen.shortcuts)
     } else {
@@ -68,7 +70,7 @@ pub fn analyze(heap: Heap, request: Request) -> Text {
   }
 
   // A set that has fewer links than the recommended one is more than 1% behind some other.
-  claim before report.advice(_, _, _, tried, recommended) {
+  claim before report.advice(_, _, _, tried, recommended, _) {
     if recommended is some(chosen) {
       every trial in tried {
         trial.shortcuts.size >= chosen.shortcuts.size
@@ -78,12 +80,12 @@ pub fn analyze(heap: Heap, request: Request) -> Text {
   }
 
   // No set changes what's reachable, or keeps alive what the JVM could have dropped.
-  claim before report.advice(_, traced, _, tried, _) {
+  claim before report.advice(_, traced, _, tried, _, _) {
     every trial in tried { keeps_reachable(traced, trial.shortcuts) }
   }
 
   // Each link starts at a root, or else at one of the user's objects if any are.
-  claim before report.advice(_, traced, _, tried, _) {
+  claim before report.advice(_, traced, _, tried, _, _) {
     every trial in tried {
       every shortcut in trial.shortcuts { is_rightly_held(traced, shortcut, request.mine) }
     }
@@ -114,9 +116,15 @@ pub fn analyze(heap: Heap, request: Request) -> Text {
     (found_paths, found_crossings) else panic("both were just found")
   var owners = found_owners else panic("they were just found")
   kept = request.mine.map(mine => Keepers.find(heap, trace, long_paths, mine, request.min_chain))
+  long_chains = if request.spacing is some(steps) {
+    chains.longer_than(steps, heap, trace, long_paths, request.min_chain)
+  } else {
+    []
+  }
+
   counts = request.counts
-  (tried, ((findings, totals), (summary, timings))) = parallel.both_complete(
-    () => try_shortcuts(trace, crossings, long_paths, edit owners, kept, request),
+  ((tried, obstacle), ((findings, totals), (summary, timings))) = parallel.both_complete(
+    () => try_shortcuts(trace, crossings, long_paths, edit owners, kept, long_chains, request),
     () => parallel.both_complete(
       () => {
         blamed = chains.blame(heap, trace, long_paths, counts[counts.size - 1], request.min_chain)
@@ -138,7 +146,7 @@ pub fn analyze(heap: Heap, request: Request) -> Text {
     report.findings(heap, findings, unowned, most),
   ]
   if not totals.is_empty() { sections.push(report.fields(totals, most)) }
-  sections.push(report.advice(heap, trace, timings, tried, recommended))
+  sections.push(report.advice(heap, trace, timings, tried, recommended, obstacle))
   sections.join("\n")
 }
 
@@ -173,19 +181,21 @@ spec fn keeps_reachable(trace: Trace, set: [Shortcut]) -> Bool {
   }
 }
 
+// Returns the sets that were tried, or why the request's spacing gave none.
 fn try_shortcuts(
   trace: Trace,
   crossings: Crossings,
   long_paths: Paths,
   edit owners: Owners,
   kept: Keepers?,
+  long_chains: [Stretch],
   request: Request,
-) -> List<Trial> {
+) -> (List<Trial>, Obstacle?) {
   proved require identical(crossings.lookup.trace, trace) and identical(long_paths.trace, trace)
   proved require identical(owners.trace, trace) and identical(kept?.mine, request.mine)
   proved require if kept is some(found) { identical(found.trace, trace) }
   claim identical(owners.trace, trace)
-  claim every trial in result {
+  claim every trial in result.0 {
     trial.is_true(trace, request.counts)
       and trial.shortcuts.size <= request.links
       and keeps_reachable(trace, trial.shortcuts)
@@ -193,16 +203,33 @@ fn try_shortcuts(
   }
 
   most_workers = request.counts[request.counts.size - 1]
-  sets = shortcuts.propose(
-    trace,
-    crossings,
-    long_paths,
-    edit owners,
-    most_workers,
-    request.links,
-    request.min_chain,
-    kept,
-  )
+  sets: List<List<Shortcut>> = if request.spacing is some(steps) {
+    spaced = spacing.propose(
+      trace,
+      crossings,
+      long_paths,
+      edit owners,
+      long_chains,
+      steps,
+      request.links,
+      kept,
+    ) catch obstacle {
+      return ([], obstacle)
+    }
+
+    [spaced]
+  } else {
+    shortcuts.propose(
+      trace,
+      crossings,
+      long_paths,
+      edit owners,
+      most_workers,
+      request.links,
+      request.min_chain,
+      kept,
+    )
+  }
 
   prove every set in sets { keeps_reachable(trace, set) } by {
     harmless_keeps_reachable(trace, set)
@@ -214,5 +241,6 @@ fn try_shortcuts(
     holds_rightly(trace, shortcut, request.mine)
   }
 
-  trials.best_of_each_size(trials.run_all(trace, crossings, sets, request.counts, cores.count()))
+  tried = trials.run_all(trace, crossings, sets, request.counts, cores.count())
+  (trials.best_of_each_size(tried), none)
 }

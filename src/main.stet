@@ -10,6 +10,7 @@ import ./input { Input }
 import ./listing
 import ./mine { Mine, Prefixes }
 import ./shortcuts
+import ./spacing { Spacing }
 import ./timing { Workers }
 
 // Measures how much of a heap can be marked in parallel, and tests shortcuts across its long
@@ -20,13 +21,15 @@ data Options {
   links: shortcuts.Budget = 64,  // the most shortcuts to propose
   min_chain: chains.MinLength = 16,  // the fewest objects that count as a chain
   mine: Prefixes?,  // tie the chains and shortcuts to the classes whose names begin with these
+  spacing: Spacing?,  // skip the search, and try a shortcut to every Nth object of each chain
 }
 
 Options is cli.Cli {
   snapshot as "SNAPSHOT",
   workers as "-w --workers N,N...",
   links as "-l --links",
-  mine as "--mine PREFIX,PREFIX..."
+  mine as "--mine PREFIX,PREFIX...",
+  spacing as "--every N"
 }
 
 // In ascending order, with no repeats.
@@ -72,6 +75,7 @@ fn main() -> u8 {
         and request.links == options.links
         and request.min_chain == options.min_chain
         and (request.mine is none) == (options.mine is none)
+        and request.spacing == options.spacing
     }
   }
 
@@ -100,6 +104,7 @@ fn main() -> u8 {
     links: options.links,
     min_chain: options.min_chain,
     mine,
+    spacing: options.spacing,
   })
 
   io.write_stdout(output) catch e { return report_error(3, "the output is incomplete: {e}") }

@@ -1075,3 +1075,211 @@ test "a dump's fields and links agree with the plain version's" (seed: u32) with
     check_links(report, without, chains, marked, heap.sample(has_referents: false))
   })
 }
+
+// Checks that a report with --every is the one without it, but for its part on shortcuts. Returns
+// that part.
+fn spaced_advice(options: Str, spacing: Int, input: Str = "") -> Text {
+  without = run_command(options, input: input).stdout
+  before = without.cut_text("Shortcut sets tried").0.cut_text("No shortcuts are").0
+  result = run_command("{options} --every {spacing}", input: input)
+  expect result.exit_code == 0 and result.stderr == ""
+  result.stdout.strip_prefix(before) else panic("--every changed the report's first parts")
+}
+
+const log_of_40 = "root 1\n1 Log 100\n" + list_lines("Call", 100, 139)
+
+const every_10_report = """
+  The heap has 41 objects and 40 references, with 41 reachable from 1 root.
+  Its depth is 41, so no number of workers can mark it more than 1.00x as fast as one.
+
+  Marking it as it is:
+    workers  ticks  busy  idle  speedup  in use
+          1     41    41     0    1.00x  100.0%
+          2     41    41    41    1.00x   50.0%
+          4     41    41   123    1.00x   25.0%
+
+  Chains responsible for the 123 idle ticks of 4 workers:
+    share  shape        length  made of  starts at  held by
+    97.6%  linked list      40  Call     100        1 Log
+
+  Shortcut sets tried with 4 workers:
+    links  ticks   gain
+        3     11  3.73x
+
+  Recommended: 3 shortcuts.
+    steps bridged  from   to
+               11  1 Log  110 Call
+               21  1 Log  120 Call
+               31  1 Log  130 Call
+
+  Predicted gains with the recommended shortcuts:
+    workers  ticks before  ticks after  busy  idle   gain
+          1            41           41    41     0  1.00x
+          2            41           21    41     1  1.95x
+          4            41           11    41     3  3.73x
+
+  """
+
+test "--every tries a link at each multiple of its spacing" with scenarios {
+  with_tool(() => {
+    expect run_command("- -w 1,2,4 --every 10", input: log_of_40)
+      == CommandResult { stdout: every_10_report }
+  })
+}
+
+test "a spacing is a whole number from 1 to a billion" with scenarios {
+  with_tool(() => {
+    for spacing in [
+      "0", "-1", "1000000001", "99999999999999999999", "2.5", "1e3", "5,000", "ten", "",
+    ] {
+      result = run_command("- --every={spacing}", input: log_of_40)
+      expect result.exit_code == 2 and result.stdout == "" and result.stderr.contains("--every")
+    }
+
+    expect spaced_advice("-", 1, log_of_40).contains("Recommended: 39 shortcuts.")
+  })
+}
+
+test "a spacing that no chain is long enough for says so" with scenarios {
+  line = "No shortcuts are recommended: no chain is long enough for that spacing.\n"
+  with_tool(() => {
+    for spacing in [40, 1_000_000_000] {
+      expect spaced_advice("- -w 4", spacing, log_of_40) == line
+    }
+
+    expect spaced_advice("- -l 0", 40, log_of_40) == line
+    expect spaced_advice("pair", 1) == line
+    expect spaced_advice("-", 1, "1 A") == ""  // There's nothing to mark.
+  })
+}
+
+const no_gain_advice = """
+  Shortcut sets tried with 1 worker:
+    links  ticks   gain
+        3     41  1.00x
+
+  No shortcuts are recommended: no set that was tried gains over 1%.
+
+  """
+
+test "a spaced set is tried where no worker is idle, and isn't recommended" with scenarios {
+  with_tool(() => {
+    expect spaced_advice("- -w 1", 10, log_of_40) == no_gain_advice
+  })
+}
+
+test "a spaced set that has more links than were allowed isn't tried" with scenarios {
+  with_tool(() => {
+    expect spaced_advice("- -l 2", 10, log_of_40)
+      == "No shortcuts are recommended: that spacing takes 3 links, but --links allows 2.\n"
+    expect spaced_advice("-", 1, log)
+      == "No shortcuts are recommended: that spacing takes 119 links, but --links allows 64.\n"
+    expect spaced_advice("- -l 3", 10, log_of_40).contains("Recommended: 3 shortcuts.")
+  })
+}
+
+const last_object_advice = """
+  Shortcut sets tried with 4 workers:
+    links  ticks   gain
+        1     21  1.05x
+
+  Recommended: 1 shortcut.
+    steps bridged  from   to
+               21  1 Log  220 Note
+
+  Predicted gains with the recommended shortcuts:
+    workers  ticks before  ticks after  busy  idle   gain
+          4            22           21    42    42  1.05x
+
+  """
+
+test "a chain needs one more object than the spacing" with scenarios {
+  input = "root 1\n1 Log 100 200\n" + list_lines("Call", 100, 119) + list_lines("Note", 200, 220)
+  with_tool(() => {
+    expect spaced_advice("- -w 4", 20, input) == last_object_advice
+  })
+}
+
+const four_chains_advice = """
+  Shortcut sets tried with 8 workers:
+    links  ticks   gain
+        8     15  2.53x
+
+  Recommended: 8 shortcuts.
+    steps bridged  from      to
+                8  2 Router  207 Handler
+                9  1 Log     108 Call
+                9  1 Log     139 Call
+               16  2 Router  215 Handler
+               17  1 Log     116 Call
+               17  1 Log     131 Call
+               26  2 Router  308 Hop
+               34  2 Router  316 Hop
+
+  Predicted gains with the recommended shortcuts:
+    workers  ticks before  ticks after  busy  idle   gain
+          2            50           44    87     1  1.14x
+          8            38           15    87    33  2.53x
+
+  """
+
+test "spaced links are in the order in which the mark finds their targets" with scenarios {
+  var input = "root 1 2\n1 Log 100 147\n2 Router 200\n" + two_way_lines("Call", 100, 147)
+  for at in 200..216 { input.add("{at} {["Stage", "Handler"][at % 2]} {at + 1}\n") }
+  input.add("216 Stage 300\n" + list_lines("Hop", 300, 319))
+  with_tool(() => {
+    expect spaced_advice("- -w 2,8", 8, input) == four_chains_advice
+  })
+}
+
+const two_desks_advice = """
+  Shortcut sets tried with 8 workers:
+    links  ticks   gain
+        4     16  2.19x
+
+  Recommended: 4 shortcuts.
+    steps bridged  from         to             field
+               13  3 acme.Desk  212 jdk.Entry  acme.Desk#2
+               14  3 acme.Desk  112 jdk.Node   acme.Desk#1
+               14  4 acme.Desk  312 jdk.Node   acme.Desk#1
+               26  3 acme.Desk  124 jdk.Node   acme.Desk#1
+
+  Predicted gains with the recommended shortcuts:
+    workers  ticks before  ticks after  busy  idle   gain
+          8            35           16    79    49  2.19x
+
+  """
+
+test "with --mine, spaced links start at their keepers" with scenarios {
+  input = "root 1\n1 jdk.Loader 2\n2 jdk.Map 3 4\n3 acme.Desk 5 200\n4 acme.Desk 6\n"
+    + "5 jdk.List 100\n6 jdk.List 300\n"
+    + list_lines("jdk.Node", 100, 130)
+    + list_lines("jdk.Entry", 200, 217)
+    + list_lines("jdk.Node", 300, 323)
+  with_tool(() => {
+    expect spaced_advice("- -w 8 --mine acme.", 12, input) == two_desks_advice
+  })
+}
+
+const close_advice = """
+  Shortcut sets tried with 4 workers:
+    links  ticks   gain
+        2      6  2.17x
+
+  Recommended: 2 shortcuts.
+    steps bridged  from   to
+                5  1 Log  104 Call
+                9  1 Log  108 Call
+
+  Predicted gains with the recommended shortcuts:
+    workers  ticks before  ticks after  busy  idle   gain
+          4            13            6    18     6  2.17x
+
+  """
+
+test "a spacing may be under --min-chain, but only chains get links" with scenarios {
+  input = "root 1\n1 Log 100 200\n" + list_lines("Call", 100, 111) + list_lines("Note", 200, 204)
+  with_tool(() => {
+    expect spaced_advice("- -w 4 --min-chain 6", 4, input) == close_advice
+  })
+}

@@ -4,6 +4,7 @@ import ./chains { Chain, Findings, negligible }
 import ./heap { Heap, Object }
 import ./keepers { Total }
 import ./marking { Trace }
+import ./spacing { Excess, Obstacle }
 import ./timing { Timing }
 import ./trials { Trial }
 
@@ -110,15 +111,28 @@ pub fn advice(
   before: [Timing],
   tried: [Trial],
   recommended: Trial?,
+  obstacle: Obstacle?,
 ) -> Text {
   if tried.is_empty() {
-    return "No shortcuts are recommended: no set was found that makes the heap shallower.\n"
+    return "No shortcuts are recommended: {why_none_was_tried(obstacle)}.\n"
   }
 
   trials = trial_table(before[before.size - 1], tried)
   chosen = recommended
     else return "{trials}\nNo shortcuts are recommended: no set that was tried gains over 1%.\n"
   [trials, links(heap, trace, chosen), gains(before, chosen.timings)].join("\n")
+}
+
+fn why_none_was_tried(obstacle: Obstacle?) -> Text {
+  known = obstacle else return "no set was found that makes the heap shallower"
+  match known {
+    :short_chains => "no chain is long enough for that spacing"
+    :barred_targets => "no object at that spacing may have a link"
+    :over_budget(Excess { links: wanted, budget, is_exact }) => {
+      "that spacing takes {if is_exact { "" } else { "at least " }}{counted(wanted, "link")}, "
+        + "but --links allows {Int(budget).with_commas()}"
+    }
+  }
 }
 
 fn trial_table(before: Timing, tried: [Trial]) -> Text {
