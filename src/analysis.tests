@@ -27,12 +27,13 @@ test "any heap is analyzed" (size: u8, roots: List<u8>, references: List<(u8, u8
 
   prefixes = Prefixes { texts: [["C", "C0", "C1"][Int(links) % 3]] }
   mine = Mine.find(sample.heap(), prefixes)
-  expect analyze(sample.heap(), Request {
-    counts: [1, 3, 1_000_000_000],
-    links,
-    min_chain: 2,
-    mine,
-  }).starts_with(text.cut_text("Chains").0.cut_text("No long chain").0)
+  request = Request { counts: [1, 3, 1_000_000_000], links, min_chain: 2, mine }
+  first_parts = text.cut_text("Chains").0.cut_text("No long chain").0
+  expect analyze(sample.heap(), request).starts_with(first_parts)
+
+  spaced = Request { ..request, spacing: 1 + Int(size) % 5 }
+  expect analyze(sample.heap(), spaced).starts_with(first_parts)
+  expect analyze(sample.heap(), Request { ..spaced, mine: none }).starts_with(first_parts)
 }
 
 // The most bytes for each object that reading and analyzing a shape may hold at once. That's about

@@ -1036,6 +1036,14 @@ fn sample_of_mine(seed: u32, size: u8) -> Sample {
   sample
 }
 
+fn chains_of_mine(sample: Sample, workers: Int, min_length: Int) -> List<KeptChain> {
+  plain.kept_chains(sample, workers, min_length, (from, to) => {
+    object = sample.objects[from]
+    if not object.class.starts_with("my.") { return none }
+    "{object.class}#{1 + try object.references.find(to)}"
+  })
+}
+
 test "a listing's fields and links agree with the plain version's" (
   seed: u32,
   size: u8,
@@ -1043,12 +1051,7 @@ test "a listing's fields and links agree with the plain version's" (
 ) with scenarios {
   sample = sample_of_mine(seed, size)
   (most, least) = (1 + Int(workers) % 40, [2, 3, 8, 20][Int(seed) / 3 % 4])
-  chains = plain.kept_chains(sample, most, least, (from, to) => {
-    object = sample.objects[from]
-    if not object.class.starts_with("my.") { return none }
-    "{object.class}#{1 + try object.references.find(to)}"
-  })
-
+  chains = chains_of_mine(sample, most, least)
   with_tool(() => {
     write_file("heap", listing_of(sample))
     links = 1 + Int(size) % 9
@@ -1281,5 +1284,159 @@ test "a spacing may be under --min-chain, but only chains get links" with scenar
   input = "root 1\n1 Log 100 200\n" + list_lines("Call", 100, 111) + list_lines("Note", 200, 204)
   with_tool(() => {
     expect spaced_advice("- -w 4 --min-chain 6", 4, input) == close_advice
+  })
+}
+
+test "a softly held list gets no spaced links, and doesn't stop another from getting its own"
+    with scenarios {
+  var heap = list_behind(:soft)
+  options = each("-w 16 -l 3", "-w 16 -l 3 --mine Main")
+  with_tool(() => {
+    expect report_on(heap, "{options} --every 10")
+      .ends_with("\nNo shortcuts are recommended: no object at that spacing may have a link.\n")
+
+    heap.add_list(0x3001, 120)
+    heap.statics.push(0x3001)
+    expect links_in(report_on(heap, "{options} --every 30"))
+      == [(0x101, 0x3001 + 30), (0x101, 0x3001 + 60), (0x101, 0x3001 + 90)]
+  })
+}
+
+test "keepers that are softly held get spaced links, and are only checked until there are too many"
+    with scenarios {
+  var heap = JavaHeap {}
+  for head in 0x1000..0x1000 + 40 * 64 by 64 {
+    heap.statics.push(head)
+    heap.add(head, :soft, head + 1)
+    heap.add(head + 1, :cached, 0, head + 2)
+    heap.add_list(head + 2, 60)
+  }
+
+  options = "-w 1000 --mine Cached --every 30"
+  with_tool(() => {
+    expect links_in(report_on(heap, "{options} -l 40"))
+      == heap.statics.map(head => (head + 1, head + 32))
+    expect report_on(heap, "{options} -l 39").ends_with("takes 40 links, but --links allows 39.\n")
+    expect report_on(heap, "{options} -l 8")
+      .ends_with("takes at least 32 links, but --links allows 8.\n")
+  })
+}
+
+// A link that a spacing calls for. Any of `starts` would do, and `field` is empty without --mine.
+data SpacedLink { starts: List<Int>, to: Int, steps: Int, field: Text = "" }
+
+// Takes the plain version's links, and returns those that some root may have.
+fn spaced_from_roots(blind: [plain.Link], ordinary: Sample) -> List<SpacedLink> {
+  kept = Map.of(ordinary.roots, root => (root, Set.of(kept_by(ordinary, [root]))))
+  blind.filter_map(link => {
+    owners = kept.filter_map((root, objects) => if objects.has(link.to) { root } else { none })
+    if owners.is_empty() { return none }
+    starts: List<Int> = if owners.has(link.from) { [link.from] } else { owners }
+    SpacedLink { starts, to: link.to, steps: link.steps }
+  })
+}
+
+// Likewise returns those that their keepers may have.
+fn spaced_from_keepers(
+  blind: [plain.Link],
+  chains: [KeptChain],
+  ordinary: Sample,
+) -> List<SpacedLink> {
+  blind.filter_map(link => {
+    chain = try chain_allowing(link.to, chains, ordinary)
+    keeper = try chain.keeper
+    steps = link.steps - try chain.way.find(keeper)
+    if steps == 1 { return none }
+    SpacedLink { starts: [keeper], to: link.to, steps, field: chain.field }
+  })
+}
+
+// Checks the part on shortcuts of a report with --every, for one number of workers. `blind` has a
+// link for every target, and `wanted` has those that are allowed.
+fn check_spaced(
+  advice: Str,
+  blind: [plain.Link],
+  wanted: [SpacedLink],
+  marked: Sample,
+  workers: Int,
+  links: Int,
+) {
+  if wanted.is_empty() or wanted.size > links {
+    why = if blind.is_empty() {
+      "no chain is long enough for that spacing"
+    } else if wanted.is_empty() {
+      "no object at that spacing may have a link"
+    } else {
+      "that spacing takes {wanted.size.with_noun("link", "links")}, but --links allows {links}"
+    }
+
+    expect advice.replace(",", "") == "No shortcuts are recommended: {why.replace(",", "")}.\n"
+    return
+  }
+
+  [tried] = table_under(advice, "Shortcut sets") else panic("just one set is tried")
+  (ticks, before) = (number(tried[1]), model.simulate_mark(marked, workers).ticks)
+  (rows, ends) = (table_under(advice, "Recommended"), links_in(advice))
+  expect number(tried[0]) == wanted.size
+  if 100 * before <= 101 * ticks {
+    expect rows.is_empty() and advice.ends_with("no set that was tried gains over 1%.\n")
+  } else {
+    expect ends.map(link => link.1) == wanted.map(link => link.to) and ticks_after(advice) == ticks
+  }
+
+  var linked = copy marked
+  for at, link in wanted {
+    if ends.get(at) is some((from, _)) {
+      expect link.starts.has(from) and number(rows[at][0]) == link.steps
+      expect rows[at].join(" ").ends_with(link.field)
+      linked.link(from, link.to)
+    } else {
+      // A set that isn't recommended isn't listed, so a choice of roots can't be told.
+      [from] = link.starts else return
+      linked.link(from, link.to)
+    }
+  }
+
+  expect ticks == model.simulate_mark(linked, workers).ticks
+}
+
+test "a listing's spaced links agree with the plain version's" (seed: u32, size: u8)
+    with scenarios {
+  var rng = random.new(seed)
+  sample = sample_of_mine(seed, size)
+  (workers, least) = (1 + rng.below(40), [2, 3, 8, 20][rng.below(4)])
+  (spacing, links) = (1 + rng.below([4, 60][rng.below(2)]), [rng.below(10), 5000][rng.below(2)])
+  blind = plain.spaced_links(sample, spacing, least)
+  chains = chains_of_mine(sample, workers, least)
+  with_tool(() => {
+    write_file("heap", listing_of(sample))
+    options = "heap -w {workers} --min-chain {least} -l {links}"
+    for (mine, wanted) in [
+      ("", spaced_from_roots(blind, sample)),
+      (" --mine my.", spaced_from_keepers(blind, chains, sample)),
+    ] {
+      check_spaced(spaced_advice(options + mine, spacing), blind, wanted, sample, workers, links)
+    }
+  })
+}
+
+test "a dump's spaced links agree with the plain version's" (seed: u32) with scenarios {
+  var rng = random.new(seed)
+  heap = random_java_heap(seed)
+  mine: List<JavaClass> =
+    JavaClass.all.filter(_ => rng.below(2) == 0) + [JavaClass.all[rng.below(2)]]
+  (marked, ordinary) = (heap.sample(has_referents: true), heap.sample(has_referents: false))
+  (spacing, links) = (1 + rng.below([4, 20][rng.below(2)]), [rng.below(10), 500, 500][rng.below(3)])
+  blind = plain.spaced_links(marked, spacing, 3)
+  chains = plain.kept_chains(marked, 6, 3, (from, to) => heap.field_between(from, to, mine))
+  with_tool(() => {
+    write_file("heap.hprof", heap.dump())
+    options = "heap.hprof -w 6 --min-chain 3 -l {links}"
+    advice = spaced_advice(options, spacing)
+    check_spaced(advice, blind, spaced_from_roots(blind, ordinary), marked, 6, links)
+
+    prefixes = mine.map(class => class.readable()).join(",")
+    my_advice = spaced_advice("{options} --mine {prefixes}", spacing)
+    check_spaced(my_advice, blind, spaced_from_keepers(blind, chains, ordinary), marked, 6, links)
   })
 }

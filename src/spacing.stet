@@ -85,15 +85,15 @@ fn from_keepers(
   in_doubt = keepers_in_doubt(keepers, edit owners, targets)
   var links = KeeperLinks.new(keepers, owners), unchecked = in_doubt[..]
   loop {
+    batch = unchecked.first_items(most_holders)
+    if not batch.is_empty() { links.check_keepers(batch) }
+    unchecked = unchecked[batch.size..]
+
     var tally = Tally { budget }
     links.each_shortcut(targets, shortcut => tally.add(shortcut))
     if unchecked.is_empty() or tally.count > budget {
       return tally.into_set(is_exact: unchecked.is_empty())
     }
-
-    batch = unchecked.first_items(most_holders)
-    links.check_keepers(batch)
-    unchecked = unchecked[batch.size..]
   }
 }
 
