@@ -16,7 +16,7 @@ import ./paths { Paths }
 import ./report
 import ./rerun { Shortcut, with_shortcuts }
 import ./shortcuts
-import ./spacing { Obstacle, Spacing }
+import ./spacing { Obstacle, Spacing, is_spaced }
 import ./timing { Workers, are_timings }
 import ./trials { Trial }
 
@@ -88,6 +88,16 @@ pub fn analyze(heap: Heap, request: Request) -> Text {
   claim before report.advice(_, traced, _, tried, _, _) {
     every trial in tried {
       every shortcut in trial.shortcuts { is_rightly_held(traced, shortcut, request.mine) }
+    }
+  }
+
+  // With a spacing, one set at most is tried. Each of its links leads to an object that's a
+  // multiple of that many steps past the first of its chain.
+  claim before report.advice(_, traced, _, tried, _, _) {
+    if request.spacing is some(steps) {
+      tried.size <= 1 and last chains.longer_than returned found and every trial in tried {
+        every shortcut in trial.shortcuts { is_spaced(traced, found, steps, shortcut.to) }
+      }
     }
   }
 
@@ -200,6 +210,12 @@ fn try_shortcuts(
       and trial.shortcuts.size <= request.links
       and keeps_reachable(trace, trial.shortcuts)
       and every shortcut in trial.shortcuts { is_rightly_held(trace, shortcut, request.mine) }
+  }
+
+  claim if request.spacing is some(steps) {
+    result.0.size <= 1 and every trial in result.0 {
+      every shortcut in trial.shortcuts { is_spaced(trace, long_chains, steps, shortcut.to) }
+    }
   }
 
   most_workers = request.counts[request.counts.size - 1]

@@ -35,12 +35,14 @@ spec fn are_held(runs: [Run], chain: Kept, trace: Trace) -> Bool {
   }
 }
 
+spec fn is_spot(position: u32, spot: Spot, keepers: Keepers) -> Bool {
+  keepers.kept.get(spot.chain) is some(chain)
+    and spot.number < chain.count
+    and position == along(keepers.trace, chain.first, spot.number)
+}
+
 spec fn are_spots(spots: Map<u32, Spot>, keepers: Keepers) -> Bool {
-  every position, spot in spots {
-    keepers.kept.get(spot.chain) is some(chain)
-      and spot.number < chain.count
-      and position == along(keepers.trace, chain.first, spot.number)
-  }
+  every position, spot in spots { is_spot(position, spot, keepers) }
 }
 
 // It's harmless, and starts at one of the user's objects.
@@ -198,7 +200,7 @@ fn KeeperLinks.from_keepers(self, set: [Shortcut], spots: Map<u32, Spot>) -> Lis
   var started = List<Shortcut>()
   for Shortcut { to, .. } in set {
     spot = try spots.get(to)
-    if @owners.is_doubtful(to) and not @is_held(spot) { return none }
+    if not @is_held(to, spot) { return none }
     if @shortcut_to(to, spot) is some(shortcut) { started.push(shortcut) }
   }
 
@@ -212,14 +214,17 @@ pub inline fn KeeperLinks.each_shortcut(self, targets: [u64], visit: fn(Shortcut
     @keepers.each_object(chain, (number, to) => {
       if not bits.has(targets, to) { return }
       spot = Spot { chain: u32(id), number }
-      if @owners.is_doubtful(to) and not @is_held(spot) { return }
-      if @shortcut_to(to, spot) is some(shortcut) { visit(shortcut) }
+      if @is_held(to, spot) and @shortcut_to(to, spot) is some(shortcut) { visit(shortcut) }
     })
   }
 }
 
 // Returns none if it would be no shorter than the keeper's own field, and so would change nothing.
 fn KeeperLinks.shortcut_to(self, to: u32, spot: Spot) -> Shortcut? {
+  proved require is_spot(to, spot, @keepers)
+  proved require owns(@keepers.trace, @keepers.kept[spot.chain].field.keeper, to)
+  claim if result is some(shortcut) { shortcut.to == to and is_allowed(shortcut, @keepers) }
+
   (field, steps) = (@keepers.kept[spot.chain].field, @steps_to(spot))
   spec first = @keepers.kept[spot.chain].first
   proof forest.go_along(@keepers.trace, first, spot.number)
@@ -231,6 +236,14 @@ fn KeeperLinks.shortcut_to(self, to: u32, spot: Spot) -> Shortcut? {
   }
 }
 
-fn KeeperLinks.is_held(self, spot: Spot) -> Bool {
+// Returns whether its keeper is known to keep this object alive.
+fn KeeperLinks.is_held(self, to: u32, spot: Spot) -> Bool {
+  spec chain = @keepers.kept[spot.chain]
+  proved require is_spot(to, spot, @keepers)
+  claim if result { owns(@keepers.trace, chain.field.keeper, to) }
+
+  proof forest.go_along(@keepers.trace, chain.first, spot.number)
+  proof goes_further(@keepers.trace, @keepers.mine, chain.field, chain.first, to)
+  if not @owners.is_doubtful(to) { return true }
   @checked.get(spot.chain) is some(runs) and runs.any(run => run.first <= spot.number < run.end)
 }

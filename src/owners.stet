@@ -124,7 +124,7 @@ pub fn Owners.make_harmless(edit self, sets: [List<Shortcut>]) -> List<List<Shor
   claim every set in result {
     (every shortcut in set {
       shortcut.from < @trace.root_count and shortcut.is_harmless(trace)
-    }) and any given in sets { given.size == set.size }
+    }) and any given in sets { has_same_targets(set, given) }
   }
 
   chosen = @choose(sets.flatten())
@@ -134,6 +134,10 @@ pub fn Owners.make_harmless(edit self, sets: [List<Shortcut>]) -> List<List<Shor
   }
 
   harmless
+}
+
+spec fn has_same_targets(set: [Shortcut], given: [Shortcut]) -> Bool {
+  set.size == given.size and every at, shortcut in set { shortcut.to == given[at].to }
 }
 
 // Returns an owner for each doubtful target that has one.
@@ -169,7 +173,7 @@ fn Owners.with_owners(self, set: [Shortcut], chosen: Map<u32, u32>) -> List<Shor
   }
 
   claim if result is some(owned) {
-    owned.size == set.size and every shortcut in owned {
+    has_same_targets(owned, set) and every shortcut in owned {
       shortcut.from < @trace.root_count and shortcut.is_harmless(@trace)
     }
   }

@@ -305,7 +305,12 @@ pub inline fn Planner.each_shortcut(self, targets: [u64], visit: fn(Shortcut)) {
     (root, level) = (@routes[id].root, @routes[id].level)
     var position = path.start
     for index in 0..path.length {
+      invariant position == along(@paths.trace, path.start, max(index - 1, 0))
+
+      proof forest.go_along(@paths.trace, path.start, max(index - 1, 0))
+      proof forest.go_along(@paths.trace, path.start, index)
       if index > 0 { position = @paths.next(position) }
+      proof forest.leads_on(@paths.trace, root, path.start, position)
       if bits.has(targets, position) {
         visit(Shortcut { from: root, to: position, steps: level + index })
       }

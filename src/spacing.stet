@@ -5,8 +5,9 @@
 import ./bits
 import ./chains { Stretch }
 import ./crossings { Crossings }
+import ./forest { along, height }
 import ./holds { most_holders }
-import ./keeper_links { KeeperLinks }
+import ./keeper_links { KeeperLinks, is_allowed }
 import ./keepers { Keepers }
 import ./marking { Trace }
 import ./owners { Owners }
@@ -16,6 +17,17 @@ import ./rerun { Shortcut }
 import ./shortcuts { Budget }
 
 pub type Spacing = Int where 1 <= it <= 1_000_000_000, "must be from 1 to 1000000000"
+
+// The position is in one of these chains, a multiple of `spacing` steps past its first object.
+pub spec fn is_spaced(trace: Trace, among: [Stretch], spacing: Spacing, position: Int) -> Bool {
+  opaque
+
+  any chain in among {
+    any steps in 1..min(chain.length, height(trace, chain.start)) {
+      steps % spacing == 0 and position == along(trace, chain.start, steps)
+    }
+  }
+}
 
 // Why a spacing gives no set to try.
 pub type Obstacle =
@@ -40,6 +52,14 @@ pub fn propose(
 ) -> List<Shortcut> {
   proved require identical(paths.trace, trace) and identical(owners.trace, trace)
   proved require if keepers is some(found) { identical(found.trace, trace) }
+  claim identical(owners.trace, trace)
+  claim if succeeds {
+    result.size <= budget and every shortcut in result {
+      is_spaced(trace, long_chains, spacing, shortcut.to)
+        and shortcut.is_harmless(trace)
+        and shortcut.starts_rightly(trace, keepers?.mine)
+    }
+  }
 
   if long_chains.is_empty() { fail Obstacle.short_chains }
   targets = targets_in(long_chains, spacing, trace, paths)
@@ -49,10 +69,23 @@ pub fn propose(
 
 // Returns a bit for each position, which is set for the targets in these chains.
 fn targets_in(long_chains: [Stretch], spacing: Spacing, trace: Trace, paths: Paths) -> List<u64> {
+  proved require identical(paths.trace, trace)
+  claim every position: u32 {
+    if bits.holds(result, position) { is_spaced(trace, long_chains, spacing, position) }
+  }
+
   var targets = bits.empty(trace.order.size)
   for chain in long_chains {
     var position = chain.start
     for steps in 1..chain.length {
+      invariant position == along(trace, chain.start, steps - 1)
+      invariant steps == 1
+        or (chain.start < trace.order.size and steps <= height(trace, chain.start))
+
+      if paths.ends_at(position) { panic("a chain is part of a path") }
+      proof forest.go_along(trace, chain.start, steps - 1)
+      proof forest.heights_of_children(trace, position)
+      proof forest.go_along(trace, chain.start, steps)
       position = paths.next(position)
       if steps % spacing == 0 { bits.add(edit targets, position) }
     }
@@ -67,8 +100,22 @@ fn from_roots(
   targets: [u64],
   budget: Budget,
 ) -> List<Shortcut> {
+  spec trace = planner.paths.trace
+  proved require identical(owners.trace, trace)
+  claim identical(owners.trace, trace)
+  claim if succeeds {
+    result.size <= budget and every shortcut in result {
+      bits.holds(targets, shortcut.to)
+        and shortcut.is_harmless(trace)
+        and shortcut.from < trace.root_count
+    }
+  }
+
   var tally = Tally { budget }
   planner.each_shortcut(targets, shortcut => {
+    invariant identical(owners.trace, trace) and tally.budget == budget
+    invariant every kept in tally.set { bits.holds(targets, kept.to) and kept.goes_down(trace) }
+
     if owners.has(shortcut.to) { tally.add(shortcut) }
   })
 
@@ -82,15 +129,33 @@ fn from_keepers(
   targets: [u64],
   budget: Budget,
 ) -> List<Shortcut> {
+  proved require identical(owners.trace, keepers.trace)
+  claim identical(owners.trace, keepers.trace)
+  claim if succeeds {
+    result.size <= budget and every shortcut in result {
+      bits.holds(targets, shortcut.to) and is_allowed(shortcut, keepers)
+    }
+  }
+
   in_doubt = keepers_in_doubt(keepers, edit owners, targets)
   var links = KeeperLinks.new(keepers, owners), unchecked = in_doubt[..]
   loop {
+    invariant identical(links.keepers, keepers)
+
     batch = unchecked.first_items(most_holders)
     if not batch.is_empty() { links.check_keepers(batch) }
     unchecked = unchecked[batch.size..]
 
     var tally = Tally { budget }
-    links.each_shortcut(targets, shortcut => tally.add(shortcut))
+    links.each_shortcut(targets, shortcut => {
+      invariant tally.budget == budget
+      invariant every kept in tally.set {
+        bits.holds(targets, kept.to) and is_allowed(kept, keepers)
+      }
+
+      tally.add(shortcut)
+    })
+
     if unchecked.is_empty() or tally.count > budget {
       return tally.into_set(is_exact: unchecked.is_empty())
     }
@@ -99,6 +164,8 @@ fn from_keepers(
 
 // Returns the keepers that may or may not keep one of their targets alive, in order of position.
 fn keepers_in_doubt(keepers: Keepers, edit owners: Owners, targets: [u64]) -> List<u32> {
+  claim identical(owners.trace, old owners.trace)
+
   var in_doubt = Set<u32>()
   for chain in keepers.kept {
     if not owners.is_doubtful(chain.last) { continue }
@@ -117,6 +184,7 @@ fn keepers_in_doubt(keepers: Keepers, edit owners: Owners, targets: [u64]) -> Li
 
 // Counts shortcuts, and keeps as many as the budget allows.
 type Tally { budget: Budget, count: Int = 0, set: List<Shortcut> = [] }
+  claim @set.size <= @budget
 
 fn Tally.add(edit self, shortcut: Shortcut) {
   @count += 1
@@ -124,6 +192,10 @@ fn Tally.add(edit self, shortcut: Shortcut) {
 }
 
 fn Tally.into_set(take self, is_exact: Bool = true) -> List<Shortcut> {
+  claim if succeeds {
+    result.size <= old @budget and every shortcut in result { (old @set).has(shortcut) }
+  }
+
   if @count == 0 { fail Obstacle.barred_targets }
   if @count > @budget {
     fail Obstacle.over_budget(Excess { links: @count, budget: @budget, is_exact })

@@ -85,7 +85,7 @@ pub fn run_all(
 
 // Takes trials in order of size, and returns the first with the shortest mark for each size.
 pub fn best_of_each_size(trials: [Trial]) -> List<Trial> {
-  claim every best in result { trials.has(best) }
+  claim result.size <= trials.size and every best in result { trials.has(best) }
   claim every trial in trials {
     any best in result {
       best.shortcuts.size == trial.shortcuts.size and best.ticks() <= trial.ticks()
