@@ -159,6 +159,7 @@ fn Rerun.scan_roots(edit self) {
   (@progress.head, @taken) = (@progress.tail, proof_only(root_count))
 
   for root in u32(0)..root_count {
+    // The roots have all left the queue, and are scanned from here.
     invariant @is_sound() and @is_part_of(old self) and @taken == root_count
     invariant @scans() == root and @found == mark.found(root)
 

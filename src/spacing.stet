@@ -113,7 +113,6 @@ fn from_roots(
 
   var tally = Tally { budget }
   planner.each_shortcut(targets, shortcut => {
-    invariant identical(owners.trace, trace) and tally.budget == budget
     invariant every kept in tally.set { bits.holds(targets, kept.to) and kept.goes_down(trace) }
 
     if owners.has(shortcut.to) { tally.add(shortcut) }
@@ -140,8 +139,6 @@ fn from_keepers(
   in_doubt = keepers_in_doubt(keepers, edit owners, targets)
   var links = KeeperLinks.new(keepers, owners), unchecked = in_doubt[..]
   loop {
-    invariant identical(links.keepers, keepers)
-
     batch = unchecked.first_items(most_holders)
     if not batch.is_empty() { links.check_keepers(batch) }
     unchecked = unchecked[batch.size..]
