@@ -37,6 +37,11 @@ diff rows - << 'END'
 END
 expect_links 1.9 '^ *[0-9,]+  0x[0-9a-f]+ (Keepers\$Desk .*\.(history|waiting)|class Keepers .*\.audit)$'
 
+# Those chains have 20,000, 15,000 and 10,000 objects, which take 3, 2 and 1 links each.
+"$PROGRAM" desks.hprof --mine Keepers -w 128 --every 5000 > out
+expect_line '^Recommended: 43 shortcuts'
+expect_links 1.9 '^ *[0-9,]+  0x[0-9a-f]+ (Keepers\$Desk .*\.(history|waiting)|class Keepers .*\.audit)$'
+
 report_on cache -w 16 -l 4
 expect_line 'held only by a soft'
 expect_links 4 '^ *[0-9,]+  0x[0-9a-f]+ Keepers\$Cache .* Keepers\$Cache.entries$'

@@ -12,6 +12,12 @@ expect_line 'narrow passage  *100,000  Stage, Handler'
 # With the shortcuts, 32 workers are almost never idle: 3,100,002 / 32 is 96,875.06.
 expect_line '^ *32  *1,0[0-9,]*  *96,8[0-9][0-9]  3,100,002 '
 
+# The log has a million calls, and the passage 100,000 objects: 199 and 19 links.
+awk -v calls=1000000 -f "$(dirname "$0")/../examples/call_center.awk" \
+  | "$PROGRAM" - --every 5000 -l 218 > out
+expect_line '^Recommended: 218 shortcuts'
+expect_line '^ *995,002  1 Dispatcher  995010 Call$'
+
 # One array, on one line, with a small object behind each item.
 awk 'BEGIN {
   printf "root 0\n0 Array"

@@ -33,6 +33,16 @@ run_within 195 tables.txt
 expect_line '4,000,000 reachable'
 expect_line '^Recommended'
 
+# Millions of spaced links are counted without being kept, if they're over the budget.
+awk 'BEGIN {
+  print "root 0\n0 Log 1"
+  for (i = 1; i <= 4000000; i++) print i, "Node", (i < 4000000 ? i + 1 : "")
+}' > list.txt
+for mine in '' --mine=Log; do
+  run_within 125 list.txt --every 1 $mine
+  expect_line 'that spacing takes 3,999,999 links'
+done
+
 # A dump with one array of 500 MB (0x1dcd6500 bytes), which is a root.
 {
   printf 'JAVA PROFILE 1.0.2\0\0\0\0\4\0\0\0\0\0\0\0\0'

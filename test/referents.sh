@@ -48,3 +48,7 @@ expect_no_line 'Finalizer  *0x'
 report_on beside
 expect_gain_over 3
 expect_held_softly Draft
+
+"$PROGRAM" beside.hprof -w 16 --every 5000 > out
+expect_gain_over 3
+expect_held_softly Draft
