@@ -57,6 +57,7 @@ To try a real JVM's heap, use `jcmd PID GC.heap_dump FILE` on your own program, 
 | `-l`, `--links N` | The most shortcuts to propose | 64 |
 | `--min-chain N` | The fewest objects that count as a chain | 16 |
 | `--mine PREFIX,PREFIX...` | Ties the chains and shortcuts to the classes whose names begin with these | |
+| `--every N` | Skips the search, and tries a shortcut to every Nth object of each chain. N is from 1 to 1,000,000,000. | |
 
 It exits with 1 for a snapshot that's invalid or has no objects, 2 for a bad option, a file it can't
 read or a `--mine` that names no object's class, and 3 if the report couldn't be written.
@@ -87,7 +88,7 @@ addresses that were chosen to collide may be slow. 200,000 of them take 22 s.
   under the chains names each listed one whose first object no root reaches by ordinary references.
 - **Shortcuts** lead into a chain from a root that already reaches it by ordinary references, as an
   array in a static field might, or with `--mine` from the chain's keeper. "Steps bridged" says how
-  far down each leads. Sets are tried for `--links`, half of that, a quarter and so on, and the best of
+  far down each leads. The search tries sets for `--links`, half of that, a quarter and so on, and the best of
   each size is shown. The smallest that comes within 1% of the shortest mark is recommended, or none if
   the heap already does. The search is a heuristic, so a better set may exist.
 - **Wide passages.** Where the strands of a passage refer to one another all along it, links into one
@@ -133,6 +134,35 @@ an object of yours. Up to the end of the chains' section, it's the same as witho
   reached as early as links could make it, so keepers far down one another's chains may get a set that's
   well short of the best.
 
+## Your own spacing
+Addresses change with every dump, but your code can remember every Nth node. `--every N` says what that
+would gain. It tries just that set, which is judged and reported like any other. The report is the same
+as without it until the part on shortcuts, and nothing above about how good the search is applies.
+
+    $ awk -v calls=100000 -f examples/call_center.awk | ./markers - -w 16 --every 25000
+    ...
+    Recommended: 3 shortcuts.
+      steps bridged  from          to
+             25,002  1 Dispatcher  25010 Call
+             50,002  1 Dispatcher  50010 Call
+             75,002  1 Dispatcher  75010 Call
+
+- **The targets** are N steps past a chain's first object, then 2N and so on, within that chain. Every
+  chain counts, even one that isn't listed or causes no idle ticks.
+- **Each link starts** where the search's would, at a root or with `--mine` at its chain's keeper. A
+  target that may not have a link is passed over, such as one that's only softly held. Links are listed
+  and followed in the order in which the mark without them finds their targets.
+- **`--links` still applies,** so raise it if the set has more than 64.
+
+If the set isn't tried, the exit code is still 0, and the last line says why:
+
+    No shortcuts are recommended: no chain is long enough for that spacing.
+    No shortcuts are recommended: no object at that spacing may have a link.
+    No shortcuts are recommended: that spacing takes 108 links, but --links allows 64.
+
+That count begins "at least" if it stopped early, which it only does with `--mine`, where over 32 keepers'
+targets are found through soft or finalizer reference objects.
+
 ## Time and memory
 The heap's graph takes about 8 bytes for each object and 4 for each reference, and a dump's references
 to classes take none. Analyzing it usually takes 11 to 15 more for each object, and up to about 28 if
@@ -150,6 +180,12 @@ service below, with every class yours, that came to at most 9% more memory and a
 from a file or a pipe. `slow/mine.py ./markers` measures it. If links are wanted in chains that the mark
 finds through a soft or finalizer reference object, the heap is searched once for every 32 of their
 keepers, with 4 more bytes for each object.
+
+With `--every`, an object takes one more bit, and a chain that has targets 16 bytes. The busy service
+takes about as long as with the search, or up to twice as long with 40,000 links. Links that are over
+`--links` are only counted. Ten million that are allowed take 6 s and 4 GB. The searches for soft
+references that are described above apply too, so with `--mine`, 20,000 keepers that are only softly
+held take 14 s on two million objects.
 
 It uses all cores, unless `STET_CORES` allows fewer, and the report is the same on any number. If
 shortcuts leave much of the heap waiting in the queue at once, their sets are tried one at a time to
@@ -195,7 +231,7 @@ It also holds eight drawn heaps to 30 bytes for each object beyond the graph.
 ## What's proved, and what isn't
 The claims compare the fast code with an *ideal mark*, which src/ideal.stet defines by following one
 reference and counting one tick at a time. To check what they mean, read that file, `Heap.targets_of`,
-`Heap.keeps`, `is_on_way`, and the claims on `analyze` and `main`. The proofs begin at the heap's graph,
+`Heap.keeps`, `is_on_way`, `is_spaced`, and the claims on `analyze` and `main`. The proofs begin at the heap's graph,
 and end at the numbers and links that are handed to the code that writes the report.
 
 Proved, of every run that gets as far as a report:
@@ -211,6 +247,8 @@ Proved, of every run that gets as far as a report:
 - Without `--mine`, each link starts at a root. With it, each starts at an object of yours, and the
   reference that's given as its field leads to the next object on the mark's way to its target. Telling
   which objects are yours, which references are fields and what they're called is only tested.
+- With `--every N`, one set at most is tried, and each of its links leads to an object that's a multiple
+  of N steps past the first of its chain. Finding the chains is only tested.
 - A set's ticks are those of the heap with just that set's links added.
 - No set has more links than you allowed.
 - A set is recommended only if its mark is shorter than the one without it. No set that's shown
@@ -218,8 +256,9 @@ Proved, of every run that gets as far as a report:
   These are all about the largest number of workers that you asked for, on both sides.
 
 The limit on links is checked on every run. The planner gives up on a set as soon as it's over the
-limit, and the command would panic if its search then settled on such a set. A set is also dropped if no
-root, or with `--mine` no keeper, is found to hold one of its targets. The rest holds without a check of
+limit, and the command would panic if its search then settled on such a set. With `--every`, the links are
+counted, and a set that's over isn't tried. If no root, or with `--mine` no keeper, is found to hold a
+target, the search drops its set, and `--every` just that link. The rest holds without a check of
 the answer. It isn't proved that a run ends, or that it doesn't panic, as it would at an index that's
 out of range. Nor is it proved that any set is proposed, or that it's a good one.
 
@@ -240,6 +279,9 @@ Only tested:
   drawn listings and dumps, where the advice also has to come within 1% of the links that are advised
   without `--mine`, once those start at their keepers. Drawn lists have to get their links beside and
   behind chains that can't have any. Four of a real JVM's dumps are tried too.
+- With `--every`: that no allowed target is missed, the links' order, starts and steps, the reason if
+  there's no set, and that the report is the same until the shortcuts. These are compared with a plain
+  version on drawn listings and dumps, with and without `--mine`. Two of a real JVM's dumps are tried too.
 - The 10% for wide passages, on drawn ones of about 1,000 rows and three longer ones.
 - That generated heaps are analyzed without a panic.
 - That the report is the same on one core as on several.
@@ -247,5 +289,6 @@ Only tested:
 - Memory, by reading and analyzing eight shapes of small listing under a limit for each object, and
   by reading dumps of many classes under a limit for each byte. test/memory.sh holds the built
   program to a limit on a dump with an array of 500 MB, and on the two tables, which needs a machine
-  with four cores to mean much. It also holds `--mine` to a third more, on a smaller busy service. The
-  other figures for large heaps were measured by hand, and so were those for a dump's objects and strings.
+  with four cores to mean much. It also holds `--mine` to a third more, on a smaller busy service, and
+  `--every 1` to a limit on a list of four million. The other figures for large heaps were measured by
+  hand, and so were those for a dump's objects and strings.
