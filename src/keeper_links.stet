@@ -214,9 +214,6 @@ pub inline fn KeeperLinks.each_shortcut(self, targets: [u64], visit: fn(Shortcut
     @keepers.each_object(chain, (number, to) => {
       if not bits.has(targets, to) { return }
       spot = Spot { chain: u32(id), number }
-
-      // Saying this first spares the prover a long search.
-      prove to == along(@keepers.trace, chain.first, number)
       if @is_held(to, spot) and @shortcut_to(to, spot) is some(shortcut) { visit(shortcut) }
     })
   }
