@@ -229,46 +229,50 @@ It also holds eight drawn heaps to 30 bytes for each object beyond the graph.
 | Just one object, and a comment that is one word of 80 MB | under 20 MB |
 
 ## What's proved, and what isn't
-The claims compare the fast code with an *ideal mark*, which src/ideal.stet defines by following one
-reference and counting one tick at a time. To check what they mean, read that file, `Heap.targets_of`,
-`Heap.keeps`, `is_on_way`, `is_spaced`, and the claims on `analyze` and `main`. The proofs begin at the heap's graph,
-and end at the numbers and links that are handed to the code that writes the report.
+The proofs begin once a snapshot has been read into a graph of objects and references, and end at the
+ticks and links that are handed to the code that writes the report. They're about the heap as the
+snapshot shows it, and say nothing of how your program changes it later.
 
 Proved, of every run that gets as far as a report:
 - The heap has at least one object.
-- Each mark, with or without shortcuts, scans every reachable object, none twice, and no others. A rerun
-  keeps no list of its scans, so there that's proved of its queue, at every step.
-- Its ticks, busy ticks and idle ticks are the ideal mark's, for each number of workers that you asked
-  for. The busy ticks equal the reachable objects, and busy and idle add up to the workers times the
-  ticks. The depth is the ideal mark's ticks with a worker for every object.
-- Each proposed link ends at an object which its start already reaches by ordinary references. So no
-  set changes what's reachable, or keeps alive what the JVM could have dropped, and that stays true if
-  you drop any of the roots. Telling which of a dump's references are ordinary is only tested.
-- Without `--mine`, each link starts at a root. With it, each starts at an object of yours, and the
-  reference that's given as its field leads to the next object on the mark's way to its target. Telling
-  which objects are yours, which references are fields and what they're called is only tested.
-- With `--every N`, one set at most is tried, and each of its links leads to an object that's a multiple
-  of N steps past the first of its chain. Finding the chains is only tested.
+- Each mark, with or without shortcuts, scans every reachable object once, and no other object.
+- Its ticks, busy ticks and idle ticks are those of marking one tick at a time, for each number of
+  workers that you asked for. The busy ticks equal the reachable objects, and busy and idle add up to
+  the workers times the ticks. The depth is the ticks that it takes with a worker for every object.
 - A set's ticks are those of the heap with just that set's links added.
+- Each link ends at an object which its start already reaches by ordinary references. So no set changes
+  what's reachable, or keeps alive what the JVM could have dropped, even if you drop some of the roots.
+  Telling which of a dump's references are ordinary is only tested.
+- Without `--mine`, each link starts at a root. With it, each starts at an object of yours, and the field
+  beside it leads along the mark's way to its target. Telling which objects are yours, which references
+  are fields and what they're called is only tested, and so is the table of fields.
+- With `--every N`, one set at most is tried, and each of its links leads to an object that's a multiple
+  of N steps past the first of its chain. Finding where chains begin and end is only tested.
 - No set has more links than you allowed.
-- A set is recommended only if its mark is shorter than the one without it. No set that's shown
-  as tried beats the advice by more than 1%, and none with fewer links comes within 1% of the shortest.
-  These are all about the largest number of workers that you asked for, on both sides.
+- A set is recommended only if it shortens the mark for the largest number of workers that you asked
+  for. With fewer workers it may make the mark much longer, so read the last table.
+- For that largest number, no set that's shown as tried beats the advice by more than 1%, and none that
+  has fewer links than the recommended set comes within 1% of the shortest mark.
 
-The limit on links is checked on every run. The planner gives up on a set as soon as it's over the
-limit, and the command would panic if its search then settled on such a set. With `--every`, the links are
-counted, and a set that's over isn't tried. If no root, or with `--mine` no keeper, is found to hold a
-target, the search drops its set, and `--every` just that link. The rest holds without a check of
-the answer. It isn't proved that a run ends, or that it doesn't panic, as it would at an index that's
-out of range. Nor is it proved that any set is proposed, or that it's a good one.
+Two of those rules hold because they're checked on every run. Links are counted, and a set that's over
+your limit is never tried. A link whose start isn't found to keep its target alive is dropped, and
+without `--every`, so is the rest of its set.
+
+It isn't proved that a run ends, how much time or memory it takes, or that it doesn't panic. Nor is it
+proved that any set is proposed, or that it's a good one.
+
+To check what the claims mean, read src/ideal.stet, which defines a mark one reference and one tick at a
+time. Then read `Heap.targets_of`, `Heap.keeps`, `is_on_way`, `is_spaced`, and the claims on `analyze`
+and `main`.
 
 Only tested:
 - Reading the options, and reading snapshots into the graph, including damaged ones and a real JVM's.
   The quick readers are compared with plain ones. That a damaged snapshot is refused, and causes no
   crash or hang, is only tested too. Damage that leaves it well formed, such as one address changed
   into another, isn't noticed.
-- Writing the numbers and links as text. On generated heaps, the printed links and ticks are compared
-  with a plain simulation that steps every worker, and shares nothing with the ideal mark.
+- Working out the speedups, gains and percentages, and writing the report as text. On generated heaps,
+  the printed links and ticks are compared with a plain simulation that steps every worker, and shares
+  nothing with the proofs.
 - Splitting the long paths into chains and sharing out the blame, where the shortcuts go and how many
   steps they bridge, against plain versions.
 - Which chains are held only by soft or finalizer references, and that the others still get their
