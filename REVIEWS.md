@@ -99,3 +99,114 @@ README.md or NOTES.md allows each of these, but they could hurt a user.
 - 6,000 cut or damaged dumps, from a file and a pipe. Every cut one was refused, and none crashed or hung.
 - Options at their limits, a file that shrinks while it's read, a symbolic link, standard input that's
   partly read or closed, a listing given twice, a report as input, a full disk, and one core against four.
+
+## 2027-01-09, again, where that review didn't look
+Two bugs that break rule 15, and a small one that breaks another line of NOTES.md. The two bugs above
+are still open, since no code has changed. I saw no wrong number or panic. Bugs 3 and 4 use this program:
+
+    import java.lang.ref.SoftReference;
+
+    public class Cached {
+        static class Call { Call previous; Object view; }
+        static class View { View previous; }
+        static class Event { Event previous; Object rest; }
+        static class Desk { Object log; Desk(Object log) { this.log = log; } }
+        static Object kept;
+
+        static Object views() {
+            Call call = null;
+            View view = null;
+            for (int i = 0; i < 200000; i++) {
+                View v = new View(); v.previous = view; view = v;
+                Call c = new Call(); c.previous = call; call = c;
+                c.view = new SoftReference<>(v);
+            }
+            return call;
+        }
+
+        static Object events(int count, Object rest) {
+            Event last = new Event();
+            last.rest = rest;
+            for (int i = 1; i < count; i++) { Event e = new Event(); e.previous = last; last = e; }
+            return last;
+        }
+
+        static Object desks() {
+            Desk archive = new Desk(new SoftReference<>(events(200000, null)));
+            return new SoftReference<>(new Desk(events(90000, archive)));
+        }
+
+        public static void main(String[] args) throws Exception {
+            kept = args[0].equals("views") ? views() : desks();
+            java.lang.management.ManagementFactory
+                .getPlatformMXBean(com.sun.management.HotSpotDiagnosticMXBean.class).dumpHeap(args[1], true);
+        }
+    }
+
+### Bug 3: a softly held list stops an ordinary one from getting any links
+A static field holds a list of 200,000 calls. Each softly caches a view, which refers to the view before.
+
+    javac Cached.java && java Cached views views.hprof
+    ./markers views.hprof
+
+- **Right:** links into the calls, for a gain of about 10x. Rule 15 says that chains that can't have links
+  don't stop others from getting theirs. The links are allowed and within the budget: `--every 5000`
+  recommends 39 from a root, and gains 10.29x. The search gains as much with `--mine Cached`, or if an
+  ordinary object takes each `SoftReference`'s place.
+- **Seen:** "No shortcuts are recommended: no set was found that makes the heap shallower." No set is
+  tried, even with `-l 100000`, so the mark stays at about 200,750 ticks where 19,500 would do.
+
+### Bug 4: with `--mine` and few links, a soft list stops the list above it from getting one
+A softly held desk has a list of 90,000. That ends at another desk, which softly holds a list of 200,000.
+
+    java Cached desks desks.hprof
+    ./markers desks.hprof --mine Cached -l 2
+
+- **Right:** one link from the first desk to the end of its own list, which gains 1.45x. That's rule 15
+  again, and a keeper that's only softly held may have links. With `-l 3`, just that one link is
+  recommended. If the second list has only 10 objects, the first gets its two links.
+- **Seen:** "No shortcuts are recommended: no set was found that makes the heap shallower", and the same
+  with `-l 1`.
+
+### Bug 5: the search cuts chains into pieces shorter than `--min-chain`
+A list has 20 sessions, and each has a list of 999 events.
+
+    awk 'BEGIN { print "root 0"
+      for (i = 0; i < 20000; i++) print i, (i % 1000 ? "Event" : "Session"),
+        (i % 1000 < 999 ? i + 1 : ""), (i % 1000 == 0 && i < 19000 ? i + 1000 : "") }' | ./markers -
+
+- **Right:** no piece under 16 objects, but for the one at a chain's start. NOTES.md says "never".
+- **Seen:** six of the 26 recommended links lead to every third session, from 2000 to 17000. The ticks
+  are right, so this only hurts someone who raises `--min-chain` to keep links apart.
+
+### More for the owner to decide
+9. **Should links be advised into what the JDK's own code is about to drop?** Rule 8 only looks at
+   referents. A list of 200,000 that's the value of a `WeakHashMap` entry whose key has died gets 32
+   links, for 28.59x, and no warning. Those would keep it alive once the map had dropped it. And after
+   200,000 objects with `finalize` methods have died, 8 links into their `Finalizer`s are recommended.
+10. **Should a keeper get links past its own soft reference?** Two `Session`s each cache a list of
+    100,000 softly, and a static map holds the lists too. `--mine` recommends links from the sessions,
+    beside the field `cached`. They're allowed only because a session reaches the map through its class's
+    loader. If the map then drops a list, the links keep it, and the report gives no hint of that.
+11. **Should a prefix that names nothing be refused, even if another names something?** On the call center,
+    `--mine CallLog,Handler` gains 10.64x. With a space, `--mine "Handler, CallLog"` recommends nothing,
+    and exits with 0. So does `--mine CallLog --mine Handler`, where the first is dropped without a word.
+12. **Should the search say when it wasn't allowed any link?** With `-l 0`, or with `--mine` where no
+    chain has a keeper, it says "no set was found that makes the heap shallower". That reads as if links
+    wouldn't help. `--every` gives the real reason in both cases.
+
+### What held this time
+- 5,800 drawn listings against a model of my own: the chains' shares, shapes, order and holders, and the
+  rows of the table of fields.
+- Rule 9, as near as can be seen from outside. On 2,196 drawn dumps, the advice was within 1% of the
+  harmless advice for the same graph as a listing, which has no referents.
+- The search against `--every` with the same budget. It was over a quarter slower on 17 of 2,500 drawn
+  listings, 16 of them with `--mine`. On 10 of 4,000 drawn dumps it recommended nothing where a spacing
+  gained over 1.15x, mostly with `-l 1`. README.md calls the search a heuristic, so I count none of those.
+- 3,000 wide passages, with rows that don't wrap, references in the other order, records and side lists.
+  The worst advice was 1.4% behind evenly spaced links.
+- Java 17's dumps of seven kinds of collection, skip lists, futures, cleaners and finalizers. From a file
+  and a pipe, a dump of 7.5 GB with an array of 4 GB, one with 70,000 class loaders, and one with 80
+  million objects, which was also read in segments of 1 GB. A pipe that trickles gave the same report.
+- Twelve shapes of three million objects, each under eight sets of options, such as 128 numbers of
+  workers or the most links. The slowest took 2.7 s.
