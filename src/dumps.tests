@@ -169,3 +169,16 @@ pub fn random_java_heap(seed: u32) -> JavaHeap {
 
   heap
 }
+
+// Adds a list of calls that each softly cache a view, which refers to the view before. Returns the
+// calls from the newest down. It takes three addresses for each.
+pub fn JavaHeap.add_calls(edit self, first: Int, length: Int) -> List<Int> {
+  for view in first..first + 3 * length by 3 {
+    is_oldest = view == first
+    @add(view, :node, if is_oldest { 0 } else { view - 3 })
+    @add(view + 1, :soft, view)
+    @add(view + 2, :node, view + 1, if is_oldest { 0 } else { view - 1 })
+  }
+
+  List.filled_by(length, at => first + 3 * at + 2).reversed()
+}

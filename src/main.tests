@@ -276,7 +276,10 @@ fn passage(strands: Int, rows: Int) -> Sample {
 
 // Returns how long the mark is for someone who takes the report's advice.
 fn advised_ticks(sample: Sample, workers: Int, links: Int) -> Int {
-  report = run_command("- -w {workers} -l {links}", input: listing_of(sample)).stdout
+  ticks_advised_in(run_command("- -w {workers} -l {links}", input: listing_of(sample)).stdout)
+}
+
+fn ticks_advised_in(report: Str) -> Int {
   if table_under(report, "Predicted").first() is some(row) { return number(row[2]) }
   number(table_under(report, "Marking")[0][1])
 }
@@ -1438,5 +1441,45 @@ test "a dump's spaced links agree with the plain version's" (seed: u32) with sce
     prefixes = mine.map(class => class.readable()).join(",")
     my_advice = spaced_advice("{options} --mine {prefixes}", spacing)
     check_spaced(my_advice, blind, spaced_from_keepers(blind, chains, ordinary), marked, 6, links)
+  })
+}
+
+const calls_report = """
+  The heap has 131 objects and 291 references, with 127 reachable from 1 root.
+  Its depth is 44, so no number of workers can mark it more than 2.89x as fast as one.
+
+  Marking it as it is:
+    workers  ticks  busy  idle  speedup  in use
+          8     44   127   225    2.89x   36.1%
+
+  Chains responsible for the 225 idle ticks of 8 workers:
+    share  shape        length  made of  starts at  held by
+    48.9%  linked list      41  Node     0x1078     0x1079 java.lang.ref.SoftReference
+    42.4%  linked list      40  Node     0x1077     0x107a Node
+    The chain at 0x1078 is held only by a soft or finalizer reference.
+
+  Shortcut sets tried with 8 workers:
+    links  ticks   gain
+        3     18  2.44x
+
+  Recommended: 3 shortcuts.
+    steps bridged  from              to
+               15  0x101 class Main  0x1050 Node
+               28  0x101 class Main  0x1029 Node
+               41  0x101 class Main  0x1002 Node
+
+  Predicted gains with the recommended shortcuts:
+    workers  ticks before  ticks after  busy  idle   gain
+          8            44           18   127    17  2.44x
+
+  """
+
+test "a list gets its links though its objects softly cache those of another" with scenarios {
+  var heap = JavaHeap {}
+  calls = heap.add_calls(0x1000, 41)
+  heap.statics.push(calls[0])
+  with_tool(() => {
+    expect report_on(heap, "-w 8 --every 13") == calls_report
+    expect ticks_advised_in(report_on(heap, "-w 8 --min-chain 13")) <= 18
   })
 }

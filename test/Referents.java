@@ -8,6 +8,7 @@ import java.lang.ref.SoftReference;
 public class Referents {
     record Call(Call next) {}
     record Draft(Draft next) {}
+    record Viewed(Viewed next, SoftReference<Draft> view) {}
 
     static class Owner {
         Call calls = calls();
@@ -36,6 +37,15 @@ public class Referents {
                 for (int i = 0; i < 25_000; i++) drafts = new Draft(drafts);
                 soft = new SoftReference<>(drafts);
                 ordinary = calls();
+            }
+            case "views" -> {
+                Viewed viewed = null;
+                Draft view = null;
+                for (int i = 0; i < 200_000; i++) {
+                    view = new Draft(view);
+                    viewed = new Viewed(viewed, new SoftReference<>(view));
+                }
+                ordinary = viewed;
             }
         }
     }

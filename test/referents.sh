@@ -52,3 +52,9 @@ expect_held_softly Draft
 "$PROGRAM" beside.hprof -w 16 --every 5000 > out
 expect_gain_over 3
 expect_held_softly Draft
+
+# Links into the ordinary list spread to the soft one.
+report_on views
+"$PROGRAM" views.hprof > out
+expect_gain_over 10
+expect_held_softly Draft
