@@ -1483,3 +1483,62 @@ test "a list gets its links though its objects softly cache those of another" wi
     expect ticks_advised_in(report_on(heap, "-w 8 --min-chain 13")) <= 18
   })
 }
+
+// Adds a way from a static field to some calls, and returns it. Some of the calls softly cache a
+// view from a list, which may be doubly linked, and may be longer than theirs or shorter.
+fn JavaHeap.add_drawn_calls(edit self, edit rng: random.Rng) -> List<Int> {
+  first = 0x1000 + @instances.size
+  (lead_in, length) = ([0, 3, 20 + rng.below(200)][rng.below(3)], 200 + rng.below(200))
+  (calls, views) = (first + lead_in, first + lead_in + length)
+  view_count = [length, length * 3 / 4, length + rng.below(40)][rng.below(3)]
+  @statics.push(first)
+  @add_list(first, lead_in + length)
+  @add_list(views, view_count)
+  if rng.below(2) == 0 {
+    for view in views + 1..views + view_count {
+      @add(view, :node, if view + 1 < views + view_count { view + 1 } else { 0 }, view - 1)
+    }
+  }
+
+  for at in 0..min(length, view_count) - 1 by [1, 1 + rng.below(8)][rng.below(2)] {
+    soft = 0x1000 + @instances.size
+    @add(soft, :soft, views + at)
+    @add(calls + at, :node, soft, calls + at + 1)
+  }
+
+  List.filled_by(lead_in + length, at => first + at)
+}
+
+test "lists do about as well as with evenly spaced links, whatever they softly cache" (seed: u32)
+    with scenarios {
+  var rng = random.new(seed), heap = JavaHeap {}
+  ways = List.filled_by(1 + rng.below(3), _ => heap.add_drawn_calls(edit rng))
+  each_has = 1 + rng.below([1, 8][rng.below(2)])
+
+  var spaced = heap.sample(has_referents: true)
+  for way in ways {
+    for link in 1..=each_has { spaced.link(0x101, way[link * way.size / (each_has + 1)]) }
+  }
+
+  with_tool(() => {
+    for mine in ["", "--mine Main"] {
+      report = report_on(heap, "-w 200 -l {each_has * ways.size} {mine}")
+      expect 10 * ticks_advised_in(report) <= 11 * model.simulate_mark(spaced, 200).ticks
+    }
+  })
+}
+
+test "a wide passage is bridged beside a list with no keeper that crosses it" with scenarios {
+  var sample = Sample {}
+  last = sample.add_list(none, "Entry", 1002)
+  first = sample.add_passage(sample.add(none, "Desk"), 12, 1000)
+  for row in 0..1000 {
+    sample.link(last - 999 + row, first + 12 * max(row - 1, 0))
+    sample.link(first + 12 * row, last - 999 + row)
+  }
+
+  with_tool(() => {
+    report = run_command("- -w 200 -l 3 --mine Desk", input: listing_of(sample)).stdout
+    expect ticks_advised_in(report) <= 11 * 250 / 10
+  })
+}
