@@ -38,11 +38,18 @@ data Route { junctions: List<Junction>, root: u32, level: u32 = 0 }
 // `delay` levels later than a root's would be, so its target can cover that many fewer.
 pub data Opening { path: u32, first: u32, end: u32, delay: u32 = 0 }
 
+// No target may be from `first` up to `end` along a listed path.
+pub data Gap { path: u32, first: u32, end: u32 }
+
+pub fn Gap.length(self) -> Int { Int(@end) - @first }
+
 pub type Planner {
   pub readonly paths: read Paths,
   blocks: List<Block>,
   openings: List<Opening>? = none,  // In order. Until there's a list, a target may be anywhere.
   least_reach: Int = 0,
+  pub readonly bypassed: List<Gap> = [],  // In order.
+  shortest_bypassed: Int = Int.max_value(),
 
   // These are indexes into `paths.listed`. A path's delay counts as part of its length.
   pub readonly longest_first: List<u32>,
@@ -201,6 +208,13 @@ pub fn Planner.block_start(self, id: u32, block: Int) -> u32 {
   @blocks[@first_blocks[id] + block].position
 }
 
+// Returns the position of the object at an index along a listed path.
+pub fn Planner.position_at(self, id: u32, index: Int) -> u32 {
+  var position = @block_start(id, index / block_size)
+  for _ in 0..index % block_size { position = @paths.next(position) }
+  position
+}
+
 // From now on, just these listed paths get no targets, and count as covered.
 pub fn Planner.leave_out(edit self, ids: [u32]) {
   claim identical(@paths, old @paths)
@@ -210,7 +224,7 @@ pub fn Planner.leave_out(edit self, ids: [u32]) {
 
 // From now on, targets are only at the positions that are allowed. One that can't be where it's
 // needed goes at the nearest such position above. Returns the most objects in a row that aren't.
-pub fn Planner.allow_only(edit self, is_allowed: fn(u32) -> Bool) -> Int {
+pub fn Planner.allow_only(edit self, is_allowed: fn(u32) -> Bool) -> ignorable Int {
   claim identical(@paths, old @paths)
 
   var openings = List<Opening>(), longest_barred = 0
@@ -255,11 +269,41 @@ pub fn Planner.open_only(edit self, take openings: List<Opening>, least_reach: I
   (@openings, @delays, @least_reach) = (openings, delays, least_reach)
 }
 
+// Returns the gaps between the openings that have at least this many objects, in order.
+pub fn Planner.gaps(self, least: Int) -> List<Gap> {
+  openings = @openings else return []
+  var gaps = List<Gap>()
+  for id, path in @paths.listed {
+    if path.length < least { continue }
+
+    var first = u32(0)
+    for opening in on_path(openings, u32(id)) {
+      if opening.first - first >= least {
+        gaps.push(Gap { path: u32(id), first, end: opening.first })
+      }
+
+      first = opening.end
+    }
+
+    if path.length - first >= least { gaps.push(Gap { path: u32(id), first, end: path.length }) }
+  }
+
+  gaps
+}
+
+// From now on, just these gaps count as covered.
+pub fn Planner.bypass(edit self, take gaps: List<Gap>) {
+  claim identical(@paths, old @paths)
+
+  @shortest_bypassed = gaps.map(gap => gap.length()).min() else Int.max_value()
+  @bypassed = gaps
+}
+
 pub fn Planner.longest_delay(self) -> Int { @delays.max() else 0 }
 
-// Returns whether a path is too short to need any target, on it or below it.
+// Returns whether a path is too short to have any target or bypassed gap, on it or below it.
 fn Planner.is_short(self, id: u32, span: Int) -> Bool {
-  Int(@paths.listed[id].length) + (@delays.get(id) else 0) < span
+  Int(@paths.listed[id].length) + (@delays.get(id) else 0) < min(span, @shortest_bypassed)
 }
 
 // How many levels a target can cover, at each of some objects in a row from `first` down.
@@ -393,11 +437,20 @@ fn Planner.climb(self, id: u32, edit plan: Plan) -> Shortfall {
   whole = [Opening { path: id, first: 0, end: @paths.listed[id].length }]
   var openings = if @openings is some(all) { on_path(all, id) } else { whole[..] }
 
+  var gaps = @bypassed[@bypassed.partition_point(gap => gap.path < id)..]
+  gaps = gaps[..gaps.partition_point(gap => gap.path == id)]
+
   // Roots and their children are never targets.
   top = max(2 - Int(@routes[id].level), 0)
   var index = Int(@paths.listed[id].length) - 1, shortfall: Shortfall = 1
   var reach = Reach { levels: 0, first: index }
   while index > top {
+    if gaps.last() is some(gap) and index <= gap.end {
+      (index, shortfall, gaps) = (min(index, gap.first), 1, gaps[..gaps.size - 1])
+      junctions = junctions[..junctions.partition_point(junction => junction.index < index)]
+      continue
+    }
+
     below_junction = junctions.last().map(junction => Int(junction.index) + 1) else 0
     if index <= reach.first {
       openings = openings[..openings.partition_point(opening => opening.first < index)]

@@ -11,8 +11,12 @@
 // Each shortcut starts at a root that owns its target, so it can't keep anything else alive. If the
 // chains have keepers, it starts instead at its chain's, which has to own the target too. Then
 // the planner is asked once more, with just the places where that may be so.
+//
+// A gap where no link may lead keeps the heap deep, unless the mark can get into it from the side.
+// If it may, the planner is also asked as if the gap were covered, and again the reruns decide.
 import ./chains { MinLength }
 import ./crossings { Crossings }
+import ./entrances { Entrances }
 import ./keeper_links { KeeperLinks }
 import ./keepers { Keepers }
 import ./marking { Trace }
@@ -54,16 +58,16 @@ pub fn propose(
   if budget == 0 or widest_span(paths) <= min_length { return [] }
 
   var planner = Planner.new(trace, crossings, paths)
-  var sets = List<List<Shortcut>>(), rounds: List<List<u32>> = [[]], least_span: Int = min_length
-  rounds.push_unique(strands.followers(planner, crossings, workers))
+  var sets = List<List<Shortcut>>(), least_span: Int = min_length
+  rounds = rounds_for(planner, crossings, workers)
   for left_out in rounds {
     invariant are_planned(sets, trace, budget)
 
     planner.leave_out(left_out)
     var planned = plan_sets(trace, planner, budget, least_span)
     if not planned.all(set => set.all(shortcut => owners.has(shortcut.to))) {
-      // The heap stays as deep as what no link may enter. A span that's a little longer spares a
-      // link to just above that, which would gain under 1%.
+      // This takes the heap to stay as deep as its longest gap. A span that's a little longer
+      // spares a link to just above that, which would gain under 1%.
       barred = planner.allow_only(position => owners.has(position))
       least_span = max(min_length, barred + barred / 128 + 1)
       planned.append(plan_sets(trace, planner, budget, least_span))
@@ -72,24 +76,76 @@ pub fn propose(
     for set in planned { sets.push_unique(set) }
   }
 
+  var entrances = Entrances.new(crossings)
+  if may_have_long_gap(planner, owners, long_gap(paths, budget, min_length)) {
+    planner.allow_only(position => owners.has(position))
+    for set in plan_past_gaps(trace, edit planner, edit entrances, workers, budget, min_length) {
+      sets.push_unique(set)
+    }
+  }
+
   found = keepers else return owners.make_harmless(sets).sorted_by(set => set.size)
   var links = KeeperLinks.new(found, owners)
 
-  // If the keepers' levels are a tiny part of any span, another plan would be nearly the same.
-  if not links.are_kept_early(sets, widest_span(paths) / (Int(budget) + 1) / 256) {
-    planner.open_only(links.openings(hopeful: true), min_length)
-    var for_keepers = plan_rounds(trace, edit planner, rounds, budget, min_length)
+  // If the keepers' levels are a tiny part of any span, the same rounds would give nearly the same.
+  is_early = links.are_kept_early(sets, widest_span(paths) / (Int(budget) + 1) / 256)
+  keeper_rounds = if is_early { [] } else { rounds[..] }
+  from_roots = sets.size
+  for hopeful in [true, false] {
+    planner.open_only(links.openings(hopeful), min_length)
+    sets.truncate(from_roots)
+    sets.append(plan_rounds(trace, edit planner, keeper_rounds, budget, min_length))
+    sets.append(plan_past_gaps(trace, edit planner, edit entrances, workers, budget, min_length))
 
     // The heap stays as deep as what's ruled out, so the chains that weren't wanted still aren't.
-    if not links.check(sets + for_keepers) {
-      planner.open_only(links.openings(hopeful: false), min_length)
-      for_keepers = plan_rounds(trace, edit planner, rounds, budget, min_length)
-    }
-
-    sets.append(for_keepers)
+    if links.check(sets) { break }
   }
 
   links.start_at_keepers(sets).sorted_by(set => set.size)
+}
+
+// Returns the listed paths to leave out in each round. The first round has them all.
+fn rounds_for(planner: Planner, crossings: Crossings, workers: Workers) -> List<List<u32>> {
+  var rounds: List<List<u32>> = [[]]
+  rounds.push_unique(strands.followers(planner, crossings, workers))
+  rounds
+}
+
+// A gap that's shorter than this holds nothing up, since the budget can't make the span so short.
+fn long_gap(paths: Paths, budget: Budget, min_length: MinLength) -> Int {
+  max(min_length, widest_span(paths) / (2 * Int(budget) + 1))
+}
+
+// Returns whether a path has this many objects that may have no owner, without searching the heap.
+fn may_have_long_gap(planner: Planner, owners: Owners, least: Int) -> Bool {
+  planner.longest_first.any(id => {
+    length = Int(planner.paths.listed[id].length)
+    length >= least and owners.is_doubtful(planner.position_at(id, length - least))
+  })
+}
+
+// Returns the planner's sets without the long gaps that their entrances shorten by over 1%, or no
+// sets if there are no such gaps.
+fn plan_past_gaps(
+  trace: Trace,
+  edit planner: Planner,
+  edit entrances: Entrances,
+  workers: Workers,
+  budget: Budget,
+  min_length: MinLength,
+) -> List<List<Shortcut>> {
+  claim identical(planner.paths, old planner.paths)
+  claim are_planned(result, planner.paths.trace, budget)
+
+  gaps = planner.gaps(long_gap(planner.paths, budget, min_length))
+    .filter(gap => 101 * entrances.longest_sealed(planner, gap) < 100 * gap.length())
+  if gaps.is_empty() { return [] }
+
+  planner.bypass(gaps)
+  rounds = rounds_for(planner, entrances.crossings, workers)
+  sets = plan_rounds(trace, edit planner, rounds, budget, min_length)
+  planner.bypass([])
+  sets
 }
 
 // Returns the planner's sets with each round's paths left out.
@@ -101,7 +157,7 @@ fn plan_rounds(
   least_span: Int,
 ) -> List<List<Shortcut>> {
   claim identical(planner.paths, old planner.paths)
-  claim every set in result { set.size <= budget }
+  claim are_planned(result, planner.paths.trace, budget)
 
   var sets = List<List<Shortcut>>()
   for left_out in rounds {
