@@ -1551,3 +1551,52 @@ test "a wide passage is bridged beside a list with no keeper that crosses it" wi
     expect ticks_advised_in(report) <= 11 * 250 / 10
   })
 }
+
+const two_lists_report = """
+  The heap has 82 objects and 153 references, with 79 reachable from 1 root.
+  Its depth is 75, so no number of workers can mark it more than 1.05x as fast as one.
+
+  Marking it as it is:
+    workers  ticks  busy  idle  speedup  in use
+          4     75    79   221    1.05x   26.3%
+
+  Chains responsible for the 221 idle ticks of 4 workers:
+    share  shape        length  made of  starts at  held by
+    67.9%  linked list      50  Node     0x1031     0x1032 java.lang.ref.SoftReference
+    25.8%  linked list      20  Node     0x1047     0x1048 Cached
+    The chain at 0x1031 is held only by a soft or finalizer reference.
+    The chain at 0x1047 is held only by a soft or finalizer reference.
+
+  Where they are in your code:
+    share  chains  objects  field
+    93.7%       2       70  Cached.other
+
+  Shortcut sets tried with 4 workers:
+    links  ticks   gain
+        1     56  1.34x
+
+  Recommended: 1 shortcut.
+    steps bridged  from           to           field
+               20  0x1048 Cached  0x1034 Node  Cached.other
+
+  Predicted gains with the recommended shortcuts:
+    workers  ticks before  ticks after  busy  idle   gain
+          4            75           56    79   145  1.34x
+
+  """
+
+test "a softly held keeper's list gets its link, though it ends at a longer soft one"
+    with scenarios {
+  var heap = JavaHeap { statics: [0x1049] }
+  for node in 0x1000..0x1048 {
+    heap.add(node, :node, if node > 0x1000 { node - 1 } else { 0 })
+  }
+
+  heap.add(0x1032, :soft, 0x1031)
+  heap.add(0x1033, :cached, 0, 0x1032)
+  heap.add(0x1048, :cached, 0, 0x1047)
+  heap.add(0x1049, :soft, 0x1048)
+  with_tool(() => {
+    expect report_on(heap, "-w 4 -l 1 --mine Cached") == two_lists_report
+  })
+}

@@ -11,6 +11,7 @@ public class Keepers {
     record Call(String caller) {}
     record Entry(Entry next) {}
     record Cache(Entry entries) {}
+    record Shelf(Object items) {}
 
     static class Staffed { final Queue<Call> waiting = new ConcurrentLinkedQueue<>(); }
     static class Desk extends Staffed { final List<Call> history = new LinkedList<>(); }
@@ -39,6 +40,11 @@ public class Keepers {
                 ordinary = entries(100_000);
                 soft = new SoftReference<>(ordinary);
                 for (int i = 0; i < 8; i++) ordinary = new Object[] {ordinary};
+            }
+            case "shelves" -> {
+                Object items = new Shelf(new SoftReference<>(entries(200_000)));
+                for (int i = 0; i < 90_000; i++) items = new Object[] {items};
+                soft = new SoftReference<>(new Shelf(items));
             }
             case "handles" -> {
                 Handle[] handles = new Handle[100_000];

@@ -50,6 +50,13 @@ report_on twice -w 16 -l 4
 expect_line '%  *1  *100,000  static Keepers.soft$'
 expect_links 4 '^ *[0-9,]+  0x[0-9a-f]+ class Keepers .* static Keepers.soft$'
 
+# The upper shelf's list gets a link to its last object, and the soft one below gets none.
+for links in 2 1; do
+  rm -f shelves.hprof
+  report_on shelves -l $links
+  expect_links 1.44 '^ *90,000  0x[0-9a-f]+ Keepers\$Shelf .* Keepers\$Shelf.items$'
+done
+
 report_on handles -w 16 -l 4
 expect_line 'linked list  *100,0..  java.lang.ref.Finalizer '
 expect_line '%  *[0-9]*  *100,...  (not in your code)$'
