@@ -1600,3 +1600,64 @@ test "a softly held keeper's list gets its link, though it ends at a longer soft
     expect report_on(heap, "-w 4 -l 1 --mine Cached") == two_lists_report
   })
 }
+
+type Hold = softly | ordinarily | both_ways
+
+// Adds a desk with a list that ends at `then`, and returns the desk and its list.
+fn JavaHeap.add_desk(
+  edit self,
+  hold: Hold,
+  length: Int,
+  is_two_way: Bool,
+  then: Int,
+) -> (Int, List<Int>) {
+  desk = 0x1000 + @instances.size
+  (first, end) = (desk + 2, desk + 2 + length)
+  match hold {
+    :softly => @add(desk, :cached, first)
+    :ordinarily => @add(desk, :cached, 0, first)
+    :both_ways => @add(desk, :cached, first, desk + 1)
+  }
+
+  @add(desk + 1, :node, first)
+  for node in first..end {
+    next = if node + 1 < end { node + 1 } else { then }
+    @add(node, :node, next, if is_two_way and node > first { node - 1 } else { 0 })
+  }
+
+  (desk, List.filled_by(length, at => first + at))
+}
+
+test "a list gets its best link, whatever soft ones are above, below and beside it" (seed: u32)
+    with scenarios {
+  var rng = random.new(seed), heap = JavaHeap {}, top = 0
+  is_two_way = rng.below(2) == 0
+  (below, above, beside) =
+    (rng.below([3, 40][rng.below(2)]), rng.below([1, 3][rng.below(2)]), rng.below(4))
+  for _ in 0..below {
+    top = heap.add_desk(:softly, 20 + rng.below(200 / below), is_two_way, top).0
+  }
+
+  hold = [Hold.ordinarily, :both_ways][rng.below(2)]
+  (keeper, own) = heap.add_desk(hold, 40 + rng.below(60), false, top)
+  top = keeper
+  for _ in 0..above {
+    top = heap.add_desk(:softly, 20 + rng.below(200), is_two_way, top).0
+  }
+
+  heap.add(0x201, [JavaClass.soft, :node][rng.below(2)], top)
+  heap.statics.push(0x201)
+  for _ in 0..beside {
+    heap.statics.push(heap.add_desk(:softly, 20 + rng.below(200), is_two_way, 0).0)
+  }
+
+  marked = heap.sample(has_referents: true)
+  with_tool(() => {
+    ticks = ticks_advised_in(report_on(heap, "-w 16 -l {1 + rng.below(4)} --mine Cached"))
+    for target in own {
+      var linked = copy marked
+      linked.link(keeper, target)
+      expect 100 * ticks <= 101 * model.simulate_mark(linked, 16).ticks
+    }
+  })
+}
