@@ -21,6 +21,7 @@ pub type KeeperLinks {
   pub readonly keepers: read Keepers,
   owners: read Owners,
   checked: Map<u32, List<Run>> = Map(),  // What the keeper of each such chain keeps alive.
+  checked_keepers: Int = 0,
 }
   claim identical(@owners.trace, @keepers.trace)
   claim every id, runs in @checked {
@@ -89,12 +90,10 @@ fn KeeperLinks.needs_check(self, id: u32) -> Bool {
   @owners.is_doubtful(@keepers.kept[id].last) and not @checked.has(id)
 }
 
-// Returns where shortcuts may lead. That's only in a chain that needs a check if it's `hopeful`.
-pub fn KeeperLinks.openings(self, hopeful: Bool) -> List<Opening> {
+// Returns where shortcuts may lead. A chain that needs a check is taken to pass it.
+pub fn KeeperLinks.openings(self) -> List<Opening> {
   var openings = List<Opening>()
   for id, chain in @keepers.kept {
-    if @needs_check(u32(id)) and not hopeful { continue }
-
     whole = [Run { first: 0, end: chain.count }]
     for run in if @checked.get(u32(id)) is some(runs) { runs[..] } else { whole[..] } {
       // The keeper's own field is as good as a shortcut to the same object.
@@ -112,22 +111,44 @@ pub fn KeeperLinks.openings(self, hopeful: Bool) -> List<Opening> {
   openings
 }
 
-// Checks the chains that these sets lead into. Returns whether their keepers keep all of them
-// alive.
+// Rules out the chains on these listed paths that still need a check.
+pub fn KeeperLinks.pass_over(edit self, is_needless: fn(u32) -> Bool) {
+  claim identical(@keepers, old @keepers)
+
+  keepers = @keepers
+  for id, chain in keepers.kept {
+    if @needs_check(u32(id)) and is_needless(chain.path) { @checked[u32(id)] = [] }
+  }
+}
+
+// Checks the chains that these sets lead into. Returns false if that rules out anything new.
 pub fn KeeperLinks.check(edit self, sets: [List<Shortcut>]) -> Bool {
   claim identical(@keepers, old @keepers)
 
   keepers = @keepers
-  if not keepers.kept.any(chain => @owners.is_doubtful(chain.last)) { return true }
+  unchecked = List.filled_by(keepers.kept.size, id => u32(id)).filter(id => @needs_check(id))
+  if unchecked.is_empty() { return true }
 
   var wanted = Set<u32>()
   for _, spot in @locate(sets) {
     if @needs_check(spot.chain) { wanted.add(keepers.kept[spot.chain].field.keeper) }
   }
 
+  if wanted.is_empty() { return true }
+
+  // A sweep has room for more, and each plan could want just one. So it's filled, and later checks
+  // take in twice as many keepers as there have been.
+  least = max(most_holders, 2 * @checked_keepers)
+  for id in unchecked {
+    if wanted.size < least { wanted.add(keepers.kept[id].field.keeper) }
+  }
+
   // Keepers that are close together in the mark are quicker to check together.
   for holders in wanted.keys().sorted().chunks(most_holders) { @check_keepers(holders) }
-  @checked.all((id, runs) => runs == [Run { first: 0, end: keepers.kept[id].count }])
+  unchecked.all(id => {
+    runs = @checked.get(id) else return true
+    runs == [Run { first: 0, end: keepers.kept[id].count }]
+  })
 }
 
 // Checks every chain of the keepers at these positions.
@@ -135,6 +156,7 @@ pub fn KeeperLinks.check_keepers(edit self, holders: [u32]) {
   claim identical(@keepers, old @keepers)
 
   keepers = @keepers
+  @checked_keepers += holders.size
   held = holds.find(keepers.heap, keepers.trace, holders)
   for id, chain in keepers.kept {
     holder = holders.find(chain.field.keeper) else continue

@@ -215,6 +215,9 @@ pub fn Planner.position_at(self, id: u32, index: Int) -> u32 {
   position
 }
 
+// Returns how many objects are on the way from a root to the end of a listed path.
+pub fn Planner.depth_of(self, id: u32) -> Int { Int(@routes[id].level) + @paths.listed[id].length }
+
 // From now on, just these listed paths get no targets, and count as covered.
 pub fn Planner.leave_out(edit self, ids: [u32]) {
   claim identical(@paths, old @paths)

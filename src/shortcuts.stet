@@ -90,15 +90,20 @@ pub fn propose(
   // If the keepers' levels are a tiny part of any span, the same rounds would give nearly the same.
   is_early = links.are_kept_early(sets, widest_span(paths) / (Int(budget) + 1) / 256)
   keeper_rounds = if is_early { [] } else { rounds[..] }
-  from_roots = sets.size
-  for hopeful in [true, false] {
-    planner.open_only(links.openings(hopeful), min_length)
-    sets.truncate(from_roots)
+  loop {
+    planner.open_only(links.openings(), min_length)
     sets.append(plan_rounds(trace, edit planner, keeper_rounds, budget, min_length))
     sets.append(plan_past_gaps(trace, edit planner, edit entrances, workers, budget, min_length))
-
-    // The heap stays as deep as what's ruled out, so the chains that weren't wanted still aren't.
     if links.check(sets) { break }
+
+    // The next plan may want other chains. It's no use checking those that end higher up than what
+    // has been ruled out must.
+    planner.open_only(links.openings(), min_length)
+    least_depth = planner.gaps(long_gap(paths, budget, min_length))
+        .map(gap => entrances.longest_sealed(planner, gap))
+        .max()
+      else 0
+    links.pass_over(path => planner.depth_of(path) <= least_depth)
   }
 
   links.start_at_keepers(sets).sorted_by(set => set.size)
