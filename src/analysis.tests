@@ -1,5 +1,6 @@
 import system { FakeDisk }
 import tasks
+import ./heap { Builder }
 import ./input { Input }
 import ./listing
 import ./mine { Prefixes }
@@ -83,4 +84,55 @@ test "no shape takes much memory" with Fs, Disk, FileInfo, FileControl = FakeDis
     heap = listing.read(Input.open("listing"), piece_size: 8192)
     analyze(heap, Request { counts: [1, 32], links: 64, min_chain: 16 })
   }) succeeds
+}
+
+// What a thread's ordinary reference leads to.
+type ThreadHolds = all_lists | other_data | next_thread
+
+// Each of many threads softly holds a list, which the first root also holds, but further off.
+fn threads_heap(threads: Int, holds: ThreadHolds) -> Heap {
+  (lists, others, first_thread, first_node) = (u64(2), u64(3), u64(10), u64(1 << 20))
+  var builder = Builder.new()
+  kind = builder.add_kind(builder.class_called("Node"))
+  builder.add_root(0)
+  for address in u64(0)..lists {
+    builder.add_object(address, kind)
+    builder.add_reference(address + 1)
+  }
+
+  builder.add_object(lists, kind)
+  for thread in u64(0)..u64(threads) { builder.add_reference(first_node + 64 * thread) }
+  builder.add_object(others, kind)
+  for item in u64(1 << 24)..(1 << 24) + 200_000 { builder.add_reference(item) }
+  for item in u64(1 << 24)..(1 << 24) + 200_000 { builder.add_object(item, kind) }
+
+  for thread in u64(0)..u64(threads) {
+    list = first_node + 64 * thread
+    builder.add_root(first_thread + thread)
+    builder.add_object(first_thread + thread, kind)
+    builder.add_soft_reference(list)
+    builder.add_reference(others)
+    match holds {
+      :all_lists => builder.add_reference(lists)
+      :other_data => {}
+      :next_thread => builder.add_reference(first_thread + (thread + 1) % u64(threads))
+    }
+
+    for node in list..list + 40 {
+      builder.add_object(node, kind)
+      if node < list + 39 { builder.add_reference(node + 1) }
+    }
+  }
+
+  builder.finish(:decimal)
+}
+
+// A search of the heap for each thread would take a billion steps.
+test "no way of holding lists softly makes the time grow with the roots times the heap" {
+  set_time_limit(120s)
+  heap = threads_heap(5000, each(ThreadHolds.all))
+  spacing: Spacing? = each(none, 20)
+  request = Request { counts: [each(32, 100_000)], links: 10_000, min_chain: 16, spacing }
+  text = tasks.isolated(limits: tasks.Limits { cpu: :total(3s) }, () => analyze(heap, request))
+  expect text.contains("Shortcut sets tried")
 }
