@@ -121,6 +121,29 @@ pub inline fn Heap.is_soft(self, object: Object, index: Size) -> Bool {
   @has_soft_reference(object) and bits.has(@soft_places, u32(@starts[object] + index))
 }
 
+// Returns what an object has a soft reference to, and no ordinary one.
+pub fn Heap.only_soft_targets(self, object: Object) -> List<Object> {
+  claim every target in @targets_of(object) { result.has(target) or @keeps(object, target) }
+
+  targets = @references(object)
+  var found = List<Object>()
+  for index, target in targets {
+    if @is_soft(object, index) and not @keeps_by_field(object, target) { found.push(target) }
+  }
+
+  found
+}
+
+fn Heap.keeps_by_field(self, object: Object, target: Object) -> Bool {
+  claim if result { @keeps(object, target) }
+
+  for index, other in @references(object) {
+    if other == target and not @is_soft(object, index) { return true }
+  }
+
+  false
+}
+
 // An object refers to this first, unless it's `missing`.
 pub inline fn Heap.class_object(self, object: Object) -> Object {
   claim @class_targets(object) == if result == missing { [] } else { [result] }

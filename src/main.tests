@@ -472,8 +472,8 @@ fn kept_by(ordinary: Sample, roots: [Int]) -> List<Int> {
   model.reachable(Sample { ..ordinary, roots: copy roots })
 }
 
-fn check_advice(heap: JavaHeap, links: Int) {
-  report = report_on(heap, "-w 6 --min-chain 3 -l {links}")
+fn check_advice(heap: JavaHeap, links: Int, workers: Int = 6) {
+  report = report_on(heap, "-w {workers} --min-chain 3 -l {links}")
   (marked, ordinary) = (heap.sample(has_referents: true), heap.sample(has_referents: false))
 
   var linked = copy marked, ordinary_linked = copy ordinary
@@ -488,8 +488,8 @@ fn check_advice(heap: JavaHeap, links: Int) {
     expect kept_by(ordinary_linked, [root]) == kept_by(ordinary, [root])
   }
 
-  ticks = model.simulate_mark(linked, 6).ticks
-  expect number(table_under(report, "Marking")[0][1]) == model.simulate_mark(marked, 6).ticks
+  ticks = model.simulate_mark(linked, workers).ticks
+  expect number(table_under(report, "Marking")[0][1]) == model.simulate_mark(marked, workers).ticks
   for row in table_under(report, "Predicted") { expect number(row[2]) == ticks }
 
   // The advice is about as good as any harmless set that a search blind to referents finds.
@@ -497,7 +497,7 @@ fn check_advice(heap: JavaHeap, links: Int) {
     if not set.all(link => kept_by(ordinary, [link.from]).has(link.to)) { continue }
     var blind = copy marked
     for link in set { blind.link(link.from, link.to) }
-    expect 100 * ticks <= 101 * model.simulate_mark(blind, 6).ticks
+    expect 100 * ticks <= 101 * model.simulate_mark(blind, workers).ticks
   }
 
   rows = table_under(report, "Chains")
@@ -519,6 +519,24 @@ test "the advice keeps nothing alive that the JVM could have dropped" (seed: u32
   with_tool(() => {
     for links in [1, 3, 16] { check_advice(random_java_heap(seed), links) }
   })
+}
+
+test "nor is it worse for the choice of root, however many lists are found softly" (seed: u32)
+    with scenarios {
+  var rng = random.new(seed), heap = JavaHeap {}
+  threads = 33 + rng.below(8)
+  for _ in 0..threads {
+    thread = 0x200 + heap.instances.size
+    heap.roots.insert(0, thread)
+
+    // The static field is further from its list than the referent, but nearer than the other field.
+    heap.add(thread, :soft, thread + 5, thread + 2)
+    heap.add(thread + 1, :node, thread + 5)
+    heap.statics.push(thread + 1)
+    heap.add_list(thread + 2, 15 + rng.below(6))
+  }
+
+  with_tool(() => check_advice(heap, 2 * threads, workers: 4 * threads + rng.below(threads)))
 }
 
 test "--mine has to name the class of some object" with scenarios {
@@ -1329,12 +1347,23 @@ test "keepers that are softly held get spaced links, and are only checked until 
 data SpacedLink { starts: List<Int>, to: Int, steps: Int, field: Text = "" }
 
 // Takes the plain version's links, and returns those that some root may have.
-fn spaced_from_roots(blind: [plain.Link], ordinary: Sample) -> List<SpacedLink> {
+fn spaced_from_roots(
+  blind: [plain.Link],
+  chains: [KeptChain],
+  ordinary: Sample,
+) -> List<SpacedLink> {
   kept = Map.of(ordinary.roots, root => (root, Set.of(kept_by(ordinary, [root]))))
   blind.filter_map(link => {
     owners = kept.filter_map((root, objects) => if objects.has(link.to) { root } else { none })
     if owners.is_empty() { return none }
-    starts: List<Int> = if owners.has(link.from) { [link.from] } else { owners }
+    chain = chains.first_where(each => each.objects.has(link.to)) else panic("it's in a chain")
+    is_past_referent = List
+      .filled_by(
+        link.steps,
+        at => ordinary.objects[chain.way[at]].references.has(chain.way[at + 1]),
+      )
+      .has(false)
+    starts: List<Int> = if is_past_referent { owners } else { [link.from] }
     SpacedLink { starts, to: link.to, steps: link.steps }
   })
 }
@@ -1415,7 +1444,7 @@ test "a listing's spaced links agree with the plain version's" (seed: u32, size:
     write_file("heap", listing_of(sample))
     options = "heap -w {workers} --min-chain {least} -l {links}"
     for (mine, wanted) in [
-      ("", spaced_from_roots(blind, sample)),
+      ("", spaced_from_roots(blind, chains, sample)),
       (" --mine my.", spaced_from_keepers(blind, chains, sample)),
     ] {
       check_spaced(spaced_advice(options + mine, spacing), blind, wanted, sample, workers, links)
@@ -1436,7 +1465,7 @@ test "a dump's spaced links agree with the plain version's" (seed: u32) with sce
     write_file("heap.hprof", heap.dump())
     options = "heap.hprof -w 6 --min-chain 3 -l {links}"
     advice = spaced_advice(options, spacing)
-    check_spaced(advice, blind, spaced_from_roots(blind, ordinary), marked, 6, links)
+    check_spaced(advice, blind, spaced_from_roots(blind, chains, ordinary), marked, 6, links)
 
     prefixes = mine.map(class => class.readable()).join(",")
     my_advice = spaced_advice("{options} --mine {prefixes}", spacing)
@@ -1659,5 +1688,68 @@ test "a list gets its best link, whatever soft ones are above, below and beside 
       linked.link(keeper, target)
       expect 100 * ticks <= 101 * model.simulate_mark(linked, 16).ticks
     }
+  })
+}
+
+const threads_report = """
+  The heap has 95 objects and 179 references, with 91 reachable from 4 roots.
+  Its depth is 26, so no number of workers can mark it more than 3.50x as fast as one.
+
+  Marking it as it is:
+    workers  ticks  busy  idle  speedup  in use
+          8     26    91   117    3.50x   43.8%
+
+  Chains responsible for the 117 idle ticks of 8 workers:
+    share  shape        length  made of  starts at  held by
+    31.9%  linked list      24  Node     0x1017     0x1048 java.lang.ref.SoftReference
+    31.9%  linked list      24  Node     0x102f     0x104a java.lang.ref.SoftReference
+    31.9%  linked list      24  Node     0x1047     0x104c java.lang.ref.SoftReference
+
+  Shortcut sets tried with 8 workers:
+    links  ticks   gain
+        3     15  1.73x
+
+  Recommended: 3 shortcuts.
+    steps bridged  from              to
+               14  0x101 class Main  0x100b Node
+               14  0x101 class Main  0x1023 Node
+               14  0x101 class Main  0x103b Node
+
+  Predicted gains with the recommended shortcuts:
+    workers  ticks before  ticks after  busy  idle   gain
+          8            26           15    91    29  1.73x
+
+  """
+
+test "lists that threads hold softly get their links from a root that keeps them" with scenarios {
+  var heap = JavaHeap {}
+  for node in 0x1000..0x1048 {
+    heap.add(node, :node, if (node - 0x1000) % 24 > 0 { node - 1 } else { 0 })
+  }
+
+  for at, head in [0x1017, 0x102f, 0x1047] {
+    (soft, entry) = (0x1048 + 2 * at, 0x104e + 3 * at)
+    heap.add(soft, :soft, head)
+    heap.add(soft + 1, :node, soft)
+    heap.roots.push(soft + 1)
+    for node in entry..entry + 3 {
+      heap.add(node, :node, if node > entry { node - 1 } else { head })
+    }
+
+    heap.statics.push(entry + 2)
+  }
+
+  with_tool(() => { expect report_on(heap, "-w 8 --every 12") == threads_report })
+}
+
+test "a link keeps its root if the way from there only passes a reference object's other field"
+    with scenarios {
+  var heap = JavaHeap { statics: [0x301], roots: [0x101, 0x201] }
+  heap.add(0x201, :finalizer, 0x202, 0x1001)
+  heap.add(0x202, :node, 0)
+  heap.add_list(0x301, 1, then: 0x201)
+  heap.add_list(0x1001, 40)
+  with_tool(() => {
+    expect links_in(report_on(heap, "-w 4 -l 1 --every 20")) == [(0x201, 0x1015)]
   })
 }

@@ -1,8 +1,8 @@
 // Finds the roots that keep objects alive. A root *owns* whatever it reaches by ordinary references
 // alone, and the JVM may drop an object that has no owner.
 //
-// An object is owned by the root that it was discovered from, unless the way down from there passes
-// an object that has a soft reference. Then it's *doubtful*. Every JVM has some of those, but they
+// An object is owned by the root that it was discovered from, unless the way down from there takes
+// a soft reference. Then it's *doubtful*. Every JVM has some of those, but they
 // seldom matter, so the heap is only searched for owners once one of them is asked about.
 part proofs/owners
 
@@ -10,6 +10,7 @@ import ./address_index { missing }
 import ./bits
 import ./forest { leads_to, owns }
 import ./heap { Heap, Object }
+import ./holds { most_holders }
 import ./ideal { Mark }
 import ./marking { Trace }
 import ./rerun { Shortcut }
@@ -31,7 +32,8 @@ spec fn covers_doubt(doubtful: [u64], trace: Trace, end: Int) -> Bool {
     every child: u32 {
       if trace.is_parent(parent, child) and not bits.holds(doubtful, child) {
         not bits.holds(doubtful, u32(parent))
-          and every index: Int { not trace.heap.is_soft_at(trace.order[parent], index) }
+          and (trace.heap.keeps(trace.order[parent], trace.order[child])
+            or not trace.heap.refers_to(trace.order[parent], trace.order[child]))
       }
     }
   }
@@ -57,16 +59,20 @@ pub simd fn Owners.new(heap: Heap, trace: Trace) -> Owners {
     for position, object in trace.order {
       invariant covers_doubt(doubtful, trace, position)
 
-      if not bits.has(doubtful, u32(position)) and not heap.has_soft_reference(object) { continue }
+      is_doubtful = bits.has(doubtful, u32(position))
+      if not is_doubtful and not heap.has_soft_reference(object) { continue }
+      referents = if is_doubtful { [] } else { heap.only_soft_targets(object) }
       spec before = doubtful
       (first, end) = (trace.first_children[position], trace.first_children[position + 1])
       proof marking.children_are_fresh(trace, position)
       for child in first..end {
         invariant every other: u32 {
-          bits.holds(doubtful, other) == (bits.holds(before, other) or first <= other < child)
+          bits.holds(doubtful, other)
+            == (bits.holds(before, other)
+              or (first <= other < child and (is_doubtful or referents.has(trace.order[other]))))
         }
 
-        bits.add(edit doubtful, child)
+        bits.add_if(edit doubtful, child, is_doubtful or referents.has(trace.order[child]))
       }
     }
   }
@@ -98,7 +104,7 @@ pub inline fn Owners.has(edit self, position: u32) -> Bool {
   if not bits.has(@doubtful, position) { return true }
   if @roots.is_empty() {
     @roots = List.filled(@heap.object_count, nobody)
-    search(@heap, @trace, 0, u32(@trace.root_count), edit @roots)
+    search(@heap, @trace, edit @roots)
   }
 
   @owner(position) != nobody
@@ -111,9 +117,40 @@ inline fn Owners.owner(self, position: u32) -> u32 {
   root
 }
 
-// Takes sets whose shortcuts start at the roots that their targets were discovered from. It keeps
-// each such root if it's an owner, and otherwise puts an owner in its place. A set is left out if
-// any of its targets has none.
+// Takes shortcuts from the roots that their targets were discovered from. Returns the targets that
+// were given to another owner, by those roots, which may own them too.
+pub fn Owners.contested(edit self, shortcuts: [Shortcut]) -> Map<u32, List<u32>> {
+  claim identical(@trace, old @trace)
+
+  var by_root = Map<u32, List<u32>>()
+  for Shortcut { from, to, .. } in shortcuts {
+    if bits.has(@doubtful, to) and @has(to) and @owner(to) != from {
+      by_root.get_or_insert(from, []).push(to)
+    }
+  }
+
+  by_root
+}
+
+// Takes what `contested` returned, and gives each target to its root if that's an owner. It sweeps
+// the heap once for every `most_holders` roots.
+pub fn Owners.give_back(edit self, by_root: Map<u32, List<u32>>) {
+  claim identical(@trace, old @trace)
+
+  for batch in by_root.keys().sorted().chunks(most_holders) {
+    held = holds.find(@heap, @trace, batch)
+    for k, root in batch {
+      if root >= @trace.root_count { panic("a shortcut starts at a root") }
+      for target in by_root.get(root) else panic("it's a key") {
+        object = @trace.order[target]
+        if ((held[object] >> k) & 1) != 0 { @roots[object] = root }
+      }
+    }
+  }
+}
+
+// Takes sets whose shortcuts start at the roots that their targets were discovered from, and starts
+// each one to a doubtful target at its owner instead. A set is left out if any target has none.
 pub fn Owners.make_harmless(edit self, sets: [List<Shortcut>]) -> List<List<Shortcut>> {
   spec trace = old @trace
   proved require every set in sets {
@@ -127,10 +164,11 @@ pub fn Owners.make_harmless(edit self, sets: [List<Shortcut>]) -> List<List<Shor
     }) and any given in sets { has_same_targets(set, given) }
   }
 
-  chosen = @choose(sets.flatten())
   var harmless = List<List<Shortcut>>()
   for set in sets {
-    if @with_owners(set, chosen) is some(owned) { harmless.push(owned) }
+    if set.all(shortcut => @has(shortcut.to)) and @with_owners(set) is some(owned) {
+      harmless.push(owned)
+    }
   }
 
   harmless
@@ -140,38 +178,8 @@ spec fn has_same_targets(set: [Shortcut], given: [Shortcut]) -> Bool {
   set.size == given.size and every at, shortcut in set { shortcut.to == given[at].to }
 }
 
-// Returns an owner for each doubtful target that has one.
-fn Owners.choose(edit self, shortcuts: [Shortcut]) -> Map<u32, u32> {
-  claim identical(@trace, old @trace)
-  claim every target, root in result { root < @trace.root_count and owns(@trace, root, target) }
-
-  var by_root = Map<u32, List<u32>>(), chosen = Map<u32, u32>()
-  for shortcut in shortcuts {
-    if bits.has(@doubtful, shortcut.to) and @has(shortcut.to) {
-      by_root.get_or_insert(shortcut.from, []).push(shortcut.to)
-    }
-  }
-
-  // Any owner would be harmless, but a link from another root may give a slightly longer mark.
-  for root, targets in by_root {
-    if targets.any(target => @owner(target) != root) {
-      search(@heap, @trace, root, root + 1, edit @roots)
-    }
-
-    for target in targets {
-      if @owner(target) != nobody { chosen[target] = @owner(target) }
-    }
-  }
-
-  chosen
-}
-
-fn Owners.with_owners(self, set: [Shortcut], chosen: Map<u32, u32>) -> List<Shortcut>? {
+fn Owners.with_owners(self, set: [Shortcut]) -> List<Shortcut>? {
   proved require every shortcut in set { shortcut.goes_down(@trace) }
-  proved require every target, root in chosen {
-    root < @trace.root_count and owns(@trace, root, target)
-  }
-
   claim if result is some(owned) {
     has_same_targets(owned, set) and every shortcut in owned {
       shortcut.from < @trace.root_count and shortcut.is_harmless(@trace)
@@ -181,12 +189,8 @@ fn Owners.with_owners(self, set: [Shortcut], chosen: Map<u32, u32>) -> List<Shor
   var owned = List<Shortcut>()
   for shortcut in set {
     proof owns_below(@doubtful, @trace, shortcut.from, shortcut.to)
-    from = if bits.has(@doubtful, shortcut.to) {
-      try chosen.get(shortcut.to)
-    } else {
-      shortcut.from
-    }
-
+    from = if bits.has(@doubtful, shortcut.to) { @owner(shortcut.to) } else { shortcut.from }
+    if from == nobody { return none }
     owned.push(Shortcut { ..shortcut, from })
   }
 
@@ -204,15 +208,15 @@ type Sweep {
 
 const lookahead = 32
 
-// Gives each object that the roots from `first` up to `end` own to one of them.
-simd fn search(heap: Heap, trace: Trace, first: u32, end: u32, edit roots: [u32]) {
-  require end <= trace.root_count <= trace.order.size
+// Gives each object that has an owner to one of them.
+simd fn search(heap: Heap, trace: Trace, edit roots: [u32]) {
+  require trace.root_count <= trace.order.size
   proved require identical(trace.heap, heap) and are_owners(roots, trace)
   claim are_owners(roots, trace)
 
   order = trace.order[..]
   var sweep = Sweep { reached: bits.empty(roots.size), passed: bits.empty(roots.size) }
-  for root in first..end {
+  for root in u32(0)..u32(trace.root_count) {
     proof ideal.reaches_start(Mark { heap }, [order[root]], order[root], :ordinary_references)
     sweep.reach(order[root], root, edit roots)
   }

@@ -14,9 +14,11 @@
 //
 // A gap where no link may lead keeps the heap deep, unless the mark can get into it from the side.
 // If it may, the planner is also asked as if the gap were covered, and again the reruns decide.
+import cores
 import ./chains { MinLength }
 import ./crossings { Crossings }
 import ./entrances { Entrances }
+import ./holds { most_holders }
 import ./keeper_links { KeeperLinks }
 import ./keepers { Keepers }
 import ./marking { Trace }
@@ -26,6 +28,7 @@ import ./planner { Planner }
 import ./rerun { Shortcut }
 import ./strands
 import ./timing { Workers }
+import ./trials
 
 pub type Budget = u32
 
@@ -45,6 +48,7 @@ pub fn propose(
   keepers: Keepers? = none,
 ) -> List<List<Shortcut>> {
   require paths.min_length <= min_length
+  proved require identical(crossings.lookup.trace, trace)
   proved require identical(paths.trace, trace) and identical(owners.trace, trace)
   proved require if keepers is some(found) { identical(found.trace, trace) }
   claim identical(owners.trace, trace)
@@ -84,7 +88,11 @@ pub fn propose(
     }
   }
 
-  found = keepers else return owners.make_harmless(sets).sorted_by(set => set.size)
+  found = keepers else {
+    settle_owners(trace, crossings, edit owners, sets, workers)
+    return owners.make_harmless(sets).sorted_by(set => set.size)
+  }
+
   var links = KeeperLinks.new(found, owners)
 
   // If the keepers' levels are a tiny part of any span, the same rounds would give nearly the same.
@@ -107,6 +115,36 @@ pub fn propose(
   }
 
   links.start_at_keepers(sets).sorted_by(set => set.size)
+}
+
+// Any owner is harmless, but links from the roots that the planner gave them may make a shorter
+// mark. It's slow to find out whether many of those are owners, so that's only done if reruns show
+// that the advice would otherwise be over 1% behind.
+fn settle_owners(
+  trace: Trace,
+  crossings: Crossings,
+  edit owners: Owners,
+  sets: [List<Shortcut>],
+  workers: Workers,
+) {
+  proved require identical(crossings.lookup.trace, trace) and identical(owners.trace, trace)
+  proved require every set in sets {
+    every shortcut in set { shortcut.goes_down(trace) }
+  }
+
+  claim identical(owners.trace, trace)
+
+  owned = sets.filter(set => set.all(shortcut => owners.has(shortcut.to)))
+  contested = owners.contested(owned.flatten())
+  if contested.size > most_holders {
+    moved = owners.make_harmless(sets).sorted_by(set => set.size)
+    tried = trials.run_all(trace, crossings, moved + owned, [workers], cores.count())
+    unlinked = trace.timings([workers])[0].ticks
+    advised = trials.recommend(tried[..moved.size], unlinked)?.ticks() else unlinked
+    if tried[moved.size..].all(trial => 100 * advised <= 101 * trial.ticks()) { return }
+  }
+
+  owners.give_back(contested)
 }
 
 // Returns the listed paths to leave out in each round. The first round has them all.
