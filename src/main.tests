@@ -560,6 +560,59 @@ test "--mine has to name the class of some object" with scenarios {
   })
 }
 
+const old_log = "root 1\n1 acme.Log 100\n2 old.Cache\n" + list_lines("jdk.Node", 100, 119)
+
+test "a second --mine or --every, or a misspelled prefix, is refused" with scenarios {
+  (options, named): (Str, Str) = each(
+    ("--mine acme.Log --mine old.", "--mine"),
+    ("--every 10 -w 4 --every 10", "--every"),
+    ("--mine acme.Log,acme.Dsek,old.", "\"acme.Dsek\""),
+    ("--mine \"old., acme.Log\"", "\" acme.Log\""),
+  )
+
+  with_tool(() => {
+    result = run_command("- {options}", input: old_log)
+    expect result.exit_code == 2 and result.stdout == "" and result.stderr.contains(named)
+  })
+}
+
+const old_log_report = """
+  The heap has 22 objects and 20 references, with 21 reachable from 1 root.
+  Its depth is 21, so no number of workers can mark it more than 1.00x as fast as one.
+
+  Marking it as it is:
+    workers  ticks  busy  idle  speedup  in use
+          4     21    21    63    1.00x   25.0%
+
+  Chains responsible for the 63 idle ticks of 4 workers:
+    share  shape        length  made of   starts at  held by
+    95.2%  linked list      20  jdk.Node  100        1 acme.Log
+
+  Where they are in your code:
+    share  chains  objects  field
+    95.2%       1       20  acme.Log#1
+
+  Shortcut sets tried with 4 workers:
+    links  ticks   gain
+        1     11  1.91x
+
+  Recommended: 1 shortcut.
+    steps bridged  from        to            field
+               11  1 acme.Log  110 jdk.Node  acme.Log#1
+
+  Predicted gains with the recommended shortcuts:
+    workers  ticks before  ticks after  busy  idle   gain
+          4            21           11    21    23  1.91x
+
+  """
+
+test "prefixes may overlap, or name only garbage" with scenarios {
+  with_tool(() => {
+    expect run_command("- -w 4 --every 10 --mine acme.,acme.Log,old.", input: old_log)
+      == CommandResult { stdout: old_log_report }
+  })
+}
+
 test "no prefix may be empty" with scenarios {
   with_tool(() => {
     for option in ["--mine acme.,", "--mine ,acme.", "--mine="] {
