@@ -539,6 +539,13 @@ test "nor is it worse for the choice of root, however many lists are found softl
   with_tool(() => check_advice(heap, 2 * threads, workers: 4 * threads + rng.below(threads)))
 }
 
+fn refusal_of(prefix: Str) -> CommandResult {
+  CommandResult {
+    exit_code: 2,
+    stderr: "markers: no object is of a class that --mine names: \"{prefix}\"\n",
+  }
+}
+
 test "--mine has to name the class of some object" with scenarios {
   refusal = CommandResult {
     exit_code: 2,
@@ -573,6 +580,48 @@ test "a second --mine or --every, or a misspelled prefix, is refused" with scena
   with_tool(() => {
     result = run_command("- {options}", input: old_log)
     expect result.exit_code == 2 and result.stdout == "" and result.stderr.contains(named)
+  })
+}
+
+test "each option that the help lists is refused a second time, in any spelling" with scenarios {
+  with_tool(() => {
+    lines = run_command("--help").stdout.lines().map(line => copy line.trim())
+    options = lines.filter(line => line.starts_with("-") and not line.contains("--help"))
+    expect options.size >= 5
+    for line in options {
+      names: List<Text> =
+        line.words().filter(word => word.starts_with("-")).map(word => copy word.trim_suffix(","))
+      for first in names {
+        expect run_command("- {first} 7", input: "1 7").exit_code == 0
+        for second in names {
+          result = run_command("{first} 7 - {second} 7", input: "1 7")
+          expect result.exit_code == 2 and result.stdout == ""
+          expect names.any(name => result.stderr.contains(" {name} "))
+        }
+      }
+    }
+  })
+}
+
+test "each prefix names some object's class, or the first that doesn't is shown" (seed: u32)
+    with scenarios {
+  var rng = random.new(seed)
+  classes =
+    List.filled_by(1 + rng.below(4), _ => ["a.A", "a.B", "b.A", "b.A[]", "c[]"][rng.below(5)])
+  prefixes =
+    List.filled_by(1 + rng.below(3), _ => ["a", "a.", "a.A", "a.b", " a", "b.A", "c"][rng.below(7)])
+  input = "root 0\n" + List.filled_by(classes.size, at => "{at} {classes[at]}\n").join("")
+  unmatched = prefixes.first_where(prefix => {
+    not classes.any(class => class.starts_with(prefix) and not class.ends_with("[]"))
+  })
+
+  with_tool(() => {
+    result = run_command("- --mine \"{prefixes.join(",")}\"", input: input)
+    if unmatched is some(prefix) {
+      expect result == refusal_of(prefix)
+    } else {
+      expect result.exit_code == 0
+    }
   })
 }
 
