@@ -4,14 +4,13 @@
 #
 #     slow/mine.py PROGRAM
 import os
-import string
 import subprocess
 import sys
 import tempfile
 import time
 
 program, here = sys.argv[1], os.path.dirname(__file__)
-every_class = ["--mine", ",".join(string.ascii_letters)]
+every_class = {"hprof": "--mine=B,c,j,s", "txt": "--mine=C,E,H,I,L,N,S"}
 
 
 # Returns the seconds and the peak megabytes of one run.
@@ -38,7 +37,7 @@ for name in ["ordered.hprof", "scattered.hprof", "ordered.txt", "scattered.txt",
                 subprocess.run(python, stdout=listing, check=True)
 
         for is_piped in (False, True):
-            runs = [(run(file, is_piped, []), run(file, is_piped, every_class)) for _ in range(5)]
+            runs = [(run(file, is_piped, []), run(file, is_piped, [every_class[form]])) for _ in range(5)]
             (seconds, peak), (my_seconds, my_peak) = map(min, zip(*runs))
             source = "a pipe" if is_piped else "a file"
             print(f"{name} from {source}: {seconds:.2f} s and {peak} MB, ", end="")

@@ -27,7 +27,7 @@ test "any heap is analyzed" (size: u8, roots: List<u8>, references: List<(u8, u8
   expect text.contains(" with {model.reachable(sample).size} reachable ")
 
   prefixes = Prefixes { texts: [["C", "C0", "C1"][Int(links) % 3]] }
-  mine = Mine.find(sample.heap(), prefixes)
+  mine: Mine? = Mine.find(sample.heap(), prefixes) catch _ { none }
   request = Request { counts: [1, 3, 1_000_000_000], links, min_chain: 2, mine }
   first_parts = text.cut_text("Chains").0.cut_text("No long chain").0
   expect analyze(sample.heap(), request).starts_with(first_parts)

@@ -218,11 +218,18 @@ fn Heap.class_described(self, kind: Kind) -> [u8]? {
   @class_names.at(@kinds[kind].class).strip_prefix(class_prefix)
 }
 
+// Returns whether each kind has any object.
+pub fn Heap.kinds_in_use(self) -> List<Bool> {
+  var is_used = List.filled(@kinds.size, false)
+  for object in 0..@object_count { is_used[@kind(Object(object))] = true }
+  is_used
+}
+
 // Tests the whole name of each kind's class, or of the class that its object stands for.
-pub fn Heap.kinds_called(self, is_wanted: fn(Str) -> Bool) -> List<Bool> {
+pub fn Heap.kinds_called(self, is_wanted: fn(Kind, Str) -> Bool) -> List<Bool> {
   List.filled_by(@kinds.size, kind => {
     name = @class_described(Kind(kind)) else @class_names.at(@kinds[kind].class)
-    is_wanted(name.utf8_lossy())
+    is_wanted(Kind(kind), name.utf8_lossy())
   })
 }
 

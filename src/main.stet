@@ -84,7 +84,7 @@ fn main() -> u8 {
 
   claim before io.write_stdout(bytes) { last analyze returned text and bytes == text.bytes }
 
-  options = cli.read<Options>("markers") catch e { return cli.report(e) }
+  options = cli.read<Options>("markers", reject_repeats: true) catch e { return cli.report(e) }
   heap = read_heap(options.snapshot, keeps_fields: options.mine is not none) catch e {
     return match e {
       listing.BadLine(bad_line) => report_error(1, "{bad_line}")
@@ -94,9 +94,8 @@ fn main() -> u8 {
     }
   }
 
-  mine = if options.mine is some(prefixes) { Mine.find(heap, prefixes) } else { none }
-  if options.mine is not none and mine is none {
-    return report_error(2, "no object is of a class that --mine names")
+  mine = options.mine.map(prefixes => Mine.find(heap, prefixes)) catch unmatched {
+    return report_error(2, "no object is of a class that --mine names: \"{unmatched.prefix}\"")
   }
 
   output = analyze(heap, Request {

@@ -547,11 +547,7 @@ fn refusal_of(prefix: Str) -> CommandResult {
 }
 
 test "--mine has to name the class of some object" with scenarios {
-  refusal = CommandResult {
-    exit_code: 2,
-    stderr: "markers: no object is of a class that --mine names\n",
-  }
-
+  refusal = refusal_of("acme.")
   with_tool(() => {
     expect run_command("- --mine acme.", input: "root 1\n1 com.acme.Desk 2\n2 acme.Call[]\n")
       == refusal
@@ -563,7 +559,10 @@ test "--mine has to name the class of some object" with scenarios {
     // A class is an object too, even if it has no instances.
     write_file("heap.hprof", JavaHeap {}.dump())
     expect run_command("heap.hprof --mine java.lang.ref.Soft").exit_code == 0
-    expect run_command("heap.hprof --mine java/lang,class,int") == refusal
+    expect run_command("heap.hprof --mine java/lang,class,int") == refusal_of("java/lang")
+    for prefix in ["class", "int"] {
+      expect run_command("heap.hprof --mine Main,{prefix}") == refusal_of(prefix)
+    }
   })
 }
 

@@ -16,21 +16,26 @@ pub Prefixes is FromText {
   }
 }
 
-pub fn Prefixes.select(self, class_name: Str) -> Bool {
-  @texts.any(prefix => class_name.starts_with(prefix)) and not class_name.ends_with("[]")
+fn selects(prefix: Str, class_name: Str) -> Bool {
+  class_name.starts_with(prefix) and not class_name.ends_with("[]")
 }
 
 // Whether each of a heap's kinds is the user's.
 pub type Mine { kinds: List<Bool> }
 
-// Returns none if no object is the user's, even among the garbage.
-pub fn Mine.find(heap: Heap, prefixes: Prefixes) -> Mine? {
-  mine = Mine { kinds: heap.kinds_called(name => prefixes.select(name)) }
-  for object in 0..heap.object_count {
-    if mine.has(heap, Object(object)) { return mine }
-  }
+// The first prefix that selects no object, even among the garbage.
+pub data Unmatched { prefix: Text }
 
-  none
+pub fn Mine.find(heap: Heap, prefixes: Prefixes) -> Mine {
+  has_objects = heap.kinds_in_use()
+  var unmatched = copy prefixes.texts
+  kinds = heap.kinds_called((kind, name) => {
+    if has_objects[kind] { unmatched.retain(prefix => not selects(prefix, name)) }
+    prefixes.texts.any(prefix => selects(prefix, name))
+  })
+
+  if unmatched.first() is some(prefix) { fail Unmatched { prefix } }
+  Mine { kinds }
 }
 
 pub spec fn Mine.holds(self, heap: Heap, object: Object) -> Bool {

@@ -6,7 +6,10 @@ expect Prefixes.read(each("", ",", "a,", ",a", "a,,b")) is none
 fn is_mine(class: Str, prefix: Str) -> Bool {
   var sample = Sample {}
   sample.add(none, class)
-  Mine.find(sample.heap(), Prefixes { texts: ["other.", prefix] }) is not none
+  sample.add(none, "other.Desk")
+  heap = sample.heap()
+  mine = Mine.find(heap, Prefixes { texts: ["other.", prefix] }) catch _ { return false }
+  mine.has(heap, 0)
 }
 
 expect is_mine("acme.Desk", each("a", "acme.", "acme.Desk"))

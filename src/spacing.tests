@@ -16,7 +16,7 @@ fn links_of(
   (long_paths, crossings) = (paths.find(trace, min_length), Crossings.new(heap, trace))
   long_chains = chains.longer_than(spacing, heap, trace, long_paths, min_length)
   var owners = Owners.new(heap, trace)
-  mine = Mine.find(heap, Prefixes { texts: ["Desk"] })
+  mine: Mine? = Mine.find(heap, Prefixes { texts: ["Desk"] }) catch _ { none }
   kept = mine.map(own => Keepers.find(heap, trace, long_paths, own, min_length))
   set = propose(trace, crossings, long_paths, edit owners, long_chains, spacing, budget, kept)
   set.map(shortcut => plain.Link {

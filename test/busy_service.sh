@@ -10,6 +10,7 @@ fi
 
 expect_line() { grep -q -- "$1" out || { echo "expected '$1' in:"; cat out; exit 1; }; }
 
+# Takes a snapshot, and prefixes for all of its classes.
 check() {
   "$PROGRAM" "$1" > out
   STET_CORES=1 "$PROGRAM" "$1" | diff out -
@@ -20,7 +21,7 @@ check() {
   expect_line 'narrow passage  *20,00.  .*Stage'
 
   # With --mine it's the same up to the fields, even if every class is mine.
-  mine=B,C,E,H,I,L,N,S,b,c,j,l,s
+  mine=$2
   "$PROGRAM" "$1" --mine $mine > with_mine
   cat "$1" | STET_CORES=1 "$PROGRAM" - --mine $mine | diff with_mine -
   sed '/^Shortcut sets/,$d' out > chains
@@ -31,7 +32,7 @@ check() {
 generators="$(dirname "$0")/../slow"
 for layout in ordered scattered unsorted; do
   python3 "$generators/busy_service.py" 10 $layout > heap.txt
-  check heap.txt
+  check heap.txt C,E,H,I,L,N,S
 
   # Where the objects lie makes no difference to the ticks.
   sed 's/ *0x.*//' out > $layout
@@ -40,5 +41,5 @@ done
 
 for layout in ordered scattered; do
   java -Xms512m -Xmn256m "$generators/BusyService.java" 10 $layout $layout.hprof
-  check $layout.hprof
+  check $layout.hprof B,c,j,s
 done

@@ -60,6 +60,6 @@ expect_line '1 reachable from 1 root'
 if command -v javac > /dev/null; then
   java -Xms1g -Xmn600m "$(dirname "$0")/../slow/BusyService.java" 30 scattered busy.hprof
   run_within 200 busy.hprof
-  run_within $(($(cat peak) * 4 / 3000)) busy.hprof --mine B,b,c,j,s
+  run_within $(($(cat peak) * 4 / 3000)) busy.hprof --mine B,c,j,s
   expect_line '^Where they are'
 fi
