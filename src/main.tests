@@ -1854,3 +1854,49 @@ test "a link keeps its root if the way from there only passes a reference object
     expect links_in(report_on(heap, "-w 4 -l 1 --every 20")) == [(0x201, 0x1015)]
   })
 }
+
+const far_report = """
+  The heap has 33 objects and 64 references, with 33 reachable from 1 root.
+  Its depth is 33, so no number of workers can mark it more than 1.00x as fast as one.
+
+  Marking it as it is:
+    workers  ticks  busy  idle  speedup  in use
+          4     33    33    99    1.00x   25.0%
+
+  Chains responsible for the 99 idle ticks of 4 workers:
+    share  shape        length  made of  starts at     held by
+    97.0%  linked list      32  Call     0xe8d4a51010  0x0 Log
+
+  Shortcut sets tried with 4 workers:
+    links  ticks   gain
+        2     12  2.75x
+
+  Recommended: 2 shortcuts.
+    steps bridged  from     to
+               12  0x0 Log  0xc0 Call
+               23  0x0 Log  0xfffffffffffff170 Call
+
+  Predicted gains with the recommended shortcuts:
+    workers  ticks before  ticks after  busy  idle   gain
+          4            33           12    33    15  2.75x
+
+  """
+
+fn far_address(index: Int) -> Text {
+  bases: [u64; 3] = [0, 1_000_000_000_000, 0xffff_ffff_ffff_f000]
+  "0x{(bases[index % 3] + 16 * u64(index)).hex(1)}"
+}
+
+test "addresses may be as far apart as 64 bits allow" with scenarios {
+  var input = "root 0x0\n0x0 Log {far_address(1)}\n"
+  for first in [2, 1] {
+    for call in first..=32 by 2 {
+      next = if call < 32 { far_address(call + 1) } else { "" }
+      input.add("{far_address(call)} Call {next} {far_address(call - 1)}\n")
+    }
+  }
+
+  with_tool(() => {
+    expect run_command("- -w 4 --every 11", input: input) == CommandResult { stdout: far_report }
+  })
+}

@@ -43,6 +43,16 @@ for mine in '' --mine=Log; do
   expect_line 'that spacing takes 3,999,999 links'
 done
 
+# With every other address a trillion higher, the same graph takes at most a quarter more.
+for gap in 0 1e12; do
+  awk -v gap=$gap 'function at(i) { return sprintf("%.0f", 16 * i + i % 2 * gap) }
+    BEGIN { n = 500000; print "root 0"
+      for (i = 0; i < n; i++) { s = at(i) " Node"
+        for (k = 0; k < 30; k++) s = s " " at(int(rand() * n) % n); print s } }' > gap$gap.txt
+done
+run_within 120 gap0.txt
+run_within $(($(cat peak) * 5 / 4000)) gap1e12.txt
+
 # A dump with one array of 500 MB (0x1dcd6500 bytes), which is a root.
 {
   printf 'JAVA PROFILE 1.0.2\0\0\0\0\4\0\0\0\0\0\0\0\0'
