@@ -17,6 +17,7 @@ place = {
 spell = (lambda at: b"%#x" % at) if form == "listing" else (lambda at: at.to_bytes(8, "big"))
 array_class, *addresses = [spell(place(i)) for i in range(1, count + 2)]
 random.seed(1)
+shuffled = random.sample(addresses, count)
 write = sys.stdout.buffer.write
 
 
@@ -24,15 +25,20 @@ def record(tag, body):
     write(struct.pack(">BII", tag, 0, len(body)) + body)
 
 
+def references():
+    first = random.randrange(count - 30)
+    return shuffled[first : first + 30]
+
+
 def array(address):
-    items = b"".join(random.choices(addresses, k=30))
+    items = b"".join(references())
     return b"\x22" + address + struct.pack(">II", 0, 30) + array_class + items
 
 
 if form == "listing":
     write(b"root " + addresses[0] + b"\n")
     for address in addresses:
-        write(b" ".join([address, b"Node", *random.choices(addresses, k=30)]) + b"\n")
+        write(b" ".join([address, b"Node", *references()]) + b"\n")
 else:
     write(b"JAVA PROFILE 1.0.2\0" + struct.pack(">IQ", 8, 0))
     record(0x01, struct.pack(">Q", 1) + b"Node")

@@ -310,19 +310,53 @@ fn HashTable.of(groups: [Group]) -> HashTable {
     for index in 0..group.addresses.size { addresses.push(group.addresses.at(index)) }
   }
 
-  var hashed = HashTable { slots: List.filled(addresses.size * 2 + 1, missing), addresses }
-  for object in 0..hashed.addresses.size {
-    if hashed.addresses.get(object + 32) is some(far) { hashed.prefetch_slot(far) }
-    if hashed.addresses.get(object + 16) is some(near) { hashed.prefetch_key(near) }
-
-    address = hashed.addresses[object]
-    slot = hashed.slot_for(address)
-    if hashed.slots[slot] != missing { fail Duplicate { address } }
-    hashed.slots[slot] = u32(object)
-  }
-
+  var hashed = HashTable { slots: [], addresses }
+  hashed.fill_slots(hashed.addresses.size * 2 + 1)
   hashed
 }
+
+fn HashTable.fill_slots(edit self, count: Size) {
+  @slots = []  // The old ones are freed first.
+  @slots = List.filled(count, missing)
+  for number in 0..@addresses.size {
+    if @addresses.get(number + 32) is some(far) { @prefetch_slot(far) }
+    if @addresses.get(number + 16) is some(near) { @prefetch_key(near) }
+
+    address = @addresses[number]
+    slot = @slot_for(address)
+    if @slots[slot] != missing { fail Duplicate { address } }
+    @slots[slot] = u32(number)
+  }
+}
+
+pub fn HashTable.new() -> HashTable { HashTable { slots: [], addresses: [] } }
+
+// Returns each address's number. One that's new gets the next.
+pub fn HashTable.number_all(edit self, addresses: [u64]) -> List<u32> {
+  most = @addresses.size + addresses.size
+  if 2 * most >= @slots.size {
+    @fill_slots(3 * most + 1) catch Duplicate(_) { panic("no address is numbered twice") }
+  }
+
+  var numbers = List.filled(addresses.size, missing)
+  for index, address in addresses {
+    if addresses.get(index + 32) is some(far) { @prefetch_slot(far) }
+    if addresses.get(index + 16) is some(near) { @prefetch_key(near) }
+
+    slot = @slot_for(address)
+    if @slots[slot] == missing {
+      @slots[slot] = u32(@addresses.size)
+      @addresses.push(address)
+    }
+
+    numbers[index] = @slots[slot]
+  }
+
+  numbers
+}
+
+// Returns the addresses in order of their numbers.
+pub fn HashTable.into_addresses(take self) -> List<u64> { take @addresses }
 
 inline fn HashTable.find(self, address: u64) -> u32 { @slots[@slot_for(address)] }
 

@@ -1,7 +1,8 @@
 // Consecutive objects, references and roots of a snapshot, with their addresses not yet looked up.
 // Readers make batches on any core, and a heap's builder joins them in order.
 import ./labels { Label, unlabeled }
-import ./packing { Addresses, Frame }
+import ./offsets { Offsets }
+import ./packing { Addresses }
 
 // References that come before the first object belong to the last one of the batch before.
 pub type Batch {
@@ -59,16 +60,13 @@ pub fn Batch.add_root(edit self, address: u64) {
 
 pub fn Batch.item_count(self) -> Int { @addresses.size + @references.size + @roots.size }
 
-// A finished batch. Each reference's offset in `reference_frame` is split in two halves, so that
-// the object's number can later take the low one's place. There are no high halves if they'd all
-// be 0.
+// A finished batch. `offsets` turns its references back into addresses.
 pub data PackedBatch {
   addresses: Addresses,
   kinds: List<u32>,
   starts: List<u32>,
-  reference_frame: Frame,
-  low_halves: List<u32>,
-  high_halves: List<u32>,
+  offsets: Offsets,
+  references: List<u32>,
   soft_places: List<u32>,
   labels: Addresses,
   roots: Roots,
@@ -78,21 +76,23 @@ pub data PackedBatch {
 pub data Roots { addresses: Addresses, places: Addresses }
 
 pub simd fn Batch.pack(take self) -> PackedBatch {
-  frame = Frame.around(@references)
-  is_narrow = frame.last_offset() <= u32.max_value()
+  (offsets, references) = Offsets.of(@references)
   PackedBatch {
     addresses: Addresses.of(@addresses),
     kinds: take @kinds,
     starts: take @starts,
-    reference_frame: frame,
-    low_halves: @references.map(address => u32.wrap(frame.offset(address))),
-    high_halves: if is_narrow {
-      []
-    } else {
-      @references.map(address => u32(frame.offset(address) >> 32))
-    },
+    offsets,
+    references,
     soft_places: take @soft_places,
     labels: Addresses.of(@labels),
     roots: Roots { addresses: Addresses.of(@roots), places: Addresses.of(@root_places) },
   }
+}
+
+const most_high_halves = 3  // For each object.
+
+// Returns whether its far addresses would take more room than a few references for each object, so
+// that they're to be numbered instead.
+pub fn PackedBatch.is_bulky(self) -> Bool {
+  @offsets.high_half_count() > most_high_halves * @kinds.size
 }

@@ -1,12 +1,12 @@
 // A heap's objects and the references between them, held in about 8 bytes for each object and 4 for
 // each reference.
 import parallel
-import ./address_index { Duplicate, Group, Index, missing }
+import ./address_index { Duplicate, Group, HashTable, Index, missing }
 import ./batch { Batch, PackedBatch, Roots }
 import ./bits
 import ./labels { Label, Labels, unlabeled }
 import ./names { NameTable, Names }
-import ./packing { Frame }
+import ./offsets { Offsets }
 
 // Objects are numbered from 0, in the order that a snapshot defines them.
 pub type Object = u32
@@ -324,12 +324,13 @@ pub Invalid is Shown {
   }
 }
 
-// What it takes to turn one batch's part of `targets` back into addresses.
-data Unresolved { frame: Frame, high_halves: List<u32> }
+// What one batch's part of `targets` holds, until its objects are looked up.
+type Unresolved =
+  | packed(Offsets)
+  | numbered  // They're numbers in `Builder.far_addresses`, which has each address just once.
 
 // Collects objects in any order, so a reference may come before the object that it names.
 pub type Builder {
-  // Until it's finished, `targets` has the low halves of the batches' references.
   heap: Heap = Heap {},
   roots: List<(Int, Roots)> = [],  // Each batch's, and how many references came before it.
   class_names: NameTable = NameTable.new(),
@@ -340,6 +341,7 @@ pub type Builder {
   // There's one of these for each batch, whose references are between two of the bounds.
   unresolved: List<Unresolved> = [],
   bounds: List<Int> = [0],
+  far_addresses: HashTable = HashTable.new(),
 
   // What has been added one at a time, since the last batch.
   pending: Batch = Batch.new(),
@@ -416,12 +418,21 @@ pub fn Builder.add_batch(edit self, take batch: PackedBatch) {
 simd fn Builder.append(edit self, take batch: PackedBatch) {
   (first_object, first_reference) = (@heap.object_count, @heap.targets.size)
   @heap.object_count = counted(first_object + batch.kinds.size)
-  _ = counted(first_reference + batch.low_halves.size)
+  _ = counted(first_reference + batch.references.size)
 
   offset = u32(first_reference)
   for edit start in batch.starts { start += offset }
   @heap.starts.extend(batch.starts)
-  @heap.targets.extend(batch.low_halves)
+  if batch.is_bulky() {
+    words = batch.references[..]
+    addresses = List.filled_by(words.size, at => batch.offsets.address(at, words[at]))
+    @heap.targets.extend(@far_addresses.number_all(addresses))
+    @unresolved.push(:numbered)
+  } else {
+    @heap.targets.extend(batch.references)
+    @unresolved.push(:packed(take batch.offsets))
+  }
+
   for place in batch.soft_places { @soft_places.push(offset + place) }
   if edit @heap.labels is some(labels) { labels.add(first_reference, take batch.labels) }
 
@@ -436,7 +447,6 @@ simd fn Builder.append(edit self, take batch: PackedBatch) {
     @heap.addresses.push(Group { first: u32(first_object), addresses: take batch.addresses })
   }
 
-  @unresolved.push(Unresolved { frame: batch.reference_frame, high_halves: take batch.high_halves })
   @bounds.push(@heap.targets.size)
 }
 
@@ -450,13 +460,15 @@ pub fn Builder.finish(take self, notation: Notation, dangling: Dangling = :refus
   heap.class_names = (take @class_names).into_names()
   heap.field_names = (take @field_names).into_names()
   heap.starts.push(u32(targets.size))
+  far_addresses = (take @far_addresses).into_addresses()
   index = Index.new(heap.addresses) catch Duplicate(duplicate) {
     fail Invalid.defined_twice(notation.write(duplicate.address))
   }
 
+  far = Far { objects: index.find_all(far_addresses), addresses: far_addresses }
   var gaps = parallel
     .map_parts(edit targets, @bounds, (part, edit own) => {
-      resolve(index, @unresolved[part], heap.starts, @bounds[part], edit own)
+      resolve(index, far, @unresolved[part], heap.starts, @bounds[part], edit own)
     })
     .filter_map(gap => gap)
 
@@ -537,27 +549,41 @@ fn Heap.link_classes(edit self, index: Index, class_addresses: [(Kind, u64)]) {
 // How many roots or references lead nowhere, and the address and the place of the first.
 data Gaps { count: Int, address: u64, references_before: Int }
 
+// The numbered addresses, and the object at each or `missing`.
+data Far { addresses: List<u64>, objects: List<Object> }
+
 // Turns one batch's references into objects. `first` is where they begin among them all.
 simd fn resolve(
   index: Index,
+  far: Far,
   batch: Unresolved,
   starts: [u32],
   first: Int,
   edit targets: [Object],
 ) -> Gaps? {
-  (frame, high_halves) = (batch.frame, batch.high_halves[..])
   var gaps: Gaps? = none
-  index.find_each(
-    edit targets,
-    (at, low_half) => frame.address((u64(high_halves.get(at) else 0) << 32) | low_half),
-    (at, address) => {
-      earlier = gaps else Gaps { count: 0, address, references_before: first + at }
-      gaps = Gaps { ..earlier, count: earlier.count + 1 }
-      holder_of(starts, first + at)
-    },
-  )
+  match batch {
+    :packed(offsets) => index.find_each(
+      edit targets,
+      (at, word) => offsets.address(at, word),
+      (at, address) => leave_out(address, first + at, starts, edit gaps),
+    )
+    :numbered => for at, edit target in targets {
+      number = replace(edit target, far.objects[target])
+      if target == missing {
+        target = leave_out(far.addresses[number], first + at, starts, edit gaps)
+      }
+    }
+  }
 
   gaps
+}
+
+// Counts the reference at this index of `targets` as a gap, and returns its holder.
+fn leave_out(address: u64, place: Int, starts: [u32], edit gaps: Gaps?) -> Object {
+  earlier = gaps else Gaps { count: 0, address, references_before: place }
+  gaps = Gaps { ..earlier, count: earlier.count + 1 }
+  holder_of(starts, place)
 }
 
 // The largest u32 is kept back to mean "none", so that's how many things can be numbered.

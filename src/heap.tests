@@ -1,3 +1,5 @@
+import random
+
 fn Builder.new_kind(edit self, name: Str) -> Kind {
   class = @class_called(name)
   @add_kind(class)
@@ -118,5 +120,33 @@ test "labels stay with their references over several batches" {
   for target in 0..3 * most_pending {
     expect heap.is_field(0, target) == (target % 5 == 2)
     if target % 5 == 2 { expect heap.field_name(0, target) == "Node.f{target}" }
+  }
+}
+
+test "references that are all over 64 bits lead to their objects, or are left out" (seed: u32) {
+  var rng = random.new(seed), builder = Builder.new()
+  kind = builder.new_kind("Node")
+  (count, most) = (300 + rng.below(3000), [2, 8, 40][rng.below(3)])
+
+  // The last few addresses have no objects.
+  addresses = List.filled_by(count + rng.below(3), at => u64(at) *% 0x9e37_79b9_7f4a_7c15)
+  targets =
+    List.filled_by(count, _ => List.filled_by(rng.below(most), _ => rng.below(addresses.size)))
+  for object, own in targets {
+    builder.add_object(addresses[object], kind)
+    for target in own { builder.add_reference(addresses[target]) }
+  }
+
+  dangling = targets.flatten().filter(target => target >= count)
+  heap = builder.finish(:decimal, :leave_out)
+  expect heap.dangling_count == dangling.size
+  for object, own in targets {
+    expect heap.references(Object(object))
+      == own.map(target => Object(if target < count { target } else { object }))
+  }
+
+  if dangling.first() is some(first) {
+    expect builder.finish(:decimal) fails Invalid.never_defined(address)
+      and address == "{addresses[first]}"
   }
 }

@@ -120,10 +120,14 @@ data Begun { batches: List<PackedBatch> = [], rest: Segment }
 // careful reader.
 const buffer_size = 1 << 17
 
+// A segment may be most of the dump, and only the builder can make a bulky batch smaller. So after
+// this many, the rest is left to be read in order.
+const most_bulky = 2
+
 fn begin_segment(file: io.File, segment: Segment, id_size: Int, shapes: Shapes) -> Begun {
-  var begun = Begun { rest: segment }
+  var begun = Begun { rest: segment }, bulky = 0
   var buffer = List.filled(min(buffer_size, segment.end - segment.start), u8(0))
-  while begun.rest.start < segment.end {
+  while begun.rest.start < segment.end and bulky < most_bulky {
     edit bytes = buffer.first_items(segment.end - begun.rest.start)
     if file.read_at(begun.rest.start, edit bytes) < bytes.size { fail file.error(:busy) }
 
@@ -131,7 +135,9 @@ fn begin_segment(file: io.File, segment: Segment, id_size: Int, shapes: Shapes) 
     used = read_objects(bytes, id_size, shapes, edit batch)
     if used == 0 { break }
 
-    begun.batches.push(batch.pack())
+    packed = batch.pack()
+    bulky += Int(packed.is_bulky())
+    begun.batches.push(packed)
     begun.rest.start += used
   }
 
