@@ -32,8 +32,9 @@ spec fn covers_doubt(doubtful: [u64], trace: Trace, end: Int) -> Bool {
     every child: u32 {
       if trace.is_parent(parent, child) and not bits.holds(doubtful, child) {
         not bits.holds(doubtful, u32(parent))
-          and (trace.heap.keeps(trace.order[parent], trace.order[child])
-            or not trace.heap.refers_to(trace.order[parent], trace.order[child]))
+          and if trace.order.get(child) is some(object) {
+            trace.heap.keeps(trace.order[parent], object) or not trace.targets(parent).has(object)
+          }
       }
     }
   }

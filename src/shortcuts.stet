@@ -84,6 +84,8 @@ pub fn propose(
   if may_have_long_gap(planner, owners, long_gap(paths, budget, min_length)) {
     planner.allow_only(position => owners.has(position))
     for set in plan_past_gaps(trace, edit planner, edit entrances, workers, budget, min_length) {
+      invariant are_planned(sets, trace, budget)
+
       sets.push_unique(set)
     }
   }
