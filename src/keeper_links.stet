@@ -22,6 +22,7 @@ pub type KeeperLinks {
   owners: read Owners,
   checked: Map<u32, List<Run>> = Map(),  // What the keeper of each such chain keeps alive.
   checked_keepers: Int = 0,
+  wanted: Set<u32> = Set(),  // The keepers that were checked because a set led into their chains.
 }
   claim identical(@owners.trace, @keepers.trace)
   claim every id, runs in @checked {
@@ -90,10 +91,14 @@ fn KeeperLinks.needs_check(self, id: u32) -> Bool {
   @owners.is_doubtful(@keepers.kept[id].last) and not @checked.has(id)
 }
 
-// Returns where shortcuts may lead. A chain that needs a check is taken to pass it.
-pub fn KeeperLinks.openings(self) -> List<Opening> {
+// Returns where shortcuts may lead. If it's `hopeful`, a chain that needs a check is taken to pass
+// it. Otherwise a doubtful chain only has openings if its keeper has been wanted.
+pub fn KeeperLinks.openings(self, hopeful: Bool) -> List<Opening> {
   var openings = List<Opening>()
   for id, chain in @keepers.kept {
+    is_unwanted = @owners.is_doubtful(chain.last) and not @wanted.has(chain.field.keeper)
+    if is_unwanted and not hopeful { continue }
+
     whole = [Run { first: 0, end: chain.count }]
     for run in if @checked.get(u32(id)) is some(runs) { runs[..] } else { whole[..] } {
       // The keeper's own field is as good as a shortcut to the same object.
@@ -129,22 +134,23 @@ pub fn KeeperLinks.check(edit self, sets: [List<Shortcut>]) -> Bool {
   unchecked = List.filled_by(keepers.kept.size, id => u32(id)).filter(id => @needs_check(id))
   if unchecked.is_empty() { return true }
 
-  var wanted = Set<u32>()
+  var due = Set<u32>()
   for _, spot in @locate(sets) {
-    if @needs_check(spot.chain) { wanted.add(keepers.kept[spot.chain].field.keeper) }
+    if @needs_check(spot.chain) { due.add(keepers.kept[spot.chain].field.keeper) }
   }
 
-  if wanted.is_empty() { return true }
+  if due.is_empty() { return true }
+  @wanted.add_all(due)
 
   // A sweep has room for more, and each plan could want just one. So it's filled, and later checks
   // take in twice as many keepers as there have been.
   least = max(most_holders, 2 * @checked_keepers)
   for id in unchecked {
-    if wanted.size < least { wanted.add(keepers.kept[id].field.keeper) }
+    if due.size < least { due.add(keepers.kept[id].field.keeper) }
   }
 
   // Keepers that are close together in the mark are quicker to check together.
-  for holders in wanted.keys().sorted().chunks(most_holders) { @check_keepers(holders) }
+  for holders in due.keys().sorted().chunks(most_holders) { @check_keepers(holders) }
   unchecked.all(id => {
     runs = @checked.get(id) else return true
     runs == [Run { first: 0, end: keepers.kept[id].count }]

@@ -1792,6 +1792,20 @@ test "a list gets its best link, whatever soft ones are above, below and beside 
   })
 }
 
+test "a keeper far down a list doesn't get the links that the list needs" with scenarios {
+  var heap = JavaHeap { statics: [0x201, 0x202] }
+  heap.add(0x201, :soft, heap.add_desk(:ordinarily, 1153, false, 0).0)
+  heap.add(0x203, :soft, heap.add_desk(:ordinarily, 339, false, 0).0)
+  calls = heap.add_calls(0x2000, 322)
+  heap.add(0x202, :cached, 0, calls[0])
+  heap.add(0x2002, :node, 0x2001, 0x203)
+  heap.add(0x2000, :node, 0x3000)
+  heap.add_list(0x3000, 161)
+  with_tool(() => {
+    expect ticks_after(report_on(heap, "-w 256 -l 4 --mine Cached")) <= 350
+  })
+}
+
 const threads_report = """
   The heap has 95 objects and 179 references, with 91 reachable from 4 roots.
   Its depth is 26, so no number of workers can mark it more than 3.50x as fast as one.

@@ -101,14 +101,18 @@ pub fn propose(
   is_early = links.are_kept_early(sets, widest_span(paths) / (Int(budget) + 1) / 256)
   keeper_rounds = if is_early { [] } else { rounds[..] }
   loop {
-    planner.open_only(links.openings(), min_length)
+    planner.open_only(links.openings(hopeful: true), min_length)
     sets.append(plan_rounds(trace, edit planner, keeper_rounds, budget, min_length))
     sets.append(plan_past_gaps(trace, edit planner, edit entrances, workers, budget, min_length))
     if links.check(sets) { break }
 
+    // Keepers far down other chains are reached later than planned, so fewer chains may do better.
+    planner.open_only(links.openings(hopeful: false), min_length)
+    sets.append(plan_rounds(trace, edit planner, keeper_rounds, budget, min_length))
+
     // The next plan may want other chains. It's no use checking those that end higher up than what
     // has been ruled out must.
-    planner.open_only(links.openings(), min_length)
+    planner.open_only(links.openings(hopeful: true), min_length)
     least_depth = planner.gaps(long_gap(paths, budget, min_length))
         .map(gap => entrances.longest_sealed(planner, gap))
         .max()
