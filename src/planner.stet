@@ -272,6 +272,8 @@ pub fn Planner.open_only(edit self, take openings: List<Opening>, least_reach: I
   (@openings, @delays, @least_reach) = (openings, delays, least_reach)
 }
 
+pub fn Planner.has_openings(self) -> Bool { @openings is not none }
+
 // Returns the gaps between the openings that have at least this many objects, in order.
 pub fn Planner.gaps(self, least: Int) -> List<Gap> {
   openings = @openings else return []

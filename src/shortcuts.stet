@@ -82,7 +82,7 @@ pub fn propose(
 
   var entrances = Entrances.new(crossings)
   if may_have_long_gap(planner, owners, long_gap(paths, budget, min_length)) {
-    planner.allow_only(position => owners.has(position))
+    if not planner.has_openings() { planner.allow_only(position => owners.has(position)) }
     for set in plan_past_gaps(trace, edit planner, edit entrances, workers, budget, min_length) {
       invariant are_planned(sets, trace, budget)
 
@@ -100,6 +100,8 @@ pub fn propose(
   // If the keepers' levels are a tiny part of any span, the same rounds would give nearly the same.
   is_early = links.are_kept_early(sets, widest_span(paths) / (Int(budget) + 1) / 256)
   keeper_rounds = if is_early { [] } else { rounds[..] }
+
+  // Keepers are only checked once a plan wants them, so it goes on until they all pass.
   loop {
     planner.open_only(links.openings(hopeful: true), min_length)
     sets.append(plan_rounds(trace, edit planner, keeper_rounds, budget, min_length))
@@ -110,13 +112,11 @@ pub fn propose(
     planner.open_only(links.openings(hopeful: false), min_length)
     sets.append(plan_rounds(trace, edit planner, keeper_rounds, budget, min_length))
 
-    // The next plan may want other chains. It's no use checking those that end higher up than what
-    // has been ruled out must.
+    // The next plan may want other chains. The heap stays at least as deep as what's sealed, so
+    // those that end higher up aren't worth a check.
     planner.open_only(links.openings(hopeful: true), min_length)
-    least_depth = planner.gaps(long_gap(paths, budget, min_length))
-        .map(gap => entrances.longest_sealed(planner, gap))
-        .max()
-      else 0
+    gaps = planner.gaps(long_gap(paths, budget, min_length))
+    least_depth = gaps.map(gap => entrances.longest_sealed(planner, gap)).max() else 0
     links.pass_over(path => planner.depth_of(path) <= least_depth)
   }
 
