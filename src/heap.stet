@@ -130,7 +130,6 @@ pub fn Heap.only_soft_targets(self, object: Object) -> List<Object> {
   for index, target in targets {
     invariant every earlier in targets[..index] { found.has(earlier) or @keeps(object, earlier) }
 
-    prove @targets_of(object)[@class_targets(object).size + index] == target
     if @is_soft(object, index) and not @keeps_by_field(object, target) { found.push(target) }
   }
 

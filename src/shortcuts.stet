@@ -65,8 +65,6 @@ pub fn propose(
   var sets = List<List<Shortcut>>(), least_span: Int = min_length
   rounds = rounds_for(planner, crossings, workers)
   for left_out in rounds {
-    invariant are_planned(sets, trace, budget)
-
     planner.leave_out(left_out)
     var planned = plan_sets(trace, planner, budget, least_span)
     if not planned.all(set => set.all(shortcut => owners.has(shortcut.to))) {

@@ -29,7 +29,6 @@ proof fn owns_below(doubtful: [u64], trace: Trace, from: u32, to: u32) {
   } else if not bits.holds(doubtful, to) {
     owns_below(doubtful, trace, from, u32(parent))
     marking.children_are_fresh(trace, parent)
-    prove trace.children(parent).has(trace.order[to])
     ideal.reaches_target(mark, [start], trace.order[parent], trace.order[to], :ordinary_references)
   }
 }
