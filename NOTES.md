@@ -1,10 +1,9 @@
 # Notes
 
 ## Open questions about the spec
-- What should `--every` do if its set has more links than `--links` allows, which is 64 unless it's
-  given? For now rule 5 wins: the set isn't tried or cut short, and the report says how many it takes.
-- With `--every` and `--mine`, should a target get a link if its keeper's field already refers to it?
-  For now it doesn't, as in the search. Without `--mine`, one that its root refers to does get one.
+- Should rule 9 give way to speed? Past a referent, any root that keeps a link's target may be its
+  start, but on a short mark the choice can cost over 1%. For now rule 9 wins: in just that case, the
+  search sweeps the heap once for every 32 such roots, which may take over five times as long.
 
 ## Rules that must always hold
 1. Shortcuts never change which objects are reachable.
@@ -12,7 +11,8 @@
 3. Busy and idle ticks add up to the workers times the length of the mark.
 4. A shortcut set is recommended only if rerunning the simulation shows a shorter mark.
 5. I'm never given more links than I allowed, even with `--every`.
-6. Millions of objects take little memory beyond the heap's own graph, whatever its shape.
+6. Millions of objects take little memory beyond the heap's own graph, whatever its shape and
+   wherever they lie. Far addresses may cost a little for each object, but not for each reference.
 7. A snapshot whose damage shows is refused with a reason. No damage crashes or hangs the command.
 8. No link, or set of links, keeps alive anything that the JVM could have dropped without it. So a
    link's start already reaches its target without the referent of a soft or finalizer reference.
@@ -31,30 +31,40 @@
 16. With `--every N`, each link leads to an object that's a multiple of N steps past the first of its
     chain.
 17. `--every` changes nothing in the report before the part on shortcuts.
+18. No option or prefix that I give is dropped without a word.
 
 ## Other rules that a user would notice
 - A shortcut set is judged at the largest number of workers asked for. The other numbers are rerun and
-  shown, but a tick or two lost there doesn't veto it.
+  shown, but a loss there doesn't veto it, even a large one.
 - Roots are discovered before the first tick, and a root that's given twice counts once.
 - A scan follows an object's references in the snapshot's order, and then its shortcuts.
 - A tick's idle workers are blamed on the long paths being marked in it, in proportion to their
   lengths. A tick with no long path is blamed on nothing, so the shares can add up to under 100%.
 - The ten worst chains are listed, apart from any with under a thousandth of the worst one's share.
   The rest are summed up in a line.
-- The search never cuts a chain into pieces shorter than `--min-chain`, except for the piece at its
-  start. `--every` may.
+- The search may cut a chain into pieces shorter than `--min-chain`, and so may `--every`.
+- A list with a few nodes of another class may show as many short chains.
+- Links keep what a map later drops, a weak map included, unless I remove them too.
+- `--links` limits `--every`. A set that has more links isn't tried or cut short, and the report says
+  how many it takes.
 - A chain that causes no idle ticks may get links.
 - With `--every`, a target that rule 8 or 11 bars is passed over, and doesn't count against `--links`.
   The others stay where they are, since steps count from the chain's first object and not its keeper.
-- Without `--mine`, a link starts at the root that the mark finds its target from, if that root reaches
-  it by ordinary references. Otherwise it starts at another that does. Its steps are the mark's either way.
+- Without `--mine`, a link starts at the root that the mark finds its target from. If that's past a soft
+  or finalizer referent, it may start at any root that reaches the target by ordinary references. Its
+  steps are the mark's either way.
+- Lists that many threads hold softly take at most five times as long as if they held them directly,
+  without `--mine`, and apart from the open question above.
+- A prefix that only names arrays is refused. One that names a dump's object for a class isn't, even if
+  that class has no instances.
 - A prefix is compared with the whole of a class's name, even one that the report cuts short. The word
   "class" before the name of a dump's object for a class is no part of it.
 - A static field whose name the dump hasn't given by then isn't a field of mine. The dump isn't refused.
 - A field lies on the way if it leads to the next object, even where the mark steps there by another
   reference.
 - The referent of a soft or finalizer reference is a field, if that reference object is mine.
-- With `--mine`, no link leads to the object that its keeper's field already refers to.
+- With `--mine`, no link leads to the object that its keeper's field already refers to, even with
+  `--every`. Without `--mine`, a spaced target that its root refers to does get one.
 - A link may lead to a reference object itself, if ordinary references hold that.
 - Strands are only looked for among the 256 longest paths, of 128 objects or more, and only where a
   passage has fewer of them than there are workers.

@@ -59,8 +59,10 @@ To try a real JVM's heap, use `jcmd PID GC.heap_dump FILE` on your own program, 
 | `--mine PREFIX,PREFIX...` | Ties the chains and shortcuts to the classes whose names begin with these | |
 | `--every N` | Skips the search, and tries a shortcut to every Nth object of each chain. N is from 1 to 1,000,000,000. | |
 
-It exits with 1 for a snapshot that's invalid or has no objects, 2 for a bad option, a file it can't
-read or a `--mine` that names no object's class, and 3 if the report couldn't be written.
+It exits with 1 for a snapshot that's invalid or has no objects, 2 for a bad option or a file it can't
+read, and 3 if the report couldn't be written. An option is bad if it's given twice, even with the same
+value, and `--mine` is if any of its prefixes names no object's class. The message shows the first such
+prefix in quotes. Prefixes may overlap, or name only unreachable objects.
 
 ## Snapshots
 A snapshot is an HPROF dump or a text listing, in a file or on standard input (`-`). A listing has a
@@ -82,7 +84,8 @@ addresses that were chosen to collide may be slow. 200,000 of them take 22 s.
 - **Depth** is how many objects lie on the way from a root to the farthest one.
 - **Chains.** A linked list is a long run of objects of one class, each discovered through the one
   before. A narrow passage is such a run of mixed classes. A list that's entered from both ends shows
-  as two halves, and a passage that's several objects wide may show as a chain for each strand.
+  as two halves, and a passage that's several objects wide may show as a chain for each strand. A list
+  with a few nodes of another class may show as many short chains.
 - **Soft references.** In a dump, a mark follows the referent of a `SoftReference`, a `FinalReference`
   or a subclass, but the JVM may drop what only those hold. Any other reference is *ordinary*. A line
   under the chains names each listed one whose first object no root reaches by ordinary references.
@@ -90,7 +93,13 @@ addresses that were chosen to collide may be slow. 200,000 of them take 22 s.
   array in a static field might, or with `--mine` from the chain's keeper. "Steps bridged" says how
   far down each leads. The search tries sets for `--links`, half of that, a quarter and so on, and the best of
   each size is shown. The smallest that comes within 1% of the shortest mark is recommended, or none if
-  the heap already does. The search is a heuristic, so a better set may exist.
+  the heap already does. The search is a heuristic, so a better set may exist. It may cut a chain into
+  pieces shorter than `--min-chain`.
+- **Before you add links,** read the last table: fewer workers may lose a great deal by the advice. And
+  links keep what a map later drops, a weak map included, unless you remove them too.
+- **Chains that can't have links** may still be marked sooner, as a list of views is if each call in
+  another list softly caches one. So the search also tries sets that take such a chain to be covered.
+  It doesn't plan for a part of that chain which nothing else refers to.
 - **Wide passages.** Where the strands of a passage refer to one another all along it, links into one
   strand are tried too. Take 1,000 rows or more of 2 to 16 objects, each referring to the one below it
   and the next in its row. With `--links` from 1 to 16, the advised mark is at most 10% longer than
@@ -149,9 +158,10 @@ as without it until the part on shortcuts, and nothing above about how good the 
 
 - **The targets** are N steps past a chain's first object, then 2N and so on, within that chain. Every
   chain counts, even one that isn't listed or causes no idle ticks.
-- **Each link starts** where the search's would, at a root or with `--mine` at its chain's keeper. A
-  target that may not have a link is passed over, such as one that's only softly held. Links are listed
-  and followed in the order in which the mark without them finds their targets.
+- **Each link starts** at a root that reaches its target by ordinary references, or with `--mine` at its
+  chain's keeper. A target that may not have a link is passed over, such as one that's only softly held,
+  or one that its keeper's field already refers to. Links are listed and followed in the order in which
+  the mark without them finds their targets.
 - **`--links` still applies,** so raise it if the set has more than 64.
 
 If the set isn't tried, the exit code is still 0, and the last line says why:
@@ -161,7 +171,7 @@ If the set isn't tried, the exit code is still 0, and the last line says why:
     No shortcuts are recommended: that spacing takes 108 links, but --links allows 64.
 
 That count begins "at least" if it stopped early, which it only does with `--mine`, where over 32 keepers'
-targets are found through soft or finalizer reference objects.
+targets are found past soft or finalizer referents.
 
 ## Time and memory
 The heap's graph takes about 8 bytes for each object and 4 for each reference, and a dump's references
@@ -170,16 +180,23 @@ most objects have several references to them. A root takes about 4 more, and a c
 file's own text, only the names of classes are kept, and while a dump is read, its classes' fields and
 its table of strings, which takes about twice its size in the file.
 
-A dump's soft references take about 3 bits for each object. If the mark finds a listed chain or a
-link's target through a soft or finalizer reference object, the heap is searched for the roots that
-hold it. That takes 4 more bytes for each object, and about a quarter more time. The search may be
-repeated for each root that such targets are found from.
+Addresses that are far apart take up to about 30 more bytes for each object, however many references
+it has. Two million objects with 30 random references each take 308 MB, or 318 MB if every other one
+is a trillion higher. Scattered over all 64 bits they take 345 MB, and about four times as long. An
+address that a dump refers to and lacks may then cost as much as an object.
+
+A dump's soft references take about 3 bits for each object. If the mark finds a long chain or a link's
+target past a soft or finalizer referent, the heap is searched once for the roots that hold it. That
+takes 4 more bytes for each object, and about a quarter more time. Choosing among those roots may take
+as much again. So 1,000 threads that each softly hold a list of 6,000 take up to twice as long as if
+they held them directly. Only if the choice would cost the advice over 1% is the heap searched again for
+every 32 roots. Looking for side ways into long chains that can't have links may double the time.
 
 With `--mine`, a dump's references take about 2 more bytes each, and a chain about 70. On the busy
 service below, with every class yours, that came to at most 9% more memory and about 40% more time,
 from a file or a pipe. `slow/mine.py ./markers` measures it. If links are wanted in chains that the mark
-finds through a soft or finalizer reference object, the heap is searched once for every 32 of their
-keepers, with 4 more bytes for each object.
+finds past a soft or finalizer referent, the heap is searched once for every 32 of their keepers, with 4
+more bytes for each object. If that rules some out, the search plans again, and may check others.
 
 With `--every`, an object takes one more bit, and a chain that has targets 16 bytes. The busy service
 takes about as long as with the search, or up to twice as long with 40,000 links. Links that are over
@@ -277,22 +294,25 @@ Only tested:
   steps they bridge, against plain versions.
 - Which chains are held only by soft or finalizer references, and that the others still get their
   links, on drawn dumps and a real JVM's. On the drawn ones, the advice has to come within 1% of each
-  harmless set that a plain search finds.
+  harmless set that a plain search finds. Drawn lists that softly cache others have to come within 10%
+  of evenly spaced links, plus a tick for each object in a row that isn't cached.
 - With `--mine`: the table of fields, that each link starts at the keeper of its target's chain, its
   steps, and that the report is the same up to the chains. These are compared with a plain version on
   drawn listings and dumps, where the advice also has to come within 1% of the links that are advised
   without `--mine`, once those start at their keepers. Drawn lists have to get their links beside and
-  behind chains that can't have any. Four of a real JVM's dumps are tried too.
+  behind chains that can't have any, and one among soft lists has to come within 1% of its best single
+  link. Five of a real JVM's dumps are tried too.
 - With `--every`: that no allowed target is missed, the links' order, starts and steps, the reason if
   there's no set, and that the report is the same until the shortcuts. These are compared with a plain
   version on drawn listings and dumps, with and without `--mine`. Two of a real JVM's dumps are tried too.
 - The 10% for wide passages, on drawn ones of about 1,000 rows and three longer ones.
 - That generated heaps are analyzed without a panic.
 - That the report is the same on one core as on several.
-- That it copes with millions of objects.
+- That it copes with millions of objects, and with thousands of threads that hold lists softly.
 - Memory, by reading and analyzing eight shapes of small listing under a limit for each object, and
   by reading dumps of many classes under a limit for each byte. test/memory.sh holds the built
   program to a limit on a dump with an array of 500 MB, and on the two tables, which needs a machine
   with four cores to mean much. It also holds `--mine` to a third more, on a smaller busy service, and
-  `--every 1` to a limit on a list of four million. The other figures for large heaps were measured by
+  `--every 1` to a limit on a list of four million. test/far_addresses.sh holds far addresses to 40
+  more bytes for each object, in listings and dumps. The other figures for large heaps were measured by
   hand, and so were those for a dump's objects and strings.
