@@ -1,12 +1,11 @@
 # Notes
 
-## Open questions about the spec
-- Should rule 9 give way to speed? Past a referent, any root that keeps a link's target may be its
-  start, but on a short mark the choice can cost over 1%. For now rule 9 wins: in just that case, the
-  search sweeps the heap once for every 32 such roots, which may take over five times as long.
+There are no open questions about the spec.
 
 ## Rules that must always hold
-1. Shortcuts never change which objects are reachable.
+1. Shortcuts never change which objects are reachable, and no link or set of links keeps alive anything
+   that the JVM could have dropped without it. So a link's start already reaches its target without the
+   referent of a soft or finalizer reference.
 2. Every reachable object is scanned exactly once in each simulation, and no other object is.
 3. Busy and idle ticks add up to the workers times the length of the mark.
 4. A shortcut set is recommended only if rerunning the simulation shows a shorter mark.
@@ -14,67 +13,31 @@
 6. Millions of objects take little memory beyond the heap's own graph, whatever its shape and
    wherever they lie. Far addresses may cost a little for each object, but not for each reference.
 7. A snapshot whose damage shows is refused with a reason. No damage crashes or hangs the command.
-8. No link, or set of links, keeps alive anything that the JVM could have dropped without it. So a
-   link's start already reaches its target without the referent of a soft or finalizer reference.
+8. Chains that can't have links don't stop others from getting theirs.
 9. Without `--mine` or `--every`, if a search that's blind to referents and to strands would advise only
-   links that keep rule 8, the advised mark is at most 1% longer than with those.
-10. A busy service's snapshot takes about the time and memory that README.md gives. With `--mine` it
+   links that keep rule 1, the advised mark is at most 1% longer than with those. This outranks speed.
+10. With `--mine` but not `--every`, if the links that are advised without `--mine` are all allowed once
+    they start at their keepers, the advised mark is at most 1% longer than with those.
+11. With `--mine`, every link starts at an object of mine: the keeper of the chain that its target is in.
+12. Every field shown really lies on the way to its chains' last objects.
+13. With `--every N`, each link leads to an object that's a multiple of N steps past the first of its
+    chain.
+14. `--mine` and `--every` change only their own parts of the report: `--mine` what comes after the
+    chains' section, and `--every` the part on shortcuts.
+15. A busy service's snapshot takes about the time and memory that README.md gives. With `--mine` it
     takes at most a third more memory and twice the time, from a file or a pipe, even if every class is
     mine.
-11. With `--mine`, every link starts at an object of mine that already keeps its target alive. That's
-    the keeper of the chain that the target is in.
-12. Every field shown really lies on the way to its chains' last objects.
-13. `--mine` changes nothing in the report up to the end of the chains' section.
-14. Without `--every`, if the links that are advised without `--mine` are all allowed once they start at
-    their keepers, the mark that's advised with it is at most 1% longer than with those.
-15. Chains that can't have links don't stop others from getting theirs.
-16. With `--every N`, each link leads to an object that's a multiple of N steps past the first of its
-    chain.
-17. `--every` changes nothing in the report before the part on shortcuts.
-18. No option or prefix that I give is dropped without a word.
+16. No option or prefix that I give is dropped without a word.
 
 ## Other rules that a user would notice
-- A shortcut set is judged at the largest number of workers asked for. The other numbers are rerun and
-  shown, but a loss there doesn't veto it, even a large one.
-- Roots are discovered before the first tick, and a root that's given twice counts once.
-- A scan follows an object's references in the snapshot's order, and then its shortcuts.
-- A tick's idle workers are blamed on the long paths being marked in it, in proportion to their
-  lengths. A tick with no long path is blamed on nothing, so the shares can add up to under 100%.
-- The ten worst chains are listed, apart from any with under a thousandth of the worst one's share.
-  The rest are summed up in a line.
-- The search may cut a chain into pieces shorter than `--min-chain`, and so may `--every`.
-- A list with a few nodes of another class may show as many short chains.
-- Links keep what a map later drops, a weak map included, unless I remove them too.
-- `--links` limits `--every`. A set that has more links isn't tried or cut short, and the report says
-  how many it takes.
-- A chain that causes no idle ticks may get links.
-- With `--every`, a target that rule 8 or 11 bars is passed over, and doesn't count against `--links`.
-  The others stay where they are, since steps count from the chain's first object and not its keeper.
-- Without `--mine`, a link starts at the root that the mark finds its target from. If that's past a soft
-  or finalizer referent, it may start at any root that reaches the target by ordinary references. Its
-  steps are the mark's either way.
-- Lists that many threads hold softly take at most five times as long as if they held them directly,
-  without `--mine`, and apart from the open question above.
-- A prefix that only names arrays is refused. One that names a dump's object for a class isn't, even if
-  that class has no instances.
-- A prefix is compared with the whole of a class's name, even one that the report cuts short. The word
-  "class" before the name of a dump's object for a class is no part of it.
-- A static field whose name the dump hasn't given by then isn't a field of mine. The dump isn't refused.
-- A field lies on the way if it leads to the next object, even where the mark steps there by another
-  reference.
-- The referent of a soft or finalizer reference is a field, if that reference object is mine.
-- With `--mine`, no link leads to the object that its keeper's field already refers to, even with
-  `--every`. Without `--mine`, a spaced target that its root refers to does get one.
-- A link may lead to a reference object itself, if ordinary references hold that.
-- Strands are only looked for among the 256 longest paths, of 128 objects or more, and only where a
-  passage has fewer of them than there are workers.
+### Snapshots
 - A reference to a missing object is an error in a listing. In an HPROF dump, where it's normal, it's
   left out and counted. Two objects at one address are an error in both.
 - A snapshot is refused for having no objects only if nothing else is wrong with it. One with objects
   but no roots gets a report, which says that there's nothing to mark. It has no part on shortcuts, even
   with `--every`.
 - In a dump, an instance or an array of objects also refers to its class. The referent of a weak or
-  phantom reference isn't followed, but that of a soft or finalizable one is.
+  phantom reference isn't followed.
 - What a dump has no reference to counts as garbage, even if the JVM keeps it alive, as it does the
   value of a `ClassValue`.
 - A dump has to give a class before its instances, as HotSpot does. Android's dumps aren't read, and a
@@ -83,9 +46,46 @@
   like comes between its heap's segments. Either may be a damaged segment.
 - In a listing, an address can have any number of leading zeros, and a class's name can be of any
   length. A name is kept whole, so a very long one takes several times its size in memory.
+- A snapshot can have just under 2^32 objects, and as many references.
+
+### Marks and chains
+- Roots are discovered before the first tick, and a root that's given twice counts once.
+- A scan follows an object's references in the snapshot's order, and then its shortcuts.
+- A tick's idle workers are blamed on the long paths being marked in it, in proportion to their
+  lengths. A tick with no long path is blamed on nothing, so the shares can add up to under 100%.
+- The ten worst chains are listed, apart from any with under a thousandth of the worst one's share.
+  The rest are summed up in a line.
 - The report shows the first 1,000 bytes of a class's or a field's name, and then "..." if there's more.
 - Addresses are printed in hex if the snapshot has any in hex, and otherwise in decimal.
-- A snapshot can have just under 2^32 objects, and as many references.
-- Each proposed link takes a few hundred bytes, which only matters if `--links` is in the millions.
 - Each path of 16 objects or more takes about 100 bytes, and so does each shorter one that `--min-chain`
   lets count as a chain.
+
+### Shortcuts
+- A chain that causes no idle ticks may get links.
+- A link may lead to a reference object itself, if ordinary references hold that.
+- Without `--mine`, a link starts at the root that the mark finds its target from. If that's past a soft
+  or finalizer referent, it may start at any root that reaches the target by ordinary references. Its
+  steps are the mark's either way.
+- Without `--mine`, lists that many threads hold softly take at most five times as long as if they held
+  them directly. The exception is where the choice of roots would break rule 9: then the heap is swept
+  once for every 32 roots, however long that takes.
+- Strands are only looked for among the 256 longest paths, of 128 objects or more, and only where a
+  passage has fewer of them than there are workers.
+- Each proposed link takes a few hundred bytes, which only matters if `--links` is in the millions.
+
+### `--mine`
+- A prefix that only names arrays is refused. One that names a dump's object for a class isn't, even if
+  that class has no instances.
+- A prefix is compared with the whole of a class's name, even one that the report cuts short. The word
+  "class" before the name of a dump's object for a class is no part of it.
+- A static field whose name the dump hasn't given by then isn't a field of mine. The dump isn't refused.
+- A field lies on the way if it leads to the next object, even where the mark steps there by another
+  reference.
+- The referent of a soft or finalizer reference is a field, if that reference object is mine.
+- No link leads to the object that its keeper's field already refers to, even with `--every`.
+
+### `--every`
+- The spacing may be under `--min-chain`.
+- A target that's passed over doesn't count against `--links`. The others stay where they are, since
+  steps count from the chain's first object and not its keeper.
+- Without `--mine`, a target that its root already refers to still gets a link.
