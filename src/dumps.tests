@@ -37,6 +37,13 @@ pub fn JavaHeap.add_list(edit self, first: Int, length: Int, then: Int = 0) {
   }
 }
 
+// Each node refers to the one before it, so the list's head is the last.
+pub fn JavaHeap.add_backward_list(edit self, first: Int, length: Int) {
+  for node in first..first + length {
+    @add(node, :node, if node > first { node - 1 } else { 0 })
+  }
+}
+
 pub fn be(size: Int, number: Int) -> List<u8> { copy u64(number).be_bytes()[8 - size..] }
 
 pub fn record(tag: Int, body: [u8]) -> List<u8> {

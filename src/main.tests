@@ -1914,3 +1914,200 @@ test "addresses may be as far apart as 64 bits allow" with scenarios {
     expect run_command("- -w 4 --every 11", input: input) == CommandResult { stdout: far_report }
   })
 }
+
+const untidy_report = """
+  The heap has 5 objects and 5 references, with 4 reachable from 2 roots.
+  Its depth is 3, so no number of workers can mark it more than 1.33x as fast as one.
+
+  Marking it as it is:
+    workers  ticks  busy  idle  speedup  in use
+          1      4     4     0    1.00x  100.0%
+          2      3     4     2    1.33x   66.7%
+
+  No long chain causes idle ticks with 2 workers.
+
+  No shortcuts are recommended: no set was found that makes the heap shallower.
+
+  """
+
+test "a listing may have comments, repeated roots and both notations, in any order" with scenarios {
+  input = "# exported at noon\n\n0x30 Call 0x0040   # the newest\nroot 0x10 16\n0x10 Log 48 0x50\n"
+    + "64 Call 0x30\n0x50 Name\nroot 0x50\n0x60 Draft 0x10\n"
+  with_tool(() => {
+    expect run_command("- -w 2,1,2", input: input) == CommandResult { stdout: untidy_report }
+  })
+}
+
+test "a listing's bad line is named, counting the comments" with scenarios {
+  with_tool(() => {
+    result = run_command("-", input: "root 1\n# the log\n1 Log 2\n2 Call 3x\n3 Call\n")
+    expect result.exit_code == 1 and result.stdout == "" and result.stderr.contains("line 4")
+  })
+}
+
+const quartered_report = """
+  The heap has 73 objects and 72 references, with 73 reachable from 1 root.
+  Its depth is 73, so no number of workers can mark it more than 1.00x as fast as one.
+
+  Marking it as it is:
+    workers  ticks  busy  idle  speedup  in use
+          2     73    73    73    1.00x   50.0%
+          8     73    73   511    1.00x   12.5%
+
+  Chains responsible for the 511 idle ticks of 8 workers:
+    share  shape        length  made of  starts at  held by
+    98.6%  linked list      72  Call     100        1 Log
+
+  Shortcut sets tried with 8 workers:
+    links  ticks   gain
+        1     37  1.97x
+        3     19  3.84x
+
+  Recommended: 3 shortcuts.
+    steps bridged  from   to
+               19  1 Log  118 Call
+               37  1 Log  136 Call
+               55  1 Log  154 Call
+
+  Predicted gains with the recommended shortcuts:
+    workers  ticks before  ticks after  busy  idle   gain
+          2            73           37    73     1  1.97x
+          8            73           19    73    79  3.84x
+
+  """
+
+test "three links cut a list into quarters" with scenarios {
+  input = "root 1\n1 Log 100\n" + list_lines("Call", 100, 171)
+  with_tool(() => {
+    expect run_command("- -w 2,8 -l 3", input: input) == CommandResult { stdout: quartered_report }
+  })
+}
+
+const views_report = """
+  The heap has 155 objects and 347 references, with 151 reachable from 1 root.
+  Its depth is 52, so no number of workers can mark it more than 2.90x as fast as one.
+
+  Marking it as it is:
+    workers  ticks  busy  idle  speedup  in use
+         16     52   151   681    2.90x   18.1%
+
+  Chains responsible for the 681 idle ticks of 16 workers:
+    share  shape        length  made of  starts at  held by
+    49.3%  linked list      49  Node     0x1110     0x1111 java.lang.ref.SoftReference
+    44.3%  linked list      48  Node     0x110f     0x1112 Node
+    The chain at 0x1110 is held only by a soft or finalizer reference.
+
+  Shortcut sets tried with 16 workers:
+    links  ticks   gain
+        1     28  1.86x
+        2     20  2.60x
+
+  Recommended: 2 shortcuts.
+    steps bridged  from              to
+               16  0x101 class Main  0x1065 Node
+               33  0x101 class Main  0x1032 Node
+
+  Predicted gains with the recommended shortcuts:
+    workers  ticks before  ticks after  busy  idle   gain
+         16            52           20   151   169  2.60x
+
+  """
+
+test "the search's links into a list also shorten the soft one that it caches" with scenarios {
+  var heap = JavaHeap { statics: [0x1112] }
+
+  // There are no objects from 0x1080 up to 0x1100.
+  at = List.filled_by(3 * 49, index => index + if index < 0x80 { 0x1000 } else { 0x1080 })
+  for view in 0..at.size by 3 {
+    heap.add(at[view], :node, at.get(view - 3) else 0)
+    heap.add(at[view + 1], :soft, at[view])
+    heap.add(at[view + 2], :node, at[view + 1], at.get(view - 1) else 0)
+  }
+
+  with_tool(() => { expect report_on(heap, "-w 16 -l 2") == views_report })
+}
+
+// A weak reference holds a list, and also refers to an address that has no object.
+fn weakly_held_list() -> JavaHeap {
+  var heap = JavaHeap { statics: [0x101e, 0x1021] }
+  heap.add_backward_list(0x1000, 30)
+  heap.add(0x101e, :weak, 0x101d, 0x7777)
+  heap.add_backward_list(0x101f, 3)
+  heap
+}
+
+const weak_report = """
+  The heap has 42 objects and 72 references, with 8 reachable from 1 root.
+  That leaves out 1 reference to objects that the snapshot lacks.
+  Its depth is 4, so no number of workers can mark it more than 2.00x as fast as one.
+
+  Marking it as it is:
+    workers  ticks  busy  idle  speedup  in use
+          4      4     8     8    2.00x   50.0%
+
+  No long chain causes idle ticks with 4 workers.
+
+  No shortcuts are recommended: no set was found that makes the heap shallower.
+
+  """
+
+test "a list that only a weak reference holds isn't marked" with scenarios {
+  with_tool(() => { expect report_on(weakly_held_list(), "-w 4") == weak_report })
+}
+
+test "a dump that's cut short is refused" with scenarios {
+  dump = weakly_held_list().dump()
+  with_tool(() => {
+    write_file("heap.hprof", dump[..dump.size - 20])
+    result = run_command("heap.hprof")
+    expect result.exit_code == 1 and result.stdout == "" and result.stderr.contains("ends too soon")
+  })
+}
+
+const over_budget_report = """
+  The heap has 52 objects and 51 references, with 52 reachable from 1 root.
+  Its depth is 52, so no number of workers can mark it more than 1.00x as fast as one.
+
+  Marking it as it is:
+    workers  ticks  busy  idle  speedup  in use
+          4     52    52   156    1.00x   25.0%
+
+  Chains responsible for the 156 idle ticks of 4 workers:
+    share  shape        length  made of  starts at  held by
+    98.1%  linked list      51  Call     100        1 Log
+
+  No shortcuts are recommended: that spacing takes 5 links, but --links allows 4.
+
+  """
+
+test "a spacing that takes one link too many leaves the rest of the report" with scenarios {
+  input = "root 1\n1 Log 100\n" + list_lines("Call", 100, 150)
+  with_tool(() => {
+    expect run_command("- -w 4 -l 4 --every 10", input: input)
+      == CommandResult { stdout: over_budget_report }
+  })
+}
+
+const barred_report = """
+  The heap has 34 objects and 57 references, with 30 reachable from 1 root.
+  Its depth is 27, so no number of workers can mark it more than 1.11x as fast as one.
+
+  Marking it as it is:
+    workers  ticks  busy  idle  speedup  in use
+          4     27    30    78    1.11x   27.8%
+
+  Chains responsible for the 78 idle ticks of 4 workers:
+    share  shape        length  made of  starts at  held by
+    92.3%  linked list      25  Node     0x1018     0x1019 java.lang.ref.SoftReference
+    The chain at 0x1018 is held only by a soft or finalizer reference.
+
+  No shortcuts are recommended: no object at that spacing may have a link.
+
+  """
+
+test "a spacing whose targets are all softly held says so" with scenarios {
+  var heap = JavaHeap { statics: [0x1019] }
+  heap.add_backward_list(0x1000, 25)
+  heap.add(0x1019, :soft, 0x1018)
+  with_tool(() => { expect report_on(heap, "-w 4 --every 8") == barred_report })
+}
