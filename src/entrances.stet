@@ -4,7 +4,8 @@
 // bring the mark there sooner, as those into a list of calls do for the views that each one caches.
 import ./bits
 import ./crossings { Crossings }
-import ./planner { Gap, Planner }
+import ./openings { Gap }
+import ./planner { Planner }
 
 pub type Entrances {
   pub readonly crossings: read Crossings,

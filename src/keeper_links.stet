@@ -7,8 +7,8 @@ import ./forest { along, owns }
 import ./holds { Holders, most_holders }
 import ./keepers { Keepers, Kept, goes_further }
 import ./marking { Trace }
+import ./openings { Opening }
 import ./owners { Owners }
-import ./planner { Opening }
 import ./rerun { Shortcut }
 
 // An object of a chain, by the chain's index in `Keepers.kept` and its own number from `first` on.
@@ -113,6 +113,7 @@ pub fn KeeperLinks.openings(self, hopeful: Bool) -> List<Opening> {
     }
   }
 
+  openings.sort_by(opening => (opening.path, opening.first))
   openings
 }
 

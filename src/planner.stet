@@ -3,6 +3,13 @@
 // It works up each path from its end, and places a target as late as it can. A path that's shorter
 // than the span needs none. Between two targets or junctions, the tally only goes up by one at each
 // object, so nearly all of a long path can be jumped over.
+//
+// A planner only knows the paths, and never changes. Each plan is made on its own `Terms`:
+// - Targets go only in the *openings*. One that's needed in a *gap* between them goes in the
+//   nearest opening above.
+// - A target in an opening that has a *delay* covers that many levels fewer than the span.
+// - Some paths may be *left out* and some gaps *bypassed*, in the hope that the mark gets into them
+//   from the side. Those get no targets, and count as covered.
 part proofs/planner
 
 import parallel
@@ -10,6 +17,7 @@ import ./bits
 import ./crossings { Crossings }
 import ./forest { along, branches_off, leads_to }
 import ./marking { Trace }
+import ./openings { Gap, Opening, Openings }
 import ./paths { Path, Paths }
 import ./rerun { Shortcut }
 
@@ -34,29 +42,19 @@ data Junction { index: u32, first: u32, end: u32 }
 // What's known about a listed path, apart from its blocks.
 data Route { junctions: List<Junction>, root: u32, level: u32 = 0 }
 
-// Targets may be from `first` up to `end` along a listed path. A shortcut to one is followed
-// `delay` levels later than a root's would be, so its target can cover that many fewer.
-pub data Opening { path: u32, first: u32, end: u32, delay: u32 = 0 }
-
-// No target may be from `first` up to `end` along a listed path.
-pub data Gap { path: u32, first: u32, end: u32 }
-
-pub fn Gap.length(self) -> Int { Int(@end) - @first }
+// All that one plan is restricted to.
+pub data Terms {
+  openings: read Openings,
+  least_reach: Int,  // However long its delay, no target covers fewer levels than this.
+  left_out: [u32],   // Indexes into `paths.listed`.
+  bypassed: [Gap],   // In order.
+}
 
 pub type Planner {
   pub readonly paths: read Paths,
   blocks: List<Block>,
-  openings: List<Opening>? = none,  // In order. Until there's a list, a target may be anywhere.
-  least_reach: Int = 0,
-  pub readonly bypassed: List<Gap> = [],  // In order.
-  shortest_bypassed: Int = Int.max_value(),
-
-  // These are indexes into `paths.listed`. A path's delay counts as part of its length.
-  pub readonly longest_first: List<u32>,
-  left_out: List<u32> = [],
 
   // These are indexed like `paths.listed`.
-  delays: List<u32> = [],  // The longest on or below each path. It's empty if there are none.
   first_blocks: List<Int>,
   routes: List<Route>,
 }
@@ -104,9 +102,7 @@ pub fn Planner.new(trace: Trace, crossings: Crossings, paths: Paths) -> Planner 
   })
 
   join_routes(edit routes, paths)
-  var longest_first = List.filled_by(listed.size, id => u32(id))
-  longest_first.sort_by_int(id => -Int(listed[id].length))
-  Planner { paths, blocks, longest_first, first_blocks, routes }
+  Planner { paths, blocks, first_blocks, routes }
 }
 
 // Makes each route begin at the root that its path was discovered from.
@@ -218,126 +214,28 @@ pub fn Planner.position_at(self, id: u32, index: Int) -> u32 {
 // Returns how many objects are on the way from a root to the end of a listed path.
 pub fn Planner.depth_of(self, id: u32) -> Int { Int(@routes[id].level) + @paths.listed[id].length }
 
-// From now on, just these listed paths get no targets, and count as covered.
-pub fn Planner.leave_out(edit self, ids: [u32]) {
-  claim identical(@paths, old @paths)
-
-  @left_out = copy ids
-}
-
-// From now on, targets are only at the positions that are allowed. One that can't be where it's
-// needed goes at the nearest such position above. Returns the most objects in a row that aren't.
-pub fn Planner.allow_only(edit self, is_allowed: fn(u32) -> Bool) -> ignorable Int {
-  claim identical(@paths, old @paths)
-
-  var openings = List<Opening>(), longest_barred = 0
-  for id, path in @paths.listed {
-    var position = path.start, barred = 0
-    for end in 1..=path.length {
-      if end > 1 { position = @paths.next(position) }
-      if not is_allowed(position) {
-        barred += 1
-        longest_barred = max(longest_barred, barred)
-      } else if end == 1 or replace(edit barred, 0) > 0 {
-        openings.push(Opening { path: u32(id), first: end - 1, end })
-      } else {
-        openings[openings.size - 1].end = end
-      }
-    }
-  }
-
-  @openings = openings
-  longest_barred
-}
-
-// Like `allow_only`, but the targets are in these openings, which may have delays. However late
-// it's followed, no target covers fewer levels than `least_reach`.
-pub fn Planner.open_only(edit self, take openings: List<Opening>, least_reach: Int) {
-  claim identical(@paths, old @paths)
-
-  var delays = List.filled(@routes.size, u32(0))
-  for opening in openings {
-    delays[opening.path] = max(delays[opening.path], opening.delay)
-  }
-
-  // That keeps each path longer than its side paths.
+// Takes a number for each listed path, and raises it to the largest of any path below.
+pub fn Planner.carry_up(self, edit numbers: [u32]) {
   for id, route in reverse @routes {
     for junction in route.junctions {
-      for side in junction.first..junction.end { delays[id] = max(delays[id], delays[side]) }
+      for side in junction.first..junction.end { numbers[id] = max(numbers[id], numbers[side]) }
     }
   }
-
-  @longest_first.sort_by_int(id => -Int(@paths.listed[id].length) - delays[id])
-  openings.sort_by(opening => (opening.path, opening.first))
-  (@openings, @delays, @least_reach) = (openings, delays, least_reach)
-}
-
-pub fn Planner.has_openings(self) -> Bool { @openings is not none }
-
-// Returns the gaps between the openings that have at least this many objects, in order.
-pub fn Planner.gaps(self, least: Int) -> List<Gap> {
-  openings = @openings else return []
-  var gaps = List<Gap>()
-  for id, path in @paths.listed {
-    if path.length < least { continue }
-
-    var first = u32(0)
-    for opening in on_path(openings, u32(id)) {
-      if opening.first - first >= least {
-        gaps.push(Gap { path: u32(id), first, end: opening.first })
-      }
-
-      first = opening.end
-    }
-
-    if path.length - first >= least { gaps.push(Gap { path: u32(id), first, end: path.length }) }
-  }
-
-  gaps
-}
-
-// From now on, just these gaps count as covered.
-pub fn Planner.bypass(edit self, take gaps: List<Gap>) {
-  claim identical(@paths, old @paths)
-
-  @shortest_bypassed = gaps.map(gap => gap.length()).min() else Int.max_value()
-  @bypassed = gaps
-}
-
-pub fn Planner.longest_delay(self) -> Int { @delays.max() else 0 }
-
-// Returns whether a path is too short to have any target or bypassed gap, on it or below it.
-fn Planner.is_short(self, id: u32, span: Int) -> Bool {
-  Int(@paths.listed[id].length) + (@delays.get(id) else 0) < min(span, @shortest_bypassed)
-}
-
-// How many levels a target can cover, at each of some objects in a row from `first` down.
-data Reach { levels: Int, first: Int }
-
-// Returns the reach around an object, given the last opening on its path that doesn't begin below
-// it. Where no target may be, it's more than any could need.
-inline fn Planner.reach_at(self, index: Int, nearest: Opening?, span: Int) -> Reach {
-  opening = nearest else return Reach { levels: Int.max_value(), first: 0 }
-  if index >= opening.end { return Reach { levels: Int.max_value(), first: opening.end } }
-  Reach { levels: max(span - opening.delay, @least_reach), first: opening.first }
-}
-
-fn on_path(openings: [Opening], id: u32) -> [Opening] {
-  first = openings.partition_point(opening => opening.path < id)
-  openings[first..openings.partition_point(opening => opening.path <= id)]
 }
 
 // Returns whether a span takes no more than this many links.
-pub fn Planner.fits(self, span: Int, links: Size) -> Bool { @targets(span, links) is not none }
+pub fn Planner.fits(self, terms: Terms, span: Int, links: Size) -> Bool {
+  @targets(terms, span, links) is not none
+}
 
 // Returns the shortcuts for a span in order of position, or none if there are more than `links`.
-pub fn Planner.shortcuts(self, span: Int, links: Size) -> List<Shortcut>? {
+pub fn Planner.shortcuts(self, terms: Terms, span: Int, links: Size) -> List<Shortcut>? {
   claim if result is some(set) { set.size <= links }
   claim if result is some(set) {
     every shortcut in set { shortcut.goes_down(@paths.trace) }
   }
 
-  var placed = (try @targets(span, links)).map(target => (@position_of(target), target))
+  var placed = (try @targets(terms, span, links)).map(target => (@position_of(target), target))
   placed.sort_by_int(((position, _)) => position)
 
   placed.map(((position, target)) => Shortcut {
@@ -409,21 +307,53 @@ fn Levels.add_child(edit self, shortfall: Shortfall, step: Step) {
 }
 
 // The work in progress for one span. `shortfalls` has the top of each path that's done.
-type Plan { span: Int, links: Size, targets: List<Target> = [], shortfalls: List<Shortfall> }
+type Plan {
+  terms: Terms,
+  span: Int,
+  links: Size,
+  shortest_bypassed: Int,
+  targets: List<Target> = [],
+  shortfalls: List<Shortfall>,
+}
+
+// Returns whether a path is too short to have any target or bypassed gap, on it or below it.
+fn Plan.is_short(self, id: u32) -> Bool {
+  @terms.openings.delayed_length(id) < min(@span, @shortest_bypassed)
+}
+
+// How many levels a target can cover, at each of some objects in a row from `first` down.
+data Reach { levels: Int, first: Int }
+
+// Returns the reach around an object, given the last opening on its path that doesn't begin below
+// it. Where no target may be, it's more than any could need.
+inline fn Plan.reach_at(self, index: Int, nearest: Opening?) -> Reach {
+  opening = nearest else return Reach { levels: Int.max_value(), first: 0 }
+  if index >= opening.end { return Reach { levels: Int.max_value(), first: opening.end } }
+  Reach { levels: max(@span - opening.delay, @terms.least_reach), first: opening.first }
+}
 
 data OverBudget {}
 
-fn Planner.targets(self, span: Int, links: Size) -> List<Target>? {
+fn Planner.targets(self, terms: Terms, span: Int, links: Size) -> List<Target>? {
   require span >= @paths.min_length
   claim if result is some(placed) {
     placed.size <= links and placed.all(target => target.is_on(@paths))
   }
 
+  shortest_bypassed = terms.bypassed.min_by(gap => gap.length())?.length() else Int.max_value()
+  var plan = Plan {
+    terms,
+    span,
+    links,
+    shortest_bypassed,
+    shortfalls: List.filled(@routes.size, 0),
+  }
+
   // A side path is shorter than the path that it branches off, so it's done first.
-  long_count = @longest_first.partition_point(id => not @is_short(id, span))
-  var plan = Plan { span, links, shortfalls: List.filled(@routes.size, 0) }
-  for id in reverse @longest_first[..long_count] {
-    if @left_out.has(id) { continue }
+  longest_first = terms.openings.longest_first[..]
+  long_count = longest_first.partition_point(id => not plan.is_short(id))
+  for id in reverse longest_first[..long_count] {
+    if terms.left_out.has(id) { continue }
     plan.shortfalls[id] = @climb(id, edit plan) catch OverBudget(_) { return none }
   }
 
@@ -440,9 +370,10 @@ fn Planner.climb(self, id: u32, edit plan: Plan) -> Shortfall {
   blocks = @blocks[@first_blocks[id]..@first_blocks[id + 1]]
   var junctions = @routes[id].junctions[..]
   whole = [Opening { path: id, first: 0, end: @paths.listed[id].length }]
-  var openings = if @openings is some(all) { on_path(all, id) } else { whole[..] }
+  Terms { openings: all_openings, bypassed, .. } = plan.terms
+  var openings = all_openings.on_path(id) else whole[..]
 
-  var gaps = @bypassed[@bypassed.partition_point(gap => gap.path < id)..]
+  var gaps = bypassed[bypassed.partition_point(gap => gap.path < id)..]
   gaps = gaps[..gaps.partition_point(gap => gap.path == id)]
 
   // Roots and their children are never targets.
@@ -459,7 +390,7 @@ fn Planner.climb(self, id: u32, edit plan: Plan) -> Shortfall {
     below_junction = junctions.last().map(junction => Int(junction.index) + 1) else 0
     if index <= reach.first {
       openings = openings[..openings.partition_point(opening => opening.first < index)]
-      reach = @reach_at(index - 1, openings.last(), plan.span)
+      reach = plan.reach_at(index - 1, openings.last())
     }
 
     jump = min(index - max(top, below_junction), @uneventful_steps(id, index, shortfall, reach))
@@ -505,7 +436,7 @@ fn Planner.uneventful_steps(self, id: u32, index: Int, shortfall: Shortfall, rea
 fn Planner.add_sides(self, junction: Junction, plan: Plan, edit levels: Levels) {
   for side in junction.first..junction.end {
     length = Int(@paths.listed[side].length)
-    shortfall = if @is_short(side, plan.span) { length } else { plan.shortfalls[side] }
+    shortfall = if plan.is_short(side) { length } else { plan.shortfalls[side] }
     levels.add_child(shortfall, @blocks[@first_blocks[side]].steps[0])
   }
 }

@@ -22,9 +22,10 @@ import ./holds { most_holders }
 import ./keeper_links { KeeperLinks }
 import ./keepers { Keepers }
 import ./marking { Trace }
+import ./openings { Gap, Openings, runs_where }
 import ./owners { Owners }
 import ./paths { Paths }
-import ./planner { Planner }
+import ./planner { Planner, Terms }
 import ./rerun { Shortcut }
 import ./strands
 import ./timing { Workers }
@@ -61,27 +62,38 @@ pub fn propose(
 
   if budget == 0 or widest_span(paths) <= min_length { return [] }
 
-  var planner = Planner.new(trace, crossings, paths)
-  var sets = List<List<Shortcut>>(), least_span: Int = min_length
-  rounds = rounds_for(planner, crossings, workers)
-  for left_out in rounds {
-    planner.leave_out(left_out)
-    var planned = plan_sets(trace, planner, budget, least_span)
-    if not planned.all(set => set.all(shortcut => owners.has(shortcut.to))) {
-      // This takes the heap to stay as deep as its longest gap. A span that's a little longer
-      // spares a link to just above that, which would gain under 1%.
-      barred = planner.allow_only(position => owners.has(position))
-      least_span = max(min_length, barred + barred / 128 + 1)
-      planned.append(plan_sets(trace, planner, budget, least_span))
-    }
-
+  planner = Planner.new(trace, crossings, paths)
+  anywhere = Openings.everywhere(paths)
+  rounds = rounds_for(planner, anywhere, [], crossings, workers)
+  var sets = List<List<Shortcut>>(), unowned_rounds = rounds[..0]
+  for at, left_out in rounds {
+    terms = Terms { openings: anywhere, least_reach: min_length, left_out, bypassed: [] }
+    planned = plan_sets(trace, planner, terms, budget, min_length)
     for set in planned { sets.push_unique(set) }
+    if not planned.all(set => set.all(shortcut => owners.has(shortcut.to))) {
+      unowned_rounds = rounds[at..]
+      break
+    }
   }
 
   var entrances = Entrances.new(crossings)
-  if may_have_long_gap(planner, owners, long_gap(paths, budget, min_length)) {
-    if not planner.has_openings() { planner.allow_only(position => owners.has(position)) }
-    for set in plan_past_gaps(trace, edit planner, edit entrances, workers, budget, min_length) {
+  may_have_gap = may_have_long_gap(planner, owners, long_gap(paths, budget, min_length))
+  if may_have_gap or not unowned_rounds.is_empty() {
+    owned = anywhere.replaced_by(runs_where(paths, position => owners.has(position)), planner)
+
+    // This takes the heap to stay as deep as its longest gap. A span that's a little longer
+    // spares a link to just above that, which would gain under 1%.
+    barred = owned.longest_gap()
+    least_span = max(min_length, barred + barred / 128 + 1)
+    var planned =
+      plan_rounds(trace, planner, owned, [], unowned_rounds, budget, min_length, least_span)
+    if may_have_gap {
+      planned.append(
+        plan_past_gaps(trace, planner, owned, edit entrances, workers, budget, min_length)
+      )
+    }
+
+    for set in planned {
       invariant are_planned(sets, trace, budget)
 
       sets.push_unique(set)
@@ -100,20 +112,25 @@ pub fn propose(
   keeper_rounds = if is_early { [] } else { rounds[..] }
 
   // Keepers are only checked once a plan wants them, so it goes on until they all pass.
+  var open = anywhere
   loop {
-    planner.open_only(links.openings(hopeful: true), min_length)
-    sets.append(plan_rounds(trace, edit planner, keeper_rounds, budget, min_length))
-    sets.append(plan_past_gaps(trace, edit planner, edit entrances, workers, budget, min_length))
+    open = open.replaced_by(links.openings(hopeful: true), planner)
+    sets.append(
+      plan_rounds(trace, planner, open, [], keeper_rounds, budget, min_length, min_length)
+    )
+    sets.append(plan_past_gaps(trace, planner, open, edit entrances, workers, budget, min_length))
     if links.check(sets) { break }
 
     // Keepers far down other chains are reached later than planned, so fewer chains may do better.
-    planner.open_only(links.openings(hopeful: false), min_length)
-    sets.append(plan_rounds(trace, edit planner, keeper_rounds, budget, min_length))
+    open = open.replaced_by(links.openings(hopeful: false), planner)
+    sets.append(
+      plan_rounds(trace, planner, open, [], keeper_rounds, budget, min_length, min_length)
+    )
 
     // The next plan may want other chains. The heap stays at least as deep as what's sealed, so
     // those that end higher up aren't worth a check.
-    planner.open_only(links.openings(hopeful: true), min_length)
-    gaps = planner.gaps(long_gap(paths, budget, min_length))
+    open = open.replaced_by(links.openings(hopeful: true), planner)
+    gaps = open.gaps(long_gap(paths, budget, min_length))
     least_depth = gaps.map(gap => entrances.longest_sealed(planner, gap)).max() else 0
     links.pass_over(path => planner.depth_of(path) <= least_depth)
   }
@@ -152,9 +169,15 @@ fn settle_owners(
 }
 
 // Returns the listed paths to leave out in each round. The first round has them all.
-fn rounds_for(planner: Planner, crossings: Crossings, workers: Workers) -> List<List<u32>> {
+fn rounds_for(
+  planner: Planner,
+  openings: Openings,
+  bypassed: [Gap],
+  crossings: Crossings,
+  workers: Workers,
+) -> List<List<u32>> {
   var rounds: List<List<u32>> = [[]]
-  rounds.push_unique(strands.followers(planner, crossings, workers))
+  rounds.push_unique(strands.followers(planner, openings, bypassed, crossings, workers))
   rounds
 }
 
@@ -165,51 +188,54 @@ fn long_gap(paths: Paths, budget: Budget, min_length: MinLength) -> Int {
 
 // Returns whether a path has this many objects that may have no owner, without searching the heap.
 fn may_have_long_gap(planner: Planner, owners: Owners, least: Int) -> Bool {
-  planner.longest_first.any(id => {
-    length = Int(planner.paths.listed[id].length)
-    length >= least and owners.is_doubtful(planner.position_at(id, length - least))
-  })
+  for id, path in planner.paths.listed {
+    if path.length >= least
+        and owners.is_doubtful(planner.position_at(u32(id), path.length - least)) {
+      return true
+    }
+  }
+
+  false
 }
 
 // Returns the planner's sets without the long gaps that their entrances shorten by over 1%, or no
 // sets if there are no such gaps.
 fn plan_past_gaps(
   trace: Trace,
-  edit planner: Planner,
+  planner: Planner,
+  openings: Openings,
   edit entrances: Entrances,
   workers: Workers,
   budget: Budget,
   min_length: MinLength,
 ) -> List<List<Shortcut>> {
-  claim identical(planner.paths, old planner.paths)
   claim are_planned(result, planner.paths.trace, budget)
 
-  gaps = planner.gaps(long_gap(planner.paths, budget, min_length))
+  gaps = openings.gaps(long_gap(planner.paths, budget, min_length))
     .filter(gap => 101 * entrances.longest_sealed(planner, gap) < 100 * gap.length())
   if gaps.is_empty() { return [] }
 
-  planner.bypass(gaps)
-  rounds = rounds_for(planner, entrances.crossings, workers)
-  sets = plan_rounds(trace, edit planner, rounds, budget, min_length)
-  planner.bypass([])
-  sets
+  rounds = rounds_for(planner, openings, gaps, entrances.crossings, workers)
+  plan_rounds(trace, planner, openings, gaps, rounds, budget, min_length, min_length)
 }
 
 // Returns the planner's sets with each round's paths left out.
 fn plan_rounds(
   trace: Trace,
-  edit planner: Planner,
+  planner: Planner,
+  openings: Openings,
+  bypassed: [Gap],
   rounds: [List<u32>],
   budget: Budget,
+  min_length: MinLength,
   least_span: Int,
 ) -> List<List<Shortcut>> {
-  claim identical(planner.paths, old planner.paths)
   claim are_planned(result, planner.paths.trace, budget)
 
   var sets = List<List<Shortcut>>()
   for left_out in rounds {
-    planner.leave_out(left_out)
-    sets.append(plan_sets(trace, planner, budget, least_span))
+    terms = Terms { openings, least_reach: min_length, left_out, bypassed }
+    sets.append(plan_sets(trace, planner, terms, budget, least_span))
   }
 
   sets
@@ -230,19 +256,20 @@ fn widest_span(paths: Paths) -> Int {
 fn plan_sets(
   trace: Trace,
   planner: Planner,
+  terms: Terms,
   budget: Budget,
   least_span: Int,
 ) -> List<List<Shortcut>> {
   claim are_planned(result, planner.paths.trace, budget)
 
   var span = least_span, links: Int = budget, sets = List<List<Shortcut>>()
-  (widest, delay) = (widest_span(planner.paths), planner.longest_delay())
+  (widest, delay) = (widest_span(planner.paths), terms.openings.longest_delay())
   while links > 0 {
     // Each target has a path of `span - delay` objects to itself, which limits how many there can
     // be.
     enough = min(widest, trace.order.size / (links + 1) + 1) + delay
-    span = smallest_span(planner, links, span, enough)
-    set = planner.shortcuts(span, links) else panic("the search returns a span that fits")
+    span = smallest_span(planner, terms, links, span, enough)
+    set = planner.shortcuts(terms, span, links) else panic("the search returns a span that fits")
     if set.is_empty() { break }
 
     while links >= set.size { links /= 2 }
@@ -253,11 +280,11 @@ fn plan_sets(
 }
 
 // Returns the smallest span from `least` up that these links can achieve. `enough` is one that can.
-fn smallest_span(planner: Planner, links: Int, least: Int, enough: Int) -> Int {
+fn smallest_span(planner: Planner, terms: Terms, links: Int, least: Int, enough: Int) -> Int {
   var low = least, high = max(least, enough)
   while high - low > low / precision {
     middle = (low + high) / 2
-    if planner.fits(middle, links) { high = middle } else { low = middle + 1 }
+    if planner.fits(terms, middle, links) { high = middle } else { low = middle + 1 }
   }
 
   high

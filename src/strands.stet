@@ -6,6 +6,7 @@
 //
 // It only samples the longest paths, so this is a guess for a rerun to test.
 import ./crossings { Crossings }
+import ./openings { Gap, Openings }
 import ./paths { Paths }
 import ./planner { Planner, block_size }
 import ./timing { Workers }
@@ -20,10 +21,16 @@ const sample_size = 8
 // Returns the listed paths that follow another. A passage with a strand for each worker leaves none
 // idle, so it has no followers. A path with a bypassed gap can't take links all along, so it isn't
 // a strand.
-pub fn followers(planner: Planner, crossings: Crossings, workers: Workers) -> List<u32> {
-  strands = planner.longest_first.first_items(most_strands)
+pub fn followers(
+  planner: Planner,
+  openings: Openings,
+  bypassed: [Gap],
+  crossings: Crossings,
+  workers: Workers,
+) -> List<u32> {
+  strands = openings.longest_first.first_items(most_strands)
     .filter(id => planner.paths.listed[id].length >= shortest_strand)
-    .filter(id => not planner.bypassed.any(gap => gap.path == id))
+    .filter(id => not bypassed.any(gap => gap.path == id))
   samples = strands.map(id => sample(planner, crossings, id))
   if samples.all(targets => targets.is_empty()) { return [] }
 

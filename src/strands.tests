@@ -10,7 +10,8 @@ fn follower_count(sample: Sample, workers: Workers) -> Int {
   heap = sample.heap()
   trace = marking.trace(heap)
   (crossings, long_paths) = (Crossings.new(heap, trace), paths.find(trace, 16))
-  followers(Planner.new(trace, crossings, long_paths), crossings, workers).size
+  planner = Planner.new(trace, crossings, long_paths)
+  followers(planner, Openings.everywhere(long_paths), [], crossings, workers).size
 }
 
 test "each passage has one leader, unless it keeps the workers busy" {
