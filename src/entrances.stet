@@ -8,7 +8,7 @@ import ./openings { Gap }
 import ./planner { Planner }
 
 pub type Entrances {
-  pub readonly crossings: read Crossings,
+  crossings: read Crossings,
   deep: List<u64> = [],  // A bit for each position. Few heaps have long gaps, so it's made late.
 }
 

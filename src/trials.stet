@@ -129,4 +129,5 @@ pub fn recommend(trials: [Trial], ticks_before: Int) -> Trial? {
   trials.filter(trial => is_close(trial.ticks(), shortest)).min_by(trial => trial.shortcuts.size)
 }
 
-fn is_close(ticks: Int, shortest: Int) -> Bool { ticks - shortest <= shortest / 100 }
+// Returns whether a mark is at most 1% longer than the shortest, which is too little to matter.
+pub fn is_close(ticks: Int, shortest: Int) -> Bool { ticks - shortest <= shortest / 100 }
