@@ -34,6 +34,12 @@ type Sweep {
 
 const lookahead = 32
 
+// Splits some positions into one batch for each sweep. Those that are close together in the mark
+// are quicker to sweep together.
+pub fn batches(positions: [u32]) -> List<List<u32>> {
+  positions.sorted().chunks(most_holders).map(batch => copy batch)
+}
+
 // Takes the holders' positions, and returns the holders of each object.
 pub simd fn find(heap: Heap, trace: Trace, holders: [u32]) -> List<Holders> {
   require holders.size <= most_holders

@@ -30,3 +30,9 @@ test "each holder has just what the plain version reaches from it" (seed: u32)
     expect found.sorted() == model.reachable(ordinary)
   }
 }
+
+test "positions are swept in order, in full batches" {
+  positions = List.filled_by(70, at => u32(69 - at))
+  expect batches(positions).map(batch => batch.size) == [32, 32, 6]
+  expect batches(positions).flatten() == positions.reversed() and batches([]).is_empty()
+}

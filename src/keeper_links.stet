@@ -1,13 +1,13 @@
 // Starts shortcuts at the keepers of the chains that they lead into.
 //
-// A keeper has to keep its targets alive already. It does unless they're doubtful, and a chain that
-// has doubtful objects is only checked if a shortcut is wanted in it.
+// A keeper has to keep its targets alive already. It does unless they're doubtful, and then only a
+// *check* can tell. That takes a sweep through the heap, so the callers choose whom to check. Until
+// its keeper has been checked, a doubtful object gets no shortcut.
 import ./bits
 import ./forest { along, owns }
 import ./holds { Holders, most_holders }
 import ./keepers { Keepers, Kept, goes_further }
 import ./marking { Trace }
-import ./openings { Opening }
 import ./owners { Owners }
 import ./rerun { Shortcut }
 
@@ -15,14 +15,12 @@ import ./rerun { Shortcut }
 data Spot { chain: u32, number: u32 }
 
 // The objects of a chain whose numbers are from `first` up to `end`.
-data Run { first: u32, end: u32 }
+pub data Run { first: u32, end: u32 }
 
 pub type KeeperLinks {
   pub readonly keepers: read Keepers,
   owners: read Owners,
-  checked: Map<u32, List<Run>> = Map(),  // What the keeper of each such chain keeps alive.
-  checked_keepers: Int = 0,
-  wanted: Set<u32> = Set(),  // The keepers that were checked because a set led into their chains.
+  checked: Map<u32, List<Run>> = Map(),  // By chain, what each checked keeper keeps alive.
 }
   claim identical(@owners.trace, @keepers.trace)
   claim every id, runs in @checked {
@@ -74,6 +72,11 @@ fn KeeperLinks.locate(self, sets: [List<Shortcut>]) -> Map<u32, Spot> {
   spots
 }
 
+// Returns the chains that these sets lead into, with one entry for each target.
+pub fn KeeperLinks.chains_of(self, sets: [List<Shortcut>]) -> List<u32> {
+  @locate(sets).map((_, spot) => spot.chain)
+}
+
 // Takes shortcuts from roots. Returns whether each target is sure to be kept alive by a keeper
 // that's within this many steps of its root.
 pub fn KeeperLinks.are_kept_early(self, sets: [List<Shortcut>], steps: Int) -> Bool {
@@ -87,83 +90,19 @@ pub fn KeeperLinks.are_kept_early(self, sets: [List<Shortcut>], steps: Int) -> B
 
 fn KeeperLinks.steps_to(self, spot: Spot) -> u32 { @keepers.kept[spot.chain].steps + spot.number }
 
-fn KeeperLinks.needs_check(self, id: u32) -> Bool {
-  @owners.is_doubtful(@keepers.kept[id].last) and not @checked.has(id)
+// Returns whether a chain has objects that its keeper may not keep alive, but for a check.
+pub fn KeeperLinks.is_doubtful(self, id: u32) -> Bool {
+  @owners.is_doubtful(@keepers.kept[id].last)
 }
 
-// Returns where shortcuts may lead. If it's `hopeful`, a chain that needs a check is taken to pass
-// it. Otherwise a doubtful chain only has openings if its keeper has been wanted.
-pub fn KeeperLinks.openings(self, hopeful: Bool) -> List<Opening> {
-  var openings = List<Opening>()
-  for id, chain in @keepers.kept {
-    is_unwanted = @owners.is_doubtful(chain.last) and not @wanted.has(chain.field.keeper)
-    if is_unwanted and not hopeful { continue }
+// Returns the objects of a chain that its keeper keeps alive, or none if that hasn't been checked.
+pub fn KeeperLinks.found_in(self, id: u32) -> [Run]? { (try @checked.get(id))[..] }
 
-    whole = [Run { first: 0, end: chain.count }]
-    for run in if @checked.get(u32(id)) is some(runs) { runs[..] } else { whole[..] } {
-      // The keeper's own field is as good as a shortcut to the same object.
-      first = max(run.first, u32(chain.steps == 1))
-      if first == run.end { continue }
-      openings.push(Opening {
-        path: chain.path,
-        first: chain.index + first,
-        end: chain.index + run.end,
-        delay: chain.field.level,
-      })
-    }
-  }
-
-  openings.sort_by(opening => (opening.path, opening.first))
-  openings
-}
-
-// Rules out the chains on these listed paths that still need a check.
-pub fn KeeperLinks.pass_over(edit self, is_needless: fn(u32) -> Bool) {
+// Checks every chain of the keepers at these positions, which are one of `holds.batches`.
+pub fn KeeperLinks.check(edit self, holders: [u32]) {
   claim identical(@keepers, old @keepers)
 
   keepers = @keepers
-  for id, chain in keepers.kept {
-    if @needs_check(u32(id)) and is_needless(chain.path) { @checked[u32(id)] = [] }
-  }
-}
-
-// Checks the chains that these sets lead into. Returns false if that rules out anything new.
-pub fn KeeperLinks.check(edit self, sets: [List<Shortcut>]) -> Bool {
-  claim identical(@keepers, old @keepers)
-
-  keepers = @keepers
-  unchecked = List.filled_by(keepers.kept.size, id => u32(id)).filter(id => @needs_check(id))
-  if unchecked.is_empty() { return true }
-
-  var due = Set<u32>()
-  for _, spot in @locate(sets) {
-    if @needs_check(spot.chain) { due.add(keepers.kept[spot.chain].field.keeper) }
-  }
-
-  if due.is_empty() { return true }
-  @wanted.add_all(due)
-
-  // A sweep has room for more, and each plan could want just one. So it's filled, and later checks
-  // take in twice as many keepers as there have been.
-  least = max(most_holders, 2 * @checked_keepers)
-  for id in unchecked {
-    if due.size < least { due.add(keepers.kept[id].field.keeper) }
-  }
-
-  // Keepers that are close together in the mark are quicker to check together.
-  for holders in due.keys().sorted().chunks(most_holders) { @check_keepers(holders) }
-  unchecked.all(id => {
-    runs = @checked.get(id) else return true
-    runs == [Run { first: 0, end: keepers.kept[id].count }]
-  })
-}
-
-// Checks every chain of the keepers at these positions.
-pub fn KeeperLinks.check_keepers(edit self, holders: [u32]) {
-  claim identical(@keepers, old @keepers)
-
-  keepers = @keepers
-  @checked_keepers += holders.size
   held = holds.find(keepers.heap, keepers.trace, holders)
   for id, chain in keepers.kept {
     holder = holders.find(chain.field.keeper) else continue

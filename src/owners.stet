@@ -10,7 +10,7 @@ import ./address_index { missing }
 import ./bits
 import ./forest { leads_to, owns }
 import ./heap { Heap, Object }
-import ./holds { most_holders }
+import ./holds
 import ./ideal { Mark }
 import ./marking { Trace }
 import ./rerun { Shortcut }
@@ -134,11 +134,11 @@ pub fn Owners.contested(edit self, shortcuts: [Shortcut]) -> Map<u32, List<u32>>
 }
 
 // Takes what `contested` returned, and gives each target to its root if that's an owner. It sweeps
-// the heap once for every `most_holders` roots.
+// the heap once for each batch of roots.
 pub fn Owners.give_back(edit self, by_root: Map<u32, List<u32>>) {
   claim identical(@trace, old @trace)
 
-  for batch in by_root.keys().sorted().chunks(most_holders) {
+  for batch in holds.batches(by_root.keys()) {
     held = holds.find(@heap, @trace, batch)
     for k, root in batch {
       if root >= @trace.root_count { panic("a shortcut starts at a root") }

@@ -6,7 +6,7 @@ import ./bits
 import ./chains { Stretch }
 import ./crossings { Crossings }
 import ./forest { along, height }
-import ./holds { most_holders }
+import ./holds
 import ./keeper_links { KeeperLinks, is_allowed }
 import ./keepers { Keepers }
 import ./marking { Trace }
@@ -137,29 +137,42 @@ fn from_keepers(
   }
 
   in_doubt = keepers_in_doubt(keepers, edit owners, targets)
-  var links = KeeperLinks.new(keepers, owners), unchecked = in_doubt[..]
-  loop {
-    batch = unchecked.first_items(most_holders)
-    if not batch.is_empty() { links.check_keepers(batch) }
-    unchecked = unchecked[batch.size..]
-
-    var tally = Tally { budget }
-    links.each_shortcut(targets, shortcut => {
-      invariant tally.budget == budget
-      invariant every kept in tally.set {
-        bits.holds(targets, kept.to) and is_allowed(kept, keepers)
+  var links = KeeperLinks.new(keepers, owners)
+  for at, batch in holds.batches(in_doubt) {
+    if at > 0 {
+      count = tally_of(links, targets, budget).count
+      if count > budget {
+        fail Obstacle.over_budget(Excess { links: count, budget, is_exact: false })
       }
-
-      tally.add(shortcut)
-    })
-
-    if unchecked.is_empty() or tally.count > budget {
-      return tally.into_set(is_exact: unchecked.is_empty())
     }
+
+    links.check(batch)
   }
+
+  tally_of(links, targets, budget).into_set()
 }
 
-// Returns the keepers that may or may not keep one of their targets alive, in order of position.
+// Counts the shortcuts to these targets that are known to be allowed.
+fn tally_of(links: KeeperLinks, targets: [u64], budget: Budget) -> Tally {
+  claim result.budget == budget
+  claim every kept in result.set {
+    bits.holds(targets, kept.to) and is_allowed(kept, links.keepers)
+  }
+
+  var tally = Tally { budget }
+  links.each_shortcut(targets, shortcut => {
+    invariant tally.budget == budget
+    invariant every kept in tally.set {
+      bits.holds(targets, kept.to) and is_allowed(kept, links.keepers)
+    }
+
+    tally.add(shortcut)
+  })
+
+  tally
+}
+
+// Returns the keepers that may or may not keep one of their targets alive.
 fn keepers_in_doubt(keepers: Keepers, edit owners: Owners, targets: [u64]) -> List<u32> {
   claim identical(owners.trace, old owners.trace)
 
@@ -176,7 +189,7 @@ fn keepers_in_doubt(keepers: Keepers, edit owners: Owners, targets: [u64]) -> Li
     })
   }
 
-  in_doubt.keys().sorted()
+  in_doubt.keys()
 }
 
 // Counts shortcuts, and keeps as many as the budget allows.
@@ -188,14 +201,14 @@ fn Tally.add(edit self, shortcut: Shortcut) {
   if @set.size < @budget { @set.push(shortcut) }
 }
 
-fn Tally.into_set(take self, is_exact: Bool = true) -> List<Shortcut> {
+fn Tally.into_set(take self) -> List<Shortcut> {
   claim if succeeds {
     result.size <= old @budget and every shortcut in result { (old @set).has(shortcut) }
   }
 
   if @count == 0 { fail Obstacle.barred_targets }
   if @count > @budget {
-    fail Obstacle.over_budget(Excess { links: @count, budget: @budget, is_exact })
+    fail Obstacle.over_budget(Excess { links: @count, budget: @budget })
   }
 
   @set.sort_by_int(shortcut => shortcut.to)
