@@ -9,7 +9,7 @@ import ./keepers { Keepers }
 import ./openings { Opening, Openings }
 import ./owners { Owners }
 import ./rerun { Shortcut }
-import ./span_search { Round, SpanSearch, are_planned, widest_span }
+import ./span_search { Round, SpanSearch, widest_span }
 
 // Takes the sets that were planned from the roots, and adds others that suit the keepers. Returns
 // those that are allowed once they start there.
@@ -23,7 +23,7 @@ pub fn propose(
   take sets: List<List<Shortcut>>,
 ) -> List<List<Shortcut>> {
   proved require identical(owners.trace, keepers.trace)
-  proved require are_planned(sets, search.trace, search.budget)
+  proved require every set in sets { set.size <= search.budget }
   claim every set in result {
     set.size <= search.budget and every shortcut in set { is_allowed(shortcut, keepers) }
   }
@@ -36,6 +36,8 @@ pub fn propose(
   keeper_rounds = if is_early { [] } else { rounds }
 
   loop {
+    invariant every set in sets { set.size <= search.budget }
+
     open = open.replaced_by(choices.possible_openings(links), planner)
     sets.append(search.plan(open, keeper_rounds))
     sets.append(search.plan_past_gaps(open, edit entrances))

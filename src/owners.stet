@@ -2,23 +2,21 @@
 // alone, and the JVM may drop an object that has no owner.
 //
 // An object is owned by the root that it was discovered from, unless the way down from there takes
-// a soft reference. Then it's *doubtful*. Every JVM has some of those, but they
-// seldom matter, so the heap is only searched for owners once one of them is asked about.
+// a soft reference. Then it's *doubtful*. Every JVM has some of those, but they seldom matter, so
+// the heap is only searched for owners once one of them is asked about.
 part proofs/owners
 
 import ./address_index { missing }
 import ./bits
 import ./forest { leads_to, owns }
 import ./heap { Heap, Object }
-import ./holds
 import ./ideal { Mark }
 import ./marking { Trace }
-import ./rerun { Shortcut }
 
 const nobody = u32.max_value()
 
 pub type Owners {
-  heap: read Heap,
+  pub readonly heap: read Heap,
   pub readonly trace: read Trace,
   doubtful: List<u64>,    // A bit for each position.
   roots: List<u32> = [],  // After the search, each object has an owner's position, or `nobody`.
@@ -118,84 +116,16 @@ inline fn Owners.owner(self, position: u32) -> u32 {
   root
 }
 
-// Takes shortcuts from the roots that their targets were discovered from. Returns the targets that
-// were given to another owner, by those roots, which may own them too.
-pub fn Owners.contested(edit self, shortcuts: [Shortcut]) -> Map<u32, List<u32>> {
+// Takes a position and the root that it was discovered from, and returns a root that owns it. If
+// it's doubtful, that may be another root, even though this one owns it too.
+pub fn Owners.of_target(edit self, root: u32, position: u32) -> u32? {
   claim identical(@trace, old @trace)
-
-  var by_root = Map<u32, List<u32>>()
-  for Shortcut { from, to, .. } in shortcuts {
-    if bits.has(@doubtful, to) and @has(to) and @owner(to) != from {
-      by_root.get_or_insert(from, []).push(to)
-    }
+  claim if result is some(owner) and root < @trace.root_count and leads_to(@trace, root, position) {
+    owner < @trace.root_count and owns(@trace, owner, position)
   }
 
-  by_root
-}
-
-// Takes what `contested` returned, and gives each target to its root if that's an owner. It sweeps
-// the heap once for each batch of roots.
-pub fn Owners.give_back(edit self, by_root: Map<u32, List<u32>>) {
-  claim identical(@trace, old @trace)
-
-  for batch in holds.batches(by_root.keys()) {
-    held = holds.find(@heap, @trace, batch)
-    for k, root in batch {
-      if root >= @trace.root_count { panic("a shortcut starts at a root") }
-      for target in by_root.get(root) else panic("it's a key") {
-        object = @trace.order[target]
-        if ((held[object] >> k) & 1) != 0 { @roots[object] = root }
-      }
-    }
-  }
-}
-
-// Takes sets whose shortcuts start at the roots that their targets were discovered from, and starts
-// each one to a doubtful target at its owner instead. A set is left out if any target has none.
-pub fn Owners.make_harmless(edit self, sets: [List<Shortcut>]) -> List<List<Shortcut>> {
-  spec trace = old @trace
-  proved require every set in sets {
-    every shortcut in set { shortcut.goes_down(trace) }
-  }
-
-  claim identical(@trace, trace)
-  claim every set in result {
-    (every shortcut in set {
-      shortcut.from < @trace.root_count and shortcut.is_harmless(trace)
-    }) and any given in sets { has_same_targets(set, given) }
-  }
-
-  var harmless = List<List<Shortcut>>()
-  for set in sets {
-    if set.all(shortcut => @has(shortcut.to)) and @with_owners(set) is some(owned) {
-      harmless.push(owned)
-    }
-  }
-
-  harmless
-}
-
-spec fn has_same_targets(set: [Shortcut], given: [Shortcut]) -> Bool {
-  set.size == given.size and every at, shortcut in set { shortcut.to == given[at].to }
-}
-
-fn Owners.with_owners(self, set: [Shortcut]) -> List<Shortcut>? {
-  proved require every shortcut in set { shortcut.goes_down(@trace) }
-  claim if result is some(owned) {
-    has_same_targets(owned, set) and every shortcut in owned {
-      shortcut.from < @trace.root_count and shortcut.is_harmless(@trace)
-    }
-  }
-
-  var owned = List<Shortcut>()
-  for shortcut in set {
-    proof owns_below(@doubtful, @trace, shortcut.from, shortcut.to)
-    from = if bits.has(@doubtful, shortcut.to) { @owner(shortcut.to) } else { shortcut.from }
-    if from == nobody { return none }
-    owned.push(Shortcut { ..shortcut, from })
-  }
-
-  owned
+  if not @is_doubtful(position) { return root }
+  if @has(position) { @owner(position) } else { none }
 }
 
 // A search's progress. It sweeps through the objects in the mark's order, so that it can load ahead

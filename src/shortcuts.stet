@@ -5,11 +5,9 @@
 // chain's, which has to own the target too, and keeper_search plans more sets to suit those.
 //
 // Both of them say where targets may be, and leave it to span_search to make the sets.
-import cores
 import ./chains { MinLength }
 import ./crossings { Crossings }
 import ./entrances { Entrances }
-import ./holds { most_holders }
 import ./keeper_search
 import ./keepers { Keepers }
 import ./marking { Trace }
@@ -17,10 +15,10 @@ import ./openings { Openings }
 import ./owners { Owners }
 import ./paths { Paths }
 import ./rerun { Shortcut }
+import ./root_links
 import ./root_search
 import ./span_search { SpanSearch, widest_span }
 import ./timing { Workers }
-import ./trials
 
 pub type Budget = u32
 
@@ -58,39 +56,8 @@ pub fn propose(
   sets = if keepers is some(found) {
     keeper_search.propose(search, anywhere, rounds, found, owners, edit entrances, planned)
   } else {
-    settle_owners(trace, crossings, edit owners, planned, workers)
-    owners.make_harmless(planned)
+    root_links.start_at_owners(trace, crossings, edit owners, planned, workers)
   }
 
   sets.sorted_by(set => set.size)
-}
-
-// Any owner is harmless, but links from the roots that the planner gave them may make a shorter
-// mark. It's slow to find out whether many of those are owners, so that's only done if reruns show
-// that the advice would otherwise be over 1% behind.
-fn settle_owners(
-  trace: Trace,
-  crossings: Crossings,
-  edit owners: Owners,
-  sets: [List<Shortcut>],
-  workers: Workers,
-) {
-  proved require identical(crossings.lookup.trace, trace) and identical(owners.trace, trace)
-  proved require every set in sets {
-    every shortcut in set { shortcut.goes_down(trace) }
-  }
-
-  claim identical(owners.trace, trace)
-
-  owned = sets.filter(set => set.all(shortcut => owners.has(shortcut.to)))
-  contested = owners.contested(owned.flatten())
-  if contested.size > most_holders {
-    moved = owners.make_harmless(sets).sorted_by(set => set.size)
-    tried = trials.run_all(trace, crossings, moved + owned, [workers], cores.count())
-    unlinked = trace.timings([workers])[0].ticks
-    advised = trials.recommend(tried[..moved.size], unlinked)?.ticks() else unlinked
-    if tried[moved.size..].all(trial => 100 * advised <= 101 * trial.ticks()) { return }
-  }
-
-  owners.give_back(contested)
 }

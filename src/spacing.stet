@@ -14,6 +14,7 @@ import ./owners { Owners }
 import ./paths { Paths }
 import ./planner { Planner }
 import ./rerun { Shortcut }
+import ./root_links
 import ./shortcuts { Budget }
 
 pub type Spacing = Int where 1 <= it <= 1_000_000_000, "must be from 1 to 1000000000"
@@ -118,7 +119,7 @@ fn from_roots(
     if owners.has(shortcut.to) { tally.add(shortcut) }
   })
 
-  owners.make_harmless([tally.into_set()]).first() else panic("each target has an owner")
+  root_links.move_to_owners(edit owners, tally.into_set())
 }
 
 // Each batch of keepers in doubt takes a sweep through the heap, so it stops once it's over budget.
