@@ -1,12 +1,12 @@
 // Finds what each of several objects keeps alive, in one sweep through the heap.
 //
 // Almost any object of a JVM's reaches most of the heap through its class, so a search for each one
-// would take too long. The sweep goes in the mark's order, so that it can load ahead.
-import ./address_index { missing }
+// would take too long. sweeps.stet says how this differs from the search for owners.
 import ./bits
 import ./heap { Heap, Object }
 import ./ideal { Mark }
 import ./marking { Trace }
+import ./sweeps { each_kept, load_ahead }
 
 // Has a bit for each of the holders that reaches an object by ordinary references.
 pub type Holders = u32
@@ -27,12 +27,10 @@ spec fn is_held(by: Holders, trace: Trace, holders: [u32], object: Object) -> Bo
   }
 }
 
-type Sweep {
+type HoldSweep {
   passed: List<u64>,
   behind: Deque<Object> = Deque(),  // What has gained a holder since the sweep passed it.
 }
-
-const lookahead = 32
 
 // Splits some positions into one batch for each sweep. Those that are close together in the mark
 // are quicker to sweep together.
@@ -56,14 +54,9 @@ pub simd fn find(heap: Heap, trace: Trace, holders: [u32]) -> List<Holders> {
 
   // What's behind waits until every holder has been passed, so that it's seldom scanned for each.
   last_holder = holders.max() else 0
-  var sweep = Sweep { passed: bits.empty(held.size) }
+  var sweep = HoldSweep { passed: bits.empty(held.size) }
   for position, next in order {
-    if position + lookahead < order.size {
-      heap.prefetch_object(order[position + lookahead])
-      held.prefetch(order[position + lookahead])
-      heap.prefetch_references(order[position + lookahead / 2])
-    }
-
+    load_ahead(heap, order, position, held)
     var object = next
     loop {
       sweep.scan(heap, proof_only(trace), holders, object, edit held)
@@ -75,7 +68,7 @@ pub simd fn find(heap: Heap, trace: Trace, holders: [u32]) -> List<Holders> {
   held
 }
 
-inline fn Sweep.scan(
+inline fn HoldSweep.scan(
   edit self,
   heap: Heap,
   trace: ProofOnly<Trace>,
@@ -90,20 +83,13 @@ inline fn Sweep.scan(
   by = held[object]
   if by == 0 { return }
 
-  class_object = heap.class_object(object)
-  if class_object != missing {
-    proof holds_on(by, trace, holders, object, class_object)
-    @pass_on(by, class_object, edit held)
-  }
-
-  for index, target in heap.references(object) {
-    if heap.is_soft(object, index) { continue }
+  each_kept(heap, object, target => {
     proof holds_on(by, trace, holders, object, target)
     @pass_on(by, target, edit held)
-  }
+  })
 }
 
-inline fn Sweep.pass_on(edit self, by: Holders, target: Object, edit held: [Holders]) {
+inline fn HoldSweep.pass_on(edit self, by: Holders, target: Object, edit held: [Holders]) {
   claim every at in 0..held.size {
     every k in 0..most_holders {
       if has_bit(held[at], k) {

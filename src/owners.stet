@@ -6,12 +6,12 @@
 // the heap is only searched for owners once one of them is asked about.
 part proofs/owners
 
-import ./address_index { missing }
 import ./bits
 import ./forest { leads_to, owns }
 import ./heap { Heap, Object }
 import ./ideal { Mark }
 import ./marking { Trace }
+import ./sweeps { each_kept, load_ahead }
 
 const nobody = u32.max_value()
 
@@ -128,16 +128,14 @@ pub fn Owners.of_target(edit self, root: u32, position: u32) -> u32? {
   if @has(position) { @owner(position) } else { none }
 }
 
-// A search's progress. It sweeps through the objects in the mark's order, so that it can load ahead
-// as a walk down a list can't. What it reaches behind the sweep is scanned before it goes on.
-type Sweep {
+// The search for owners. What it reaches behind itself is scanned before it goes on. sweeps.stet
+// says how it differs from the one in holds.
+type OwnerSweep {
   reached: List<u64>,
   passed: List<u64>,
   behind: List<Object> = [],
   waiting: Int = 0,  // How many objects have been reached, but not scanned.
 }
-
-const lookahead = 32
 
 // Gives each object that has an owner to one of them.
 simd fn search(heap: Heap, trace: Trace, edit roots: [u32]) {
@@ -146,7 +144,7 @@ simd fn search(heap: Heap, trace: Trace, edit roots: [u32]) {
   claim are_owners(roots, trace)
 
   order = trace.order[..]
-  var sweep = Sweep { reached: bits.empty(roots.size), passed: bits.empty(roots.size) }
+  var sweep = OwnerSweep { reached: bits.empty(roots.size), passed: bits.empty(roots.size) }
   for root in u32(0)..u32(trace.root_count) {
     proof ideal.reaches_start(Mark { heap }, [order[root]], order[root], :ordinary_references)
     sweep.reach(order[root], root, edit roots)
@@ -156,12 +154,8 @@ simd fn search(heap: Heap, trace: Trace, edit roots: [u32]) {
     if sweep.waiting == 0 { break }
     bits.add(edit sweep.passed, next)
     if not bits.has(sweep.reached, next) { continue }
-    if position + lookahead < order.size {
-      heap.prefetch_object(order[position + lookahead])
-      roots.prefetch(order[position + lookahead])
-      heap.prefetch_references(order[position + lookahead / 2])
-    }
 
+    load_ahead(heap, order, position, roots)
     var object = next
     loop {
       sweep.scan(heap, proof_only(trace), object, edit roots)
@@ -170,7 +164,7 @@ simd fn search(heap: Heap, trace: Trace, edit roots: [u32]) {
   }
 }
 
-inline fn Sweep.scan(
+inline fn OwnerSweep.scan(
   edit self,
   heap: Heap,
   trace: ProofOnly<Trace>,
@@ -181,21 +175,14 @@ inline fn Sweep.scan(
   claim are_owners(roots, trace)
 
   @waiting -= 1
-  (root, class_object, targets) =
-    (roots[object], heap.class_object(object), heap.references(object))
-  if class_object != missing {
-    proof owns_on(trace, root, object, class_object)
-    @reach(class_object, root, edit roots)
-  }
-
-  for index, target in targets {
-    if heap.is_soft(object, index) { continue }
+  root = roots[object]
+  each_kept(heap, object, target => {
     proof owns_on(trace, root, object, target)
     @reach(target, root, edit roots)
-  }
+  })
 }
 
-inline fn Sweep.reach(edit self, object: Object, root: u32, edit roots: [u32]) {
+inline fn OwnerSweep.reach(edit self, object: Object, root: u32, edit roots: [u32]) {
   claim every at in 0..roots.size {
     roots[at] == (old roots)[at] or (at == object and roots[at] == root)
   }
