@@ -1,6 +1,62 @@
-// Small heaps of a JVM's, with its kinds of reference, for the tests to dump.
+// Builds HPROF dumps for the tests. The records come first, and then `JavaHeap`, which makes a
+// small heap with the JVM's kinds of reference out of them.
 import random
 import ./samples { Sample, SampleObject }
+
+pub fn be(size: Int, number: Int) -> List<u8> { copy u64(number).be_bytes()[8 - size..] }
+
+pub fn record(tag: Int, body: [u8]) -> List<u8> {
+  concat([be(1, tag), be(4, 0), be(4, body.size), body])
+}
+
+// The start of a dump whose ids have 4 bytes.
+pub const header = concat(["JAVA PROFILE 1.0.2", be(1, 0) + be(4, 4) + be(8, 0)])
+
+fn name_record(id: Int, name: Str) -> List<u8> { record(0x01, concat([be(4, id), name])) }
+
+fn class_name_record(class: Int, name: Int) -> List<u8> {
+  record(0x02, be(4, 0) + be(4, class) + be(4, 0) + be(4, name))
+}
+
+// The tag says what kind of root it is, which is a system class by default.
+pub fn root_record(address: Int, tag: Int = 0x05) -> List<u8> { be(1, tag) + be(4, address) }
+
+// Each of the records for a class, an instance and an array starts this way. An id has `n` bytes.
+pub fn object(n: Int, tag: Int, address: Int) -> List<u8> { be(1, tag) + be(n, address) + be(4, 0) }
+
+// Each field is the id of its name, and a static one has a value too. They're all references.
+pub fn class_with(class: Int, above: [Int; 2], statics: [(Int, Int)], fields: [Int]) -> List<u8> {
+  concat([
+    object(4, 0x20, class) + be(4, above[0]) + be(4, above[1]) + be(2, 0).repeat(11),
+    be(2, statics.size) + statics.flat_map(((name, to)) => be(4, name) + be(1, 2) + be(4, to)),
+    be(2, fields.size) + fields.flat_map(name => be(4, name) + be(1, 2)),
+  ])
+}
+
+pub fn instance_of(class: Int, address: Int, values: [Int]) -> List<u8> {
+  object(4, 0x21, address)
+    + be(4, class)
+    + be(4, 4 * values.size)
+    + values.flat_map(to => be(4, to))
+}
+
+// Returns a list of instances of the class 0x102, which has to have just one field.
+pub fn node_records(first: Int, length: Int) -> List<u8> {
+  List
+    .filled_by(length, at => instance_of(0x102, first + at, [
+      if at + 1 < length { first + at + 1 } else { 0 },
+    ]))
+    .flatten()
+}
+
+// Returns a dump for a test that needs classes of its own. The first `class_count` names are those
+// of the classes from 0x101 on, and the first class is the root. The names' ids count from 1.
+pub fn dump_of(names: [Str], class_count: Int, records: [u8]) -> List<u8> {
+  var bytes = copy header
+  for index, name in names { bytes.extend(name_record(index + 1, name)) }
+  for id in 1..=class_count { bytes.extend(class_name_record(0x100 + id, id)) }
+  bytes + record(0x0c, records + root_record(0x101))
+}
 
 // A class's object is at `address`. An instance has two references. Below `reference`, the first
 // of them is its referent.
@@ -44,61 +100,28 @@ pub fn JavaHeap.add_backward_list(edit self, first: Int, length: Int) {
   }
 }
 
-pub fn be(size: Int, number: Int) -> List<u8> { copy u64(number).be_bytes()[8 - size..] }
-
-pub fn record(tag: Int, body: [u8]) -> List<u8> {
-  concat([be(1, tag), be(4, 0), be(4, body.size), body])
-}
-
-// Each of the records for a class, an instance and an array starts this way. An id has `n` bytes.
-pub fn object(n: Int, tag: Int, address: Int) -> List<u8> { be(1, tag) + be(n, address) + be(4, 0) }
-
-// Each field is the id of its name, and a static one has a value too. They're all references.
-pub fn class_with(class: Int, above: [Int; 2], statics: [(Int, Int)], fields: [Int]) -> List<u8> {
-  concat([
-    object(4, 0x20, class) + be(4, above[0]) + be(4, above[1]) + be(2, 0).repeat(11),
-    be(2, statics.size) + statics.flat_map(((name, to)) => be(4, name) + be(1, 2) + be(4, to)),
-    be(2, fields.size) + fields.flat_map(name => be(4, name) + be(1, 2)),
-  ])
-}
-
-pub fn instance_of(class: Int, address: Int, values: [Int]) -> List<u8> {
-  object(4, 0x21, address)
-    + be(4, class)
-    + be(4, 4 * values.size)
-    + values.flat_map(to => be(4, to))
-}
-
 pub fn JavaHeap.dump(self) -> List<u8> {
-  (referent, other) = (be(4, 1), be(4, 2))
-  var names = record(0x01, concat([referent, "referent"])) + record(0x01, concat([other, "other"]))
+  (referent, other) = (1, 2)
+  var names = name_record(referent, "referent") + name_record(other, "other")
   var classes = List<u8>(), objects = List<u8>()
   for class in JavaClass.all {
-    id = be(4, class.address)
-    names.extend(record(0x01, concat([id, class.spelling])))
-    names.extend(record(0x02, be(4, 0) + id + be(4, 0) + id))
+    names.extend(name_record(class.address, class.spelling))
+    names.extend(class_name_record(class.address, class.address))
 
-    statics = if class is :main { @statics[..] } else { [] }
-    classes.extend(object(4, 0x20, class.address) + be(4, class.superclass) + be(2, 0).repeat(13))
-    classes.extend(be(2, statics.size))
-    for index, value in statics {
-      names.extend(record(0x01, concat([be(4, 0x1000 + index), "s{index}"])))
-      classes.extend(be(4, 0x1000 + index) + be(1, 2) + be(4, value))
-    }
+    count = if class is :main { @statics.size } else { 0 }
+    statics = List.filled_by(count, index => (0x1000 + index, @statics[index]))
+    for index, (name, _) in statics { names.extend(name_record(name, "s{index}")) }
 
     // A Node's first field is an ordinary one, whatever it's called.
-    has_fields = class is :node | :reference
-    classes.extend(be(2, if has_fields { 2 } else { 0 }))
-    if has_fields { classes.extend(referent + be(1, 2) + other + be(1, 2)) }
+    fields: List<Int> = if class is :node | :reference { [referent, other] } else { [] }
+    classes.extend(class_with(class.address, [class.superclass, 0], statics, fields))
   }
 
   for address, instance in @instances {
-    objects.extend(object(4, 0x21, address) + be(4, instance.class.address) + be(4, 8))
-    for field in instance.fields { objects.extend(be(4, field)) }
+    objects.extend(instance_of(instance.class.address, address, instance.fields))
   }
 
-  for root in @roots { objects.extend(be(1, 0xff) + be(4, root)) }
-  header = concat(["JAVA PROFILE 1.0.2", be(1, 0) + be(4, 4) + be(8, 0)])
+  for root in @roots { objects.extend(root_record(root, tag: 0xff)) }
   concat([header, names, record(0x1c, classes), record(0x1c, objects), record(0x2c, [])])
 }
 
@@ -188,4 +211,78 @@ pub fn JavaHeap.add_calls(edit self, first: Int, length: Int) -> List<Int> {
   }
 
   List.filled_by(length, at => first + 3 * at + 2).reversed()
+}
+
+// Adds a way from a static field to some calls, and returns it. Some of the calls softly cache a
+// view from a list, which may be doubly linked, and may be longer than theirs or shorter.
+pub fn JavaHeap.add_drawn_calls(
+  edit self,
+  edit rng: random.Rng,
+  stride: Int,
+  overhang: Int,
+) -> List<Int> {
+  first = 0x1000 + @instances.size
+  (lead_in, length) = ([0, 3, 20 + rng.below(200)][rng.below(3)], 200 + rng.below(200))
+  (calls, views) = (first + lead_in, first + lead_in + length)
+  view_count = [length, length * 3 / 4, length + overhang][rng.below(3)]
+  @statics.push(first)
+  @add_list(first, lead_in + length)
+  @add_list(views, view_count)
+  if rng.below(2) == 0 {
+    for view in views + 1..views + view_count {
+      @add(view, :node, if view + 1 < views + view_count { view + 1 } else { 0 }, view - 1)
+    }
+  }
+
+  for at in 0..min(length, view_count) - 1 by stride {
+    soft = 0x1000 + @instances.size
+    @add(soft, :soft, views + at)
+    @add(calls + at, :node, soft, calls + at + 1)
+  }
+
+  List.filled_by(lead_in + length, at => first + at)
+}
+
+pub type Hold = softly | ordinarily | both_ways
+
+// Adds a desk with a list that ends at `then`, and returns the desk and its list.
+pub fn JavaHeap.add_desk(
+  edit self,
+  hold: Hold,
+  length: Int,
+  is_two_way: Bool,
+  then: Int,
+) -> (Int, List<Int>) {
+  desk = 0x1000 + @instances.size
+  (first, end) = (desk + 2, desk + 2 + length)
+  match hold {
+    :softly => @add(desk, :cached, first)
+    :ordinarily => @add(desk, :cached, 0, first)
+    :both_ways => @add(desk, :cached, first, desk + 1)
+  }
+
+  @add(desk + 1, :node, first)
+  for node in first..end {
+    next = if node + 1 < end { node + 1 } else { then }
+    @add(node, :node, next, if is_two_way and node > first { node - 1 } else { 0 })
+  }
+
+  (desk, List.filled_by(length, at => first + at))
+}
+
+// A static field holds a reference object, whose referent is a list.
+pub fn list_behind(class: JavaClass) -> JavaHeap {
+  var heap = JavaHeap { statics: [0x201] }
+  heap.add(0x201, class, 0x1001)
+  heap.add_list(0x1001, 40)
+  heap
+}
+
+// A weak reference holds a list, and also refers to an address that has no object.
+pub fn weakly_held_list() -> JavaHeap {
+  var heap = JavaHeap { statics: [0x101e, 0x1021] }
+  heap.add_backward_list(0x1000, 30)
+  heap.add(0x101e, :weak, 0x101d, 0x7777)
+  heap.add_backward_list(0x101f, 3)
+  heap
 }

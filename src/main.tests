@@ -1,7 +1,10 @@
 // These tests run the real main on a simulated machine.
 import random
 import server/scenarios { CommandResult, run_command, write_file }
-import ./dumps { JavaClass, JavaHeap, be, class_with, instance_of, random_java_heap }
+import ./dumps {
+  Hold, JavaClass, JavaHeap, be, class_with, dump_of, header, instance_of, list_behind,
+  node_records, object, random_java_heap, record, root_record, weakly_held_list,
+}
 import ./model
 import ./plain { KeptChain }
 import ./samples { Sample, any_sample, random_sample }
@@ -148,20 +151,16 @@ test "a dump is told from a listing by its first bytes" with scenarios {
   })
 }
 
-const dump_header = "JAVA PROFILE 1.0.2\0\0\0\0\u{4}" + "\0".repeat(8)
-
-fn record(tag: Str, body: Str) -> Text { tag + "\0".repeat(7) + "{Char(u8(body.size))}{body}" }
-
-const dangling_root = "\u{5}\0\0\0\u{10}"
-const empty_array = "\u{23}\0\0\0\u{20}" + "\0".repeat(8) + "\u{8}"
+const dangling_root = root_record(0x10)
+const empty_array = object(4, 0x23, 0x20) + be(4, 0) + be(1, 8)
 
 test "a snapshot with no objects is refused" with scenarios {
   refusal = CommandResult { exit_code: 1, stderr: "markers: the snapshot has no objects\n" }
-  snapshots: List<Text> = [
-    "",
-    "# exported at noon\n\n",
-    dump_header + record("\u{1c}", "") + record("\u{2c}", ""),
-    dump_header + record("\u{c}", dangling_root),
+  snapshots: List<List<u8>> = [
+    [],
+    concat(["# exported at noon\n\n"]),
+    header + record(0x1c, []) + record(0x2c, []),
+    header + record(0x0c, dangling_root),
   ]
 
   with_tool(() => {
@@ -177,13 +176,13 @@ test "any other error comes before a lack of objects" with scenarios {
   with_tool(() => {
     expect run_command("-", input: "root 1\n").stderr.contains("refers to 1, but has no object")
     expect run_command("-", input: "x\n").stderr.contains("line 1: expected an address")
-    expect run_command("-", input: dump_header).stderr.contains("the file has no heap in it")
+    expect run_command("-", input: header).stderr.contains("the file has no heap in it")
     expect run_command("- -w 0", input: "").exit_code == 2
   })
 }
 
 test "the report counts what a dump refers to and lacks" with scenarios {
-  dump = dump_header + record("\u{c}", dangling_root + empty_array)
+  dump = header + record(0x0c, dangling_root + empty_array)
   with_tool(() => {
     expect run_command("-", input: dump).stdout
       == "The heap has 1 object and 0 references, with 0 reachable from 0 roots.\n"
@@ -194,8 +193,8 @@ test "the report counts what a dump refers to and lacks" with scenarios {
 
 fn listing_of(sample: Sample) -> Text {
   var text = sample.roots.map(root => "root {root}\n").join("")
-  for address, object in sample.objects {
-    text.add("{address} {object.class}{object.references.map(target => " {target}").join("")}\n")
+  for address, item in sample.objects {
+    text.add("{address} {item.class}{item.references.map(target => " {target}").join("")}\n")
   }
 
   text
@@ -331,14 +330,6 @@ fn report_on(heap: JavaHeap, options: Str) -> Text {
   result = run_command("heap.hprof {options}")
   expect result.exit_code == 0
   result.stdout
-}
-
-// A static field holds a reference object, whose referent is a list.
-fn list_behind(class: JavaClass) -> JavaHeap {
-  var heap = JavaHeap { statics: [0x201] }
-  heap.add(0x201, class, 0x1001)
-  heap.add_list(0x1001, 40)
-  heap
 }
 
 const soft_report = """
@@ -807,29 +798,6 @@ const registry_report = """
   No shortcuts are recommended: no set was found that makes the heap shallower.
 
   """
-
-// The first `class_count` names are those of the classes from 0x101 on, and the first class is the
-// root. Each name's id is its number, from 1.
-fn dump_of(names: [Str], class_count: Int, records: [u8]) -> List<u8> {
-  var bytes = copy dump_header.bytes
-  for index, name in names {
-    bytes.extend(dumps.record(0x01, concat([be(4, index + 1), name])))
-  }
-
-  for id in 1..=class_count {
-    bytes.extend(dumps.record(0x02, be(4, id) + be(4, 0x100 + id) + be(4, 0) + be(4, id)))
-  }
-
-  bytes + dumps.record(0x0c, records + be(1, 0x05) + be(4, 0x101))
-}
-
-fn node_records(first: Int, length: Int) -> List<u8> {
-  List
-    .filled_by(length, at => instance_of(0x102, first + at, [
-      if at + 1 < length { first + at + 1 } else { 0 },
-    ]))
-    .flatten()
-}
 
 test "a dump's fields go by their names" with scenarios {
   names: List<Str> = [
@@ -1614,36 +1582,6 @@ test "a list gets its links though its objects softly cache those of another" wi
   })
 }
 
-// Adds a way from a static field to some calls, and returns it. Some of the calls softly cache a
-// view from a list, which may be doubly linked, and may be longer than theirs or shorter.
-fn JavaHeap.add_drawn_calls(
-  edit self,
-  edit rng: random.Rng,
-  stride: Int,
-  overhang: Int,
-) -> List<Int> {
-  first = 0x1000 + @instances.size
-  (lead_in, length) = ([0, 3, 20 + rng.below(200)][rng.below(3)], 200 + rng.below(200))
-  (calls, views) = (first + lead_in, first + lead_in + length)
-  view_count = [length, length * 3 / 4, length + overhang][rng.below(3)]
-  @statics.push(first)
-  @add_list(first, lead_in + length)
-  @add_list(views, view_count)
-  if rng.below(2) == 0 {
-    for view in views + 1..views + view_count {
-      @add(view, :node, if view + 1 < views + view_count { view + 1 } else { 0 }, view - 1)
-    }
-  }
-
-  for at in 0..min(length, view_count) - 1 by stride {
-    soft = 0x1000 + @instances.size
-    @add(soft, :soft, views + at)
-    @add(calls + at, :node, soft, calls + at + 1)
-  }
-
-  List.filled_by(lead_in + length, at => first + at)
-}
-
 test "lists do about as well as with evenly spaced links, whatever they softly cache" (seed: u32)
     with scenarios {
   var rng = random.new(seed), heap = JavaHeap {}
@@ -1729,33 +1667,6 @@ test "a softly held keeper's list gets its link, though it ends at a longer soft
   with_tool(() => {
     expect report_on(heap, "-w 4 -l 1 --mine Cached") == two_lists_report
   })
-}
-
-type Hold = softly | ordinarily | both_ways
-
-// Adds a desk with a list that ends at `then`, and returns the desk and its list.
-fn JavaHeap.add_desk(
-  edit self,
-  hold: Hold,
-  length: Int,
-  is_two_way: Bool,
-  then: Int,
-) -> (Int, List<Int>) {
-  desk = 0x1000 + @instances.size
-  (first, end) = (desk + 2, desk + 2 + length)
-  match hold {
-    :softly => @add(desk, :cached, first)
-    :ordinarily => @add(desk, :cached, 0, first)
-    :both_ways => @add(desk, :cached, first, desk + 1)
-  }
-
-  @add(desk + 1, :node, first)
-  for node in first..end {
-    next = if node + 1 < end { node + 1 } else { then }
-    @add(node, :node, next, if is_two_way and node > first { node - 1 } else { 0 })
-  }
-
-  (desk, List.filled_by(length, at => first + at))
 }
 
 test "a list gets its best link, whatever soft ones are above, below and beside it" (seed: u32)
@@ -2025,15 +1936,6 @@ test "the search's links into a list also shorten the soft one that it caches" w
   }
 
   with_tool(() => { expect report_on(heap, "-w 16 -l 2") == views_report })
-}
-
-// A weak reference holds a list, and also refers to an address that has no object.
-fn weakly_held_list() -> JavaHeap {
-  var heap = JavaHeap { statics: [0x101e, 0x1021] }
-  heap.add_backward_list(0x1000, 30)
-  heap.add(0x101e, :weak, 0x101d, 0x7777)
-  heap.add_backward_list(0x101f, 3)
-  heap
 }
 
 const weak_report = """
