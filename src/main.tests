@@ -7,14 +7,10 @@ import ./dumps {
 }
 import ./model
 import ./plain { KeptChain }
-import ./samples { Sample, any_sample, random_sample }
-
-// Returns the lines for a list of objects at these addresses.
-fn list_lines(class: Str, first: Int, last: Int) -> Text {
-  var text = ""
-  for address in first..last { text.add("{address} {class} {address + 1}\n") }
-  "{text}{last} {class}\n"
-}
+import ./samples { Sample, random_sample }
+import ./end_to_end/allowed { chain_allowing, chains_of_mine, kept_by, sample_of_mine }
+import ./end_to_end/listings { list_lines, listing_of, log_of_120, two_way_lines }
+import ./end_to_end/tables { addresses, advised_ticks, links_in, number, table_under }
 
 const pair = "root 1\n1 Log 2\n2 Call\n3 Garbage 1\n"
 
@@ -35,6 +31,19 @@ const pair_report = """
 
 fn with_tool(scene: fn()) {
   scenarios.run(main, autostart: false, files: [("pair", pair)], scene)
+}
+
+fn report_on_dump(heap: JavaHeap, options: Str) -> Text {
+  write_file("heap.hprof", heap.dump())
+  result = run_command("heap.hprof {options}")
+  expect result.exit_code == 0
+  result.stdout
+}
+
+fn report_on_listing(sample: Sample, options: Str) -> Text {
+  result = run_command("- {options}", input: listing_of(sample))
+  expect result.exit_code == 0
+  result.stdout
 }
 
 test "a snapshot comes from a file or from standard input" with scenarios {
@@ -108,8 +117,6 @@ test "chains past the tenth are summed up, and a class can't control the termina
   })
 }
 
-const log = "root 1\n1 Log 100\n" + list_lines("Call", 100, 219)
-
 const advice_sections = """
   Shortcut sets tried with 4 workers:
     links  ticks   gain
@@ -132,15 +139,16 @@ const advice_sections = """
 
 test "the fewest links that get the gain are recommended" with scenarios {
   with_tool(() => {
-    expect run_command("- -w 1,4 -l 7 --min-chain 2", input: log).stdout.ends_with(advice_sections)
+    expect run_command("- -w 1,4 -l 7 --min-chain 2", input: log_of_120).stdout
+      .ends_with(advice_sections)
   })
 }
 
 test "nothing is recommended if nothing is gained, or no link is allowed" with scenarios {
   with_tool(() => {
-    expect run_command("- -w 1", input: log).stdout.ends_with("tried gains over 1%.\n")
-    expect run_command("- -l 0", input: log).stdout.ends_with("makes the heap shallower.\n")
-    expect run_command("- -l -1", input: log).exit_code == 2
+    expect run_command("- -w 1", input: log_of_120).stdout.ends_with("tried gains over 1%.\n")
+    expect run_command("- -l 0", input: log_of_120).stdout.ends_with("makes the heap shallower.\n")
+    expect run_command("- -l -1", input: log_of_120).exit_code == 2
   })
 }
 
@@ -190,24 +198,6 @@ test "the report counts what a dump refers to and lacks" with scenarios {
         + "There's nothing to mark.\n"
   })
 }
-
-fn listing_of(sample: Sample) -> Text {
-  var text = sample.roots.map(root => "root {root}\n").join("")
-  for address, item in sample.objects {
-    text.add("{address} {item.class}{item.references.map(target => " {target}").join("")}\n")
-  }
-
-  text
-}
-
-// Returns the cells of the table under a title, or no rows if the report has no such section.
-fn table_under(report: Str, title: Str) -> List<List<Text>> {
-  section =
-    report.split_text("\n\n").first_where(section => section.starts_with(title)) else return []
-  section.lines()[2..].map(line => line.words().map(word => word.replace(",", "")))
-}
-
-fn number(cell: Str) -> Int { cell.to_int() else panic("the cell isn't a number") }
 
 // Checks the printed numbers against the model, which is given the printed links. Returns the ticks
 // that 8 workers take with them.
@@ -273,22 +263,12 @@ fn passage(strands: Int, rows: Int) -> Sample {
   sample
 }
 
-// Returns how long the mark is for someone who takes the report's advice.
-fn advised_ticks(sample: Sample, workers: Int, links: Int) -> Int {
-  ticks_advised_in(run_command("- -w {workers} -l {links}", input: listing_of(sample)).stdout)
-}
-
-fn ticks_advised_in(report: Str) -> Int {
-  if table_under(report, "Predicted").first() is some(row) { return number(row[2]) }
-  number(table_under(report, "Marking")[0][1])
-}
-
 test "a wide passage is bridged with fewer links than it has strands" with scenarios {
   set_time_limit(120s)
   with_tool(() => {
-    expect advised_ticks(passage(12, 2000), 32, 8) <= 829
-    expect advised_ticks(passage(2, 30_000), 32, 1) <= 16_502
-    expect advised_ticks(passage(8, 5000), 64, 8) <= 696
+    expect advised_ticks(report_on_listing(passage(12, 2000), "-w 32 -l 8")) <= 829
+    expect advised_ticks(report_on_listing(passage(2, 30_000), "-w 32 -l 1")) <= 16_502
+    expect advised_ticks(report_on_listing(passage(8, 5000), "-w 64 -l 8")) <= 696
   })
 }
 
@@ -302,7 +282,7 @@ test "any passage does about as well as with links spaced evenly down a strand" 
   var spaced = passage(strands, rows)
   for link in 1..=links { spaced.link(0, 1 + link * rows / (links + 1) * strands) }
   with_tool(() => {
-    expect 10 * advised_ticks(passage(strands, rows), workers, links)
+    expect 10 * advised_ticks(report_on_listing(passage(strands, rows), "-w {workers} -l {links}"))
       <= 11 * model.simulate_mark(spaced, workers).ticks
   })
 }
@@ -313,7 +293,9 @@ test "two wide passages and a list share the links" with scenarios {
   sample.add_list(0, "Call", 1500)
 
   // Pieces of 500 take 1, 3 and 2 links, and a mark takes 11 more ticks to cross the wider passage.
-  with_tool(() => { expect advised_ticks(sample, 200, 6) == 1 + 500 + 11 })
+  with_tool(() => {
+    expect advised_ticks(report_on_listing(sample, "-w 200 -l 6")) == 1 + 500 + 11
+  })
 }
 
 test "a class with a very long name doesn't swell the report" with scenarios {
@@ -323,13 +305,6 @@ test "a class with a very long name doesn't swell the report" with scenarios {
     expect output.contains("Recommended") and output.size < input.size
     expect output.contains(" 1 {"é".repeat(500)}...  ")
   })
-}
-
-fn report_on(heap: JavaHeap, options: Str) -> Text {
-  write_file("heap.hprof", heap.dump())
-  result = run_command("heap.hprof {options}")
-  expect result.exit_code == 0
-  result.stdout
 }
 
 const soft_report = """
@@ -370,9 +345,9 @@ const finalizer_report = """
 test "a list that only a soft or finalizer reference holds gets a line, and no links"
     with scenarios {
   with_tool(() => {
-    expect report_on(list_behind(:soft), "-w 1,4 -l 4") == soft_report
-    expect report_on(list_behind(:finalizer), "-w 4") == finalizer_report
-    expect report_on(list_behind(:cached), "-w 4 -l 0")
+    expect report_on_dump(list_behind(:soft), "-w 1,4 -l 4") == soft_report
+    expect report_on_dump(list_behind(:finalizer), "-w 4") == finalizer_report
+    expect report_on_dump(list_behind(:cached), "-w 4 -l 0")
       == finalizer_report.replace("java.lang.ref.Finalizer", "Cached")
   })
 }
@@ -398,8 +373,8 @@ test "a list that ordinary references also hold gets links, and no line" with sc
   heap.statics.push(0x202)
   heap.add_list(0x202, 2, then: 0x1001)
   with_tool(() => {
-    expect report_on(heap, "-w 4 -l 0") == twice_held_report
-    expect report_on(heap, "-w 4 -l 1").contains("  0x101 class Main  0x1014 Node\n")
+    expect report_on_dump(heap, "-w 4 -l 0") == twice_held_report
+    expect report_on_dump(heap, "-w 4 -l 1").contains("  0x101 class Main  0x1014 Node\n")
   })
 }
 
@@ -408,15 +383,13 @@ test "a link starts at a root that holds its target by ordinary references" with
   heap.roots = [0x301, 0x201]
   heap.add_list(0x301, 8, then: 0x1001)
   with_tool(() => {
-    expect report_on(heap, "-w 4 -l 1").contains("  0x301 Node  0x1015 Node\n")
+    expect report_on_dump(heap, "-w 4 -l 1").contains("  0x301 Node  0x1015 Node\n")
 
     // The root that the mark finds the list from is kept, if it will do.
     heap.add(0x201, :soft, 0x1001, 0x304)
-    expect report_on(heap, "-w 4 -l 1").contains("  0x201 java.lang.ref.SoftReference  0x1015")
+    expect report_on_dump(heap, "-w 4 -l 1").contains("  0x201 java.lang.ref.SoftReference  0x1015")
   })
 }
-
-fn ticks_after(report: Str) -> Int { number(table_under(report, "Predicted")[0][2]) }
 
 test "an ordinary list gets its links beside shorter soft ones" with scenarios {
   var heap = list_behind(:soft)
@@ -427,7 +400,7 @@ test "an ordinary list gets its links beside shorter soft ones" with scenarios {
 
   // The soft lists end at a depth of 42, and no link can change that.
   with_tool(() => {
-    expect ticks_after(report_on(heap, "-w 16 -l {each(4, 64)}")) == 42
+    expect advised_ticks(report_on_dump(heap, "-w 16 -l {each(4, 64)}")) == 42
   })
 }
 
@@ -445,26 +418,15 @@ test "a list is cut between the soft objects that the mark goes through" with sc
   heap.add(0x1000 + 12 * 64, :node, 0)
   with_tool(() => {
     for links in 1..=3 {
-      report = report_on(heap, "-w 32 -l {links} --min-chain 2")
+      report = report_on_dump(heap, "-w 32 -l {links} --min-chain 2")
       expect table_under(report, "Recommended").all(row => not (1 <= addresses(row)[1] % 64 < 32))
-      expect ticks_after(report) <= (12 / (links + 1) + 1) * (gap + 1) + 3
+      expect advised_ticks(report) <= (12 / (links + 1) + 1) * (gap + 1) + 3
     }
   })
 }
 
-fn address(cell: Str) -> Int {
-  Int(cell.trim_prefix("0x").parse_digits(16) else panic("the cell isn't an address"))
-}
-
-fn addresses(row: [Text]) -> List<Int> { row.filter(cell => cell.starts_with("0x")).map(address) }
-
-// Returns what stays alive if the JVM drops all that it may, and has just these roots.
-fn kept_by(ordinary: Sample, roots: [Int]) -> List<Int> {
-  model.reachable(Sample { ..ordinary, roots: copy roots })
-}
-
 fn check_advice(heap: JavaHeap, links: Int, workers: Int = 6) {
-  report = report_on(heap, "-w {workers} --min-chain 3 -l {links}")
+  report = report_on_dump(heap, "-w {workers} --min-chain 3 -l {links}")
   (marked, ordinary) = (heap.sample(has_referents: true), heap.sample(has_referents: false))
 
   var linked = copy marked, ordinary_linked = copy ordinary
@@ -659,12 +621,6 @@ test "no prefix may be empty" with scenarios {
       expect result.exit_code == 2 and result.stdout == "" and result.stderr.contains("--mine")
     }
   })
-}
-
-fn two_way_lines(class: Str, first: Int, last: Int) -> Text {
-  var text = "{first} {class} {first + 1}\n"
-  for address in first + 1..last { text.add("{address} {class} {address + 1} {address - 1}\n") }
-  "{text}{last} {class} {last - 1}\n"
 }
 
 const desks_report = """
@@ -946,20 +902,18 @@ test "any number of keepers can each hold a list both softly and otherwise" with
   }
 
   with_tool(() => {
-    links = links_in(report_on(heap, "-w 1000 -l 40 --mine Cached"))
+    links = links_in(report_on_dump(heap, "-w 1000 -l 40 --mine Cached"))
     expect links.map(link => link.0) == heap.statics
   })
-}
-
-fn ticks_with_mine(sample: Sample, links: Int) -> Int {
-  ticks_after(run_command("- -w 64 -l {links} --mine Desk", input: listing_of(sample)).stdout)
 }
 
 test "a chain with no keeper doesn't take another's links" with scenarios {
   var sample = Sample {}
   sample.add_list(sample.add(none, "Desk"), "Call", 1000)
   sample.add_list(sample.add(none, "Cleaner"), "Entry", 250)
-  with_tool(() => { expect ticks_with_mine(sample, each(4, 64)) == 251 })
+  with_tool(() => {
+    expect advised_ticks(report_on_listing(sample, "-w 64 -l {each(4, 64)} --mine Desk")) == 251
+  })
 }
 
 test "nor does one that its keeper only holds softly take them" with scenarios {
@@ -967,7 +921,7 @@ test "nor does one that its keeper only holds softly take them" with scenarios {
   heap.add_list(0x3001, 200)
   heap.statics.push(0x3001)
   with_tool(() => {
-    expect ticks_after(report_on(heap, "-w 16 -l {each(4, 64)} --mine Main")) == 42
+    expect advised_ticks(report_on_dump(heap, "-w 16 -l {each(4, 64)} --mine Main")) == 42
   })
 }
 
@@ -977,7 +931,9 @@ test "the links go to a keeper that the mark comes to late" with scenarios {
   for _ in 0..6 { sample.add_list(sample.add(none, "Desk"), "Call", 900) }
 
   // No link can get to that keeper any sooner, and the other lists end before it's reached.
-  with_tool(() => { expect ticks_with_mine(sample, 4) == 1000 + 1 + 100 })
+  with_tool(() => {
+    expect advised_ticks(report_on_listing(sample, "-w 64 -l 4 --mine Desk")) == 1000 + 1 + 100
+  })
 }
 
 test "any lists are cut as well as they can be, beside and behind those with no keeper" (seed: u32)
@@ -1002,9 +958,7 @@ test "any lists are cut as well as they can be, beside and behind those with no 
   }
 
   with_tool(() => {
-    report = run_command("- -w 64 -l {links} --mine Desk", input: listing_of(sample)).stdout
-    run = table_under(report, "Predicted").first()
-    ticks = number(if run is some(row) { row[2] } else { table_under(report, "Marking")[0][1] })
+    ticks = advised_ticks(report_on_listing(sample, "-w 64 -l {links} --mine Desk"))
     expect 100 * ticks <= 101 * best
   })
 }
@@ -1012,7 +966,9 @@ test "any lists are cut as well as they can be, beside and behind those with no 
 test "a keeper at the end of a chain is itself linked to" with scenarios {
   var sample = Sample {}
   sample.add_list(sample.add_list(sample.add(none, "Desk"), "Desk.Page", 500), "Call", 500)
-  with_tool(() => { expect ticks_with_mine(sample, 1) == 1 + 1 + 500 })
+  with_tool(() => {
+    expect advised_ticks(report_on_listing(sample, "-w 64 -l 1 --mine Desk")) == 1 + 1 + 500
+  })
 }
 
 test "the objects between chains take no links, and don't hold them up" with scenarios {
@@ -1022,7 +978,10 @@ test "the objects between chains take no links, and don't hold them up" with sce
     last = sample.add_list(sample.add_list(last, "Call", 16), "Gap", 15)
   }
 
-  with_tool(() => { expect ticks_with_mine(sample, 15) <= 1 + 64 * 31 / 16 + 15 })
+  with_tool(() => {
+    expect advised_ticks(report_on_listing(sample, "-w 64 -l 15 --mine Desk"))
+      <= 1 + 64 * 31 / 16 + 15
+  })
 }
 
 // Returns the lines of the table of fields, with one space between words.
@@ -1068,21 +1027,6 @@ fn check_fields(report: Str, without: Str, chains: [KeptChain]) {
     == expected_rows(chains, all_idle)
 }
 
-// Returns the two ends of each recommended link.
-fn links_in(report: Str) -> List<(Int, Int)> {
-  table_under(report, "Recommended").map(row => {
-    if addresses(row) is [from, to] { (from, to) } else { (number(row[1]), number(row[3])) }
-  })
-}
-
-// Returns the chain that a link to this target would belong to, if there may be such a link.
-fn chain_allowing(target: Int, chains: [KeptChain], ordinary: Sample) -> KeptChain? {
-  chain = try chains.first_where(each => each.objects.has(target))
-  keeper = try chain.keeper
-  is_further = (try chain.way.find(keeper)) < (try chain.way.find(target))
-  if is_further and kept_by(ordinary, [keeper]).has(target) { chain } else { none }
-}
-
 // Checks the links of a report with --mine in the same way. `ordinary` lacks the soft references.
 fn check_links(report: Str, without: Str, chains: [KeptChain], marked: Sample, ordinary: Sample) {
   workers = number(table_under(report, "Marking")[0][0])
@@ -1108,30 +1052,6 @@ fn check_links(report: Str, without: Str, chains: [KeptChain], marked: Sample, o
   }
 
   expect 100 * run.ticks <= 101 * model.simulate_mark(moved, workers).ticks
-}
-
-// Returns a sample in which some objects are of the classes that begin "my.".
-fn sample_of_mine(seed: u32, size: u8) -> Sample {
-  var rng = random.new(seed), sample = any_sample(seed, size)
-  if sample.roots.is_empty() { sample.add(none, "A") }
-  (whole_class, rarity) =
-    (["A", "Node", "Head", "Record", "Service"][rng.below(5)], 4 << rng.below(8))
-  one = rng.below(sample.objects.size)
-  for index, edit object in sample.objects {
-    if index == one or object.class == whole_class or rng.below(rarity) == 0 {
-      object.class = "my.{object.class}"
-    }
-  }
-
-  sample
-}
-
-fn chains_of_mine(sample: Sample, workers: Int, min_length: Int) -> List<KeptChain> {
-  plain.kept_chains(sample, workers, min_length, (from, to) => {
-    object = sample.objects[from]
-    if not object.class.starts_with("my.") { return none }
-    "{object.class}#{1 + try object.references.find(to)}"
-  })
 }
 
 test "a listing's fields and links agree with the plain version's" (
@@ -1162,8 +1082,9 @@ test "a dump's fields and links agree with the plain version's" (seed: u32) with
   chains = plain.kept_chains(marked, 6, 3, (from, to) => heap.field_between(from, to, mine))
   with_tool(() => {
     options = "-w 6 --min-chain 3 -l {[1, 3, 16][rng.below(3)]}"
-    report = report_on(heap, "{options} --mine {mine.map(class => class.readable()).join(",")}")
-    without = report_on(heap, options)
+    report =
+      report_on_dump(heap, "{options} --mine {mine.map(class => class.readable()).join(",")}")
+    without = report_on_dump(heap, options)
     check_fields(report, without, chains)
     check_links(report, without, chains, marked, heap.sample(has_referents: false))
   })
@@ -1265,7 +1186,7 @@ test "a spaced set that has more links than were allowed isn't tried" with scena
   with_tool(() => {
     expect spaced_advice("- -l 2", 10, log_of_40)
       == "No shortcuts are recommended: that spacing takes 3 links, but --links allows 2.\n"
-    expect spaced_advice("-", 1, log)
+    expect spaced_advice("-", 1, log_of_120)
       == "No shortcuts are recommended: that spacing takes 119 links, but --links allows 64.\n"
     expect spaced_advice("- -l 3", 10, log_of_40).contains("Recommended: 3 shortcuts.")
   })
@@ -1382,12 +1303,12 @@ test "a softly held list gets no spaced links, and doesn't stop another from get
   var heap = list_behind(:soft)
   options = each("-w 16 -l 3", "-w 16 -l 3 --mine Main")
   with_tool(() => {
-    expect report_on(heap, "{options} --every 10")
+    expect report_on_dump(heap, "{options} --every 10")
       .ends_with("\nNo shortcuts are recommended: no object at that spacing may have a link.\n")
 
     heap.add_list(0x3001, 120)
     heap.statics.push(0x3001)
-    expect links_in(report_on(heap, "{options} --every 30"))
+    expect links_in(report_on_dump(heap, "{options} --every 30"))
       == [(0x101, 0x3001 + 30), (0x101, 0x3001 + 60), (0x101, 0x3001 + 90)]
   })
 }
@@ -1404,10 +1325,11 @@ test "keepers that are softly held get spaced links, and are only checked until 
 
   options = "-w 1000 --mine Cached --every 30"
   with_tool(() => {
-    expect links_in(report_on(heap, "{options} -l 40"))
+    expect links_in(report_on_dump(heap, "{options} -l 40"))
       == heap.statics.map(head => (head + 1, head + 32))
-    expect report_on(heap, "{options} -l 39").ends_with("takes 40 links, but --links allows 39.\n")
-    expect report_on(heap, "{options} -l 8")
+    expect report_on_dump(heap, "{options} -l 39")
+      .ends_with("takes 40 links, but --links allows 39.\n")
+    expect report_on_dump(heap, "{options} -l 8")
       .ends_with("takes at least 32 links, but --links allows 8.\n")
   })
 }
@@ -1482,7 +1404,8 @@ fn check_spaced(
   if 100 * before <= 101 * ticks {
     expect rows.is_empty() and advice.ends_with("no set that was tried gains over 1%.\n")
   } else {
-    expect ends.map(link => link.1) == wanted.map(link => link.to) and ticks_after(advice) == ticks
+    expect ends.map(link => link.1) == wanted.map(link => link.to)
+      and advised_ticks(advice) == ticks
   }
 
   var linked = copy marked
@@ -1577,8 +1500,8 @@ test "a list gets its links though its objects softly cache those of another" wi
   calls = heap.add_calls(0x1000, 41)
   heap.statics.push(calls[0])
   with_tool(() => {
-    expect report_on(heap, "-w 8 --every 13") == calls_report
-    expect ticks_advised_in(report_on(heap, "-w 8 --min-chain 13")) <= 18
+    expect report_on_dump(heap, "-w 8 --every 13") == calls_report
+    expect advised_ticks(report_on_dump(heap, "-w 8 --min-chain 13")) <= 18
   })
 }
 
@@ -1596,10 +1519,10 @@ test "lists do about as well as with evenly spaced links, whatever they softly c
 
   with_tool(() => {
     for mine in ["", "--mine Main"] {
-      report = report_on(heap, "-w 200 -l {each_has * ways.size} {mine}")
+      report = report_on_dump(heap, "-w 200 -l {each_has * ways.size} {mine}")
 
       // The search doesn't plan for the views that no call caches, which are marked later.
-      expect 10 * (ticks_advised_in(report) - (stride - 1) - overhang)
+      expect 10 * (advised_ticks(report) - (stride - 1) - overhang)
         <= 11 * model.simulate_mark(spaced, 200).ticks
     }
   })
@@ -1615,8 +1538,8 @@ test "a wide passage is bridged beside a list with no keeper that crosses it" wi
   }
 
   with_tool(() => {
-    report = run_command("- -w 200 -l 3 --mine Desk", input: listing_of(sample)).stdout
-    expect ticks_advised_in(report) <= 11 * 250 / 10
+    report = report_on_listing(sample, "-w 200 -l 3 --mine Desk")
+    expect advised_ticks(report) <= 11 * 250 / 10
   })
 }
 
@@ -1665,7 +1588,7 @@ test "a softly held keeper's list gets its link, though it ends at a longer soft
   heap.add(0x1048, :cached, 0, 0x1047)
   heap.add(0x1049, :soft, 0x1048)
   with_tool(() => {
-    expect report_on(heap, "-w 4 -l 1 --mine Cached") == two_lists_report
+    expect report_on_dump(heap, "-w 4 -l 1 --mine Cached") == two_lists_report
   })
 }
 
@@ -1694,7 +1617,7 @@ test "a list gets its best link, whatever soft ones are above, below and beside 
 
   marked = heap.sample(has_referents: true)
   with_tool(() => {
-    ticks = ticks_advised_in(report_on(heap, "-w 16 -l {1 + rng.below(4)} --mine Cached"))
+    ticks = advised_ticks(report_on_dump(heap, "-w 16 -l {1 + rng.below(4)} --mine Cached"))
     for target in own {
       var linked = copy marked
       linked.link(keeper, target)
@@ -1713,7 +1636,7 @@ test "a keeper far down a list doesn't get the links that the list needs" with s
   heap.add(0x2000, :node, 0x3000)
   heap.add_list(0x3000, 161)
   with_tool(() => {
-    expect ticks_after(report_on(heap, "-w 256 -l 4 --mine Cached")) <= 350
+    expect advised_ticks(report_on_dump(heap, "-w 256 -l 4 --mine Cached")) <= 350
   })
 }
 
@@ -1765,7 +1688,9 @@ test "lists that threads hold softly get their links from a root that keeps them
     heap.statics.push(entry + 2)
   }
 
-  with_tool(() => { expect report_on(heap, "-w 8 --every 12") == threads_report })
+  with_tool(() => {
+    expect report_on_dump(heap, "-w 8 --every 12") == threads_report
+  })
 }
 
 test "a link keeps its root if the way from there only passes a reference object's other field"
@@ -1776,7 +1701,7 @@ test "a link keeps its root if the way from there only passes a reference object
   heap.add_list(0x301, 1, then: 0x201)
   heap.add_list(0x1001, 40)
   with_tool(() => {
-    expect links_in(report_on(heap, "-w 4 -l 1 --every 20")) == [(0x201, 0x1015)]
+    expect links_in(report_on_dump(heap, "-w 4 -l 1 --every 20")) == [(0x201, 0x1015)]
   })
 }
 
@@ -1935,7 +1860,7 @@ test "the search's links into a list also shorten the soft one that it caches" w
     heap.add(at[view + 2], :node, at[view + 1], at.get(view - 1) else 0)
   }
 
-  with_tool(() => { expect report_on(heap, "-w 16 -l 2") == views_report })
+  with_tool(() => { expect report_on_dump(heap, "-w 16 -l 2") == views_report })
 }
 
 const weak_report = """
@@ -1954,7 +1879,9 @@ const weak_report = """
   """
 
 test "a list that only a weak reference holds isn't marked" with scenarios {
-  with_tool(() => { expect report_on(weakly_held_list(), "-w 4") == weak_report })
+  with_tool(() => {
+    expect report_on_dump(weakly_held_list(), "-w 4") == weak_report
+  })
 }
 
 test "a dump that's cut short is refused" with scenarios {
@@ -2011,5 +1938,7 @@ test "a spacing whose targets are all softly held says so" with scenarios {
   var heap = JavaHeap { statics: [0x1019] }
   heap.add_backward_list(0x1000, 25)
   heap.add(0x1019, :soft, 0x1018)
-  with_tool(() => { expect report_on(heap, "-w 4 --every 8") == barred_report })
+  with_tool(() => {
+    expect report_on_dump(heap, "-w 4 --every 8") == barred_report
+  })
 }
