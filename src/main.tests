@@ -1,9 +1,9 @@
-// These tests run the real main on a simulated machine.
+// Runs the real main on a simulated machine. The tests that do so are in end_to_end/, by topic.
 import random
 import server/scenarios { CommandResult, run_command, write_file }
 import ./dumps {
-  Hold, JavaClass, JavaHeap, be, class_with, dump_of, header, instance_of, list_behind,
-  node_records, object, random_java_heap, record, root_record, weakly_held_list,
+  Hold, JavaClass, JavaHeap, class_with, dump_of, instance_of, list_behind, node_records,
+  random_java_heap, weakly_held_list,
 }
 import ./model
 import ./plain { KeptChain }
@@ -12,9 +12,9 @@ import ./end_to_end/allowed { chain_allowing, chains_of_mine, kept_by, sample_of
 import ./end_to_end/listings { list_lines, listing_of, log_of_120, two_way_lines }
 import ./end_to_end/tables { addresses, advised_ticks, links_in, number, table_under }
 
-const pair = "root 1\n1 Log 2\n2 Call\n3 Garbage 1\n"
+pub const pair = "root 1\n1 Log 2\n2 Call\n3 Garbage 1\n"
 
-const pair_report = """
+pub const pair_report = """
   The heap has 3 objects and 2 references, with 2 reachable from 1 root.
   Its depth is 2, so no number of workers can mark it more than 1.00x as fast as one.
 
@@ -29,64 +29,22 @@ const pair_report = """
 
   """
 
-fn with_tool(scene: fn()) {
+// The machine starts with `pair` in a file of that name.
+pub fn with_tool(scene: fn()) {
   scenarios.run(main, autostart: false, files: [("pair", pair)], scene)
 }
 
-fn report_on_dump(heap: JavaHeap, options: Str) -> Text {
+pub fn report_on_dump(heap: JavaHeap, options: Str) -> Text {
   write_file("heap.hprof", heap.dump())
   result = run_command("heap.hprof {options}")
   expect result.exit_code == 0
   result.stdout
 }
 
-fn report_on_listing(sample: Sample, options: Str) -> Text {
+pub fn report_on_listing(sample: Sample, options: Str) -> Text {
   result = run_command("- {options}", input: listing_of(sample))
   expect result.exit_code == 0
   result.stdout
-}
-
-test "a snapshot comes from a file or from standard input" with scenarios {
-  with_tool(() => {
-    expect run_command("pair -w 4,1,4") == CommandResult { stdout: pair_report }
-    expect run_command("-", input: pair) == run_command("pair")
-  })
-}
-
-test "a snapshot that's invalid or missing is refused" with scenarios {
-  with_tool(() => {
-    expect run_command("-", input: "1 A\n2\n") == CommandResult {
-      exit_code: 1,
-      stderr: "markers: line 2: expected a class name after the address\n",
-    }
-
-    expect run_command("-", input: "1 A 2") == CommandResult {
-      exit_code: 1,
-      stderr: "markers: the snapshot refers to 2, but has no object there\n",
-    }
-
-    expect run_command("x")
-      == CommandResult { exit_code: 2, stderr: "markers: \"x\": no such file or folder\n" }
-  })
-}
-
-test "a heap with no roots has nothing to mark" with scenarios {
-  with_tool(() => {
-    expect run_command("-", input: "1 A").stdout
-      == "The heap has 1 object and 0 references, with 0 reachable from 0 roots.\n"
-        + "There's nothing to mark.\n"
-  })
-}
-
-test "a number of workers is from 1 to a billion" with scenarios {
-  with_tool(() => {
-    for workers in ["0", "2,", "two", "1000000001"] {
-      result = run_command("pair --workers={workers}")
-      expect result.exit_code == 2 and result.stderr.contains("must be numbers from 1")
-    }
-
-    expect run_command("pair -w 1000000000").stdout.contains("1,999,999,998")
-  })
 }
 
 const chains_section = """
@@ -149,53 +107,6 @@ test "nothing is recommended if nothing is gained, or no link is allowed" with s
     expect run_command("- -w 1", input: log_of_120).stdout.ends_with("tried gains over 1%.\n")
     expect run_command("- -l 0", input: log_of_120).stdout.ends_with("makes the heap shallower.\n")
     expect run_command("- -l -1", input: log_of_120).exit_code == 2
-  })
-}
-
-test "a dump is told from a listing by its first bytes" with scenarios {
-  with_tool(() => {
-    expect run_command("-", input: "JAVA PROFILE 1.0.2")
-      == CommandResult { exit_code: 1, stderr: "markers: byte 17: the dump ends too soon\n" }
-  })
-}
-
-const dangling_root = root_record(0x10)
-const empty_array = object(4, 0x23, 0x20) + be(4, 0) + be(1, 8)
-
-test "a snapshot with no objects is refused" with scenarios {
-  refusal = CommandResult { exit_code: 1, stderr: "markers: the snapshot has no objects\n" }
-  snapshots: List<List<u8>> = [
-    [],
-    concat(["# exported at noon\n\n"]),
-    header + record(0x1c, []) + record(0x2c, []),
-    header + record(0x0c, dangling_root),
-  ]
-
-  with_tool(() => {
-    for snapshot in snapshots {
-      write_file("heap", snapshot)
-      expect run_command("heap") == refusal
-      expect run_command("-", input: snapshot) == refusal
-    }
-  })
-}
-
-test "any other error comes before a lack of objects" with scenarios {
-  with_tool(() => {
-    expect run_command("-", input: "root 1\n").stderr.contains("refers to 1, but has no object")
-    expect run_command("-", input: "x\n").stderr.contains("line 1: expected an address")
-    expect run_command("-", input: header).stderr.contains("the file has no heap in it")
-    expect run_command("- -w 0", input: "").exit_code == 2
-  })
-}
-
-test "the report counts what a dump refers to and lacks" with scenarios {
-  dump = header + record(0x0c, dangling_root + empty_array)
-  with_tool(() => {
-    expect run_command("-", input: dump).stdout
-      == "The heap has 1 object and 0 references, with 0 reachable from 0 roots.\n"
-        + "That leaves out 1 reference to objects that the snapshot lacks.\n"
-        + "There's nothing to mark.\n"
   })
 }
 
@@ -490,137 +401,6 @@ test "nor is it worse for the choice of root, however many lists are found softl
   }
 
   with_tool(() => check_advice(heap, 2 * threads, workers: 4 * threads + rng.below(threads)))
-}
-
-fn refusal_of(prefix: Str) -> CommandResult {
-  CommandResult {
-    exit_code: 2,
-    stderr: "markers: no object is of a class that --mine names: \"{prefix}\"\n",
-  }
-}
-
-test "--mine has to name the class of some object" with scenarios {
-  refusal = refusal_of("acme.")
-  with_tool(() => {
-    expect run_command("- --mine acme.", input: "root 1\n1 com.acme.Desk 2\n2 acme.Call[]\n")
-      == refusal
-    expect run_command("- --mine acme.", input: "1 A") == refusal
-    expect run_command("pair -w 1,4 --mine Garb") == CommandResult { stdout: pair_report }
-    expect run_command("- --mine acme.", input: "").exit_code == 1
-    expect run_command("- --mine acme.", input: "1 A 2").exit_code == 1
-
-    // A class is an object too, even if it has no instances.
-    write_file("heap.hprof", JavaHeap {}.dump())
-    expect run_command("heap.hprof --mine java.lang.ref.Soft").exit_code == 0
-    expect run_command("heap.hprof --mine java/lang,class,int") == refusal_of("java/lang")
-    for prefix in ["class", "int"] {
-      expect run_command("heap.hprof --mine Main,{prefix}") == refusal_of(prefix)
-    }
-  })
-}
-
-const old_log = "root 1\n1 acme.Log 100\n2 old.Cache\n" + list_lines("jdk.Node", 100, 119)
-
-test "a second --mine or --every, or a misspelled prefix, is refused" with scenarios {
-  (options, named): (Str, Str) = each(
-    ("--mine acme.Log --mine old.", "--mine"),
-    ("--every 10 -w 4 --every 10", "--every"),
-    ("--mine acme.Log,acme.Dsek,old.", "\"acme.Dsek\""),
-    ("--mine \"old., acme.Log\"", "\" acme.Log\""),
-  )
-
-  with_tool(() => {
-    result = run_command("- {options}", input: old_log)
-    expect result.exit_code == 2 and result.stdout == "" and result.stderr.contains(named)
-  })
-}
-
-test "each option that the help lists is refused a second time, in any spelling" with scenarios {
-  with_tool(() => {
-    lines = run_command("--help").stdout.lines().map(line => copy line.trim())
-    options = lines.filter(line => line.starts_with("-") and not line.contains("--help"))
-    expect options.size >= 5
-    for line in options {
-      names: List<Text> =
-        line.words().filter(word => word.starts_with("-")).map(word => copy word.trim_suffix(","))
-      for first in names {
-        expect run_command("- {first} 7", input: "1 7").exit_code == 0
-        for second in names {
-          result = run_command("{first} 7 - {second} 7", input: "1 7")
-          expect result.exit_code == 2 and result.stdout == ""
-          expect names.any(name => result.stderr.contains(" {name} "))
-        }
-      }
-    }
-  })
-}
-
-test "each prefix names some object's class, or the first that doesn't is shown" (seed: u32)
-    with scenarios {
-  var rng = random.new(seed)
-  classes =
-    List.filled_by(1 + rng.below(4), _ => ["a.A", "a.B", "b.A", "b.A[]", "c[]"][rng.below(5)])
-  prefixes =
-    List.filled_by(1 + rng.below(3), _ => ["a", "a.", "a.A", "a.b", " a", "b.A", "c"][rng.below(7)])
-  input = "root 0\n" + List.filled_by(classes.size, at => "{at} {classes[at]}\n").join("")
-  unmatched = prefixes.first_where(prefix => {
-    not classes.any(class => class.starts_with(prefix) and not class.ends_with("[]"))
-  })
-
-  with_tool(() => {
-    result = run_command("- --mine \"{prefixes.join(",")}\"", input: input)
-    if unmatched is some(prefix) {
-      expect result == refusal_of(prefix)
-    } else {
-      expect result.exit_code == 0
-    }
-  })
-}
-
-const old_log_report = """
-  The heap has 22 objects and 20 references, with 21 reachable from 1 root.
-  Its depth is 21, so no number of workers can mark it more than 1.00x as fast as one.
-
-  Marking it as it is:
-    workers  ticks  busy  idle  speedup  in use
-          4     21    21    63    1.00x   25.0%
-
-  Chains responsible for the 63 idle ticks of 4 workers:
-    share  shape        length  made of   starts at  held by
-    95.2%  linked list      20  jdk.Node  100        1 acme.Log
-
-  Where they are in your code:
-    share  chains  objects  field
-    95.2%       1       20  acme.Log#1
-
-  Shortcut sets tried with 4 workers:
-    links  ticks   gain
-        1     11  1.91x
-
-  Recommended: 1 shortcut.
-    steps bridged  from        to            field
-               11  1 acme.Log  110 jdk.Node  acme.Log#1
-
-  Predicted gains with the recommended shortcuts:
-    workers  ticks before  ticks after  busy  idle   gain
-          4            21           11    21    23  1.91x
-
-  """
-
-test "prefixes may overlap, or name only garbage" with scenarios {
-  with_tool(() => {
-    expect run_command("- -w 4 --every 10 --mine acme.,acme.Log,old.", input: old_log)
-      == CommandResult { stdout: old_log_report }
-  })
-}
-
-test "no prefix may be empty" with scenarios {
-  with_tool(() => {
-    for option in ["--mine acme.,", "--mine ,acme.", "--mine="] {
-      result = run_command("- {option}", input: "root 1\n1 acme.Desk\n")
-      expect result.exit_code == 2 and result.stdout == "" and result.stderr.contains("--mine")
-    }
-  })
 }
 
 const desks_report = """
@@ -1705,82 +1485,6 @@ test "a link keeps its root if the way from there only passes a reference object
   })
 }
 
-const far_report = """
-  The heap has 33 objects and 64 references, with 33 reachable from 1 root.
-  Its depth is 33, so no number of workers can mark it more than 1.00x as fast as one.
-
-  Marking it as it is:
-    workers  ticks  busy  idle  speedup  in use
-          4     33    33    99    1.00x   25.0%
-
-  Chains responsible for the 99 idle ticks of 4 workers:
-    share  shape        length  made of  starts at     held by
-    97.0%  linked list      32  Call     0xe8d4a51010  0x0 Log
-
-  Shortcut sets tried with 4 workers:
-    links  ticks   gain
-        2     12  2.75x
-
-  Recommended: 2 shortcuts.
-    steps bridged  from     to
-               12  0x0 Log  0xc0 Call
-               23  0x0 Log  0xfffffffffffff170 Call
-
-  Predicted gains with the recommended shortcuts:
-    workers  ticks before  ticks after  busy  idle   gain
-          4            33           12    33    15  2.75x
-
-  """
-
-fn far_address(index: Int) -> Text {
-  bases: [u64; 3] = [0, 1_000_000_000_000, 0xffff_ffff_ffff_f000]
-  "0x{(bases[index % 3] + 16 * u64(index)).hex(1)}"
-}
-
-test "addresses may be as far apart as 64 bits allow" with scenarios {
-  var input = "root 0x0\n0x0 Log {far_address(1)}\n"
-  for first in [2, 1] {
-    for call in first..=32 by 2 {
-      next = if call < 32 { far_address(call + 1) } else { "" }
-      input.add("{far_address(call)} Call {next} {far_address(call - 1)}\n")
-    }
-  }
-
-  with_tool(() => {
-    expect run_command("- -w 4 --every 11", input: input) == CommandResult { stdout: far_report }
-  })
-}
-
-const untidy_report = """
-  The heap has 5 objects and 5 references, with 4 reachable from 2 roots.
-  Its depth is 3, so no number of workers can mark it more than 1.33x as fast as one.
-
-  Marking it as it is:
-    workers  ticks  busy  idle  speedup  in use
-          1      4     4     0    1.00x  100.0%
-          2      3     4     2    1.33x   66.7%
-
-  No long chain causes idle ticks with 2 workers.
-
-  No shortcuts are recommended: no set was found that makes the heap shallower.
-
-  """
-
-test "a listing may have comments, repeated roots and both notations, in any order" with scenarios {
-  input = "# exported at noon\n\n0x30 Call 0x0040   # the newest\nroot 0x10 16\n0x10 Log 48 0x50\n"
-    + "64 Call 0x30\n0x50 Name\nroot 0x50\n0x60 Draft 0x10\n"
-  with_tool(() => {
-    expect run_command("- -w 2,1,2", input: input) == CommandResult { stdout: untidy_report }
-  })
-}
-
-test "a listing's bad line is named, counting the comments" with scenarios {
-  with_tool(() => {
-    result = run_command("-", input: "root 1\n# the log\n1 Log 2\n2 Call 3x\n3 Call\n")
-    expect result.exit_code == 1 and result.stdout == "" and result.stderr.contains("line 4")
-  })
-}
-
 const quartered_report = """
   The heap has 73 objects and 72 references, with 73 reachable from 1 root.
   Its depth is 73, so no number of workers can mark it more than 1.00x as fast as one.
@@ -1881,15 +1585,6 @@ const weak_report = """
 test "a list that only a weak reference holds isn't marked" with scenarios {
   with_tool(() => {
     expect report_on_dump(weakly_held_list(), "-w 4") == weak_report
-  })
-}
-
-test "a dump that's cut short is refused" with scenarios {
-  dump = weakly_held_list().dump()
-  with_tool(() => {
-    write_file("heap.hprof", dump[..dump.size - 20])
-    result = run_command("heap.hprof")
-    expect result.exit_code == 1 and result.stdout == "" and result.stderr.contains("ends too soon")
   })
 }
 
