@@ -2,13 +2,12 @@
 # Runs the built program on a busy service's heap, which is large enough for every core to take part.
 # The report mustn't depend on how many do, or on whether the snapshot is a file or a stream.
 set -eu
+. "$(dirname "$0")/checks.sh"
 
 if ! command -v javac > /dev/null || ! command -v python3 > /dev/null; then
   echo "there's no JDK, or no Python" > "$SKIP_FILE"
   exit 0
 fi
-
-expect_line() { grep -q -- "$1" out || { echo "expected '$1' in:"; cat out; exit 1; }; }
 
 # Takes a snapshot, and prefixes for all of its classes.
 check() {

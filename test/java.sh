@@ -1,13 +1,12 @@
 #!/bin/sh
 # Runs the built program on a dump from a real JVM, whose lists have known lengths.
 set -eu
+. "$(dirname "$0")/checks.sh"
 
 if ! command -v javac > /dev/null; then
   echo "there's no JDK" > "$SKIP_FILE"
   exit 0
 fi
-
-expect_line() { grep -q -- "$1" out || { echo "expected '$1' in:"; cat out; exit 1; }; }
 
 java "$(dirname "$0")/../examples/CallCenter.java" 100000 calls.hprof
 "$PROGRAM" calls.hprof > out

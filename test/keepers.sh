@@ -1,19 +1,18 @@
 #!/bin/sh
 # Runs the built program with --mine, on a real JVM's dumps and on long lists.
 set -eu
+. "$(dirname "$0")/checks.sh"
 
 if ! command -v javac > /dev/null; then
   echo "there's no JDK" > "$SKIP_FILE"
   exit 0
 fi
 
-fail() { echo "$1, in:"; cat out; exit 1; }
-expect_line() { grep -q -- "$1" out || fail "expected '$1'"; }
 rows_under() { sed -n "/^$1/,/^\$/p" out | sed '1,2d;$d'; }
 
 # Takes the least gain, and a pattern that every link has to match.
 expect_links() {
-  tail -1 out | awk -v least="$1" '{ exit !($NF + 0 > least) }' || fail "expected a gain over $1"
+  expect_gain_over "$1"
   if rows_under Recommended | grep -E -v -- "$2"; then fail "those links don't match '$2'"; fi
 }
 

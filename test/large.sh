@@ -1,8 +1,7 @@
 #!/bin/sh
 # Runs the built program on millions of objects, in the shapes that are deepest and widest.
 set -eu
-
-expect_line() { grep -q -- "$1" out || { echo "expected '$1' in:"; cat out; exit 1; }; }
+. "$(dirname "$0")/checks.sh"
 
 awk -v calls=1000000 -f "$(dirname "$0")/../examples/call_center.awk" | "$PROGRAM" - > out
 expect_line '3,100,002 reachable from 1 root'

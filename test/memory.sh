@@ -1,13 +1,12 @@
 #!/bin/sh
 # Measures the built program's peak memory where only real cores, files and pipes can show it.
 set -eu
+. "$(dirname "$0")/checks.sh"
 
 if ! env time -f %M true 2> /dev/null; then
   echo "there's no GNU time" > "$SKIP_FILE"
   exit 0
 fi
-
-expect_line() { grep -q -- "$1" out || { echo "expected '$1' in:"; cat out; exit 1; }; }
 
 # Takes the most megabytes, and a snapshot and any options.
 run_within() {

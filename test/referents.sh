@@ -1,18 +1,12 @@
 #!/bin/sh
 # Runs the built program on a real JVM's soft and finalizer references.
 set -eu
+. "$(dirname "$0")/checks.sh"
 
 if ! command -v javac > /dev/null; then
   echo "there's no JDK" > "$SKIP_FILE"
   exit 0
 fi
-
-expect_line() { grep -q -- "$1" out || { echo "expected '$1' in:"; cat out; exit 1; }; }
-expect_no_line() { ! grep -q -- "$1" out || { echo "didn't expect '$1' in:"; cat out; exit 1; }; }
-
-expect_gain_over() {
-  tail -1 out | awk -v least="$1" '{ exit !($NF + 0 > least) }' || { cat out; exit 1; }
-}
 
 # Takes the class of a chain.
 expect_held_softly() {
