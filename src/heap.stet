@@ -1,5 +1,7 @@
 // A heap's objects and the references between them, held in about 8 bytes for each object and 4 for
 // each reference.
+part heap/naming
+
 import parallel
 import ./address_index { Duplicate, Group, HashTable, Index, missing }
 import ./batch { Batch, PackedBatch, Roots }
@@ -19,19 +21,9 @@ pub type Class = u32
 pub type Kind = u32
 
 // `class_object` is `missing` if there's none.
-data KindInfo { class: Class, class_object: Object = missing }
+pub data KindInfo { class: Class, class_object: Object = missing }
 
-// How a snapshot writes its addresses, so that a report can write them the same way.
-pub type Notation = decimal | hex
-
-pub fn Notation.write(self, address: u64) -> Text {
-  match self {
-    :decimal => "{address}"
-    :hex => "0x{address.hex(1)}"
-  }
-}
-
-const kind_low_count = 1 << 16
+pub const kind_low_count = 1 << 16
 
 pub type Heap {
   pub readonly roots: List<Object> = [],
@@ -39,7 +31,7 @@ pub type Heap {
   pub readonly reference_count: Int = 0,
   pub readonly dangling_count: Int = 0,  // Roots and references that were left out.
   class_names: Names = Names.new(),
-  kinds: List<KindInfo> = [],
+  pub readonly kinds: List<KindInfo> = [],
   has_class_objects: Bool = false,
   notation: Notation = :hex,
   addresses: List<Group> = [],
@@ -56,7 +48,7 @@ pub type Heap {
   soft_places: List<u64> = [],
 
   // The two halves of each object's kind. The high ones stop after the last that isn't 0.
-  kind_lows: List<u16> = [],
+  pub readonly kind_lows: List<u16> = [],
   kind_highs: List<u16> = [],
 
   // A listing has no labels, since its fields are just numbered.
@@ -192,122 +184,6 @@ pub inline fn Heap.kind(self, object: Object) -> Kind {
 }
 
 pub inline fn Heap.class(self, object: Object) -> Class { @kinds[@kind(object)].class }
-pub fn Heap.class_count(self) -> Int { @class_names.count() }
-
-const longest_name = 1000  // In bytes.
-
-// This and `field_name` are the only ways to get a name for a report. A very long one is cut short.
-pub fn Heap.class_name(self, class: Class) -> Text {
-  // A report can repeat a name in every row, so it has to be short whatever the snapshot says.
-  claim result.size < 4096
-
-  shortened(@class_names.at(class))
-}
-
-fn shortened(name: [u8]) -> Text {
-  claim result.size < 4096
-
-  if name.size <= longest_name { return name.utf8_lossy() }
-  name[..longest_name].trim_partial_char().utf8_lossy() + "..."
-}
-
-// A dump's object for the class A is called "class A". No name in a listing has a space.
-pub const class_prefix = "class "
-
-// Returns the name of the class that this kind's object stands for, if it's such an object.
-fn Heap.class_described(self, kind: Kind) -> [u8]? {
-  if @kinds[kind].class_object != missing { return none }
-  @class_names.at(@kinds[kind].class).strip_prefix(class_prefix)
-}
-
-// Returns whether each kind has any object.
-pub fn Heap.kinds_in_use(self) -> List<Bool> {
-  var is_used = List.filled(@kinds.size, false)
-  for object in 0..@object_count { is_used[@kind(Object(object))] = true }
-  is_used
-}
-
-// Tests the whole name of each kind's class, or of the class that its object stands for.
-pub fn Heap.kinds_called(self, is_wanted: fn(Kind, Str) -> Bool) -> List<Bool> {
-  List.filled_by(@kinds.size, kind => {
-    name = @class_described(Kind(kind)) else @class_names.at(@kinds[kind].class)
-    is_wanted(Kind(kind), name.utf8_lossy())
-  })
-}
-
-// Returns the index in `references` of the first of an object's fields that leads to the target.
-// The search begins at the index `first`.
-pub fn Heap.field_to(self, object: Object, target: Object, first: Size = 0) -> Size? {
-  claim if result is some(index) { @refers_at(object, index, target) }
-
-  targets = @references(object)
-  for index in first..targets.size {
-    if targets[index] == target and @is_field(object, index) { return index }
-  }
-
-  none
-}
-
-fn Heap.is_field(self, object: Object, index: Size) -> Bool {
-  if @labels is some(labels) { labels.at(@starts[object] + index) != unlabeled } else { true }
-}
-
-// Takes an index that `field_to` returned.
-pub fn Heap.field_name(self, object: Object, index: Size) -> Text {
-  labels = @labels else return "{@class_name(@class(object))}#{index + 1}"
-  name = shortened(@field_names.at(labels.at(@starts[object] + index) - 1))
-  if @class_described(@kind(object)) is some(class) { return "static {shortened(class)}.{name}" }
-  "{@class_name(@class(object))}.{name}"
-}
-
-pub fn Heap.address_text(self, object: Object) -> Text {
-  group = @addresses[@addresses.partition_point(each => each.first <= object) - 1]
-  @notation.write(group.addresses.at(object - group.first))
-}
-
-// The kinds whose references to their class objects a mark still has to follow. It goes by the low
-// half of a kind alone, so it can't remove one that shares that with another.
-pub type LiveClasses { flags: Box<[Bool; kind_low_count]>, were_any: Bool }
-
-// Some kind that isn't live has this class object.
-pub spec fn LiveClasses.skips(self, heap: Heap, target: Object) -> Bool {
-  target != missing and any kind in 0..heap.kinds.size {
-    heap.kinds[kind].class_object == target and not (@were_any and @flags[kind % kind_low_count])
-  }
-}
-
-pub fn LiveClasses.all(heap: Heap) -> LiveClasses {
-  claim every target: Object { not result.skips(heap, target) }
-
-  var live = LiveClasses { flags: Box.of([false; kind_low_count]), were_any: false }
-  for kind, info in heap.kinds {
-    if info.class_object != missing {
-      (live.flags[kind % kind_low_count], live.were_any) = (true, true)
-    }
-  }
-
-  live
-}
-
-pub inline fn LiveClasses.may_have(self, heap: Heap, object: Object) -> Bool {
-  claim result or every target in heap.class_targets(object) { @skips(heap, target) }
-
-  @were_any and @flags[heap.kind_lows[object]]
-}
-
-// Removes this object's kind, if its class object is in the set.
-pub fn LiveClasses.remove(edit self, heap: Heap, object: Object, set: [u64]) {
-  claim every target: Object {
-    if @skips(heap, target) and not (old self).skips(heap, target) {
-      heap.class_targets(object).has(target) and bits.holds(set, target)
-    }
-  }
-
-  kind = heap.kind(object)
-  class_object = heap.kinds[kind].class_object
-  is_alone = kind < kind_low_count and kind + kind_low_count >= heap.kinds.size
-  if is_alone and class_object != missing and bits.has(set, class_object) { @flags[kind] = false }
-}
 
 pub type Invalid =
   | no_objects

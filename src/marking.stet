@@ -7,8 +7,9 @@ part proofs/marking
 
 import ./address_index { missing }
 import ./bits
-import ./heap { Heap, LiveClasses, Object }
+import ./heap { Heap, Object }
 import ./ideal { Mark, is_distinct, with_all, with_one }
+import ./live_classes { LiveClasses }
 import ./scout { Trails, is_trailhead }
 import ./timing { Stopwatch, Timing, Workers, are_timings }
 
