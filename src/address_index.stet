@@ -3,7 +3,7 @@
 // A real heap fills a few stretches of memory quite densely, so a bitmap of those is small enough
 // to stay in the cache. Any other set of addresses goes in a hash table.
 import parallel
-import splitmix
+import ./address_table { AddressTable }
 import ./packing { Addresses, Frame, Shift }
 
 // The number that no object has.
@@ -12,13 +12,25 @@ pub const missing: u32 = u32.max_value()
 // The addresses of the objects from number `first` on. It isn't empty.
 pub data Group { first: u32, addresses: Addresses }
 
-pub type Index = bitmap(Bitmap) | hashed(HashTable)
+pub type Index = bitmap(Bitmap) | hashed(AddressTable)
 
-// The first address to be given for a second time.
-pub data Duplicate { address: u64 }
-
+// Fails with the first address that's given twice.
 pub fn Index.new(groups: [Group]) -> Index {
-  if Bitmap.of(groups) is some(bitmap) { :bitmap(bitmap) } else { :hashed(HashTable.of(groups)) }
+  if Bitmap.of(groups) is some(bitmap) {
+    :bitmap(bitmap)
+  } else {
+    :hashed(AddressTable.of(addresses_in(groups)))
+  }
+}
+
+fn addresses_in(groups: [Group]) -> List<u64> {
+  var addresses = List<u64>()
+  addresses.reserve_exact(groups.sum(group => group.addresses.size))
+  for group in groups {
+    for index in 0..group.addresses.size { addresses.push(group.addresses.at(index)) }
+  }
+
+  addresses
 }
 
 pub fn Index.find_all(self, addresses: [u64]) -> List<u32> {
@@ -298,84 +310,4 @@ simd fn Bitmap.fill_listed(
       }
     })
   }
-}
-
-// It uses linear probing. Its keys are in `addresses`, so a slot takes just 4 bytes.
-pub type HashTable { slots: List<u32>, addresses: List<u64> }
-
-fn HashTable.of(groups: [Group]) -> HashTable {
-  var addresses = List<u64>()
-  addresses.reserve_exact(groups.sum(group => group.addresses.size))
-  for group in groups {
-    for index in 0..group.addresses.size { addresses.push(group.addresses.at(index)) }
-  }
-
-  var hashed = HashTable { slots: [], addresses }
-  hashed.fill_slots(hashed.addresses.size * 2 + 1)
-  hashed
-}
-
-fn HashTable.fill_slots(edit self, count: Size) {
-  @slots = []  // The old ones are freed first.
-  @slots = List.filled(count, missing)
-  for number in 0..@addresses.size {
-    if @addresses.get(number + 32) is some(far) { @prefetch_slot(far) }
-    if @addresses.get(number + 16) is some(near) { @prefetch_key(near) }
-
-    address = @addresses[number]
-    slot = @slot_for(address)
-    if @slots[slot] != missing { fail Duplicate { address } }
-    @slots[slot] = u32(number)
-  }
-}
-
-pub fn HashTable.new() -> HashTable { HashTable { slots: [], addresses: [] } }
-
-// Returns each address's number. One that's new gets the next.
-pub fn HashTable.number_all(edit self, addresses: [u64]) -> List<u32> {
-  most = @addresses.size + addresses.size
-  if 2 * most >= @slots.size {
-    @fill_slots(3 * most + 1) catch Duplicate(_) { panic("no address is numbered twice") }
-  }
-
-  var numbers = List.filled(addresses.size, missing)
-  for index, address in addresses {
-    if addresses.get(index + 32) is some(far) { @prefetch_slot(far) }
-    if addresses.get(index + 16) is some(near) { @prefetch_key(near) }
-
-    slot = @slot_for(address)
-    if @slots[slot] == missing {
-      @slots[slot] = u32(@addresses.size)
-      @addresses.push(address)
-    }
-
-    numbers[index] = @slots[slot]
-  }
-
-  numbers
-}
-
-// Returns the addresses in order of their numbers.
-pub fn HashTable.into_addresses(take self) -> List<u64> { take @addresses }
-
-inline fn HashTable.find(self, address: u64) -> u32 { @slots[@slot_for(address)] }
-
-// Returns the slot that has this address, or else the empty one where it belongs.
-inline fn HashTable.slot_for(self, address: u64) -> Int {
-  var slot = @home_slot(address)
-  while @slots[slot] != missing and @addresses[@slots[slot]] != address {
-    slot = if slot + 1 < @slots.size { slot + 1 } else { 0 }
-  }
-
-  slot
-}
-
-inline fn HashTable.home_slot(self, address: u64) -> Int {
-  Int(splitmix.mix(address).mul_high(u64(@slots.size)))
-}
-
-inline fn HashTable.prefetch_slot(self, address: u64) { @slots.prefetch(@home_slot(address)) }
-
-inline fn HashTable.prefetch_key(self, address: u64) {
-  for object in @slots[@home_slot(address)..].first_items(2) { @addresses.prefetch(object) }
 }

@@ -1,4 +1,5 @@
 import random
+import ./address_table { Duplicate }
 
 fn groups_of(addresses: [u64], size: Int) -> List<Group> {
   List.filled_by(addresses.size.ceil_div(size), index => Group {

@@ -88,11 +88,3 @@ pub simd fn Batch.pack(take self) -> PackedBatch {
     roots: Roots { addresses: Addresses.of(@roots), places: Addresses.of(@root_places) },
   }
 }
-
-const most_high_halves = 3  // For each object.
-
-// Returns whether its far addresses would take more room than a few references for each object, so
-// that they're to be numbered instead.
-pub fn PackedBatch.is_bulky(self) -> Bool {
-  @offsets.high_half_count() > most_high_halves * @kinds.size
-}

@@ -3,12 +3,13 @@
 part heap/naming
 
 import parallel
-import ./address_index { Duplicate, Group, HashTable, Index, missing }
+import ./address_index { Group, Index, missing }
+import ./address_table { Duplicate }
 import ./batch { Batch, PackedBatch, Roots }
 import ./bits
 import ./labels { Label, Labels, unlabeled }
 import ./names { NameTable, Names }
-import ./offsets { Offsets }
+import ./resolver { Dangling, Resolved, Resolver }
 
 // Objects are numbered from 0, in the order that a snapshot defines them.
 pub type Object = u32
@@ -37,7 +38,7 @@ pub type Heap {
   addresses: List<Group> = [],
 
   // An object's references are from `starts[object]` up to `starts[object + 1]` in `targets`. One
-  // that was left out leads back to its holder, and so discovers nothing.
+  // that was left out leads back to its source, and so discovers nothing.
   starts: List<u32> = [],
   targets: List<Object> = [],
 
@@ -202,11 +203,6 @@ pub Invalid is Shown {
   }
 }
 
-// What one batch's part of `targets` holds, until its objects are looked up.
-type Unresolved =
-  | packed(Offsets)
-  | numbered  // They're numbers in `Builder.far_addresses`, which has each address just once.
-
 // Collects objects in any order, so a reference may come before the object that it names.
 pub type Builder {
   heap: Heap = Heap {},
@@ -215,11 +211,7 @@ pub type Builder {
   field_names: NameTable = NameTable.new(),
   class_addresses: List<(Kind, u64)> = [],
   soft_places: List<u32> = [],  // Indexes into `targets`.
-
-  // There's one of these for each batch, whose references are between two of the bounds.
-  unresolved: List<Unresolved> = [],
-  bounds: List<Int> = [0],
-  far_addresses: HashTable = HashTable.new(),
+  references: Resolver = Resolver.new(),
 
   // What has been added one at a time, since the last batch.
   pending: Batch = Batch.new(),
@@ -294,23 +286,14 @@ pub fn Builder.add_batch(edit self, take batch: PackedBatch) {
 }
 
 simd fn Builder.append(edit self, take batch: PackedBatch) {
-  (first_object, first_reference) = (@heap.object_count, @heap.targets.size)
+  (first_object, first_reference) = (@heap.object_count, @references.reference_count())
   @heap.object_count = counted(first_object + batch.kinds.size)
   _ = counted(first_reference + batch.references.size)
 
   offset = u32(first_reference)
   for edit start in batch.starts { start += offset }
   @heap.starts.extend(batch.starts)
-  if batch.is_bulky() {
-    words = batch.references[..]
-    addresses = List.filled_by(words.size, at => batch.offsets.address(at, words[at]))
-    @heap.targets.extend(@far_addresses.number_all(addresses))
-    @unresolved.push(:numbered)
-  } else {
-    @heap.targets.extend(batch.references)
-    @unresolved.push(:packed(take batch.offsets))
-  }
-
+  @references.add(take batch.offsets, batch.references, batch.kinds.size)
   for place in batch.soft_places { @soft_places.push(offset + place) }
   if edit @heap.labels is some(labels) { labels.add(first_reference, take batch.labels) }
 
@@ -324,39 +307,30 @@ simd fn Builder.append(edit self, take batch: PackedBatch) {
   if batch.addresses.size > 0 {
     @heap.addresses.push(Group { first: u32(first_object), addresses: take batch.addresses })
   }
-
-  @bounds.push(@heap.targets.size)
 }
 
 // What to do about a root or a reference that names an address with no object.
-pub type Dangling = refuse | leave_out
+pub type OnDangling = refuse | leave_out
 
-pub fn Builder.finish(take self, notation: Notation, dangling: Dangling = :refuse) -> Heap {
+pub fn Builder.finish(take self, notation: Notation, on_dangling: OnDangling = :refuse) -> Heap {
   @add_pending()
-  var heap = take @heap, targets = heap.targets.take()
+  var heap = take @heap
   heap.notation = notation
   heap.class_names = (take @class_names).into_names()
   heap.field_names = (take @field_names).into_names()
-  heap.starts.push(u32(targets.size))
-  far_addresses = (take @far_addresses).into_addresses()
-  index = Index.new(heap.addresses) catch Duplicate(duplicate) {
+  heap.starts.push(u32(@references.reference_count()))
+  resolved = (take @references).finish(heap.addresses, heap.starts) catch Duplicate(duplicate) {
     fail Invalid.defined_twice(notation.write(duplicate.address))
   }
 
-  far = Far { objects: index.find_all(far_addresses), addresses: far_addresses }
-  var gaps = parallel
-    .map_parts(edit targets, @bounds, (part, edit own) => {
-      resolve(index, far, @unresolved[part], heap.starts, @bounds[part], edit own)
-    })
-    .filter_map(gap => gap)
-
-  heap.reference_count = targets.size - gaps.sum(gap => gap.count)
+  Resolved { index, targets, dangling: left_out } = take resolved
+  heap.reference_count = targets.size - left_out.sum(batch => batch.count)
   heap.targets = targets
 
   // In a tie the root comes first, as it did in the snapshot.
-  gaps = heap.add_roots(index, @roots) + gaps
-  heap.dangling_count = gaps.sum(gap => gap.count)
-  if dangling is :refuse and gaps.min_by(gap => gap.references_before) is some(first) {
+  dangling = heap.add_roots(index, @roots) + left_out
+  heap.dangling_count = dangling.sum(batch => batch.count)
+  if on_dangling is :refuse and dangling.min_by(batch => batch.references_before) is some(first) {
     fail Invalid.never_defined(notation.write(first.address))
   }
 
@@ -368,33 +342,34 @@ pub fn Builder.finish(take self, notation: Notation, dangling: Dangling = :refus
 fn Heap.mark_soft(edit self, places: [u32]) {
   (@soft_holders, @soft_places) = (bits.empty(@object_count), bits.empty(@targets.size))
   for place in places {
-    bits.add(edit @soft_holders, holder_of(@starts, place))
+    bits.add(edit @soft_holders, source_of(@starts, place))
     bits.add(edit @soft_places, place)
   }
 }
 
-// Returns the object that has the reference at this index of `targets`.
-fn holder_of(starts: [u32], place: Int) -> Object {
+// Returns the *source* of the reference at this index of `targets`, which is the object that has
+// it.
+pub fn source_of(starts: [u32], place: Int) -> Object {
   Object(starts.partition_point(start => start <= place) - 1)
 }
 
-// Adds the roots that lead to objects, and returns the gaps in each batch that has others.
-fn Heap.add_roots(edit self, index: Index, batches: [(Int, Roots)]) -> List<Gaps> {
-  var gaps = List<Gaps>()
+// Adds the roots that lead to objects, and returns what dangles in each batch that has others.
+fn Heap.add_roots(edit self, index: Index, batches: [(Int, Roots)]) -> List<Dangling> {
+  var dangling = List<Dangling>()
   @roots.reserve_exact(batches.sum(((_, roots)) => roots.addresses.size))
   for (first_reference, roots) in batches {
     objects = index.find_all(List.filled_by(roots.addresses.size, at => roots.addresses.at(at)))
     @roots.append(objects.filter(object => object != missing))
 
     first = objects.find(missing) else continue
-    gaps.push(Gaps {
+    dangling.push(Dangling {
       count: objects.count(object => object == missing),
       address: roots.addresses.at(first),
       references_before: first_reference + Int(roots.places.at(first)),
     })
   }
 
-  gaps
+  dangling
 }
 
 // Finds each kind's class object, and counts the references to those. Only a dump has any, so one
@@ -422,46 +397,6 @@ fn Heap.link_classes(edit self, index: Index, class_addresses: [(Kind, u64)]) {
   @has_class_objects = true
   @reference_count += u32.wrap(total)
   @dangling_count += Int(total >> 32)
-}
-
-// How many roots or references lead nowhere, and the address and the place of the first.
-data Gaps { count: Int, address: u64, references_before: Int }
-
-// The numbered addresses, and the object at each or `missing`.
-data Far { addresses: List<u64>, objects: List<Object> }
-
-// Turns one batch's references into objects. `first` is where they begin among them all.
-simd fn resolve(
-  index: Index,
-  far: Far,
-  batch: Unresolved,
-  starts: [u32],
-  first: Int,
-  edit targets: [Object],
-) -> Gaps? {
-  var gaps: Gaps? = none
-  match batch {
-    :packed(offsets) => index.find_each(
-      edit targets,
-      (at, word) => offsets.address(at, word),
-      (at, address) => leave_out(address, first + at, starts, edit gaps),
-    )
-    :numbered => for at, edit target in targets {
-      number = replace(edit target, far.objects[target])
-      if target == missing {
-        target = leave_out(far.addresses[number], first + at, starts, edit gaps)
-      }
-    }
-  }
-
-  gaps
-}
-
-// Counts the reference at this index of `targets` as a gap, and returns its holder.
-fn leave_out(address: u64, place: Int, starts: [u32], edit gaps: Gaps?) -> Object {
-  earlier = gaps else Gaps { count: 0, address, references_before: place }
-  gaps = Gaps { ..earlier, count: earlier.count + 1 }
-  holder_of(starts, place)
 }
 
 // The largest u32 is kept back to mean "none", so that's how many things can be numbered.

@@ -14,6 +14,7 @@ import ./hprof_objects { Shapes, read_items, read_objects }
 import ./input { Input, read_part }
 import ./java_classes { Declaration, Field, Hierarchy, Layout, Primitive, Role }
 import ./labels { Label, unlabeled }
+import ./resolver { is_bulky, most_bulky }
 
 const signature = "JAVA PROFILE 1.0."
 const reference_code = 2
@@ -80,7 +81,7 @@ pub fn read(take source: Input, least_shared: Int = 1 << 20, keeps_fields: Bool 
 
   if awaits_end { fail dump.damaged(:truncated) }
   if not has_heap { fail dump.damaged(:no_heap) }
-  dump.builder.finish(:hex, dangling: :leave_out)
+  dump.builder.finish(:hex, on_dangling: :leave_out)
 }
 
 // A segment whose tag is damaged mustn't pass for some other record, or its objects would be lost
@@ -120,10 +121,8 @@ data Begun { batches: List<PackedBatch> = [], rest: Segment }
 // careful reader.
 const buffer_size = 1 << 17
 
-// A segment may be most of the dump, and only the builder can make a bulky batch smaller. So after
-// this many, the rest is left to be read in order.
-const most_bulky = 2
-
+// A segment may be most of the dump, so after a few bulky batches, the rest is left to be read in
+// order. resolver.stet says why.
 fn begin_segment(file: io.File, segment: Segment, id_size: Int, shapes: Shapes) -> Begun {
   var begun = Begun { rest: segment }, bulky = 0
   var buffer = List.filled(min(buffer_size, segment.end - segment.start), u8(0))
@@ -136,7 +135,7 @@ fn begin_segment(file: io.File, segment: Segment, id_size: Int, shapes: Shapes) 
     if used == 0 { break }
 
     packed = batch.pack()
-    bulky += Int(packed.is_bulky())
+    bulky += Int(is_bulky(packed.offsets, packed.kinds.size))
     begun.batches.push(packed)
     begun.rest.start += used
   }

@@ -156,7 +156,7 @@ fn plain_read(bytes: [u8], keeps_fields: Bool) -> Heap {
 
   if awaits_end { fail dump.damaged(:truncated) }
   if not has_heap { fail dump.damaged(:no_heap) }
-  dump.builder.finish(:hex, dangling: :leave_out)
+  dump.builder.finish(:hex, on_dangling: :leave_out)
 }
 
 // Returns the addresses that an object's soft references lead to.

@@ -1,9 +1,8 @@
-// Fits each of a batch's references in 4 bytes, so that its object's number can later take its
-// place.
+// Fits each of a batch's references in 4 bytes, which its object's number can later replace.
 //
 // Usually those bytes are its offset in a frame. If the offsets are larger, they tend to lie in a
-// few
-// *pages*, and the top byte says which. Failing that, their high halves are kept beside them.
+// few *pages*, and the top byte says which. Failing that, their high halves are kept beside them.
+// resolver.stet says how this fits in with the rest of what's done about far addresses.
 import splitmix
 import ./packing { Frame }
 
