@@ -4,13 +4,13 @@
 // to stay in the cache. Any other set of addresses goes in a hash table.
 import parallel
 import ./address_table { AddressTable }
-import ./packing { Addresses, Frame, Shift }
+import ./packing { PackedNumbers, Frame, Shift }
 
 // The number that no object has.
 pub const missing: u32 = u32.max_value()
 
 // The addresses of the objects from number `first` on. It isn't empty.
-pub data Group { first: u32, addresses: Addresses }
+pub data Group { first: u32, addresses: PackedNumbers }
 
 pub type Index = bitmap(Bitmap) | hashed(AddressTable)
 

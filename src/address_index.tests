@@ -4,7 +4,7 @@ import ./address_table { Duplicate }
 fn groups_of(addresses: [u64], size: Int) -> List<Group> {
   List.filled_by(addresses.size.ceil_div(size), index => Group {
     first: u32(index * size),
-    addresses: Addresses.of(addresses.chunk_up_to(index, size)),
+    addresses: PackedNumbers.of(addresses.chunk_up_to(index, size)),
   })
 }
 

@@ -2,7 +2,7 @@
 // Readers make batches on any core, and a heap's builder joins them in order.
 import ./labels { Label, unlabeled }
 import ./offsets { Offsets }
-import ./packing { Addresses }
+import ./packing { PackedNumbers }
 
 // References that come before the first object belong to the last one of the batch before.
 pub type Batch {
@@ -62,29 +62,29 @@ pub fn Batch.item_count(self) -> Int { @addresses.size + @references.size + @roo
 
 // A finished batch. `offsets` turns its references back into addresses.
 pub data PackedBatch {
-  addresses: Addresses,
+  addresses: PackedNumbers,
   kinds: List<u32>,
   starts: List<u32>,
   offsets: Offsets,
   references: List<u32>,
   soft_places: List<u32>,
-  labels: Addresses,
+  labels: PackedNumbers,
   roots: Roots,
 }
 
 // Every object could be a root, so even their places among the references are packed.
-pub data Roots { addresses: Addresses, places: Addresses }
+pub data Roots { addresses: PackedNumbers, places: PackedNumbers }
 
 pub simd fn Batch.pack(take self) -> PackedBatch {
   (offsets, references) = Offsets.of(@references)
   PackedBatch {
-    addresses: Addresses.of(@addresses),
+    addresses: PackedNumbers.of(@addresses),
     kinds: take @kinds,
     starts: take @starts,
     offsets,
     references,
     soft_places: take @soft_places,
-    labels: Addresses.of(@labels),
-    roots: Roots { addresses: Addresses.of(@roots), places: Addresses.of(@root_places) },
+    labels: PackedNumbers.of(@labels),
+    roots: Roots { addresses: PackedNumbers.of(@roots), places: PackedNumbers.of(@root_places) },
   }
 }

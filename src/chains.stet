@@ -1,9 +1,9 @@
 // Finds the linked lists and narrow passages that leave workers idle.
 //
 // Along a path, a long run of objects of one class is a linked list, and a long stretch between
-// lists is a narrow passage. A tick's idle workers are blamed on the long paths that it's
-// working through, in proportion to their lengths, so that a list isn't hidden by the short ones
-// that hang from it.
+// lists is a narrow passage. A tick's idle workers are blamed on the long paths that it's working
+// through, in proportion to their lengths, so that a list isn't hidden by the short ones that hang
+// from it.
 import ./heap { Class, Heap, Object }
 import ./marking { Trace }
 import ./paths { Path, Paths }
@@ -57,11 +57,13 @@ pub fn findings(
 // A part of a path, which begins at the position `start`.
 pub data Stretch { start: u32, length: u32 = 0, idle_ticks: F64 = 0.0 }
 
-// The chains that have caused some idle ticks, and with `keeps_all` the others too.
-type Blamed { min_length: MinLength, keeps_all: Bool = false, chains: List<(Shape, Stretch)> = [] }
+type Wanted = every_chain | blamed_chains
 
-fn Blamed.add(edit self, shape: Shape, stretch: Stretch) {
-  if stretch.length >= @min_length and (stretch.idle_ticks > 0.0 or @keeps_all) {
+// Takes the stretches that walkers pass, and keeps those that are the wanted kind of chain.
+type Collector { min_length: MinLength, wanted: Wanted, chains: List<(Shape, Stretch)> = [] }
+
+fn Collector.add(edit self, shape: Shape, stretch: Stretch) {
+  if stretch.length >= @min_length and (stretch.idle_ticks > 0.0 or @wanted is :every_chain) {
     @chains.push((shape, stretch))
   }
 }
@@ -95,12 +97,12 @@ inline fn Walker.walk_to(
   heap: Heap,
   trace: Trace,
   paths: Paths,
-  edit blamed: Blamed,
+  edit found: Collector,
 ) -> ignorable Bool {
   while @position < position {
     if @steps_left == 0 {
-      @end_run(edit blamed)
-      blamed.add(:narrow_passage, @passage)
+      @end_run(edit found)
+      found.add(:narrow_passage, @passage)
       return false
     }
 
@@ -108,7 +110,7 @@ inline fn Walker.walk_to(
     @position = paths.next(@position)
     class = heap.class(trace.order[@position])
     if class != @class {
-      @end_run(edit blamed)
+      @end_run(edit found)
       @class = class
     }
 
@@ -119,10 +121,10 @@ inline fn Walker.walk_to(
 }
 
 // Ends the current run, which is a linked list if it's long enough, and else part of a passage.
-fn Walker.end_run(edit self, edit blamed: Blamed) {
-  if @run.length >= blamed.min_length {
-    blamed.add(:narrow_passage, @passage)
-    blamed.add(:linked_list, @run)
+fn Walker.end_run(edit self, edit found: Collector) {
+  if @run.length >= found.min_length {
+    found.add(:narrow_passage, @passage)
+    found.add(:linked_list, @run)
     @passage = Stretch { start: @position }
   } else {
     @passage.length += @run.length
@@ -140,7 +142,7 @@ pub fn on_path(
   path: Path,
   min_length: MinLength,
 ) -> List<(Shape, Stretch)> {
-  var found = Blamed { min_length, keeps_all: true }
+  var found = Collector { min_length, wanted: :every_chain }
   var walker = Walker.new(path, heap.class(trace.order[path.start]))
   walker.walk_to(trace.order.size, heap, trace, paths, edit found)
   take found.chains
@@ -180,7 +182,8 @@ pub fn blame(
 ) -> List<(Shape, Stretch)> {
   require paths.min_length <= min_length
 
-  var blamed = Blamed { min_length }, walkers = List<Walker>(), total_length = 0, started = 0
+  var found = Collector { min_length, wanted: :blamed_chains }
+  var walkers = List<Walker>(), total_length = 0, started = 0
   trace.each_tick(workers, (start, end) => {
     if end - start == workers { return }
 
@@ -191,7 +194,7 @@ pub fn blame(
 
     // A tick with idle workers empties the queue, so each unfinished path has one object in it.
     for index in reverse 0..walkers.size {
-      if walkers[index].walk_to(start, heap, trace, paths, edit blamed) { continue }
+      if walkers[index].walk_to(start, heap, trace, paths, edit found) { continue }
       total_length -= walkers.swap_remove(index).path_length
     }
 
@@ -200,7 +203,7 @@ pub fn blame(
       if path.length < min_length { continue }
 
       var walker = Walker.new(path, heap.class(trace.order[path.start]))
-      if not walker.walk_to(start, heap, trace, paths, edit blamed) { continue }
+      if not walker.walk_to(start, heap, trace, paths, edit found) { continue }
       walkers.push(walker)
       total_length += path.length
     }
@@ -212,11 +215,11 @@ pub fn blame(
   })
 
   for edit walker in walkers {
-    walker.walk_to(trace.order.size, heap, trace, paths, edit blamed)
+    walker.walk_to(trace.order.size, heap, trace, paths, edit found)
   }
 
-  blamed.chains.sort_by(((_, stretch)) => (-stretch.idle_ticks, stretch.start))
-  take blamed.chains
+  found.chains.sort_by(((_, stretch)) => (-stretch.idle_ticks, stretch.start))
+  take found.chains
 }
 
 fn describe(heap: Heap, trace: Trace, paths: Paths, shape: Shape, stretch: Stretch) -> Chain {

@@ -53,7 +53,7 @@ pub fn Offsets.high_half_count(self) -> Int { @high_halves.size }
 
 // Returns the address at an index, given its 4 bytes.
 pub inline fn Offsets.address(self, index: Int, word: u32) -> u64 {
-  @frame.address(
+  @frame.number(
     if @pages.is_empty() {
       (u64(@high_halves.get(index) else 0) << 32) | word
     } else {

@@ -1,6 +1,6 @@
-test "addresses come back as they went in" (base: u64, offsets: List<u64>, width: u8, shift: u8) {
+test "numbers come back as they went in" (base: u64, offsets: List<u64>, width: u8, shift: u8) {
   addresses = offsets.map(offset => base +% ((offset >> (width % 64)) <<% (shift % 64)))
-  packed = Addresses.of(addresses)
+  packed = PackedNumbers.of(addresses)
   expect List.filled_by(packed.size, index => packed.at(index)) == addresses
 }
 
@@ -11,4 +11,4 @@ test "only an address that's in step with a frame has an offset in it" {
     == (0x20 <= address <= 0x58 and address % 8 == 0)
 }
 
-expect Addresses.of([0x7_0000_0000, 0x7_0007_fff8, 0x7_0000_0008]).width == 2
+expect PackedNumbers.of([0x7_0000_0000, 0x7_0007_fff8, 0x7_0000_0008]).width == 2
