@@ -44,7 +44,7 @@ pub type Heap {
   // A *soft* reference is the referent of a soft or finalizer reference object. A mark follows it,
   // but it doesn't stop the JVM from dropping its target. These have a bit for each object that has
   // one, and for each of `targets` that is one. They're empty if there are none.
-  soft_holders: List<u64> = [],
+  soft_sources: List<u64> = [],
   soft_places: List<u64> = [],
 
   // The two halves of each object's kind. The high ones stop after the last that isn't 0.
@@ -85,7 +85,7 @@ pub spec fn Heap.class_targets(self, object: Object) -> [Object] {
 pub spec fn Heap.is_soft_at(self, object: Object, index: Int) -> Bool {
   own_index = index - @class_targets(object).size
   place = (@starts.get(object) else 0) + own_index
-  bits.holds(@soft_holders, object)
+  bits.holds(@soft_sources, object)
     and own_index >= 0
     and place <= u32.max_value()
     and bits.holds(@soft_places, u32(place))
@@ -98,12 +98,12 @@ pub spec fn Heap.keeps(self, object: Object, target: Object) -> Bool {
   }
 }
 
-pub fn Heap.has_soft_references(self) -> Bool { not @soft_holders.is_empty() }
+pub fn Heap.has_soft_references(self) -> Bool { not @soft_sources.is_empty() }
 
 pub inline fn Heap.has_soft_reference(self, object: Object) -> Bool {
   claim result or every index: Int { not @is_soft_at(object, index) }
 
-  @has_soft_references() and bits.has(@soft_holders, object)
+  @has_soft_references() and bits.has(@soft_sources, object)
 }
 
 // Returns whether the one at this index of `references` is soft.

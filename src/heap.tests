@@ -91,7 +91,7 @@ test "there can be more classes than 16 bits number" {
 expect counted(4_294_967_295) == 4_294_967_295
 expect counted(4_294_967_296) fails Invalid.too_large
 
-test "a soft reference can be in a later batch than its holder" {
+test "a soft reference can be in a later batch than its source" {
   var builder = Builder.new()
   kind = builder.new_kind("Node")
   for address in u64(0)..2 { builder.add_object(address, kind) }

@@ -5,7 +5,7 @@ import ./hprof
 import ./input { Input }
 import ./model
 
-test "each holder has just what the plain version reaches from it" (seed: u32)
+test "each start has just what the plain version reaches from it" (seed: u32)
     with Fs, Disk, FileInfo, FileControl = FakeDisk.new() {
   var rng = random.new(seed)
   java = random_java_heap(seed)
@@ -16,12 +16,11 @@ test "each holder has just what the plain version reaches from it" (seed: u32)
     Int(heap.address_text(Object(object))[2..].parse_digits(16) else panic("it's in hex"))
   })
 
-  holders =
-    List.filled_by([1, 3, most_holders][rng.below(3)], _ => u32(rng.below(trace.order.size)))
-  held = find(heap, trace, holders)
+  starts = List.filled_by([1, 3, most_starts][rng.below(3)], _ => u32(rng.below(trace.order.size)))
+  held = find(heap, trace, starts)
   var ordinary = java.sample(has_referents: false)
-  for k, holder in holders {
-    ordinary.roots = [addresses[trace.order[holder]]]
+  for k, start in starts {
+    ordinary.roots = [addresses[trace.order[start]]]
     var found = List<Int>()
     for object, by in held {
       if ((by >> k) & 1) != 0 { found.push(addresses[object]) }

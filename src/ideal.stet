@@ -4,7 +4,7 @@ part proofs/ideal
 
 import ./heap { Heap, Object }
 
-// An extra reference, which is followed after its holder's own.
+// An extra reference, which is followed after its source's own.
 pub spec data Link { from: Object, to: Object }
 
 // A mark of a heap that has had some links added.

@@ -97,7 +97,7 @@ data Lineage {
   size: Int = 0,
   is_weak: Bool = false,
   is_soft: Bool = false,
-  holder: u64? = none,  // The nearest class that has fields of its own.
+  nearest_with_fields: u64? = none,  // This class or one above, that has fields of its own.
 }
 
 // A dump's classes, by their addresses. Each takes room for its own fields alone, however many it
@@ -138,7 +138,11 @@ fn Hierarchy.new_lineage(self, class: u64) -> Lineage {
     size: above.size + declaration.fields.sum(field => field.size),
     is_weak: above.is_weak or declaration.role is :weak,
     is_soft: above.is_soft or declaration.role is :soft,
-    holder: if declaration.fields.is_empty() { above.holder } else { class },
+    nearest_with_fields: if declaration.fields.is_empty() {
+      above.nearest_with_fields
+    } else {
+      class
+    },
   }
 }
 
@@ -151,10 +155,10 @@ pub fn Hierarchy.instance_sizes(self) -> List<(u64, Int)> {
 // takes about a step for each field, so no longer than reading an instance would.
 pub fn Hierarchy.layout_of(self, class: u64) -> Layout? {
   whole = try @complete.get(class)
-  var layout = Layout { size: whole.size }, next = whole.holder
-  while next is some(holder) {
-    declaration = @declaration(holder)
-    var offset = whole.size - @lineage(holder).size
+  var layout = Layout { size: whole.size }, next = whole.nearest_with_fields
+  while next is some(declarer) {
+    declaration = @declaration(declarer)
+    var offset = whole.size - @lineage(declarer).size
     for field in declaration.fields {
       is_referent = field.is_referent and declaration.role is :reference_base
       if field.is_reference and not (is_referent and whole.is_weak) {
@@ -166,7 +170,7 @@ pub fn Hierarchy.layout_of(self, class: u64) -> Layout? {
       offset += field.size
     }
 
-    next = @lineage_above(declaration).holder
+    next = @lineage_above(declaration).nearest_with_fields
   }
 
   layout

@@ -5,7 +5,7 @@
 // its keeper has been checked, a doubtful object gets no shortcut.
 import ./bits
 import ./forest { along, owns }
-import ./holds { Holders, most_holders }
+import ./holds { StartBits, most_starts }
 import ./keepers { Keepers, Kept, goes_further }
 import ./marking { Trace }
 import ./owners { Owners }
@@ -99,34 +99,34 @@ pub fn KeeperLinks.is_doubtful(self, id: u32) -> Bool {
 pub fn KeeperLinks.found_in(self, id: u32) -> [Run]? { (try @checked.get(id))[..] }
 
 // Checks every chain of the keepers at these positions, which are one of `holds.batches`.
-pub fn KeeperLinks.check(edit self, holders: [u32]) {
+pub fn KeeperLinks.check(edit self, batch: [u32]) {
   claim identical(@keepers, old @keepers)
 
   keepers = @keepers
-  held = holds.find(keepers.heap, keepers.trace, holders)
+  held = holds.find(keepers.heap, keepers.trace, batch)
   for id, chain in keepers.kept {
-    holder = holders.find(chain.field.keeper) else continue
-    @checked[u32(id)] = held_runs(keepers, chain, held, proof_only(holders), holder)
+    bit = batch.find(chain.field.keeper) else continue
+    @checked[u32(id)] = held_runs(keepers, chain, held, proof_only(batch), bit)
   }
 }
 
-// Returns the objects of a chain that have this holder's bit.
+// Returns the objects of a chain that have their keeper's bit, which is the one at this index.
 fn held_runs(
   keepers: Keepers,
   chain: Kept,
-  held: [Holders],
-  holders: ProofOnly<List<u32>>,
-  holder: Size,
+  held: [StartBits],
+  batch: ProofOnly<List<u32>>,
+  bit: Size,
 ) -> List<Run> {
   spec trace = keepers.trace
-  require holder < most_holders
-  proved require chain.is_true(trace, keepers.mine) and holds.are_held(held, trace, holders)
-  proved require holders.get(holder) == chain.field.keeper
+  require bit < most_starts
+  proved require chain.is_true(trace, keepers.mine) and holds.are_held(held, trace, batch)
+  proved require batch.get(bit) == chain.field.keeper
   claim are_held(result, chain, trace)
 
   var runs = List<Run>()
   keepers.each_object(chain, (number, position) => {
-    if ((held[keepers.trace.order[position]] >> holder) & 1) == 0 { return }
+    if ((held[keepers.trace.order[position]] >> bit) & 1) == 0 { return }
 
     // That bit is the keeper's.
     prove owns(trace, chain.field.keeper, position)

@@ -3,7 +3,7 @@
 // It would be slow to check every doubtful chain, so each plan hopes that the unchecked ones will
 // pass. Those that it leads into are then checked, and if any falls short, it plans again.
 import ./entrances { Entrances }
-import ./holds { most_holders }
+import ./holds { most_starts }
 import ./keeper_links { KeeperLinks, Run, is_allowed }
 import ./keepers { Keepers }
 import ./openings { Opening, Openings }
@@ -105,7 +105,7 @@ fn Choices.choose_keepers(
 
   // A sweep has room for more, and each plan could want just one. So it's filled, and later checks
   // take in twice as many keepers as there have been.
-  least = max(most_holders, 2 * @checked_count)
+  least = max(most_starts, 2 * @checked_count)
   for id in awaiting {
     if due.size < least { due.add(kept[id].field.keeper) }
   }

@@ -6,7 +6,7 @@
 import cores
 import ./crossings { Crossings }
 import ./forest { owns }
-import ./holds { most_holders }
+import ./holds { most_starts }
 import ./marking { Trace }
 import ./owners { Owners }
 import ./rerun { Shortcut }
@@ -52,7 +52,7 @@ pub fn start_at_owners(
 
   sets.retain(set => set.all(shortcut => owners.has(shortcut.to)))
   contested = contested_targets(edit owners, sets)
-  if contested.size > most_holders {
+  if contested.size > most_starts {
     moved = move_sets(edit owners, sets, Map()).sorted_by(set => set.size)
     if does_about_as_well(trace, crossings, moved, sets, workers) { return moved }
   }

@@ -160,9 +160,9 @@ pub fn Builder.finish(take self, notation: Notation, on_dangling: OnDangling = :
 }
 
 fn Heap.mark_soft(edit self, places: [u32]) {
-  (@soft_holders, @soft_places) = (bits.empty(@object_count), bits.empty(@targets.size))
+  (@soft_sources, @soft_places) = (bits.empty(@object_count), bits.empty(@targets.size))
   for place in places {
-    bits.add(edit @soft_holders, source_of(@starts, place))
+    bits.add(edit @soft_sources, source_of(@starts, place))
     bits.add(edit @soft_places, place)
   }
 }
