@@ -58,8 +58,8 @@ pub fn dump_of(names: [Str], class_count: Int, records: [u8]) -> List<u8> {
   bytes + record(0x0c, records + root_record(0x101))
 }
 
-// A class's object is at `address`. An instance has two references. Below `reference`, the first
-// of them is its referent.
+// A class's object is at `address`. An instance has two references. Below `reference`, the first of
+// them is its referent.
 pub table JavaClass | address: Int | superclass: Int | spelling: Str {
   main              | 0x101        | 0               | "Main"
   node              | 0x102        | 0               | "Node"

@@ -185,8 +185,7 @@ pub inline fn Heap.kind(self, object: Object) -> Kind {
 
 pub inline fn Heap.class(self, object: Object) -> Class { @kinds[@kind(object)].class }
 
-// Returns the *source* of the reference at this index of `targets`, which is the object that has
-// it.
+// Returns the *source* of the reference at this index of `targets`: the object that has it.
 pub fn source_of(starts: [u32], place: Int) -> Object {
   Object(starts.partition_point(start => start <= place) - 1)
 }

@@ -85,8 +85,7 @@ pub fn read(take source: Input, least_shared: Int = 1 << 20, keeps_fields: Bool 
 }
 
 // A segment whose tag is damaged mustn't pass for some other record, or its objects would be lost
-// without a word. So once the segments have begun, only records whose contents are checked may
-// come.
+// without a word. So once the segments have begun, only records that are checked may come.
 table is_expected(tag: u64, awaits_end: Bool) -> Bool {
   0x02 or 0x0c or 0x1c or 0x2c | _     => true
   0x01..=0x07 or 0x0a..=0x0e   | false => true

@@ -335,8 +335,7 @@ fn more_classes(count: Int, superclass: fn(Int) -> Int, references: fn(Int) -> I
   concat([names, record(0x1c, classes), record(0x1c, node(4, 0x600, 0)), record(0x2c, [])])
 }
 
-// Reads a dump in memory and time that are in proportion to its size. Returns how many objects it
-// has.
+// Reads a dump in memory and time that are in proportion to its size, and counts its objects.
 fn read_cheaply(bytes: [u8]) -> Int {
   Fs.files["dump"] = copy bytes
   limits = tasks.Limits { memory: 30 * bytes.size + (1 << 20), cpu: :total(5s) }

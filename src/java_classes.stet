@@ -1,5 +1,4 @@
-// What a JVM's heap dump says about its classes: their names, and where an instance's references
-// are.
+// What a dump says about its classes: their names, and where an instance's references are.
 import ./labels { Label, unlabeled }
 
 // The types of fields and of array items, with their codes in a dump and their letters in a class's
@@ -100,8 +99,7 @@ data Lineage {
   nearest_with_fields: u64? = none,  // This class or one above, that has fields of its own.
 }
 
-// A dump's classes, by their addresses. Each takes room for its own fields alone, however many it
-// inherits.
+// A dump's classes, by their addresses. Each takes room for its own fields, but no inherited ones.
 pub type Hierarchy {
   declarations: Map<u64, Declaration> = Map(),
 

@@ -1,5 +1,4 @@
-// Ties each chain to one of the user's fields, on the way by which the mark gets to its last
-// object.
+// Ties each chain to one of the user's fields, on the mark's way to the chain's last object.
 //
 // That's the last such field before the chain's first object, or else the first one after. The
 // object that has the field is the chain's *keeper*.

@@ -19,8 +19,7 @@ pub data Place {
   partial_word: List<u8> = [],  // The start of a word that was cut off.
 }
 
-// What a stretch holds, up to its first problem. The batch's kinds are indexes into
-// `class_names`.
+// What a stretch holds, up to its first problem. The batch's kinds index `class_names`.
 pub data Parsed {
   batch: PackedBatch,
   class_names: List<List<u8>>,

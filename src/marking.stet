@@ -415,8 +415,7 @@ pub spec fn Trace.between(self, first: Int, end: Int) -> [Object] {
   if 0 <= first <= end <= @order.size { @order[first..end] } else { [] }
 }
 
-// Returns the position of this one's first child, which is how many were discovered before its
-// scan.
+// Returns the position of this one's first child: how many were discovered before its scan.
 pub spec fn Trace.first_child(self, position: Int) -> Int { @first_children.get(position) else 0 }
 
 pub spec fn Trace.children(self, position: Int) -> [Object] {

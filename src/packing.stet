@@ -1,9 +1,9 @@
 // Stores 64-bit numbers in fewer bytes, if they're close together or all aligned alike. That's
-// usually so of the numbers in one part of a snapshot, and also of labels and the places of roots.
+// usually so of the addresses in one part of a snapshot, and of labels and the places of roots.
 
 pub type Shift = Int where 0 <= it < 64
 
-// Some numbers are all from `base` to `last`, and a whole number of `1 << shift` bytes apart.
+// Some numbers are all from `base` to `last`, and differ by multiples of `1 << shift`.
 pub data Frame { base: u64, last: u64, shift: Shift }
 
 pub simd fn Frame.around(numbers: [u64]) -> Frame {
@@ -27,8 +27,8 @@ pub fn Frame.joined(self, other: Frame) -> Frame {
   }
 }
 
-// A number's *offset* counts the steps to it from `base`. One that's outside the frame, or
-// between two steps, gets an offset beyond `last_offset`.
+// A number's *offset* counts the steps to it from `base`. One that's outside the frame, or between
+// two steps, gets an offset beyond `last_offset`.
 pub inline fn Frame.offset(self, number: u64) -> u64 { (number -% @base).rotate_right(@shift) }
 pub inline fn Frame.last_offset(self) -> u64 { @offset(@last) }
 pub inline fn Frame.number(self, offset: u64) -> u64 { @base + (offset << @shift) }

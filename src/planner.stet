@@ -245,8 +245,7 @@ pub fn Planner.shortcuts(self, terms: Terms, span: Int, links: Size) -> List<Sho
   })
 }
 
-// Calls `visit` with a shortcut from its root to each position on a listed path that has its bit
-// set.
+// Calls `visit` with a shortcut from its root to each position on a listed path whose bit is set.
 pub inline fn Planner.each_shortcut(self, targets: [u64], visit: fn(Shortcut)) {
   for id, path in @paths.listed {
     (root, level) = (@routes[id].root, @routes[id].level)
@@ -297,8 +296,7 @@ fn Planner.position_of(self, target: Target) -> u32 {
 // many steps to spare, negated.
 type Shortfall = Int
 
-// The levels, from an object's own down, that need covering and that its children's shortcuts
-// cover.
+// The levels, from an object's own down, that need covering and that shortcuts below it cover.
 data Levels { needed: Int, covered: Int = 0 }
 
 fn Levels.add_child(edit self, shortfall: Shortfall, step: Step) {

@@ -14,8 +14,7 @@ pub type RankedSet {
       and word.members_before == bits.below(@members, 64 * at).size
   }
 
-// The set has 64 * k + n if bit n of `members[k]` is set. Any number up to `limit` can be looked
-// up.
+// The set has 64 * k + n if bit n of `members[k]` is set. Lookups can go up to `limit`.
 pub simd fn RankedSet.new(members: [u64], limit: Size) -> RankedSet {
   require limit <= u32.max_value()
   claim identical(result.members, members)

@@ -369,8 +369,7 @@ inline fn mark_run(edit marked: [u8], window: u64, run: u64, first: u32, count: 
   windows.store(edit marked, first / 32 * 4, window | run)
 }
 
-// Returns true if these objects' cross references to deep objects are known to lead only to marked
-// ones.
+// Returns true if all the deep objects that these have cross references to are known to be marked.
 inline fn lead_nowhere_new(
   crossings: Crossings,
   marked: [u8],

@@ -1,5 +1,4 @@
-// Holds a snapshot's references until all its objects are known, and then turns each into an
-// object.
+// Holds a snapshot's references until all its objects are known, and then looks each one up.
 //
 // A reference takes 4 bytes all along, which first stand for its address and then for its object.
 // *Far* addresses don't fit in those, so a batch keeps its references in the first of these ways

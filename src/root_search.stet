@@ -1,8 +1,7 @@
 // Plans sets of shortcuts from the roots.
 //
 // It first plans as if a link could lead anywhere, which is so in most heaps. If a target turns out
-// to have no owner, or there may be a long gap of such objects, it plans again among the owned
-// ones.
+// to have no owner, or there may be a long gap of such objects, it plans again without those.
 import ./entrances { Entrances }
 import ./openings { Openings, runs_where }
 import ./owners { Owners }
@@ -52,8 +51,7 @@ fn add_new(edit sets: List<List<Shortcut>>, planned: [List<Shortcut>]) {
   for set in planned { sets.push_unique(set) }
 }
 
-// Returns whether a path ends in enough doubtful objects for a long gap. It doesn't search the
-// heap.
+// Returns whether a path ends in enough doubtful objects for a long gap.
 fn may_have_long_gap(search: SpanSearch, owners: Owners) -> Bool {
   (planner, least) = (search.planner, search.long_gap())
   for id, path in planner.paths.listed {

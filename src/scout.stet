@@ -42,8 +42,7 @@ pub fn Trails.find(heap: Heap, marked: [u64]) -> Trails {
   }
 }
 
-// It's at a different place in each group, or it might fall on a list's records and never its
-// nodes.
+// It's at a different place in each group, or it might always miss a list's nodes for its records.
 inline fn trailhead(group: u32) -> Object {
   (group * group_size) | ((group *% 0x9e37_79b9) >> (32 - group_bits))
 }

@@ -67,8 +67,8 @@ pub fn SpanSearch.new(
   SpanSearch { trace, crossings, planner, workers, budget, min_length }
 }
 
-// Returns a round that has every path, and another without the strands that follow others, if
-// there are any. Both bypass these gaps.
+// Returns a round that has every path, and another without the strands that follow others, if there
+// are any. Both bypass these gaps.
 pub fn SpanSearch.rounds(self, openings: Openings, bypassed: [Gap] = []) -> List<Round> {
   left_out = strands.followers(@planner, openings, bypassed, @crossings, @workers)
   var rounds: List<Round> = [Round { bypassed }]

@@ -24,8 +24,8 @@ pub fn links_in(report: Str) -> List<(Int, Int)> {
   })
 }
 
-// Returns how long the mark is for someone who takes the advice of a report. The report has to
-// be for one number of workers.
+// Returns how long the mark is for someone who takes the advice of a report. The report has to be
+// for one number of workers.
 pub fn advised_ticks(report: Str) -> Int {
   if table_under(report, "Predicted").first() is some(row) { return number(row[2]) }
   number(table_under(report, "Marking")[0][1])

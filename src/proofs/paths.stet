@@ -29,8 +29,7 @@ spec fn Slab.adds_to(self, before: Slab, trace: Trace) -> Bool {
   @min_length == before.min_length and @is_sound(trace) and before.listed.is_prefix_of(@listed)
 }
 
-// These are right for the positions from `first` up to `end`, where index 0 is the position
-// `start`.
+// These are right for the positions from `first` up to `end`, with `start` at index 0.
 spec fn are_heights(heights: [u32], trace: Trace, start: Int, first: Int, end: Int) -> Bool {
   every position in first..end {
     heights.get(position - start) is some(known) and known == height(trace, position)
