@@ -20,7 +20,7 @@ pub type Openings {
   list: List<Opening>? = none,  // Without a list, a target may be anywhere.
   delays: List<u32> = [],       // The longest on or below each listed path, if there are any.
 
-  // Indexes into `paths.listed`, in order of `delayed_length`.
+  // Indexes into `paths.listed`. A path's delay counts as part of its length.
   pub readonly longest_first: List<u32>,
 }
 
@@ -46,7 +46,7 @@ pub fn Openings.replaced_by(take self, take list: List<Opening>, planner: Planne
 
   (@list, @delays) = (list, delays)
   var longest_first = @longest_first.take()
-  longest_first.sort_by_int(id => -@delayed_length(id))
+  longest_first.sort_by_int(id => -Int(@paths.listed[id].length) - @delay_of(id))
   @longest_first = longest_first
   self
 }
@@ -71,15 +71,13 @@ pub fn runs_where(paths: Paths, is_allowed: fn(u32) -> Bool) -> List<Opening> {
   runs
 }
 
-// Returns a listed path's length, plus the longest delay on or below it.
-pub fn Openings.delayed_length(self, id: u32) -> Int {
-  Int(@paths.listed[id].length) + (@delays.get(id) else 0)
-}
+// Returns the longest delay on or below a listed path.
+pub inline fn Openings.delay_of(self, id: u32) -> Int { @delays.get(id) else 0 }
 
 pub fn Openings.longest_delay(self) -> Int { @delays.max() else 0 }
 
 // Returns a listed path's openings in order, or none if a target may be anywhere.
-pub fn Openings.on_path(self, id: u32) -> [Opening]? {
+pub inline fn Openings.on_path(self, id: u32) -> [Opening]? {
   list = try @list
   first = list.partition_point(opening => opening.path < id)
   list[first..list.partition_point(opening => opening.path <= id)]

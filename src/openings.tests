@@ -40,7 +40,7 @@ test "a delay lengthens its path and the trunk above, and ties keep their order"
 
   late = anywhere.replaced_by([Opening { ..side, delay: 15 }], planner)
   expect late.longest_first == [0, 2, 1]
-  expect late.longest_first.map(id => late.delayed_length(id)) == [55, 35, 30]
+  expect late.longest_first.map(id => late.delay_of(id)) == [15, 15, 0]
 
   tied: List<Opening> = [Opening { ..side, delay: 10 }]
   expect anywhere.replaced_by(tied, planner).longest_first == [0, 1, 2]

@@ -309,14 +309,14 @@ type Plan {
   terms: Terms,
   span: Int,
   links: Size,
-  shortest_bypassed: Int,
+  least_long: Int,  // The span, or the shortest bypassed gap if that's less.
   targets: List<Target> = [],
   shortfalls: List<Shortfall>,
 }
 
 // Returns whether a path is too short to have any target or bypassed gap, on it or below it.
-fn Plan.is_short(self, id: u32) -> Bool {
-  @terms.openings.delayed_length(id) < min(@span, @shortest_bypassed)
+inline fn Plan.is_short(self, id: u32, length: Int) -> Bool {
+  length + @terms.openings.delay_of(id) < @least_long
 }
 
 // How many levels a target can cover, at each of some objects in a row from `first` down.
@@ -338,18 +338,12 @@ fn Planner.targets(self, terms: Terms, span: Int, links: Size) -> List<Target>? 
     placed.size <= links and placed.all(target => target.is_on(@paths))
   }
 
-  shortest_bypassed = terms.bypassed.min_by(gap => gap.length())?.length() else Int.max_value()
-  var plan = Plan {
-    terms,
-    span,
-    links,
-    shortest_bypassed,
-    shortfalls: List.filled(@routes.size, 0),
-  }
+  least_long = min(span, terms.bypassed.min_by(gap => gap.length())?.length() else span)
+  var plan = Plan { terms, span, links, least_long, shortfalls: List.filled(@routes.size, 0) }
 
   // A side path is shorter than the path that it branches off, so it's done first.
   longest_first = terms.openings.longest_first[..]
-  long_count = longest_first.partition_point(id => not plan.is_short(id))
+  long_count = longest_first.partition_point(id => not plan.is_short(id, @paths.listed[id].length))
   for id in reverse longest_first[..long_count] {
     if terms.left_out.has(id) { continue }
     plan.shortfalls[id] = @climb(id, edit plan) catch OverBudget(_) { return none }
@@ -434,7 +428,7 @@ fn Planner.uneventful_steps(self, id: u32, index: Int, shortfall: Shortfall, rea
 fn Planner.add_sides(self, junction: Junction, plan: Plan, edit levels: Levels) {
   for side in junction.first..junction.end {
     length = Int(@paths.listed[side].length)
-    shortfall = if plan.is_short(side) { length } else { plan.shortfalls[side] }
+    shortfall = if plan.is_short(side, length) { length } else { plan.shortfalls[side] }
     levels.add_child(shortfall, @blocks[@first_blocks[side]].steps[0])
   }
 }
